@@ -1,0 +1,39 @@
+# Notes
+
+## Open questions
+- **Does the hour cover measuring too?** We assume not. Bowls are counted during the hour, and can be measured until the manager closes the contest. A bowl that nobody counted in time can't be added later, even by a manager.
+- **How is a tie broken?** It isn't. Equal scores share a place, and the next place is skipped: 1, 1, 3.
+- **May a manager compete?** Yes, under the same rules as anyone. A manager who competes can still close the contest, so a studio may want to leave that to another manager.
+- **May a contest be closed early, or with bowls unmeasured?** Yes, once it has started, after a warning.
+- **Who is "everyone"?** Every member of the studio, and not the public.
+
+## Rules that always hold
+1. Nobody enters, changes or clears a measurement of their own bowl. That goes for managers too.
+2. A potter's set is always the four of their measured bowls with the smallest height range plus width range.
+3. Measuring one more bowl never worsens a score.
+4. A potter with fewer than four measured bowls is unranked, and every other potter is ranked.
+5. A smaller score always places ahead of a larger one.
+6. A potter has at most ten bowls in a contest.
+7. Bowls are only counted or taken back during the hour, and only for someone who has entered.
+8. The clock starts once, and is never reset or extended.
+9. Every measurement keeps the name of whoever took it, and a correction never erases it.
+10. Only a manager plans, edits, starts, closes or deletes a contest.
+11. Nothing in a closed contest changes, and it's never reopened.
+12. Members enter and withdraw only themselves, and only before the hour is over. A potter who has bowls can't withdraw.
+13. Someone who hasn't been let in to the studio sees and changes nothing of its contests.
+
+## Other rules
+Who may do what:
+- A **visitor** can sign in or create an account.
+- Someone **waiting** has an account, and waits for a manager to let them in. That keeps a potter from making a second account to measure their own bowls.
+- A **member** sees every contest, bowl and measurement. They enter contests, count bowls for any potter (whose hands may be full of clay), and measure other people's bowls, whether or not they compete.
+- A **manager** also runs contests, lets people in, invites and disables members, and sees email addresses.
+- An **admin** also gives out roles.
+
+Contests and bowls:
+- A contest's day is only a notice. The hour begins when a manager starts the clock, and goes by the server's time.
+- A contest can be deleted until its first bowl is counted.
+- A potter's bowls are numbered in the order that they're counted. Only the last can be taken back, if it has never been measured, and only by its potter or whoever counted it.
+- A height or a width is a whole number of millimeters, from 1 to 999.
+- Any member but the potter can correct or clear a measurement. The latest one counts, so unlike a new bowl, a correction can worsen a score.
+- Of several equally tight sets, the one with the lowest-numbered bowls is chosen.
