@@ -1,0 +1,11 @@
+// What both the server and the page know about a contest.
+import time
+
+// A form shows the message that follows each `where`.
+pub type Title = Text
+  where not it.is_blank() and it.char_count() <= 80, "Enter a name of up to 80 characters."
+
+pub type Brief = Text where it.char_count() <= 500, "Keep the brief to 500 characters."
+
+// What a manager announces. The brief says what to throw, and from how much clay.
+pub data Details { title: Title, day: time.Date, brief: Brief = "" }
