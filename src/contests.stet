@@ -8,7 +8,8 @@ pub data Listing { key id: Text, details: Details }
 
 // The latest day comes first.
 export query list(user: User, db: State) -> List<Listing> {
-  listings = access.contests(db, user).map(((id, saved)) => Listing { id, details: saved.details })
+  all = access.contests(db, access.member(user))
+  listings = all.map(((id, saved)) => Listing { id, details: saved.details })
   listings.sorted_by(listing => listing.details.day).reversed()
 }
 

@@ -1,7 +1,8 @@
 import test_tabs { css }
 import time
 import server/scenarios
-import ./account { joined, signed_in }
+import ./account { signed_in }
+import ./people { invited }
 import ./main { play }
 
 pub fn spring() -> Details {
@@ -16,12 +17,13 @@ test "a manager plans contests, and members see the latest first" with scenarios
     tab.type("Day", "2027-07-03")
     tab.click("Announce it")
     _ = admin.send(Server.contests.plan(spring()))
-    expect joined("ann").open_tab("/").texts(css("h3")) == ["Summer Throwdown", "Spring Throwdown"]
+    expect invited("ann").0.open_tab("/").texts(css("h3"))
+      == ["Summer Throwdown", "Spring Throwdown"]
   })
 }
 
 test "a member can't plan a contest" with scenarios {
   play(() => {
-    expect joined("ann").send(Server.contests.plan(spring())) fails e and e.kind is :forbidden
+    expect invited("ann").0.send(Server.contests.plan(spring())) fails e and e.kind is :forbidden
   })
 }

@@ -4,22 +4,22 @@ import locale
 import ../../share/contest { Details }
 import ../../src/account
 import ../../src/contests
-import ./layout { Field, Layout }
+import ./layout { Field, Shell }
 
-view HomeScreen() at "/" in Layout {
+view HomeScreen() at "/" in Shell {
   live listings = await Server.contests.list()
-  live is_manager = await Server.account.is_staff()
+  live me = await Server.account.me()
 
   <header>
     <h1>"Contests"</h1>
-    <button on.click={Server.sign_out("/")}>"Sign out"</button>
   </header>
+  if @listings.is_empty() { <p class="empty">"No contests yet"</p> }
   <ul class="list">
     for listing in @listings {
       <li><h3>{listing.details.title}</h3> {locale.date(listing.details.day)}</li>
     }
   </ul>
-  if @is_manager { <PlanForm/> }
+  if @me.is_manager { <PlanForm/> }
 }
 
 view PlanForm() {

@@ -1,4 +1,9 @@
 // What the screens share.
+import icons { Icon }
+import router
+import widgets/dialog
+import widgets/toasts
+import ../../src/account { Me }
 import ./sign_in { SignInAgain }
 
 // Goes around every screen.
@@ -6,13 +11,73 @@ pub view Layout(children: view()) {
   <title>"Matching Bowls Throwdown"</title>
   if Server.session_ended { <SignInAgain/> }
 
-  // Put any header in here too. An invisible screen keeps its typing and its scroll position.
+  // An invisible screen keeps its typing and its scroll position.
   <div class.signed-out={Server.session_ended}>
-    <main class="flow narrow">children()</main>
+    children()
+    <dialog.ConfirmDialog/>
+    <toasts.ToastList/>
   </div>
 
   // The last title wins, and the screen's may be private.
   if Server.session_ended { <title>"Sign in again"</title> }
+}
+
+// Goes around the screens that need an account.
+pub view Shell(children: view()) in Layout {
+  live me = await Server.account.me()
+
+  <Frame me={@me}>children()</Frame>
+}
+
+// The bar along the top. Whatever is under it follows other people's changes.
+pub view Frame(me: Me?, children: view()) {
+  live section = router.segments().first() else ""
+
+  task live { await Server.follow_changes() }
+
+  <div class="shell">
+    <header>
+      <a class="brand" href="/"><Logo/>"Throwdown"</a>
+      <nav>
+        <a href="/" aria-current={if @section is "" | "contests" { "page" }}>
+          <Icon name={icons.trophy}/>"Contests"
+        </a>
+        if me?.is_manager == true {
+          <a href="/people" aria-current={if @section == "people" { "page" }}>
+            <Icon name={icons.users}/>"People"
+          </a>
+        }
+        <a href="/account" aria-current={if @section == "account" { "page" }}>
+          <Icon name={icons.circle_user}/>"Account"
+        </a>
+      </nav>
+      <div class="row">
+        <span class="muted wide-only">{me?.name else ""}</span>
+        <button class="ghost" on.click={Server.sign_out("/")}>"Sign out"</button>
+      </div>
+    </header>
+    <main class="flow">children()</main>
+  </div>
+}
+
+// Goes around the screens that a visitor can use.
+pub view Porch(children: view()) {
+  <main class="porch">
+    <div class="porch-sign">
+      <div class="porch-bowls">
+        for _ in 0..4 { <Logo/> }
+      </div>
+      <p class="porch-title">"Matching Bowls Throwdown"</p>
+      <p class="muted">"One hour, ten bowls. Your four most alike are the ones that count."</p>
+    </div>
+    children()
+  </main>
+}
+
+view Logo() {
+  <svg class="logo" viewBox="0 0 32 20" aria-hidden="true">
+    <path d="M1 1H31C31 9 27 14 21 16.5V19H11V16.5C5 14 1 9 1 1Z"/>
+  </svg>
 }
 
 // An input and its label. If what's typed is refused, Stet puts the reason after the label, inside
