@@ -1,0 +1,110 @@
+// Finds a potter's four most alike bowls.
+import ../share/bowl { MatchingSet, MeasuredBowl }
+
+// Ten bowls make only 210 sets, so this tries them all. Of equally tight sets, the first is kept.
+pub fn tightest_four(bowls: [MeasuredBowl]) -> MatchingSet? {
+  claim (result is none) == (bowls.size < 4)
+  claim if result is some(chosen) { is_four_of(bowls, chosen) and is_unbeaten(bowls, chosen) }
+
+  if bowls.size < 4 { return none }
+  var best = set_at(bowls, 0, 1, 2, 3)
+  prove Pick { a: 0, b: 1, c: 2, d: 3 }.set_from(bowls) == best
+  for a in 0..bowls.size {
+    invariant is_best_before(bowls, best, a, 0, 0, 0)
+
+    for b in a + 1..bowls.size {
+      invariant is_best_before(bowls, best, a, b, 0, 0)
+
+      for c in b + 1..bowls.size {
+        invariant is_best_before(bowls, best, a, b, c, 0)
+
+        for d in c + 1..bowls.size {
+          invariant is_best_before(bowls, best, a, b, c, d)
+
+          set = set_at(bowls, a, b, c, d)
+          prove Pick { a, b, c, d }.set_from(bowls) == set
+          if set.score() < best.score() { best = set }
+        }
+      }
+    }
+  }
+
+  best
+}
+
+fn set_at(bowls: [MeasuredBowl], a: Int, b: Int, c: Int, d: Int) -> MatchingSet {
+  proved require 0 <= a < b < c < d < bowls.size
+
+  MatchingSet { bowls: [bowls[a], bowls[b], bowls[c], bowls[d]] }
+}
+
+// ## What the claims mean
+
+// The positions of four bowls in a list.
+spec data Pick { a: Int, b: Int, c: Int, d: Int }
+
+spec fn Pick.fits(self, count: Int) -> Bool { 0 <= @a < @b < @c < @d < count }
+
+spec fn Pick.set_from(self, bowls: [MeasuredBowl]) -> MatchingSet {
+  require @fits(bowls.size)
+
+  MatchingSet { bowls: [bowls[@a], bowls[@b], bowls[@c], bowls[@d]] }
+}
+
+spec fn is_best_before(
+  bowls: [MeasuredBowl],
+  set: MatchingSet,
+  a: Int,
+  b: Int,
+  c: Int,
+  d: Int,
+) -> Bool {
+  is_four_of(bowls, set) and every pick: Pick {
+    if pick.fits(bowls.size) and (pick.a, pick.b, pick.c, pick.d) < (a, b, c, d) {
+      set.score() <= pick.set_from(bowls).score()
+    }
+  }
+}
+
+// The set is four different bowls from the list.
+pub spec fn is_four_of(bowls: [MeasuredBowl], set: MatchingSet) -> Bool {
+  any pick: Pick { pick.fits(bowls.size) and pick.set_from(bowls) == set }
+}
+
+// No four bowls from the list are tighter than the set.
+pub spec fn is_unbeaten(bowls: [MeasuredBowl], set: MatchingSet) -> Bool {
+  every pick: Pick {
+    if pick.fits(bowls.size) { set.score() <= pick.set_from(bowls).score() }
+  }
+}
+
+// Bowls can be measured in any order, so the new one may go anywhere in the list.
+pub proof fn adding_a_bowl_never_worsens_a_score(
+  before: [MeasuredBowl],
+  after: [MeasuredBowl],
+  added_at: Size,
+) {
+  require after.size == before.size + 1
+  require every i in 0..before.size {
+    before[i] == after[if i < added_at { i } else { i + 1 }]
+  }
+
+  claim if tightest_four(before) returns some(was) and tightest_four(after) returns now {
+    now is some(set) and set.score() <= was.score()
+  }
+
+  prove every pick: Pick {
+    if pick.fits(before.size) {
+      pick.skipping(added_at).fits(after.size)
+        and pick.skipping(added_at).set_from(after) == pick.set_from(before)
+    }
+  }
+}
+
+spec fn skipping(position: Int, gap: Int) -> Int {
+  if position < gap { position } else { position + 1 }
+}
+
+spec fn Pick.skipping(self, gap: Int) -> Pick {
+  Pick { a: skipping(@a, gap), b: skipping(@b, gap), c: skipping(@c, gap), d: skipping(@d, gap) }
+}
