@@ -31,3 +31,22 @@ h1, h2, h3 { overflow-wrap: anywhere }
 .sign-in-again > .row { order: -1 }
 .sign-in-again::backdrop { background: var(--background) }
 fieldset[name=code] { display: contents }
+
+.brief { max-width: 42rem; white-space: pre-line; overflow-wrap: anywhere }
+.stage-panel { display: flex; flex-wrap: wrap; gap: 1rem 1.5rem; align-items: center; padding: 1.1rem 1.4rem; border-radius: var(--radius); background: var(--slip) }
+.stage-panel > hgroup { flex: 1 1 12rem }
+.stage-panel h2 { font-size: 1.2rem }
+.countdown { display: grid; gap: .4rem; width: 8rem }
+.countdown [role=timer] { font: 600 2.7rem/1 var(--font-sans); font-variant-numeric: tabular-nums; text-align: center }
+.countdown progress { width: 100% }
+.countdown.nearly-over [role=timer] { color: var(--destructive) }
+
+/* A link that covers the card that it's in. */
+.card:has(.cover) { position: relative }
+.card:has(.cover):hover { border-color: var(--primary) }
+.cover { color: inherit; text-decoration: none }
+.cover::after { content: ""; position: absolute; inset: 0 }
+
+.contest-cards { display: grid; gap: 1.25rem; grid-template-columns: repeat(auto-fill, minmax(min(19rem, 100%), 1fr)) }
+.contest-card { display: grid; gap: .5rem; align-content: start }
+.contest-card h2 { font-size: 1.25rem }

@@ -2,11 +2,12 @@
 // test the user themselves.
 import calls
 import server/backend { User }
+import ../share/contest { Stage }
 import ./roles { Role }
 import ./state { Contest, State }
 
 // A user who has been let in to the studio. Only `member` makes one, so no export can skip that.
-pub check Member { pub readonly id: Text }
+pub check Member { pub readonly id: Text, pub readonly is_manager: Bool }
 
 pub fn member(user: User) -> Member {
   claim succeeds == (user.role >= Role.member.rank())
@@ -15,8 +16,47 @@ pub fn member(user: User) -> Member {
     fail calls.forbidden("Your account is ready. Now ask the studio manager to let you in.")
   }
 
-  Member { id: user.id }
+  Member { id: user.id, is_manager: user.role >= Role.manager.rank() }
 }
+
+// ## Contests
 
 // Every contest, with its id.
 pub fn contests(db: State, _: Member) -> List<(Text, Contest)> { db.contests.all().to_list() }
+
+pub fn contest(db: State, _: Member, id: Str) -> Contest {
+  db.contests.get(id)
+    else fail calls.not_found("There's no such contest. It may have been deleted.")
+}
+
+pub type ManagerAction = reword | start | delete
+
+// Returns why the member may not do this, or none if they may. Queries ask each refusal too, so the
+// page offers only what the server would allow.
+pub fn manager_refusal(member: Member, action: ManagerAction, stage: Stage) -> Str? {
+  if not member.is_manager { return "Only a studio manager can do that." }
+  manager_rules(action, stage)
+}
+
+// The first row that matches wins.
+table manager_rules(action: ManagerAction, stage: Stage) -> Str? {
+  :start | :throwing or :measuring => "The clock has already been started."
+  _      | _                       => none
+}
+
+pub fn contest_to_manage(
+  db: State,
+  user: User,
+  id: Str,
+  action: ManagerAction,
+  now: Moment,
+) -> Contest {
+  manager = member(user)
+  saved = contest(db, manager, id)
+  refuse_if(manager_refusal(manager, action, saved.stage(now)))
+  saved
+}
+
+fn refuse_if(refusal: Str?) {
+  if refusal is some(reason) { fail calls.forbidden(reason) }
+}

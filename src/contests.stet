@@ -1,20 +1,74 @@
-// Planning contests, and listing them.
-import server/backend { Staff, Tx, User }
-import ../share/contest { Details }
+// Planning contests and running them.
+import calls { Edit, Seen }
+import time
+import server/backend { Now, Staff, Tx, User }
+import ../share/contest { Details, Stage, throwing_time }
 import ./access
 import ./state { Contest, State }
 
-pub data Listing { key id: Text, details: Details }
+pub data Listing { key id: Text, details: Details, stage: Stage }
 
 // The latest day comes first.
-export query list(user: User, db: State) -> List<Listing> {
+export query list(user: User, now: Now, db: State) -> List<Listing> {
   all = access.contests(db, access.member(user))
-  listings = all.map(((id, saved)) => Listing { id, details: saved.details })
+  listings =
+    all.map(((id, saved)) => Listing { id, details: saved.details, stage: saved.stage(now) })
   listings.sorted_by(listing => listing.details.day).reversed()
+}
+
+// The page counts down from `time_left`, so a device whose own clock is wrong still shows the
+// server's hour.
+pub data Overview {
+  id: Text,
+  details: Details,
+  stage: Stage,
+  time_left: time.Milliseconds,
+  may_reword: Bool,
+  may_start: Bool,
+  may_delete: Bool,
+}
+
+export query overview(user: User, now: Now, db: State, id: Text) -> Overview {
+  member = access.member(user)
+  saved = access.contest(db, member, id)
+  stage = saved.stage(now)
+  Overview {
+    id,
+    details: saved.details,
+    stage,
+    time_left: max(0s, (saved.started_at else now) + throwing_time - now),
+    may_reword: access.manager_refusal(member, :reword, stage) is none,
+    may_start: access.manager_refusal(member, :start, stage) is none,
+    may_delete: access.manager_refusal(member, :delete, stage) is none,
+  }
 }
 
 export mutation plan(_: Staff, edit db: State, edit tx: Tx, details: Details) -> Text {
   id = tx.new_id()
   db.contests.insert(id, Contest { details })
   id
+}
+
+export mutation reword(
+  user: User,
+  edit db: State,
+  edit tx: Tx,
+  id: Text,
+  change: Edit<Details>,
+) -> Details {
+  saved = access.contest_to_manage(db, user, id, :reword, tx.now)
+  details = change.over(saved.details)
+  db.contests.put(id, Contest { ..saved, details })
+  details
+}
+
+export mutation start(user: User, edit db: State, edit tx: Tx, id: Text) {
+  saved = access.contest_to_manage(db, user, id, :start, tx.now)
+  db.contests.put(id, Contest { ..saved, started_at: tx.now })
+}
+
+export mutation delete(user: User, edit db: State, edit tx: Tx, id: Text, seen: Seen<Stage>) {
+  saved = access.contest_to_manage(db, user, id, :delete, tx.now)
+  seen.check_unchanged(saved.stage(tx.now))
+  db.contests.remove(id)
 }

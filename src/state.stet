@@ -3,14 +3,20 @@
 import server/members
 import server/saved_state
 import server/store
-import ../share/contest { Details }
+import ../share/contest { Details, Stage, throwing_time }
 import ./roles { Role }
+import ./rules
 
 // A form shows the message that follows each `where`.
 pub type UserName = Text
   where not it.is_blank() and it.char_count() <= 100, "Enter a name of up to 100 characters."
 
-pub data Contest { details: Details }
+pub data Contest { details: Details, started_at: Moment? = none }
+
+pub fn Contest.stage(self, now: Moment) -> Stage {
+  started_at = @started_at else return :planned
+  if now < started_at + throwing_time { :throwing } else { :measuring }
+}
 
 // Every member may see all of these rows, so none is private to an owner.
 pub type State {
@@ -54,5 +60,9 @@ pub State is saved_state.Stored {
     by_manager = contests.all_changes(before.contests, (_, _, _) => tx.role >= Role.manager.rank())
     kept_by_manager = tx.keeps_rule("only a manager runs a contest", by_manager)
     proved require kept_by_manager
+
+    kept_clock =
+      tx.keeps_rule("the clock starts once", rules.clock_starts_once(before, after, tx.now))
+    proved require kept_clock
   }
 }

@@ -1,24 +1,53 @@
 // These tests break each rule in `State.rules` on purpose. The mutations never do, so nothing else
-// would notice if a rule were weakened or removed. The same works for a rule that you add.
-import ./contests { spring }
+// would notice if a rule were weakened or removed.
+import ./studio { spring }
 
-// Returns whether the rules let `user_id` make this edit.
-fn is_allowed(user_id: Str, role: Int = 0, make_edit: fn(edit State)) -> Bool {
-  before = State {}
-  var after = copy before, tx = saved_state.fake_tx(user_id, Moment.epoch(), role)
+const noon = Moment.epoch() + 12h
+
+// It's noon, and there's a contest at each stage, which is also its id.
+fn sample() -> State {
+  var db = State {}
+  db.contests.insert("planned", Contest { details: spring() })
+  db.contests.insert("throwing", started(noon - 1h + 1ms))
+  db.contests.insert("measuring", started(noon - 1h))
+  db
+}
+
+fn started(started_at: Moment?) -> Contest { Contest { details: spring(), started_at } }
+
+table role_of(user_id: Str) -> Role {
+  "meg"      => :manager
+  "newcomer" => :waiting
+  else       => :member
+}
+
+// Returns the name of the rule that stops `user_id` from making this edit to the sample, if any.
+fn broken_by(user_id: Str, make_edit: fn(edit State)) -> Text? {
+  before = sample()
+  var after = copy before, tx = saved_state.fake_tx(user_id, noon, role_of(user_id).rank())
   make_edit(edit after)
   saved_state.run_rules(before, after, edit tx)
-  tx.broken_rule is none  // It's an Error, whose text() is the rule's message, or else its name.
+  tx.broken_rule.map(rule => "{rule.text()}")
 }
 
 test "only a manager can set someone else's name" {
-  expect is_allowed("ann", current => current.names.put("ann", "Ann"))
-  expect not is_allowed("bo", current => current.names.put("ann", "Ann"))
-  expect is_allowed("bo", Role.manager.rank(), current => current.names.put("ann", "Ann"))
+  expect broken_by(each("ann", "meg"), db => db.names.put("ann", "Ann")) is none
+  expect broken_by("bo", db => db.names.put("ann", "Ann"))
+    == "only a manager can set someone else's name"
 }
 
 test "only a manager runs a contest" {
-  planned = Contest { details: spring() }
-  expect is_allowed("meg", Role.manager.rank(), db => db.contests.put("new", planned))
-  expect not is_allowed("ann", db => db.contests.put("new", planned))
+  rule = "only a manager runs a contest"
+  expect broken_by("meg", db => db.contests.put("new", started(none))) is none
+  expect broken_by("ann", db => db.contests.put("new", started(none))) == rule
+  expect broken_by("ann", db => db.contests.put("planned", started(noon))) == rule
+  expect broken_by("ann", db => db.contests.remove("planned")) == rule
+}
+
+test "the clock starts once" {
+  rule = "the clock starts once"
+  expect broken_by("meg", db => db.contests.put("planned", started(noon))) is none
+  expect broken_by("meg", db => db.contests.put("planned", started(noon + 5m))) == rule
+  expect broken_by("meg", db => db.contests.put("measuring", started(noon))) == rule
+  expect broken_by("meg", db => db.contests.put("throwing", started(none))) == rule
 }

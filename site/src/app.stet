@@ -4,6 +4,7 @@ import calls { CallError }
 import site
 import ./layout { Frame, Layout, Porch }
 import ./account_screen
+import ./contest_screen
 import ./home_screen
 import ./people_screen
 import ./reset_screens

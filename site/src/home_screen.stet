@@ -1,40 +1,46 @@
 // The first screen, which lists the studio's contests.
-import editing { Draft }
+import icons { Icon }
 import locale
-import ../../share/contest { Details }
 import ../../src/account
-import ../../src/contests
-import ./layout { Field, Shell }
+import ../../src/contests { Listing }
+import ./contest_forms { PlanDialog }
+import ./layout { Shell }
+import ./stage_panel { StageBadge }
 
 view HomeScreen() at "/" in Shell {
   live listings = await Server.contests.list()
   live me = await Server.account.me()
+  var is_planning = false
 
   <header>
-    <h1>"Contests"</h1>
-  </header>
-  if @listings.is_empty() { <p class="empty">"No contests yet"</p> }
-  <ul class="list">
-    for listing in @listings {
-      <li><h3>{listing.details.title}</h3> {locale.date(listing.details.day)}</li>
+    <hgroup>
+      <h1>"Matching Bowls Throwdown"</h1>
+      <p>"One hour, ten bowls. Your four most alike are the ones that count."</p>
+    </hgroup>
+    if @me.is_manager {
+      <button class="primary" on.click={@is_planning = true}>
+        <Icon name={icons.plus}/>"Plan a contest"
+      </button>
     }
-  </ul>
-  if @me.is_manager { <PlanForm/> }
+  </header>
+  if @listings.is_empty() {
+    <div class="empty">
+      <h2>"No contests yet"</h2>
+      <p>"When a studio manager plans one, it will be here for everyone to enter."</p>
+    </div>
+  }
+  <div class="contest-cards">
+    for listing in @listings { <ContestCard listing={listing}/> }
+  </div>
+  if @is_planning { <PlanDialog on.close={@is_planning = false}/> }
 }
 
-view PlanForm() {
-  var draft = Draft<Details>.blank()
-
-  <form
-    edits={edit @draft}
-    key={1}
-    on.submit={
-      _ = await Server.contests.plan(form)
-      form.reset()
-    }
-  >
-    <Field label="Name" value={edit @draft.title} required/>
-    <Field label="Day" type="date" value={edit @draft.day} required/>
-    <button class="primary">"Announce it"</button>
-  </form>
+view ContestCard(listing: Listing) {
+  <article class="card contest-card">
+    <h2><a class="cover" href="/contests/{listing.id}">{listing.details.title}</a></h2>
+    <p class="row">
+      <span class="muted">{locale.date(listing.details.day)}</span>
+      <StageBadge stage={listing.stage}/>
+    </p>
+  </article>
 }

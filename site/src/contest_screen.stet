@@ -1,0 +1,59 @@
+// One contest, from its announcement to its result.
+import calls
+import icons { Icon }
+import locale
+import router
+import widgets/dialog
+import widgets/menus
+import ../../src/contests { Overview }
+import ./contest_forms { RewordDialog }
+import ./layout { Shell }
+import ./stage_panel { StageBadge, StagePanel }
+
+view ContestScreen(id: Text) at "/contests/{id}" in Shell {
+  live contest = await Server.contests.overview(id)
+
+  <title>{@contest.details.title}</title>
+  <header>
+    <hgroup>
+      <h1>{@contest.details.title}</h1>
+      <p class="row">
+        {locale.date(@contest.details.day, :full)} <StageBadge stage={@contest.stage}/>
+      </p>
+    </hgroup>
+    if @contest.may_reword { <ManageMenu contest={@contest}/> }
+  </header>
+  if not @contest.details.brief.is_blank() { <p class="brief">{@contest.details.brief}</p> }
+  <StagePanel contest={@contest}/>
+}
+
+view ManageMenu(contest: Overview) {
+  live decision = calls.deciding_on(contest.stage)
+  var is_editing = false
+
+  action delete() {
+    skip if running
+
+    question = "Delete {contest.details.title}?"
+    if await dialog.confirm(
+      question,
+      "This can't be undone.",
+      accept: "Delete",
+      is_destructive: true,
+    ) {
+      await Server.contests.delete(contest.id, @decision.seen)
+      router.push("/")
+    }
+  }
+
+  <menus.Menu class="ghost">
+    view label() { <Icon name={icons.settings_2}/>"Manage" }
+    <menus.MenuItem on.click={@is_editing = true}>"Edit details"</menus.MenuItem>
+    if contest.may_delete {
+      <menus.MenuItem on.click={delete()}>"Delete contest"</menus.MenuItem>
+    }
+  </menus.Menu>
+  if @is_editing {
+    <RewordDialog id={contest.id} details={contest.details} on.close={@is_editing = false}/>
+  }
+}

@@ -1,0 +1,30 @@
+// What the scenes share: a studio with a manager, two members and a contest.
+import time
+import server/scenarios { TestClient }
+import ../share/contest { Details }
+import ./contests
+import ./people { invited }
+
+pub fn spring() -> Details {
+  Details { title: "Spring Throwdown", day: time.Date.parse("2027-03-01") else never }
+}
+
+// Meg is the manager, and `id` is the contest's.
+pub data Studio {
+  id: Text,
+  meg: TestClient,
+  meg_id: Text,
+  ann: TestClient,
+  ann_id: Text,
+  bo: TestClient,
+  bo_id: Text,
+}
+
+pub fn planned() -> Studio {
+  (meg, meg_id) = invited("meg", :manager)
+  ((ann, ann_id), (bo, bo_id)) = (invited("ann"), invited("bo"))
+  id = meg.send(Server.contests.plan(spring()))
+  Studio { id, meg, meg_id, ann, ann_id, bo, bo_id }
+}
+
+pub fn Studio.address(self) -> Text { "/contests/{@id}" }
