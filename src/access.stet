@@ -4,7 +4,7 @@ import calls
 import server/backend { User }
 import ../share/contest { Stage }
 import ./roles { Role }
-import ./state { Contest, State }
+import ./state { Contest, EntryKey, State }
 
 // A user who has been let in to the studio. Only `member` makes one, so no export can skip that.
 pub check Member { pub readonly id: Text, pub readonly is_manager: Bool }
@@ -55,6 +55,24 @@ pub fn contest_to_manage(
   saved = contest(db, manager, id)
   refuse_if(manager_refusal(manager, action, saved.stage(now)))
   saved
+}
+
+// ## Entries
+
+// The ids of a contest's potters.
+pub fn potters(db: State, _: Member, contest_id: Str) -> List<Text> {
+  db.entries.all().under(contest_id).keys().map(((_, potter_id)) => potter_id)
+}
+
+pub fn entry_refusal(stage: Stage) -> Str? {
+  if stage is :planned | :throwing { return none }
+  "The hour is over, so it's too late to enter or withdraw."
+}
+
+// Returns the key of the user's own entry, if they may add or remove it.
+pub fn own_entry(db: State, user: User, contest_id: Str, now: Moment) -> EntryKey {
+  refuse_if(entry_refusal(contest(db, member(user), contest_id).stage(now)))
+  (contest_id, user.id)
 }
 
 fn refuse_if(refusal: Str?) {

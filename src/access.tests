@@ -15,6 +15,8 @@ test "each route keeps users apart" with scenarios {
     :shared("/_calls/reset/*"),
     :shared("/_calls/contests/list"),
     :shared("/_calls/contests/overview"),
+    :shared("/_calls/boards/*"),
+    :shared("/_calls/entries/*"),
   ])
 }
 

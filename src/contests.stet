@@ -23,6 +23,8 @@ pub data Overview {
   details: Details,
   stage: Stage,
   time_left: time.Milliseconds,
+  has_entered: Bool,
+  may_change_entry: Bool,
   may_reword: Bool,
   may_start: Bool,
   may_delete: Bool,
@@ -37,6 +39,8 @@ export query overview(user: User, now: Now, db: State, id: Text) -> Overview {
     details: saved.details,
     stage,
     time_left: max(0s, (saved.started_at else now) + throwing_time - now),
+    has_entered: access.potters(db, member, id).has(member.id),
+    may_change_entry: access.entry_refusal(stage) is none,
     may_reword: access.manager_refusal(member, :reword, stage) is none,
     may_start: access.manager_refusal(member, :start, stage) is none,
     may_delete: access.manager_refusal(member, :delete, stage) is none,
@@ -70,5 +74,6 @@ export mutation start(user: User, edit db: State, edit tx: Tx, id: Text) {
 export mutation delete(user: User, edit db: State, edit tx: Tx, id: Text, seen: Seen<Stage>) {
   saved = access.contest_to_manage(db, user, id, :delete, tx.now)
   seen.check_unchanged(saved.stage(tx.now))
+  _ = db.entries.remove_range(:under(id))
   db.contests.remove(id)
 }

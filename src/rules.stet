@@ -12,3 +12,24 @@ pub fn clock_starts_once(before: State, after: State, now: Moment) -> Bool {
     }
   })
 }
+
+// A contest that's deleted takes everyone's entries with it.
+pub fn entries_are_own_and_in_time(before: State, after: State, user_id: Str, now: Moment) -> Bool {
+  after.entries.all_changes(before.entries, ((contest_id, potter_id), _, entry) => {
+    match after.stage_of(contest_id, now) {
+      some(stage) => potter_id == user_id and stage is :planned | :throwing
+      none => entry is none
+    }
+  })
+}
+
+pub fn entries_have_contests(before: State, after: State) -> Bool {
+  after.entries.all_changes(
+    before.entries,
+    ((contest_id, _), _, entry) => entry is none or after.contests.has(contest_id),
+  )
+    and after.contests.all_changes(
+      before.contests,
+      (id, _, contest) => contest is not none or after.entries.count_under(id) == 0,
+    )
+}

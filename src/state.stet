@@ -18,14 +18,24 @@ pub fn Contest.stage(self, now: Moment) -> Stage {
   if now < started_at + throwing_time { :throwing } else { :measuring }
 }
 
+// The contest's id and the potter's.
+pub type EntryKey = (Text, Text)
+
+pub data Entry { entered_at: Moment }
+
 // Every member may see all of these rows, so none is private to an owner.
 pub type State {
   // By user id. Show these to others, and not email addresses.
   pub names: store.Table<Text, UserName> = store.Table(),
   pub contests: store.Table<Text, Contest> = store.Table(),  // by id
+  pub entries: store.Table<EntryKey, Entry> = store.Table(),
 }
 
 pub State is store.Tables
+
+pub fn State.stage_of(self, contest_id: Str, now: Moment) -> Stage? {
+  (try @contests.get(contest_id)).stage(now)
+}
 
 pub const database = saved_state.Database<State>.new()
 
@@ -49,7 +59,7 @@ pub State is saved_state.Stored {
   // nothing is saved. To add a rule, copy one of these, and test it in state.tests.
   fn rules(before: State, after: State, edit tx: saved_state.Tx) {
     // A new table won't compile until it's listed here. Give it a rule, or write `name: _`.
-    State { names, contests } = after
+    State { names, contests, entries } = after
 
     only_own_name = names.all_changes(before.names, (member_id, _, _) => member_id == tx.user_id)
     tx.guard_rule(
@@ -64,5 +74,19 @@ pub State is saved_state.Stored {
     kept_clock =
       tx.keeps_rule("the clock starts once", rules.clock_starts_once(before, after, tx.now))
     proved require kept_clock
+
+    is_member = tx.role >= Role.member.rank()
+    by_member = entries.all_changes(before.entries, (_, _, _) => is_member)
+    kept_by_member = tx.keeps_rule("only members take part", by_member)
+    proved require kept_by_member
+
+    own_entry = rules.entries_are_own_and_in_time(before, after, tx.user_id, tx.now)
+    kept_own_entry = tx.keeps_rule("members enter and withdraw only themselves, in time", own_entry)
+    proved require kept_own_entry
+  }
+
+  // These are true of all the rows, and a release tests them on those that it starts with.
+  fn invariants(before: State, after: State, edit checks: saved_state.Checks) {
+    checks.guard_rule("every entry has its contest", rules.entries_have_contests(before, after))
   }
 }

@@ -3,13 +3,15 @@
 import ./studio { spring }
 
 const noon = Moment.epoch() + 12h
+const entry = Entry { entered_at: noon }
 
-// It's noon, and there's a contest at each stage, which is also its id.
+// It's noon, and there's a contest at each stage, which is also its id. Ann has entered them all.
 fn sample() -> State {
   var db = State {}
   db.contests.insert("planned", Contest { details: spring() })
   db.contests.insert("throwing", started(noon - 1h + 1ms))
   db.contests.insert("measuring", started(noon - 1h))
+  for id in db.contests.all().keys() { db.entries.insert((id, "ann"), entry) }
   db
 }
 
@@ -50,4 +52,21 @@ test "the clock starts once" {
   expect broken_by("meg", db => db.contests.put("planned", started(noon + 5m))) == rule
   expect broken_by("meg", db => db.contests.put("measuring", started(noon))) == rule
   expect broken_by("meg", db => db.contests.put("throwing", started(none))) == rule
+}
+
+test "only members take part" {
+  rule = "only members take part"
+  expect broken_by("newcomer", db => db.entries.put(("planned", "newcomer"), entry)) == rule
+}
+
+test "members enter and withdraw only themselves, in time" {
+  rule = "members enter and withdraw only themselves, in time"
+  expect broken_by("bo", db => db.entries.put((each("planned", "throwing"), "bo"), entry)) is none
+  expect broken_by("bo", db => db.entries.put((each("measuring", "unknown"), "bo"), entry)) == rule
+  expect broken_by("meg", db => db.entries.put(("planned", "bo"), entry)) == rule
+  expect broken_by("meg", db => db.entries.remove(("planned", "ann"))) == rule
+}
+
+test "every entry has its contest" {
+  expect broken_by("meg", db => db.contests.remove("planned")) == "every entry has its contest"
 }

@@ -3,6 +3,7 @@ import time
 import server/scenarios { TestClient }
 import ../share/contest { Details }
 import ./contests
+import ./entries
 import ./people { invited }
 
 pub fn spring() -> Details {
@@ -25,6 +26,15 @@ pub fn planned() -> Studio {
   ((ann, ann_id), (bo, bo_id)) = (invited("ann"), invited("bo"))
   id = meg.send(Server.contests.plan(spring()))
   Studio { id, meg, meg_id, ann, ann_id, bo, bo_id }
+}
+
+// Ann and Bo have entered, and the hour has just begun.
+pub fn throwing() -> Studio {
+  studio = planned()
+  studio.ann.send(Server.entries.enter(studio.id))
+  studio.bo.send(Server.entries.enter(studio.id))
+  studio.meg.send(Server.contests.start(studio.id))
+  studio
 }
 
 pub fn Studio.address(self) -> Text { "/contests/{@id}" }

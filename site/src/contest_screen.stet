@@ -5,13 +5,16 @@ import locale
 import router
 import widgets/dialog
 import widgets/menus
+import ../../src/boards
 import ../../src/contests { Overview }
+import ./board_views { Boards }
 import ./contest_forms { RewordDialog }
 import ./layout { Shell }
 import ./stage_panel { StageBadge, StagePanel }
 
 view ContestScreen(id: Text) at "/contests/{id}" in Shell {
   live contest = await Server.contests.overview(id)
+  live all_boards = await Server.boards.list(id)
 
   <title>{@contest.details.title}</title>
   <header>
@@ -25,6 +28,7 @@ view ContestScreen(id: Text) at "/contests/{id}" in Shell {
   </header>
   if not @contest.details.brief.is_blank() { <p class="brief">{@contest.details.brief}</p> }
   <StagePanel contest={@contest}/>
+  <Boards boards={@all_boards}/>
 }
 
 view ManageMenu(contest: Overview) {

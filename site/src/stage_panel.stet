@@ -3,6 +3,7 @@ import icons { Icon }
 import widgets/dialog
 import ../../share/contest { Stage, throwing_time }
 import ../../src/contests { Overview }
+import ../../src/entries
 
 pub view StageBadge(stage: Stage) {
   <span
@@ -31,11 +32,22 @@ pub view StagePanel(contest: Overview) {
         "Measure each other's bowls until a manager closes the contest."
       </Notice>
     }
+    if contest.may_change_entry { <EntryButton contest={contest}/> }
     if contest.may_start { <StartButton id={contest.id}/> }
   </div>
 }
 
 view Notice(title: Str, children: view()) { <hgroup><h2>{title}</h2><p>children()</p></hgroup> }
+
+view EntryButton(contest: Overview) {
+  if contest.has_entered {
+    <button class="ghost" on.click={await Server.entries.withdraw(contest.id)}>"Withdraw"</button>
+  } else {
+    <button class.primary={not contest.may_start} on.click={await Server.entries.enter(contest.id)}>
+      "Enter the contest"
+    </button>
+  }
+}
 
 view StartButton(id: Text) {
   <button

@@ -1,0 +1,13 @@
+// Entering a contest, and withdrawing. Doing either twice is the same as doing it once.
+import server/backend { Tx, User }
+import ./access
+import ./state { Entry, State }
+
+export mutation enter(user: User, edit db: State, edit tx: Tx, contest_id: Text) {
+  key = access.own_entry(db, user, contest_id, tx.now)
+  if not db.entries.has(key) { db.entries.insert(key, Entry { entered_at: tx.now }) }
+}
+
+export mutation withdraw(user: User, edit db: State, edit tx: Tx, contest_id: Text) {
+  db.entries.remove(access.own_entry(db, user, contest_id, tx.now))
+}
