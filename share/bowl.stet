@@ -1,4 +1,9 @@
-// Measured bowls, and how a set of four is scored.
+// Bowls, and how a set of four is scored.
+
+// A potter's bowls are numbered from 1 in each contest.
+pub data BowlId { contest_id: Text, potter_id: Text, number: Int }
+
+pub fn BowlId.key(self) -> (Text, Text, Int) { (@contest_id, @potter_id, @number) }
 
 pub type Millimeters = Int where 1 <= it <= 999, "Enter whole millimeters, from 1 to 999."
 

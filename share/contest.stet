@@ -2,6 +2,7 @@
 import time
 
 pub const throwing_time = 1h
+pub const max_bowls = 10
 
 // A form shows the message that follows each `where`.
 pub type Title = Text

@@ -9,6 +9,7 @@
   --radius: 10px;
   --background: light-dark(#fdfaf5, #171412);
   --slip: light-dark(#f6ede1, #27211c);
+  --shelf: light-dark(#dcc5a5, #5b4a38);
 }
 
 h1 { font-size: 1.9rem }
@@ -50,3 +51,18 @@ fieldset[name=code] { display: contents }
 .contest-cards { display: grid; gap: 1.25rem; grid-template-columns: repeat(auto-fill, minmax(min(19rem, 100%), 1fr)) }
 .contest-card { display: grid; gap: .5rem; align-content: start }
 .contest-card h2 { font-size: 1.25rem }
+
+.board { display: grid; gap: .75rem }
+.board h3 { font-size: 1.1rem }
+.slots { display: grid; grid-template-columns: repeat(10, minmax(0, 1fr)); row-gap: .75rem; margin: 0; padding: 0; list-style: none }
+.slots > li { margin: 0 }
+.slot { display: grid; grid-template-columns: minmax(0, 1fr); gap: 0; align-content: start; width: 100%; height: 100%; padding: .25rem 0; border-radius: 6px; font-size: .8rem; line-height: 1.35; text-align: center; white-space: nowrap; font-variant-numeric: tabular-nums }
+button.slot:hover { background: var(--slip) }
+.spot { display: grid; align-items: end; justify-items: center; height: 4.25rem; margin-bottom: .3rem; border-bottom: 4px solid var(--shelf) }
+.slot .call { color: var(--primary-text); font-weight: 600 }
+.plus { display: grid; place-items: center; width: 2.5rem; height: 2.5rem; margin-bottom: .5rem; border-radius: 50%; background: var(--primary); color: var(--primary-foreground) }
+
+@media (width < 52rem) {
+  .slots { grid-template-columns: repeat(5, minmax(0, 1fr)) }
+  .spot { height: 3.5rem }
+}

@@ -2,9 +2,10 @@
 // test the user themselves.
 import calls
 import server/backend { User }
-import ../share/contest { Stage }
+import ../share/bowl { BowlId }
+import ../share/contest { Stage, max_bowls }
 import ./roles { Role }
-import ./state { Contest, EntryKey, State }
+import ./state { Bowl, Contest, EntryKey, State }
 
 // A user who has been let in to the studio. Only `member` makes one, so no export can skip that.
 pub check Member { pub readonly id: Text, pub readonly is_manager: Bool }
@@ -64,6 +65,12 @@ pub fn potters(db: State, _: Member, contest_id: Str) -> List<Text> {
   db.entries.all().under(contest_id).keys().map(((_, potter_id)) => potter_id)
 }
 
+pub fn check_entered(db: State, _: Member, contest_id: Str, potter_id: Str) {
+  if not db.entries.has((contest_id, potter_id)) {
+    fail calls.not_found("That potter isn't in this contest. They may have withdrawn.")
+  }
+}
+
 pub fn entry_refusal(stage: Stage) -> Str? {
   if stage is :planned | :throwing { return none }
   "The hour is over, so it's too late to enter or withdraw."
@@ -73,6 +80,50 @@ pub fn entry_refusal(stage: Stage) -> Str? {
 pub fn own_entry(db: State, user: User, contest_id: Str, now: Moment) -> EntryKey {
   refuse_if(entry_refusal(contest(db, member(user), contest_id).stage(now)))
   (contest_id, user.id)
+}
+
+// ## Bowls
+
+// A potter's bowls with their numbers, in order.
+pub fn bowls(db: State, _: Member, contest_id: Str, potter_id: Str) -> List<(Int, Bowl)> {
+  db.bowls.all().under((contest_id, potter_id)).map(row => (row.key().2, row.value()))
+}
+
+// Any member may count a bowl, since its potter's hands are full of clay.
+pub fn count_refusal(stage: Stage, number: Int) -> Str? {
+  if number > max_bowls { return "A potter can throw ten bowls at most." }
+  outside_the_hour(stage)
+}
+
+table outside_the_hour(stage: Stage) -> Str? {
+  :planned   => "The clock hasn't been started yet."
+  :throwing  => none
+  :measuring => "The hour is over, so bowls can't be added or taken back."
+}
+
+pub fn check_may_count(db: State, user: User, id: BowlId, now: Moment) {
+  counter = member(user)
+  refuse_if(count_refusal(contest(db, counter, id.contest_id).stage(now), id.number))
+  check_entered(db, counter, id.contest_id, id.potter_id)
+}
+
+pub fn take_back_refusal(member: Member, stage: Stage, potter_id: Str, saved: Bowl) -> Str? {
+  if member.id != potter_id and member.id != saved.counted_by {
+    return "Only its potter, or whoever counted it, can take a bowl back."
+  }
+
+  outside_the_hour(stage)
+}
+
+pub fn check_may_take_back(db: State, user: User, id: BowlId, now: Moment) {
+  taker = member(user)
+  stage = contest(db, taker, id.contest_id).stage(now)
+  refuse_if(take_back_refusal(taker, stage, id.potter_id, saved_bowl(db, id)))
+}
+
+fn saved_bowl(db: State, id: BowlId) -> Bowl {
+  db.bowls.get(id.key())
+    else fail calls.not_found("There's no such bowl. It may have been taken back.")
 }
 
 fn refuse_if(refusal: Str?) {

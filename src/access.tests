@@ -16,6 +16,7 @@ test "each route keeps users apart" with scenarios {
     :shared("/_calls/contests/list"),
     :shared("/_calls/contests/overview"),
     :shared("/_calls/boards/*"),
+    :shared("/_calls/bowls/*"),
     :shared("/_calls/entries/*"),
   ])
 }

@@ -1,22 +1,47 @@
 // Each potter's ware board, which is where their bowls go as they come off the wheel.
 import extra/text_order
-import server/backend { User }
-import ./access
+import server/backend { Now, User }
+import ../share/bowl { BowlId }
+import ../share/contest { Stage }
+import ./access { Member }
 import ./account
 import ./state { State }
 
-pub data Board { contest_id: Text, key potter_id: Text, name: Text, is_own: Bool }
+pub data BoardBowl { id: BowlId }
+
+// `to_count` and `to_take_back` are none unless the member may do that.
+pub data Board {
+  key potter_id: Text,
+  name: Text,
+  is_own: Bool,
+  bowls: List<BoardBowl>,
+  to_count: BowlId?,
+  to_take_back: BowlId?,
+}
 
 // The member's own board comes first, and the rest are in order of name.
-export query list(user: User, db: State, contest_id: Text) -> List<Board> {
+export query list(user: User, now: Now, db: State, contest_id: Text) -> List<Board> {
   member = access.member(user)
-  var boards = access.potters(db, member, contest_id).map(potter_id => Board {
-    contest_id,
+  stage = access.contest(db, member, contest_id).stage(now)
+  potters = access.potters(db, member, contest_id)
+  var boards = potters.map(potter_id => board_of(db, member, stage, contest_id, potter_id))
+  text_order.sort_by(edit boards, board => board.name)
+  boards.sorted_by(board => not board.is_own)
+}
+
+fn board_of(db: State, member: Member, stage: Stage, contest_id: Str, potter_id: Str) -> Board {
+  bowls = access.bowls(db, member, contest_id, potter_id)
+  last = BowlId { contest_id, potter_id, number: bowls.size }
+  next = BowlId { contest_id, potter_id, number: bowls.size + 1 }
+  may_take_back = bowls.last() is some((_, saved))
+    and access.take_back_refusal(member, stage, potter_id, saved) is none
+
+  Board {
     potter_id,
     name: account.name_of(db, potter_id),
     is_own: potter_id == member.id,
-  })
-
-  text_order.sort_by(edit boards, board => board.name)
-  boards.sorted_by(board => not board.is_own)
+    bowls: bowls.map(((number, _)) => BoardBowl { id: BowlId { contest_id, potter_id, number } }),
+    to_count: if access.count_refusal(stage, next.number) is none { next } else { none },
+    to_take_back: if may_take_back { last } else { none },
+  }
 }

@@ -23,8 +23,8 @@ pub data Overview {
   details: Details,
   stage: Stage,
   time_left: time.Milliseconds,
-  has_entered: Bool,
-  may_change_entry: Bool,
+  may_enter: Bool,
+  may_withdraw: Bool,
   may_reword: Bool,
   may_start: Bool,
   may_delete: Bool,
@@ -34,16 +34,19 @@ export query overview(user: User, now: Now, db: State, id: Text) -> Overview {
   member = access.member(user)
   saved = access.contest(db, member, id)
   stage = saved.stage(now)
+  has_entered = access.potters(db, member, id).has(member.id)
+  may_change_entry = access.entry_refusal(stage) is none
   Overview {
     id,
     details: saved.details,
     stage,
     time_left: max(0s, (saved.started_at else now) + throwing_time - now),
-    has_entered: access.potters(db, member, id).has(member.id),
-    may_change_entry: access.entry_refusal(stage) is none,
+    may_enter: may_change_entry and not has_entered,
+    may_withdraw: may_change_entry and has_entered and db.bowls.count_under((id, member.id)) == 0,
     may_reword: access.manager_refusal(member, :reword, stage) is none,
     may_start: access.manager_refusal(member, :start, stage) is none,
-    may_delete: access.manager_refusal(member, :delete, stage) is none,
+    may_delete: access.manager_refusal(member, :delete, stage) is none
+      and db.bowls.count_under(id) == 0,
   }
 }
 
@@ -73,6 +76,10 @@ export mutation start(user: User, edit db: State, edit tx: Tx, id: Text) {
 
 export mutation delete(user: User, edit db: State, edit tx: Tx, id: Text, seen: Seen<Stage>) {
   saved = access.contest_to_manage(db, user, id, :delete, tx.now)
+  if db.bowls.count_under(id) > 0 {
+    fail calls.invalid("Bowls have been thrown in this contest, so it can't be deleted.")
+  }
+
   seen.check_unchanged(saved.stage(tx.now))
   _ = db.entries.remove_range(:under(id))
   db.contests.remove(id)

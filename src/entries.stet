@@ -1,4 +1,5 @@
 // Entering a contest, and withdrawing. Doing either twice is the same as doing it once.
+import calls
 import server/backend { Tx, User }
 import ./access
 import ./state { Entry, State }
@@ -9,5 +10,10 @@ export mutation enter(user: User, edit db: State, edit tx: Tx, contest_id: Text)
 }
 
 export mutation withdraw(user: User, edit db: State, edit tx: Tx, contest_id: Text) {
-  db.entries.remove(access.own_entry(db, user, contest_id, tx.now))
+  key = access.own_entry(db, user, contest_id, tx.now)
+  if db.bowls.count_under(key) > 0 {
+    fail calls.invalid("You have bowls in this contest, so you can't withdraw.")
+  }
+
+  db.entries.remove(key)
 }

@@ -4,6 +4,7 @@ import server/http
 import ./account
 import ./account_mail
 import ./boards
+import ./bowls
 import ./contests
 import ./entries
 import ./people
@@ -21,6 +22,7 @@ pub fn config() -> http.Config {
 pub fn add(edit router: backend.Router) {
   account.add_routes(edit router)
   boards.add_routes(edit router)
+  bowls.add_routes(edit router)
   contests.add_routes(edit router)
   entries.add_routes(edit router)
   people.add_routes(edit router)

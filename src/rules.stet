@@ -33,3 +33,32 @@ pub fn entries_have_contests(before: State, after: State) -> Bool {
       (id, _, contest) => contest is not none or after.entries.count_under(id) == 0,
     )
 }
+
+pub fn bowls_have_entries(before: State, after: State) -> Bool {
+  after.bowls.all_changes(
+    before.bowls,
+    ((contest_id, potter_id, _), _, bowl) => bowl is none
+      or after.entries.has((contest_id, potter_id)),
+  )
+    and after.entries.all_changes(
+      before.entries,
+      (key, _, entry) => entry is not none or after.bowls.count_under(key) == 0,
+    )
+}
+
+// A bowl's number is part of its key, so no two of a potter's bowls share one.
+pub fn bowls_are_numbered_to_ten(before: State, after: State) -> Bool {
+  after.bowls.all_changes(
+    before.bowls,
+    ((_, _, number), was, _) => was is not none or 1 <= number <= 10,
+  )
+}
+
+// This covers taking one back too. It reads the clock for itself, so that it would catch a mistake
+// in `Contest.stage`.
+pub fn bowls_are_counted_in_the_hour(before: State, after: State, now: Moment) -> Bool {
+  after.bowls.all_changes(before.bowls, ((contest_id, _, _), was, bowl) => {
+    if was is not none and bowl is not none { return true }
+    before.contests.get(contest_id)?.started_at is some(started_at) and now < started_at + 1h
+  })
+}

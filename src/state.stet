@@ -23,12 +23,18 @@ pub type EntryKey = (Text, Text)
 
 pub data Entry { entered_at: Moment }
 
+// The contest's id, the potter's, and the bowl's number.
+pub type BowlKey = (Text, Text, Int)
+
+pub data Bowl { counted_by: Text }
+
 // Every member may see all of these rows, so none is private to an owner.
 pub type State {
   // By user id. Show these to others, and not email addresses.
   pub names: store.Table<Text, UserName> = store.Table(),
   pub contests: store.Table<Text, Contest> = store.Table(),  // by id
   pub entries: store.Table<EntryKey, Entry> = store.Table(),
+  pub bowls: store.Table<BowlKey, Bowl> = store.Table(),
 }
 
 pub State is store.Tables
@@ -59,7 +65,7 @@ pub State is saved_state.Stored {
   // nothing is saved. To add a rule, copy one of these, and test it in state.tests.
   fn rules(before: State, after: State, edit tx: saved_state.Tx) {
     // A new table won't compile until it's listed here. Give it a rule, or write `name: _`.
-    State { names, contests, entries } = after
+    State { names, contests, entries, bowls } = after
 
     only_own_name = names.all_changes(before.names, (member_id, _, _) => member_id == tx.user_id)
     tx.guard_rule(
@@ -77,16 +83,31 @@ pub State is saved_state.Stored {
 
     is_member = tx.role >= Role.member.rank()
     by_member = entries.all_changes(before.entries, (_, _, _) => is_member)
+      and bowls.all_changes(before.bowls, (_, _, _) => is_member)
     kept_by_member = tx.keeps_rule("only members take part", by_member)
     proved require kept_by_member
 
     own_entry = rules.entries_are_own_and_in_time(before, after, tx.user_id, tx.now)
     kept_own_entry = tx.keeps_rule("members enter and withdraw only themselves, in time", own_entry)
     proved require kept_own_entry
+
+    in_the_hour = rules.bowls_are_counted_in_the_hour(before, after, tx.now)
+    kept_the_hour = tx.keeps_rule("bowls are only counted during the hour", in_the_hour)
+    proved require kept_the_hour
   }
 
   // These are true of all the rows, and a release tests them on those that it starts with.
   fn invariants(before: State, after: State, edit checks: saved_state.Checks) {
-    checks.guard_rule("every entry has its contest", rules.entries_have_contests(before, after))
+    at_most_ten = rules.bowls_are_numbered_to_ten(before, after)
+    kept_at_most_ten = checks.keeps_rule("a potter has at most ten bowls", at_most_ten)
+    proved require kept_at_most_ten
+
+    has_contest = rules.entries_have_contests(before, after)
+    kept_contests = checks.keeps_rule("every entry has its contest", has_contest)
+    proved require kept_contests
+
+    has_entry = rules.bowls_have_entries(before, after)
+    kept_entries = checks.keeps_rule("every bowl's potter has entered", has_entry)
+    proved require kept_entries
   }
 }

@@ -3,15 +3,21 @@
 import ./studio { spring }
 
 const noon = Moment.epoch() + 12h
+const fresh = Bowl { counted_by: "ann" }
 const entry = Entry { entered_at: noon }
 
-// It's noon, and there's a contest at each stage, which is also its id. Ann has entered them all.
+// It's noon, and there's a contest at each stage, which is also its id. Ann has entered them all,
+// and has one bowl in each that has started.
 fn sample() -> State {
   var db = State {}
   db.contests.insert("planned", Contest { details: spring() })
   db.contests.insert("throwing", started(noon - 1h + 1ms))
   db.contests.insert("measuring", started(noon - 1h))
-  for id in db.contests.all().keys() { db.entries.insert((id, "ann"), entry) }
+  for id in db.contests.all().keys() {
+    db.entries.insert((id, "ann"), entry)
+    if id != "planned" { db.bowls.insert((id, "ann", 1), fresh) }
+  }
+
   db
 }
 
@@ -57,6 +63,7 @@ test "the clock starts once" {
 test "only members take part" {
   rule = "only members take part"
   expect broken_by("newcomer", db => db.entries.put(("planned", "newcomer"), entry)) == rule
+  expect broken_by("newcomer", db => db.bowls.put(("throwing", "ann", 2), fresh)) == rule
 }
 
 test "members enter and withdraw only themselves, in time" {
@@ -69,4 +76,24 @@ test "members enter and withdraw only themselves, in time" {
 
 test "every entry has its contest" {
   expect broken_by("meg", db => db.contests.remove("planned")) == "every entry has its contest"
+}
+
+test "bowls are only counted during the hour" {
+  rule = "bowls are only counted during the hour"
+  expect broken_by("ann", db => db.bowls.put(("throwing", "ann", 2), fresh)) is none
+  expect broken_by("meg", db => db.bowls.put((each("planned", "measuring"), "ann", 2), fresh))
+    == rule
+  expect broken_by("ann", db => db.bowls.remove(("measuring", "ann", 1))) == rule
+}
+
+test "a potter has at most ten bowls" {
+  expect broken_by("ann", db => db.bowls.put(("throwing", "ann", 10), fresh)) is none
+  expect broken_by("ann", db => db.bowls.put(("throwing", "ann", each(0, 11)), fresh))
+    == "a potter has at most ten bowls"
+}
+
+test "every bowl's potter has entered" {
+  rule = "every bowl's potter has entered"
+  expect broken_by("bo", db => db.bowls.put(("throwing", "bo", 1), fresh)) == rule
+  expect broken_by("ann", db => db.entries.remove(("throwing", "ann"))) == rule
 }

@@ -2,6 +2,7 @@
 import time
 import server/scenarios { TestClient }
 import ../share/contest { Details }
+import ../share/bowl { BowlId }
 import ./contests
 import ./entries
 import ./people { invited }
@@ -38,3 +39,7 @@ pub fn throwing() -> Studio {
 }
 
 pub fn Studio.address(self) -> Text { "/contests/{@id}" }
+
+pub fn Studio.anns(self, number: Int) -> BowlId {
+  BowlId { contest_id: @id, potter_id: @ann_id, number }
+}

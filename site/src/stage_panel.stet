@@ -32,7 +32,7 @@ pub view StagePanel(contest: Overview) {
         "Measure each other's bowls until a manager closes the contest."
       </Notice>
     }
-    if contest.may_change_entry { <EntryButton contest={contest}/> }
+    <EntryButton contest={contest}/>
     if contest.may_start { <StartButton id={contest.id}/> }
   </div>
 }
@@ -40,9 +40,9 @@ pub view StagePanel(contest: Overview) {
 view Notice(title: Str, children: view()) { <hgroup><h2>{title}</h2><p>children()</p></hgroup> }
 
 view EntryButton(contest: Overview) {
-  if contest.has_entered {
+  if contest.may_withdraw {
     <button class="ghost" on.click={await Server.entries.withdraw(contest.id)}>"Withdraw"</button>
-  } else {
+  } else if contest.may_enter {
     <button class.primary={not contest.may_start} on.click={await Server.entries.enter(contest.id)}>
       "Enter the contest"
     </button>

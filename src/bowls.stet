@@ -1,0 +1,29 @@
+// Counting bowls as they come off the wheel.
+import calls
+import server/backend { Tx, User }
+import ../share/bowl { BowlId }
+import ./access
+import ./state { Bowl, State }
+
+// The caller says which number the bowl gets, so if two people count the same bowl, it's only added
+// once.
+export mutation count(user: User, edit db: State, edit tx: Tx, id: BowlId) {
+  access.check_may_count(db, user, id, tx.now)
+  if db.bowls.has(id.key()) {
+    fail calls.invalid("Bowl {id.number} has already been counted.")
+  }
+
+  counted = db.bowls.count_under((id.contest_id, id.potter_id))
+  if id.number != counted + 1 { fail calls.invalid("The next bowl is number {counted + 1}.") }
+  db.bowls.insert(id.key(), Bowl { counted_by: user.id })
+}
+
+// This undoes a slip of the finger. Only the last bowl can go, so that none is ever renumbered.
+export mutation take_back(user: User, edit db: State, edit tx: Tx, id: BowlId) {
+  access.check_may_take_back(db, user, id, tx.now)
+  if id.number != db.bowls.count_under((id.contest_id, id.potter_id)) {
+    fail calls.invalid("Only a potter's last bowl can be taken back.")
+  }
+
+  db.bowls.remove(id.key())
+}
