@@ -7,6 +7,8 @@ pub fn BowlId.key(self) -> (Text, Text, Int) { (@contest_id, @potter_id, @number
 
 pub type Millimeters = Int where 1 <= it <= 999, "Enter whole millimeters, from 1 to 999."
 
+pub data Measurement { height: Millimeters, width: Millimeters }
+
 pub data MeasuredBowl { key number: Int, height: Millimeters, width: Millimeters }
 
 pub data MatchingSet { bowls: [MeasuredBowl; 4] }

@@ -10,6 +10,7 @@
   --background: light-dark(#fdfaf5, #171412);
   --slip: light-dark(#f6ede1, #27211c);
   --shelf: light-dark(#dcc5a5, #5b4a38);
+  --clay: light-dark(#a5502b, #e39a73);
 }
 
 h1 { font-size: 1.9rem }
@@ -52,6 +53,10 @@ fieldset[name=code] { display: contents }
 .contest-card { display: grid; gap: .5rem; align-content: start }
 .contest-card h2 { font-size: 1.25rem }
 
+.outline { display: block; overflow: visible }
+.bowl { fill: var(--clay); fill-opacity: .2; stroke: var(--clay); stroke-width: 1.5px; stroke-linejoin: round; vector-effect: non-scaling-stroke }
+.bowl.unmeasured { fill: none; stroke: var(--muted-foreground); stroke-dasharray: 3 4 }
+
 .board { display: grid; gap: .75rem }
 .board h3 { font-size: 1.1rem }
 .slots { display: grid; grid-template-columns: repeat(10, minmax(0, 1fr)); row-gap: .75rem; margin: 0; padding: 0; list-style: none }
@@ -61,6 +66,10 @@ button.slot:hover { background: var(--slip) }
 .spot { display: grid; align-items: end; justify-items: center; height: 4.25rem; margin-bottom: .3rem; border-bottom: 4px solid var(--shelf) }
 .slot .call { color: var(--primary-text); font-weight: 600 }
 .plus { display: grid; place-items: center; width: 2.5rem; height: 2.5rem; margin-bottom: .5rem; border-radius: 50%; background: var(--primary); color: var(--primary-foreground) }
+
+.spot .outline { width: 94%; max-height: 3.25rem }
+.preview { border-bottom: 4px solid var(--shelf) }
+.preview .outline { width: 100%; height: 7rem }
 
 @media (width < 52rem) {
   .slots { grid-template-columns: repeat(5, minmax(0, 1fr)) }

@@ -112,6 +112,7 @@ pub fn take_back_refusal(member: Member, stage: Stage, potter_id: Str, saved: Bo
     return "Only its potter, or whoever counted it, can take a bowl back."
   }
 
+  if not saved.readings.is_empty() { return "That bowl has been measured, so it has to stay." }
   outside_the_hour(stage)
 }
 
@@ -119,6 +120,23 @@ pub fn check_may_take_back(db: State, user: User, id: BowlId, now: Moment) {
   taker = member(user)
   stage = contest(db, taker, id.contest_id).stage(now)
   refuse_if(take_back_refusal(taker, stage, id.potter_id, saved_bowl(db, id)))
+}
+
+// This covers entering a measurement, correcting one and clearing one.
+pub fn measure_refusal(member: Member, potter_id: Str) -> Str? {
+  // The rules would all hold if nobody could measure anything, so this says who can too.
+  claim (result is none) == (member.id != potter_id)
+
+  if member.id == potter_id {
+    return "You can't measure your own bowls. Ask another member."
+  }
+
+  none
+}
+
+pub fn bowl_to_measure(db: State, user: User, id: BowlId) -> Bowl {
+  refuse_if(measure_refusal(member(user), id.potter_id))
+  saved_bowl(db, id)
 }
 
 fn saved_bowl(db: State, id: BowlId) -> Bowl {

@@ -1,13 +1,13 @@
 // Each potter's ware board, which is where their bowls go as they come off the wheel.
 import extra/text_order
 import server/backend { Now, User }
-import ../share/bowl { BowlId }
+import ../share/bowl { BowlId, Measurement }
 import ../share/contest { Stage }
 import ./access { Member }
 import ./account
 import ./state { State }
 
-pub data BoardBowl { id: BowlId }
+pub data BoardBowl { id: BowlId, size: Measurement? }
 
 // `to_count` and `to_take_back` are none unless the member may do that.
 pub data Board {
@@ -15,6 +15,7 @@ pub data Board {
   name: Text,
   is_own: Bool,
   bowls: List<BoardBowl>,
+  may_measure: Bool,
   to_count: BowlId?,
   to_take_back: BowlId?,
 }
@@ -40,7 +41,11 @@ fn board_of(db: State, member: Member, stage: Stage, contest_id: Str, potter_id:
     potter_id,
     name: account.name_of(db, potter_id),
     is_own: potter_id == member.id,
-    bowls: bowls.map(((number, _)) => BoardBowl { id: BowlId { contest_id, potter_id, number } }),
+    bowls: bowls.map(((number, saved)) => BoardBowl {
+      id: BowlId { contest_id, potter_id, number },
+      size: saved.size(),
+    }),
+    may_measure: access.measure_refusal(member, potter_id) is none,
     to_count: if access.count_refusal(stage, next.number) is none { next } else { none },
     to_take_back: if may_take_back { last } else { none },
   }

@@ -1,9 +1,9 @@
-// Counting bowls as they come off the wheel.
-import calls
+// Counting bowls as they come off the wheel, and measuring them.
+import calls { Edit, Seen }
 import server/backend { Tx, User }
-import ../share/bowl { BowlId }
+import ../share/bowl { BowlId, Measurement }
 import ./access
-import ./state { Bowl, State }
+import ./state { Bowl, Reading, State }
 
 // The caller says which number the bowl gets, so if two people count the same bowl, it's only added
 // once.
@@ -26,4 +26,37 @@ export mutation take_back(user: User, edit db: State, edit tx: Tx, id: BowlId) {
   }
 
   db.bowls.remove(id.key())
+}
+
+// Enters a size or corrects one. If someone else has measured the bowl meanwhile, the form shows
+// their figures and asks which to keep.
+export mutation measure(
+  user: User,
+  edit db: State,
+  edit tx: Tx,
+  id: BowlId,
+  change: Edit<Measurement?>,
+) -> Measurement? {
+  var saved = access.bowl_to_measure(db, user, id)
+  size = change.over(saved.size()) else fail calls.invalid("Enter the bowl's height and width.")
+  if saved.size() != size {
+    saved.readings.push(Reading { size, measurer_id: user.id, at: tx.now })
+    db.bowls.put(id.key(), saved)
+  }
+
+  size
+}
+
+// This is for a size that was entered for the wrong bowl.
+export mutation clear(
+  user: User,
+  edit db: State,
+  edit tx: Tx,
+  id: BowlId,
+  seen: Seen<Measurement>,
+) {
+  var saved = access.bowl_to_measure(db, user, id)
+  seen.check_unchanged(saved.size() else return)
+  saved.readings.push(Reading { size: none, measurer_id: user.id, at: tx.now })
+  db.bowls.put(id.key(), saved)
 }

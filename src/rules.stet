@@ -2,6 +2,23 @@
 // the State after it.
 import ./state { State }
 
+// This also stops a potter from adding a bowl that's already measured, or removing one.
+pub fn own_readings_are_untouched(before: State, after: State, user_id: Str) -> Bool {
+  after.bowls.all_changes(before.bowls, ((_, potter_id, _), was, bowl) => {
+    potter_id != user_id or (bowl?.readings else []) == (was?.readings else [])
+  })
+}
+
+// All that a change can do to a bowl's readings is add one at the end, in the user's own name.
+pub fn readings_are_signed_and_kept(before: State, after: State, user_id: Str) -> Bool {
+  after.bowls.all_changes(before.bowls, (_, was, bowl) => {
+    (earlier, readings) = (was?.readings else [], bowl?.readings else [])
+    if readings == earlier { return true }
+    added = readings.last() else return false
+    added.measurer_id == user_id and readings[..readings.size - 1] == earlier
+  })
+}
+
 // A clock can only be started at the present moment, and then never changes.
 pub fn clock_starts_once(before: State, after: State, now: Moment) -> Bool {
   after.contests.all_changes(before.contests, (_, was, changed) => {
@@ -34,10 +51,11 @@ pub fn entries_have_contests(before: State, after: State) -> Bool {
     )
 }
 
+// A bowl's key names its entry, so only adding a bowl or removing an entry can break this.
 pub fn bowls_have_entries(before: State, after: State) -> Bool {
   after.bowls.all_changes(
     before.bowls,
-    ((contest_id, potter_id, _), _, bowl) => bowl is none
+    ((contest_id, potter_id, _), was, _) => was is not none
       or after.entries.has((contest_id, potter_id)),
   )
     and after.entries.all_changes(

@@ -3,6 +3,7 @@
 import server/members
 import server/saved_state
 import server/store
+import ../share/bowl { Measurement }
 import ../share/contest { Details, Stage, throwing_time }
 import ./roles { Role }
 import ./rules
@@ -26,7 +27,13 @@ pub data Entry { entered_at: Moment }
 // The contest's id, the potter's, and the bowl's number.
 pub type BowlKey = (Text, Text, Int)
 
-pub data Bowl { counted_by: Text }
+// One person's word on a bowl's size. A reading with no size clears the one before it.
+pub data Reading { size: Measurement?, measurer_id: Text, at: Moment }
+
+// The readings are in order, and the last one counts.
+pub data Bowl { counted_by: Text, readings: List<Reading> = [] }
+
+pub fn Bowl.size(self) -> Measurement? { (try @readings.last()).size }
 
 // Every member may see all of these rows, so none is private to an owner.
 pub type State {
@@ -94,6 +101,14 @@ pub State is saved_state.Stored {
     in_the_hour = rules.bowls_are_counted_in_the_hour(before, after, tx.now)
     kept_the_hour = tx.keeps_rule("bowls are only counted during the hour", in_the_hour)
     proved require kept_the_hour
+
+    not_own = rules.own_readings_are_untouched(before, after, tx.user_id)
+    kept_not_own = tx.keeps_rule("nobody measures their own bowl", not_own)
+    proved require kept_not_own
+
+    are_signed = rules.readings_are_signed_and_kept(before, after, tx.user_id)
+    kept_signed = tx.keeps_rule("every measurement is signed, and is never erased", are_signed)
+    proved require kept_signed
   }
 
   // These are true of all the rows, and a release tests them on those that it starts with.

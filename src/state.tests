@@ -7,7 +7,7 @@ const fresh = Bowl { counted_by: "ann" }
 const entry = Entry { entered_at: noon }
 
 // It's noon, and there's a contest at each stage, which is also its id. Ann has entered them all,
-// and has one bowl in each that has started.
+// and has one bowl in each that has started, which Bo has measured.
 fn sample() -> State {
   var db = State {}
   db.contests.insert("planned", Contest { details: spring() })
@@ -15,13 +15,18 @@ fn sample() -> State {
   db.contests.insert("measuring", started(noon - 1h))
   for id in db.contests.all().keys() {
     db.entries.insert((id, "ann"), entry)
-    if id != "planned" { db.bowls.insert((id, "ann", 1), fresh) }
+    if id != "planned" { db.bowls.insert((id, "ann", 1), measured_by(["bo"])) }
   }
 
   db
 }
 
 fn started(started_at: Moment?) -> Contest { Contest { details: spring(), started_at } }
+
+fn measured_by(measurers: [Str]) -> Bowl {
+  size = Measurement { height: 70, width: 140 }
+  Bowl { ..fresh, readings: measurers.map(measurer_id => Reading { size, measurer_id, at: noon }) }
+}
 
 table role_of(user_id: Str) -> Role {
   "meg"      => :manager
@@ -83,7 +88,7 @@ test "bowls are only counted during the hour" {
   expect broken_by("ann", db => db.bowls.put(("throwing", "ann", 2), fresh)) is none
   expect broken_by("meg", db => db.bowls.put((each("planned", "measuring"), "ann", 2), fresh))
     == rule
-  expect broken_by("ann", db => db.bowls.remove(("measuring", "ann", 1))) == rule
+  expect broken_by("bo", db => db.bowls.remove(("measuring", "ann", 1))) == rule
 }
 
 test "a potter has at most ten bowls" {
@@ -96,4 +101,22 @@ test "every bowl's potter has entered" {
   rule = "every bowl's potter has entered"
   expect broken_by("bo", db => db.bowls.put(("throwing", "bo", 1), fresh)) == rule
   expect broken_by("ann", db => db.entries.remove(("throwing", "ann"))) == rule
+}
+
+test "nobody measures their own bowl" {
+  rule = "nobody measures their own bowl"
+  expect broken_by("ann", db => db.bowls.put(("throwing", "ann", 1), measured_by(["bo", "ann"])))
+    == rule
+  expect broken_by("ann", db => db.bowls.put(("throwing", "ann", 2), measured_by(["bo"]))) == rule
+  expect broken_by("ann", db => db.bowls.put(("throwing", "ann", 1), fresh)) == rule
+  expect broken_by("ann", db => db.bowls.remove(("throwing", "ann", 1))) == rule
+}
+
+test "every measurement is signed, and is never erased" {
+  rule = "every measurement is signed, and is never erased"
+  key: BowlKey = ("throwing", "ann", 1)
+  expect broken_by("meg", db => db.bowls.put(key, measured_by(["bo", "meg"]))) is none
+  expect broken_by("meg", db => db.bowls.put(key, measured_by(["bo", "bo"]))) == rule
+  expect broken_by("meg", db => db.bowls.put(key, measured_by(["meg"]))) == rule
+  expect broken_by("meg", db => db.bowls.remove(key)) == rule
 }

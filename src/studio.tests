@@ -1,8 +1,10 @@
 // What the scenes share: a studio with a manager, two members and a contest.
+import calls { Edit }
 import time
 import server/scenarios { TestClient }
 import ../share/contest { Details }
-import ../share/bowl { BowlId }
+import ../share/bowl { BowlId, Measurement, Millimeters }
+import ./bowls
 import ./contests
 import ./entries
 import ./people { invited }
@@ -42,4 +44,17 @@ pub fn Studio.address(self) -> Text { "/contests/{@id}" }
 
 pub fn Studio.anns(self, number: Int) -> BowlId {
   BowlId { contest_id: @id, potter_id: @ann_id, number }
+}
+
+pub fn size(height: Millimeters, width: Millimeters) -> Measurement {
+  Measurement { height, width }
+}
+
+// Has Meg count and measure a potter's first bowls. Each size is a height and a width.
+pub fn Studio.throw(self, potter_id: Str, sizes: [(Millimeters, Millimeters)]) {
+  for position, (height, width) in sizes {
+    id = BowlId { contest_id: @id, potter_id, number: position + 1 }
+    @meg.send(Server.bowls.count(id))
+    _ = @meg.send(Server.bowls.measure(id, Edit.of(none, some(size(height, width)))))
+  }
 }

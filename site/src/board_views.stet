@@ -5,27 +5,36 @@ import ../../share/bowl { BowlId }
 import ../../share/contest { max_bowls }
 import ../../src/boards { Board, BoardBowl }
 import ../../src/bowls
+import ./measure_dialog { MeasureDialog }
+import ./outlines { Outline, Scale }
 
 pub view Boards(boards: [Board]) {
+  live scale = Scale.fitting(boards.flat_map(board => board.bowls.filter_map(bowl => bowl.size)))
+
   if boards.is_empty() { <p class="empty">"Nobody has entered."</p> }
   <div class="stack">
-    for board in boards { <WareBoard board={board}/> }
+    for board in boards { <WareBoard board={board} scale={@scale}/> }
   </div>
 }
 
-view WareBoard(board: Board) {
+view WareBoard(board: Board, scale: Scale) {
+  var open_position: Int? = none
+
   <article class="card board">
     <div class="row">
       <Avatar name={board.name}/>
       <h3>{board.name}</h3>
       if board.is_own { <span class="badge">"You"</span> }
+      <span class="muted tally">
+        "{board.bowls.size} thrown, {board.bowls.count(bowl => bowl.size is not none)} measured"
+      </span>
       if board.to_take_back is some(id) { <TakeBackButton id={id} name={board.name}/> }
     </div>
     <ol class="slots">
       for position in 0..max_bowls {
         <li>
           if board.bowls.get(position) is some(bowl) {
-            <BowlSlot bowl={bowl}/>
+            <BowlSlot board={board} bowl={bowl} scale={scale} on.open={@open_position = position}/>
           } else if board.to_count is some(id) and id.number == position + 1 {
             <CountButton id={id} name={board.name}/>
           } else {
@@ -34,11 +43,44 @@ view WareBoard(board: Board) {
         </li>
       }
     </ol>
+    if @open_position is some(position) and board.bowls.get(position) is some(bowl) {
+      <MeasureDialog
+        key={position}
+        bowl={bowl}
+        name={board.name}
+        scale={scale}
+        on.close={@open_position = none}
+      />
+    }
   </article>
 }
 
-view BowlSlot(bowl: BoardBowl) {
-  <div class="slot thrown"><span class="spot"></span><b>"Bowl {bowl.id.number}"</b></div>
+view BowlSlot(board: Board, bowl: BoardBowl, scale: Scale, on.open) {
+  if board.may_measure {
+    verb = if bowl.size is none { "Measure" } else { "Correct" }
+    <button
+      class="plain slot thrown"
+      aria-label="{verb} bowl {bowl.id.number} for {board.name}"
+      on.click={on.open()}
+    >
+      <SlotFace bowl={bowl} scale={scale}><span class="call">"Measure"</span></SlotFace>
+    </button>
+  } else {
+    <div class="slot thrown">
+      <SlotFace bowl={bowl} scale={scale}><span class="muted">"No size"</span></SlotFace>
+    </div>
+  }
+}
+
+// `children` stands in for the size of a bowl that has none.
+view SlotFace(bowl: BoardBowl, scale: Scale, children: view()) {
+  <span class="spot"><Outline size={bowl.size} scale={scale}/></span>
+  <b>"Bowl {bowl.id.number}"</b>
+  if bowl.size is some(size) {
+    <span class="muted size">"{size.height} × {size.width}"</span>
+  } else {
+    children()
+  }
 }
 
 view CountButton(id: BowlId, name: Str) {

@@ -1,0 +1,76 @@
+// Where a member enters, corrects or clears the size of someone else's bowl.
+import calls
+import editing { Draft }
+import widgets/dialog
+import ../../share/bowl { BowlId, Measurement }
+import ../../src/boards { BoardBowl }
+import ../../src/bowls
+import ./layout { Field }
+import ./outlines { Outline, Scale }
+
+pub view MeasureDialog(bowl: BoardBowl, name: Str, scale: Scale, on.close) {
+  var draft = Draft.of(bowl.size)
+
+  <dialog.Dialog aria-label="Measure a bowl" on.close={on.close()}>
+    <form
+      edits={edit @draft}
+      key={"{bowl.id.potter_id}/{bowl.id.number}"}
+      on.submit={
+        await Server.bowls.measure(bowl.id, form)
+        on.close()
+      }
+    >
+      <h2>"{name}, bowl {bowl.id.number}"</h2>
+      <Preview size={@draft.value()} scale={scale}/>
+      <div class="fields">
+        <Field
+          label="Height (mm)"
+          inputmode="numeric"
+          autocomplete="off"
+          value={edit @draft.height}
+          required
+          autofocus
+        />
+        <Field
+          label="Width (mm)"
+          inputmode="numeric"
+          autocomplete="off"
+          value={edit @draft.width}
+          required
+        />
+      </div>
+      <footer>
+        if bowl.size is some(size) {
+          <ClearButton id={bowl.id} size={size} on.done={on.close()}/>
+        }
+        <button type="button" on.click={on.close()}>"Cancel"</button>
+        <button class="primary">"Save"</button>
+      </footer>
+    </form>
+  </dialog.Dialog>
+}
+
+// The outline follows what's typed, so a missing digit or a swapped pair shows before it's saved.
+view Preview(size: Measurement?, scale: Scale) {
+  live room = Scale {
+    height: max(scale.height, size?.height else 1),
+    width: max(scale.width, size?.width else 1),
+  }
+
+  <div class="preview"><Outline size={size} scale={@room}/></div>
+}
+
+view ClearButton(id: BowlId, size: Measurement, on.done) {
+  live decision = calls.deciding_on(size)
+
+  <button
+    type="button"
+    class="ghost"
+    on.click={
+      await Server.bowls.clear(id, @decision.seen)
+      await on.done()
+    }
+  >
+    "Clear size"
+  </button>
+}

@@ -1,0 +1,132 @@
+import calls { Edit, Seen }
+import test_tabs { BrowserTab, css }
+import server/scenarios { becomes_true }
+import ../share/bowl { BowlId, Measurement }
+import ./account { joined }
+import ./boards
+import ./bowls
+import ./entries
+import ./main { play }
+import ./studio { Studio, size, throwing }
+
+with scenarios
+
+fn first_size(studio: Studio) -> Measurement? {
+  studio.ann.send(Server.boards.list(studio.id))[0].bowls[0].size
+}
+
+fn type_size(tab: BrowserTab, height: Str, width: Str) {
+  tab.type("Height (mm)", height)
+  tab.type("Width (mm)", width)
+}
+
+test "a member measures a bowl, and its potter sees it drawn to size" with test_tabs {
+  play(() => {
+    studio = throwing()
+    for number in 1..=2 { studio.ann.send(Server.bowls.count(studio.anns(number))) }
+    (ann, bo) = (studio.ann.open_tab(studio.address()), studio.bo.open_tab(studio.address()))
+    bo.click("Measure bowl 2 for ann")
+    type_size(bo, "72", "145")
+    expect bo.attribute(css(".preview path"), "transform") == "scale(145 72)"
+    bo.click("Save")
+    expect bo.is_visible("Correct bowl 2 for ann") and not bo.is_visible("Save")
+    expect becomes_true(5s, () => ann.texts(css(".size")) == ["72 × 145"])
+    expect ann.attribute(css(".bowl:not(.unmeasured)"), "transform") == "scale(145 72)"
+    expect ann.texts(css(".tally")) == ["2 thrown, 1 measured", "0 thrown, 0 measured"]
+  })
+}
+
+test "a size that isn't whole millimeters is explained" with test_tabs {
+  play(() => {
+    studio = throwing()
+    studio.ann.send(Server.bowls.count(studio.anns(1)))
+    tab = studio.bo.open_tab(studio.address())
+    tab.click("Measure bowl 1 for ann")
+    type_size(tab, "72", each("0", "1450", "14.5"))
+    tab.click("Save")
+    expect tab.has_text(css("dialog"), "whole") and tab.value("Height (mm)") == "72"
+    expect first_size(studio) is none
+  })
+}
+
+test "a member corrects a size, and then clears it" with test_tabs {
+  play(() => {
+    studio = throwing()
+    studio.throw(studio.ann_id, [(70, 140)])
+    tab = studio.bo.open_tab(studio.address())
+    tab.click("Correct bowl 1 for ann")
+    tab.type("Width (mm)", "141")
+    tab.click("Save")
+    expect first_size(studio) == size(70, 141)
+    tab.click("Correct bowl 1 for ann")
+    tab.click("Clear size")
+    expect first_size(studio) is none and not tab.is_visible("Save")
+  })
+}
+
+test "a potter can't enter, change, clear or get rid of their own measurement" with test_tabs {
+  play(() => {
+    studio = throwing()
+    (ann, first, second) = (studio.ann, studio.anns(1), studio.anns(2))
+    studio.throw(studio.ann_id, [(70, 140)])
+    tab = ann.open_tab(studio.address())
+    expect not tab.is_visible("Correct bowl 1 for ann")
+      and not tab.is_visible("Take back bowl 1 for ann")
+    expect ann.send(Server.bowls.take_back(first)) fails e
+      and e.message == "That bowl has been measured, so it has to stay."
+    tab.click("Add bowl 2 for ann")
+    expect not tab.is_visible("Measure bowl 2 for ann")
+
+    refusal = "You can't measure your own bowls. Ask another member."
+    (saved, better) = (size(70, 140), some(size(71, 141)))
+    expect ann.send(Server.bowls.measure(second, Edit.of(none, better))) fails e
+      and e.message == refusal
+    expect ann.send(Server.bowls.measure(first, Edit.of(some(saved), better))) fails e
+      and e.message == refusal
+    expect ann.send(Server.bowls.clear(first, Seen.of(saved))) fails e and e.message == refusal
+  })
+}
+
+test "a manager can't measure their own bowl either, and nor can a second account" {
+  play(() => {
+    studio = throwing()
+    megs = BowlId { contest_id: studio.id, potter_id: studio.meg_id, number: 1 }
+    studio.meg.send(Server.entries.enter(studio.id))
+    studio.meg.send(Server.bowls.count(megs))
+    measuring = Server.bowls.measure(megs, Edit.of(none, some(size(70, 140))))
+    expect studio.meg.send(measuring) fails e and e.kind is :forbidden
+    expect joined("meg2").send(measuring) fails e and e.kind is :forbidden
+  })
+}
+
+test "of two people who measure one bowl at once, the second is shown the first's figure"
+    with test_tabs {
+  play(() => {
+    studio = throwing()
+    studio.ann.send(Server.bowls.count(studio.anns(1)))
+    (bo, meg) = (studio.bo.open_tab(studio.address()), studio.meg.open_tab(studio.address()))
+    bo.click("Measure bowl 1 for ann")
+    meg.click("Measure bowl 1 for ann")
+    type_size(bo, "70", "140")
+    type_size(meg, "70", "143")
+    bo.click("Save")
+    meg.click("Save")
+    expect meg.has_text(css("dialog"), "140") and first_size(studio) == size(70, 140)
+    meg.click("Keep mine")
+    meg.click("Save")
+    expect first_size(studio) == size(70, 143)
+  })
+}
+
+test "a size that has changed can't be replaced or cleared from a screen that's behind" {
+  play(() => {
+    studio = throwing()
+    studio.throw(studio.ann_id, [(70, 140)])
+    (bo, id) = (studio.bo, studio.anns(1))
+    expect bo.send(Server.bowls.measure(id, Edit.of(none, some(size(7, 14))))) fails e
+      and e.code == "changed_elsewhere"
+    expect bo.send(Server.bowls.clear(id, Seen.of(size(7, 14)))) fails e
+      and e.code == "changed_elsewhere"
+    expect first_size(studio) == size(70, 140)
+  })
+}
