@@ -11,6 +11,8 @@ pub data Measurement { height: Millimeters, width: Millimeters }
 
 pub data MeasuredBowl { key number: Int, height: Millimeters, width: Millimeters }
 
+pub fn MeasuredBowl.size(self) -> Measurement { Measurement { height: @height, width: @width } }
+
 pub data MatchingSet { bowls: [MeasuredBowl; 4] }
 
 // Lower is better, and four identical bowls score 0.

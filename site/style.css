@@ -75,3 +75,44 @@ button.slot:hover { background: var(--slip) }
   .slots { grid-template-columns: repeat(5, minmax(0, 1fr)) }
   .spot { height: 3.5rem }
 }
+
+.entrants { display: flex; flex-wrap: wrap; gap: .75rem }
+.entrants .card { padding: .6rem 1rem }
+.steps { --column-width: 14rem; padding: 0; list-style: none }
+.steps li { display: grid; gap: .25rem; align-content: start; margin: 0 }
+.steps svg { width: 1.6rem; height: 1.6rem; color: var(--primary-text) }
+
+/* Celadon, cobalt, tenmoku, oxblood, turquoise and plum. */
+.glaze-0 { --clay: light-dark(#4c7d5c, #96cba8) }
+.glaze-1 { --clay: light-dark(#3659a2, #93b0ee) }
+.glaze-2 { --clay: light-dark(#8a5c17, #e0b264) }
+.glaze-3 { --clay: light-dark(#a23636, #ee9393) }
+.glaze-4 { --clay: light-dark(#1d7780, #74ccd5) }
+.glaze-5 { --clay: light-dark(#794a8c, #cba2dc) }
+
+figure { margin: 0 }
+figcaption { display: grid; margin: 0; padding-top: .3rem; color: var(--muted-foreground); font-size: .8rem; line-height: 1.35; text-align: center }
+.shelf { display: grid; grid-template-columns: repeat(4, minmax(0, 1fr)) }
+.shelf .outline, .overlay .outline { width: 90%; max-height: 9rem; margin-inline: auto }
+.shelf figcaption { border-top: 4px solid var(--shelf) }
+.shelf b { color: var(--foreground) }
+.overlay figcaption { border-top: 4px solid transparent }
+.overlay .bowl { fill-opacity: .04; stroke-width: 1px }
+
+.standings { display: grid; gap: .75rem; margin: 0; padding: 0; list-style: none }
+.standing { display: grid; grid-template-columns: auto 1.4fr 4fr 1fr 9.5rem; gap: 1rem; align-items: center; margin: 0 }
+.standing h3 { font-size: 1.2rem }
+.standing .overlay { align-self: start }
+.place { display: grid; place-items: center; width: 2.5rem; height: 2.5rem; border-radius: 50%; background: var(--slip); font-size: 1.15rem; font-weight: 700 }
+.place-1 { background: #f0c454; color: #3d2c00 }
+.place-2 { background: #d5d7dc; color: #26282d }
+.place-3 { background: #e3b08a; color: #40210a }
+.score { display: grid; font-size: .85rem; text-align: end }
+.score strong { font-size: 2rem; line-height: 1.1 }
+.score small { font-size: .9rem; font-weight: 400 }
+
+@media (width < 52rem) {
+  .standing { grid-template-columns: auto 1fr auto }
+  .standing .shelf { grid-area: 2 / 1 / auto / -1 }
+  .standing .overlay { display: none }
+}

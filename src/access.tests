@@ -18,6 +18,7 @@ test "each route keeps users apart" with scenarios {
     :shared("/_calls/boards/*"),
     :shared("/_calls/bowls/*"),
     :shared("/_calls/entries/*"),
+    :shared("/_calls/standings/*"),
   ])
 }
 

@@ -40,6 +40,16 @@ pub fn throwing() -> Studio {
   studio
 }
 
+// Ann's best are bowls 1, 3, 4 and 5, which score 3 + 8, and her sixth isn't measured yet. Bo's
+// four score 5 + 2.
+pub fn thrown() -> Studio {
+  studio = throwing()
+  studio.throw(studio.ann_id, [(72, 140), (90, 120), (70, 147), (73, 141), (71, 139)])
+  studio.ann.send(Server.bowls.count(studio.anns(6)))
+  studio.throw(studio.bo_id, [(80, 120), (85, 121), (82, 122), (81, 120)])
+  studio
+}
+
 pub fn Studio.address(self) -> Text { "/contests/{@id}" }
 
 pub fn Studio.anns(self, number: Int) -> BowlId {

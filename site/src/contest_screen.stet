@@ -5,16 +5,26 @@ import locale
 import router
 import widgets/dialog
 import widgets/menus
+import widgets/tabs
 import ../../src/boards
 import ../../src/contests { Overview }
 import ./board_views { Boards }
 import ./contest_forms { RewordDialog }
 import ./layout { Shell }
 import ./stage_panel { StageBadge, StagePanel }
+import ./standing_views { Standings }
+import ./lineup { Entrants, HowItWorks }
+import ../../src/standings
 
-view ContestScreen(id: Text) at "/contests/{id}" in Shell {
+table Tab   | label: Str {
+  bowls     | "Bowls"
+  standings | "Standings"
+}
+
+view ContestScreen(id: Text, edit show: Tab = :bowls) at "/contests/{id}" in Shell {
   live contest = await Server.contests.overview(id)
   live all_boards = await Server.boards.list(id)
+  live all_standings = await Server.standings.list(id)
 
   <title>{@contest.details.title}</title>
   <header>
@@ -28,7 +38,26 @@ view ContestScreen(id: Text) at "/contests/{id}" in Shell {
   </header>
   if not @contest.details.brief.is_blank() { <p class="brief">{@contest.details.brief}</p> }
   <StagePanel contest={@contest}/>
-  <Boards boards={@all_boards}/>
+  if @contest.stage is :planned {
+    <Entrants boards={@all_boards}/>
+    <HowItWorks/>
+  } else {
+    <tabs.Tabs
+      id="parts"
+      aria-label="Parts of the contest"
+      items={Tab.all}
+      selected={@show}
+      on.select={@show = value}
+    >
+      view label(tab) { {tab.label} }
+    </tabs.Tabs>
+    <tabs.Panel id="parts" class="stack">
+      match @show {
+        :bowls => <Boards boards={@all_boards}/>
+        :standings => <Standings contest_id={id} standings={@all_standings}/>
+      }
+    </tabs.Panel>
+  }
 }
 
 view ManageMenu(contest: Overview) {

@@ -1,5 +1,5 @@
 // Drawings of bowls from the side. One unit of a drawing is one millimeter.
-import ../../share/bowl { Measurement }
+import ../../share/bowl { MatchingSet, Measurement }
 
 // Only a height and a width are known, so every bowl is this profile, stretched to its size. It's 1
 // wide and 1 high, and the middle of its foot is at the origin.
@@ -17,11 +17,39 @@ pub fn Scale.fitting(sizes: [Measurement]) -> Scale {
   }
 }
 
+pub fn Scale.for_sets(sets: [MatchingSet]) -> Scale {
+  Scale.fitting(sets.flat_map(set => set.bowls.map(it => it.size())))
+}
+
+// A potter's set always has the same one of style.css's six glazes.
+pub fn glaze_of(name: Str) -> Int { name.bytes.sum(byte => Int(byte)) % 6 }
+
+// A set, side by side.
+pub view Shelf(set: MatchingSet, scale: Scale) {
+  <div class="shelf">
+    for chosen in set.bowls {
+      <figure>
+        <Outline size={chosen.size()} scale={scale}/>
+        <figcaption>
+          <b>"Bowl {chosen.number}"</b><span class="size">"{chosen.height} × {chosen.width}"</span>
+        </figcaption>
+      </figure>
+    }
+  </div>
+}
+
+// A set drawn in one place. The more alike its bowls are, the more they look like one line.
+pub view Overlay(set: MatchingSet, scale: Scale) {
+  <Drawing scale={scale}>
+    for chosen in set.bowls { <Profile size={chosen.size()}/> }
+  </Drawing>
+}
+
 // A bowl that hasn't been measured is dashed.
 pub view Outline(size: Measurement?, scale: Scale) {
   <Drawing scale={scale}>
     if size is some(known) {
-      <path class="bowl" d={profile} transform="scale({known.width} {known.height})"/>
+      <Profile size={known}/>
     } else {
       <path
         class="bowl unmeasured"
@@ -30,6 +58,10 @@ pub view Outline(size: Measurement?, scale: Scale) {
       />
     }
   </Drawing>
+}
+
+view Profile(size: Measurement) {
+  <path class="bowl" d={profile} transform="scale({size.width} {size.height})"/>
 }
 
 // The figures are always written beside a drawing, so screen readers skip it.

@@ -1,0 +1,86 @@
+import calls { Edit, Seen }
+import test_tabs { BrowserTab, css }
+import server/scenarios { becomes_true, wait }
+import ./bowls
+import ./entries
+import ./main { play }
+import ./people { invited }
+import ./studio { Studio, size, throwing, thrown }
+
+with scenarios
+
+fn watch(studio: Studio) -> BrowserTab {
+  tab = studio.meg.open_tab(studio.address())
+  tab.click("Standings")
+  tab
+}
+
+fn scores(tab: BrowserTab) -> List<Text> { tab.texts(css(".score strong")) }
+
+test "the standings show each place, score and chosen set, all to one scale" with test_tabs {
+  play(() => {
+    tab = watch(thrown())
+    expect tab.texts(css(".standing h3")) == ["bo", "ann"]
+      and tab.texts(css(".place")) == ["1", "2"]
+    expect scores(tab) == ["7 mm", "11 mm"]
+    expect tab.texts(css(".score span")) == ["5 height + 2 width", "3 height + 8 width"]
+
+    anns = ".standing:nth-child(2)"
+    expect tab.texts(css("{anns} .shelf b")) == ["Bowl 1", "Bowl 3", "Bowl 4", "Bowl 5"]
+    expect tab.texts(css("{anns} .size")) == ["72 × 140", "70 × 147", "73 × 141", "71 × 139"]
+    for i, stretch in ["scale(140 72)", "scale(147 70)", "scale(141 73)", "scale(139 71)"] {
+      expect tab.attribute(css("{anns} .shelf > :nth-child({i + 1}) path"), "transform") == stretch
+      expect tab.attribute(css("{anns} .overlay path:nth-child({i + 1})"), "transform") == stretch
+    }
+
+    // Bo has the tallest bowl that's shown, and Ann the widest.
+    for row in 1..=2 {
+      expect tab.attribute(css(".standing:nth-child({row}) .overlay svg"), "viewBox")
+        == "-73.5 -85 147 85"
+    }
+  })
+}
+
+test "a bowl that's measured after the hour joins the set, and the lead changes" with test_tabs {
+  play(() => {
+    studio = thrown()
+    wait(2h)
+    tab = watch(studio)
+    _ = studio.bo.send(Server.bowls.measure(studio.anns(6), Edit.of(none, some(size(72, 141)))))
+    expect becomes_true(5s, () => scores(tab) == ["4 mm", "7 mm"])
+    expect tab.texts(css(".standing h3")) == ["ann", "bo"]
+  })
+}
+
+test "a wild bowl leaves the score as it was, and equal scores share a place" with test_tabs {
+  play(() => {
+    studio = thrown()
+    wild = some(size(999, 1))
+    _ = studio.bo.send(Server.bowls.measure(studio.anns(6), Edit.of(none, wild)))
+    tab = watch(studio)
+    expect scores(tab) == ["7 mm", "11 mm"]
+    _ = studio.bo.send(Server.bowls.measure(studio.anns(6), Edit.of(wild, some(size(72, 144)))))
+    expect becomes_true(5s, () => scores(tab) == ["7 mm", "7 mm"])
+    expect tab.texts(css(".place")) == ["1", "1"]
+  })
+}
+
+test "a bowl that's unmeasured or cleared doesn't count toward the four" with test_tabs {
+  play(() => {
+    studio = thrown()
+    invited("abe").0.send(Server.entries.enter(studio.id))
+    studio.bo.send(Server.bowls.clear(studio.anns(1), Seen.of(size(72, 140))))
+    studio.bo.send(Server.bowls.clear(studio.anns(2), Seen.of(size(90, 120))))
+    tab = watch(studio)
+    expect tab.texts(css(".standing h3")) == ["bo"]
+    expect tab.texts(css(".unranked a")) == ["abe", "ann"]
+    expect tab.texts(css(".unranked span")) == ["0 measured, 4 needed", "3 measured, 4 needed"]
+  })
+}
+
+test "with no bowls, nobody is ranked" with test_tabs {
+  play(() => {
+    expect watch(throwing())
+      .is_visible("Nobody is ranked. It takes four measured bowls to make a set.")
+  })
+}
