@@ -15,6 +15,8 @@ pub fn MeasuredBowl.size(self) -> Measurement { Measurement { height: @height, w
 
 pub data MatchingSet { bowls: [MeasuredBowl; 4] }
 
+pub fn MatchingSet.has(self, number: Int) -> Bool { @bowls.any(it => it.number == number) }
+
 // Lower is better, and four identical bowls score 0.
 pub fn MatchingSet.score(self) -> Int { @height_range() + @width_range() }
 

@@ -10,11 +10,13 @@
   --background: light-dark(#fdfaf5, #171412);
   --slip: light-dark(#f6ede1, #27211c);
   --shelf: light-dark(#dcc5a5, #5b4a38);
-  --clay: light-dark(#a5502b, #e39a73);
+  --clay: light-dark(#8b7a6a, #ad9d8d);
 }
 
 h1 { font-size: 1.9rem }
 h1, h2, h3 { overflow-wrap: anywhere }
+.flow > section, .columns > section { border-top-color: var(--border) }
+form.card { max-width: none }
 .brand { font-family: var(--font-heading); font-size: 1.15rem }
 .logo { width: 1.75rem; fill: var(--primary) }
 .empty h1 { font-size: 1.3rem; color: var(--foreground) }
@@ -22,7 +24,8 @@ h1, h2, h3 { overflow-wrap: anywhere }
 
 .porch { display: grid; gap: 2rem; align-content: center; min-height: 100dvh; padding: 2rem 1rem }
 .porch-sign { display: grid; gap: .5rem; justify-items: center; text-align: center }
-.porch-bowls { display: flex; gap: .75rem; padding-inline: 1rem; margin-bottom: 1rem; border-bottom: 4px solid var(--border) }
+.porch-sign p { margin: 0 }
+.porch-bowls { display: flex; gap: .75rem; padding-inline: 1rem; margin-bottom: 1rem; border-bottom: 4px solid var(--shelf) }
 .porch-bowls .logo { width: 4rem }
 .porch-title { font: 600 2rem/1.15 var(--font-heading) }
 
@@ -38,6 +41,7 @@ fieldset[name=code] { display: contents }
 .stage-panel { display: flex; flex-wrap: wrap; gap: 1rem 1.5rem; align-items: center; padding: 1.1rem 1.4rem; border-radius: var(--radius); background: var(--slip) }
 .stage-panel > hgroup { flex: 1 1 12rem }
 .stage-panel h2 { font-size: 1.2rem }
+.stage-panel > button:not(.primary, .ghost) { border: 1px solid var(--shelf); background: var(--card) }
 .countdown { display: grid; gap: .4rem; width: 8rem }
 .countdown [role=timer] { font: 600 2.7rem/1 var(--font-sans); font-variant-numeric: tabular-nums; text-align: center }
 .countdown progress { width: 100% }
@@ -54,7 +58,8 @@ fieldset[name=code] { display: contents }
 .contest-card h2 { font-size: 1.25rem }
 
 .outline { display: block; overflow: visible }
-.bowl { fill: var(--clay); fill-opacity: .2; stroke: var(--clay); stroke-width: 1.5px; stroke-linejoin: round; vector-effect: non-scaling-stroke }
+.bowl { fill: var(--clay); fill-opacity: .14; stroke: var(--clay); stroke-width: 1.5px; stroke-linejoin: round; vector-effect: non-scaling-stroke }
+.chosen .bowl, .shelf .bowl { fill-opacity: .42 }
 .bowl.unmeasured { fill: none; stroke: var(--muted-foreground); stroke-dasharray: 3 4 }
 
 .board { display: grid; gap: .75rem }
@@ -74,11 +79,14 @@ button.slot:hover { background: var(--slip) }
 @media (width < 52rem) {
   .slots { grid-template-columns: repeat(5, minmax(0, 1fr)) }
   .spot { height: 3.5rem }
+
+  /* The second shelf only appears once it's needed. */
+  .slots:has(> :nth-child(6) > .vacant) > :nth-child(n + 6) { display: none }
 }
 
 .entrants { display: flex; flex-wrap: wrap; gap: .75rem }
 .entrants .card { padding: .6rem 1rem }
-.steps { --column-width: 14rem; padding: 0; list-style: none }
+.steps { --column-width: 14rem; --gap: 2rem; padding: 0; list-style: none }
 .steps li { display: grid; gap: .25rem; align-content: start; margin: 0 }
 .steps svg { width: 1.6rem; height: 1.6rem; color: var(--primary-text) }
 

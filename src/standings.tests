@@ -84,3 +84,13 @@ test "with no bowls, nobody is ranked" with test_tabs {
       .is_visible("Nobody is ranked. It takes four measured bowls to make a set.")
   })
 }
+
+test "each ware board marks its potter's tightest four" with test_tabs {
+  play(() => {
+    studio = thrown()
+    tab = studio.ann.open_tab(studio.address())
+    expect tab.texts(css(".board:first-child .chosen b"))
+      == ["Bowl 1", "Bowl 3", "Bowl 4", "Bowl 5"]
+    expect tab.texts(css(".best")) == ["Tightest four: 11 mm", "Tightest four: 7 mm"]
+  })
+}

@@ -1,23 +1,33 @@
 // The potters' ware boards, where bowls are counted and measured.
 import avatar { Avatar }
 import icons { Icon }
-import ../../share/bowl { BowlId }
+import ../../share/bowl { BowlId, MatchingSet }
 import ../../share/contest { max_bowls }
 import ../../src/boards { Board, BoardBowl }
 import ../../src/bowls
 import ./measure_dialog { MeasureDialog }
-import ./outlines { Outline, Scale }
+import ./outlines { Outline, Scale, glaze_of }
+import ../../src/standings { Standing }
 
-pub view Boards(boards: [Board]) {
+pub view Boards(boards: [Board], standings: [Standing]) {
   live scale = Scale.fitting(boards.flat_map(board => board.bowls.filter_map(bowl => bowl.size)))
 
-  if boards.is_empty() { <p class="empty">"Nobody has entered."</p> }
+  if boards.is_empty() {
+    <p class="empty">"Nobody has entered."</p>
+  } else {
+    <p class="muted">
+      "Sizes are height × width, in millimeters, and each potter's tightest four are glazed. You can measure anyone's bowls but your own."
+    </p>
+  }
   <div class="stack">
-    for board in boards { <WareBoard board={board} scale={@scale}/> }
+    for board in boards {
+      standing = standings.first_where(it => it.potter_id == board.potter_id)
+      <WareBoard board={board} set={standing?.placing?.set} scale={@scale}/>
+    }
   </div>
 }
 
-view WareBoard(board: Board, scale: Scale) {
+view WareBoard(board: Board, set: MatchingSet?, scale: Scale) {
   var open_position: Int? = none
 
   <article class="card board">
@@ -28,17 +38,21 @@ view WareBoard(board: Board, scale: Scale) {
       <span class="muted tally">
         "{board.bowls.size} thrown, {board.bowls.count(bowl => bowl.size is not none)} measured"
       </span>
+      if set is some(chosen) {
+        <span class="badge best">"Tightest four: {chosen.score()} mm"</span>
+      }
       if board.to_take_back is some(id) { <TakeBackButton id={id} name={board.name}/> }
     </div>
     <ol class="slots">
       for position in 0..max_bowls {
-        <li>
+        is_chosen = set is some(chosen) and chosen.has(position + 1)
+        <li class={if is_chosen { "chosen glaze-{glaze_of(board.name)}" }}>
           if board.bowls.get(position) is some(bowl) {
             <BowlSlot board={board} bowl={bowl} scale={scale} on.open={@open_position = position}/>
           } else if board.to_count is some(id) and id.number == position + 1 {
             <CountButton id={id} name={board.name}/>
           } else {
-            <div class="slot"><span class="spot"></span></div>
+            <div class="slot vacant"><span class="spot"></span></div>
           }
         </li>
       }

@@ -53,7 +53,7 @@ view ContestScreen(id: Text, edit show: Tab = :bowls) at "/contests/{id}" in She
     </tabs.Tabs>
     <tabs.Panel id="parts" class="stack">
       match @show {
-        :bowls => <Boards boards={@all_boards}/>
+        :bowls => <Boards boards={@all_boards} standings={@all_standings}/>
         :standings => <Standings contest_id={id} standings={@all_standings}/>
       }
     </tabs.Panel>

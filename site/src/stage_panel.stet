@@ -25,7 +25,7 @@ pub view StagePanel(contest: Overview) {
       :throwing => {
         <Countdown time_left={contest.time_left}/>
         <Notice title="The wheels are turning">
-          "Count each bowl as it comes off the wheel. None can be added after the hour."
+          "Add each bowl as it comes off the wheel, since none can be added after the hour. Measuring can wait."
         </Notice>
       }
       :measuring => <Notice title="Time's up. Out with the calipers!">
