@@ -17,4 +17,5 @@ pub table Stage | label: Str {
   planned       | "Open for entries"
   throwing      | "Throwing"
   measuring     | "Measuring"
+  closed        | "Closed"
 }

@@ -42,6 +42,7 @@ fieldset[name=code] { display: contents }
 .stage-panel > hgroup { flex: 1 1 12rem }
 .stage-panel h2 { font-size: 1.2rem }
 .stage-panel > button:not(.primary, .ghost) { border: 1px solid var(--shelf); background: var(--card) }
+.trophy { width: 2.75rem; height: 2.75rem; color: light-dark(#a87708, #f0c454) }
 .countdown { display: grid; gap: .4rem; width: 8rem }
 .countdown [role=timer] { font: 600 2.7rem/1 var(--font-sans); font-variant-numeric: tabular-nums; text-align: center }
 .countdown progress { width: 100% }

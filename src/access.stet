@@ -22,6 +22,8 @@ pub fn member(user: User) -> Member {
 
 // ## Contests
 
+const it_is_closed = "This contest has been closed, so its results are final."
+
 // Every contest, with its id.
 pub fn contests(db: State, _: Member) -> List<(Text, Contest)> { db.contests.all().to_list() }
 
@@ -30,7 +32,7 @@ pub fn contest(db: State, _: Member, id: Str) -> Contest {
     else fail calls.not_found("There's no such contest. It may have been deleted.")
 }
 
-pub type ManagerAction = reword | start | delete
+pub type ManagerAction = reword | start | close | delete
 
 // Returns why the member may not do this, or none if they may. Queries ask each refusal too, so the
 // page offers only what the server would allow.
@@ -41,6 +43,8 @@ pub fn manager_refusal(member: Member, action: ManagerAction, stage: Stage) -> S
 
 // The first row that matches wins.
 table manager_rules(action: ManagerAction, stage: Stage) -> Str? {
+  _      | :closed                 => it_is_closed
+  :close | :planned                => "A contest can't be closed before it has started."
   :start | :throwing or :measuring => "The clock has already been started."
   _      | _                       => none
 }
@@ -71,9 +75,10 @@ pub fn check_entered(db: State, _: Member, contest_id: Str, potter_id: Str) {
   }
 }
 
-pub fn entry_refusal(stage: Stage) -> Str? {
-  if stage is :planned | :throwing { return none }
-  "The hour is over, so it's too late to enter or withdraw."
+pub table entry_refusal(stage: Stage) -> Str? {
+  :planned or :throwing => none
+  :measuring            => "The hour is over, so it's too late to enter or withdraw."
+  :closed               => it_is_closed
 }
 
 // Returns the key of the user's own entry, if they may add or remove it.
@@ -99,6 +104,7 @@ table outside_the_hour(stage: Stage) -> Str? {
   :planned   => "The clock hasn't been started yet."
   :throwing  => none
   :measuring => "The hour is over, so bowls can't be added or taken back."
+  :closed    => it_is_closed
 }
 
 pub fn check_may_count(db: State, user: User, id: BowlId, now: Moment) {
@@ -123,10 +129,11 @@ pub fn check_may_take_back(db: State, user: User, id: BowlId, now: Moment) {
 }
 
 // This covers entering a measurement, correcting one and clearing one.
-pub fn measure_refusal(member: Member, potter_id: Str) -> Str? {
+pub fn measure_refusal(member: Member, stage: Stage, potter_id: Str) -> Str? {
   // The rules would all hold if nobody could measure anything, so this says who can too.
-  claim (result is none) == (member.id != potter_id)
+  claim (result is none) == (member.id != potter_id and stage is not :closed)
 
+  if stage is :closed { return it_is_closed }
   if member.id == potter_id {
     return "You can't measure your own bowls. Ask another member."
   }
@@ -134,8 +141,10 @@ pub fn measure_refusal(member: Member, potter_id: Str) -> Str? {
   none
 }
 
-pub fn bowl_to_measure(db: State, user: User, id: BowlId) -> Bowl {
-  refuse_if(measure_refusal(member(user), id.potter_id))
+pub fn bowl_to_measure(db: State, user: User, id: BowlId, now: Moment) -> Bowl {
+  measurer = member(user)
+  stage = contest(db, measurer, id.contest_id).stage(now)
+  refuse_if(measure_refusal(measurer, stage, id.potter_id))
   saved_bowl(db, id)
 }
 

@@ -1,9 +1,13 @@
+import calls { Seen }
 import server/access_test { Customer }
 import server/scenarios { anonymous }
 import server/two_worlds
 import ./account { joined, signed_in }
 import ./main { play }
 import ./people { invited }
+import ./studio { spring }
+import ./contests
+import ./closing
 
 // This fails if a user can see or change what's another's, or use what's only for staff. It finds
 // each export by itself, so keep it when you replace the example. If the app is meant to share
@@ -51,11 +55,15 @@ fn set_up_users(name: Str) -> Customer {
   expect signed_out.post("/_calls/sign_out", "").status() == 204
   ((clerk, _), (leaver, leaver_id)) =
     (invited("clerk-{name}", :manager), invited("left-{name}", :manager))
+  id = admin.send(Server.contests.plan(spring()))
+  admin.send(Server.contests.start(id))
+  admin.send(Server.closing.close(id, Seen.of(admin.send(Server.closing.preview(id)))))
   Customer {
     people: [user],
     staff: [copy admin, copy clerk],  // They may see every user's data.
     staff_only: [
       "/_calls/people/*",
+      "/_calls/closing/*",
       "/_calls/contests/* except /_calls/contests/list /_calls/contests/overview",
     ],
     refused: [(signed_out, "/_calls/account/me"), (clerk, only_for_admins)],

@@ -45,7 +45,7 @@ fn board_of(db: State, member: Member, stage: Stage, contest_id: Str, potter_id:
       id: BowlId { contest_id, potter_id, number },
       size: saved.size(),
     }),
-    may_measure: access.measure_refusal(member, potter_id) is none,
+    may_measure: access.measure_refusal(member, stage, potter_id) is none,
     to_count: if access.count_refusal(stage, next.number) is none { next } else { none },
     to_take_back: if may_take_back { last } else { none },
   }

@@ -37,7 +37,7 @@ export mutation measure(
   id: BowlId,
   change: Edit<Measurement?>,
 ) -> Measurement? {
-  var saved = access.bowl_to_measure(db, user, id)
+  var saved = access.bowl_to_measure(db, user, id, tx.now)
   size = change.over(saved.size()) else fail calls.invalid("Enter the bowl's height and width.")
   if saved.size() != size {
     saved.readings.push(Reading { size, measurer_id: user.id, at: tx.now })
@@ -55,7 +55,7 @@ export mutation clear(
   id: BowlId,
   seen: Seen<Measurement>,
 ) {
-  var saved = access.bowl_to_measure(db, user, id)
+  var saved = access.bowl_to_measure(db, user, id, tx.now)
   seen.check_unchanged(saved.size() else return)
   saved.readings.push(Reading { size: none, measurer_id: user.id, at: tx.now })
   db.bowls.put(id.key(), saved)

@@ -27,6 +27,7 @@ pub data Overview {
   may_withdraw: Bool,
   may_reword: Bool,
   may_start: Bool,
+  may_close: Bool,
   may_delete: Bool,
 }
 
@@ -45,6 +46,7 @@ export query overview(user: User, now: Now, db: State, id: Text) -> Overview {
     may_withdraw: may_change_entry and has_entered and db.bowls.count_under((id, member.id)) == 0,
     may_reword: access.manager_refusal(member, :reword, stage) is none,
     may_start: access.manager_refusal(member, :start, stage) is none,
+    may_close: access.manager_refusal(member, :close, stage) is none,
     may_delete: access.manager_refusal(member, :delete, stage) is none
       and db.bowls.count_under(id) == 0,
   }

@@ -5,6 +5,7 @@ import ./account
 import ./account_mail
 import ./boards
 import ./bowls
+import ./closing
 import ./contests
 import ./entries
 import ./people
@@ -24,6 +25,7 @@ pub fn add(edit router: backend.Router) {
   account.add_routes(edit router)
   boards.add_routes(edit router)
   bowls.add_routes(edit router)
+  closing.add_routes(edit router)
   contests.add_routes(edit router)
   entries.add_routes(edit router)
   people.add_routes(edit router)

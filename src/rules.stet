@@ -30,6 +30,14 @@ pub fn clock_starts_once(before: State, after: State, now: Moment) -> Bool {
   })
 }
 
+pub fn closed_contests_are_untouched(before: State, after: State) -> Bool {
+  after.contests.all_old_rows(before.contests, contest => not contest.is_closed)
+    and after.entries.all_changes(before.entries, (key, _, _) => not is_closed(before, key.0))
+    and after.bowls.all_changes(before.bowls, (key, _, _) => not is_closed(before, key.0))
+}
+
+fn is_closed(db: State, contest_id: Str) -> Bool { db.contests.get(contest_id)?.is_closed == true }
+
 // A contest that's deleted takes everyone's entries with it.
 pub fn entries_are_own_and_in_time(before: State, after: State, user_id: Str, now: Moment) -> Bool {
   after.entries.all_changes(before.entries, ((contest_id, potter_id), _, entry) => {

@@ -12,9 +12,10 @@ import ./rules
 pub type UserName = Text
   where not it.is_blank() and it.char_count() <= 100, "Enter a name of up to 100 characters."
 
-pub data Contest { details: Details, started_at: Moment? = none }
+pub data Contest { details: Details, started_at: Moment? = none, is_closed: Bool = false }
 
 pub fn Contest.stage(self, now: Moment) -> Stage {
+  if @is_closed { return :closed }
   started_at = @started_at else return :planned
   if now < started_at + throwing_time { :throwing } else { :measuring }
 }
@@ -109,6 +110,10 @@ pub State is saved_state.Stored {
     are_signed = rules.readings_are_signed_and_kept(before, after, tx.user_id)
     kept_signed = tx.keeps_rule("every measurement is signed, and is never erased", are_signed)
     proved require kept_signed
+
+    is_final = rules.closed_contests_are_untouched(before, after)
+    kept_final = tx.keeps_rule("nothing in a closed contest changes", is_final)
+    proved require kept_final
   }
 
   // These are true of all the rows, and a release tests them on those that it starts with.

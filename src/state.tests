@@ -13,6 +13,7 @@ fn sample() -> State {
   db.contests.insert("planned", Contest { details: spring() })
   db.contests.insert("throwing", started(noon - 1h + 1ms))
   db.contests.insert("measuring", started(noon - 1h))
+  db.contests.insert("closed", Contest { ..started(noon - 5m), is_closed: true })
   for id in db.contests.all().keys() {
     db.entries.insert((id, "ann"), entry)
     if id != "planned" { db.bowls.insert((id, "ann", 1), measured_by(["bo"])) }
@@ -119,4 +120,14 @@ test "every measurement is signed, and is never erased" {
   expect broken_by("meg", db => db.bowls.put(key, measured_by(["bo", "bo"]))) == rule
   expect broken_by("meg", db => db.bowls.put(key, measured_by(["meg"]))) == rule
   expect broken_by("meg", db => db.bowls.remove(key)) == rule
+}
+
+test "nothing in a closed contest changes" {
+  rule = "nothing in a closed contest changes"
+  expect broken_by("meg", db => db.contests.put("closed", started(noon - 5m))) == rule
+  expect broken_by("meg", db => db.contests.remove("closed")) == rule
+  expect broken_by("meg", db => db.bowls.put(("closed", "ann", 2), fresh)) == rule
+  expect broken_by("meg", db => db.bowls.put(("closed", "ann", 1), measured_by(["bo", "meg"])))
+    == rule
+  expect broken_by("bo", db => db.entries.put(("closed", "bo"), entry)) is not none
 }

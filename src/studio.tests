@@ -1,10 +1,11 @@
 // What the scenes share: a studio with a manager, two members and a contest.
-import calls { Edit }
+import calls { Edit, Seen }
 import time
 import server/scenarios { TestClient }
 import ../share/contest { Details }
 import ../share/bowl { BowlId, Measurement, Millimeters }
 import ./bowls
+import ./closing
 import ./contests
 import ./entries
 import ./people { invited }
@@ -67,4 +68,8 @@ pub fn Studio.throw(self, potter_id: Str, sizes: [(Millimeters, Millimeters)]) {
     @meg.send(Server.bowls.count(id))
     _ = @meg.send(Server.bowls.measure(id, Edit.of(none, some(size(height, width)))))
   }
+}
+
+pub fn Studio.close(self) {
+  @meg.send(Server.closing.close(@id, Seen.of(@meg.send(Server.closing.preview(@id)))))
 }

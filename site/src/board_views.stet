@@ -16,13 +16,14 @@ pub view Boards(boards: [Board], standings: [Standing]) {
     <p class="empty">"Nobody has entered."</p>
   } else {
     <p class="muted">
-      "Sizes are height × width, in millimeters, and each potter's tightest four are glazed. You can measure anyone's bowls but your own."
+      "Sizes are height × width, in millimeters, and each potter's tightest four are glazed."
+      if boards.any(board => board.may_measure) { " You can measure anyone's bowls but your own." }
     </p>
   }
   <div class="stack">
     for board in boards {
-      standing = standings.first_where(it => it.potter_id == board.potter_id)
-      <WareBoard board={board} set={standing?.placing?.set} scale={@scale}/>
+      set = standings.first_where(it => it.potter_id == board.potter_id)?.placing?.set
+      <WareBoard board={board} set={set} scale={@scale}/>
     }
   </div>
 }

@@ -21,10 +21,11 @@ table Tab   | label: Str {
   standings | "Standings"
 }
 
-view ContestScreen(id: Text, edit show: Tab = :bowls) at "/contests/{id}" in Shell {
+view ContestScreen(id: Text, edit show: Tab? = none) at "/contests/{id}" in Shell {
   live contest = await Server.contests.overview(id)
   live all_boards = await Server.boards.list(id)
   live all_standings = await Server.standings.list(id)
+  live shown = @show else if @contest.stage is :closed { Tab.standings } else { Tab.bowls }
 
   <title>{@contest.details.title}</title>
   <header>
@@ -37,7 +38,7 @@ view ContestScreen(id: Text, edit show: Tab = :bowls) at "/contests/{id}" in She
     if @contest.may_reword { <ManageMenu contest={@contest}/> }
   </header>
   if not @contest.details.brief.is_blank() { <p class="brief">{@contest.details.brief}</p> }
-  <StagePanel contest={@contest}/>
+  <StagePanel contest={@contest} standings={@all_standings}/>
   if @contest.stage is :planned {
     <Entrants boards={@all_boards}/>
     <HowItWorks/>
@@ -46,13 +47,13 @@ view ContestScreen(id: Text, edit show: Tab = :bowls) at "/contests/{id}" in She
       id="parts"
       aria-label="Parts of the contest"
       items={Tab.all}
-      selected={@show}
+      selected={@shown}
       on.select={@show = value}
     >
       view label(tab) { {tab.label} }
     </tabs.Tabs>
     <tabs.Panel id="parts" class="stack">
-      match @show {
+      match @shown {
         :bowls => <Boards boards={@all_boards} standings={@all_standings}/>
         :standings => <Standings contest_id={id} standings={@all_standings}/>
       }

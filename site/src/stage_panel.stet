@@ -4,6 +4,9 @@ import widgets/dialog
 import ../../share/contest { Stage, throwing_time }
 import ../../src/contests { Overview }
 import ../../src/entries
+import ../../src/standings { Standing }
+import ./close_dialog { CloseButton }
+import ./standing_views { verdict }
 
 pub view StageBadge(stage: Stage) {
   <span
@@ -16,7 +19,7 @@ pub view StageBadge(stage: Stage) {
   </span>
 }
 
-pub view StagePanel(contest: Overview) {
+pub view StagePanel(contest: Overview, standings: [Standing]) {
   <div class="stage-panel">
     match contest.stage {
       :planned => <Notice title="The wheels are waiting">
@@ -31,9 +34,16 @@ pub view StagePanel(contest: Overview) {
       :measuring => <Notice title="Time's up. Out with the calipers!">
         "Measure each other's bowls until a manager closes the contest."
       </Notice>
+      :closed => {
+        <Icon class="trophy" name={icons.trophy}/>
+        <Notice title={verdict(standings)}>
+          "The contest is closed, and these results are final."
+        </Notice>
+      }
     }
     <EntryButton contest={contest}/>
     if contest.may_start { <StartButton id={contest.id}/> }
+    if contest.may_close { <CloseButton contest={contest}/> }
   </div>
 }
 

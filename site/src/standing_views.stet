@@ -1,8 +1,17 @@
 // The standings, with each potter's chosen set.
+import locale
 import ../../share/bowl { MatchingSet }
 import ../../src/ranking { Placing }
 import ../../src/standings { Standing }
 import ./outlines { Overlay, Scale, Shelf, glaze_of }
+
+// Says who wins on these standings.
+pub fn verdict(standings: [Standing]) -> Text {
+  best = standings.first()?.placing else return "Nobody has a set of four"
+  winners = standings.filter(it => it.placing?.place == 1).map(it => it.name)
+  verb = if winners.size == 1 { "wins" } else { "share the win" }
+  "{locale.list(winners)} {verb}, with a score of {best.set.score()} mm"
+}
 
 pub view Standings(contest_id: Str, standings: [Standing]) {
   live scale = Scale.for_sets(standings.filter_map(standing => standing.placing?.set))

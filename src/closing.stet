@@ -1,0 +1,28 @@
+// Closing a contest, which makes its results final.
+import calls { Seen }
+import server/backend { Now, Tx, User }
+import ./access { Member }
+import ./standings { Standing }
+import ./state { Contest, State }
+
+// What a manager would be making final.
+pub data Outcome { standings: List<Standing>, unmeasured: Int }
+
+export query preview(user: User, now: Now, db: State, id: Text) -> Outcome {
+  _ = access.contest_to_manage(db, user, id, :close, now)
+  outcome(db, access.member(user), id)
+}
+
+// A measurement that arrives just before this may change who wins, so the manager has to look
+// again.
+export mutation close(user: User, edit db: State, edit tx: Tx, id: Text, seen: Seen<Outcome>) {
+  saved = access.contest_to_manage(db, user, id, :close, tx.now)
+  seen.check_unchanged(outcome(db, access.member(user), id))
+  db.contests.put(id, Contest { ..saved, is_closed: true })
+}
+
+fn outcome(db: State, member: Member, id: Str) -> Outcome {
+  listed = standings.of_contest(db, member, id)
+  measured = listed.sum(standing => standing.measured.size)
+  Outcome { standings: listed, unmeasured: db.bowls.count_under(id) - measured }
+}

@@ -1,0 +1,114 @@
+import calls { Edit }
+import tasks
+import test_tabs { css }
+import server/scenarios { becomes_true, kill, start, wait }
+import ./bowls
+import ./contests
+import ./entries
+import ./main { play }
+import ./studio { planned, size, spring, throwing, thrown }
+
+with scenarios
+
+test "the manager closes the contest, and everyone's screen turns to the result" with test_tabs {
+  play(() => {
+    studio = thrown()
+    wait(1h)
+    (office, tab) = (studio.meg.open_tab(studio.address()), studio.ann.open_tab(studio.address()))
+    office.click("Close the contest")
+    expect office.texts(css(".alert")) == ["1 bowl hasn't been measured, and won't count."]
+    office.click("Close it")
+    expect becomes_true(5s, () => tab.is_visible("bo wins, with a score of 7 mm"))
+    expect tab.texts(css(".standing h3")) == ["bo", "ann"]
+    expect not office.is_visible("Manage") and not office.screen().contains("has been closed")
+    tab.click("Bowls")
+    expect tab.count(css(".board button")) == 0
+  })
+}
+
+test "a tie shares the win" with test_tabs {
+  play(() => {
+    studio = thrown()
+    _ = studio.bo.send(Server.bowls.measure(studio.anns(6), Edit.of(none, some(size(72, 144)))))
+    studio.close()
+    expect studio.bo.open_tab(studio.address())
+      .is_visible("ann and bo share the win, with a score of 7 mm")
+  })
+}
+
+test "closing early gets a warning, and may leave no winner" with test_tabs {
+  play(() => {
+    studio = throwing()
+    office = studio.meg.open_tab(studio.address())
+    office.click("Close the contest")
+    expect office.texts(css(".alert")) == ["The hour isn't over yet."]
+    office.click("Close it")
+    expect office.is_visible("Nobody has a set of four")
+  })
+}
+
+test "if the winner changes while the manager is deciding, they have to look again" with test_tabs {
+  play(() => {
+    studio = thrown()
+    office = studio.meg.open_tab(studio.address())
+    office.click("Close the contest")
+    _ = studio.bo.send(Server.bowls.measure(studio.anns(6), Edit.of(none, some(size(72, 141)))))
+    office.click("Close it")
+    expect office.screen().contains("changed since")
+    expect office.has_text(css("dialog"), "ann wins, with a score of 4 mm")
+    office.click("Close it")
+    expect office.is_visible("Closed")
+  })
+}
+
+test "of a closing and a measurement that race, just one gets through" {
+  play(() => {
+    studio = thrown()
+    seen = Seen.of(studio.meg.send(Server.closing.preview(studio.id)))
+    closing_it = Server.closing.close(studio.id, seen)
+    measuring = Server.bowls.measure(studio.anns(6), Edit.of(none, some(size(72, 141))))
+    replies = simulate(only: [], () => tasks.map_index(2, i => {
+      if i == 0 { studio.meg.post_call(closing_it) } else { studio.bo.post_call(measuring) }
+    }))
+
+    expect replies.count(reply => reply.status() == 200) == 1
+  })
+}
+
+test "only a manager closes a contest, and only once it has started" with test_tabs {
+  play(() => {
+    studio = planned()
+    closing_it = Server.closing.close(studio.id, Seen.of(Outcome { standings: [], unmeasured: 0 }))
+    expect studio.meg.send(closing_it) fails e
+      and e.message == "A contest can't be closed before it has started."
+    studio.meg.send(Server.contests.start(studio.id))
+    expect not studio.ann.open_tab(studio.address()).is_visible("Close the contest")
+    expect studio.ann.send(closing_it) fails e and e.message == "Only a studio manager can do that."
+  })
+}
+
+test "a closed contest refuses every change, even after a restart" {
+  play(() => {
+    studio = thrown()
+    (meg, id) = (studio.meg, studio.id)
+    final = meg.send(Server.closing.preview(id))
+    studio.close()
+    kill()
+    start([])
+    replies = [
+      meg.post_call(Server.bowls.count(studio.anns(7))),
+      studio.ann.post_call(Server.bowls.take_back(studio.anns(6))),
+      meg.post_call(Server.bowls.measure(studio.anns(6), Edit.of(none, some(size(72, 141))))),
+      meg.post_call(Server.bowls.clear(studio.anns(1), Seen.of(size(72, 140)))),
+      meg.post_call(Server.entries.enter(id)),
+      studio.ann.post_call(Server.entries.withdraw(id)),
+      meg.post_call(Server.contests.reword(id, Edit.of(spring(), spring()))),
+      meg.post_call(Server.contests.start(id)),
+      meg.post_call(Server.contests.delete(id, Seen.of(:closed))),
+      meg.post_call(Server.closing.close(id, Seen.of(final))),
+    ]
+
+    for reply in replies { expect reply.contains("This contest has been closed") }
+    expect meg.send(Server.standings.list(id)) == final.standings
+  })
+}
