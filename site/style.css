@@ -65,6 +65,7 @@ fieldset[name=code] { display: contents }
 
 .board { display: grid; gap: .75rem }
 .board h3 { font-size: 1.1rem }
+.board h3 a { color: inherit }
 .slots { display: grid; grid-template-columns: repeat(10, minmax(0, 1fr)); row-gap: .75rem; margin: 0; padding: 0; list-style: none }
 .slots > li { margin: 0 }
 .slot { display: grid; grid-template-columns: minmax(0, 1fr); gap: 0; align-content: start; width: 100%; height: 100%; padding: .25rem 0; border-radius: 6px; font-size: .8rem; line-height: 1.35; text-align: center; white-space: nowrap; font-variant-numeric: tabular-nums }
@@ -125,3 +126,11 @@ figcaption { display: grid; margin: 0; padding-top: .3rem; color: var(--muted-fo
   .standing .shelf { grid-area: 2 / 1 / auto / -1 }
   .standing .overlay { display: none }
 }
+
+.pair { display: grid; gap: 1rem; grid-template-columns: repeat(auto-fit, minmax(min(22rem, 100%), 1fr)) }
+.overlay.large { margin-block: auto }
+.overlay.large .outline { max-height: 18rem }
+.plot { width: 100%; overflow: visible; font-size: 12px; fill: var(--muted-foreground) }
+.plot line { stroke: var(--border) }
+.plot .chosen { fill: var(--clay); font-weight: 700 }
+.set-box { fill: var(--clay); fill-opacity: .14; stroke: var(--clay) }

@@ -1,4 +1,4 @@
-import calls { Seen }
+import calls { Edit, Seen }
 import server/access_test { Customer }
 import server/scenarios { anonymous }
 import server/two_worlds
@@ -22,6 +22,7 @@ test "each route keeps users apart" with scenarios {
     :shared("/_calls/boards/*"),
     :shared("/_calls/bowls/*"),
     :shared("/_calls/entries/*"),
+    :shared("/_calls/potters/*"),
     :shared("/_calls/standings/*"),
   ])
 }
@@ -58,6 +59,8 @@ fn set_up_users(name: Str) -> Customer {
   id = admin.send(Server.contests.plan(spring()))
   admin.send(Server.contests.start(id))
   admin.send(Server.closing.close(id, Seen.of(admin.send(Server.closing.preview(id)))))
+  open_id = admin.send(Server.contests.plan(spring()))
+  _ = admin.send(Server.contests.reword(open_id, Edit.of(spring(), spring())))
   Customer {
     people: [user],
     staff: [copy admin, copy clerk],  // They may see every user's data.

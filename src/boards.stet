@@ -11,6 +11,7 @@ pub data BoardBowl { id: BowlId, size: Measurement? }
 
 // `to_count` and `to_take_back` are none unless the member may do that.
 pub data Board {
+  contest_id: Text,
   key potter_id: Text,
   name: Text,
   is_own: Bool,
@@ -38,6 +39,7 @@ fn board_of(db: State, member: Member, stage: Stage, contest_id: Str, potter_id:
     and access.take_back_refusal(member, stage, potter_id, saved) is none
 
   Board {
+    contest_id,
     potter_id,
     name: account.name_of(db, potter_id),
     is_own: potter_id == member.id,

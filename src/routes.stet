@@ -9,6 +9,7 @@ import ./closing
 import ./contests
 import ./entries
 import ./people
+import ./potters
 import ./reset
 import ./standings
 import ./state { database }
@@ -29,6 +30,7 @@ pub fn add(edit router: backend.Router) {
   contests.add_routes(edit router)
   entries.add_routes(edit router)
   people.add_routes(edit router)
+  potters.add_routes(edit router)
   reset.add_routes(edit router)
   standings.add_routes(edit router)
   backend.add_sign_out(edit router, database)

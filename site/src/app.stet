@@ -7,6 +7,7 @@ import ./account_screen
 import ./contest_screen
 import ./home_screen
 import ./people_screen
+import ./potter_screen
 import ./reset_screens
 import ./sign_in { SignInForm }
 

@@ -34,7 +34,7 @@ view WareBoard(board: Board, set: MatchingSet?, scale: Scale) {
   <article class="card board">
     <div class="row">
       <Avatar name={board.name}/>
-      <h3>{board.name}</h3>
+      <h3><a href="/contests/{board.contest_id}/potters/{board.potter_id}">{board.name}</a></h3>
       if board.is_own { <span class="badge">"You"</span> }
       <span class="muted tally">
         "{board.bowls.size} thrown, {board.bowls.count(bowl => bowl.size is not none)} measured"

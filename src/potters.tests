@@ -1,0 +1,76 @@
+import calls { Edit, Seen }
+import test_tabs { BrowserTab, css }
+import server/scenarios
+import ./bowls
+import ./main { play }
+import ./studio { Studio, size, throwing, thrown }
+import ./entries
+
+with scenarios, test_tabs
+
+fn open_anns(studio: Studio) -> BrowserTab {
+  tab = studio.bo.open_tab(studio.address())
+  tab.click("ann")
+  tab
+}
+
+fn column(tab: BrowserTab, number: Int) -> List<Text> {
+  tab.texts(css("tbody tr > :nth-child({number})"))
+}
+
+test "a scorecard gives the figures, and plots every bowl with a box around the set" {
+  play(() => {
+    studio = thrown()
+    studio.meg.send(Server.entries.enter(studio.id))
+    tab = open_anns(studio)
+    expect tab.texts(css("dd")) == ["2 of 2", "11 mm", "3 mm", "8 mm"]
+    expect tab.texts(css(".dot")) == ["1", "2", "3", "4", "5"]
+    expect tab.texts(css(".dot.chosen")) == ["1", "3", "4", "5"]
+
+    // Heights of 70 to 90 give 10 units to a millimeter, and 80 × 133.5 is at (258, 130).
+    stray = css(".dot:not(.chosen) circle")
+    expect tab.attribute(stray, "cx") == "123" and tab.attribute(stray, "cy") == "30"
+    expect tab.attribute(css(".set-box"), "d") == "M313 230H393V200H313Z"
+    expect tab.texts(css(".height-tick")) == ["70", "75", "80", "85", "90"]
+    expect tab.texts(css(".width-tick")).join(" ") == "115 120 125 130 135 140 145 150"
+
+    tab.click("Spring Throwdown")
+    expect tab.texts(css(".standing h3")) == ["bo", "ann"]
+  })
+}
+
+test "four identical bowls score 0, and share a dot" {
+  play(() => {
+    studio = throwing()
+    studio.throw(studio.ann_id, [(70, 140), (70, 140), (70, 140), (70, 140)])
+    tab = open_anns(studio)
+    expect tab.texts(css("dd")) == ["1 of 1", "0 mm", "0 mm", "0 mm"]
+    expect tab.texts(css(".dot")) == ["1, 2, 3, 4"]
+      and tab.attribute(css(".dot circle"), "cx") == "258"
+  })
+}
+
+test "the log keeps who measured what, through a correction and a clearing" {
+  play(() => {
+    studio = thrown()
+    studio.bo.send(Server.bowls.clear(studio.anns(2), Seen.of(size(90, 120))))
+    _ = studio.bo.send(Server.bowls.measure(studio.anns(2), Edit.of(none, some(size(91, 122)))))
+    tab = open_anns(studio)
+    expect column(tab, 1)[..5] == ["Bowl 1", "Bowl 2", "Bowl 2", "Bowl 2", "Bowl 3"]
+    expect column(tab, 2) == ["72", "90", "", "91", "70", "73", "71"]
+    expect column(tab, 3) == ["140", "120", "", "122", "147", "141", "139"]
+    expect column(tab, 4) == ["meg", "meg", "bo", "bo", "meg", "meg", "meg"]
+    expect column(tab, 6)[..5] == ["In the set", "Replaced", "Cleared", "Measured", "In the set"]
+  })
+}
+
+test "an unranked potter's scorecard says why, and someone who hasn't entered has none" {
+  play(() => {
+    studio = throwing()
+    studio.throw(studio.ann_id, [(70, 140)])
+    tab = open_anns(studio)
+    expect tab.is_visible("Unranked, with 1 measured bowl. It takes four to make a set.")
+    tab.visit("{studio.address()}/potters/{studio.meg_id}")
+    expect tab.is_visible("That potter isn't in this contest. They may have withdrawn.")
+  })
+}
