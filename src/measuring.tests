@@ -36,6 +36,43 @@ test "a member measures a bowl, and its potter sees it drawn to size" with test_
   })
 }
 
+test "a measurer works along a board, skipping a bowl that someone else has done" with test_tabs {
+  play(() => {
+    studio = throwing()
+    for number in 1..=3 { studio.ann.send(Server.bowls.count(studio.anns(number))) }
+    _ = studio.meg.send(Server.bowls.measure(studio.anns(2), Edit.of(none, some(size(80, 150)))))
+    tab = studio.bo.open_tab(studio.address())
+    tab.click("Measure bowl 1 for ann")
+    type_size(tab, "70", "140")
+    tab.set_network(each(:ok, :lost_reply(1)))
+    tab.click("Save and next")
+    expect becomes_true(30s, () => tab.is_visible("ann, bowl 3"))
+    expect tab.value("Height (mm)") == "" and tab.is_focused("Height (mm)")
+    type_size(tab, "71", "141")
+    tab.click("Save")
+    expect tab.texts(css(".size")) == ["70 × 140", "80 × 150", "71 × 141"]
+  })
+}
+
+test "a measurer is told if the bowl is taken back, or the contest closed, as they type"
+    with test_tabs {
+  play(() => {
+    studio = throwing()
+    studio.ann.send(Server.bowls.count(studio.anns(1)))
+    tab = studio.bo.open_tab(studio.address())
+    tab.click("Measure bowl 1 for ann")
+    studio.ann.send(Server.bowls.take_back(studio.anns(1)))
+    expect becomes_true(5s, () => tab.screen().contains("has been taken back"))
+
+    tab.click("Add bowl 1 for ann")
+    tab.click("Measure bowl 1 for ann")
+    type_size(tab, "70", "140")
+    studio.close()
+    tab.click("Save")
+    expect tab.is_visible("This contest has been closed, so its results are final.")
+  })
+}
+
 test "a size that isn't whole millimeters is explained" with test_tabs {
   play(() => {
     studio = throwing()

@@ -1,13 +1,14 @@
 // The potters' ware boards, where bowls are counted and measured.
 import avatar { Avatar }
 import icons { Icon }
+import widgets/toasts
 import ../../share/bowl { BowlId, MatchingSet }
 import ../../share/contest { max_bowls }
 import ../../src/boards { Board, BoardBowl }
 import ../../src/bowls
+import ../../src/standings { Standing }
 import ./measure_dialog { MeasureDialog }
 import ./outlines { Outline, Scale, glaze_of }
-import ../../src/standings { Standing }
 
 pub view Boards(boards: [Board], standings: [Standing]) {
   live scale = Scale.fitting(boards.flat_map(board => board.bowls.filter_map(bowl => bowl.size)))
@@ -29,28 +30,25 @@ pub view Boards(boards: [Board], standings: [Standing]) {
 }
 
 view WareBoard(board: Board, set: MatchingSet?, scale: Scale) {
-  var open_position: Int? = none
+  var open_number: Int? = none
+  live open_bowl = board.bowls.first_where(bowl => bowl.id.number == @open_number)
+
+  task notice_missing_bowl {
+    run while @open_number is not none and @open_bowl is none
+
+    toasts.show("The bowl that you were measuring has been taken back.", kind: :warning)
+    @open_number = none
+  }
 
   <article class="card board">
-    <div class="row">
-      <Avatar name={board.name}/>
-      <h3><a href="/contests/{board.contest_id}/potters/{board.potter_id}">{board.name}</a></h3>
-      if board.is_own { <span class="badge">"You"</span> }
-      <span class="muted tally">
-        "{board.bowls.size} thrown, {board.bowls.count(bowl => bowl.size is not none)} measured"
-      </span>
-      if set is some(chosen) {
-        <span class="badge best">"Tightest four: {chosen.score()} mm"</span>
-      }
-      if board.to_take_back is some(id) { <TakeBackButton id={id} name={board.name}/> }
-    </div>
+    <BoardHeading board={board} set={set}/>
     <ol class="slots">
-      for position in 0..max_bowls {
-        is_chosen = set is some(chosen) and chosen.has(position + 1)
+      for number in 1..=max_bowls {
+        is_chosen = set is some(chosen) and chosen.has(number)
         <li class={if is_chosen { "chosen glaze-{glaze_of(board.name)}" }}>
-          if board.bowls.get(position) is some(bowl) {
-            <BowlSlot board={board} bowl={bowl} scale={scale} on.open={@open_position = position}/>
-          } else if board.to_count is some(id) and id.number == position + 1 {
+          if board.bowls.get(number - 1) is some(bowl) {
+            <BowlSlot board={board} bowl={bowl} scale={scale} on.open={@open_number = number}/>
+          } else if board.to_count is some(id) and id.number == number {
             <CountButton id={id} name={board.name}/>
           } else {
             <div class="slot vacant"><span class="spot"></span></div>
@@ -58,16 +56,32 @@ view WareBoard(board: Board, set: MatchingSet?, scale: Scale) {
         </li>
       }
     </ol>
-    if @open_position is some(position) and board.bowls.get(position) is some(bowl) {
+    if @open_bowl is some(bowl) {
       <MeasureDialog
-        key={position}
+        key={bowl.id.number}
+        board={board}
         bowl={bowl}
-        name={board.name}
         scale={scale}
-        on.close={@open_position = none}
+        on.next={@open_number = value}
+        on.close={@open_number = none}
       />
     }
   </article>
+}
+
+view BoardHeading(board: Board, set: MatchingSet?) {
+  live measured = board.bowls.count(bowl => bowl.size is not none)
+
+  <div class="row">
+    <Avatar name={board.name}/>
+    <h3><a href="/contests/{board.contest_id}/potters/{board.potter_id}">{board.name}</a></h3>
+    if board.is_own { <span class="badge">"You"</span> }
+    <span class="muted tally">"{board.bowls.size} thrown, {@measured} measured"</span>
+    if set is some(chosen) {
+      <span class="badge best">"Tightest four: {chosen.score()} mm"</span>
+    }
+    if board.to_take_back is some(id) { <TakeBackButton id={id} name={board.name}/> }
+  </div>
 }
 
 view BowlSlot(board: Board, bowl: BoardBowl, scale: Scale, on.open) {

@@ -3,24 +3,28 @@ import calls
 import editing { Draft }
 import widgets/dialog
 import ../../share/bowl { BowlId, Measurement }
-import ../../src/boards { BoardBowl }
+import ../../src/boards { Board, BoardBowl }
 import ../../src/bowls
 import ./layout { Field }
 import ./outlines { Outline, Scale }
 
-pub view MeasureDialog(bowl: BoardBowl, name: Str, scale: Scale, on.close) {
+// A measurer usually works along a board, so saving a new size sends `on.next` the number of the
+// next bowl that needs one.
+pub view MeasureDialog(board: Board, bowl: BoardBowl, scale: Scale, on.next: Int, on.close) {
   var draft = Draft.of(bowl.size)
+  live next = if bowl.size is none { next_unmeasured(board, bowl.id.number) } else { none }
 
   <dialog.Dialog aria-label="Measure a bowl" on.close={on.close()}>
     <form
       edits={edit @draft}
       key={"{bowl.id.potter_id}/{bowl.id.number}"}
       on.submit={
+        following = @next
         await Server.bowls.measure(bowl.id, form)
-        on.close()
+        if following is some(number) { on.next(number) } else { on.close() }
       }
     >
-      <h2>"{name}, bowl {bowl.id.number}"</h2>
+      <h2>"{board.name}, bowl {bowl.id.number}"</h2>
       <Preview size={@draft.value()} scale={scale}/>
       <div class="fields">
         <Field
@@ -44,10 +48,16 @@ pub view MeasureDialog(bowl: BoardBowl, name: Str, scale: Scale, on.close) {
           <ClearButton id={bowl.id} size={size} on.done={on.close()}/>
         }
         <button type="button" on.click={on.close()}>"Cancel"</button>
-        <button class="primary">"Save"</button>
+        <button class="primary">
+          if @next is none { "Save" } else { "Save and next" }
+        </button>
       </footer>
     </form>
   </dialog.Dialog>
+}
+
+fn next_unmeasured(board: Board, after: Int) -> Int? {
+  board.bowls.first_where(it => it.id.number > after and it.size is none)?.id.number
 }
 
 // The outline follows what's typed, so a missing digit or a swapped pair shows before it's saved.
