@@ -56,6 +56,10 @@ fieldset[name=code] { display: contents }
 
 .contest-cards { display: grid; gap: 1.25rem; grid-template-columns: repeat(auto-fill, minmax(min(19rem, 100%), 1fr)) }
 .contest-card { display: grid; gap: .5rem; align-content: start }
+.contest-card p { margin: 0 }
+.showcase { display: grid; align-items: end; height: 7rem; margin-bottom: .5rem; padding: 0 1rem 1.25rem; border-radius: var(--radius); background: var(--slip) }
+.showcase .shelf .outline { max-height: 4.5rem }
+.showcase figcaption > * { display: none }
 .contest-card h2 { font-size: 1.25rem }
 
 .outline { display: block; overflow: visible }

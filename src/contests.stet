@@ -3,17 +3,45 @@ import calls { Edit, Seen }
 import time
 import server/backend { Now, Staff, Tx, User }
 import ../share/contest { Details, Stage, throwing_time }
-import ./access
+import ./access { Member }
+import ./standings { Standing }
 import ./state { Contest, State }
 
-pub data Listing { key id: Text, details: Details, stage: Stage }
+// `leaders` has everyone who is in first place.
+pub data Listing {
+  key id: Text,
+  details: Details,
+  stage: Stage,
+  potter_count: Int,
+  has_entered: Bool,
+  leaders: List<Standing>,
+}
 
-// The latest day comes first.
+// Within each stage's group, the latest day comes first.
 export query list(user: User, now: Now, db: State) -> List<Listing> {
-  all = access.contests(db, access.member(user))
-  listings =
-    all.map(((id, saved)) => Listing { id, details: saved.details, stage: saved.stage(now) })
-  listings.sorted_by(listing => listing.details.day).reversed()
+  member = access.member(user)
+  var listings =
+    access.contests(db, member).map(((id, saved)) => listing_of(db, member, id, saved, now))
+  listings.sort_by(listing => (prominence(listing.stage), listing.details.day))
+  listings.reversed()
+}
+
+table prominence(stage: Stage) -> Int {
+  :throwing or :measuring => 2
+  :planned                => 1
+  :closed                 => 0
+}
+
+fn listing_of(db: State, member: Member, id: Str, saved: Contest, now: Moment) -> Listing {
+  everyone = standings.of_contest(db, member, id)
+  Listing {
+    id,
+    details: saved.details,
+    stage: saved.stage(now),
+    potter_count: everyone.size,
+    has_entered: everyone.any(standing => standing.is_own),
+    leaders: everyone.filter(standing => standing.placing?.place == 1),
+  }
 }
 
 // The page counts down from `time_left`, so a device whose own clock is wrong still shows the

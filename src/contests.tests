@@ -2,7 +2,7 @@ import test_tabs { css }
 import server/scenarios { anonymous, becomes_true, kill, wait }
 import ./account { joined }
 import ./main { play }
-import ./studio { planned, spring }
+import ./studio { planned, spring, thrown }
 
 with scenarios
 
@@ -18,7 +18,22 @@ test "a manager plans a contest, and members see the latest day first" with test
     tab.type("Name", "Winter Throwdown")
     tab.click("Announce it")
     expect tab.texts(css("h1")) == ["Winter Throwdown"]
-    expect studio.ann.open_tab("/").texts(css("h2")) == ["Spring Throwdown", "Winter Throwdown"]
+    expect studio.ann.open_tab("/").texts(css(".contest-card h2"))
+      == ["Spring Throwdown", "Winter Throwdown"]
+  })
+}
+
+test "the list puts a running contest first with its leader, and a closed one last" with test_tabs {
+  play(() => {
+    studio = thrown()
+    _ = studio.meg.send(Server.contests.plan(Details { ..spring(), title: "Rematch" }))
+    tab = studio.ann.open_tab("/")
+    expect tab.texts(css(".facts"))
+      == ["Mar 1, 2027 · 2 potters, including you", "Mar 1, 2027 · 0 potters"]
+    expect tab.texts(css(".news")) == ["bo leads, with a score of 7 mm", "The wheels are waiting"]
+    studio.close()
+    expect becomes_true(5s, () => tab.is_visible("Closed"))
+    expect tab.texts(css(".news")) == ["The wheels are waiting", "bo wins, with a score of 7 mm"]
   })
 }
 

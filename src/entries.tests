@@ -19,7 +19,7 @@ test "a member enters, is listed first on their own screen, and withdraws" with 
     tab.click("Enter the contest")
     expect tab.texts(css("h3")) == ["bo", "ann", "meg"]
     tab.click("Withdraw")
-    expect tab.texts(css("h3")) == ["ann", "meg"]
+    expect tab.texts(css("h3")) == ["ann", "meg"] and tab.is_visible("2 potters have entered")
   })
 }
 

@@ -66,7 +66,10 @@ test "a newcomer sees the contests once a manager lets them in" with scenarios, 
     (meg, _) = invited("meg", :manager)
     tab = joined("ann").open_tab("/")
     expect tab.is_visible("Your account is ready. Now ask the studio manager to let you in.")
-    meg.open_tab("/people").click("Let ann@example.com in")
+    office = meg.open_tab("/people")
+    expect office.is_visible("1 waiting")
+    office.click("Let ann@example.com in")
+    expect not office.is_visible("1 waiting")
     expect becomes_true(15s, () => tab.is_visible("No contests yet"))
   })
 }

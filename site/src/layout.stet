@@ -4,6 +4,7 @@ import router
 import widgets/dialog
 import widgets/toasts
 import ../../src/account { Me }
+import ../../src/people
 import ./sign_in { SignInAgain }
 
 // Goes around every screen.
@@ -45,6 +46,7 @@ pub view Frame(me: Me?, children: view()) {
         if me?.is_manager == true {
           <a href="/people" aria-current={if @section == "people" { "page" }}>
             <Icon name={icons.users}/>"People"
+            <WaitingCount/>
           </a>
         }
         <a href="/account" aria-current={if @section == "account" { "page" }}>
@@ -58,6 +60,14 @@ pub view Frame(me: Me?, children: view()) {
     </header>
     <main class="flow">children()</main>
   </div>
+}
+
+view WaitingCount() {
+  live everyone = Server.people.list()
+  live waiting =
+    @everyone?.count(person => person.role is :waiting and not person.is_disabled) else 0
+
+  if @waiting > 0 { <span class="badge primary">"{@waiting} waiting"</span> }
 }
 
 // Goes around the screens that a visitor can use.

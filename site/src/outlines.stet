@@ -38,6 +38,14 @@ pub view Shelf(set: MatchingSet, scale: Scale) {
   </div>
 }
 
+pub view EmptyShelf() {
+  <div class="shelf">
+    for _ in 0..4 {
+      <figure><Outline size={none} scale={Scale.fitting([])}/><figcaption></figcaption></figure>
+    }
+  </div>
+}
+
 // A set drawn in one place. The more alike its bowls are, the more they look like one line.
 pub view Overlay(set: MatchingSet, scale: Scale) {
   <Drawing scale={scale}>
