@@ -94,6 +94,8 @@ pub fn bowls(db: State, _: Member, contest_id: Str, potter_id: Str) -> List<(Int
   db.bowls.all().under((contest_id, potter_id)).map(row => (row.key().2, row.value()))
 }
 
+pub fn bowl_count(db: State, _: Member, contest_id: Str) -> Int { db.bowls.count_under(contest_id) }
+
 // Any member may count a bowl, since its potter's hands are full of clay.
 pub fn count_refusal(stage: Stage, number: Int) -> Str? {
   if number > max_bowls { return "A potter can throw ten bowls at most." }

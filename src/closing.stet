@@ -24,5 +24,5 @@ export mutation close(user: User, edit db: State, edit tx: Tx, id: Text, seen: S
 fn outcome(db: State, member: Member, id: Str) -> Outcome {
   listed = standings.of_contest(db, member, id)
   measured = listed.sum(standing => standing.measured.size)
-  Outcome { standings: listed, unmeasured: db.bowls.count_under(id) - measured }
+  Outcome { standings: listed, unmeasured: access.bowl_count(db, member, id) - measured }
 }

@@ -71,12 +71,14 @@ export query overview(user: User, now: Now, db: State, id: Text) -> Overview {
     stage,
     time_left: max(0s, (saved.started_at else now) + throwing_time - now),
     may_enter: may_change_entry and not has_entered,
-    may_withdraw: may_change_entry and has_entered and db.bowls.count_under((id, member.id)) == 0,
+    may_withdraw: may_change_entry
+      and has_entered
+      and access.bowls(db, member, id, member.id).is_empty(),
     may_reword: access.manager_refusal(member, :reword, stage) is none,
     may_start: access.manager_refusal(member, :start, stage) is none,
     may_close: access.manager_refusal(member, :close, stage) is none,
     may_delete: access.manager_refusal(member, :delete, stage) is none
-      and db.bowls.count_under(id) == 0,
+      and access.bowl_count(db, member, id) == 0,
   }
 }
 
