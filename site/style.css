@@ -19,7 +19,9 @@ h1, h2, h3 { overflow-wrap: anywhere }
 form.card { max-width: none }
 .brand { font-family: var(--font-heading); font-size: 1.15rem }
 .logo { width: 1.75rem; fill: var(--primary) }
-.empty h1 { font-size: 1.3rem; color: var(--foreground) }
+nav .badge { background: var(--primary); color: var(--primary-foreground) }
+.refusal h1 { font-size: 1.3rem; color: var(--foreground) }
+.refusal .shelf { width: 18rem; margin-block: 2rem 1rem }
 .fields { display: grid; gap: 1rem; grid-template-columns: repeat(auto-fit, minmax(8rem, 1fr)); align-items: start }
 
 .porch { display: grid; gap: 2rem; align-content: center; min-height: 100dvh; padding: 2rem 1rem }
@@ -57,7 +59,8 @@ fieldset[name=code] { display: contents }
 .contest-cards { display: grid; gap: 1.25rem; grid-template-columns: repeat(auto-fill, minmax(min(19rem, 100%), 1fr)) }
 .contest-card { display: grid; gap: .5rem; align-content: start }
 .contest-card p { margin: 0 }
-.showcase { display: grid; align-items: end; height: 7rem; margin-bottom: .5rem; padding: 0 1rem 1.25rem; border-radius: var(--radius); background: var(--slip) }
+.contest-card > .badge { position: absolute; inset: 1.85rem 1.85rem auto auto; pointer-events: none }
+.showcase { display: grid; align-items: end; height: 8rem; margin-bottom: .5rem; padding: 0 1rem 1.25rem; border-radius: var(--radius); background: var(--slip) }
 .showcase .shelf .outline { max-height: 4.5rem }
 .showcase figcaption > * { display: none }
 .contest-card h2 { font-size: 1.25rem }
@@ -138,3 +141,7 @@ figcaption { display: grid; margin: 0; padding-top: .3rem; color: var(--muted-fo
 .plot line { stroke: var(--border) }
 .plot .chosen { fill: var(--clay); font-weight: 700 }
 .set-box { fill: var(--clay); fill-opacity: .14; stroke: var(--clay) }
+
+@media (width < 30rem) {
+  .plot { font-size: 16px }
+}

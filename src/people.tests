@@ -66,6 +66,7 @@ test "a newcomer sees the contests once a manager lets them in" with scenarios, 
     (meg, _) = invited("meg", :manager)
     tab = joined("ann").open_tab("/")
     expect tab.is_visible("Your account is ready. Now ask the studio manager to let you in.")
+    expect tab.count("Sign out") == 1
     office = meg.open_tab("/people")
     expect office.is_visible("1 waiting")
     office.click("Let ann@example.com in")

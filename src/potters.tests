@@ -24,12 +24,14 @@ test "a scorecard gives the figures, and plots every bowl with a box around the 
     studio.meg.send(Server.entries.enter(studio.id))
     tab = open_anns(studio)
     expect tab.texts(css("dd")) == ["2 of 2", "11 mm", "3 mm", "8 mm"]
-    expect tab.texts(css(".dot")) == ["1", "2", "3", "4", "5"]
-    expect tab.texts(css(".dot.chosen")) == ["1", "3", "4", "5"]
+    expect tab.texts(css(".spare")) == ["2"] and tab.texts(css("text.chosen")) == ["1, 3, 4, 5"]
+    expect tab.count(css("circle.chosen")) == 4
 
     // Heights of 70 to 90 give 10 units to a millimeter, and 80 × 133.5 is at (258, 130).
-    stray = css(".dot:not(.chosen) circle")
+    stray = css(".spare circle")
     expect tab.attribute(stray, "cx") == "123" and tab.attribute(stray, "cy") == "30"
+    fifth = css("circle.chosen:last-child")
+    expect tab.attribute(fifth, "cx") == "313" and tab.attribute(fifth, "cy") == "220"
     expect tab.attribute(css(".set-box"), "d") == "M313 230H393V200H313Z"
     expect tab.texts(css(".height-tick")) == ["70", "75", "80", "85", "90"]
     expect tab.texts(css(".width-tick")).join(" ") == "115 120 125 130 135 140 145 150"
@@ -39,14 +41,14 @@ test "a scorecard gives the figures, and plots every bowl with a box around the 
   })
 }
 
-test "four identical bowls score 0, and share a dot" {
+test "four identical bowls score 0, and can still be plotted" {
   play(() => {
     studio = throwing()
     studio.throw(studio.ann_id, [(70, 140), (70, 140), (70, 140), (70, 140)])
     tab = open_anns(studio)
     expect tab.texts(css("dd")) == ["1 of 1", "0 mm", "0 mm", "0 mm"]
-    expect tab.texts(css(".dot")) == ["1, 2, 3, 4"]
-      and tab.attribute(css(".dot circle"), "cx") == "258"
+    expect tab.texts(css("text.chosen")) == ["1, 2, 3, 4"]
+      and tab.attribute(css("circle.chosen:last-child"), "cx") == "258"
   })
 }
 

@@ -2,10 +2,11 @@
 // import that file here.
 import calls { CallError }
 import site
-import ./layout { Frame, Layout, Porch }
+import ./layout { Layout, Porch }
 import ./account_screen
 import ./contest_screen
 import ./home_screen
+import ./outlines { EmptyShelf }
 import ./people_screen
 import ./potter_screen
 import ./reset_screens
@@ -21,11 +22,10 @@ view ErrorPage(error: CallError) at else in Layout {
   if error.kind is :signed_out and not Server.session_ended {
     <Porch><SignInForm/></Porch>
   } else {
-    <Frame me={none}>
-      <div class="empty">
-        <h1>{error.message}</h1>
-        if error.kind is :not_found { <a href="/">"Go to the contests"</a> }
-      </div>
-    </Frame>
+    <div class="empty refusal">
+      <EmptyShelf/>
+      <h1>{error.message}</h1>
+      if error.kind is :not_found { <a href="/">"Go to the contests"</a> }
+    </div>
   }
 }

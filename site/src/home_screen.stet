@@ -48,10 +48,8 @@ view ContestCard(listing: Listing) {
     } else {
       <div class="showcase"><EmptyShelf/></div>
     }
-    <div class="row">
-      <h2><a class="cover" href="/contests/{listing.id}">{listing.details.title}</a></h2>
-      <StageBadge stage={listing.stage}/>
-    </div>
+    <h2><a class="cover" href="/contests/{listing.id}">{listing.details.title}</a></h2>
+    <StageBadge stage={listing.stage}/>
     <p class="muted facts">
       "{locale.date(listing.details.day)} · {listing.potter_count.with_noun("potter", "potters")}"
       if listing.has_entered { ", including you" }

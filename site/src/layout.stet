@@ -23,15 +23,9 @@ pub view Layout(children: view()) {
   if Server.session_ended { <title>"Sign in again"</title> }
 }
 
-// Goes around the screens that need an account.
+// Goes around the screens that need an account, and has them follow other people's changes.
 pub view Shell(children: view()) in Layout {
   live me = await Server.account.me()
-
-  <Frame me={@me}>children()</Frame>
-}
-
-// The bar along the top. Whatever is under it follows other people's changes.
-pub view Frame(me: Me?, children: view()) {
   live section = router.segments().first() else ""
 
   task live { await Server.follow_changes() }
@@ -43,7 +37,7 @@ pub view Frame(me: Me?, children: view()) {
         <a href="/" aria-current={if @section is "" | "contests" { "page" }}>
           <Icon name={icons.trophy}/>"Contests"
         </a>
-        if me?.is_manager == true {
+        if @me.is_manager {
           <a href="/people" aria-current={if @section == "people" { "page" }}>
             <Icon name={icons.users}/>"People"
             <WaitingCount/>
@@ -54,7 +48,7 @@ pub view Frame(me: Me?, children: view()) {
         </a>
       </nav>
       <div class="row">
-        <span class="muted wide-only">{me?.name else ""}</span>
+        <span class="muted wide-only">{@me.name}</span>
         <button class="ghost" on.click={Server.sign_out("/")}>"Sign out"</button>
       </div>
     </header>

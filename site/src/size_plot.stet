@@ -39,6 +39,7 @@ fn Plot.ticks(self) -> List<Int> {
 
 pub view SizePlot(bowls: [MeasuredBowl], set: MatchingSet) {
   live plot = Plot.around(bowls)
+  live spares = bowls.filter(bowl => not set.has(bowl.number))
 
   <svg
     class="plot"
@@ -48,20 +49,26 @@ pub view SizePlot(bowls: [MeasuredBowl], set: MatchingSet) {
   >
     <Axes plot={@plot}/>
     <SetBox plot={@plot} set={set}/>
-    for bowl in bowls {
+    for bowl in @spares {
       // Bowls of the same size share one dot.
-      twins = bowls.filter(other => other.size() == bowl.size())
+      twins = @spares.filter(other => other.size() == bowl.size())
       if twins[0] != bowl { continue }
       (x, y) = (@plot.x(bowl.width), @plot.y(bowl.height))
-      <g class="dot" class.chosen={set.has(bowl.number)}>
-        <circle cx={x} cy={y} r="4.5"/>
-        <text x={x + 7.0} y={y - 5.0}>{twins.map(twin => "{twin.number}").join(", ")}</text>
+      <g class="spare">
+        <circle cx={x} cy={y} r="3.5"/>
+        <text x={x + 7.0} y={y + 4.0}>{numbers_of(twins)}</text>
       </g>
+    }
+    for bowl in set.bowls {
+      <circle class="chosen" cx={@plot.x(bowl.width)} cy={@plot.y(bowl.height)} r="4.5"/>
     }
   </svg>
 }
 
-// This is a path, since a rect that has no height isn't drawn.
+fn numbers_of(bowls: [MeasuredBowl]) -> Text { bowls.map(bowl => "{bowl.number}").join(", ") }
+
+// The box is a path, since a rect that has no height isn't drawn. Its dots are too close together
+// for a label each.
 view SetBox(plot: Plot, set: MatchingSet) {
   live narrowest = set.bowls.map(it => Int(it.width)).min() else never
   live lowest = set.bowls.map(it => Int(it.height)).min() else never
@@ -70,6 +77,9 @@ view SetBox(plot: Plot, set: MatchingSet) {
   (y1, y2) = (plot.y(@lowest), plot.y(@lowest + set.height_range()))
 
   <path class="set-box" d="M{x1} {y1}H{x2}V{y2}H{x1}Z"/>
+  <text class="chosen" x={(x1 + x2) / 2.0} y={y2 - 9.0} text-anchor="middle">
+    {numbers_of(set.bowls)}
+  </text>
 }
 
 view Axes(plot: Plot) {
