@@ -5,13 +5,14 @@ import server/two_worlds
 import ./account { joined, signed_in }
 import ./main { play }
 import ./people { invited }
-import ./studio { spring }
+import ./studio { size, spring, throwing }
 import ./contests
 import ./closing
+import ./bowls
 
-// This fails if a user can see or change what's another's, or use what's only for staff. It finds
-// each export by itself, so keep it when you replace the example. If the app is meant to share
-// something, list that here.
+// This fails if a member can change another's account, or use what's only for managers. It finds
+// each export by itself. Contests are shared by the whole studio, so their routes are listed, and
+// the other files' scenes test who may do what in one.
 test "each route keeps users apart" with scenarios {
   set_time_limit(5m)
   access_test.run(play, set_up_users, [
@@ -28,8 +29,7 @@ test "each route keeps users apart" with scenarios {
 }
 
 // The test above lets a `:shared` route send anything. This one plays a scene twice, changing only
-// a secret, and fails if any route then sends an outsider something different. Copy it for each
-// thing that your app hides, such as a private title or a bid.
+// a secret, and fails if any route then sends an outsider something different.
 test "only managers can tell what a member's email address is" with scenarios {
   set_time_limit(5m)
   two_worlds.run(play, worlds => {
@@ -40,6 +40,30 @@ test "only managers can tell what a member's email address is" with scenarios {
       () => admin.post_call(Server.people.invite("Ann", "ann@example.com", :member)),
       () => admin.post_call(Server.people.invite("Ann", "amy@example.com", :member)),
     )
+
+    for person in admin.send(Server.people.list()) {
+      withdrawing = Server.people.withdraw(person.id)
+      expect bo.send(withdrawing) fails e and e.kind is :forbidden
+      expect anonymous().send(withdrawing) fails e and e.kind is :signed_out
+    }
+  })
+}
+
+test "someone who hasn't been let in can't tell what a bowl measures" with scenarios {
+  set_time_limit(5m)
+  two_worlds.run(play, worlds => {
+    (studio, newcomer) = (throwing(), joined("cy"))
+    studio.ann.send(Server.bowls.count(studio.anns(1)))
+    _ = worlds.secretly_either(
+      owner: studio.bo,
+      outsiders: [newcomer, anonymous()],
+      () => studio.bo.post_call(
+        Server.bowls.measure(studio.anns(1), Edit.of(none, some(size(70, 140))))
+      ),
+      () => studio.bo.post_call(
+        Server.bowls.measure(studio.anns(1), Edit.of(none, some(size(80, 150))))
+      ),
+    )
   })
 }
 
@@ -47,6 +71,11 @@ test "only managers can tell what a member's email address is" with scenarios {
 const only_for_admins = """
   /_calls/people/* except /_calls/people/list /_calls/people/invite /_calls/people/withdraw
   /_calls/people/set_disabled /_calls/people/let_in
+  """
+
+// A newcomer's page keeps its session and follows changes, so that it sees when they're let in.
+const only_for_members = """
+  /_calls/* except /_calls/account/* /_calls/reset/* /_calls/sign_out /_calls/session /_calls/live
   """
 
 // This is called for each of two users, on one server. If the test can't make an export work, it
@@ -69,7 +98,11 @@ fn set_up_users(name: Str) -> Customer {
       "/_calls/closing/*",
       "/_calls/contests/* except /_calls/contests/list /_calls/contests/overview",
     ],
-    refused: [(signed_out, "/_calls/account/me"), (clerk, only_for_admins)],
+    refused: [
+      (signed_out, "/_calls/account/me"),
+      (clerk, only_for_admins),
+      (joined("new-{name}"), only_for_members),
+    ],
     leavers: [(leaver, admin.new_call(Server.people.set_disabled(leaver_id, true)))],
   }
 }

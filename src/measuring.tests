@@ -8,6 +8,7 @@ import ./bowls
 import ./entries
 import ./main { play }
 import ./studio { Studio, size, throwing }
+import ./potters
 
 with scenarios
 
@@ -165,5 +166,17 @@ test "a size that has changed can't be replaced or cleared from a screen that's 
     expect bo.send(Server.bowls.clear(id, Seen.of(size(7, 14)))) fails e
       and e.code == "changed_elsewhere"
     expect first_size(studio) == size(70, 140)
+  })
+}
+
+test "a measurement is saved once, even if the server crashes or its disk fails" {
+  play(() => {
+    studio = throwing()
+    studio.ann.send(Server.bowls.count(studio.anns(1)))
+    same_call = studio.bo.with_header("idempotency-key", "first-bowl")
+    measuring = Server.bowls.measure(studio.anns(1), Edit.of(none, some(size(70, 140))))
+    _ = simulate(() => same_call.post_call(measuring))
+    expect same_call.send(measuring) == size(70, 140)
+    expect studio.ann.send(Server.potters.scorecard(studio.id, studio.ann_id)).log.size == 1
   })
 }
