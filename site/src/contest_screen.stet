@@ -8,13 +8,13 @@ import widgets/menus
 import widgets/tabs
 import ../../src/boards
 import ../../src/contests { Overview }
+import ../../src/standings
 import ./board_views { Boards }
 import ./contest_forms { RewordDialog }
 import ./layout { Shell }
+import ./lineup { Entrants, HowItWorks }
 import ./stage_panel { StageBadge, StagePanel }
 import ./standing_views { Standings }
-import ./lineup { Entrants, HowItWorks }
-import ../../src/standings
 
 table Tab   | label: Str {
   bowls     | "Bowls"
