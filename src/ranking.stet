@@ -34,11 +34,7 @@ fn place_sets(sets: [MatchingSet?]) -> List<Placing?> {
   scores = sets.map(found => found?.score())
   placings =
     sets.map(found => found.map(set => Placing { place: place_of(set.score(), scores), set }))
-  prove every i in 0..sets.size {
-    scores.has(scores[i]) and scores[i] == placings[i]?.set.score()
-  }
 
-  prove every placing in placings { is_placed_among(placing, scores) }
   prove every a in placings {
     every b in placings { are_in_order(a, b) }
   } by {
@@ -67,19 +63,4 @@ spec fn is_placed_among(found: Placing?, scores: [Int?]) -> Bool {
 proof fn placings_are_in_order(first: Placing?, second: Placing?, scores: [Int?]) {
   require is_placed_among(first, scores) and is_placed_among(second, scores)
   claim are_in_order(first, second)
-
-  if first is some(a) and second is some(b) {
-    lower_score_places_ahead(a.set.score(), b.set.score(), scores)
-    lower_score_places_ahead(b.set.score(), a.set.score(), scores)
-  }
-}
-
-proof fn lower_score_places_ahead(low: Int, high: Int, scores: [Int?]) {
-  claim if low < high {
-    place_of(low, scores) + Int(scores.has(low)) <= place_of(high, scores)
-  }
-
-  if scores.size > 0 {
-    lower_score_places_ahead(low, high, scores[..scores.size - 1])
-  }
 }

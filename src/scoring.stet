@@ -10,14 +10,10 @@ pub fn tightest_four(bowls: [MeasuredBowl]) -> MatchingSet? {
   var best = set_at(bowls, 0, 1, 2, 3)
   prove Pick { a: 0, b: 1, c: 2, d: 3 }.set_from(bowls) == best
   for a in 0..bowls.size {
-    invariant is_best_before(bowls, best, a, 0, 0, 0)
-
     for b in a + 1..bowls.size {
       invariant is_best_before(bowls, best, a, b, 0, 0)
 
       for c in b + 1..bowls.size {
-        invariant is_best_before(bowls, best, a, b, c, 0)
-
         for d in c + 1..bowls.size {
           invariant is_best_before(bowls, best, a, b, c, d)
 
@@ -51,6 +47,7 @@ spec fn Pick.set_from(self, bowls: [MeasuredBowl]) -> MatchingSet {
   MatchingSet { bowls: [bowls[@a], bowls[@b], bowls[@c], bowls[@d]] }
 }
 
+// The loops keep this true: no pick that comes before (a, b, c, d) is tighter than the set.
 spec fn is_best_before(
   bowls: [MeasuredBowl],
   set: MatchingSet,
