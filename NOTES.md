@@ -29,10 +29,12 @@ Who may do what:
 - A **member** sees every contest, bowl and measurement. They enter contests, count bowls for any potter (whose hands may be full of clay), and measure other people's bowls, whether or not they compete.
 - A **manager** also runs contests, lets people in, invites and disables members, and sees email addresses.
 - An **admin** also gives out roles.
+- Anyone with an account can change their own name, and the new one shows everywhere, even in closed contests.
 
 Contests and bowls:
 - A contest's day is only a notice. The hour begins when a manager starts the clock, and goes by the server's time.
-- A contest can be deleted until its first bowl is counted.
+- Running contests are listed first, then planned ones, then closed ones, each with the latest day first.
+- A contest that isn't closed can be deleted while it has no bowls.
 - A potter's bowls are numbered in the order that they're counted. Only the last can be taken back, if it has never been measured, and only by its potter or whoever counted it.
 - A height or a width is a whole number of millimeters, from 1 to 999.
 - Any member but the potter can correct or clear a measurement. The latest one counts, so unlike a new bowl, a correction can worsen a score.
