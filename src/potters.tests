@@ -38,6 +38,8 @@ test "a scorecard gives the figures, and plots every bowl with a box around the 
 
     tab.click("Spring Throwdown")
     expect tab.texts(css(".standing h3")) == ["bo", "ann"]
+    tab.click(css("a", text: "bo"))
+    expect tab.texts(css("dd")) == ["1 of 2", "7 mm", "5 mm", "2 mm"]
   })
 }
 

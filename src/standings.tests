@@ -62,6 +62,9 @@ test "a wild bowl leaves the score as it was, and equal scores share a place" wi
     _ = studio.bo.send(Server.bowls.measure(studio.anns(6), Edit.of(wild, some(size(72, 144)))))
     expect becomes_true(5s, () => scores(tab) == ["7 mm", "7 mm"])
     expect tab.texts(css(".place")) == ["1", "1"]
+    tab.visit("/")
+    expect tab.texts(css(".news")) == ["ann and bo share the lead, with a score of 7 mm"]
+    expect tab.texts(css(".facts")) == ["Mar 1, 2027 · 2 potters"]
   })
 }
 
@@ -92,5 +95,17 @@ test "each ware board marks its potter's tightest four" with test_tabs {
     expect tab.texts(css(".board:first-child .chosen b"))
       == ["Bowl 1", "Bowl 3", "Bowl 4", "Bowl 5"]
     expect tab.texts(css(".best")) == ["Tightest four: 11 mm", "Tightest four: 7 mm"]
+    tab.click("Standings")
+    expect tab.texts(css(".standing:nth-child(2) .badge")) == ["You"]
+    expect tab.count(css(".standing .badge")) == 1
+  })
+}
+
+test "every ware board is drawn to the scale of the contest's largest bowls" with test_tabs {
+  play(() => {
+    studio = thrown()
+    bos_first = css(".board:first-child li:first-child .outline")
+    expect studio.bo.open_tab(studio.address()).attribute(bos_first, "viewBox")
+      == "-73.5 -90 147 90"
   })
 }
