@@ -41,11 +41,15 @@ fn is_closed(db: State, contest_id: Str) -> Bool { db.contests.get(contest_id)?.
 // A contest that's deleted takes everyone's entries with it.
 pub fn entries_are_own_and_in_time(before: State, after: State, user_id: Str, now: Moment) -> Bool {
   after.entries.all_changes(before.entries, ((contest_id, potter_id), _, entry) => {
-    match after.stage_of(contest_id, now) {
-      some(stage) => potter_id == user_id and stage is :planned | :throwing
-      none => entry is none
-    }
+    contest = after.contests.get(contest_id) else return entry is none
+    potter_id == user_id and not contest.is_closed and not hour_is_over(contest.started_at, now)
   })
+}
+
+// The rules read the clock for themselves, so that they'd catch a mistake in `Contest.stage` or in
+// `throwing_time`.
+fn hour_is_over(started_at: Moment?, now: Moment) -> Bool {
+  started_at is some(start) and now >= start + 1h
 }
 
 pub fn entries_have_contests(before: State, after: State) -> Bool {
@@ -80,11 +84,11 @@ pub fn bowls_are_numbered_to_ten(before: State, after: State) -> Bool {
   )
 }
 
-// This covers taking one back too. It reads the clock for itself, so that it would catch a mistake
-// in `Contest.stage`.
+// This covers taking one back too.
 pub fn bowls_are_counted_in_the_hour(before: State, after: State, now: Moment) -> Bool {
   after.bowls.all_changes(before.bowls, ((contest_id, _, _), was, bowl) => {
     if was is not none and bowl is not none { return true }
-    before.contests.get(contest_id)?.started_at is some(started_at) and now < started_at + 1h
+    started_at = before.contests.get(contest_id)?.started_at
+    started_at is not none and not hour_is_over(started_at, now)
   })
 }

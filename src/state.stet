@@ -47,10 +47,6 @@ pub type State {
 
 pub State is store.Tables
 
-pub fn State.stage_of(self, contest_id: Str, now: Moment) -> Stage? {
-  (try @contests.get(contest_id)).stage(now)
-}
-
 pub const database = saved_state.Database<State>.new()
 
 // Users sign in with an email address that they've shown is theirs. Their session is in a cookie.

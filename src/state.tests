@@ -78,6 +78,8 @@ test "members enter and withdraw only themselves, in time" {
   expect broken_by("bo", db => db.entries.put((each("measuring", "unknown"), "bo"), entry)) == rule
   expect broken_by("meg", db => db.entries.put(("planned", "bo"), entry)) == rule
   expect broken_by("meg", db => db.entries.remove(("planned", "ann"))) == rule
+  expect broken_by("ann", db => db.entries.remove(("planned", "ann"))) is none
+  expect broken_by("ann", db => db.entries.remove((each("measuring", "closed"), "ann"))) == rule
 }
 
 test "every entry has its contest" {
