@@ -9,13 +9,30 @@ pub fn own_readings_are_untouched(before: State, after: State, user_id: Str) -> 
   })
 }
 
-// All that a change can do to a bowl's readings is add one at the end, in the user's own name.
-pub fn readings_are_signed_and_kept(before: State, after: State, user_id: Str) -> Bool {
+// All that a change can do to a bowl's readings is add one at the end, in the user's own name and
+// with the present time.
+pub fn readings_are_signed_and_kept(before: State, after: State, user_id: Str, now: Moment) -> Bool {
   after.bowls.all_changes(before.bowls, (_, was, bowl) => {
     (earlier, readings) = (was?.readings else [], bowl?.readings else [])
     if readings == earlier { return true }
     added = readings.last() else return false
-    added.measurer_id == user_id and readings[..readings.size - 1] == earlier
+    added.measurer_id == user_id and added.at == now and readings[..readings.size - 1] == earlier
+  })
+}
+
+pub fn bowls_keep_their_counter(before: State, after: State, user_id: Str) -> Bool {
+  after.bowls.all_changes(before.bowls, (_, was, changed) => {
+    bowl = changed else return true
+    match was {
+      some(earlier) => bowl.counted_by == earlier.counted_by
+      none => bowl.counted_by == user_id
+    }
+  })
+}
+
+pub fn only_potter_or_counter_takes_back(before: State, after: State, user_id: Str) -> Bool {
+  after.bowls.all_changes(before.bowls, ((_, potter_id, _), was, bowl) => {
+    bowl is not none or potter_id == user_id or was?.counted_by == user_id
   })
 }
 

@@ -99,12 +99,20 @@ pub State is saved_state.Stored {
     kept_the_hour = tx.keeps_rule("bowls are only counted during the hour", in_the_hour)
     proved require kept_the_hour
 
+    has_counter = rules.bowls_keep_their_counter(before, after, tx.user_id)
+    kept_counter = tx.keeps_rule("a bowl keeps the name of whoever counted it", has_counter)
+    proved require kept_counter
+
+    may_take_back = rules.only_potter_or_counter_takes_back(before, after, tx.user_id)
+    kept_taker = tx.keeps_rule("only its potter or its counter takes a bowl back", may_take_back)
+    proved require kept_taker
+
     not_own = rules.own_readings_are_untouched(before, after, tx.user_id)
     kept_not_own = tx.keeps_rule("nobody measures their own bowl", not_own)
     proved require kept_not_own
 
-    are_signed = rules.readings_are_signed_and_kept(before, after, tx.user_id)
-    kept_signed = tx.keeps_rule("every measurement is signed, and is never erased", are_signed)
+    are_signed = rules.readings_are_signed_and_kept(before, after, tx.user_id, tx.now)
+    kept_signed = tx.keeps_rule("every measurement is signed, timed and never erased", are_signed)
     proved require kept_signed
 
     is_final = rules.closed_contests_are_untouched(before, after)

@@ -3,11 +3,10 @@
 import ./studio { spring }
 
 const noon = Moment.epoch() + 12h
-const fresh = Bowl { counted_by: "ann" }
 const entry = Entry { entered_at: noon }
 
 // It's noon, and there's a contest at each stage, which is also its id. Ann has entered them all,
-// and has one bowl in each that has started, which Bo has measured.
+// and has one bowl in each that has started, which Meg counted and Bo has measured.
 fn sample() -> State {
   var db = State {}
   db.contests.insert("planned", Contest { details: spring() })
@@ -24,9 +23,14 @@ fn sample() -> State {
 
 fn started(started_at: Moment?) -> Contest { Contest { details: spring(), started_at } }
 
+fn fresh(counted_by: Str) -> Bowl { Bowl { counted_by } }
+
 fn measured_by(measurers: [Str]) -> Bowl {
   size = Measurement { height: 70, width: 140 }
-  Bowl { ..fresh, readings: measurers.map(measurer_id => Reading { size, measurer_id, at: noon }) }
+  Bowl {
+    ..fresh("meg"),
+    readings: measurers.map(measurer_id => Reading { size, measurer_id, at: noon }),
+  }
 }
 
 table role_of(user_id: Str) -> Role {
@@ -37,7 +41,10 @@ table role_of(user_id: Str) -> Role {
 
 // Returns the name of the rule that stops `user_id` from making this edit to the sample, if any.
 fn broken_by(user_id: Str, make_edit: fn(edit State)) -> Text? {
-  before = sample()
+  broken_in(sample(), user_id, make_edit)
+}
+
+fn broken_in(before: State, user_id: Str, make_edit: fn(edit State)) -> Text? {
   var after = copy before, tx = saved_state.fake_tx(user_id, noon, role_of(user_id).rank())
   make_edit(edit after)
   saved_state.run_rules(before, after, edit tx)
@@ -69,7 +76,8 @@ test "the clock starts once" {
 test "only members take part" {
   rule = "only members take part"
   expect broken_by("newcomer", db => db.entries.put(("planned", "newcomer"), entry)) == rule
-  expect broken_by("newcomer", db => db.bowls.put(("throwing", "ann", 2), fresh)) == rule
+  expect broken_by("newcomer", db => db.bowls.put(("throwing", "ann", 2), fresh("newcomer")))
+    == rule
 }
 
 test "members enter and withdraw only themselves, in time" {
@@ -88,47 +96,73 @@ test "every entry has its contest" {
 
 test "bowls are only counted during the hour" {
   rule = "bowls are only counted during the hour"
-  expect broken_by("ann", db => db.bowls.put(("throwing", "ann", 2), fresh)) is none
-  expect broken_by("meg", db => db.bowls.put((each("planned", "measuring"), "ann", 2), fresh))
-    == rule
+  expect broken_by("ann", db => db.bowls.put(("throwing", "ann", 2), fresh("ann"))) is none
+  expect broken_by(
+    "meg",
+    db => db.bowls.put((each("planned", "measuring"), "ann", 2), fresh("meg")),
+  ) == rule
   expect broken_by("bo", db => db.bowls.remove(("measuring", "ann", 1))) == rule
 }
 
 test "a potter has at most ten bowls" {
-  expect broken_by("ann", db => db.bowls.put(("throwing", "ann", 10), fresh)) is none
-  expect broken_by("ann", db => db.bowls.put(("throwing", "ann", each(0, 11)), fresh))
+  expect broken_by("ann", db => db.bowls.put(("throwing", "ann", 10), fresh("ann"))) is none
+  expect broken_by("ann", db => db.bowls.put(("throwing", "ann", each(0, 11)), fresh("ann")))
     == "a potter has at most ten bowls"
 }
 
 test "every bowl's potter has entered" {
   rule = "every bowl's potter has entered"
-  expect broken_by("bo", db => db.bowls.put(("throwing", "bo", 1), fresh)) == rule
+  expect broken_by("bo", db => db.bowls.put(("throwing", "bo", 1), fresh("bo"))) == rule
   expect broken_by("ann", db => db.entries.remove(("throwing", "ann"))) == rule
+}
+
+test "a bowl keeps the name of whoever counted it" {
+  rule = "a bowl keeps the name of whoever counted it"
+  expect broken_by("bo", db => db.bowls.put(("throwing", "ann", 2), fresh("bo"))) is none
+  expect broken_by("bo", db => db.bowls.put(("throwing", "ann", 2), fresh("ann"))) == rule
+
+  taken_over = Bowl { ..measured_by(["bo"]), counted_by: "bo" }
+  expect broken_by(each("bo", "meg"), db => db.bowls.put(("throwing", "ann", 1), taken_over))
+    == rule
+}
+
+test "only its potter or its counter takes a bowl back" {
+  key: BowlKey = ("throwing", "ann", 2)
+  var before = sample()
+  before.bowls.insert(key, fresh("bo"))
+  expect broken_in(before, each("ann", "bo"), db => db.bowls.remove(key)) is none
+  expect broken_in(before, "meg", db => db.bowls.remove(key))
+    == "only its potter or its counter takes a bowl back"
 }
 
 test "nobody measures their own bowl" {
   rule = "nobody measures their own bowl"
+  premeasured = Bowl { ..measured_by(["bo"]), counted_by: "ann" }
   expect broken_by("ann", db => db.bowls.put(("throwing", "ann", 1), measured_by(["bo", "ann"])))
     == rule
-  expect broken_by("ann", db => db.bowls.put(("throwing", "ann", 2), measured_by(["bo"]))) == rule
-  expect broken_by("ann", db => db.bowls.put(("throwing", "ann", 1), fresh)) == rule
+  expect broken_by("ann", db => db.bowls.put(("throwing", "ann", 2), premeasured)) == rule
+  expect broken_by("ann", db => db.bowls.put(("throwing", "ann", 1), fresh("meg"))) == rule
   expect broken_by("ann", db => db.bowls.remove(("throwing", "ann", 1))) == rule
 }
 
-test "every measurement is signed, and is never erased" {
-  rule = "every measurement is signed, and is never erased"
+test "every measurement is signed, timed and never erased" {
+  rule = "every measurement is signed, timed and never erased"
   key: BowlKey = ("throwing", "ann", 1)
   expect broken_by("meg", db => db.bowls.put(key, measured_by(["bo", "meg"]))) is none
   expect broken_by("meg", db => db.bowls.put(key, measured_by(["bo", "bo"]))) == rule
   expect broken_by("meg", db => db.bowls.put(key, measured_by(["meg"]))) == rule
   expect broken_by("meg", db => db.bowls.remove(key)) == rule
+
+  var mistimed = measured_by(["bo", "meg"])
+  mistimed.readings[each(0, 1)].at = each(noon - 1ms, noon + 1ms)
+  expect broken_by("meg", db => db.bowls.put(key, mistimed)) == rule
 }
 
 test "nothing in a closed contest changes" {
   rule = "nothing in a closed contest changes"
   expect broken_by("meg", db => db.contests.put("closed", started(noon - 5m))) == rule
   expect broken_by("meg", db => db.contests.remove("closed")) == rule
-  expect broken_by("meg", db => db.bowls.put(("closed", "ann", 2), fresh)) == rule
+  expect broken_by("meg", db => db.bowls.put(("closed", "ann", 2), fresh("meg"))) == rule
   expect broken_by("meg", db => db.bowls.put(("closed", "ann", 1), measured_by(["bo", "meg"])))
     == rule
   expect broken_by("bo", db => db.entries.put(("closed", "bo"), entry)) is not none
