@@ -13,15 +13,19 @@ export mutation count(user: User, edit db: State, edit tx: Tx, id: BowlId) {
     fail calls.invalid("Bowl {id.number} has already been counted.")
   }
 
-  counted = db.bowls.count_under((id.contest_id, id.potter_id))
-  if id.number != counted + 1 { fail calls.invalid("The next bowl is number {counted + 1}.") }
+  follows_a_bowl = id.number > 1 and db.bowls.has((id.contest_id, id.potter_id, id.number - 1))
+  if id.number != 1 and not follows_a_bowl {
+    counted = db.bowls.count_under((id.contest_id, id.potter_id))
+    fail calls.invalid("The next bowl is number {counted + 1}.")
+  }
+
   db.bowls.insert(id.key(), Bowl { counted_by: user.id })
 }
 
 // This undoes a slip of the finger. Only the last bowl can go, so that none is ever renumbered.
 export mutation take_back(user: User, edit db: State, edit tx: Tx, id: BowlId) {
   access.check_may_take_back(db, user, id, tx.now)
-  if id.number != db.bowls.count_under((id.contest_id, id.potter_id)) {
+  if db.bowls.has((id.contest_id, id.potter_id, id.number + 1)) {
     fail calls.invalid("Only a potter's last bowl can be taken back.")
   }
 

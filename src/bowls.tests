@@ -29,7 +29,7 @@ test "a potter counts ten bowls, and no more" with test_tabs {
 test "a bowl needs the next number, a potter who has entered and a member to count it" {
   play(() => {
     studio = throwing()
-    for number in [-1, 0, 2] {
+    for number in [Int.min_value(), -1, 0, 2] {
       expect studio.ann.send(Server.bowls.count(studio.anns(number))) fails e
         and e.message == "The next bowl is number 1."
     }

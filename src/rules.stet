@@ -101,6 +101,14 @@ pub fn bowls_are_numbered_to_ten(before: State, after: State) -> Bool {
   )
 }
 
+// A new bowl follows the one before it, and a bowl that's removed has none after it.
+pub fn bowls_have_no_gap(before: State, after: State) -> Bool {
+  after.bowls.all_changes(before.bowls, ((contest_id, potter_id, number), was, bowl) => {
+    if bowl is none { return number >= 10 or not after.bowls.has((contest_id, potter_id, number + 1)) }
+    was is not none or number <= 1 or after.bowls.has((contest_id, potter_id, number - 1))
+  })
+}
+
 // This covers taking one back too.
 pub fn bowls_are_counted_in_the_hour(before: State, after: State, now: Moment) -> Bool {
   after.bowls.all_changes(before.bowls, ((contest_id, _, _), was, bowl) => {

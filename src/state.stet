@@ -47,6 +47,17 @@ pub type State {
 
 pub State is store.Tables
 
+// Each potter's bowls in a contest are numbered 1, 2, 3 and so on, to ten at most.
+pub spec fn State.is_numbered(self) -> Bool {
+  every key: BowlKey {
+    if @bowls.row(key) is not none {
+      1 <= key.2 <= 10 and (key.2 == 1 or @bowls.row((key.0, key.1, key.2 - 1)) is not none)
+    }
+  }
+}
+
+pub proof fn a_new_state_is_numbered() { claim State {}.is_numbered() }
+
 pub const database = saved_state.Database<State>.new()
 
 // Users sign in with an email address that they've shown is theirs. Their session is in a cookie.
@@ -126,6 +137,10 @@ pub State is saved_state.Stored {
     kept_at_most_ten = checks.keeps_rule("a potter has at most ten bowls", at_most_ten)
     proved require kept_at_most_ten
 
+    no_gap = rules.bowls_have_no_gap(before, after)
+    kept_no_gap = checks.keeps_rule("a potter's bowls are numbered with no gap", no_gap)
+    proved require kept_no_gap
+
     has_contest = rules.entries_have_contests(before, after)
     kept_contests = checks.keeps_rule("every entry has its contest", has_contest)
     proved require kept_contests
@@ -133,5 +148,8 @@ pub State is saved_state.Stored {
     has_entry = rules.bowls_have_entries(before, after)
     kept_entries = checks.keeps_rule("every bowl's potter has entered", has_entry)
     proved require kept_entries
+
+    // The rules only look at the rows that changed. This proves that that's enough.
+    proved require if before.is_numbered() and checks.have_passed() { after.is_numbered() }
   }
 }

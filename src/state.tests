@@ -104,10 +104,34 @@ test "bowls are only counted during the hour" {
   expect broken_by("bo", db => db.bowls.remove(("measuring", "ann", 1))) == rule
 }
 
+// The sample, once Ann has this many bowls in the contest that's running.
+fn with_bowls(count: Int) -> State {
+  var db = sample()
+  for number in 2..=count { db.bowls.insert(("throwing", "ann", number), fresh("ann")) }
+  db
+}
+
+fn broken_by_counting(had: Int, number: Int) -> Text? {
+  broken_in(with_bowls(had), "ann", db => db.bowls.put(("throwing", "ann", number), fresh("ann")))
+}
+
 test "a potter has at most ten bowls" {
-  expect broken_by("ann", db => db.bowls.put(("throwing", "ann", 10), fresh("ann"))) is none
-  expect broken_by("ann", db => db.bowls.put(("throwing", "ann", each(0, 11)), fresh("ann")))
-    == "a potter has at most ten bowls"
+  expect broken_by_counting(9, 10) is none
+  expect broken_by_counting(each(1, 10), each(0, 11)) == "a potter has at most ten bowls"
+}
+
+test "a potter's bowls are numbered with no gap" {
+  rule = "a potter's bowls are numbered with no gap"
+  expect broken_by_counting(1, each(3, 10)) == rule
+
+  full = with_bowls(10)
+  expect broken_in(full, "ann", db => db.bowls.remove(("throwing", "ann", 10))) is none
+  expect broken_in(full, "ann", db => db.bowls.remove(("throwing", "ann", each(2, 9)))) == rule
+
+  // Ann's first bowl doesn't stand in for Bo's.
+  var entered = sample()
+  entered.entries.insert(("throwing", "bo"), entry)
+  expect broken_in(entered, "bo", db => db.bowls.put(("throwing", "bo", 2), fresh("bo"))) == rule
 }
 
 test "every bowl's potter has entered" {
