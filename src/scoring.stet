@@ -5,21 +5,25 @@ import ../share/bowl { MatchingSet, MeasuredBowl }
 pub fn tightest_four(bowls: [MeasuredBowl]) -> MatchingSet? {
   claim (result is none) == (bowls.size < 4)
   claim if result is some(chosen) { is_four_of(bowls, chosen) and is_unbeaten(bowls, chosen) }
+  claim if result is some(chosen) and are_in_number_order(bowls) { wins_ties(bowls, chosen) }
 
   if bowls.size < 4 { return none }
   var best = set_at(bowls, 0, 1, 2, 3)
-  prove Pick { a: 0, b: 1, c: 2, d: 3 }.set_from(bowls) == best
+  spec var kept = Pick { a: 0, b: 1, c: 2, d: 3 }
   for a in 0..bowls.size {
     for b in a + 1..bowls.size {
-      invariant is_best_before(bowls, best, a, b, 0, 0)
+      invariant is_best_before(bowls, best, kept, Pick { a, b, c: 0, d: 0 })
 
       for c in b + 1..bowls.size {
         for d in c + 1..bowls.size {
-          invariant is_best_before(bowls, best, a, b, c, d)
+          invariant is_best_before(bowls, best, kept, Pick { a, b, c, d })
 
           set = set_at(bowls, a, b, c, d)
           prove Pick { a, b, c, d }.set_from(bowls) == set
-          if set.score() < best.score() { best = set }
+          if set.score() < best.score() {
+            best = set
+            spec kept = Pick { a, b, c, d }
+          }
         }
       }
     }
@@ -47,18 +51,17 @@ spec fn Pick.set_from(self, bowls: [MeasuredBowl]) -> MatchingSet {
   MatchingSet { bowls: [bowls[@a], bowls[@b], bowls[@c], bowls[@d]] }
 }
 
-// The loops keep this true: no pick that comes before (a, b, c, d) is tighter than the set.
-spec fn is_best_before(
-  bowls: [MeasuredBowl],
-  set: MatchingSet,
-  a: Int,
-  b: Int,
-  c: Int,
-  d: Int,
-) -> Bool {
-  is_four_of(bowls, set) and every pick: Pick {
-    if pick.fits(bowls.size) and (pick.a, pick.b, pick.c, pick.d) < (a, b, c, d) {
-      set.score() <= pick.set_from(bowls).score()
+spec fn Pick.is_before(self, other: Pick) -> Bool {
+  (@a, @b, @c, @d) < (other.a, other.b, other.c, other.d)
+}
+
+// The loops keep this true: the set comes from the pick `kept`, it's tighter than every pick before
+// that one, and no pick before `next` is tighter.
+spec fn is_best_before(bowls: [MeasuredBowl], set: MatchingSet, kept: Pick, next: Pick) -> Bool {
+  kept.fits(bowls.size) and kept.set_from(bowls) == set and every pick: Pick {
+    if pick.fits(bowls.size) {
+      (not pick.is_before(kept) or set.score() < pick.set_from(bowls).score())
+        and (not pick.is_before(next) or set.score() <= pick.set_from(bowls).score())
     }
   }
 }
@@ -72,6 +75,26 @@ pub spec fn is_four_of(bowls: [MeasuredBowl], set: MatchingSet) -> Bool {
 pub spec fn is_unbeaten(bowls: [MeasuredBowl], set: MatchingSet) -> Bool {
   every pick: Pick {
     if pick.fits(bowls.size) { set.score() <= pick.set_from(bowls).score() }
+  }
+}
+
+// Of the sets that are as tight, this one has the lowest numbers, compared from the first bowl on.
+pub spec fn wins_ties(bowls: [MeasuredBowl], set: MatchingSet) -> Bool {
+  every pick: Pick {
+    if pick.fits(bowls.size) and pick.set_from(bowls).score() == set.score() {
+      numbers(set) <= numbers(pick.set_from(bowls))
+    }
+  }
+}
+
+pub spec fn numbers(set: MatchingSet) -> (Int, Int, Int, Int) {
+  (set.bowls[0].number, set.bowls[1].number, set.bowls[2].number, set.bowls[3].number)
+}
+
+// So no number comes twice.
+pub spec fn are_in_number_order(bowls: [MeasuredBowl]) -> Bool {
+  every i in 0..bowls.size {
+    every j in i + 1..bowls.size { bowls[i].number < bowls[j].number }
   }
 }
 

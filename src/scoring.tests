@@ -33,6 +33,11 @@ test "the tightest four needn't be neighbors by height, by width or by number" {
 test "of equally tight sets, the lowest numbers are chosen" {
   expect chosen_numbers([(90, 90), (70, 140), (70, 140), (70, 140), (70, 140), (70, 140)])
     == [2, 3, 4, 5]
+
+  // The lowest number decides, though the other set was finished first.
+  small: (Millimeters, Millimeters) = (60, 110)
+  large: (Millimeters, Millimeters) = (90, 180)
+  expect chosen_numbers([small, large, large, large, large, small, small, small]) == [1, 6, 7, 8]
 }
 
 type Wobble = Int where 0 <= it <= 12
