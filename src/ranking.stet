@@ -1,6 +1,6 @@
 // Ranks potters by their tightest four.
 import ../share/bowl { MatchingSet, MeasuredBowl }
-import ./scoring { is_four_of, is_unbeaten, tightest_four }
+import ./scoring { are_in_number_order, is_four_of, is_unbeaten, tightest_four, wins_ties }
 
 pub data Placing { place: Int, set: MatchingSet }
 
@@ -16,6 +16,18 @@ pub fn rank(potters: [List<MeasuredBowl>]) -> List<Placing?> {
     }
   }
 
+  claim every i in 0..potters.size {
+    if result[i] is some(placing) and are_in_number_order(potters[i]) {
+      wins_ties(potters[i], placing.set)
+    }
+  }
+
+  // A place is one more than the number of potters who did better, so places run 1, 1, 3.
+  claim every found in result { follows_its_betters(found, result) }
+
+  // A contest that ranks anyone has a winner.
+  claim has_a_winner(result)
+
   // Nobody is put level with or behind a looser set, or behind an equal one.
   claim every a in result {
     every b in result { are_in_order(a, b) }
@@ -27,6 +39,8 @@ pub fn rank(potters: [List<MeasuredBowl>]) -> List<Placing?> {
 fn place_sets(sets: [MatchingSet?]) -> List<Placing?> {
   claim result.size == sets.size
   claim every i in 0..sets.size { result[i]?.set == sets[i] }
+  claim every found in result { follows_its_betters(found, result) }
+  claim has_a_winner(result)
   claim every a in result {
     every b in result { are_in_order(a, b) }
   }
@@ -41,6 +55,11 @@ fn place_sets(sets: [MatchingSet?]) -> List<Placing?> {
     placings_are_in_order(a, b, scores)
   }
 
+  prove every found in placings { follows_its_betters(found, placings) } by {
+    if found is some(placing) { counts_agree(placings, scores, placing) }
+  }
+
+  proof the_tightest_is_first(placings)
   placings
 }
 
@@ -49,6 +68,19 @@ fn place_of(score: Int, scores: [Int?]) -> Int {
 }
 
 // ## For the proofs
+
+pub spec fn follows_its_betters(found: Placing?, everyone: [Placing?]) -> Bool {
+  placing = found else return true
+  placing.place == 1 + everyone.count(other => beats(other, placing))
+}
+
+pub spec fn has_a_winner(everyone: [Placing?]) -> Bool {
+  everyone.all(found => found is none) or everyone.any(found => found?.place == 1)
+}
+
+pub spec fn beats(found: Placing?, placing: Placing) -> Bool {
+  found is some(rival) and rival.set.score() < placing.set.score()
+}
 
 spec fn are_in_order(first: Placing?, second: Placing?) -> Bool {
   (some(a), some(b)) = (first, second) else return true
@@ -63,4 +95,34 @@ spec fn is_placed_among(found: Placing?, scores: [Int?]) -> Bool {
 proof fn placings_are_in_order(first: Placing?, second: Placing?, scores: [Int?]) {
   require is_placed_among(first, scores) and is_placed_among(second, scores)
   claim are_in_order(first, second)
+}
+
+proof fn counts_agree(placings: [Placing?], scores: [Int?], placing: Placing) {
+  require scores.size == placings.size
+  require every i in 0..scores.size { scores[i] == placings[i]?.set.score() }
+  claim scores.count(other => other is some(rival) and rival < placing.set.score())
+    == placings.count(other => beats(other, placing))
+
+  if scores.size > 0 { counts_agree(placings[1..], scores[1..], placing) }
+}
+
+proof fn the_tightest_is_first(placings: [Placing?]) {
+  require every found in placings { follows_its_betters(found, placings) }
+  claim has_a_winner(placings)
+
+  if placings.first_where(found => found is not none) is some(some(placing)) {
+    leads_to_a_winner(placings, placing)
+  }
+}
+
+// Going from a potter to one who beats them has to end, with someone whom nobody beats.
+proof fn leads_to_a_winner(placings: [Placing?], placing: Placing) {
+  require every found in placings { follows_its_betters(found, placings) }
+  require placings.has(placing)
+  claim placings.any(found => found?.place == 1)
+  decreases placing.set.score()
+
+  if placings.first_where(other => beats(other, placing)) is some(some(better)) {
+    leads_to_a_winner(placings, better)
+  }
 }
