@@ -66,6 +66,11 @@ pub fn contest_to_manage(
 
 // The ids of a contest's potters.
 pub fn potters(db: State, _: Member, contest_id: Str) -> List<Text> {
+  claim result.all_distinct(id => id)
+  claim every id: Text {
+    result.has(id) == (db.entries.row((contest_id, id)) is not none)
+  }
+
   db.entries.all().under(contest_id).keys().map(((_, potter_id)) => potter_id)
 }
 
@@ -91,7 +96,19 @@ pub fn own_entry(db: State, user: User, contest_id: Str, now: Moment) -> EntryKe
 
 // A potter's bowls with their numbers, in order.
 pub fn bowls(db: State, _: Member, contest_id: Str, potter_id: Str) -> List<(Int, Bowl)> {
-  db.bowls.all().under((contest_id, potter_id)).map(row => (row.key().2, row.value()))
+  claim every (number, saved) in result { db.bowls.row((contest_id, potter_id, number)) == saved }
+  claim every number: Int {
+    if db.bowls.row((contest_id, potter_id, number)) is not none {
+      result.any(it => it.0 == number)
+    }
+  }
+
+  claim every i in 0..result.size {
+    every j in i + 1..result.size { result[i].0 < result[j].0 }
+  }
+
+  rows = db.bowls.all().under((contest_id, potter_id)).to_list()
+  rows.map(((key, saved)) => (key.2, saved))
 }
 
 pub fn bowl_count(db: State, _: Member, contest_id: Str) -> Int { db.bowls.count_under(contest_id) }

@@ -81,6 +81,24 @@ test "a bowl that's unmeasured or cleared doesn't count toward the four" with te
   })
 }
 
+test "those who tie, and the unranked, are in order of name, whatever its case or accents" {
+  play(() => {
+    studio = throwing()
+    (kit, kit_id) = invited("kit")
+    kit.send(Server.entries.enter(studio.id))
+    _ = studio.ann.send(Server.account.rename(Edit.of("ann", "Zoe")))
+    _ = studio.bo.send(Server.account.rename(Edit.of("bo", "Émile")))
+    if each(false, true) {
+      for potter_id in [copy studio.ann_id, copy studio.bo_id, copy kit_id] {
+        studio.throw(potter_id, [(70, 140), (70, 140), (70, 140), (70, 141)])
+      }
+    }
+
+    listed = studio.ann.send(Server.standings.list(studio.id))
+    expect listed.map(it => it.name) == ["Émile", "kit", "Zoe"]
+  })
+}
+
 test "with no bowls, nobody is ranked" with test_tabs {
   play(() => {
     expect watch(throwing())
