@@ -1,7 +1,7 @@
 // What a contest's result has to be, worded from the saved rows alone. The claims about the
 // standings use these, so don't have them call the code that works the standings out.
 import ../share/bowl { MatchingSet, MeasuredBowl }
-import ./scoring { are_in_number_order, is_four_of, is_unbeaten, numbers, wins_ties }
+import ./scoring { are_in_number_order }
 import ./state { State }
 
 // The potter has a bowl with this number in this contest, and its last reading gives this size.
@@ -18,11 +18,7 @@ pub spec fn are_the_measured(
   potter_id: Str,
   bowls: [MeasuredBowl],
 ) -> Bool {
-  are_in_number_order(bowls)
-    and every bowl: MeasuredBowl { bowls.has(bowl) == is_measured(db, contest_id, potter_id, bowl) }
-}
-
-pub spec fn is_best_of(bowls: [MeasuredBowl], chosen: MatchingSet?) -> Bool {
-  set = chosen else return bowls.size < 4
-  is_four_of(bowls, set) and is_unbeaten(bowls, set) and wins_ties(bowls, set)
+  are_in_number_order(bowls) and every bowl: MeasuredBowl {
+    bowls.has(bowl) == is_measured(db, contest_id, potter_id, bowl)
+  }
 }

@@ -106,7 +106,7 @@ proof fn counts_agree(placings: [Placing?], scores: [Int?], placing: Placing) {
   if scores.size > 0 { counts_agree(placings[1..], scores[1..], placing) }
 }
 
-proof fn the_tightest_is_first(placings: [Placing?]) {
+pub proof fn the_tightest_is_first(placings: [Placing?]) {
   require every found in placings { follows_its_betters(found, placings) }
   claim has_a_winner(placings)
 

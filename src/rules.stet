@@ -11,7 +11,12 @@ pub fn own_readings_are_untouched(before: State, after: State, user_id: Str) -> 
 
 // All that a change can do to a bowl's readings is add one at the end, in the user's own name and
 // with the present time.
-pub fn readings_are_signed_and_kept(before: State, after: State, user_id: Str, now: Moment) -> Bool {
+pub fn readings_are_signed_and_kept(
+  before: State,
+  after: State,
+  user_id: Str,
+  now: Moment,
+) -> Bool {
   after.bowls.all_changes(before.bowls, (_, was, bowl) => {
     (earlier, readings) = (was?.readings else [], bowl?.readings else [])
     if readings == earlier { return true }
@@ -104,7 +109,10 @@ pub fn bowls_are_numbered_to_ten(before: State, after: State) -> Bool {
 // A new bowl follows the one before it, and a bowl that's removed has none after it.
 pub fn bowls_have_no_gap(before: State, after: State) -> Bool {
   after.bowls.all_changes(before.bowls, ((contest_id, potter_id, number), was, bowl) => {
-    if bowl is none { return number >= 10 or not after.bowls.has((contest_id, potter_id, number + 1)) }
+    if bowl is none {
+      return number >= 10 or not after.bowls.has((contest_id, potter_id, number + 1))
+    }
+
     was is not none or number <= 1 or after.bowls.has((contest_id, potter_id, number - 1))
   })
 }

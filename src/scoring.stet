@@ -66,6 +66,11 @@ spec fn is_best_before(bowls: [MeasuredBowl], set: MatchingSet, kept: Pick, next
   }
 }
 
+pub spec fn is_best_of(bowls: [MeasuredBowl], chosen: MatchingSet?) -> Bool {
+  set = chosen else return bowls.size < 4
+  is_four_of(bowls, set) and is_unbeaten(bowls, set) and wins_ties(bowls, set)
+}
+
 // The set is four different bowls from the list.
 pub spec fn is_four_of(bowls: [MeasuredBowl], set: MatchingSet) -> Bool {
   any pick: Pick { pick.fits(bowls.size) and pick.set_from(bowls) == set }
@@ -96,6 +101,28 @@ pub spec fn are_in_number_order(bowls: [MeasuredBowl]) -> Bool {
   every i in 0..bowls.size {
     every j in i + 1..bowls.size { bowls[i].number < bowls[j].number }
   }
+}
+
+pub proof fn the_best_beats_any_four(
+  bowls: [MeasuredBowl],
+  chosen: MatchingSet?,
+  set: MatchingSet,
+) {
+  require is_best_of(bowls, chosen)
+  require are_in_number_order(bowls) and are_in_number_order(set.bowls)
+  require every bowl in set.bowls { bowls.has(bowl) }
+  claim chosen is some(best) and (best.score(), numbers(best)) <= (set.score(), numbers(set))
+
+  pick = Pick {
+    a: bowls.find(set.bowls[0]) else 0,
+    b: bowls.find(set.bowls[1]) else 0,
+    c: bowls.find(set.bowls[2]) else 0,
+    d: bowls.find(set.bowls[3]) else 0,
+  }
+
+  prove pick.fits(bowls.size)
+  prove pick.set_from(bowls).score() == set.score()
+    and numbers(pick.set_from(bowls)) == numbers(set)
 }
 
 // Bowls can be measured in any order, so the new one may go anywhere in the list.

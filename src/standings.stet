@@ -5,9 +5,9 @@ import server/backend { User }
 import ../share/bowl { MeasuredBowl }
 import ./access { Member }
 import ./account
-import ./judging { are_the_measured, is_best_of }
+import ./judging { are_the_measured }
 import ./ranking { Placing }
-import ./scoring { are_in_number_order }
+import ./scoring { are_in_number_order, is_best_of }
 import ./state { State }
 
 pub data Standing {
