@@ -23,6 +23,16 @@ pub data Board {
 
 // The member's own board comes first, and the rest are in order of name.
 export query list(user: User, now: Now, db: State, contest_id: Text) -> List<Board> {
+  claim if succeeds {
+    every id: Text {
+      result.any(it => it.potter_id == id) == (db.entries.row((contest_id, id)) is not none)
+    }
+  }
+
+  claim if succeeds and db.is_numbered() {
+    every board in result { shows_the_saved_bowls(db, contest_id, board) }
+  }
+
   member = access.member(user)
   stage = access.contest(db, member, contest_id).stage(now)
   potters = access.potters(db, member, contest_id)
@@ -32,7 +42,13 @@ export query list(user: User, now: Now, db: State, contest_id: Text) -> List<Boa
 }
 
 fn board_of(db: State, member: Member, stage: Stage, contest_id: Str, potter_id: Str) -> Board {
+  claim if db.is_numbered() { shows_the_saved_bowls(db, contest_id, result) }
+
   bowls = access.bowls(db, member, contest_id, potter_id)
+  prove if db.is_numbered() {
+    every i in 0..bowls.size { bowls[i].0 == i + 1 }
+  }
+
   last = BowlId { contest_id, potter_id, number: bowls.size }
   next = BowlId { contest_id, potter_id, number: bowls.size + 1 }
   may_take_back = bowls.last() is some((_, saved))
@@ -51,4 +67,14 @@ fn board_of(db: State, member: Member, stage: Stage, contest_id: Str, potter_id:
     to_count: if access.count_refusal(stage, next.number) is none { next } else { none },
     to_take_back: if may_take_back { last } else { none },
   }
+}
+
+// The page finds each bowl by its position, so bowl 3 has to be third, and none may be left off.
+spec fn shows_the_saved_bowls(db: State, contest_id: Str, board: Board) -> Bool {
+  db.bowls.row((contest_id, board.potter_id, board.bowls.size + 1)) is none
+    and every i, bowl in board.bowls {
+      bowl.id == BowlId { contest_id, potter_id: board.potter_id, number: i + 1 }
+        and db.bowls.row(bowl.id.key()) is some(saved)
+        and bowl.size == saved.readings.last()?.size
+    }
 }

@@ -9,6 +9,11 @@ import ./state { Contest, State }
 pub data Outcome { standings: List<Standing>, unmeasured: Int }
 
 export query preview(user: User, now: Now, db: State, id: Text) -> Outcome {
+  claim if succeeds {
+    standings.are_right(db, id, result.standings)
+      and standings.are_listed_by_place(result.standings)
+  }
+
   _ = access.contest_to_manage(db, user, id, :close, now)
   outcome(db, access.member(user), id)
 }

@@ -19,6 +19,14 @@ pub data Listing {
 
 // Within each stage's group, the latest day comes first.
 export query list(user: User, now: Now, db: State) -> List<Listing> {
+  claim if succeeds {
+    is_permutation(result.map(it => it.id), db.contests.entries().map(it => it.0))
+  }
+
+  claim if succeeds {
+    every it in result { standings.are_the_leaders(db, it.id, it.leaders) }
+  }
+
   member = access.member(user)
   var listings =
     access.contests(db, member).map(((id, saved)) => listing_of(db, member, id, saved, now))
@@ -33,6 +41,8 @@ table prominence(stage: Stage) -> Int {
 }
 
 fn listing_of(db: State, member: Member, id: Str, saved: Contest, now: Moment) -> Listing {
+  claim result.id == id and standings.are_the_leaders(db, id, result.leaders)
+
   everyone = standings.of_contest(db, member, id)
   Listing {
     id,

@@ -28,6 +28,12 @@ pub data Scorecard {
 }
 
 export query scorecard(user: User, db: State, contest_id: Text, potter_id: Text) -> Scorecard {
+  claim if succeeds {
+    result.standing.potter_id == potter_id and any listed: List<Standing> {
+      standings.are_right(db, contest_id, listed) and listed.has(result.standing)
+    }
+  }
+
   member = access.member(user)
   contest = access.contest(db, member, contest_id)
   access.check_entered(db, member, contest_id, potter_id)

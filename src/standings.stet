@@ -98,6 +98,12 @@ pub spec fn is_right(db: State, contest_id: Str, standing: Standing) -> Bool {
     and is_best_of(standing.measured, standing.placing?.set)
 }
 
+pub spec fn are_the_leaders(db: State, contest_id: Str, leaders: [Standing]) -> Bool {
+  any everyone: List<Standing> {
+    are_right(db, contest_id, everyone) and leaders == everyone.filter(it => it.placing?.place == 1)
+  }
+}
+
 spec fn are_placed(standings: [Standing]) -> Bool {
   placings = standings.map(it => it.placing)
   every it in standings { ranking.follows_its_betters(it.placing, placings) }
