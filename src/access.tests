@@ -67,6 +67,18 @@ test "someone who hasn't been let in can't tell what a bowl measures" with scena
   })
 }
 
+test "someone who hasn't been let in can't tell that there's a contest" with scenarios {
+  set_time_limit(5m)
+  two_worlds.run(play, worlds => {
+    ((meg, _), newcomer) = (invited("meg", :manager), joined("cy"))
+    _ = worlds.secretly(
+      owner: meg,
+      outsiders: [newcomer, anonymous()],
+      () => meg.post_call(Server.contests.plan(spring())),
+    )
+  })
+}
+
 // List what a lower role may use after `except`, so that a route that's added later is refused too.
 const only_for_admins = """
   /_calls/people/* except /_calls/people/list /_calls/people/invite /_calls/people/withdraw

@@ -11,6 +11,7 @@ import server/config
 import server/earlier_pages
 import server/http
 import server/saved_state
+import ./newcomers  // so that its claims are proved
 import ./people
 import ./promises  // so that its claims are proved
 import ./routes
