@@ -8,6 +8,17 @@ import ./state { Bowl, Reading, State }
 // The caller says which number the bowl gets, so if two people count the same bowl, it's only added
 // once.
 export mutation count(user: User, edit db: State, edit tx: Tx, id: BowlId) {
+  // The rules would all hold if every bowl were refused, so this says which are counted.
+  claim if is_member(user) and is_in_the_hour(old db, id, tx.now) and is_next(old db, id) {
+    succeeds
+  }
+
+  claim if succeeds {
+    db.bowls.row(id.key()) == Bowl { counted_by: user.id, readings: [] }
+  }
+
+  claim db.bowls.differs_only_at(old db.bowls, id.key())
+
   access.check_may_count(db, user, id, tx.now)
   if db.bowls.has(id.key()) {
     fail calls.invalid("Bowl {id.number} has already been counted.")
@@ -24,6 +35,9 @@ export mutation count(user: User, edit db: State, edit tx: Tx, id: BowlId) {
 
 // This undoes a slip of the finger. Only the last bowl can go, so that none is ever renumbered.
 export mutation take_back(user: User, edit db: State, edit tx: Tx, id: BowlId) {
+  claim if succeeds { db.bowls.row(id.key()) is none }
+  claim db.bowls.differs_only_at(old db.bowls, id.key())
+
   access.check_may_take_back(db, user, id, tx.now)
   if db.bowls.has((id.contest_id, id.potter_id, id.number + 1)) {
     fail calls.invalid("Only a potter's last bowl can be taken back.")
@@ -41,6 +55,13 @@ export mutation measure(
   id: BowlId,
   change: Edit<Measurement?>,
 ) -> Measurement? {
+  claim if may_measure(old db, user, id) and change.over(size_of(old db, id)) returns some(typed) {
+    succeeds and result == typed
+  }
+
+  claim if succeeds { size_of(db, id) == result }
+  claim db.bowls.differs_only_at(old db.bowls, id.key())
+
   var saved = access.bowl_to_measure(db, user, id, tx.now)
   size = change.over(saved.size()) else fail calls.invalid("Enter the bowl's height and width.")
   if saved.size() != size {
@@ -59,8 +80,38 @@ export mutation clear(
   id: BowlId,
   seen: Seen<Measurement>,
 ) {
+  claim if succeeds { size_of(db, id) is none }
+  claim db.bowls.differs_only_at(old db.bowls, id.key())
+
   var saved = access.bowl_to_measure(db, user, id, tx.now)
   seen.check_unchanged(saved.size() else return)
   saved.readings.push(Reading { size: none, measurer_id: user.id, at: tx.now })
   db.bowls.put(id.key(), saved)
+}
+
+// ## What the claims mean
+
+spec fn is_member(user: User) -> Bool { user.role >= 1 }
+
+spec fn is_in_the_hour(db: State, id: BowlId, now: Moment) -> Bool {
+  contest = db.contests.row(id.contest_id) else return false
+  not contest.is_closed and contest.started_at is some(start) and now < start + 1h
+}
+
+spec fn is_next(db: State, id: BowlId) -> Bool {
+  db.entries.row((id.contest_id, id.potter_id)) is not none
+    and 1 <= id.number <= 10
+    and db.bowls.row(id.key()) is none
+    and (id.number == 1 or db.bowls.row((id.contest_id, id.potter_id, id.number - 1)) is not none)
+}
+
+spec fn may_measure(db: State, user: User, id: BowlId) -> Bool {
+  is_member(user)
+    and user.id != id.potter_id
+    and db.contests.row(id.contest_id)?.is_closed == false
+    and db.bowls.row(id.key()) is not none
+}
+
+spec fn size_of(db: State, id: BowlId) -> Measurement? {
+  (try db.bowls.row(id.key())).readings.last()?.size
 }

@@ -21,6 +21,12 @@ export query preview(user: User, now: Now, db: State, id: Text) -> Outcome {
 // A measurement that arrives just before this may change who wins, so the manager has to look
 // again.
 export mutation close(user: User, edit db: State, edit tx: Tx, id: Text, seen: Seen<Outcome>) {
+  claim if succeeds { db.contests.row(id)?.is_closed == true }
+
+  // What becomes final is what the manager was looking at.
+  claim if succeeds { standings.are_right(old db, id, seen.value.standings) }
+  claim identical(db.bowls, old db.bowls) and identical(db.entries, old db.entries)
+
   saved = access.contest_to_manage(db, user, id, :close, tx.now)
   seen.check_unchanged(outcome(db, access.member(user), id))
   db.contests.put(id, Contest { ..saved, is_closed: true })
