@@ -83,10 +83,11 @@ pub State is saved_state.Stored {
     State { names, contests, entries, bowls } = after
 
     only_own_name = names.all_changes(before.names, (member_id, _, _) => member_id == tx.user_id)
-    tx.guard_rule(
+    kept_names = tx.keeps_rule(
       "only a manager can set someone else's name",
       only_own_name or tx.role >= Role.manager.rank(),
     )
+    proved require kept_names
 
     by_manager = contests.all_changes(before.contests, (_, _, _) => tx.role >= Role.manager.rank())
     kept_by_manager = tx.keeps_rule("only a manager runs a contest", by_manager)
