@@ -83,6 +83,24 @@ test "three people count the same bowl at once, and it's added once" {
   })
 }
 
+test "of taking a bowl back and counting the next at once, just one gets through" {
+  play(() => {
+    studio = throwing()
+    studio.ann.send(Server.bowls.count(studio.anns(1)))
+    (taking_back, counting) =
+      (Server.bowls.take_back(studio.anns(1)), Server.bowls.count(studio.anns(2)))
+    replies = simulate(only: [], () => tasks.map_index(2, i => {
+      if i == 0 { studio.ann.post_call(taking_back) } else { studio.bo.post_call(counting) }
+    }))
+
+    if anns_count(studio) == 0 {
+      expect replies[1].contains("The next bowl is number 1.")
+    } else {
+      expect anns_count(studio) == 2 and replies[0].contains("last bowl can be taken back.")
+    }
+  })
+}
+
 test "a bowl is counted once whatever the network does, and outlasts a restart" with test_tabs {
   play(() => {
     studio = throwing()
