@@ -12,11 +12,11 @@
 2. A potter's set is always the four of their measured bowls with the smallest height range plus width range.
 3. Measuring one more bowl never worsens a score.
 4. A potter with fewer than four measured bowls is unranked, and every other potter is ranked.
-5. A smaller score always places ahead of a larger one.
-6. A potter has at most ten bowls in a contest.
-7. Bowls are only counted or taken back during the hour, and only for someone who has entered.
+5. A smaller score always places ahead of a larger one, and if anyone is ranked, someone is in first place.
+6. A potter has at most ten bowls in a contest, numbered from 1 with no gap.
+7. Bowls are only counted or taken back during the hour, and only for someone who has entered. Who counted a bowl never changes.
 8. The clock starts once, and is never reset or extended.
-9. Every measurement keeps the name of whoever took it, and a correction never erases it.
+9. Every measurement keeps the name of whoever took it and the time when it was entered, and a correction never erases it.
 10. Only a manager plans, edits, starts, closes or deletes a contest.
 11. Nothing in a closed contest changes, and it's never reopened.
 12. Members enter and withdraw only themselves, and only before the hour is over. A potter who has bowls can't withdraw.
@@ -38,4 +38,4 @@ Contests and bowls:
 - A potter's bowls are numbered in the order that they're counted. Only the last can be taken back, if it has never been measured, and only by its potter or whoever counted it.
 - A height or a width is a whole number of millimeters, from 1 to 999.
 - Any member but the potter can correct or clear a measurement. The latest one counts, so unlike a new bowl, a correction can worsen a score.
-- Of several equally tight sets, the one with the lowest-numbered bowls is chosen.
+- Of several equally tight sets, the one with the lowest-numbered bowls is chosen. They're compared from the lowest up, so 1, 6, 7, 8 is chosen over 2, 3, 4, 5.

@@ -13,28 +13,50 @@ Open http://127.0.0.1:8081, sign in as that admin, and plan a contest. Other peo
     stet test --thorough --scripts     # runs the tests, and opens the built app in Chromium
     stet accept                        # records the saved types, after they change
 
-Start reading at src/state.stet and src/rules.stet, for the data and its rules. src/access.stet says who may do what, src/scoring.stet and src/ranking.stet decide the result, and the page starts in site/src/app.stet.
+Start reading at src/state.stet and src/rules.stet, for the data and its rules. src/access.stet says who may do what, src/scoring.stet, src/ranking.stet and src/standings.stet decide the result, and the page starts in site/src/app.stet.
 
 ## What's proved
-For every change that the server can make, trusting Stet's store and its accounts:
-- No account enters, changes, clears or removes a measurement of its own bowls. Keeping each person to one account is up to the managers.
-- Each measurement is saved under the account that entered it, and is never erased.
-- A potter has at most ten bowls in a contest. They're only added or taken back after the clock starts and before its hour ends, and only for someone who has entered.
-- A contest's clock starts once, only a manager or an admin changes a contest, and a closed contest's details, entries and bowls never change.
-- Members enter and withdraw only themselves, and someone who hasn't been let in changes no entry or bowl.
+The proofs trust Stet's store and its accounts, and cover calls that return without a panic. They end at the server's replies, so none covers the page.
 
-For any lists of measured bowls:
-- The chosen set is four of the potter's bowls, and no other four have a smaller height range plus width range.
-- One more bowl never worsens a score.
+**Every change that the server can make** keeps these rules (src/state.stet), which are also checked before it's saved:
+- No account enters, changes, clears or removes a measurement of its own bowls. Keeping each person to one account is up to the managers.
+- Each measurement is saved with the account that entered it and the server's time, and is never altered or erased.
+- A potter's bowls in a contest are numbered from 1 with no gap, to ten at most. They're only added or taken back after the clock starts and before its hour ends, and only for someone who has entered.
+- A bowl is saved with the account that counted it, which never changes. Only that account or its potter can take it back.
+- A contest's clock starts once, only a manager or an admin changes a contest, and a closed contest's details, entries and bowls never change.
+- Members enter and withdraw only themselves, and only until the hour ends. A potter who has bowls can't withdraw. Deleting a contest removes its entries, and can't be done once it has a bowl.
+- Someone who hasn't been let in changes no contest, entry or bowl, and only a manager or an admin sets another person's name.
+
+These start from the data that a release finds. In that data, only the numbering, and that each bowl has its entry and each entry its contest, are checked as it starts. The hour goes by the machine's clock, so setting that back would reopen it.
+
+**Whatever is saved, the standings that are sent** are right (src/standings.stet and src/promises.stet):
+- Everyone who has entered is listed once, under their own name, and nobody else is.
+- Each is judged on their own measured bowls in that contest: each bowl once, at its latest size, and none that's cleared.
 - A potter is unranked if they have fewer than four, and is otherwise ranked.
-- A lower score places ahead of a higher one, and equal scores share a place.
+- The chosen set is four of those bowls, and no other four have a smaller height range plus width range. Of equally tight sets, it has the lowest numbers.
+- Measuring more bowls never worsens a score, if none is corrected or cleared.
+- A potter's place is one more than the number who have a lower score, so places run 1, 1, 3. The list is in order of place, with the unranked last, and if anyone is ranked, it begins with someone in first place.
+
+**The other replies agree with the saved bowls:**
+- The list of contests has each one once, and its leaders are just those in first place.
+- A scorecard has the asked-for potter's row of the standings.
+- The manager's preview has the standings, and closing only goes through if those that they saw are still right. It changes no bowl or entry.
+- There's a board for everyone who has entered, with all their bowls in order, each at its latest size.
+
+**Counting and measuring do what was asked** (src/bowls.stet):
+- During the hour of a contest that isn't closed, any member can count an entrant's next bowl, up to the tenth.
+- Until it's closed, any member but the potter can measure a bowl, unless its size has changed since they looked. It then has the size that they sent.
+- A cleared bowl has no size, and one that's taken back is gone. None of these four calls changes another bowl.
+
+**Someone who hasn't been let in learns nothing from a call about contests** (src/newcomers.stet). Each is refused in just the same way, whatever is saved. Seeing or changing their own name depends on no other row. This covers the calls that are listed in that file, which are all of today's about contests apart from planning one, since Stet refuses that before our code runs. It says nothing about timing, or about the signal that tells an open page that something has changed.
 
 ## What's only tested
-- Gathering each potter's latest measurements into those lists, and giving each result to the right potter.
-- That places run 1, 1, 3, and which of two equally tight sets is chosen.
-- That allowed changes do go through, including with lost replies, races, restarts and a failing disk.
-- That entries end with the hour, and who may take back a bowl or change a name.
-- That visitors and newcomers see no contest, and that only managers and admins see email addresses. No table is private to an owner, since every member may see every bowl.
+src/model.tests plays generated steps against the real server and a plain model, in two contests at once. The other tests are mostly fixed scenes.
+- That each route reaches its function with the right user, that members get an answer to their queries, and that the other allowed changes go through.
+- That changes survive lost replies, races, restarts and a failing disk.
+- A scorecard's log, the counts of potters and of unmeasured bowls, the time left, which buttons are offered, and the order of contests and of names.
+- That a contest can't be closed before it starts, and who may let people in or give out roles.
+- That visitors see no contest, that newcomers are refused planning and any route that's added later, and that only managers and admins see email addresses. No table is private to an owner, since every member may see every bowl.
 - Everything on the page, including its figures and drawings. An outline has the bowl's true height and width, but its curve is the same for every bowl.
 
 ## Stet's parts
