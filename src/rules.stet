@@ -74,6 +74,14 @@ fn hour_is_over(started_at: Moment?, now: Moment) -> Bool {
   started_at is some(start) and now >= start + 1h
 }
 
+// `bowls_have_entries` alone would let a withdrawal, or a contest's deletion, take bowls with it.
+pub fn entries_with_bowls_are_kept(before: State, after: State) -> Bool {
+  after.entries.all_changes(
+    before.entries,
+    (key, _, entry) => entry is not none or before.bowls.count_under(key) == 0,
+  )
+}
+
 pub fn entries_have_contests(before: State, after: State) -> Bool {
   after.entries.all_changes(
     before.entries,

@@ -107,6 +107,10 @@ pub State is saved_state.Stored {
     kept_own_entry = tx.keeps_rule("members enter and withdraw only themselves, in time", own_entry)
     proved require kept_own_entry
 
+    stays_in = rules.entries_with_bowls_are_kept(before, after)
+    kept_staying_in = tx.keeps_rule("a potter who has bowls stays in the contest", stays_in)
+    proved require kept_staying_in
+
     in_the_hour = rules.bowls_are_counted_in_the_hour(before, after, tx.now)
     kept_the_hour = tx.keeps_rule("bowls are only counted during the hour", in_the_hour)
     proved require kept_the_hour

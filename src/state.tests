@@ -137,7 +137,22 @@ test "a potter's bowls are numbered with no gap" {
 test "every bowl's potter has entered" {
   rule = "every bowl's potter has entered"
   expect broken_by("bo", db => db.bowls.put(("throwing", "bo", 1), fresh("bo"))) == rule
+}
+
+test "a potter who has bowls stays in the contest" {
+  rule = "a potter who has bowls stays in the contest"
   expect broken_by("ann", db => db.entries.remove(("throwing", "ann"))) == rule
+
+  var before = sample()
+  before.bowls.put(("throwing", "ann", 1), fresh("meg"))
+  user_id = each("ann", "meg")
+  broken = broken_in(before, user_id, db => {
+    db.bowls.remove(("throwing", "ann", 1))
+    db.entries.remove(("throwing", "ann"))
+    if user_id == "meg" { db.contests.remove("throwing") }
+  })
+
+  expect broken == rule
 }
 
 test "a bowl keeps the name of whoever counted it" {
