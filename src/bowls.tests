@@ -1,7 +1,7 @@
 import calls { Seen }
 import tasks
 import test_tabs { css }
-import server/scenarios { becomes_true, kill, start, wait }
+import server/scenarios { becomes_true, kill, move_clock, start, wait }
 import ./account { joined }
 import ./main { play }
 import ./studio { Studio, planned, throwing }
@@ -67,6 +67,16 @@ test "a bowl that arrives after the hour is refused" with test_tabs {
     )
     expect studio.ann.send(Server.bowls.take_back(studio.anns(1))) fails e and e.message == too_late
     expect anns_count(studio) == 1
+  })
+}
+
+test "an hour that has ended isn't reopened by setting the machine's clock back" {
+  play(() => {
+    studio = throwing()
+    wait(61m)
+    move_clock(-5m)
+    expect studio.ann.send(Server.bowls.count(studio.anns(1))) fails e
+      and e.message == "The hour is over, so bowls can't be added or taken back."
   })
 }
 
