@@ -15,7 +15,7 @@
 5. A smaller score always places ahead of a larger one, and if anyone is ranked, someone is in first place.
 6. A potter has at most ten bowls in a contest, numbered from 1 with no gap.
 7. Bowls are only counted or taken back during the hour, and only for someone who has entered. Who counted a bowl never changes.
-8. The clock starts once, and is never reset or extended.
+8. The clock starts once, and nobody can reset or extend it. An hour that has ended stays ended, even if the machine's clock is set back.
 9. Every measurement keeps the name of whoever took it and the time when it was entered, and a correction never erases it.
 10. Only a manager plans, edits, starts, closes or deletes a contest.
 11. Nothing in a closed contest changes, and it's never reopened.

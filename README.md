@@ -23,11 +23,12 @@ The proofs trust Stet's store and its accounts, and cover calls that return with
 - Each measurement is saved with the account that entered it and the server's time, and is never altered or erased.
 - A potter's bowls in a contest are numbered from 1 with no gap, to ten at most. They're only added or taken back after the clock starts and before its hour ends, and only for someone who has entered.
 - A bowl is saved with the account that counted it, which never changes. Only that account or its potter can take it back.
-- A contest's clock starts once, only a manager or an admin changes a contest, and a closed contest's details, entries and bowls never change.
+- A contest's clock starts once. The end of its hour is never saved early, and once it's saved it's final, whatever the machine's clock says later. Saving it as the hour ends is only tested.
+- Apart from that, only a manager or an admin changes a contest. A closed contest's details, entries and bowls never change.
 - Members enter and withdraw only themselves, and only until the hour ends. A potter who has bowls can't withdraw. Deleting a contest removes its entries, and can't be done once it has a bowl.
 - Someone who hasn't been let in changes no contest, entry or bowl, and only a manager or an admin sets another person's name.
 
-These start from the data that a release finds. In that data, only the numbering, and that each bowl has its entry and each entry its contest, are checked as it starts. The hour goes by the machine's clock, so setting that back would reopen it.
+These start from the data that a release finds. In that data, only the numbering, and that each bowl has its entry and each entry its contest, are checked as it starts. The hour goes by the machine's clock, so setting that during the hour makes it longer or shorter.
 
 **Whatever is saved, the standings that are sent** are right (src/standings.stet and src/promises.stet):
 - Everyone who has entered is listed once, under their own name, and nobody else is.

@@ -95,7 +95,8 @@ spec fn is_member(user: User) -> Bool { user.role >= 1 }
 
 spec fn is_in_the_hour(db: State, id: BowlId, now: Moment) -> Bool {
   contest = db.contests.row(id.contest_id) else return false
-  not contest.is_closed and contest.started_at is some(start) and now < start + 1h
+  if contest.is_closed or contest.is_time_up { return false }
+  contest.started_at is some(start) and now < start + 1h
 }
 
 spec fn is_next(db: State, id: BowlId) -> Bool {

@@ -2,10 +2,11 @@
 import calls { Edit, Seen }
 import time
 import server/backend { Now, Staff, Tx, User }
+import server/jobs
 import ../share/contest { Details, Stage, throwing_time }
 import ./access { Member }
 import ./standings { Standing }
-import ./state { Contest, State }
+import ./state { Contest, State, database }
 
 // `leaders` has everyone who is in first place.
 pub data Listing {
@@ -75,11 +76,12 @@ export query overview(user: User, now: Now, db: State, id: Text) -> Overview {
   stage = saved.stage(now)
   has_entered = access.potters(db, member, id).has(member.id)
   may_change_entry = access.entry_refusal(stage) is none
+  ends_at = (saved.started_at else now) + throwing_time
   Overview {
     id,
     details: saved.details,
     stage,
-    time_left: max(0s, (saved.started_at else now) + throwing_time - now),
+    time_left: if stage is :planned | :throwing { ends_at - now } else { 0s },
     may_enter: may_change_entry and not has_entered,
     may_withdraw: may_change_entry
       and has_entered
@@ -114,6 +116,20 @@ export mutation reword(
 export mutation start(user: User, edit db: State, edit tx: Tx, id: Text) {
   saved = access.contest_to_manage(db, user, id, :start, tx.now)
   db.contests.put(id, Contest { ..saved, started_at: tx.now })
+}
+
+// Saves the end of each contest's hour as it comes, until the server stops. It can be late, so
+// `Contest.stage` reads the clock too.
+pub fn keep_time() {
+  jobs.when_due(database, db => db.contests.times(it => it.hour_ends), call_time)
+}
+
+fn call_time(edit db: State, edit tx: Tx, id: Str) {
+  saved = db.contests.get(id) else panic("a contest that's due is there")
+
+  // The clock may have just been set back, and then this is tried again.
+  if saved.stage(tx.now) is not :measuring { return }
+  db.contests.put(id, Contest { ..saved, is_time_up: true })
 }
 
 export mutation delete(user: User, edit db: State, edit tx: Tx, id: Text, seen: Seen<Stage>) {

@@ -34,6 +34,7 @@ pub fn add(edit router: backend.Router) {
   reset.add_routes(edit router)
   standings.add_routes(edit router)
   backend.add_sign_out(edit router, database)
+  router.background(() => contests.keep_time())
   router.background(() => account_mail.send_codes(database))
   router.background(() => account_mail.send_links(database))
 }

@@ -1,6 +1,6 @@
 // The rules that `State.rules` holds every change to. Each compares the State before a change with
 // the State after it.
-import ./state { State }
+import ./state { Contest, State }
 
 // This also stops a potter from adding a bowl that's already measured, or removing one.
 pub fn own_readings_are_untouched(before: State, after: State, user_id: Str) -> Bool {
@@ -52,6 +52,21 @@ pub fn clock_starts_once(before: State, after: State, now: Moment) -> Bool {
   })
 }
 
+pub fn hour_ends_on_time_and_for_good(before: State, after: State, now: Moment) -> Bool {
+  after.contests.all_changes(before.contests, (_, was, changed) => {
+    contest = changed else return true
+    earlier = was else return not contest.is_time_up
+    if contest.is_time_up { hour_is_over(earlier, now) } else { not earlier.is_time_up }
+  })
+}
+
+// This is the one change to a contest that the server makes by itself.
+pub fn only_time_is_called(before: State, after: State) -> Bool {
+  after.contests.all_changes(before.contests, (_, was, contest) => {
+    was is some(earlier) and contest == Contest { ..earlier, is_time_up: true }
+  })
+}
+
 pub fn closed_contests_are_untouched(before: State, after: State) -> Bool {
   after.contests.all_old_rows(before.contests, contest => not contest.is_closed)
     and after.entries.all_changes(before.entries, (key, _, _) => not is_closed(before, key.0))
@@ -64,14 +79,14 @@ fn is_closed(db: State, contest_id: Str) -> Bool { db.contests.get(contest_id)?.
 pub fn entries_are_own_and_in_time(before: State, after: State, user_id: Str, now: Moment) -> Bool {
   after.entries.all_changes(before.entries, ((contest_id, potter_id), _, entry) => {
     contest = after.contests.get(contest_id) else return entry is none
-    potter_id == user_id and not contest.is_closed and not hour_is_over(contest.started_at, now)
+    potter_id == user_id and not contest.is_closed and not hour_is_over(contest, now)
   })
 }
 
 // The rules read the clock for themselves, so that they'd catch a mistake in `Contest.stage` or in
 // `throwing_time`.
-fn hour_is_over(started_at: Moment?, now: Moment) -> Bool {
-  started_at is some(start) and now >= start + 1h
+fn hour_is_over(contest: Contest, now: Moment) -> Bool {
+  contest.is_time_up or (contest.started_at is some(start) and now >= start + 1h)
 }
 
 // `bowls_have_entries` alone would let a withdrawal, or a contest's deletion, take bowls with it.
@@ -129,7 +144,7 @@ pub fn bowls_have_no_gap(before: State, after: State) -> Bool {
 pub fn bowls_are_counted_in_the_hour(before: State, after: State, now: Moment) -> Bool {
   after.bowls.all_changes(before.bowls, ((contest_id, _, _), was, bowl) => {
     if was is not none and bowl is not none { return true }
-    started_at = before.contests.get(contest_id)?.started_at
-    started_at is not none and not hour_is_over(started_at, now)
+    contest = before.contests.get(contest_id) else return false
+    contest.started_at is not none and not hour_is_over(contest, now)
   })
 }

@@ -12,12 +12,27 @@ import ./rules
 pub type UserName = Text
   where not it.is_blank() and it.char_count() <= 100, "Enter a name of up to 100 characters."
 
-pub data Contest { details: Details, started_at: Moment? = none, is_closed: Bool = false }
+pub data Contest {
+  details: Details,
+  started_at: Moment? = none,
+  is_time_up: Bool = false,  // This is saved, since the machine's clock can be set back.
+  is_closed: Bool = false,
+}
 
 pub fn Contest.stage(self, now: Moment) -> Stage {
   if @is_closed { return :closed }
+  if @is_time_up { return :measuring }
   started_at = @started_at else return :planned
   if now < started_at + throwing_time { :throwing } else { :measuring }
+}
+
+pub data ContestIndexes { hour_ends: store.Due }
+
+pub ContestIndexes is store.Indexes<Text, Contest> {
+  fn add_keys(edit self, _id: Text, contest: Contest) {
+    if contest.is_time_up or contest.is_closed { return }
+    @hour_ends.add(contest.started_at.map(start => start + throwing_time))
+  }
 }
 
 // The contest's id and the potter's.
@@ -40,7 +55,8 @@ pub fn Bowl.size(self) -> Measurement? { (try @readings.last()).size }
 pub type State {
   // By user id. Show these to others, and not email addresses.
   pub names: store.Table<Text, UserName> = store.Table(),
-  pub contests: store.Table<Text, Contest> = store.Table(),  // by id
+  // by id
+  pub contests: store.Table<Text, Contest, store.InMemory, ContestIndexes> = store.Table(),
   pub entries: store.Table<EntryKey, Entry> = store.Table(),
   pub bowls: store.Table<BowlKey, Bowl> = store.Table(),
 }
@@ -80,7 +96,7 @@ pub State is saved_state.Stored {
   // nothing is saved. Each `proved require` has the prover show that no mutation breaks its rule.
   fn rules(before: State, after: State, edit tx: saved_state.Tx) {
     // A new table won't compile until it's listed here. Give it a rule, or write `name: _`.
-    State { names, contests, entries, bowls } = after
+    State { names, contests: _, entries, bowls } = after
 
     only_own_name = names.all_changes(before.names, (member_id, _, _) => member_id == tx.user_id)
     kept_names = tx.keeps_rule(
@@ -89,13 +105,17 @@ pub State is saved_state.Stored {
     )
     proved require kept_names
 
-    by_manager = contests.all_changes(before.contests, (_, _, _) => tx.role >= Role.manager.rank())
+    by_manager = tx.role >= Role.manager.rank() or rules.only_time_is_called(before, after)
     kept_by_manager = tx.keeps_rule("only a manager runs a contest", by_manager)
     proved require kept_by_manager
 
     kept_clock =
       tx.keeps_rule("the clock starts once", rules.clock_starts_once(before, after, tx.now))
     proved require kept_clock
+
+    ends_once = rules.hour_ends_on_time_and_for_good(before, after, tx.now)
+    kept_ending = tx.keeps_rule("the hour ends on time, and for good", ends_once)
+    proved require kept_ending
 
     is_member = tx.role >= Role.member.rank()
     by_member = entries.all_changes(before.entries, (_, _, _) => is_member)

@@ -23,6 +23,8 @@ fn sample() -> State {
 
 fn started(started_at: Moment?) -> Contest { Contest { details: spring(), started_at } }
 
+fn timed_out() -> Contest { Contest { ..started(noon - 1h), is_time_up: true } }
+
 fn fresh(counted_by: Str) -> Bowl { Bowl { counted_by } }
 
 fn measured_by(measurers: [Str]) -> Bowl {
@@ -63,6 +65,10 @@ test "only a manager runs a contest" {
   expect broken_by("ann", db => db.contests.put("new", started(none))) == rule
   expect broken_by("ann", db => db.contests.put("planned", started(noon))) == rule
   expect broken_by("ann", db => db.contests.remove("planned")) == rule
+  expect broken_by("ann", db => db.contests.put("measuring", Contest {
+    ..timed_out(),
+    is_closed: true,
+  })) == rule
 }
 
 test "the clock starts once" {
@@ -71,6 +77,23 @@ test "the clock starts once" {
   expect broken_by("meg", db => db.contests.put("planned", started(noon + 5m))) == rule
   expect broken_by("meg", db => db.contests.put("measuring", started(noon))) == rule
   expect broken_by("meg", db => db.contests.put("throwing", started(none))) == rule
+}
+
+test "the hour ends on time, and for good" {
+  rule = "the hour ends on time, and for good"
+  running = started(noon - 1h + 1ms)
+  called = Contest { ..running, is_time_up: true }
+  expect broken_by("", db => db.contests.put("measuring", timed_out())) is none
+  expect broken_by(each("", "meg"), db => db.contests.put("throwing", called)) == rule
+
+  // Time was called, and then the clock was set back.
+  var before = sample()
+  before.contests.put("throwing", called)
+  expect broken_in(before, "meg", db => db.contests.put("throwing", running)) == rule
+  expect broken_in(before, "ann", db => db.bowls.put(("throwing", "ann", 2), fresh("ann")))
+    == "bowls are only counted during the hour"
+  expect broken_in(before, "bo", db => db.entries.put(("throwing", "bo"), entry))
+    == "members enter and withdraw only themselves, in time"
 }
 
 test "only members take part" {
