@@ -140,6 +140,25 @@ test "only the last bowl is taken back, by its potter or whoever counted it" wit
   })
 }
 
+test "a take-back that's held up doesn't remove the next bowl to get that number" with test_tabs {
+  play(() => {
+    studio = throwing()
+    (ann, bo) = (studio.ann.open_tab(studio.address()), studio.bo.open_tab(studio.address()))
+    bo.click("Add bowl 1 for ann")
+    ann.reload()
+    ann.set_network(:offline)
+    ann.click("Take back bowl 1 for ann")
+    wait(1s)
+    bo.click("Take back bowl 1 for ann")
+    wait(10s)
+    bo.click("Add bowl 1 for ann")
+    ann.set_network(:ok)
+    wait(30s)
+    expect anns_count(studio) == 1
+    expect ann.is_visible("There's no such bowl. It may have been taken back.")
+  })
+}
+
 test "once there's a bowl, its potter can't withdraw and its contest can't be deleted" {
   play(() => {
     studio = throwing()

@@ -1,6 +1,6 @@
 import calls { Edit, Seen }
 import test_tabs { BrowserTab, css }
-import server/scenarios { becomes_true }
+import server/scenarios { becomes_true, wait }
 import ../share/bowl { BowlId, Measurement }
 import ./account { joined }
 import ./boards
@@ -71,6 +71,27 @@ test "a measurer is told if the bowl is taken back, or the contest closed, as th
     studio.close()
     tab.click("Save")
     expect tab.is_visible("This contest has been closed, so its results are final.")
+  })
+}
+
+test "a size typed for a bowl that's taken back isn't given to the next with that number"
+    with test_tabs {
+  play(() => {
+    studio = throwing()
+    studio.ann.send(Server.bowls.count(studio.anns(1)))
+    (ann, bo) = (studio.ann.open_tab(studio.address()), studio.bo.open_tab(studio.address()))
+    bo.click("Measure bowl 1 for ann")
+    type_size(bo, "70", "140")
+    bo.hide()
+    ann.click("Take back bowl 1 for ann")
+    wait(2m)
+    ann.click("Add bowl 1 for ann")
+    bo.show()
+    expect becomes_true(5s, () => bo.screen().contains("has been taken back"))
+    expect not bo.is_visible("Save")
+    wait(1s)
+    bo.click("Measure bowl 1 for ann")
+    expect bo.value("Height (mm)") == "" and first_size(studio) is none
   })
 }
 
