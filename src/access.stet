@@ -2,7 +2,7 @@
 // test the user themselves.
 import calls
 import server/backend { User }
-import ../share/bowl { BowlId }
+import ../share/bowl { BowlId, Slot }
 import ../share/contest { Stage, max_bowls }
 import ./roles { Role }
 import ./state { Bowl, Contest, EntryKey, State }
@@ -126,10 +126,10 @@ table outside_the_hour(stage: Stage) -> Str? {
   :closed    => it_is_closed
 }
 
-pub fn check_may_count(db: State, user: User, id: BowlId, now: Moment) {
+pub fn check_may_count(db: State, user: User, slot: Slot, now: Moment) {
   counter = member(user)
-  refuse_if(count_refusal(contest(db, counter, id.contest_id).stage(now), id.number))
-  check_entered(db, counter, id.contest_id, id.potter_id)
+  refuse_if(count_refusal(contest(db, counter, slot.contest_id).stage(now), slot.number))
+  check_entered(db, counter, slot.contest_id, slot.potter_id)
 }
 
 pub fn take_back_refusal(member: Member, stage: Stage, potter_id: Str, saved: Bowl) -> Str? {

@@ -53,16 +53,13 @@ test "someone who hasn't been let in can't tell what a bowl measures" with scena
   set_time_limit(5m)
   two_worlds.run(play, worlds => {
     (studio, newcomer) = (throwing(), joined("cy"))
-    studio.ann.send(Server.bowls.count(studio.anns(1)))
+    studio.ann.send(Server.bowls.count(studio.anns_slot(1)))
+    bowl = studio.anns(1)
     _ = worlds.secretly_either(
       owner: studio.bo,
       outsiders: [newcomer, anonymous()],
-      () => studio.bo.post_call(
-        Server.bowls.measure(studio.anns(1), Edit.of(none, some(size(70, 140))))
-      ),
-      () => studio.bo.post_call(
-        Server.bowls.measure(studio.anns(1), Edit.of(none, some(size(80, 150))))
-      ),
+      () => studio.bo.post_call(Server.bowls.measure(bowl, Edit.of(none, some(size(70, 140))))),
+      () => studio.bo.post_call(Server.bowls.measure(bowl, Edit.of(none, some(size(80, 150))))),
     )
   })
 }

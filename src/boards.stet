@@ -1,7 +1,7 @@
 // Each potter's ware board, which is where their bowls go as they come off the wheel.
 import extra/text_order
 import server/backend { Now, User }
-import ../share/bowl { BowlId, Measurement }
+import ../share/bowl { BowlId, Measurement, Slot }
 import ../share/contest { Stage }
 import ./access { Member }
 import ./account
@@ -17,7 +17,7 @@ pub data Board {
   is_own: Bool,
   bowls: List<BoardBowl>,
   may_measure: Bool,
-  to_count: BowlId?,
+  to_count: Slot?,
   to_take_back: BowlId?,
 }
 
@@ -49,8 +49,12 @@ fn board_of(db: State, member: Member, stage: Stage, contest_id: Str, potter_id:
     every i in 0..bowls.size { bowls[i].0 == i + 1 }
   }
 
-  last = BowlId { contest_id, potter_id, number: bowls.size }
-  next = BowlId { contest_id, potter_id, number: bowls.size + 1 }
+  shown = bowls.map(((number, saved)) => BoardBowl {
+    id: BowlId { contest_id, potter_id, number, serial: saved.serial },
+    size: saved.size(),
+  })
+
+  next = Slot { contest_id, potter_id, number: bowls.size + 1 }
   may_take_back = bowls.last() is some((_, saved))
     and access.take_back_refusal(member, stage, potter_id, saved) is none
 
@@ -59,13 +63,10 @@ fn board_of(db: State, member: Member, stage: Stage, contest_id: Str, potter_id:
     potter_id,
     name: account.name_of(db, potter_id),
     is_own: potter_id == member.id,
-    bowls: bowls.map(((number, saved)) => BoardBowl {
-      id: BowlId { contest_id, potter_id, number },
-      size: saved.size(),
-    }),
+    bowls: shown,
     may_measure: access.measure_refusal(member, stage, potter_id) is none,
     to_count: if access.count_refusal(stage, next.number) is none { next } else { none },
-    to_take_back: if may_take_back { last } else { none },
+    to_take_back: if may_take_back { shown.last()?.id } else { none },
   }
 }
 
@@ -73,8 +74,9 @@ fn board_of(db: State, member: Member, stage: Stage, contest_id: Str, potter_id:
 spec fn shows_the_saved_bowls(db: State, contest_id: Str, board: Board) -> Bool {
   db.bowls.row((contest_id, board.potter_id, board.bowls.size + 1)) is none
     and every i, bowl in board.bowls {
-      bowl.id == BowlId { contest_id, potter_id: board.potter_id, number: i + 1 }
-        and db.bowls.row(bowl.id.key()) is some(saved)
+      db.bowls.row(bowl.id.key()) is some(saved)
+        and bowl.id
+          == BowlId { contest_id, potter_id: board.potter_id, number: i + 1, serial: saved.serial }
         and bowl.size == saved.readings.last()?.size
     }
 }

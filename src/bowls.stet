@@ -1,41 +1,44 @@
 // Counting bowls as they come off the wheel, and measuring them.
 import calls { Edit, Seen }
 import server/backend { Tx, User }
-import ../share/bowl { BowlId, Measurement }
+import ../share/bowl { BowlId, Measurement, Slot }
 import ./access
 import ./state { Bowl, Reading, State }
 
 // The caller says which number the bowl gets, so if two people count the same bowl, it's only added
 // once.
-export mutation count(user: User, edit db: State, edit tx: Tx, id: BowlId) {
+export mutation count(user: User, edit db: State, edit tx: Tx, slot: Slot) {
   // The rules would all hold if every bowl were refused, so this says which are counted.
-  claim if is_member(user) and is_in_the_hour(old db, id, tx.now) and is_next(old db, id) {
+  claim if is_member(user) and is_in_the_hour(old db, slot, tx.now) and is_next(old db, slot) {
     succeeds
   }
 
   claim if succeeds {
-    db.bowls.row(id.key()) == Bowl { counted_by: user.id, readings: [] }
+    db.bowls.row(slot.key()) is some(added)
+      and added.counted_by == user.id
+      and added.readings.is_empty()
   }
 
-  claim db.bowls.differs_only_at(old db.bowls, id.key())
+  claim db.bowls.differs_only_at(old db.bowls, slot.key())
 
-  access.check_may_count(db, user, id, tx.now)
-  if db.bowls.has(id.key()) {
-    fail calls.invalid("Bowl {id.number} has already been counted.")
+  access.check_may_count(db, user, slot, tx.now)
+  if db.bowls.has(slot.key()) {
+    fail calls.invalid("Bowl {slot.number} has already been counted.")
   }
 
-  follows_a_bowl = id.number > 1 and db.bowls.has((id.contest_id, id.potter_id, id.number - 1))
-  if id.number != 1 and not follows_a_bowl {
-    counted = db.bowls.count_under((id.contest_id, id.potter_id))
+  follows_a_bowl =
+    slot.number > 1 and db.bowls.has((slot.contest_id, slot.potter_id, slot.number - 1))
+  if slot.number != 1 and not follows_a_bowl {
+    counted = db.bowls.count_under((slot.contest_id, slot.potter_id))
     fail calls.invalid("The next bowl is number {counted + 1}.")
   }
 
-  db.bowls.insert(id.key(), Bowl { counted_by: user.id })
+  db.bowls.insert(slot.key(), Bowl { serial: tx.new_id(), counted_by: user.id })
 }
 
 // This undoes a slip of the finger. Only the last bowl can go, so that none is ever renumbered.
 export mutation take_back(user: User, edit db: State, edit tx: Tx, id: BowlId) {
-  claim if succeeds { db.bowls.row(id.key()) is none }
+  claim if succeeds { is_there(old db, id) and db.bowls.row(id.key()) is none }
   claim db.bowls.differs_only_at(old db.bowls, id.key())
 
   access.check_may_take_back(db, user, id, tx.now)
@@ -59,7 +62,7 @@ export mutation measure(
     succeeds and result == typed
   }
 
-  claim if succeeds { size_of(db, id) == result }
+  claim if succeeds { is_there(old db, id) and size_of(db, id) == result }
   claim db.bowls.differs_only_at(old db.bowls, id.key())
 
   var saved = access.bowl_to_measure(db, user, id, tx.now)
@@ -80,7 +83,7 @@ export mutation clear(
   id: BowlId,
   seen: Seen<Measurement>,
 ) {
-  claim if succeeds { size_of(db, id) is none }
+  claim if succeeds { is_there(old db, id) and size_of(db, id) is none }
   claim db.bowls.differs_only_at(old db.bowls, id.key())
 
   var saved = access.bowl_to_measure(db, user, id, tx.now)
@@ -93,24 +96,30 @@ export mutation clear(
 
 spec fn is_member(user: User) -> Bool { user.role >= 1 }
 
-spec fn is_in_the_hour(db: State, id: BowlId, now: Moment) -> Bool {
-  contest = db.contests.row(id.contest_id) else return false
+spec fn is_in_the_hour(db: State, slot: Slot, now: Moment) -> Bool {
+  contest = db.contests.row(slot.contest_id) else return false
   if contest.is_closed or contest.is_time_up { return false }
   contest.started_at is some(start) and now < start + 1h
 }
 
-spec fn is_next(db: State, id: BowlId) -> Bool {
-  db.entries.row((id.contest_id, id.potter_id)) is not none
-    and 1 <= id.number <= 10
-    and db.bowls.row(id.key()) is none
-    and (id.number == 1 or db.bowls.row((id.contest_id, id.potter_id, id.number - 1)) is not none)
+spec fn is_next(db: State, slot: Slot) -> Bool {
+  db.entries.row((slot.contest_id, slot.potter_id)) is not none
+    and 1 <= slot.number <= 10
+    and db.bowls.row(slot.key()) is none
+    and (slot.number == 1
+      or db.bowls.row((slot.contest_id, slot.potter_id, slot.number - 1)) is not none)
 }
 
 spec fn may_measure(db: State, user: User, id: BowlId) -> Bool {
   is_member(user)
     and user.id != id.potter_id
     and db.contests.row(id.contest_id)?.is_closed == false
-    and db.bowls.row(id.key()) is not none
+    and is_there(db, id)
+}
+
+// The slot has the very bowl that the caller means, and not a later one.
+spec fn is_there(db: State, id: BowlId) -> Bool {
+  db.bowls.row((id.contest_id, id.potter_id, id.number))?.serial == id.serial
 }
 
 spec fn size_of(db: State, id: BowlId) -> Measurement? {

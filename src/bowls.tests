@@ -21,7 +21,7 @@ test "a potter counts ten bowls, and no more" with test_tabs {
     tab = studio.ann.open_tab(studio.address())
     for number in 1..=10 { tab.click("Add bowl {number} for ann") }
     expect tab.count(css(".thrown")) == 10 and not tab.is_visible("Add bowl 11 for ann")
-    expect studio.ann.send(Server.bowls.count(studio.anns(11))) fails e
+    expect studio.ann.send(Server.bowls.count(studio.anns_slot(11))) fails e
       and e.message == "A potter can throw ten bowls at most."
   })
 }
@@ -30,13 +30,14 @@ test "a bowl needs the next number, a potter who has entered and a member to cou
   play(() => {
     studio = throwing()
     for number in [Int.min_value(), -1, 0, 2] {
-      expect studio.ann.send(Server.bowls.count(studio.anns(number))) fails e
+      expect studio.ann.send(Server.bowls.count(studio.anns_slot(number))) fails e
         and e.message == "The next bowl is number 1."
     }
 
-    megs = BowlId { contest_id: studio.id, potter_id: studio.meg_id, number: 1 }
+    megs = Slot { contest_id: studio.id, potter_id: studio.meg_id, number: 1 }
     expect studio.meg.send(Server.bowls.count(megs)) fails e and e.kind is :not_found
-    expect joined("cy").send(Server.bowls.count(studio.anns(1))) fails e and e.kind is :forbidden
+    expect joined("cy").send(Server.bowls.count(studio.anns_slot(1))) fails e
+      and e.kind is :forbidden
   })
 }
 
@@ -45,7 +46,7 @@ test "no bowl is counted before the hour" with test_tabs {
     studio = planned()
     studio.ann.send(Server.entries.enter(studio.id))
     expect not studio.ann.open_tab(studio.address()).is_visible("Add bowl 1 for ann")
-    expect studio.ann.send(Server.bowls.count(studio.anns(1))) fails e
+    expect studio.ann.send(Server.bowls.count(studio.anns_slot(1))) fails e
       and e.message == "The clock hasn't been started yet."
   })
 }
@@ -75,7 +76,7 @@ test "an hour that has ended isn't reopened by setting the machine's clock back"
     studio = throwing()
     wait(61m)
     move_clock(-5m)
-    expect studio.ann.send(Server.bowls.count(studio.anns(1))) fails e
+    expect studio.ann.send(Server.bowls.count(studio.anns_slot(1))) fails e
       and e.message == "The hour is over, so bowls can't be added or taken back."
   })
 }
@@ -86,7 +87,7 @@ test "three people count the same bowl at once, and it's added once" {
     counters = [copy studio.ann, copy studio.bo, copy studio.meg]
     replies = simulate(
       only: [],
-      () => tasks.map_index(3, i => counters[i].post_call(Server.bowls.count(studio.anns(1)))),
+      () => tasks.map_index(3, i => counters[i].post_call(Server.bowls.count(studio.anns_slot(1)))),
     )
     expect replies.count(reply => reply.contains("Bowl 1 has already been counted.")) == 2
     expect anns_count(studio) == 1
@@ -96,9 +97,9 @@ test "three people count the same bowl at once, and it's added once" {
 test "of taking a bowl back and counting the next at once, just one gets through" {
   play(() => {
     studio = throwing()
-    studio.ann.send(Server.bowls.count(studio.anns(1)))
+    studio.ann.send(Server.bowls.count(studio.anns_slot(1)))
     (taking_back, counting) =
-      (Server.bowls.take_back(studio.anns(1)), Server.bowls.count(studio.anns(2)))
+      (Server.bowls.take_back(studio.anns(1)), Server.bowls.count(studio.anns_slot(2)))
     replies = simulate(only: [], () => tasks.map_index(2, i => {
       if i == 0 { studio.ann.post_call(taking_back) } else { studio.bo.post_call(counting) }
     }))
@@ -128,7 +129,7 @@ test "a bowl is counted once whatever the network does, and outlasts a restart" 
 test "only the last bowl is taken back, by its potter or whoever counted it" with test_tabs {
   play(() => {
     studio = throwing()
-    for number in 1..=3 { studio.bo.send(Server.bowls.count(studio.anns(number))) }
+    for number in 1..=3 { studio.bo.send(Server.bowls.count(studio.anns_slot(number))) }
     expect studio.ann.send(Server.bowls.take_back(studio.anns(2))) fails e
       and e.message == "Only a potter's last bowl can be taken back."
     expect not studio.meg.open_tab(studio.address()).is_visible("Take back bowl 3 for ann")
@@ -162,7 +163,7 @@ test "a take-back that's held up doesn't remove the next bowl to get that number
 test "once there's a bowl, its potter can't withdraw and its contest can't be deleted" {
   play(() => {
     studio = throwing()
-    studio.ann.send(Server.bowls.count(studio.anns(1)))
+    studio.ann.send(Server.bowls.count(studio.anns_slot(1)))
     looking = Server.contests.overview(studio.id)
     expect not studio.ann.send(looking).may_withdraw and not studio.meg.send(looking).may_delete
     expect studio.ann.send(Server.entries.withdraw(studio.id)) fails e

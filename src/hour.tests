@@ -21,7 +21,7 @@ fn expect_hour(studio: Studio, minutes_left: Int) {
 
   replies = [
     ann.post_call(Server.bowls.take_back(studio.anns(1))),
-    ann.post_call(Server.bowls.count(studio.anns(if is_on { 1 } else { 2 }))),
+    ann.post_call(Server.bowls.count(studio.anns_slot(if is_on { 1 } else { 2 }))),
     studio.bo.post_call(Server.entries.withdraw(studio.id)),
     studio.bo.post_call(Server.entries.enter(studio.id)),
   ]
@@ -61,7 +61,7 @@ test "the hour ends for good when the clock first reaches its end" (
   set_time_limit(2m)
   play(() => {
     studio = throwing()
-    studio.ann.send(Server.bowls.count(studio.anns(1)))
+    studio.ann.send(Server.bowls.count(studio.anns_slot(1)))
     var minutes_left = 60
     for event in early {
       minutes_left -= undergo(event) + undergo(:time_passes(1))

@@ -1,7 +1,7 @@
 import calls { Edit, Seen }
 import test_tabs { BrowserTab, css }
 import server/scenarios { becomes_true, wait }
-import ../share/bowl { BowlId, Measurement }
+import ../share/bowl { Measurement, Slot }
 import ./account { joined }
 import ./boards
 import ./bowls
@@ -24,7 +24,10 @@ fn type_size(tab: BrowserTab, height: Str, width: Str) {
 test "a member measures a bowl, and its potter sees it drawn to size" with test_tabs {
   play(() => {
     studio = throwing()
-    for number in 1..=2 { studio.ann.send(Server.bowls.count(studio.anns(number))) }
+    for number in 1..=2 {
+      studio.ann.send(Server.bowls.count(studio.anns_slot(number)))
+    }
+
     (ann, bo) = (studio.ann.open_tab(studio.address()), studio.bo.open_tab(studio.address()))
     bo.click("Measure bowl 2 for ann")
     type_size(bo, "72", "145")
@@ -40,7 +43,10 @@ test "a member measures a bowl, and its potter sees it drawn to size" with test_
 test "a measurer works along a board, skipping a bowl that someone else has done" with test_tabs {
   play(() => {
     studio = throwing()
-    for number in 1..=3 { studio.ann.send(Server.bowls.count(studio.anns(number))) }
+    for number in 1..=3 {
+      studio.ann.send(Server.bowls.count(studio.anns_slot(number)))
+    }
+
     _ = studio.meg.send(Server.bowls.measure(studio.anns(2), Edit.of(none, some(size(80, 150)))))
     tab = studio.bo.open_tab(studio.address())
     tab.click("Measure bowl 1 for ann")
@@ -59,7 +65,7 @@ test "a measurer is told if the bowl is taken back, or the contest closed, as th
     with test_tabs {
   play(() => {
     studio = throwing()
-    studio.ann.send(Server.bowls.count(studio.anns(1)))
+    studio.ann.send(Server.bowls.count(studio.anns_slot(1)))
     tab = studio.bo.open_tab(studio.address())
     tab.click("Measure bowl 1 for ann")
     studio.ann.send(Server.bowls.take_back(studio.anns(1)))
@@ -78,7 +84,7 @@ test "a size typed for a bowl that's taken back isn't given to the next with tha
     with test_tabs {
   play(() => {
     studio = throwing()
-    studio.ann.send(Server.bowls.count(studio.anns(1)))
+    studio.ann.send(Server.bowls.count(studio.anns_slot(1)))
     (ann, bo) = (studio.ann.open_tab(studio.address()), studio.bo.open_tab(studio.address()))
     bo.click("Measure bowl 1 for ann")
     type_size(bo, "70", "140")
@@ -98,7 +104,7 @@ test "a size typed for a bowl that's taken back isn't given to the next with tha
 test "a size that isn't whole millimeters is explained" with test_tabs {
   play(() => {
     studio = throwing()
-    studio.ann.send(Server.bowls.count(studio.anns(1)))
+    studio.ann.send(Server.bowls.count(studio.anns_slot(1)))
     tab = studio.bo.open_tab(studio.address())
     tab.click("Measure bowl 1 for ann")
     type_size(tab, "72", each("0", "1450", "14.5"))
@@ -126,8 +132,8 @@ test "a member corrects a size, and then clears it" with test_tabs {
 test "a potter can't enter, change, clear or get rid of their own measurement" with test_tabs {
   play(() => {
     studio = throwing()
-    (ann, first, second) = (studio.ann, studio.anns(1), studio.anns(2))
     studio.throw(studio.ann_id, [(70, 140)])
+    (ann, first) = (studio.ann, studio.anns(1))
     tab = ann.open_tab(studio.address())
     expect not tab.is_visible("Correct bowl 1 for ann")
       and not tab.is_visible("Take back bowl 1 for ann")
@@ -138,7 +144,7 @@ test "a potter can't enter, change, clear or get rid of their own measurement" w
 
     refusal = "You can't measure your own bowls. Ask another member."
     (saved, better) = (size(70, 140), some(size(71, 141)))
-    expect ann.send(Server.bowls.measure(second, Edit.of(none, better))) fails e
+    expect ann.send(Server.bowls.measure(studio.anns(2), Edit.of(none, better))) fails e
       and e.message == refusal
     expect ann.send(Server.bowls.measure(first, Edit.of(some(saved), better))) fails e
       and e.message == refusal
@@ -149,10 +155,10 @@ test "a potter can't enter, change, clear or get rid of their own measurement" w
 test "a manager can't measure their own bowl either, and nor can a second account" {
   play(() => {
     studio = throwing()
-    megs = BowlId { contest_id: studio.id, potter_id: studio.meg_id, number: 1 }
+    megs = Slot { contest_id: studio.id, potter_id: studio.meg_id, number: 1 }
     studio.meg.send(Server.entries.enter(studio.id))
     studio.meg.send(Server.bowls.count(megs))
-    measuring = Server.bowls.measure(megs, Edit.of(none, some(size(70, 140))))
+    measuring = Server.bowls.measure(studio.bowl_in(megs), Edit.of(none, some(size(70, 140))))
     expect studio.meg.send(measuring) fails e and e.kind is :forbidden
     expect joined("meg2").send(measuring) fails e and e.kind is :forbidden
   })
@@ -162,7 +168,7 @@ test "of two people who measure one bowl at once, the second is shown the first'
     with test_tabs {
   play(() => {
     studio = throwing()
-    studio.ann.send(Server.bowls.count(studio.anns(1)))
+    studio.ann.send(Server.bowls.count(studio.anns_slot(1)))
     (bo, meg) = (studio.bo.open_tab(studio.address()), studio.meg.open_tab(studio.address()))
     bo.click("Measure bowl 1 for ann")
     meg.click("Measure bowl 1 for ann")
@@ -193,7 +199,7 @@ test "a size that has changed can't be replaced or cleared from a screen that's 
 test "a measurement is saved once, even if the server crashes or its disk fails" {
   play(() => {
     studio = throwing()
-    studio.ann.send(Server.bowls.count(studio.anns(1)))
+    studio.ann.send(Server.bowls.count(studio.anns_slot(1)))
     same_call = studio.bo.with_header("idempotency-key", "first-bowl")
     measuring = Server.bowls.measure(studio.anns(1), Edit.of(none, some(size(70, 140))))
     _ = simulate(() => same_call.post_call(measuring))

@@ -3,7 +3,7 @@
 // refused, the buttons that are offered, and the scorecard's log.
 import calls { Edit, Seen }
 import server/scenarios { TestClient, kill, start, wait }
-import ../share/bowl { BowlId, Measurement, Millimeters }
+import ../share/bowl { BowlId, Measurement, Millimeters, Slot }
 import ./boards
 import ./bowls
 import ./closing { Outcome }
@@ -149,19 +149,19 @@ fn Game.take_step(edit self, step: Step) {
 fn Game.status_of(self, step: Step) -> Int {
   (client, contest_id) = (@clients[Int(step.actor)], @contest_ids[Int(step.round)])
   shelf = @models[Int(step.round)].shelf(step.potter)
-  last = BowlId { contest_id, potter_id: @ids[Int(step.potter)], number: shelf.size }
+  last = Slot { contest_id, potter_id: @ids[Int(step.potter)], number: shelf.size }
   reply = match step.deed {
     :enter => client.post_call(Server.entries.enter(contest_id))
     :withdraw => client.post_call(Server.entries.withdraw(contest_id))
-    :count => client.post_call(Server.bowls.count(BowlId { ..last, number: shelf.size + 1 }))
-    :take_back => client.post_call(Server.bowls.take_back(last))
+    :count => client.post_call(Server.bowls.count(Slot { ..last, number: shelf.size + 1 }))
+    :take_back => client.post_call(Server.bowls.take_back(@bowl_in(last)))
     :measure(number, taller, wider) => {
       change = Edit.of(shelf.get(number - 1)?.size(), some(wobbly(taller, wider)))
-      client.post_call(Server.bowls.measure(BowlId { ..last, number }, change))
+      client.post_call(Server.bowls.measure(@bowl_in(Slot { ..last, number }), change))
     }
     :clear(number) => {
       seen = Seen.of(shelf.get(number - 1)?.size() else size(1, 1))
-      client.post_call(Server.bowls.clear(BowlId { ..last, number }, seen))
+      client.post_call(Server.bowls.clear(@bowl_in(Slot { ..last, number }), seen))
     }
     :close => {
       pots = @models[Int(step.round)].shelves.values().flat_map(it => it)
@@ -176,6 +176,14 @@ fn Game.status_of(self, step: Step) -> Int {
   }
 
   reply.status()
+}
+
+// A step can name a slot that's empty.
+fn Game.bowl_in(self, slot: Slot) -> BowlId {
+  Slot { contest_id, potter_id, number } = slot
+  shown = @clients[0].send(Server.boards.list(contest_id)).flat_map(board => board.bowls)
+  shown.first_where(it => it.id.key() == slot.key())?.id
+    else BowlId { contest_id, potter_id, number, serial: "" }
 }
 
 fn Game.compare(self, round: Round, viewer: Person) {

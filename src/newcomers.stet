@@ -3,7 +3,7 @@
 import calls { CallError, Edit, Seen }
 import error
 import server/backend { Now, Tx, User }
-import ../share/bowl { BowlId, Measurement }
+import ../share/bowl { BowlId, Measurement, Slot }
 import ../share/contest { Details, Stage }
 import ./account { UserName }
 import ./boards
@@ -29,7 +29,7 @@ pub type Call =
   | delete(id: Text, seen: Seen<Stage>)
   | enter(id: Text)
   | withdraw(id: Text)
-  | count(id: BowlId)
+  | count(slot: Slot)
   | take_back(id: BowlId)
   | measure(id: BowlId, change: Edit<Measurement?>)
   | clear(id: BowlId, seen: Seen<Measurement>)
@@ -48,7 +48,7 @@ fn send(user: User, now: Now, edit db: State, edit tx: Tx, call: Call) {
     :delete(id, seen) => contests.delete(user, edit db, edit tx, id, seen)
     :enter(id) => entries.enter(user, edit db, edit tx, id)
     :withdraw(id) => entries.withdraw(user, edit db, edit tx, id)
-    :count(id) => bowls.count(user, edit db, edit tx, id)
+    :count(slot) => bowls.count(user, edit db, edit tx, slot)
     :take_back(id) => bowls.take_back(user, edit db, edit tx, id)
     :measure(id, change) => _ = bowls.measure(user, edit db, edit tx, id, change)
     :clear(id, seen) => bowls.clear(user, edit db, edit tx, id, seen)

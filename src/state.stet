@@ -46,8 +46,11 @@ pub type BowlKey = (Text, Text, Int)
 // One person's word on a bowl's size. A reading with no size clears the one before it.
 pub data Reading { size: Measurement?, measurer_id: Text, at: Moment }
 
-// The readings are in order, and the last one counts.
-pub data Bowl { counted_by: Text, readings: List<Reading> = [] }
+pub data Bowl {
+  serial: Text = "",  // This is empty if the bowl was counted before they had serials.
+  counted_by: Text,
+  readings: List<Reading> = [],  // They're in order, and the last one counts.
+}
 
 pub fn Bowl.size(self) -> Measurement? { (try @readings.last()).size }
 

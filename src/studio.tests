@@ -3,7 +3,8 @@ import calls { Edit, Seen }
 import time
 import server/scenarios { TestClient }
 import ../share/contest { Details }
-import ../share/bowl { BowlId, Measurement, Millimeters }
+import ../share/bowl { BowlId, Measurement, Millimeters, Slot }
+import ./boards
 import ./bowls
 import ./closing
 import ./contests
@@ -46,15 +47,24 @@ pub fn throwing() -> Studio {
 pub fn thrown() -> Studio {
   studio = throwing()
   studio.throw(studio.ann_id, [(72, 140), (90, 120), (70, 147), (73, 141), (71, 139)])
-  studio.ann.send(Server.bowls.count(studio.anns(6)))
+  studio.ann.send(Server.bowls.count(studio.anns_slot(6)))
   studio.throw(studio.bo_id, [(80, 120), (85, 121), (82, 122), (81, 120)])
   studio
 }
 
 pub fn Studio.address(self) -> Text { "/contests/{@id}" }
 
-pub fn Studio.anns(self, number: Int) -> BowlId {
-  BowlId { contest_id: @id, potter_id: @ann_id, number }
+pub fn Studio.anns_slot(self, number: Int) -> Slot {
+  Slot { contest_id: @id, potter_id: @ann_id, number }
+}
+
+pub fn Studio.anns(self, number: Int) -> BowlId { @bowl_in(@anns_slot(number)) }
+
+// Asks the server which bowl is there now.
+pub fn Studio.bowl_in(self, slot: Slot) -> BowlId {
+  all_boards = @meg.send(Server.boards.list(@id))
+  board = all_boards.first_where(it => it.potter_id == slot.potter_id) else panic("not entered")
+  board.bowls[slot.number - 1].id
 }
 
 pub fn size(height: Millimeters, width: Millimeters) -> Measurement {
@@ -64,9 +74,9 @@ pub fn size(height: Millimeters, width: Millimeters) -> Measurement {
 // Has Meg count and measure a potter's first bowls. Each size is a height and a width.
 pub fn Studio.throw(self, potter_id: Str, sizes: [(Millimeters, Millimeters)]) {
   for position, (height, width) in sizes {
-    id = BowlId { contest_id: @id, potter_id, number: position + 1 }
-    @meg.send(Server.bowls.count(id))
-    _ = @meg.send(Server.bowls.measure(id, Edit.of(none, some(size(height, width)))))
+    slot = Slot { contest_id: @id, potter_id, number: position + 1 }
+    @meg.send(Server.bowls.count(slot))
+    _ = @meg.send(Server.bowls.measure(@bowl_in(slot), Edit.of(none, some(size(height, width)))))
   }
 }
 

@@ -2,7 +2,7 @@
 import avatar { Avatar }
 import icons { Icon }
 import widgets/toasts
-import ../../share/bowl { BowlId, MatchingSet }
+import ../../share/bowl { BowlId, MatchingSet, Slot }
 import ../../share/contest { max_bowls }
 import ../../src/boards { Board, BoardBowl }
 import ../../src/bowls
@@ -48,8 +48,8 @@ view WareBoard(board: Board, set: MatchingSet?, scale: Scale) {
         <li class={if is_chosen { "chosen glaze-{glaze_of(board.name)}" }}>
           if board.bowls.get(number - 1) is some(bowl) {
             <BowlSlot board={board} bowl={bowl} scale={scale} on.open={@open_number = number}/>
-          } else if board.to_count is some(id) and id.number == number {
-            <CountButton id={id} name={board.name}/>
+          } else if board.to_count is some(slot) and slot.number == number {
+            <CountButton slot={slot} name={board.name}/>
           } else {
             <div class="slot vacant"><span class="spot"></span></div>
           }
@@ -112,11 +112,11 @@ view SlotFace(bowl: BoardBowl, scale: Scale, children: view()) {
   }
 }
 
-view CountButton(id: BowlId, name: Str) {
+view CountButton(slot: Slot, name: Str) {
   <button
     class="plain slot"
-    aria-label="Add bowl {id.number} for {name}"
-    on.click={await Server.bowls.count(id)}
+    aria-label="Add bowl {slot.number} for {name}"
+    on.click={await Server.bowls.count(slot)}
   >
     <span class="spot"><span class="plus"><Icon name={icons.plus}/></span></span>
     <span class="call">"Add bowl"</span>
