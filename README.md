@@ -48,6 +48,7 @@ These start from the data that a release finds. In that data, only the numbering
 - During the hour of a contest that isn't closed, any member can count an entrant's next bowl, up to the tenth.
 - Until it's closed, any member but the potter can measure a bowl, unless its size has changed since they looked. It then has the size that they sent.
 - A cleared bowl has no size, and one that's taken back is gone. None of these four calls changes another bowl.
+- Measuring, clearing or taking back only reaches the bowl whose serial was sent, and not a later one with its number. That each bowl gets a new serial and keeps it is only tested.
 
 **Someone who hasn't been let in learns nothing from a call about contests** (src/newcomers.stet). Each is refused in just the same way, whatever is saved. Seeing or changing their own name depends on no other row. This covers the calls that are listed in that file, which are all of today's about contests apart from planning one, since Stet refuses that before our code runs. It says nothing about timing, or about the signal that tells an open page that something has changed.
 

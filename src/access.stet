@@ -168,8 +168,8 @@ pub fn bowl_to_measure(db: State, user: User, id: BowlId, now: Moment) -> Bowl {
 }
 
 fn saved_bowl(db: State, id: BowlId) -> Bowl {
-  db.bowls.get(id.key())
-    else fail calls.not_found("There's no such bowl. It may have been taken back.")
+  if db.bowls.get(id.key()) is some(saved) and saved.serial == id.serial { return saved }
+  fail calls.not_found("There's no such bowl. It may have been taken back.")
 }
 
 fn refuse_if(refusal: Str?) {

@@ -1,10 +1,10 @@
-import calls { Seen }
+import calls { Edit, Seen }
 import tasks
 import test_tabs { css }
 import server/scenarios { becomes_true, kill, move_clock, start, wait }
 import ./account { joined }
 import ./main { play }
-import ./studio { Studio, planned, throwing }
+import ./studio { Studio, planned, size, throwing }
 import ./boards
 import ./entries
 import ./contests
@@ -157,6 +157,23 @@ test "a take-back that's held up doesn't remove the next bowl to get that number
     wait(30s)
     expect anns_count(studio) == 1
     expect ann.is_visible("There's no such bowl. It may have been taken back.")
+  })
+}
+
+test "the id of a bowl that was taken back never comes to mean another" {
+  play(() => {
+    studio = throwing()
+    studio.bo.send(Server.bowls.count(studio.anns_slot(1)))
+    (bo, gone, saved) = (studio.bo, studio.anns(1), size(70, 140))
+    bo.send(Server.bowls.take_back(gone))
+    kill()
+    start([])
+    bo.send(Server.bowls.count(studio.anns_slot(1)))
+    expect bo.send(Server.bowls.take_back(gone)) fails e and e.kind is :not_found
+    measured = Edit.of(none, some(saved))
+    expect bo.send(Server.bowls.measure(gone, measured)) fails e and e.kind is :not_found
+    _ = bo.send(Server.bowls.measure(studio.anns(1), measured))
+    expect bo.send(Server.bowls.clear(gone, Seen.of(saved))) fails e and e.kind is :not_found
   })
 }
 

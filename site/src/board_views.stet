@@ -30,14 +30,14 @@ pub view Boards(boards: [Board], standings: [Standing]) {
 }
 
 view WareBoard(board: Board, set: MatchingSet?, scale: Scale) {
-  var open_number: Int? = none
-  live open_bowl = board.bowls.first_where(bowl => bowl.id.number == @open_number)
+  var open_id: BowlId? = none
+  live open_bowl = board.bowls.first_where(bowl => bowl.id == @open_id)
 
   task notice_missing_bowl {
-    run while @open_number is not none and @open_bowl is none
+    run while @open_id is not none and @open_bowl is none
 
     toasts.show("The bowl that you were measuring has been taken back.", kind: :warning)
-    @open_number = none
+    @open_id = none
   }
 
   <article class="card board">
@@ -47,7 +47,7 @@ view WareBoard(board: Board, set: MatchingSet?, scale: Scale) {
         is_chosen = set is some(chosen) and chosen.has(number)
         <li class={if is_chosen { "chosen glaze-{glaze_of(board.name)}" }}>
           if board.bowls.get(number - 1) is some(bowl) {
-            <BowlSlot board={board} bowl={bowl} scale={scale} on.open={@open_number = number}/>
+            <BowlSlot board={board} bowl={bowl} scale={scale} on.open={@open_id = bowl.id}/>
           } else if board.to_count is some(slot) and slot.number == number {
             <CountButton slot={slot} name={board.name}/>
           } else {
@@ -62,8 +62,8 @@ view WareBoard(board: Board, set: MatchingSet?, scale: Scale) {
         board={board}
         bowl={bowl}
         scale={scale}
-        on.next={@open_number = value}
-        on.close={@open_number = none}
+        on.next={@open_id = value}
+        on.close={@open_id = none}
       />
     }
   </article>

@@ -8,20 +8,20 @@ import ../../src/bowls
 import ./layout { Field }
 import ./outlines { Outline, Scale }
 
-// A measurer usually works along a board, so saving a new size sends `on.next` the number of the
-// next bowl that needs one.
-pub view MeasureDialog(board: Board, bowl: BoardBowl, scale: Scale, on.next: Int, on.close) {
+// A measurer usually works along a board, so saving a new size sends `on.next` the id of the next
+// bowl that needs one.
+pub view MeasureDialog(board: Board, bowl: BoardBowl, scale: Scale, on.next: BowlId, on.close) {
   var draft = Draft.of(bowl.size)
   live next = if bowl.size is none { next_unmeasured(board, bowl.id.number) } else { none }
 
   <dialog.Dialog aria-label="Measure a bowl" on.close={on.close()}>
     <form
       edits={edit @draft}
-      key={"{bowl.id.potter_id}/{bowl.id.number}"}
+      key={"{bowl.id.potter_id}/{bowl.id.number}/{bowl.id.serial}"}
       on.submit={
         following = @next
         await Server.bowls.measure(bowl.id, form)
-        if following is some(number) { on.next(number) } else { on.close() }
+        if following is some(id) { on.next(id) } else { on.close() }
       }
     >
       <h2>"{board.name}, bowl {bowl.id.number}"</h2>
@@ -56,8 +56,8 @@ pub view MeasureDialog(board: Board, bowl: BoardBowl, scale: Scale, on.next: Int
   </dialog.Dialog>
 }
 
-fn next_unmeasured(board: Board, after: Int) -> Int? {
-  board.bowls.first_where(it => it.id.number > after and it.size is none)?.id.number
+fn next_unmeasured(board: Board, after: Int) -> BowlId? {
+  board.bowls.first_where(it => it.id.number > after and it.size is none)?.id
 }
 
 // The outline follows what's typed, so a missing digit or a swapped pair shows before it's saved.
