@@ -177,6 +177,26 @@ test "the id of a bowl that was taken back never comes to mean another" {
   })
 }
 
+test "two people who undo the same slip take back one bowl between them" with test_tabs {
+  play(() => {
+    studio = throwing()
+    for number in 1..=3 { studio.bo.send(Server.bowls.count(studio.anns_slot(number))) }
+    (ann, bo) = (studio.ann.open_tab(studio.address()), studio.bo.open_tab(studio.address()))
+    button = css(".board button.end")
+    bo.click(button)
+    wait(1s)
+    ann.click(button)
+    expect anns_count(studio) == 2 and ann.screen().contains("changed since")
+
+    // Once she has been told, she can go on.
+    for left in [1, 0] {
+      wait(1s)
+      ann.click(button)
+      expect anns_count(studio) == left
+    }
+  })
+}
+
 test "once there's a bowl, its potter can't withdraw and its contest can't be deleted" {
   play(() => {
     studio = throwing()
