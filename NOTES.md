@@ -36,6 +36,7 @@ Contests and bowls:
 - Running contests are listed first, then planned ones, then closed ones, each with the latest day first.
 - A contest that isn't closed can be deleted while it has no bowls.
 - A potter's bowls are numbered in the order that they're counted. Only the last can be taken back, if it has never been measured, and only by its potter or whoever counted it. The next bowl then gets its number, but a size or a take-back that was meant for the old one is refused.
+- If someone else has changed which bowl is last while a page is open, its next press on Take back is stopped, and says so.
 - A height or a width is a whole number of millimeters, from 1 to 999.
 - Any member but the potter can correct or clear a measurement. The latest one counts, so unlike a new bowl, a correction can worsen a score.
 - Of several equally tight sets, the one with the lowest-numbered bowls is chosen. They're compared from the lowest up, so 1, 6, 7, 8 is chosen over 2, 3, 4, 5.

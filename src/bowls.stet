@@ -37,10 +37,14 @@ export mutation count(user: User, edit db: State, edit tx: Tx, slot: Slot) {
 }
 
 // This undoes a slip of the finger. Only the last bowl can go, so that none is ever renumbered.
-export mutation take_back(user: User, edit db: State, edit tx: Tx, id: BowlId) {
-  claim if succeeds { is_there(old db, id) and db.bowls.row(id.key()) is none }
-  claim db.bowls.differs_only_at(old db.bowls, id.key())
+export mutation take_back(user: User, edit db: State, edit tx: Tx, seen: Seen<BowlId>) {
+  claim if succeeds {
+    is_there(old db, seen.value) and db.bowls.row(seen.value.key()) is none
+  }
 
+  claim db.bowls.differs_only_at(old db.bowls, seen.value.key())
+
+  id = seen.value
   access.check_may_take_back(db, user, id, tx.now)
   if db.bowls.has((id.contest_id, id.potter_id, id.number + 1)) {
     fail calls.invalid("Only a potter's last bowl can be taken back.")

@@ -66,7 +66,8 @@ test "a bowl that arrives after the hour is refused" with test_tabs {
       20s,
       () => tab.is_visible(too_late) and not tab.is_visible("Add bowl 2 for ann"),
     )
-    expect studio.ann.send(Server.bowls.take_back(studio.anns(1))) fails e and e.message == too_late
+    expect studio.ann.send(Server.bowls.take_back(Seen.of(studio.anns(1)))) fails e
+      and e.message == too_late
     expect anns_count(studio) == 1
   })
 }
@@ -99,7 +100,7 @@ test "of taking a bowl back and counting the next at once, just one gets through
     studio = throwing()
     studio.ann.send(Server.bowls.count(studio.anns_slot(1)))
     (taking_back, counting) =
-      (Server.bowls.take_back(studio.anns(1)), Server.bowls.count(studio.anns_slot(2)))
+      (Server.bowls.take_back(Seen.of(studio.anns(1))), Server.bowls.count(studio.anns_slot(2)))
     replies = simulate(only: [], () => tasks.map_index(2, i => {
       if i == 0 { studio.ann.post_call(taking_back) } else { studio.bo.post_call(counting) }
     }))
@@ -130,10 +131,11 @@ test "only the last bowl is taken back, by its potter or whoever counted it" wit
   play(() => {
     studio = throwing()
     for number in 1..=3 { studio.bo.send(Server.bowls.count(studio.anns_slot(number))) }
-    expect studio.ann.send(Server.bowls.take_back(studio.anns(2))) fails e
+    expect studio.ann.send(Server.bowls.take_back(Seen.of(studio.anns(2)))) fails e
       and e.message == "Only a potter's last bowl can be taken back."
     expect not studio.meg.open_tab(studio.address()).is_visible("Take back bowl 3 for ann")
-    expect studio.meg.send(Server.bowls.take_back(studio.anns(3))) fails e and e.kind is :forbidden
+    expect studio.meg.send(Server.bowls.take_back(Seen.of(studio.anns(3)))) fails e
+      and e.kind is :forbidden
 
     studio.bo.open_tab(studio.address()).click("Take back bowl 3 for ann")
     studio.ann.open_tab(studio.address()).click("Take back bowl 2 for ann")
@@ -165,11 +167,11 @@ test "the id of a bowl that was taken back never comes to mean another" {
     studio = throwing()
     studio.bo.send(Server.bowls.count(studio.anns_slot(1)))
     (bo, gone, saved) = (studio.bo, studio.anns(1), size(70, 140))
-    bo.send(Server.bowls.take_back(gone))
+    bo.send(Server.bowls.take_back(Seen.of(gone)))
     kill()
     start([])
     bo.send(Server.bowls.count(studio.anns_slot(1)))
-    expect bo.send(Server.bowls.take_back(gone)) fails e and e.kind is :not_found
+    expect bo.send(Server.bowls.take_back(Seen.of(gone))) fails e and e.kind is :not_found
     measured = Edit.of(none, some(saved))
     expect bo.send(Server.bowls.measure(gone, measured)) fails e and e.kind is :not_found
     _ = bo.send(Server.bowls.measure(studio.anns(1), measured))

@@ -97,7 +97,7 @@ test "a closed contest refuses every change, even after a restart" {
     start([])
     replies = [
       meg.post_call(Server.bowls.count(studio.anns_slot(7))),
-      studio.ann.post_call(Server.bowls.take_back(studio.anns(6))),
+      studio.ann.post_call(Server.bowls.take_back(Seen.of(studio.anns(6)))),
       meg.post_call(Server.bowls.measure(studio.anns(6), Edit.of(none, some(size(72, 141))))),
       meg.post_call(Server.bowls.clear(studio.anns(1), Seen.of(size(72, 140)))),
       meg.post_call(Server.entries.enter(id)),

@@ -1,4 +1,5 @@
 // The hour goes by the machine's clock, which can be set to any time.
+import calls { Seen }
 import server/scenarios { kill, move_clock, start, wait }
 import ./boards
 import ./bowls
@@ -20,7 +21,7 @@ fn expect_hour(studio: Studio, minutes_left: Int) {
   expect (ann.send(Server.boards.list(studio.id))[0].to_count is not none) == is_on
 
   replies = [
-    ann.post_call(Server.bowls.take_back(studio.anns(1))),
+    ann.post_call(Server.bowls.take_back(Seen.of(studio.anns(1)))),
     ann.post_call(Server.bowls.count(studio.anns_slot(if is_on { 1 } else { 2 }))),
     studio.bo.post_call(Server.entries.withdraw(studio.id)),
     studio.bo.post_call(Server.entries.enter(studio.id)),

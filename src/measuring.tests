@@ -68,7 +68,7 @@ test "a measurer is told if the bowl is taken back, or the contest closed, as th
     studio.ann.send(Server.bowls.count(studio.anns_slot(1)))
     tab = studio.bo.open_tab(studio.address())
     tab.click("Measure bowl 1 for ann")
-    studio.ann.send(Server.bowls.take_back(studio.anns(1)))
+    studio.ann.send(Server.bowls.take_back(Seen.of(studio.anns(1))))
     expect becomes_true(5s, () => tab.screen().contains("has been taken back"))
 
     tab.click("Add bowl 1 for ann")
@@ -137,7 +137,7 @@ test "a potter can't enter, change, clear or get rid of their own measurement" w
     tab = ann.open_tab(studio.address())
     expect not tab.is_visible("Correct bowl 1 for ann")
       and not tab.is_visible("Take back bowl 1 for ann")
-    expect ann.send(Server.bowls.take_back(first)) fails e
+    expect ann.send(Server.bowls.take_back(Seen.of(first))) fails e
       and e.message == "That bowl has been measured, so it has to stay."
     tab.click("Add bowl 2 for ann")
     expect not tab.is_visible("Measure bowl 2 for ann")

@@ -154,7 +154,7 @@ fn Game.status_of(self, step: Step) -> Int {
     :enter => client.post_call(Server.entries.enter(contest_id))
     :withdraw => client.post_call(Server.entries.withdraw(contest_id))
     :count => client.post_call(Server.bowls.count(Slot { ..last, number: shelf.size + 1 }))
-    :take_back => client.post_call(Server.bowls.take_back(@bowl_in(last)))
+    :take_back => client.post_call(Server.bowls.take_back(Seen.of(@bowl_in(last))))
     :measure(number, taller, wider) => {
       change = Edit.of(shelf.get(number - 1)?.size(), some(wobbly(taller, wider)))
       client.post_call(Server.bowls.measure(@bowl_in(Slot { ..last, number }), change))

@@ -30,7 +30,7 @@ pub type Call =
   | enter(id: Text)
   | withdraw(id: Text)
   | count(slot: Slot)
-  | take_back(id: BowlId)
+  | take_back(seen: Seen<BowlId>)
   | measure(id: BowlId, change: Edit<Measurement?>)
   | clear(id: BowlId, seen: Seen<Measurement>)
 
@@ -49,7 +49,7 @@ fn send(user: User, now: Now, edit db: State, edit tx: Tx, call: Call) {
     :enter(id) => entries.enter(user, edit db, edit tx, id)
     :withdraw(id) => entries.withdraw(user, edit db, edit tx, id)
     :count(slot) => bowls.count(user, edit db, edit tx, slot)
-    :take_back(id) => bowls.take_back(user, edit db, edit tx, id)
+    :take_back(seen) => bowls.take_back(user, edit db, edit tx, seen)
     :measure(id, change) => _ = bowls.measure(user, edit db, edit tx, id, change)
     :clear(id, seen) => bowls.clear(user, edit db, edit tx, id, seen)
   }

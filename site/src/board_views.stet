@@ -1,5 +1,6 @@
 // The potters' ware boards, where bowls are counted and measured.
 import avatar { Avatar }
+import calls
 import icons { Icon }
 import widgets/toasts
 import ../../share/bowl { BowlId, MatchingSet, Slot }
@@ -123,11 +124,14 @@ view CountButton(slot: Slot, name: Str) {
   </button>
 }
 
+// Someone else's change can make this mean another bowl, and the next press is then stopped.
 view TakeBackButton(id: BowlId, name: Str) {
+  live decision = calls.deciding_on(id)
+
   <button
     class="ghost small end"
     aria-label="Take back bowl {id.number} for {name}"
-    on.click={await Server.bowls.take_back(id)}
+    on.click={await Server.bowls.take_back(@decision.seen)}
   >
     <Icon name={icons.undo_2}/>"Take back bowl {id.number}"
   </button>
