@@ -17,3 +17,18 @@ test "a name can't be invisible, or turn the text after it backward" with test_t
     expect tab.is_visible("That name has hidden characters. Clear it, and type it again.")
   })
 }
+
+test "a name in any script is legible" {
+  expect is_legible(
+    each("Ann", "Zoe\u{308} O'Neil", "李", "דנה\u{200f}", "علی\u{200c}رضا", "👩\u{200d}🎨", "7")
+  )
+}
+
+test "a name isn't legible if nothing of it shows, or if it sets the direction of text" {
+  expect not is_legible(
+    each("", " \u{200e} ", "\u{ad}", "\u{2800}", "\u{3164}", "\u{1}", "\u{fe0f}")
+  )
+  for control in "\u{202a}\u{202b}\u{202c}\u{202d}\u{202e}\u{2066}\u{2067}\u{2068}\u{2069}".chars {
+    expect not is_legible("Ann{control}") and not is_legible("{control}Ann")
+  }
+}

@@ -1,6 +1,13 @@
 // The rules that `State.rules` holds every change to. Each compares the State before a change with
 // the State after it.
+import ./legibility { is_legible }
 import ./state { Contest, State }
+
+// A name that's already saved is left alone.
+pub fn new_names_are_legible(before: State, after: State) -> Bool {
+  after.names.all_new_values(before.names, name => name, name => is_legible(name))
+    and after.contests.all_new_values(before.contests, it => it.details.title, title => is_legible(title))
+}
 
 // This also stops a potter from adding a bowl that's already measured, or removing one.
 pub fn own_readings_are_untouched(before: State, after: State, user_id: Str) -> Bool {

@@ -108,6 +108,10 @@ pub State is saved_state.Stored {
     )
     proved require kept_names
 
+    are_legible = rules.new_names_are_legible(before, after)
+    kept_legible = tx.keeps_rule("every new name can be read", are_legible)
+    proved require kept_legible
+
     by_manager = tx.role >= Role.manager.rank() or rules.only_time_is_called(before, after)
     kept_by_manager = tx.keeps_rule("only a manager runs a contest", by_manager)
     proved require kept_by_manager

@@ -59,6 +59,19 @@ test "only a manager can set someone else's name" {
     == "only a manager can set someone else's name"
 }
 
+test "every new name can be read" {
+  (rule, hidden) = ("every new name can be read", "\u{200e}")
+  expect broken_by("ann", db => db.names.put("ann", hidden)) == rule
+  untitled = Contest { details: Details { ..spring(), title: hidden } }
+  expect broken_by("meg", db => db.contests.put(each("new", "planned"), untitled)) == rule
+
+  // A contest that an earlier release saved can still be run.
+  var before = sample()
+  before.contests.put("planned", untitled)
+  begun = Contest { ..untitled, started_at: noon }
+  expect broken_in(before, "meg", db => db.contests.put("planned", begun)) is none
+}
+
 test "only a manager runs a contest" {
   rule = "only a manager runs a contest"
   expect broken_by("meg", db => db.contests.put("new", started(none))) is none

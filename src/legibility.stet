@@ -1,0 +1,23 @@
+// The names of people and of contests are drawn on everyone's screen, and inside our sentences.
+import unicode
+
+// Something of the name shows, and it can't reorder the text that follows it. Other invisible
+// characters are allowed, since Persian names and emoji need some.
+pub fn is_legible(name: Str) -> Bool {
+  var shows = false
+  for char in name.chars {
+    if char is '\u{202a}'..='\u{202e}' | '\u{2066}'..='\u{2069}' { return false }
+    if leaves_a_mark(char) { shows = true }
+  }
+
+  shows
+}
+
+const braille_blank = '\u{2800}'
+
+fn leaves_a_mark(char: Char) -> Bool {
+  unicode.is_printable(char)
+    and not unicode.is_default_ignorable(char)
+    and char != ' '
+    and char != braille_blank
+}
