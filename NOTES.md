@@ -30,6 +30,7 @@ Who may do what:
 - A **manager** also runs contests, lets people in, invites and disables members, and sees email addresses.
 - An **admin** also gives out roles.
 - Anyone with an account can change their own name, and the new one shows everywhere, even in closed contests.
+- A new name, for a person or a contest, is refused if none of it shows, or if it has a character that sets the direction of the text after it.
 
 Contests and bowls:
 - A contest's day is only a notice. The hour begins when a manager starts the clock, and goes by the server's time.

@@ -27,6 +27,7 @@ The proofs trust Stet's store and its accounts, and cover calls that return with
 - Apart from that, only a manager or an admin changes a contest. A closed contest's details, entries and bowls never change.
 - Members enter and withdraw only themselves, and only until the hour ends. A potter who has bowls can't withdraw. Deleting a contest removes its entries, and can't be done once it has a bowl.
 - Someone who hasn't been let in changes no contest, entry or bowl, and only a manager or an admin sets another person's name.
+- Every new name of a person or a contest has passed the check for hidden characters. Which characters that finds is only tested.
 
 These start from the data that a release finds. In that data, only the numbering, and that each bowl has its entry and each entry its contest, are checked as it starts. The hour goes by the machine's clock, so setting that during the hour makes it longer or shorter.
 

@@ -3,6 +3,7 @@ import calls { Edit }
 import server/backend { Password, Session, User }
 import ../share/joining { anyone_may_join }
 import ./account_mail
+import ./legibility
 import ./roles { Role }
 import ./state { database, State }
 
@@ -23,6 +24,7 @@ export query me(user: User, db: State) -> Me {
 // The first admin starts out as "Admin", and two members may turn out to share a name.
 export mutation rename(user: User, edit db: State, change: Edit<UserName>) -> UserName {
   name = change.over(db.names.get(user.id) else fail calls.not_found())
+  legibility.check_name(name)
   db.names.put(user.id, name)
   name
 }
@@ -41,6 +43,7 @@ export mutation join(
   safe to repeat
 
   if not anyone_may_join { fail calls.forbidden("You need an invitation to join.") }
+  legibility.check_name(name)
   account_mail.check_can_send()
   backend.sign_up_with_code(edit session, email, password, code, database, (draft, user) => {
     draft.state.names.insert(user.id, name)

@@ -5,6 +5,7 @@ import server/backend { Now, Staff, Tx, User }
 import server/jobs
 import ../share/contest { Details, Stage, throwing_time }
 import ./access { Member }
+import ./legibility
 import ./standings { Standing }
 import ./state { Contest, State, database }
 
@@ -95,6 +96,7 @@ export query overview(user: User, now: Now, db: State, id: Text) -> Overview {
 }
 
 export mutation plan(_: Staff, edit db: State, edit tx: Tx, details: Details) -> Text {
+  legibility.check_name(details.title)
   id = tx.new_id()
   db.contests.insert(id, Contest { details })
   id
@@ -109,6 +111,7 @@ export mutation reword(
 ) -> Details {
   saved = access.contest_to_manage(db, user, id, :reword, tx.now)
   details = change.over(saved.details)
+  legibility.check_name(details.title)
   db.contests.put(id, Contest { ..saved, details })
   details
 }

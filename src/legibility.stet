@@ -1,5 +1,14 @@
 // The names of people and of contests are drawn on everyone's screen, and inside our sentences.
+import calls
 import unicode
+
+pub fn check_name(name: Str) {
+  claim succeeds == is_legible(name)
+
+  if not is_legible(name) {
+    fail calls.invalid("That name has hidden characters. Clear it, and type it again.")
+  }
+}
 
 // Something of the name shows, and it can't reorder the text that follows it. Other invisible
 // characters are allowed, since Persian names and emoji need some.

@@ -1,9 +1,12 @@
 import calls { Edit }
 import test_tabs
-import server/scenarios
+import server/scenarios { anonymous }
+import ../share/contest { Details }
 import ./account
+import ./contests
 import ./main { play }
 import ./people { invited }
+import ./studio { planned, spring }
 
 with scenarios
 
@@ -15,6 +18,21 @@ test "a name can't be invisible, or turn the text after it backward" with test_t
     tab.click("Change name")
     expect ann.send(Server.account.me()).name == "ann"
     expect tab.is_visible("That name has hidden characters. Clear it, and type it again.")
+  })
+}
+
+test "joining, inviting, planning and editing explain such a name too" {
+  play(() => {
+    (studio, name) = (planned(), "\u{202e}cy")
+    details = Details { ..spring(), title: name }
+    replies = [
+      anonymous().post_call(Server.account.join(name, "cy@example.com", "a-password", none)),
+      studio.meg.post_call(Server.people.invite(name, "cy@example.com", :member)),
+      studio.meg.post_call(Server.contests.plan(details)),
+      studio.meg.post_call(Server.contests.reword(studio.id, Edit.of(spring(), details))),
+    ]
+
+    for reply in replies { expect reply.contains("That name has hidden characters.") }
   })
 }
 

@@ -12,6 +12,7 @@ import server/password_reset
 import ./account
 import ./account { UserName }
 import ./account_mail
+import ./legibility
 import ./roles
 import ./roles { Role }
 import ./state { database, State }
@@ -19,12 +20,14 @@ import ./state { database, State }
 // If the role went to whoever joined first, a stranger could take over a new server. If no admin
 // can sign in, a new ADMIN_EMAIL adds another, who can then disable the old ones.
 pub fn add_first_admin() {
+  name = "Admin"
+  legibility.check_name(name) catch _ { panic("plain letters are legible") }
   members.add_admin_from_env_with(
     "ADMIN_EMAIL",
     "ADMIN_PASSWORD",
     database,
     Role.admin.rank(),
-    (draft, admin) => { draft.state.names.insert(admin.id, "Admin") },
+    (draft, admin) => { draft.state.names.insert(admin.id, name) },
   )
 }
 
@@ -66,6 +69,7 @@ data Invitation { name: UserName, email: Text, role: Role }
 Invitation is backend.Change {
   fn save(self, staff: Staff, edit db: State, edit tx: Tx) {
     if @role is not :member { roles.check_at_least(staff.role, :admin) }
+    legibility.check_name(@name)
     member = password_reset.invite(edit tx, @email, members.as_staff(staff), database)
     members.set_role(edit tx, member.id, @role.rank(), members.as_staff(staff), database)
     db.names.put(member.id, @name)
