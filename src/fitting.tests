@@ -1,10 +1,13 @@
 // These need a layout, so they run in Chromium.
 import calls { Edit }
-import test_tabs { css }
+import test_tabs { BrowserTab, css }
 import server/scenarios
-import ./account
+import ../share/contest { Details }
+import ./account { joined }
+import ./contests
+import ./entries
 import ./main { play }
-import ./studio { thrown }
+import ./studio { spring, thrown }
 
 with scenarios, test_tabs
 
@@ -16,5 +19,51 @@ test "a leader's long name doesn't push their bowls off a phone's screen" {
     tab = studio.ann.open_tab("/")
     tab.resize(360, 800)
     expect not tab.overflows_horizontally(css(".contest-card"))
+  })
+}
+
+fn spills(tab: BrowserTab) -> Bool { tab.overflows_horizontally(css("html, .card, dialog")) }
+
+test "every screen has room for the longest names" {
+  set_time_limit(3m)
+  play(() => {
+    (studio, longest) = (thrown(), "W".repeat(100))
+    for person in [copy studio.meg, copy studio.bo, joined("cy")] {
+      _ = person.send(
+        Server.account.rename(Edit.of(person.send(Server.account.me()).name, longest))
+      )
+    }
+
+    details = Details { ..spring(), title: "W".repeat(80), brief: "W".repeat(500) }
+    _ = studio.meg.send(Server.contests.reword(studio.id, Edit.of(spring(), details)))
+    planned_id = studio.meg.send(Server.contests.plan(details))
+    studio.meg.send(Server.entries.enter(studio.id))
+    studio.meg.send(Server.entries.enter(planned_id))
+    addresses: [Text] = [
+      "/",
+      "/account",
+      "/people",
+      "/contests/{planned_id}",
+      "{studio.address()}/potters/{studio.bo_id}",
+      "{studio.address()}?show=standings",
+      studio.address(),
+    ]
+
+    tab = studio.meg.open_tab("/")
+    tab.resize(each(360, 1280), 800)
+    var too_wide = List<Text>()
+    for address in addresses {
+      tab.visit(address)
+      if spills(tab) { too_wide.push(address) }
+    }
+
+    openers: [Text] = ["Correct bowl 1 for {longest}", "Close the contest"]
+    for opener in openers {
+      tab.click(opener)
+      if spills(tab) { too_wide.push(opener) }
+      tab.press("escape")
+    }
+
+    expect too_wide == []
   })
 }
