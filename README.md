@@ -3,7 +3,7 @@
 A web app for a community studio's pottery contests. Members have an hour to throw up to ten bowls, and measure each other's. The app finds each potter's tightest four, by height range plus width range, ranks the potters, and draws every chosen set to scale. Each screen follows along as bowls are measured, until the manager closes the contest. NOTES.md has the rules.
 
 ## Starting it
-It's written in Stet, and its tests and `stet run --watch` need Node 22.15 or later.
+It's written in Stet, and its tests and `stet run --watch` need Node 22.15 or later. The tests in src/fitting.tests need Chromium too, or else `--skip-without-chromium`.
 
     ADMIN_EMAIL=you@example.com ADMIN_PASSWORD=a-long-password stet run --watch
 

@@ -14,7 +14,8 @@
 }
 
 h1 { font-size: 1.9rem }
-h1, h2, h3 { overflow-wrap: anywhere }
+h1, h2, h3, p { overflow-wrap: anywhere }
+.clipped { max-width: 14rem; overflow: hidden; text-overflow: ellipsis; white-space: nowrap }
 .flow > section, .columns > section { border-top-color: var(--border) }
 form.card { max-width: none }
 .brand { font-family: var(--font-heading); font-size: 1.15rem }

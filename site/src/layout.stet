@@ -48,7 +48,7 @@ pub view Shell(children: view()) in Layout {
         </a>
       </nav>
       <div class="row">
-        <span class="muted wide-only">{@me.name}</span>
+        <span class="muted wide-only clipped">{@me.name}</span>
         <button class="ghost" on.click={Server.sign_out("/")}>"Sign out"</button>
       </div>
     </header>

@@ -15,7 +15,7 @@ view PotterScreen(id: Text, potter_id: Text) at "/contests/{id}/potters/{potter_
   <header>
     <h1>{@standing.name}</h1>
     <a class="button ghost" href="/contests/{id}?show=standings">
-      <Icon name={icons.arrow_left}/>{@card.contest_title}
+      <Icon name={icons.arrow_left}/><span class="clipped">{@card.contest_title}</span>
     </a>
   </header>
   if @standing.placing is some(placing) {
