@@ -14,6 +14,12 @@ pub table Role.rank(self) -> Int {
   :admin   => 5
 }
 
+// The rules about who may do what all call `rank`, so only this would notice a mistake in it.
+pub proof fn each_role_outranks_the_last() {
+  claim Role.waiting.rank() == 0  // which is what a new account gets
+  claim Role.waiting.rank() < Role.member.rank() < Role.manager.rank() < Role.admin.rank()
+}
+
 pub fn with_rank(rank: Int) -> Role {
   Role.all.filter(role => role.rank() <= rank).max_by(role => role.rank()) else :waiting
 }

@@ -6,7 +6,11 @@ import ./state { Contest, State }
 // A name that's already saved is left alone.
 pub fn new_names_are_legible(before: State, after: State) -> Bool {
   after.names.all_new_values(before.names, name => name, name => is_legible(name))
-    and after.contests.all_new_values(before.contests, it => it.details.title, title => is_legible(title))
+    and after.contests.all_new_values(
+      before.contests,
+      it => it.details.title,
+      title => is_legible(title),
+    )
 }
 
 // This also stops a potter from adding a bowl that's already measured, or removing one.
