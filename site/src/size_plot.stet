@@ -21,7 +21,8 @@ fn Plot.around(bowls: [MeasuredBowl]) -> Plot {
 
 // The span is at least 4 mm, so that identical bowls still get a scale.
 fn middle_and_span(lengths: [Int]) -> (F64, F64) {
-  (low, high) = (F64(lengths.min() else 0), F64(lengths.max() else 0))
+  if lengths.is_empty() { panic("only a potter who has a set is plotted") }
+  (low, high) = (F64(lengths.min() else never), F64(lengths.max() else never))
   ((low + high) / 2.0, max(high - low, 4.0))
 }
 
