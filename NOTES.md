@@ -1,9 +1,16 @@
 # Notes
 
 ## Open questions
+The first four each let someone cheat or mislead, so settle them before a release.
+- **May a manager compete?** Yes. So a manager can invite a second address of their own, measure their own bowls with it, and close the contest while they lead. The alternative is that managers and admins can't enter.
+- **May a rival change a potter's sizes?** Yes. One member's correction can decide the winner, and only the scorecard's log shows it. The alternatives are that a manager approves each correction, or that closing lists them.
+- **May a name be shared, or changed later?** Yes, and a name is all that members see of an account. So a measurer can pass for someone else in the log, and a loser can take the winner's name in a closed contest. The alternatives are unique names, or names that only a manager changes.
+- **May a real bowl be taken back?** The app can't tell it from a slip, and keeps no record of it. So a potter can drop an unmeasured bowl and throw an eleventh. The alternative is to allow it only for a minute or so.
+- **Should a bowl's corrections be limited?** They aren't, since a rival could use up a limit and leave a wrong size. But each one saves all the earlier ones again, so a member's script that sent 10,000 in a minute made the server write 4 GB. The alternative is a limit for each measurer.
+- **What if the machine's clock is set during the hour?** The hour gets that much longer or shorter, and if that ends it, it's over for good. The alternative is to let a manager adjust it.
+- **Does a potter who has been disabled stay in a contest?** Yes. They can still win, and the sizes that they entered still count. The alternative is a way to disqualify someone.
 - **Does the hour cover measuring too?** We assume not. Bowls are counted during the hour, and can be measured until the manager closes the contest. A bowl that nobody counted in time can't be added later, even by a manager.
 - **How is a tie broken?** It isn't. Equal scores share a place, and the next place is skipped: 1, 1, 3.
-- **May a manager compete?** Yes, under the same rules as anyone. A manager who competes can still close the contest, so a studio may want to leave that to another manager.
 - **May a contest be closed early, or with bowls unmeasured?** Yes, once it has started, after a warning.
 - **Who is "everyone"?** Every member of the studio, and not the public.
 
@@ -16,7 +23,7 @@
 6. A potter has at most ten bowls in a contest, numbered from 1 with no gap.
 7. Bowls are only counted or taken back during the hour, and only for someone who has entered. Who counted a bowl never changes.
 8. The clock starts once, and nobody can reset or extend it. An hour that has ended stays ended, even if the machine's clock is set back.
-9. Every measurement keeps the name of whoever took it and the time when it was entered, and a correction never erases it.
+9. Every measurement keeps the account of whoever took it and the time when it was entered, and a correction never erases it.
 10. Only a manager plans, edits, starts, closes or deletes a contest.
 11. Nothing in a closed contest changes, and it's never reopened.
 12. Members enter and withdraw only themselves, and only before the hour is over. A potter who has bowls can't withdraw.

@@ -19,7 +19,7 @@ Start reading at src/state.stet and src/rules.stet, for the data and its rules. 
 The proofs trust Stet's store and its accounts, and cover calls that return without a panic. They end at the server's replies, so none covers the page.
 
 **Every change that the server can make** keeps these rules (src/state.stet), which are also checked before it's saved:
-- No account enters, changes, clears or removes a measurement of its own bowls. Keeping each person to one account is up to the managers.
+- No account enters, changes, clears or removes a measurement of its own bowls. Keeping each person to one account is up to the managers, and nothing keeps a manager to one.
 - Each measurement is saved with the account that entered it and the server's time, and is never altered or erased.
 - A potter's bowls in a contest are numbered from 1 with no gap, to ten at most. They're only added or taken back after the clock starts and before its hour ends, and only for someone who has entered.
 - A bowl is saved with the account that counted it, which never changes. Only that account or its potter can take it back.
@@ -58,7 +58,8 @@ src/model.tests plays generated steps against the real server and a plain model,
 - That each route reaches its function with the right user, that members get an answer to their queries, and that the other allowed changes go through.
 - That changes survive lost replies, races, restarts and a failing disk.
 - A scorecard's log, the counts of potters and of unmeasured bowls, the time left, which buttons are offered, and the order of contests and of names.
-- That a contest can't be closed before it starts, and who may let people in or give out roles.
+- That a size which has changed can't be replaced or cleared from a screen that's behind.
+- That a contest can't be closed before it starts or by any other call, and who may let people in or give out roles.
 - That visitors see no contest, that newcomers are refused planning and any route that's added later, and that only managers and admins see email addresses. No table is private to an owner, since every member may see every bowl.
 - Everything on the page, including its figures and drawings. An outline has the bowl's true height and width, but its curve is the same for every bowl.
 
