@@ -51,7 +51,7 @@ fn Rows.add_account(
 
 // Restarts the server on such data. Meg and Ann have entered a contest that's running, "cy" and
 // "cy2" both have the name cy, and Ann's one bowl has twelve lines by Bo, which end at 81 × 140.
-fn inherited() -> Studio {
+pub fn inherited() -> Studio {
   (id, at) = ("spring", Clock.now())
   (meg_id, ann_id, bo_id) = scenarios.main_host().run_function(() => {
     with saved_state.Store = earlier.open_in("earlier", state.store_options) {

@@ -4,6 +4,7 @@ import server/scenarios { wait }
 import ./account { joined }
 import ./contests
 import ./main { play }
+import ./people { invited }
 import ./studio { planned, throwing }
 
 with scenarios
@@ -11,25 +12,25 @@ with scenarios
 test "a member enters, is listed first on their own screen, and withdraws" with test_tabs {
   play(() => {
     studio = planned()
-    for member in [copy studio.meg, copy studio.ann, copy studio.ann] {
+    for member in [invited("cy").0, copy studio.ann, copy studio.ann] {
       member.send(Server.entries.enter(studio.id))
     }
 
     tab = studio.bo.open_tab(studio.address())
     tab.click("Enter the contest")
-    expect tab.texts(css("h3")) == ["bo", "ann", "meg"]
+    expect tab.texts(css("h3")) == ["bo", "ann", "cy"]
     tab.click("Withdraw")
-    expect tab.texts(css("h3")) == ["ann", "meg"] and tab.is_visible("2 potters have entered")
+    expect tab.texts(css("h3")) == ["ann", "cy"] and tab.is_visible("2 potters have entered")
   })
 }
 
 test "a latecomer can enter during the hour, but nobody enters or withdraws after it"
     with test_tabs {
   play(() => {
-    studio = throwing()
+    (studio, (cy, _)) = (throwing(), invited("cy"))
     studio.bo.send(Server.entries.withdraw(studio.id))
     wait(59m)
-    studio.meg.send(Server.entries.enter(studio.id))
+    cy.send(Server.entries.enter(studio.id))
     wait(1m)
     too_late = "The hour is over, so it's too late to enter or withdraw."
     expect studio.bo.send(Server.entries.enter(studio.id)) fails e and e.message == too_late

@@ -7,6 +7,7 @@ import ./account { joined }
 import ./contests
 import ./entries
 import ./main { play }
+import ./people { invited }
 import ./studio { spring, thrown }
 
 with scenarios, test_tabs
@@ -27,8 +28,8 @@ fn spills(tab: BrowserTab) -> Bool { tab.overflows_horizontally(css("html, .card
 test "every screen has room for the longest names" {
   set_time_limit(3m)
   play(() => {
-    (studio, longest) = (thrown(), "W".repeat(100))
-    for person in [copy studio.meg, copy studio.bo, joined("cy")] {
+    (studio, (di, _), longest) = (thrown(), invited("di"), "W".repeat(100))
+    for person in [copy studio.meg, copy studio.bo, joined("cy"), copy di] {
       _ = person.send(
         Server.account.rename(Edit.of(person.send(Server.account.me()).name, longest))
       )
@@ -37,8 +38,8 @@ test "every screen has room for the longest names" {
     details = Details { ..spring(), title: "W".repeat(80), brief: "W".repeat(500) }
     _ = studio.meg.send(Server.contests.reword(studio.id, Edit.of(spring(), details)))
     planned_id = studio.meg.send(Server.contests.plan(details))
-    studio.meg.send(Server.entries.enter(studio.id))
-    studio.meg.send(Server.entries.enter(planned_id))
+    di.send(Server.entries.enter(studio.id))
+    di.send(Server.entries.enter(planned_id))
     addresses: [Text] = [
       "/",
       "/account",
@@ -49,12 +50,16 @@ test "every screen has room for the longest names" {
       studio.address(),
     ]
 
-    tab = studio.meg.open_tab("/")
-    tab.resize(each(360, 1280), 800)
+    // Only a potter has rows that say "You", and only a manager can close the contest.
+    (potters_tab, tab) = (di.open_tab("/"), studio.meg.open_tab("/"))
+    width = each(360, 1280)
     var too_wide = List<Text>()
-    for address in addresses {
-      tab.visit(address)
-      if spills(tab) { too_wide.push(address) }
+    for viewer in [potters_tab, tab] {
+      viewer.resize(width, 800)
+      for address in addresses {
+        viewer.visit(address)
+        if spills(viewer) { too_wide.push(address) }
+      }
     }
 
     openers: [Text] = ["Correct bowl 1 for {longest}", "Close the contest"]

@@ -5,7 +5,7 @@ import ../share/bowl { Measurement, Slot }
 import ./account { joined }
 import ./boards
 import ./bowls
-import ./entries
+import ./earlier_data { inherited }
 import ./main { play }
 import ./studio { Studio, size, throwing }
 import ./potters
@@ -154,9 +154,8 @@ test "a potter can't enter, change, clear or get rid of their own measurement" w
 
 test "a manager can't measure their own bowl either, and nor can a second account" {
   play(() => {
-    studio = throwing()
+    studio = inherited()
     megs = Slot { contest_id: studio.id, potter_id: studio.meg_id, number: 1 }
-    studio.meg.send(Server.entries.enter(studio.id))
     studio.meg.send(Server.bowls.count(megs))
     measuring = Server.bowls.measure(studio.bowl_in(megs), Edit.of(none, some(size(70, 140))))
     expect studio.meg.send(measuring) fails e and e.kind is :forbidden

@@ -15,7 +15,7 @@ import ./potters
 import ./standings
 import ./studio { size, spring }
 
-type Person = meg | ann | bo  // Meg is the manager.
+type Person = meg | ann | bo | cy  // Meg is the manager.
 type Round = spring | rematch
 type Wobble = Int where 0 <= it <= 2  // With so few sizes, ties are common.
 type Number = Int where 1 <= it <= 6
@@ -120,7 +120,7 @@ data Game {
 }
 
 fn Game.new() -> Game {
-  people = [invited("meg", :manager), invited("ann"), invited("bo")]
+  people = [invited("meg", :manager), invited("ann"), invited("bo"), invited("cy")]
   contest_ids = Round.all.map(_ => people[0].0.send(Server.contests.plan(spring())))
   for id in contest_ids { people[0].0.send(Server.contests.start(id)) }
   Game {
@@ -245,11 +245,11 @@ test "the server agrees with a plain model" (thrown: [Thrown; 4], steps: Steps) 
 
     // Random steps would seldom get anyone to four bowls, so some potters have a head start.
     starters: [(Round, Person)] = [
-      (:spring, :meg), (:spring, :ann), (:spring, :bo), (:rematch, :ann),
+      (:spring, :cy), (:spring, :ann), (:spring, :bo), (:rematch, :ann),
     ]
     for i, (round, potter) in starters {
       game.take_step(Step { round, actor: potter, potter, deed: :enter })
-      actor: Person = if potter == :meg { :bo } else { :meg }
+      actor: Person = if potter == :cy { :bo } else { :meg }
       for j, (taller, wider) in thrown[i] {
         game.take_step(Step { round, actor, potter, deed: :count })
         game.take_step(Step { round, actor, potter, deed: :measure(Number(j + 1), taller, wider) })

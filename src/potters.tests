@@ -3,6 +3,7 @@ import test_tabs { BrowserTab, css }
 import server/scenarios
 import ./bowls
 import ./main { play }
+import ./people { invited }
 import ./studio { Studio, size, throwing, thrown }
 import ./entries
 
@@ -21,7 +22,7 @@ fn column(tab: BrowserTab, number: Int) -> List<Text> {
 test "a scorecard gives the figures, and plots every bowl with a box around the set" {
   play(() => {
     studio = thrown()
-    studio.meg.send(Server.entries.enter(studio.id))
+    invited("cy").0.send(Server.entries.enter(studio.id))
     tab = open_anns(studio)
     expect tab.texts(css("dd")) == ["2 of 2", "11 mm", "3 mm", "8 mm"]
     expect tab.texts(css(".spare")) == ["2"] and tab.texts(css("text.chosen")) == ["1, 3, 4, 5"]
