@@ -7,7 +7,6 @@ import ./bowls
 import ./contests
 import ./entries
 import ./main { play }
-import ./people
 import ./standings
 import ./studio { planned, size, thrown }
 

@@ -1,6 +1,8 @@
 // The rules that `State.rules` holds every change to. Each compares the State before a change with
 // the State after it.
+import server/members { Members }
 import ./legibility { is_legible }
+import ./roles { Role }
 import ./state { Contest, State }
 
 // A name that's already saved is left alone.
@@ -91,6 +93,24 @@ pub fn entries_are_own_and_in_time(before: State, after: State, user_id: Str, no
   after.entries.all_changes(before.entries, ((contest_id, potter_id), _, entry) => {
     contest = after.contests.get(contest_id) else return entry is none
     potter_id == user_id and not contest.is_closed and not hour_is_over(contest, now)
+  })
+}
+
+// An entry that's already saved is left alone. This goes by the accounts and not by `tx.role`,
+// which is the role that the caller had when their request began.
+pub fn no_referee_enters(before: State, after: State, accounts: Members) -> Bool {
+  after.entries.all_changes(before.entries, ((_, potter_id), was, _) => {
+    was is not none or rank_of(accounts, potter_id) < Role.manager.rank()
+  })
+}
+
+fn rank_of(accounts: Members, id: Str) -> Int { accounts.get(id)?.role else Role.waiting.rank() }
+
+pub fn no_potter_is_promoted(after: State, accounts: Members) -> Bool {
+  accounts.new_roles().all(given => {
+    given.role < Role.manager.rank() or after.contests.all()
+      .to_list()
+      .all(((id, contest)) => { contest.is_closed or not after.entries.has((id, given.id)) })
   })
 }
 

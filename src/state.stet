@@ -134,6 +134,15 @@ pub State is saved_state.Stored {
     kept_own_entry = tx.keeps_rule("members enter and withdraw only themselves, in time", own_entry)
     proved require kept_own_entry
 
+    by_potter = rules.no_referee_enters(before, after, tx.members)
+    kept_by_potter = tx.keeps_rule("no manager or admin enters a contest", by_potter)
+    proved require kept_by_potter
+
+    // The prover doesn't know that a change begins with no roles given. So this one is proved of
+    // `people.give_role`, which gives them all.
+    not_promoted = rules.no_potter_is_promoted(after, tx.members)
+    tx.guard_rule("no potter in an open contest is promoted", not_promoted)
+
     stays_in = rules.entries_with_bowls_are_kept(before, after)
     kept_staying_in = tx.keeps_rule("a potter who has bowls stays in the contest", stays_in)
     proved require kept_staying_in

@@ -47,10 +47,29 @@ fn broken_by(user_id: Str, make_edit: fn(edit State)) -> Text? {
 }
 
 fn broken_in(before: State, user_id: Str, make_edit: fn(edit State)) -> Text? {
-  var after = copy before, tx = saved_state.fake_tx(user_id, noon, role_of(user_id).rank())
+  broken_with(saved_state.fake_tx(user_id, noon, role_of(user_id).rank()), before, make_edit)
+}
+
+fn broken_with(take tx: saved_state.Tx, before: State, make_edit: fn(edit State)) -> Text? {
+  var after = copy before
   make_edit(edit after)
   saved_state.run_rules(before, after, edit tx)
   tx.broken_rule.map(rule => "{rule.text()}")
+}
+
+// A change that has just added an account and given it this role, and the account's id. It's that
+// account's own change, by a request that began with the role `began_as`.
+fn change_by_new(role: Role, began_as: Role) -> (saved_state.Tx, Text) {
+  var tx = saved_state.fake_tx("", noon, began_as.rank())
+  id = add_account(edit tx, "di", role)
+  saved_state.act_as(edit tx, id)
+  (tx, id)
+}
+
+fn add_account(edit tx: saved_state.Tx, login: Str, role: Role) -> Text {
+  id = members.add_account(edit tx, "{login}@example.com", members.no_password(), database).id
+  members.set_role(edit tx, id, role.rank(), members.allowed_by_app(), database)
+  id
 }
 
 test "only a manager can set someone else's name" {
@@ -124,6 +143,24 @@ test "members enter and withdraw only themselves, in time" {
   expect broken_by("meg", db => db.entries.remove(("planned", "ann"))) == rule
   expect broken_by("ann", db => db.entries.remove(("planned", "ann"))) is none
   expect broken_by("ann", db => db.entries.remove((each("measuring", "closed"), "ann"))) == rule
+}
+
+test "no manager or admin enters a contest" {
+  role: Role = each(:member, :manager, :admin)
+  (tx, id) = change_by_new(role, began_as: :member)
+  expect broken_with(tx, sample(), db => db.entries.put((each("planned", "throwing"), id), entry))
+    == if role is :member { none } else { some("no manager or admin enters a contest") }
+}
+
+test "no potter in an open contest is promoted" {
+  role: Role = each(:member, :manager, :admin)
+  ((tx, id), stage) =
+    (change_by_new(role, began_as: :admin), each("planned", "throwing", "measuring", "closed"))
+  var before = sample()
+  before.entries.insert((stage, id), entry)
+  is_fair = role is :member or stage == "closed"
+  expect broken_with(tx, before, _ => {})
+    == if is_fair { none } else { some("no potter in an open contest is promoted") }
 }
 
 test "every entry has its contest" {
