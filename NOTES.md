@@ -1,8 +1,7 @@
 # Notes
 
 ## Open questions
-The first four each let someone cheat or mislead, so settle them before a release.
-- **May a manager compete?** Yes. So a manager can invite a second address of their own, measure their own bowls with it, and close the contest while they lead. The alternative is that managers and admins can't enter.
+The first three each let someone cheat or mislead, so settle them before a release.
 - **May a rival change a potter's sizes?** Yes. One member's correction can decide the winner, and only the scorecard's log shows it. The alternatives are that a manager approves each correction, or that closing lists them.
 - **May a name be shared, or changed later?** Yes, and a name is all that members see of an account. So a measurer can pass for someone else in the log, and a loser can take the winner's name in a closed contest. The alternatives are unique names, or names that only a manager changes.
 - **May a real bowl be taken back?** The app can't tell it from a slip, and keeps no record of it. So a potter can drop an unmeasured bowl and throw an eleventh. The alternative is to allow it only for a minute or so.
@@ -28,14 +27,15 @@ The first four each let someone cheat or mislead, so settle them before a releas
 11. Nothing in a closed contest changes, and it's never reopened.
 12. Members enter and withdraw only themselves, and only before the hour is over. A potter who has bowls can't withdraw.
 13. Someone who hasn't been let in to the studio sees and changes nothing of its contests.
+14. No change leaves someone newly both a manager or an admin and a potter in a contest that isn't closed.
 
 ## Other rules
 Who may do what:
 - A **visitor** can sign in or create an account.
 - Someone **waiting** has an account, and waits for a manager to let them in. That keeps a potter from making a second account to measure their own bowls.
 - A **member** sees every contest, bowl and measurement. They enter contests, count bowls for any potter (whose hands may be full of clay), and measure other people's bowls, whether or not they compete.
-- A **manager** also runs contests, lets people in, invites and disables members, and sees email addresses.
-- An **admin** also gives out roles.
+- A **manager** is a referee, who counts and measures bowls but can't enter. They also run contests, let people in, invite and disable members, and see email addresses. An entry of theirs that's already saved works like anyone's.
+- An **admin** also gives out roles. They can't make someone a manager or an admin while that person is entered in a contest that isn't closed, and the refusal names the contest.
 - Anyone with an account can change their own name, and the new one shows everywhere, even in closed contests.
 - A new name, for a person or a contest, is refused if none of it shows, or if it has a character that sets the direction of the text after it.
 

@@ -43,6 +43,7 @@ fieldset[name=code] { display: contents }
 .brief { max-width: 42rem; white-space: pre-line; overflow-wrap: anywhere }
 .stage-panel { display: flex; flex-wrap: wrap; gap: 1rem 1.5rem; align-items: center; padding: 1.1rem 1.4rem; border-radius: var(--radius); background: var(--slip) }
 .stage-panel > hgroup { flex: 1 1 12rem }
+.stage-panel > p { flex-basis: 100%; margin: 0 }
 .stage-panel h2 { font-size: 1.2rem }
 .stage-panel > button:not(.primary, .ghost) { border: 1px solid var(--shelf); background: var(--card) }
 .trophy { width: 2.75rem; height: 2.75rem; color: light-dark(#a87708, #f0c454) }

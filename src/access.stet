@@ -2,8 +2,10 @@
 // test the user themselves.
 import calls
 import server/backend { User }
+import server/members { Members }
 import ../share/bowl { BowlId, Slot }
 import ../share/contest { Stage, max_bowls }
+import ./account
 import ./roles { Role }
 import ./state { Bowl, Contest, EntryKey, State }
 
@@ -90,6 +92,22 @@ pub table entry_refusal(stage: Stage) -> Str? {
 pub fn own_entry(db: State, user: User, contest_id: Str, now: Moment) -> EntryKey {
   refuse_if(entry_refusal(contest(db, member(user), contest_id).stage(now)))
   (contest_id, user.id)
+}
+
+pub const referees_only = "Managers and admins are referees, so they can't enter a contest."
+
+pub fn check_may_compete(accounts: Members, user: User) {
+  if roles.is_at_least(accounts, user.id, :manager) { fail calls.forbidden(referees_only) }
+}
+
+pub fn check_may_referee(db: State, user_id: Str) {
+  for (id, saved) in db.contests.all().to_list() {
+    if saved.is_closed or not db.entries.has((id, user_id)) { continue }
+    (name, title) = (account.name_of(db, user_id), saved.details.title)
+    fail calls.forbidden(
+      "{name} has entered {title}, so they can't be made a manager or an admin until it's closed."
+    )
+  }
 }
 
 // ## Bowls

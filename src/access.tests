@@ -5,6 +5,7 @@ import server/two_worlds
 import ./account { joined, signed_in }
 import ./main { play }
 import ./people { invited }
+import ./roles { Role }
 import ./studio { size, spring, throwing }
 import ./contests
 import ./closing
@@ -94,6 +95,8 @@ fn set_up_users(name: Str) -> Customer {
   expect signed_out.post("/_calls/sign_out", "").status() == 204
   ((clerk, _), (leaver, leaver_id)) =
     (invited("clerk-{name}", :manager), invited("left-{name}", :manager))
+  (_, deputy_id) = invited("deputy-{name}")
+  for role in [Role.admin, Role.manager] { admin.send(Server.people.set_role(deputy_id, role)) }
   id = admin.send(Server.contests.plan(spring()))
   admin.send(Server.contests.start(id))
   admin.send(Server.closing.close(id, Seen.of(admin.send(Server.closing.preview(id)))))

@@ -64,6 +64,7 @@ pub data Overview {
   stage: Stage,
   time_left: time.Milliseconds,
   may_enter: Bool,
+  entry_notice: Text?,  // why this user can't enter, while others can
   may_withdraw: Bool,
   may_reword: Bool,
   may_start: Bool,
@@ -77,13 +78,15 @@ export query overview(user: User, now: Now, db: State, id: Text) -> Overview {
   stage = saved.stage(now)
   has_entered = access.potters(db, member, id).has(member.id)
   may_change_entry = access.entry_refusal(stage) is none
+  could_enter = may_change_entry and not has_entered
   ends_at = (saved.started_at else now) + throwing_time
   Overview {
     id,
     details: saved.details,
     stage,
     time_left: if stage is :planned | :throwing { ends_at - now } else { 0s },
-    may_enter: may_change_entry and not has_entered,
+    may_enter: could_enter and not member.is_manager,
+    entry_notice: if could_enter and member.is_manager { access.referees_only } else { none },
     may_withdraw: may_change_entry
       and has_entered
       and access.bowls(db, member, id, member.id).is_empty(),

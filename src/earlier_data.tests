@@ -8,6 +8,8 @@ import server/store
 import ../share/bowl { Millimeters, Slot }
 import ./account { signed_in }
 import ./bowls
+import ./contests
+import ./entries
 import ./main { play }
 import ./potters
 import ./roles { Role }
@@ -106,5 +108,17 @@ test "a competing manager, a shared name and a long log are all kept, and the co
     expect megs.standing.placing?.place == 1
     expect megs.log.map(it => it.measurer) == ["cy", "cy", "cy", "cy"]
     expect studio.bo.send(Server.potters.scorecard(studio.id, studio.ann_id)).log.size == 12
+  })
+}
+
+test "a manager's saved entry can be sent again or withdrawn, but not made afresh" {
+  play(() => {
+    studio = inherited()
+    (meg, id) = (studio.meg, studio.id)
+    meg.send(Server.entries.enter(id))
+    overview = meg.send(Server.contests.overview(id))
+    expect overview.may_withdraw and overview.entry_notice is none
+    meg.send(Server.entries.withdraw(id))
+    expect meg.send(Server.entries.enter(id)) fails e and e.kind is :forbidden
   })
 }

@@ -6,7 +6,9 @@ import ./state { Entry, State }
 
 export mutation enter(user: User, edit db: State, edit tx: Tx, contest_id: Text) {
   key = access.own_entry(db, user, contest_id, tx.now)
-  if not db.entries.has(key) { db.entries.insert(key, Entry { entered_at: tx.now }) }
+  if db.entries.has(key) { return }
+  access.check_may_compete(tx.members, user)
+  db.entries.insert(key, Entry { entered_at: tx.now })
 }
 
 export mutation withdraw(user: User, edit db: State, edit tx: Tx, contest_id: Text) {

@@ -10,12 +10,16 @@ import server/compression
 import server/config
 import server/earlier_pages
 import server/http
+import server/members
 import server/saved_state
 import ./newcomers  // so that its claims are proved
 import ./people
 import ./promises  // so that its claims are proved
 import ./routes
 import ./state { database }
+
+// Apart from an admin who is added by ADMIN_EMAIL, nobody gets a role without its checks.
+claim never uses members.set_role except [people.give_role]
 
 fn main() {
   system.private_file_modes()  // so that this machine's other users can't read what it saves

@@ -49,7 +49,7 @@ fn Model.shelf(self, potter: Person) -> List<Pot> { @shelves.get(potter) else []
 fn Model.allows(self, actor: Person, potter: Person, deed: Deed) -> Bool {
   (shelf, in_time) = (@shelf(potter), @minutes < 60)
   not @is_closed and match deed {
-    :enter => in_time
+    :enter => in_time and actor != :meg
     :withdraw => in_time and @shelf(actor).is_empty()
     :count => in_time and @shelves.has(potter) and shelf.size < 10
     :take_back => in_time

@@ -9,6 +9,7 @@ import fields
 import server/backend { After, Staff, Tx }
 import server/members
 import server/password_reset
+import ./access
 import ./account
 import ./account { UserName }
 import ./account_mail
@@ -71,7 +72,7 @@ Invitation is backend.Change {
     if @role is not :member { roles.check_at_least(staff.role, :admin) }
     legibility.check_name(@name)
     member = password_reset.invite(edit tx, @email, members.as_staff(staff), database)
-    members.set_role(edit tx, member.id, @role.rank(), members.as_staff(staff), database)
+    give_role(staff, db, edit tx, member.id, @role)
     db.names.put(member.id, @name)
   }
 }
@@ -83,14 +84,26 @@ export mutation withdraw(staff: Staff, edit db: State, edit tx: Tx, id: Text) {
 }
 
 // Anyone who is already in is left as they are, so a screen that's out of date can't demote them.
-export mutation let_in(staff: Staff, edit _db: State, edit tx: Tx, id: Text) {
+export mutation let_in(staff: Staff, edit db: State, edit tx: Tx, id: Text) {
   newcomer = tx.members.get(id) else fail calls.not_found("That account no longer exists.")
   if roles.with_rank(newcomer.role) is not :waiting { return }
-  members.set_role(edit tx, id, Role.member.rank(), members.as_staff(staff), database)
+  give_role(staff, db, edit tx, id, :member)
 }
 
-export mutation set_role(staff: Staff, edit _db: State, edit tx: Tx, id: Text, role: Role) {
+export mutation set_role(staff: Staff, edit db: State, edit tx: Tx, id: Text, role: Role) {
   roles.check_at_least(staff.role, :admin)
+  give_role(staff, db, edit tx, id, role)
+}
+
+// main.stet claims that nothing else sets a role.
+pub fn give_role(staff: Staff, db: State, edit tx: Tx, id: Str, role: Role) {
+  claim if succeeds and role is :manager | :admin {
+    every contest_id: Text {
+      db.entries.row((contest_id, id)) is none or db.contests.row(contest_id)?.is_closed != false
+    }
+  }
+
+  if role.rank() >= Role.manager.rank() { access.check_may_referee(db, id) }
   members.set_role(edit tx, id, role.rank(), members.as_staff(staff), database)
 }
 

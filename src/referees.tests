@@ -1,5 +1,6 @@
 // Managers and admins are referees, so they don't compete.
 import calls { Edit }
+import tasks
 import test_tabs
 import server/scenarios
 import ./account { signed_in }
@@ -7,6 +8,7 @@ import ./bowls
 import ./contests
 import ./entries
 import ./main { play }
+import ./people
 import ./standings
 import ./studio { planned, size, thrown }
 
@@ -52,5 +54,24 @@ test "a potter is only made a manager or an admin once their contest is closed" 
     expect studio.ann.send(Server.account.me()).is_manager
     listed = studio.ann.send(Server.standings.list(studio.id))
     expect listed[1].name == "ann" and listed[1].placing?.place == 2
+  })
+}
+
+test "of entering and being promoted at once, the second is refused" {
+  play(() => {
+    (studio, admin) = (planned(), signed_in("admin"))
+
+    // Both requests begin together, so Ann's begins while she's still a member.
+    (entering, promoting) = each((1s, 2s), (2s, 1s))
+    replies = tasks.map_index(2, i => {
+      if i == 0 {
+        studio.ann.with_slow_body(entering).post_call(Server.entries.enter(studio.id))
+      } else {
+        admin.with_slow_body(promoting).post_call(Server.people.set_role(studio.ann_id, :manager))
+      }
+    })
+
+    expect replies.map(it => it.status())
+      == if entering < promoting { [200, 403] } else { [403, 200] }
   })
 }

@@ -1,6 +1,7 @@
 // Each account has one role, which is saved as its rank (`user.role`). An export that takes `Staff`
 // in place of `User` refuses anyone whose rank is below a manager's.
 import calls
+import server/members { Members }
 
 // Whoever creates their own account waits for a manager to let them in. Otherwise a potter could
 // make a second account, and measure their own bowls with it.
@@ -26,4 +27,10 @@ pub fn with_rank(rank: Int) -> Role {
 
 pub fn check_at_least(rank: Int, least: Role) {
   if rank < least.rank() { fail calls.forbidden("You aren't allowed to do that.") }
+}
+
+// `user.role` is read as a request begins, and may have been raised by the time of its change. So
+// where a higher role takes a right away, ask this of `tx.members`.
+pub fn is_at_least(accounts: Members, id: Str, least: Role) -> Bool {
+  accounts.get(id) is some(account) and account.role >= least.rank()
 }

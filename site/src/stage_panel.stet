@@ -44,6 +44,7 @@ pub view StagePanel(contest: Overview, standings: [Standing]) {
     <EntryButton contest={contest}/>
     if contest.may_start { <StartButton id={contest.id}/> }
     if contest.may_close { <CloseButton contest={contest}/> }
+    if contest.entry_notice is some(notice) { <p class="muted">{notice}</p> }
   </div>
 }
 
@@ -53,7 +54,7 @@ view EntryButton(contest: Overview) {
   if contest.may_withdraw {
     <button class="ghost" on.click={await Server.entries.withdraw(contest.id)}>"Withdraw"</button>
   } else if contest.may_enter {
-    <button class.primary={not contest.may_start} on.click={await Server.entries.enter(contest.id)}>
+    <button class="primary" on.click={await Server.entries.enter(contest.id)}>
       "Enter the contest"
     </button>
   }
