@@ -36,7 +36,7 @@ Who may do what:
 - A **member** sees every contest, bowl and measurement. They enter contests, count bowls for any potter (whose hands may be full of clay), and measure other people's bowls, whether or not they compete.
 - A **manager** is a referee, who counts and measures bowls but can't enter. They also run contests, let people in, invite and disable members, and see email addresses. An entry of theirs that's already saved works like anyone's.
 - An **admin** also gives out roles. They can't make someone a manager or an admin while that person is entered in a contest that isn't closed, and the refusal names the contest.
-- Anyone with an account can change their own name, and the new one shows everywhere, even in closed contests.
+- Anyone with an account can change their own name, and the new one shows everywhere, even in closed contests. Under People, managers and admins can rename anyone whom they may disable.
 - A new name, for a person or a contest, is refused if none of it shows, or if it has a character that sets the direction of the text after it.
 
 Contests and bowls:

@@ -1,7 +1,7 @@
 // Who may see and do what. Queries and mutations get their rows from these functions, and don't
 // test the user themselves.
 import calls
-import server/backend { User }
+import server/backend { Staff, User }
 import server/members { Members }
 import ../share/bowl { BowlId, Slot }
 import ../share/contest { Stage, max_bowls }
@@ -20,6 +20,19 @@ pub fn member(user: User) -> Member {
   }
 
   Member { id: user.id, is_manager: user.role >= Role.manager.rank() }
+}
+
+// ## Accounts
+
+// Whether they may rename or disable this account.
+pub fn may_change(staff: Staff, other: members.Member) -> Bool {
+  other.role < staff.role
+    or (other.role == staff.role and staff.role >= Role.admin.rank() and other.id != staff.id)
+}
+
+pub fn check_may_rename(accounts: Members, staff: Staff, id: Str) {
+  other = accounts.get(id) else fail calls.not_found("That account no longer exists.")
+  if not may_change(staff, other) { fail calls.forbidden("You can't change that person's name.") }
 }
 
 // ## Contests

@@ -80,7 +80,7 @@ test "someone who hasn't been let in can't tell that there's a contest" with sce
 // List what a lower role may use after `except`, so that a route that's added later is refused too.
 const only_for_admins = """
   /_calls/people/* except /_calls/people/list /_calls/people/invite /_calls/people/withdraw
-  /_calls/people/set_disabled /_calls/people/let_in
+  /_calls/people/set_disabled /_calls/people/let_in /_calls/people/rename
   """
 
 // A newcomer's page keeps its session and follows changes, so that it sees when they're let in.

@@ -23,9 +23,13 @@ export query me(user: User, db: State) -> Me {
 
 // The first admin starts out as "Admin", and two members may turn out to share a name.
 export mutation rename(user: User, edit db: State, change: Edit<UserName>) -> UserName {
-  name = change.over(db.names.get(user.id) else fail calls.not_found())
+  change_name(edit db, user.id, change)
+}
+
+pub fn change_name(edit db: State, id: Str, change: Edit<UserName>) -> UserName {
+  name = change.over(db.names.get(id) else fail calls.not_found())
   legibility.check_name(name)
-  db.names.put(user.id, name)
+  db.names.put(id, name)
   name
 }
 

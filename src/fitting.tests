@@ -7,7 +7,7 @@ import ./account { joined }
 import ./contests
 import ./entries
 import ./main { play }
-import ./people { invited }
+import ./people { have_renamed, invited }
 import ./studio { spring, thrown }
 
 with scenarios, test_tabs
@@ -16,7 +16,7 @@ test "a leader's long name doesn't push their bowls off a phone's screen" {
   play(() => {
     studio = thrown()
     name = "bartholomew.featherstonehaugh@communitypottery.example"
-    _ = studio.bo.send(Server.account.rename(Edit.of("bo", name)))
+    have_renamed("bo", name)
     tab = studio.ann.open_tab("/")
     tab.resize(360, 800)
     expect not tab.overflows_horizontally(css(".contest-card"))
@@ -28,12 +28,8 @@ fn spills(tab: BrowserTab) -> Bool { tab.overflows_horizontally(css("html, .card
 test "every screen has room for the longest names" {
   set_time_limit(3m)
   play(() => {
-    (studio, (di, _), longest) = (thrown(), invited("di"), "W".repeat(100))
-    for person in [copy studio.meg, copy studio.bo, joined("cy"), copy di] {
-      _ = person.send(
-        Server.account.rename(Edit.of(person.send(Server.account.me()).name, longest))
-      )
-    }
+    (studio, _, (di, _), long) = (thrown(), joined("cy"), invited("di"), "W".repeat(99))
+    for i, name in ["bo", "meg", "cy", "di"] { have_renamed(name, "{long}{i}") }
 
     details = Details { ..spring(), title: "W".repeat(80), brief: "W".repeat(500) }
     _ = studio.meg.send(Server.contests.reword(studio.id, Edit.of(spring(), details)))
@@ -62,12 +58,17 @@ test "every screen has room for the longest names" {
       }
     }
 
-    openers: [Text] = ["Correct bowl 1 for {longest}", "Close the contest"]
+    openers: [Text] = ["Correct bowl 1 for {long}0", "Close the contest"]
     for opener in openers {
       tab.click(opener)
       if spills(tab) { too_wide.push(opener) }
       tab.press("escape")
     }
+
+    tab.visit("/people")
+    tab.click("Change bo@example.com")
+    tab.click("Rename")
+    if spills(tab) { too_wide.push("Rename") }
 
     expect too_wide == []
   })

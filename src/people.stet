@@ -4,7 +4,7 @@
 //
 // Nothing here sets a password or an address, since whoever can do that can sign in as anyone, and
 // read what's private to them. People choose their own passwords, by a link that's mailed to them.
-import calls
+import calls { Edit }
 import fields
 import server/backend { After, Staff, Tx }
 import server/members
@@ -34,7 +34,7 @@ pub fn add_first_admin() {
 
 pub data Person {
   key id: Text,
-  name: Text,
+  name: UserName,
   email: Text,
   role: Role,
   is_invited: Bool,
@@ -52,8 +52,7 @@ export query list(staff: Staff) -> List<Person> {
     role: roles.with_rank(member.role),
     is_invited: member.invited,
     is_disabled: member.disabled,
-    may_change: member.role < staff.role
-      or (member.role == staff.role and staff.role >= Role.admin.rank() and member.id != staff.id),
+    may_change: access.may_change(staff, member),
   })
 }
 
@@ -105,6 +104,17 @@ pub fn give_role(staff: Staff, db: State, edit tx: Tx, id: Str, role: Role) {
 
   if role.rank() >= Role.manager.rank() { access.check_may_referee(db, id) }
   members.set_role(edit tx, id, role.rank(), members.as_staff(staff), database)
+}
+
+export mutation rename(
+  staff: Staff,
+  edit db: State,
+  edit tx: Tx,
+  id: Text,
+  change: Edit<UserName>,
+) -> UserName {
+  access.check_may_rename(tx.members, staff, id)
+  account.change_name(edit db, id, change)
 }
 
 // For someone who has left. They're signed out and can't sign in, and their rows stay.

@@ -1,3 +1,4 @@
+import calls { Edit }
 import test_tabs { open_tab }
 import server/scenarios { TestClient, anonymous, becomes_true, checkpoint }
 import ./account { joined, mailed_code, signed_in }
@@ -14,9 +15,15 @@ pub fn invited(name: Str, role: Role = :member) -> (TestClient, Text) {
   (signed_in(name), id_of(admin, name))
 }
 
-fn id_of(staff: TestClient, name: Str) -> Text {
+pub fn id_of(staff: TestClient, name: Str) -> Text {
   everyone = staff.send(Server.people.list())
   copy (everyone.first_where(it => it.email == "{name}@example.com") else panic("not listed")).id
+}
+
+// Has the admin rename someone who still has the name that they joined or were invited with.
+pub fn have_renamed(name: Str, new_name: Str) {
+  admin = signed_in("admin")
+  _ = admin.send(Server.people.rename(id_of(admin, name), Edit.of(name, new_name)))
 }
 
 test "an admin invites someone as a manager, demotes them, and disables them"

@@ -4,7 +4,7 @@ import server/scenarios { becomes_true, wait }
 import ./bowls
 import ./entries
 import ./main { play }
-import ./people { invited }
+import ./people { have_renamed, invited }
 import ./studio { Studio, size, throwing, thrown }
 
 with scenarios
@@ -86,8 +86,8 @@ test "those who tie, and the unranked, are in order of name, whatever its case o
     studio = throwing()
     (kit, kit_id) = invited("kit")
     kit.send(Server.entries.enter(studio.id))
-    _ = studio.ann.send(Server.account.rename(Edit.of("ann", "Zoe")))
-    _ = studio.bo.send(Server.account.rename(Edit.of("bo", "Émile")))
+    have_renamed("ann", "Zoe")
+    have_renamed("bo", "Émile")
     if each(false, true) {
       for potter_id in [copy studio.ann_id, copy studio.bo_id, copy kit_id] {
         studio.throw(potter_id, [(70, 140), (70, 140), (70, 140), (70, 141)])

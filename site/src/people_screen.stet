@@ -1,7 +1,9 @@
 // The managers' list of accounts. For anyone else the query is refused, and they get the error
 // page.
+import editing { Draft }
 import icons { Icon }
 import extra/data_table
+import widgets/dialog
 import widgets/menus
 import widgets/toasts
 import ../../src/account
@@ -59,16 +61,22 @@ view PeopleTable(everyone: List<Person>, is_admin: Bool) {
     data_table.actions_column("Changes"),
   ]
   live table = data_table.table(everyone, person => person.id, @columns, default_sort: "name")
+  var renaming_id: Text? = none
 
   <data_table.DataTable table={@table} label="Accounts">
     view cell(person, field) {
       match field {
         "role" => <RoleCell person={person}/>
-        "actions" => if person.may_change { <PersonMenu person={person} is_admin={is_admin}/> }
+        "actions" => if person.may_change {
+          <PersonMenu person={person} is_admin={is_admin} on.rename={@renaming_id = person.id}/>
+        }
         else => "{@table.cell_text(person, field)}"
       }
     }
   </data_table.DataTable>
+  if everyone.first_where(person => person.id == @renaming_id) is some(person) {
+    <RenameDialog person={person} on.close={@renaming_id = none}/>
+  }
 }
 
 view RoleCell(person: Person) {
@@ -79,9 +87,10 @@ view RoleCell(person: Person) {
   </span>
 }
 
-view PersonMenu(person: Person, is_admin: Bool) {
+view PersonMenu(person: Person, is_admin: Bool, on.rename) {
   <menus.Menu class="ghost icon" aria-label="Change {person.email}">
     view label() { <Icon name={icons.ellipsis}/> }
+    <menus.MenuItem on.click={on.rename()}>"Rename"</menus.MenuItem>
     for role in roles_to_give.filter(it => is_admin and it != person.role) key role {
       <menus.MenuItem on.click={Server.people.set_role(person.id, role)}>
         "Make {role.name}"
@@ -96,6 +105,29 @@ view PersonMenu(person: Person, is_admin: Bool) {
       </menus.MenuItem>
     }
   </menus.Menu>
+}
+
+view RenameDialog(person: Person, on.close) {
+  var draft = Draft.of(person.name)
+
+  <dialog.Dialog aria-label="Rename someone" on.close={on.close()}>
+    <form
+      edits={edit @draft}
+      key={person.id}
+      on.submit={
+        await Server.people.rename(person.id, form)
+        on.close()
+      }
+    >
+      <h2>"Rename {person.email}"</h2>
+      <p class="muted">"The new name shows everywhere, even in closed contests."</p>
+      <Field label="New name" value={edit @draft} required autocomplete="off" autofocus/>
+      <footer>
+        <button type="button" on.click={on.close()}>"Cancel"</button>
+        <button class="primary">"Save"</button>
+      </footer>
+    </form>
+  </dialog.Dialog>
 }
 
 view InviteForm(is_admin: Bool) {

@@ -1,0 +1,50 @@
+// Who may change a name, and to what.
+import calls { Edit }
+import test_tabs { BrowserTab, css }
+import server/scenarios
+import ./account { signed_in }
+import ./bowls
+import ./main { play }
+import ./people { id_of, invited }
+import ./potters
+import ./studio { planned, size, thrown }
+
+with scenarios
+
+fn rename_by_form(office: BrowserTab, login: Str, name: Str) {
+  office.click("Change {login}@example.com")
+  office.click("Rename")
+  office.type("New name", name)
+  office.click("Save")
+}
+
+test "a manager renames a member, and the new name shows everywhere" with test_tabs {
+  play(() => {
+    studio = thrown()
+    _ = studio.bo.send(Server.bowls.measure(studio.anns(6), Edit.of(none, some(size(60, 100)))))
+    studio.close()
+    office = studio.meg.open_tab("/people")
+    for name in ["BO", "Robert"] {
+      rename_by_form(office, "bo", name)
+      expect office.is_visible(css("tbody tr > *", text: name)) and not office.is_visible("Save")
+    }
+
+    office.visit(studio.address())
+    expect office.is_visible("Robert wins, with a score of 7 mm")
+    anns = studio.ann.send(Server.potters.scorecard(studio.id, studio.ann_id))
+    expect anns.log.last()?.measurer == "Robert"
+  })
+}
+
+test "a manager or an admin can rename just those whom they can disable" {
+  play(() => {
+    _ = (planned(), invited("max", :manager), invited("ada", :admin))
+    (staff, login) = (signed_in(each("meg", "admin")), each("bo", "meg", "max", "ada", "admin"))
+    person = staff.send(Server.people.list()).first_where(it => it.email == "{login}@example.com")
+      else never
+    renaming = staff.post_call(Server.people.rename(person.id, Edit.of(person.name, "Pat")))
+    disabling = staff.post_call(Server.people.set_disabled(person.id, true))
+    expect renaming.status() == disabling.status()
+    expect renaming.status() == if person.may_change { 200 } else { 403 }
+  })
+}
