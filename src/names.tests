@@ -48,3 +48,16 @@ test "a manager or an admin can rename just those whom they can disable" {
     expect renaming.status() == if person.may_change { 200 } else { 403 }
   })
 }
+
+const ask_a_manager = "Only a studio manager can change your name."
+
+test "a loser can't take the winner's name, or any other" with test_tabs {
+  play(() => {
+    studio = thrown()
+    studio.close()
+    expect studio.ann.send(Server.account.rename(Edit.of("ann", each("bo", "Anna")))) fails e
+      and e.message == ask_a_manager
+    tab = studio.ann.open_tab("/account")
+    expect tab.is_visible(ask_a_manager) and not tab.is_visible("Change name")
+  })
+}
