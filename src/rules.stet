@@ -15,6 +15,13 @@ pub fn new_names_are_legible(before: State, after: State) -> Bool {
     )
 }
 
+// A new account's first name isn't a change.
+pub fn members_keep_their_names(before: State, after: State, accounts: Members) -> Bool {
+  after.names.all_changes(before.names, (id, was, _) => {
+    was is none or rank_of(accounts, id) < Role.member.rank()
+  })
+}
+
 // This also stops a potter from adding a bowl that's already measured, or removing one.
 pub fn own_readings_are_untouched(before: State, after: State, user_id: Str) -> Bool {
   after.bowls.all_changes(before.bowls, ((_, potter_id, _), was, bowl) => {

@@ -108,6 +108,13 @@ pub State is saved_state.Stored {
     )
     proved require kept_names
 
+    are_fixed = rules.members_keep_their_names(before, after, tx.members)
+    kept_fixed = tx.keeps_rule(
+      "only a manager changes a member's name",
+      are_fixed or tx.role >= Role.manager.rank(),
+    )
+    proved require kept_fixed
+
     are_legible = rules.new_names_are_legible(before, after)
     kept_legible = tx.keeps_rule("every new name can be read", are_legible)
     proved require kept_legible

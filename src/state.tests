@@ -78,6 +78,16 @@ test "only a manager can set someone else's name" {
     == "only a manager can set someone else's name"
 }
 
+test "only a manager changes a member's name" {
+  role = each(Role.all)
+  (tx, id) =
+    change_by_new(role, began_as: if role is :member { each(:waiting, :member) } else { role })
+  var before = sample()
+  before.names.insert(id, "Di")
+  expect broken_with(tx, before, db => db.names.put(id, "Diana"))
+    == if role is :member { some("only a manager changes a member's name") } else { none }
+}
+
 test "every new name can be read" {
   (rule, hidden) = ("every new name can be read", "\u{200e}")
   expect broken_by("ann", db => db.names.put("ann", hidden)) == rule
