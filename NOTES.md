@@ -28,6 +28,7 @@ The first three each let someone cheat or mislead, so settle them before a relea
 12. Members enter and withdraw only themselves, and only before the hour is over. A potter who has bowls can't withdraw.
 13. Someone who hasn't been let in to the studio sees and changes nothing of its contests.
 14. No change leaves someone newly both a manager or an admin and a potter in a contest that isn't closed.
+15. Once someone has been invited or let in, only a manager or an admin changes their name.
 
 ## Other rules
 Who may do what:
@@ -36,7 +37,7 @@ Who may do what:
 - A **member** sees every contest, bowl and measurement. They enter contests, count bowls for any potter (whose hands may be full of clay), and measure other people's bowls, whether or not they compete.
 - A **manager** is a referee, who counts and measures bowls but can't enter. They also run contests, let people in, invite and disable members, and see email addresses. An entry of theirs that's already saved works like anyone's.
 - An **admin** also gives out roles. They can't make someone a manager or an admin while that person is entered in a contest that isn't closed, and the refusal names the contest.
-- Anyone with an account can change their own name, and the new one shows everywhere, even in closed contests. Under People, managers and admins can rename anyone whom they may disable.
+- Someone who is waiting can change their own name, and so can a manager or an admin. Under People, those two can rename anyone whom they may disable. The new name shows everywhere, even in closed contests.
 - A new name, for a person or a contest, is refused if none of it shows, or if it has a character that sets the direction of the text after it.
 
 Contests and bowls:

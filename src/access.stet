@@ -30,6 +30,12 @@ pub fn may_change(staff: Staff, other: members.Member) -> Bool {
     or (other.role == staff.role and staff.role >= Role.admin.rank() and other.id != staff.id)
 }
 
+pub fn check_may_rename_self(accounts: Members, user: User) {
+  if user.role < Role.manager.rank() and roles.is_at_least(accounts, user.id, :member) {
+    fail calls.forbidden("Only a studio manager can change your name.")
+  }
+}
+
 pub fn check_may_rename(accounts: Members, staff: Staff, id: Str) {
   other = accounts.get(id) else fail calls.not_found("That account no longer exists.")
   if not may_change(staff, other) { fail calls.forbidden("You can't change that person's name.") }

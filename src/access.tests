@@ -102,8 +102,10 @@ fn set_up_users(name: Str) -> Customer {
   admin.send(Server.closing.close(id, Seen.of(admin.send(Server.closing.preview(id)))))
   open_id = admin.send(Server.contests.plan(spring()))
   _ = admin.send(Server.contests.reword(open_id, Edit.of(spring(), spring())))
+  newcomer = joined("new-{name}")
+  _ = newcomer.send(Server.account.rename(Edit.of("new-{name}", "newer-{name}")))
   Customer {
-    people: [user],
+    people: [user, copy newcomer],
     staff: [copy admin, copy clerk],  // They may see every user's data.
     staff_only: [
       "/_calls/people/*",
@@ -113,7 +115,7 @@ fn set_up_users(name: Str) -> Customer {
     refused: [
       (signed_out, "/_calls/account/me"),
       (clerk, only_for_admins),
-      (joined("new-{name}"), only_for_members),
+      (newcomer, only_for_members),
     ],
     leavers: [(leaver, admin.new_call(Server.people.set_disabled(leaver_id, true)))],
   }

@@ -1,7 +1,8 @@
 // Joining, signing in, and a user's own account.
 import calls { Edit }
-import server/backend { Password, Session, User }
+import server/backend { Password, Session, Tx, User }
 import ../share/joining { anyone_may_join }
+import ./access
 import ./account_mail
 import ./legibility
 import ./roles { Role }
@@ -11,18 +12,24 @@ pub type UserName = state.UserName
 
 pub fn name_of(db: State, user_id: Str) -> UserName { db.names.get(user_id) else "Someone" }
 
-pub data Me { name: UserName, is_manager: Bool, is_admin: Bool }
+pub data Me { name: UserName, is_manager: Bool, is_admin: Bool, may_rename: Bool }
 
 export query me(user: User, db: State) -> Me {
   Me {
     name: name_of(db, user.id),
     is_manager: user.role >= Role.manager.rank(),
     is_admin: user.role >= Role.admin.rank(),
+    may_rename: user.role < Role.member.rank() or user.role >= Role.manager.rank(),
   }
 }
 
-// The first admin starts out as "Admin", and two members may turn out to share a name.
-export mutation rename(user: User, edit db: State, change: Edit<UserName>) -> UserName {
+export mutation rename(
+  user: User,
+  edit db: State,
+  edit tx: Tx,
+  change: Edit<UserName>,
+) -> UserName {
+  access.check_may_rename_self(tx.members, user)
   change_name(edit db, user.id, change)
 }
 

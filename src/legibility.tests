@@ -2,7 +2,7 @@ import calls { Edit }
 import test_tabs
 import server/scenarios { anonymous }
 import ../share/contest { Details }
-import ./account
+import ./account { joined }
 import ./contests
 import ./main { play }
 import ./people { invited }
@@ -12,7 +12,7 @@ with scenarios
 
 test "a name can't be invisible, or turn the text after it backward" with test_tabs {
   play(() => {
-    (ann, _) = invited("ann")
+    ann = if each(true, false) { joined("ann") } else { invited("ann", :manager).0 }
     tab = ann.open_tab("/account")
     tab.type("Your name in the standings", each("ann\u{202e}", "\u{200e}", "\u{3164}"))
     tab.click("Change name")

@@ -1,8 +1,9 @@
 // Who may change a name, and to what.
 import calls { Edit }
+import tasks
 import test_tabs { BrowserTab, css }
 import server/scenarios
-import ./account { signed_in }
+import ./account { joined, signed_in }
 import ./bowls
 import ./main { play }
 import ./people { id_of, invited }
@@ -59,5 +60,24 @@ test "a loser can't take the winner's name, or any other" with test_tabs {
       and e.message == ask_a_manager
     tab = studio.ann.open_tab("/account")
     expect tab.is_visible(ask_a_manager) and not tab.is_visible("Change name")
+  })
+}
+
+test "of renaming oneself and being let in at once, the name only changes if that's first" {
+  play(() => {
+    (admin, cy) = (signed_in("admin"), joined("cy"))
+    letting_in = Server.people.let_in(id_of(admin, "cy"))
+
+    // Both requests begin together, so Cy's begins while they're still waiting.
+    (cys_delay, admins_delay) = each((1s, 2s), (2s, 1s))
+    replies = tasks.map_index(2, i => {
+      if i == 0 {
+        cy.with_slow_body(cys_delay).post_call(Server.account.rename(Edit.of("cy", "Cyril")))
+      } else {
+        admin.with_slow_body(admins_delay).post_call(letting_in)
+      }
+    })
+
+    expect replies.map(it => it.status()) == [if cys_delay < admins_delay { 200 } else { 403 }, 200]
   })
 }

@@ -92,16 +92,19 @@ pub fn own_account_tells_nothing(
   user: User,
   edit one: State,
   edit other: State,
+  edit tx: Tx,
   change: Edit<UserName>,
 ) -> ProofOnly<Bool> fails nothing {
   claim result
 
   if one.names.get(user.id) != other.names.get(user.id) { return proof_only(true) }
-  first =
-    (reply_to(() => account.me(user, one)), reply_to(() => account.rename(user, edit one, change)))
+  first = (
+    reply_to(() => account.me(user, one)),
+    reply_to(() => account.rename(user, edit one, edit tx, change)),
+  )
   second = (
     reply_to(() => account.me(user, other)),
-    reply_to(() => account.rename(user, edit other, change)),
+    reply_to(() => account.rename(user, edit other, edit tx, change)),
   )
   proof_only(identical(first, second))
 }

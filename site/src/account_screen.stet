@@ -10,7 +10,9 @@ view AccountScreen() at "/account" in Shell {
   <title>"Your account"</title>
   <h1>"Your account"</h1>
   <div class="columns">
-    <div><NameForm name={@me.name}/></div>
+    <div>
+      if @me.may_rename { <NameForm name={@me.name}/> } else { <FixedName name={@me.name}/> }
+    </div>
     <div><PasswordForm/></div>
   </div>
 }
@@ -30,6 +32,10 @@ view NameForm(name: account.UserName) {
     <Field label="Your name in the standings" value={edit @draft} required autocomplete="name"/>
     <button>"Change name"</button>
   </form>
+}
+
+view FixedName(name: Str) {
+  <hgroup class="card"><h2>{name}</h2><p>"Only a studio manager can change your name."</p></hgroup>
 }
 
 view PasswordForm() {
