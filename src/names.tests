@@ -81,3 +81,15 @@ test "of renaming oneself and being let in at once, the name only changes if tha
     expect replies.map(it => it.status()) == [if cys_delay < admins_delay { 200 } else { 403 }, 200]
   })
 }
+
+test "nobody is sent back to wait, where they could choose a name again" {
+  play(() => {
+    (studio, admin) = (planned(), signed_in("admin"))
+    replies = [
+      admin.post_call(Server.people.set_role(studio.bo_id, :waiting)),
+      admin.post_call(Server.people.invite("di", "di@example.com", :waiting)),
+    ]
+
+    for reply in replies { expect reply.contains("Nobody can be made to wait.") }
+  })
+}
