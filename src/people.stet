@@ -96,6 +96,8 @@ export mutation set_role(staff: Staff, edit db: State, edit tx: Tx, id: Text, ro
 
 // main.stet claims that nothing else sets a role.
 pub fn give_role(staff: Staff, db: State, edit tx: Tx, id: Str, role: Role) {
+  // A role is the only record that someone has been invited or let in.
+  claim if succeeds { role.rank() >= Role.member.rank() }
   claim if succeeds and role is :manager | :admin {
     every contest_id: Text {
       db.entries.row((contest_id, id)) is none or db.contests.row(contest_id)?.is_closed != false
