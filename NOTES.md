@@ -12,6 +12,7 @@ The first three each let someone cheat or mislead, so settle them before a relea
 - **How is a tie broken?** It isn't. Equal scores share a place, and the next place is skipped: 1, 1, 3.
 - **May a contest be closed early, or with bowls unmeasured?** Yes, once it has started, after a warning.
 - **Who is "everyone"?** Every member of the studio, and not the public.
+- **May an admin send someone back to wait?** We assume not, since they could then rename themselves, with their bowls still in the results. So the role of waiting can't be given, which the page never offered. The alternative is to save who has ever been let in.
 
 ## Rules that always hold
 1. Nobody enters, changes or clears a measurement of their own bowl. That goes for managers too.

@@ -104,6 +104,7 @@ pub fn give_role(staff: Staff, db: State, edit tx: Tx, id: Str, role: Role) {
     }
   }
 
+  if role is :waiting { fail calls.invalid("Nobody can be made to wait. Disable them instead.") }
   if role.rank() >= Role.manager.rank() { access.check_may_referee(db, id) }
   members.set_role(edit tx, id, role.rank(), members.as_staff(staff), database)
 }
