@@ -2,12 +2,14 @@
 import calls { Edit }
 import tasks
 import test_tabs { BrowserTab, css }
-import server/scenarios
+import server/scenarios { start }
 import ./account { joined, signed_in }
 import ./bowls
+import ./contests
 import ./main { play }
-import ./people { id_of, invited }
+import ./people { have_renamed, id_of, invited }
 import ./potters
+import ./roles { Role }
 import ./studio { planned, size, thrown }
 
 with scenarios
@@ -91,5 +93,72 @@ test "nobody is sent back to wait, where they could choose a name again" {
     ]
 
     for reply in replies { expect reply.contains("Nobody can be made to wait.") }
+  })
+}
+
+fn taken(name: Str) -> Text {
+  "Another member is already called {name}, so this person needs a different name."
+}
+
+test "a member can't be given another's name, however it's typed, even once that one is disabled"
+    with test_tabs {
+  play(() => {
+    studio = planned()
+    studio.meg.send(Server.people.set_disabled(studio.ann_id, each(false, true)))
+    office = studio.meg.open_tab("/people")
+    rename_by_form(office, "bo", "a NN")
+    expect office.has_text(css("dialog"), taken("ann"))
+    expect studio.meg.send(Server.account.rename(Edit.of("meg", "An\u{200b}n"))) fails e
+      and e.message == taken("ann")
+  })
+}
+
+test "a newcomer may choose any name, but is only let in with one that's free" with test_tabs {
+  play(() => {
+    (studio, admin) = (planned(), signed_in("admin"))
+    have_renamed("ann", "Kay")
+    (newcomer, id) = (joined("kay"), id_of(admin, "kay"))
+    expect newcomer.send(Server.account.rename(Edit.of("kay", "bo"))) == "bo"
+    expect studio.meg.send(Server.people.rename(id, Edit.of("bo", "kay"))) == "kay"
+
+    office = studio.meg.open_tab("/people")
+    office.click("Let kay@example.com in")
+    expect office.is_visible(taken("Kay"))
+    for role in [Role.member, Role.manager, Role.admin] {
+      expect admin.send(Server.people.set_role(id, role)) fails e and e.message == taken("Kay")
+    }
+
+    rename_by_form(office, "kay", "Kay K")
+    office.click("Let kay@example.com in")
+    expect newcomer.send(Server.contests.list()).size == 1
+  })
+}
+
+test "an invitation needs a name that's free, and holds it until it's withdrawn" {
+  play(() => {
+    (meg, _) = (planned().meg, joined("di"))
+    expect meg.send(Server.people.invite("Bo", "new@example.com", :member)) fails e
+      and e.message == taken("bo")
+
+    // The Di who is waiting reserves nothing, and an invitation can be sent again.
+    for _ in 0..2 {
+      meg.send(Server.people.invite("Di", "new@example.com", :member))
+    }
+
+    expect meg.send(Server.people.invite("Bo", "new@example.com", :member)) fails e
+      and e.message == taken("bo")
+
+    inviting_another = Server.people.invite("di", "other@example.com", :member)
+    expect meg.send(inviting_another) fails e and e.message == taken("Di")
+    meg.send(Server.people.withdraw(id_of(meg, "new")))
+    meg.send(inviting_another)
+  })
+}
+
+test "each admin who is added by the settings gets a name of their own" {
+  play(() => {
+    for login in ["second", "third"] { start(["ADMIN_EMAIL={login}@example.com"]) }
+    expect signed_in("third").send(Server.people.list()).map(it => it.name)
+      == ["Admin", "Admin 2", "Admin 3"]
   })
 }
