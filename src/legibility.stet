@@ -22,6 +22,16 @@ pub fn is_legible(name: Str) -> Bool {
   shows
 }
 
+// Names have the same key if they differ only in case, spaces or characters that don't show.
+pub fn key_of(name: Str) -> Text {
+  var shown = ""
+  for char in name.chars {
+    if leaves_a_mark(char) { shown.push_char(char) }
+  }
+
+  unicode.name_key(shown)
+}
+
 const braille_blank = '\u{2800}'
 
 fn leaves_a_mark(char: Char) -> Bool {

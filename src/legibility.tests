@@ -50,3 +50,15 @@ test "a name isn't legible if nothing of it shows, or if it sets the direction o
     expect not is_legible("Ann{control}") and not is_legible("{control}Ann")
   }
 }
+
+test "names are the same if they differ only in case, spaces or characters that don't show" {
+  expect key_of(
+    each("a NN", " ann ", "A\u{a0}n\tn", "An\u{200d}n", "Ann\u{3164}\u{2800}", "A\u{ad}nn\u{1}")
+  ) == key_of("Ann")
+  expect key_of(each("ZOË", "Zoe\u{308}", "Zoe\u{200b}\u{308}")) == key_of("Zoë")
+  expect key_of("STRASSER") == key_of("Straßer")
+}
+
+test "names that only look alike are different" {
+  expect key_of(each("Ann K", "Ann.", "Änn", "\u{410}nn")) != key_of("Ann")
+}

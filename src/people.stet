@@ -16,6 +16,7 @@ import ./account_mail
 import ./legibility
 import ./roles
 import ./roles { Role }
+import ./rules
 import ./state { database, State }
 
 // If the role went to whoever joined first, a stranger could take over a new server. If no admin
@@ -102,6 +103,10 @@ pub fn give_role(staff: Staff, db: State, edit tx: Tx, id: Str, role: Role) {
     every contest_id: Text {
       db.entries.row((contest_id, id)) is none or db.contests.row(contest_id)?.is_closed != false
     }
+  }
+
+  claim if succeeds and not roles.is_at_least((old tx).members, id, :member) {
+    if db.names.row(id) is some(name) { rules.is_unshared(db, tx.members, id, name) }
   }
 
   if role is :waiting { fail calls.invalid("Nobody can be made to wait. Disable them instead.") }

@@ -1,7 +1,7 @@
 // The rules that `State.rules` holds every change to. Each compares the State before a change with
 // the State after it.
 import server/members { Members }
-import ./legibility { is_legible }
+import ./legibility { is_legible, key_of }
 import ./roles { Role }
 import ./state { Contest, State }
 
@@ -19,6 +19,23 @@ pub fn new_names_are_legible(before: State, after: State) -> Bool {
 pub fn members_keep_their_names(before: State, after: State, accounts: Members) -> Bool {
   after.names.all_changes(before.names, (id, was, _) => {
     was is none or rank_of(accounts, id) < Role.member.rank()
+  })
+}
+
+// A name that's already shared is left alone. Letting someone in changes no name, so
+// `people.give_role` has a claim for that.
+pub fn new_names_are_unshared(before: State, after: State, accounts: Members) -> Bool {
+  after.names.all_changes(before.names, (id, was, changed) => {
+    name = changed else return true
+    if rank_of(accounts, id) < Role.member.rank() { return true }
+    if was is some(earlier) and key_of(earlier) == key_of(name) { return true }
+    is_unshared(after, accounts, id, name)
+  })
+}
+
+pub fn is_unshared(db: State, accounts: Members, id: Str, name: Str) -> Bool {
+  db.names.all().to_list().all(((other, theirs)) => {
+    other == id or rank_of(accounts, other) < Role.member.rank() or key_of(theirs) != key_of(name)
   })
 }
 

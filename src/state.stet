@@ -115,6 +115,10 @@ pub State is saved_state.Stored {
     )
     proved require kept_fixed
 
+    are_unshared = rules.new_names_are_unshared(before, after, tx.members)
+    kept_unshared = tx.keeps_rule("no member is given another's name", are_unshared)
+    proved require kept_unshared
+
     are_legible = rules.new_names_are_legible(before, after)
     kept_legible = tx.keeps_rule("every new name can be read", are_legible)
     proved require kept_legible

@@ -88,6 +88,18 @@ test "only a manager changes a member's name" {
     == if role is :member { some("only a manager changes a member's name") } else { none }
 }
 
+test "no member is given another's name" {
+  var tx = saved_state.fake_tx("meg", noon, Role.manager.rank()), before = sample()
+  (first, second) = (each(Role.all), each(Role.all))
+  before.names.insert(add_account(edit tx, "cy", first), "Cy")
+  id = add_account(edit tx, "di", second)
+  was: Text? = each(none, "Di", "CY")
+  if was is some(name) { before.names.insert(id, name) }
+  is_fair = first is :waiting or second is :waiting or was == "CY"
+  expect broken_with(tx, before, db => db.names.put(id, "c y"))
+    == if is_fair { none } else { some("no member is given another's name") }
+}
+
 test "every new name can be read" {
   (rule, hidden) = ("every new name can be read", "\u{200e}")
   expect broken_by("ann", db => db.names.put("ann", hidden)) == rule
