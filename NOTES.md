@@ -1,9 +1,8 @@
 # Notes
 
 ## Open questions
-The first three each let someone cheat or mislead, so settle them before a release.
+The first two each let someone cheat or mislead, so settle them before a release.
 - **May a rival change a potter's sizes?** Yes. One member's correction can decide the winner, and only the scorecard's log shows it. The alternatives are that a manager approves each correction, or that closing lists them.
-- **May a name be shared, or changed later?** Yes, and a name is all that members see of an account. So a measurer can pass for someone else in the log, and a loser can take the winner's name in a closed contest. The alternatives are unique names, or names that only a manager changes.
 - **May a real bowl be taken back?** The app can't tell it from a slip, and keeps no record of it. So a potter can drop an unmeasured bowl and throw an eleventh. The alternative is to allow it only for a minute or so.
 - **Should a bowl's corrections be limited?** They aren't, since a rival could use up a limit and leave a wrong size. But each one saves all the earlier ones again, so a member's script that sent 10,000 in a minute made the server write 4 GB. The alternative is a limit for each measurer.
 - **What if the machine's clock is set during the hour?** The hour gets that much longer or shorter, and if that ends it, it's over for good. The alternative is to let a manager adjust it.
@@ -30,6 +29,7 @@ The first three each let someone cheat or mislead, so settle them before a relea
 13. Someone who hasn't been let in to the studio sees and changes nothing of its contests.
 14. No change leaves someone newly both a manager or an admin and a potter in a contest that isn't closed.
 15. Once someone has been invited or let in, only a manager or an admin changes their name.
+16. No change gives one member a name that another member has. Here a member is anyone who has been invited or let in, even if they're disabled.
 
 ## Other rules
 Who may do what:
@@ -39,6 +39,9 @@ Who may do what:
 - A **manager** is a referee, who counts and measures bowls but can't enter. They also run contests, let people in, invite and disable members, and see email addresses. An entry of theirs that's already saved works like anyone's.
 - An **admin** also gives out roles. They can't make someone a manager or an admin while that person is entered in a contest that isn't closed, and the refusal names the contest.
 - Someone who is waiting can change their own name, and so can a manager or an admin. Under People, those two can rename anyone whom they may disable. The new name shows everywhere, even in closed contests.
+- Two names are the same if they differ only in case, spaces or characters that don't show. Inviting, letting in or renaming is refused, with the reason, if it would give a name to a second member. A name that's already shared stays until it's changed to a different one.
+- Someone who is waiting may have any legible name. It reserves nothing, and they aren't told whether it's taken. Withdrawing an invitation frees its name.
+- An admin who is added by ADMIN_EMAIL is called Admin, or if that's taken, Admin 2, Admin 3 and so on.
 - A new name, for a person or a contest, is refused if none of it shows, or if it has a character that sets the direction of the text after it.
 
 Contests and bowls:

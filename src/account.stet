@@ -5,6 +5,7 @@ import ../share/joining { anyone_may_join }
 import ./access
 import ./account_mail
 import ./legibility
+import ./names
 import ./roles { Role }
 import ./state { database, State }
 
@@ -30,14 +31,7 @@ export mutation rename(
   change: Edit<UserName>,
 ) -> UserName {
   access.check_may_rename_self(tx.members, user)
-  change_name(edit db, user.id, change)
-}
-
-pub fn change_name(edit db: State, id: Str, change: Edit<UserName>) -> UserName {
-  name = change.over(db.names.get(id) else fail calls.not_found())
-  legibility.check_name(name)
-  db.names.put(id, name)
-  name
+  names.change(edit db, tx.members, user.id, change)
 }
 
 // The page calls this twice: the first call mails a code, and the second brings it. Without that, a
@@ -57,7 +51,7 @@ export mutation join(
   legibility.check_name(name)
   account_mail.check_can_send()
   backend.sign_up_with_code(edit session, email, password, code, database, (draft, user) => {
-    draft.state.names.insert(user.id, name)
+    names.add(edit draft.state, draft.tx.members, user.id, name)
   })
 }
 

@@ -11,6 +11,7 @@ import ./bowls
 import ./contests
 import ./entries
 import ./main { play }
+import ./people { id_of }
 import ./potters
 import ./roles { Role }
 import ./state { Bowl, BowlKey, Contest, ContestIndexes, Entry, EntryKey, Reading, UserName }
@@ -120,5 +121,19 @@ test "a manager's saved entry can be sent again or withdrawn, but not made afres
     expect overview.may_withdraw and overview.entry_notice is none
     meg.send(Server.entries.withdraw(id))
     expect meg.send(Server.entries.enter(id)) fails e and e.kind is :forbidden
+  })
+}
+
+test "a name that's already shared stays until it's changed" {
+  play(() => {
+    (meg, admin) = (inherited().meg, signed_in("admin"))
+    id = id_of(meg, "cy2")
+    for role in [Role.manager, Role.member] { admin.send(Server.people.set_role(id, role)) }
+    for is_disabled in [true, false] { meg.send(Server.people.set_disabled(id, is_disabled)) }
+    expect meg.send(Server.people.invite("Cy", "cy3@example.com", :member)) fails e
+      and e.kind is :invalid
+    _ = meg.send(Server.people.rename(id, Edit.of("cy", "Cy")))
+    _ = meg.send(Server.people.rename(id, Edit.of("Cy", "Cy B")))
+    expect meg.send(Server.people.rename(id, Edit.of("Cy B", "Cy"))) fails e and e.kind is :invalid
   })
 }

@@ -155,6 +155,21 @@ test "an invitation needs a name that's free, and holds it until it's withdrawn"
   })
 }
 
+test "of three changes that give out one name at once, just one gets through" {
+  play(() => {
+    (studio, _) = (planned(), joined("cy"))
+    attempts = [
+      studio.meg.new_call(Server.people.let_in(id_of(studio.meg, "cy"))),
+      studio.meg.new_call(Server.people.invite("CY", "new@example.com", :member)),
+      studio.meg.new_call(Server.people.rename(studio.bo_id, Edit.of("bo", "Cy"))),
+    ]
+
+    replies = simulate(only: [], () => tasks.map_index(3, i => attempts[i].send()))
+    expect replies.count(it => it.status() == 200) == 1
+    expect replies.count(it => it.contains("Another member is already called")) == 2
+  })
+}
+
 test "each admin who is added by the settings gets a name of their own" {
   play(() => {
     for login in ["second", "third"] { start(["ADMIN_EMAIL={login}@example.com"]) }

@@ -97,6 +97,7 @@ pub fn own_account_tells_nothing(
 ) -> ProofOnly<Bool> fails nothing {
   claim result
 
+  if user.role > 1 { return proof_only(true) }  // A manager is told if a name is taken.
   if one.names.get(user.id) != other.names.get(user.id) { return proof_only(true) }
   first = (
     reply_to(() => account.me(user, one)),

@@ -13,7 +13,7 @@ import ./access
 import ./account
 import ./account { UserName }
 import ./account_mail
-import ./legibility
+import ./names
 import ./roles
 import ./roles { Role }
 import ./rules
@@ -22,15 +22,24 @@ import ./state { database, State }
 // If the role went to whoever joined first, a stranger could take over a new server. If no admin
 // can sign in, a new ADMIN_EMAIL adds another, who can then disable the old ones.
 pub fn add_first_admin() {
-  name = "Admin"
-  legibility.check_name(name) catch _ { panic("plain letters are legible") }
   members.add_admin_from_env_with(
     "ADMIN_EMAIL",
     "ADMIN_PASSWORD",
     database,
     Role.admin.rank(),
-    (draft, admin) => { draft.state.names.insert(admin.id, name) },
+    (draft, admin) => name_admin(edit draft.state, draft.tx.members, admin.id),
   )
+}
+
+// This may be the only way back in, so it finds a name that's free, and never refuses.
+fn name_admin(edit db: State, accounts: members.Members, id: Str) {
+  var name: UserName = "Admin", number = 1
+  while names.namesake(db, accounts, id, name) is not none {
+    number += 1
+    name = "Admin {number}"
+  }
+
+  names.add(edit db, accounts, id, name)
 }
 
 pub data Person {
@@ -70,10 +79,9 @@ data Invitation { name: UserName, email: Text, role: Role }
 Invitation is backend.Change {
   fn save(self, staff: Staff, edit db: State, edit tx: Tx) {
     if @role is not :member { roles.check_at_least(staff.role, :admin) }
-    legibility.check_name(@name)
     member = password_reset.invite(edit tx, @email, members.as_staff(staff), database)
     give_role(staff, db, edit tx, member.id, @role)
-    db.names.put(member.id, @name)
+    names.set(edit db, tx.members, member.id, @name)
   }
 }
 
@@ -109,9 +117,14 @@ pub fn give_role(staff: Staff, db: State, edit tx: Tx, id: Str, role: Role) {
     if db.names.row(id) is some(name) { rules.is_unshared(db, tx.members, id, name) }
   }
 
-  if role is :waiting { fail calls.invalid("Nobody can be made to wait. Disable them instead.") }
+  if role is :waiting {
+    fail calls.invalid("Nobody can be made to wait. Disable them instead.")
+  }
+
   if role.rank() >= Role.manager.rank() { access.check_may_referee(db, id) }
+  was_waiting = not roles.is_at_least(tx.members, id, :member)
   members.set_role(edit tx, id, role.rank(), members.as_staff(staff), database)
+  if was_waiting and db.names.get(id) is some(name) { names.check_free(db, tx.members, id, name) }
 }
 
 export mutation rename(
@@ -122,7 +135,7 @@ export mutation rename(
   change: Edit<UserName>,
 ) -> UserName {
   access.check_may_rename(tx.members, staff, id)
-  account.change_name(edit db, id, change)
+  names.change(edit db, tx.members, id, change)
 }
 
 // For someone who has left. They're signed out and can't sign in, and their rows stay.
