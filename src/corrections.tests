@@ -1,0 +1,89 @@
+import calls { Edit, Seen }
+import test_tabs { BrowserTab, css }
+import server/scenarios { TestClient, becomes_true, wait }
+import ../share/bowl { BowlId, Measurement, Slot }
+import ./bowls
+import ./main { play }
+import ./people { have_renamed, invited }
+import ./studio { Studio, size, throwing }
+
+with scenarios, test_tabs
+
+// Cy has measured Ann's four bowls, which score 4, and Bo's, which score 6.
+fn measured_by_cy() -> (Studio, TestClient) {
+  (studio, (cy, _)) = (throwing(), invited("cy"))
+  studio.throw(studio.ann_id, [(70, 140), (71, 141), (72, 140), (70, 142)], measurer: cy)
+  studio.throw(studio.bo_id, [(80, 150), (83, 150), (80, 153), (81, 151)], measurer: cy)
+  (studio, cy)
+}
+
+fn correct(member: TestClient, id: BowlId, was: Measurement, now: Measurement) {
+  _ = member.send(Server.bowls.measure(id, Edit.of(some(was), some(now))))
+}
+
+fn open_dialog(studio: Studio) -> BrowserTab {
+  office = studio.meg.open_tab(studio.address())
+  office.click("Close the contest")
+  office
+}
+
+fn lines(office: BrowserTab) -> List<Text> {
+  details = office.texts(css("dialog li small"))
+  bowls = office.texts(css("dialog li b"))
+  List.filled_by(bowls.size, i => "{bowls[i]}: {details[i]}")
+}
+
+const anns_third = "ann, bowl 3: first 72 × 140 by cy, now 79 × 140 by bo"
+
+test "the closing dialog shows a rival's correction" {
+  play(() => {
+    (studio, _) = measured_by_cy()
+    office = open_dialog(studio)
+    expect office.has_text(css("dialog"), "ann wins, with a score of 4 mm")
+    expect office.count(css("dialog ul")) == 0 and not office.has_text(css("dialog"), "corrected")
+
+    correct(studio.bo, studio.anns(3), size(72, 140), size(79, 140))
+    expect becomes_true(5s, () => office.has_text(css("dialog"), "bo wins, with a score of 6 mm"))
+    expect lines(office) == [anns_third]
+  })
+}
+
+test "closing is stopped if the list changes, even though the standings are as they were" {
+  play(() => {
+    (studio, cy) = measured_by_cy()
+    correct(studio.bo, studio.anns(3), size(72, 140), size(79, 140))
+    office = open_dialog(studio)
+    fourth = studio.bowl_in(Slot { contest_id: studio.id, potter_id: studio.bo_id, number: 4 })
+    correct(cy, fourth, size(81, 151), size(82, 151))
+    correct(cy, fourth, size(82, 151), size(81, 151))
+
+    // The press comes either before the page has heard of that, or after.
+    wait(each(0s, 5s))
+    office.click("Close it")
+    bos_fourth = "bo, bowl 4: first 81 × 151 by cy, now 81 × 151 by cy"
+    expect office.has_text(css("dialog"), "changed since")
+    expect lines(office) == [anns_third, bos_fourth]
+
+    cy.send(Server.bowls.clear(studio.anns(1), Seen.of(size(70, 140))))
+    wait(5s)
+    expect lines(office)
+      == ["ann, bowl 1: first 70 × 140 by cy, now cleared by cy", anns_third, bos_fourth]
+  })
+}
+
+test "the list goes by name, whatever its case, and then by number" {
+  play(() => {
+    studio = throwing()
+    have_renamed("ann", "Zoe")
+    for potter_id in [copy studio.ann_id, copy studio.bo_id] {
+      studio.throw(potter_id, List.filled(10, (70, 140)))
+      for number in [10, 2] {
+        id = studio.bowl_in(Slot { contest_id: studio.id, potter_id, number })
+        correct(studio.meg, id, size(70, 140), size(71, 140))
+      }
+    }
+
+    expect open_dialog(studio).texts(css("dialog li b"))
+      == ["bo, bowl 2", "bo, bowl 10", "Zoe, bowl 2", "Zoe, bowl 10"]
+  })
+}
