@@ -2,17 +2,20 @@
 import calls { Seen }
 import server/backend { Now, Tx, User }
 import ./access { Member }
+import ./corrections { Correction }
 import ./standings { Standing }
 import ./state { Contest, State }
 
 // What a manager would be making final.
-pub data Outcome { standings: List<Standing>, unmeasured: Int }
+pub data Outcome { standings: List<Standing>, unmeasured: Int, corrections: List<Correction> }
 
 export query preview(user: User, now: Now, db: State, id: Text) -> Outcome {
   claim if succeeds {
     standings.are_right(db, id, result.standings)
       and standings.are_listed_by_place(result.standings)
   }
+
+  claim if succeeds { corrections.are_right(db, id, result.corrections) }
 
   _ = access.contest_to_manage(db, user, id, :close, now)
   outcome(db, access.member(user), id)
@@ -25,6 +28,7 @@ export mutation close(user: User, edit db: State, edit tx: Tx, id: Text, seen: S
 
   // What becomes final is what the manager was looking at.
   claim if succeeds { standings.are_right(old db, id, seen.value.standings) }
+  claim if succeeds { corrections.are_right(old db, id, seen.value.corrections) }
   claim identical(db.bowls, old db.bowls) and identical(db.entries, old db.entries)
 
   saved = access.contest_to_manage(db, user, id, :close, tx.now)
@@ -35,5 +39,9 @@ export mutation close(user: User, edit db: State, edit tx: Tx, id: Text, seen: S
 fn outcome(db: State, member: Member, id: Str) -> Outcome {
   listed = standings.of_contest(db, member, id)
   measured = listed.sum(standing => standing.measured.size)
-  Outcome { standings: listed, unmeasured: access.bowl_count(db, member, id) - measured }
+  Outcome {
+    standings: listed,
+    unmeasured: access.bowl_count(db, member, id) - measured,
+    corrections: [],
+  }
 }

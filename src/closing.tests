@@ -78,7 +78,12 @@ test "of a closing and a measurement that race, just one gets through" {
 test "only a manager closes a contest, and only once it has started" with test_tabs {
   play(() => {
     studio = planned()
-    closing_it = Server.closing.close(studio.id, Seen.of(Outcome { standings: [], unmeasured: 0 }))
+    closing_it = Server.closing.close(studio.id, Seen.of(Outcome {
+      standings: [],
+      unmeasured: 0,
+      corrections: [],
+    }))
+
     expect studio.meg.send(closing_it) fails e
       and e.message == "A contest can't be closed before it has started."
     studio.meg.send(Server.contests.start(studio.id))

@@ -8,6 +8,7 @@ import ./boards
 import ./bowls
 import ./closing { Outcome }
 import ./contests
+import ./corrections { Correction, SignedSize }
 import ./entries
 import ./main { play }
 import ./people { invited }
@@ -168,6 +169,7 @@ fn Game.status_of(self, step: Step) -> Int {
       outcome = Outcome {
         standings: client.send(Server.standings.list(contest_id)),
         unmeasured: pots.count(pot => pot.size() is none),
+        corrections: @corrected(step.round),
       }
 
       client.post_call(Server.closing.close(contest_id, Seen.of(outcome)))
@@ -176,6 +178,25 @@ fn Game.status_of(self, step: Step) -> Int {
   }
 
   reply.status()
+}
+
+fn Game.corrected(self, round: Round) -> List<Correction> {
+  var lines = List<Correction>()
+  for potter in Person.all.sorted_by(it => it.name) {
+    for i, pot in @models[Int(round)].shelf(potter) {
+      signed = pot.notes.map(note => SignedSize { size: note.size, measurer: note.measurer.name })
+      if signed.all(it => it.size == signed[0].size) { continue }
+      lines.push(Correction {
+        potter_id: @ids[Int(potter)],
+        potter: potter.name,
+        number: i + 1,
+        first: signed[0],
+        present: signed[signed.size - 1],
+      })
+    }
+  }
+
+  lines
 }
 
 // A step can name a slot that's empty.
@@ -202,6 +223,9 @@ fn Game.compare(self, round: Round, viewer: Person) {
   expect overview.may_enter == (model.allows(viewer, viewer, :enter) and not entrants.has(viewer))
   expect overview.may_withdraw == (model.allows(viewer, viewer, :withdraw) and entrants.has(viewer))
   expect overview.may_close == model.allows(viewer, viewer, :close)
+  if overview.may_close {
+    expect client.send(Server.closing.preview(id)).corrections == @corrected(round)
+  }
 
   for i, potter in entrants {
     (placing, potter_id) = (listed[i].placing, @ids[Int(potter)])

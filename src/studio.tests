@@ -72,11 +72,18 @@ pub fn size(height: Millimeters, width: Millimeters) -> Measurement {
 }
 
 // Has Meg count a potter's first bowls, and her or `measurer` give each its height and width.
-pub fn Studio.throw(self, potter_id: Str, sizes: [(Millimeters, Millimeters)], measurer: TestClient? = none) {
+pub fn Studio.throw(
+  self,
+  potter_id: Str,
+  sizes: [(Millimeters, Millimeters)],
+  measurer: TestClient? = none,
+) {
   for position, (height, width) in sizes {
     slot = Slot { contest_id: @id, potter_id, number: position + 1 }
     @meg.send(Server.bowls.count(slot))
-    _ = (measurer else @meg).send(Server.bowls.measure(@bowl_in(slot), Edit.of(none, some(size(height, width)))))
+    _ = (measurer else @meg).send(
+      Server.bowls.measure(@bowl_in(slot), Edit.of(none, some(size(height, width))))
+    )
   }
 }
 

@@ -1,0 +1,40 @@
+// The bowls whose size was ever corrected or cleared, which a manager sees before closing.
+import ../share/bowl { Measurement }
+import ./state { BowlKey, Reading, State }
+
+// The size is none if it was cleared.
+pub data SignedSize { size: Measurement?, measurer: Text }
+
+pub data Correction {
+  potter_id: Text,
+  potter: Text,
+  number: Int,
+  first: SignedSize,
+  present: SignedSize,
+}
+
+// ## What the claims mean
+
+// Every bowl that has had more than its first size is listed, and every line is true.
+pub spec fn are_right(db: State, contest_id: Str, listed: [Correction]) -> Bool {
+  none_is_missing = every key: BowlKey {
+    if key.0 == contest_id and db.bowls.row(key) is some(saved) and saved.readings.size > 1 {
+      listed.any(it => it.potter_id == key.1 and it.number == key.2)
+    }
+  }
+
+  none_is_missing and listed.all(it => is_right(db, contest_id, it))
+}
+
+spec fn is_right(db: State, contest_id: Str, line: Correction) -> Bool {
+  readings = db.bowls.row((contest_id, line.potter_id, line.number))?.readings else return false
+  readings.size > 1
+    and line.potter == (db.names.row(line.potter_id) else "Someone")
+    and shows(db, line.first, readings[0])
+    and shows(db, line.present, readings[readings.size - 1])
+}
+
+spec fn shows(db: State, shown: SignedSize, reading: Reading) -> Bool {
+  shown.size == reading.size
+    and shown.measurer == (db.names.row(reading.measurer_id) else "Someone")
+}
