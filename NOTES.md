@@ -1,8 +1,6 @@
 # Notes
 
 ## Open questions
-The first two each let someone cheat or mislead, so settle them before a release.
-- **May a rival change a potter's sizes?** Yes. One member's correction can decide the winner, and only the scorecard's log shows it. The alternatives are that a manager approves each correction, or that closing lists them.
 - **May a real bowl be taken back?** The app can't tell it from a slip, and keeps no record of it. So a potter can drop an unmeasured bowl and throw an eleventh. The alternative is to allow it only for a minute or so.
 - **Should a bowl's corrections be limited?** They aren't, since a rival could use up a limit and leave a wrong size. But each one saves all the earlier ones again, so a member's script that sent 10,000 in a minute made the server write 4 GB. The alternative is a limit for each measurer.
 - **What if the machine's clock is set during the hour?** The hour gets that much longer or shorter, and if that ends it, it's over for good. The alternative is to let a manager adjust it.
@@ -30,6 +28,7 @@ The first two each let someone cheat or mislead, so settle them before a release
 14. No change leaves someone newly both a manager or an admin and a potter in a contest that isn't closed.
 15. Once someone has been invited or let in, only a manager or an admin changes their name.
 16. No change gives one member a name that another member has. Here a member is anyone who has been invited or let in, even if they're disabled.
+17. The manager who closes a contest has been shown every bowl whose size was corrected or cleared.
 
 ## Other rules
 Who may do what:
@@ -52,4 +51,5 @@ Contests and bowls:
 - If someone else has changed which bowl is last while a page is open, its next press on Take back is stopped, and says so.
 - A height or a width is a whole number of millimeters, from 1 to 999.
 - Any member but the potter can correct or clear a measurement. The latest one counts, so unlike a new bowl, a correction can worsen a score.
+- The closing dialog lists every bowl whose size was ever corrected or cleared, even if it's back as it was, by potter's name and then number. Each line has the first size and the present one, or "cleared", and who entered each. With no such bowl, there's no list. If the list or the standings change while the dialog is open, the next press on Close it is stopped.
 - Of several equally tight sets, the one with the lowest-numbered bowls is chosen. They're compared from the lowest up, so 1, 6, 7, 8 is chosen over 2, 3, 4, 5.

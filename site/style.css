@@ -52,6 +52,10 @@ fieldset[name=code] { display: contents }
 .countdown progress { width: 100% }
 .countdown.nearly-over [role=timer] { color: var(--destructive) }
 
+/* The closing dialog's text scrolls by itself, so that its buttons stay in view. */
+.final-check[open], .final-check form { display: flex; flex-direction: column; min-height: 0 }
+.findings { overflow-y: auto; overflow-wrap: anywhere }
+
 /* A link that covers the card that it's in. */
 .card:has(.cover) { position: relative }
 .card:has(.cover):hover { border-color: var(--primary) }

@@ -7,7 +7,7 @@ import ../share/bowl { BowlId, Slot }
 import ../share/contest { Stage, max_bowls }
 import ./account
 import ./roles { Role }
-import ./state { Bowl, Contest, EntryKey, State }
+import ./state { Bowl, BowlKey, Contest, EntryKey, State }
 
 // A user who has been let in to the studio. Only `member` makes one, so no export can skip that.
 pub check Member { pub readonly id: Text, pub readonly is_manager: Bool }
@@ -146,6 +146,15 @@ pub fn bowls(db: State, _: Member, contest_id: Str, potter_id: Str) -> List<(Int
 
   rows = db.bowls.all().under((contest_id, potter_id)).to_list()
   rows.map(((key, saved)) => (key.2, saved))
+}
+
+pub fn all_bowls(db: State, _: Member, contest_id: Str) -> List<(BowlKey, Bowl)> {
+  claim every (key, saved) in result { key.0 == contest_id and db.bowls.row(key) == saved }
+  claim every key: BowlKey {
+    if key.0 == contest_id and db.bowls.row(key) is not none { result.any(it => it.0 == key) }
+  }
+
+  db.bowls.all().under(contest_id).to_list()
 }
 
 pub fn bowl_count(db: State, _: Member, contest_id: Str) -> Int { db.bowls.count_under(contest_id) }

@@ -42,6 +42,6 @@ fn outcome(db: State, member: Member, id: Str) -> Outcome {
   Outcome {
     standings: listed,
     unmeasured: access.bowl_count(db, member, id) - measured,
-    corrections: [],
+    corrections: corrections.of_contest(db, member, id),
   }
 }

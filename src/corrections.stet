@@ -1,5 +1,8 @@
 // The bowls whose size was ever corrected or cleared, which a manager sees before closing.
+import extra/text_order
 import ../share/bowl { Measurement }
+import ./access { Member }
+import ./account
 import ./state { BowlKey, Reading, State }
 
 // The size is none if it was cleared.
@@ -11,6 +14,29 @@ pub data Correction {
   number: Int,
   first: SignedSize,
   present: SignedSize,
+}
+
+// They're in order of the potter's name, and then of number.
+pub fn of_contest(db: State, member: Member, contest_id: Str) -> List<Correction> {
+  claim are_right(db, contest_id, result)
+
+  lines = access.all_bowls(db, member, contest_id).filter_map((((_, potter_id, number), saved)) => {
+    if saved.readings.size <= 1 { return none }
+    some(Correction {
+      potter_id,
+      potter: account.name_of(db, potter_id),
+      number,
+      first: signed(db, saved.readings[0]),
+      present: signed(db, saved.readings[saved.readings.size - 1]),
+    })
+  })
+
+  prove are_right(db, contest_id, lines)
+  lines.sorted_by(it => (text_order.sort_key(it.potter), it.potter, it.number))
+}
+
+fn signed(db: State, reading: Reading) -> SignedSize {
+  SignedSize { size: reading.size, measurer: account.name_of(db, reading.measurer_id) }
 }
 
 // ## What the claims mean

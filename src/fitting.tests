@@ -1,14 +1,16 @@
 // These need a layout, so they run in Chromium.
-import calls { Edit }
+import calls { Edit, Seen }
 import test_tabs { BrowserTab, css }
-import server/scenarios
+import server/scenarios { becomes_true }
 import ../share/contest { Details }
 import ./account { joined }
+import ./boards
+import ./bowls
 import ./contests
 import ./entries
 import ./main { play }
 import ./people { have_renamed, invited }
-import ./studio { spring, thrown }
+import ./studio { size, spring, throwing, thrown }
 
 with scenarios, test_tabs
 
@@ -23,7 +25,9 @@ test "a leader's long name doesn't push their bowls off a phone's screen" {
   })
 }
 
-fn spills(tab: BrowserTab) -> Bool { tab.overflows_horizontally(css("html, .card, dialog")) }
+fn spills(tab: BrowserTab) -> Bool {
+  tab.overflows_horizontally(css("html, .card, dialog, .findings"))
+}
 
 test "every screen has room for the longest names" {
   set_time_limit(3m)
@@ -71,5 +75,39 @@ test "every screen has room for the longest names" {
     if spills(tab) { too_wide.push("Rename") }
 
     expect too_wide == []
+  })
+}
+
+test "a long list of corrections leaves the closing dialog's buttons on a phone's screen" {
+  set_time_limit(3m)
+  play(() => {
+    studio = throwing()
+    for i, name in ["ann", "meg"] { have_renamed(name, "{"W".repeat(99)}{i}") }
+    for potter_id in [copy studio.ann_id, copy studio.bo_id] {
+      studio.throw(potter_id, List.filled(10, (70, 140)))
+    }
+
+    tab = studio.meg.open_tab(studio.address())
+    (width, height) = each((360, 640), (640, 360))
+    tab.resize(width, height)
+    tab.click("Close the contest")
+    for bowl in studio.meg.send(Server.boards.list(studio.id)).flat_map(board => board.bowls) {
+      studio.meg.send(Server.bowls.clear(bowl.id, Seen.of(size(70, 140))))
+    }
+
+    // This press is stopped, so the dialog has to find room for the reason too.
+    expect becomes_true(5s, () => tab.count(css("dialog li")) == 20)
+    tab.click("Close it")
+    expect tab.has_text(css("dialog"), "changed since")
+    expect not tab.overflows_horizontally(css("dialog, .findings"))
+    frame = tab.bounding_box(css("dialog"))
+    for label in ["Not yet", "Close it"] {
+      button = tab.bounding_box(label)
+      expect 0.0 <= frame.y <= button.y
+        and button.y + button.height <= frame.y + frame.height <= F64(height)
+    }
+
+    tab.click("Close it")
+    expect tab.is_visible("Closed")
   })
 }

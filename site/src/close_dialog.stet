@@ -3,6 +3,7 @@ import calls
 import widgets/dialog
 import ../../src/closing { Outcome }
 import ../../src/contests { Overview }
+import ../../src/corrections { Correction, SignedSize }
 import ./standing_views { verdict }
 
 pub view CloseButton(contest: Overview) {
@@ -27,20 +28,48 @@ view CloseDialog(contest: Overview, on.close) {
 view Question(contest: Overview, outcome: Outcome, on.close) {
   live decision = calls.deciding_on(outcome)
 
-  <dialog.AlertDialog aria-label="Make the results final?" on.close={on.close()}>
+  <dialog.AlertDialog
+    class="final-check"
+    aria-label="Make the results final?"
+    on.close={on.close()}
+  >
     <form on.submit={await Server.closing.close(contest.id, @decision.seen)}>
-      <h2>"Make the results final?"</h2>
-      <p>"{verdict(outcome.standings)}. A closed contest can't be changed or reopened."</p>
-      if contest.stage is :throwing { <p class="alert warning">"The hour isn't over yet."</p> }
-      if outcome.unmeasured > 0 {
-        <p class="alert warning">
-          "{outcome.unmeasured.with_noun("bowl hasn't", "bowls haven't")} been measured, and won't count."
-        </p>
-      }
+      <div class="stack findings" tabindex="0">
+        <h2>"Make the results final?"</h2>
+        <p>"{verdict(outcome.standings)}. A closed contest can't be changed or reopened."</p>
+        if contest.stage is :throwing { <p class="alert warning">"The hour isn't over yet."</p> }
+        if outcome.unmeasured > 0 {
+          <p class="alert warning">
+            "{outcome.unmeasured.with_noun("bowl hasn't", "bowls haven't")} been measured, and won't count."
+          </p>
+        }
+        if not outcome.corrections.is_empty() { <Corrections lines={outcome.corrections}/> }
+      </div>
       <footer>
-        <button type="button" on.click={on.close()}>"Not yet"</button>
+        <button type="button" autofocus on.click={on.close()}>"Not yet"</button>
         <button class="primary">"Close it"</button>
       </footer>
     </form>
   </dialog.AlertDialog>
+}
+
+view Corrections(lines: [Correction]) {
+  <h3>
+    "{lines.size.with_noun("bowl has had its", "bowls have had their")} size corrected or cleared"
+  </h3>
+  <ul class="list">
+    for line in lines key "{line.potter_id}/{line.number}" {
+      <li>
+        <div>
+          <b>"{line.potter}, bowl {line.number}"</b>
+          <small>"first {describe(line.first)}, now {describe(line.present)}"</small>
+        </div>
+      </li>
+    }
+  </ul>
+}
+
+fn describe(signed: SignedSize) -> Text {
+  size = signed.size else return "cleared by {signed.measurer}"
+  "{size.height} × {size.width} by {signed.measurer}"
 }
