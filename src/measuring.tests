@@ -1,12 +1,13 @@
 import calls { Edit, Seen }
 import test_tabs { BrowserTab, css }
 import server/scenarios { becomes_true, wait }
-import ../share/bowl { Measurement, Slot }
-import ./account { joined }
+import ../share/bowl { Measurement, Millimeters, Slot }
+import ./account { joined, signed_in }
 import ./boards
 import ./bowls
 import ./earlier_data { inherited }
 import ./main { play }
+import ./people { invited }
 import ./studio { Studio, size, throwing }
 import ./potters
 
@@ -126,6 +127,39 @@ test "a member corrects a size, and then clears it" with test_tabs {
     tab.click("Correct bowl 1 for ann")
     tab.click("Clear size")
     expect first_size(studio) is none and not tab.is_visible("Save")
+  })
+}
+
+test "an account adds ten lines to a bowl's log, and then has to ask another member"
+    with test_tabs {
+  play(() => {
+    studio = throwing()
+    for number in 1..=2 {
+      studio.ann.send(Server.bowls.count(studio.anns_slot(number)))
+    }
+
+    (measurer, id, last) = (signed_in(each("bo", "meg")), studio.anns(1), some(size(78, 140)))
+    for height in 70..=77 {
+      change = Edit.of(first_size(studio), some(size(Millimeters(height), 140)))
+      _ = measurer.send(Server.bowls.measure(id, change))
+    }
+
+    measurer.send(Server.bowls.clear(id, Seen.of(size(77, 140))))
+    _ = measurer.send(Server.bowls.measure(id, Edit.of(none, last)))
+    expect measurer.send(Server.bowls.measure(id, Edit.of(last, last))) == last
+
+    tab = measurer.open_tab(studio.address())
+    tab.click("Correct bowl 1 for ann")
+    tab.type("Height (mm)", "79")
+    tab.click(each("Save", "Clear size"))
+    expect studio.ann.send(Server.potters.scorecard(studio.id, studio.ann_id)).log.size == 10
+    expect tab.is_visible(
+      "You've entered or cleared this bowl's size as often as one person may. Ask another member."
+    )
+
+    expect measurer.send(Server.bowls.measure(studio.anns(2), Edit.of(none, last))) == last
+    _ = invited("cy").0.send(Server.bowls.measure(id, Edit.of(last, some(size(79, 140)))))
+    expect first_size(studio) == size(79, 140)
   })
 }
 
