@@ -62,6 +62,14 @@ pub fn readings_are_signed_and_kept(
   })
 }
 
+// A longer log that's already saved is left alone, and others can still add to it.
+pub fn nobody_adds_an_eleventh_reading(before: State, after: State, user_id: Str) -> Bool {
+  after.bowls.all_changes(before.bowls, (_, was, bowl) => {
+    (earlier, readings) = (was?.readings else [], bowl?.readings else [])
+    readings.size <= earlier.size or readings.count(it => it.measurer_id == user_id) <= 10
+  })
+}
+
 pub fn bowls_keep_their_counter(before: State, after: State, user_id: Str) -> Bool {
   after.bowls.all_changes(before.bowls, (_, was, changed) => {
     bowl = changed else return true

@@ -178,6 +178,10 @@ pub State is saved_state.Stored {
     kept_signed = tx.keeps_rule("every measurement is signed, timed and never erased", are_signed)
     proved require kept_signed
 
+    are_few = rules.nobody_adds_an_eleventh_reading(before, after, tx.user_id)
+    kept_few = tx.keeps_rule("an account adds at most ten lines to a bowl's log", are_few)
+    proved require kept_few
+
     is_final = rules.closed_contests_are_untouched(before, after)
     kept_final = tx.keeps_rule("nothing in a closed contest changes", is_final)
     proved require kept_final

@@ -292,6 +292,17 @@ test "every measurement is signed, timed and never erased" {
   expect broken_by("meg", db => db.bowls.put(key, mistimed)) == rule
 }
 
+test "an account adds at most ten lines to a bowl's log" {
+  key: BowlKey = ("throwing", "ann", 1)
+  (had, first, user_id) = (each(9, 10, 12), each("bo", "meg"), each("bo", "meg"))
+  measurers: List<Str> = List.filled(had, first)
+  var before = sample()
+  before.bowls.put(key, measured_by(measurers))
+  is_fair = had == 9 or user_id != first
+  expect broken_in(before, user_id, db => db.bowls.put(key, measured_by(measurers + [user_id])))
+    == if is_fair { none } else { some("an account adds at most ten lines to a bowl's log") }
+}
+
 test "nothing in a closed contest changes" {
   rule = "nothing in a closed contest changes"
   expect broken_by("meg", db => db.contests.put("closed", started(noon - 5m))) == rule
