@@ -2,7 +2,6 @@
 
 ## Open questions
 - **May a real bowl be taken back?** The app can't tell it from a slip, and keeps no record of it. So a potter can drop an unmeasured bowl and throw an eleventh. The alternative is to allow it only for a minute or so.
-- **Should a bowl's corrections be limited?** They aren't, since a rival could use up a limit and leave a wrong size. But each one saves all the earlier ones again, so a member's script that sent 10,000 in a minute made the server write 4 GB. The alternative is a limit for each measurer.
 - **What if the machine's clock is set during the hour?** The hour gets that much longer or shorter, and if that ends it, it's over for good. The alternative is to let a manager adjust it.
 - **Does a potter who has been disabled stay in a contest?** Yes. They can still win, and the sizes that they entered still count. The alternative is a way to disqualify someone.
 - **Does the hour cover measuring too?** We assume not. Bowls are counted during the hour, and can be measured until the manager closes the contest. A bowl that nobody counted in time can't be added later, even by a manager.
@@ -29,6 +28,7 @@
 15. Once someone has been invited or let in, only a manager or an admin changes their name.
 16. No change gives one member a name that another member has. Here a member is anyone who has been invited or let in, even if they're disabled.
 17. The manager who closes a contest has been shown every bowl whose size was corrected or cleared.
+18. No account, not even a manager's, adds a line to a bowl's log once it has ten there. Sizes and clearings both count.
 
 ## Other rules
 Who may do what:
@@ -51,5 +51,6 @@ Contests and bowls:
 - If someone else has changed which bowl is last while a page is open, its next press on Take back is stopped, and says so.
 - A height or a width is a whole number of millimeters, from 1 to 999.
 - Any member but the potter can correct or clear a measurement. The latest one counts, so unlike a new bowl, a correction can worsen a score.
+- An eleventh line is refused, and the refusal says to ask another member. Sending the size that a bowl already has still succeeds, and adds no line. A longer log that's already saved stays whole.
 - The closing dialog lists every bowl whose size was ever corrected or cleared, even if it's back as it was, by potter's name and then number. Each line has the first size and the present one, or "cleared", and who entered each. With no such bowl, there's no list. If the list or the standings change while the dialog is open, the next press on Close it is stopped.
 - Of several equally tight sets, the one with the lowest-numbered bowls is chosen. They're compared from the lowest up, so 1, 6, 7, 8 is chosen over 2, 3, 4, 5.

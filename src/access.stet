@@ -213,6 +213,17 @@ pub fn bowl_to_measure(db: State, user: User, id: BowlId, now: Moment) -> Bowl {
   saved_bowl(db, id)
 }
 
+const max_readings_each = 10
+
+// The limit is for each account, so that a rival can't use it up and leave a wrong size.
+pub fn check_may_add_reading(user: User, saved: Bowl) {
+  if saved.readings.count(it => it.measurer_id == user.id) >= max_readings_each {
+    fail calls.forbidden(
+      "You've entered or cleared this bowl's size as often as one person may. Ask another member."
+    )
+  }
+}
+
 fn saved_bowl(db: State, id: BowlId) -> Bowl {
   if db.bowls.get(id.key()) is some(saved) and saved.serial == id.serial { return saved }
   fail calls.not_found("There's no such bowl. It may have been taken back.")

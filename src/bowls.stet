@@ -63,7 +63,11 @@ export mutation measure(
   change: Edit<Measurement?>,
 ) -> Measurement? {
   claim if may_measure(old db, user, id) and change.over(size_of(old db, id)) returns some(typed) {
-    succeeds and result == typed
+    if lines_by(old db, user, id) < 10 or size_of(old db, id) == typed {
+      succeeds and result == typed
+    } else {
+      fails
+    }
   }
 
   claim if succeeds { is_there(old db, id) and size_of(db, id) == result }
@@ -72,6 +76,7 @@ export mutation measure(
   var saved = access.bowl_to_measure(db, user, id, tx.now)
   size = change.over(saved.size()) else fail calls.invalid("Enter the bowl's height and width.")
   if saved.size() != size {
+    access.check_may_add_reading(user, saved)
     saved.readings.push(Reading { size, measurer_id: user.id, at: tx.now })
     db.bowls.put(id.key(), saved)
   }
@@ -92,6 +97,7 @@ export mutation clear(
 
   var saved = access.bowl_to_measure(db, user, id, tx.now)
   seen.check_unchanged(saved.size() else return)
+  access.check_may_add_reading(user, saved)
   saved.readings.push(Reading { size: none, measurer_id: user.id, at: tx.now })
   db.bowls.put(id.key(), saved)
 }
@@ -128,4 +134,8 @@ spec fn is_there(db: State, id: BowlId) -> Bool {
 
 spec fn size_of(db: State, id: BowlId) -> Measurement? {
   (try db.bowls.row(id.key())).readings.last()?.size
+}
+
+spec fn lines_by(db: State, user: User, id: BowlId) -> Int {
+  (db.bowls.row(id.key())?.readings else []).count(it => it.measurer_id == user.id)
 }

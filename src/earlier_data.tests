@@ -1,5 +1,5 @@
 // Earlier releases saved rows that today's rules would refuse, and those have to go on working.
-import calls { Edit }
+import calls { Edit, Seen }
 import server/members
 import server/rules { no_caller }
 import server/saved_state { Tx }
@@ -104,11 +104,20 @@ test "a competing manager, a shared name and a long log are all kept, and the co
         .send(Server.bowls.measure(studio.bowl_in(slot), Edit.of(none, some(size(70, 140)))))
     }
 
+    (id, last) = (studio.anns(1), size(81, 140))
+    correcting = Server.bowls.measure(id, Edit.of(some(last), some(size(82, 140))))
+    expect studio.bo.post_call(correcting).contains("Ask another member.")
+    expect studio.bo.post_call(Server.bowls.clear(id, Seen.of(last)))
+      .contains("Ask another member.")
+    anns_card = Server.potters.scorecard(studio.id, studio.ann_id)
+    expect studio.bo.send(anns_card).log.size == 12
+    _ = studio.meg.send(correcting)
+    expect studio.bo.send(anns_card).log.size == 13
+
     studio.close()
     megs = studio.bo.send(Server.potters.scorecard(studio.id, studio.meg_id))
     expect megs.standing.placing?.place == 1
     expect megs.log.map(it => it.measurer) == ["cy", "cy", "cy", "cy"]
-    expect studio.bo.send(Server.potters.scorecard(studio.id, studio.ann_id)).log.size == 12
   })
 }
 

@@ -28,6 +28,7 @@ type Deed =
   | take_back
   | measure(Number, Wobble, Wobble)
   | clear(Number)
+  | dither(Number)  // measures and clears it, several times over
   | close
   | dawdle
 
@@ -41,6 +42,10 @@ data Note { size: Measurement?, measurer: Person, at: Moment }
 data Pot { counter: Person, notes: List<Note> = [] }
 
 fn Pot.size(self) -> Measurement? { @notes.last()?.size }
+
+fn Pot.accepts(self, measurer: Person, measured: Measurement?) -> Bool {
+  @size() == measured or @notes.count(note => note.measurer == measurer) < 10
+}
 
 // Everyone who has entered has a shelf.
 data Model { shelves: Map<Person, List<Pot>> = Map(), minutes: Int = 0, is_closed: Bool = false }
@@ -57,9 +62,13 @@ fn Model.allows(self, actor: Person, potter: Person, deed: Deed) -> Bool {
       and shelf.last() is some(pot)
       and pot.notes.is_empty()
       and (actor == potter or actor == pot.counter)
-    :measure(number, _, _) | :clear(number) => actor != potter and number <= shelf.size
+    :measure(number, taller, wider) => actor != potter
+      and shelf.get(number - 1) is some(pot)
+      and pot.accepts(actor, wobbly(taller, wider))
+    :clear(number) =>
+      actor != potter and shelf.get(number - 1) is some(pot) and pot.accepts(actor, none)
     :close => actor == :meg
-    :dawdle => true
+    :dawdle | :dither(_) => true
   }
 }
 
@@ -74,6 +83,7 @@ fn Model.apply(edit self, step: Step) {
     :clear(number) => @note(step, number, none)
     :close => @is_closed = true
     :dawdle => @minutes += 25
+    :dither(_) => panic("that's taken a step at a time")
   }
 }
 
@@ -139,6 +149,15 @@ fn Game.take_step(edit self, step: Step) {
     return
   }
 
+  if step.deed is :dither(number) {
+    for _ in 0..6 {
+      @take_step(Step { ..step, deed: :measure(number, 0, 0) })
+      @take_step(Step { ..step, deed: :clear(number) })
+    }
+
+    return
+  }
+
   is_allowed = @models[Int(step.round)].allows(step.actor, step.potter, step.deed)
 
   // A broken rule would be a 500, which is neither of these.
@@ -174,7 +193,7 @@ fn Game.status_of(self, step: Step) -> Int {
 
       client.post_call(Server.closing.close(contest_id, Seen.of(outcome)))
     }
-    :dawdle => panic("waiting isn't a call")
+    :dawdle | :dither(_) => panic("that isn't one call")
   }
 
   reply.status()
