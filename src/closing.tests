@@ -4,6 +4,7 @@ import test_tabs { css }
 import server/scenarios { becomes_true, kill, start, wait }
 import ./bowls
 import ./contests
+import ./corrections { SignedSize }
 import ./entries
 import ./main { play }
 import ./studio { planned, size, spring, throwing, thrown }
@@ -72,6 +73,26 @@ test "of a closing and a measurement that race, just one gets through" {
     }))
 
     expect replies.count(reply => reply.status() == 200) == 1
+  })
+}
+
+test "closing has room for 150 potters who have the longest names, and every bowl corrected" {
+  play(() => {
+    (studio, name) = (throwing(), "🏺".repeat(100))
+    signed = SignedSize { size: size(70, 140), measurer: name }
+    line = Correction {
+      potter_id: studio.ann_id,
+      potter: name,
+      number: 1,
+      first: signed,
+      present: signed,
+    }
+
+    seen = Outcome { standings: [], unmeasured: 0, corrections: List.filled(1500, line) }
+
+    // This contest has no such list, but that can't be found until all of it has been read.
+    expect studio.meg.send(Server.closing.close(studio.id, Seen.of(seen))) fails e
+      and e.code == "changed_elsewhere"
   })
 }
 

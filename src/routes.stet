@@ -26,7 +26,10 @@ pub fn add(edit router: backend.Router) {
   account.add_routes(edit router)
   boards.add_routes(edit router)
   bowls.add_routes(edit router)
-  closing.add_routes(edit router)
+
+  // Closing sends back every correction, which can make it 16 times the size of the standings.
+  router.with(http.Options { max_body: 32_000_000 }, group => closing.add_routes(edit group))
+
   contests.add_routes(edit router)
   entries.add_routes(edit router)
   people.add_routes(edit router)
