@@ -1,14 +1,8 @@
 # Notes
 
 ## Open questions
-- **May a real bowl be taken back?** The app can't tell it from a slip, and keeps no record of it. So a potter can drop an unmeasured bowl and throw an eleventh. The alternative is to allow it only for a minute or so.
-- **What if the machine's clock is set during the hour?** The hour gets that much longer or shorter, and if that ends it, it's over for good. The alternative is to let a manager adjust it.
-- **Does a potter who has been disabled stay in a contest?** Yes. They can still win, and the sizes that they entered still count. The alternative is a way to disqualify someone.
-- **Does the hour cover measuring too?** We assume not. Bowls are counted during the hour, and can be measured until the manager closes the contest. A bowl that nobody counted in time can't be added later, even by a manager.
-- **How is a tie broken?** It isn't. Equal scores share a place, and the next place is skipped: 1, 1, 3.
-- **May a contest be closed early, or with bowls unmeasured?** Yes, once it has started, after a warning.
-- **Who is "everyone"?** Every member of the studio, and not the public.
 - **May an admin send someone back to wait?** We assume not, since they could then rename themselves, with their bowls still in the results. So the role of waiting can't be given, which the page never offered. The alternative is to save who has ever been let in.
+- **May a manager whose entry was already saved be made an admin, or the reverse?** We assume not until that contest is closed, like any other potter. They can still be made a member. The alternative is to allow it, since they're a referee already.
 
 ## Rules that always hold
 1. Nobody enters, changes or clears a measurement of their own bowl. That goes for managers too.
@@ -32,7 +26,7 @@
 
 ## Other rules
 Who may do what:
-- A **visitor** can sign in or create an account.
+- A **visitor** can sign in or create an account. The "everyone" who sees the sets is every member of the studio, and not the public.
 - Someone **waiting** has an account, and waits for a manager to let them in. That keeps a potter from making a second account to measure their own bowls.
 - A **member** sees every contest, bowl and measurement. They enter contests, count bowls for any potter (whose hands may be full of clay), and measure other people's bowls, whether or not they compete.
 - A **manager** is a referee, who counts and measures bowls but can't enter. They also run contests, let people in, invite and disable members, and see email addresses. An entry of theirs that's already saved works like anyone's.
@@ -44,13 +38,18 @@ Who may do what:
 - A new name, for a person or a contest, is refused if none of it shows, or if it has a character that sets the direction of the text after it.
 
 Contests and bowls:
-- A contest's day is only a notice. The hour begins when a manager starts the clock, and goes by the server's time.
+- A contest's day is only a notice. The hour begins when a manager starts the clock, and goes by the server's time. If the machine's clock is set during the hour, the hour gets that much longer or shorter, and if that ends it, it's over for good.
+- The hour doesn't cover measuring, which goes on until the contest is closed. A bowl that nobody counted in time can't be added later, even by a manager.
+- A contest that has started can be closed early, or with bowls unmeasured, after a warning.
+- A potter who has been disabled stays in a contest. They can still win, and the sizes that they entered still count.
 - Running contests are listed first, then planned ones, then closed ones, each with the latest day first.
 - A contest that isn't closed can be deleted while it has no bowls.
 - A potter's bowls are numbered in the order that they're counted. Only the last can be taken back, if it has never been measured, and only by its potter or whoever counted it. The next bowl then gets its number, but a size or a take-back that was meant for the old one is refused.
+- A real bowl can be taken back just as a slip can, and no record of it is kept. A potter could just as well leave it uncounted.
 - If someone else has changed which bowl is last while a page is open, its next press on Take back is stopped, and says so.
 - A height or a width is a whole number of millimeters, from 1 to 999.
 - Any member but the potter can correct or clear a measurement. The latest one counts, so unlike a new bowl, a correction can worsen a score.
-- An eleventh line is refused, and the refusal says to ask another member. Sending the size that a bowl already has still succeeds, and adds no line. A longer log that's already saved stays whole.
+- An account's eleventh line in a bowl's log is refused, and the refusal says to ask another member. Sending the size that a bowl already has still succeeds, and adds no line. A longer log that's already saved stays whole.
 - The closing dialog lists every bowl whose size was ever corrected or cleared, even if it's back as it was, by potter's name and then number. Each line has the first size and the present one, or "cleared", and who entered each. With no such bowl, there's no list. If the list or the standings change while the dialog is open, the next press on Close it is stopped.
+- A tie isn't broken. Equal scores share a place, and the next place is skipped: 1, 1, 3.
 - Of several equally tight sets, the one with the lowest-numbered bowls is chosen. They're compared from the lowest up, so 1, 6, 7, 8 is chosen over 2, 3, 4, 5.

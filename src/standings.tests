@@ -99,6 +99,18 @@ test "those who tie, and the unranked, are in order of name, whatever its case o
   })
 }
 
+test "a disabled potter can still win, and the sizes that they entered still count" {
+  play(() => {
+    studio = thrown()
+    _ = studio.bo.send(Server.bowls.measure(studio.anns(6), Edit.of(none, some(size(72, 145)))))
+    studio.meg.send(Server.people.set_disabled(studio.bo_id, true))
+    studio.close()
+    listed = studio.ann.send(Server.standings.list(studio.id))
+    expect listed.map(it => it.name) == ["bo", "ann"]
+    expect listed.map(it => it.placing?.set.score()) == [7, 8]
+  })
+}
+
 test "with no bowls, nobody is ranked" with test_tabs {
   play(() => {
     expect watch(throwing())
