@@ -1,6 +1,11 @@
 # Matching Bowls Throwdown
 
-A web app for a community studio's pottery contests. Members have an hour to throw up to ten bowls, and measure each other's. The app finds each potter's tightest four, by height range plus width range, ranks the potters, and draws every chosen set to scale. Each screen follows along as bowls are measured, until the manager closes the contest. NOTES.md has the rules.
+A web app for a community studio's pottery contests. Members have an hour to throw up to ten bowls, and measure each other's. The app finds each potter's tightest four, by height range plus width range, ranks the potters, and draws every chosen set to scale. Each screen follows along as bowls are measured, until the manager closes the contest. Managers and admins are referees, and don't compete. NOTES.md has the rules.
+
+## Limits
+- **The app knows only of counted bowls.** A potter can leave one uncounted, or take it back before it's measured, and throw another.
+- **It can't tell that two accounts are one person's.** Keeping each person to one is up to the managers.
+- **Spotting names that merely look alike is the manager's job.** The app only refuses those that differ in case, spaces or characters that don't show, so it accepts "Arnie" beside "Amie".
 
 ## Starting it
 It's written in Stet, and its tests and `stet run --watch` need Node 22.15 or later. The tests in src/fitting.tests need Chromium too, or else `--skip-without-chromium`.
@@ -19,17 +24,23 @@ Start reading at src/state.stet and src/rules.stet, for the data and its rules. 
 The proofs trust Stet's store and its accounts, and cover calls that return without a panic. They end at the server's replies, so none covers the page.
 
 **Every change that the server can make** keeps these rules (src/state.stet), which are also checked before it's saved:
-- No account enters, changes, clears or removes a measurement of its own bowls. Keeping each person to one account is up to the managers, and nothing keeps a manager to one.
-- Each measurement is saved with the account that entered it and the server's time, and is never altered or erased.
+- No account enters, changes, clears or removes a measurement of its own bowls.
+- Each measurement is saved with the account that entered it and the server's time, and is never altered or erased. An account that has ten lines in a bowl's log adds no more.
 - A potter's bowls in a contest are numbered from 1 with no gap, to ten at most. They're only added or taken back after the clock starts and before its hour ends, and only for someone who has entered.
 - A bowl is saved with the account that counted it, which never changes. Only that account or its potter can take it back.
 - A contest's clock starts once. The end of its hour is never saved early, and once it's saved it's final, whatever the machine's clock says later. Saving it as the hour ends is only tested.
 - Apart from that, only a manager or an admin changes a contest. A closed contest's details, entries and bowls never change.
-- Members enter and withdraw only themselves, and only until the hour ends. A potter who has bowls can't withdraw. Deleting a contest removes its entries, and can't be done once it has a bowl.
-- Someone who hasn't been let in changes no contest, entry or bowl, and only a manager or an admin sets another person's name.
-- Every new name of a person or a contest has passed the check for hidden characters. Which characters that finds is only tested.
+- Members enter and withdraw only themselves, and only until the hour ends. No manager or admin gets a new entry. A potter who has bowls can't withdraw. Deleting a contest removes its entries, and can't be done once it has a bowl.
+- Someone who hasn't been let in changes no contest, entry or bowl.
+- Only a manager or an admin sets another person's name, or changes that of anyone who has been invited or let in.
+- No such person is invited with or renamed to a name that another of them has. Which names count as the same is only tested.
+- Every new name of a person or a contest has passed the check for hidden characters. Which characters that finds is only tested. For a new account's first name, this rule and the one above are checked on every call.
 
 These start from the data that a release finds. In that data, only the numbering, and that each bowl has its entry and each entry its contest, are checked as it starts. The hour goes by the machine's clock, so setting that during the hour makes it longer or shorter.
+
+**Every role is given by one function** (src/people.stet), apart from that of an admin who is added by ADMIN_EMAIL:
+- It makes nobody a manager or an admin while they're entered in a contest that isn't closed. That's also checked on every change.
+- It lets nobody in under a name that a member has, and sends nobody back to wait.
 
 **Whatever is saved, the standings that are sent** are right (src/standings.stet and src/promises.stet):
 - Everyone who has entered is listed once, under their own name, and nobody else is.
@@ -42,29 +53,32 @@ These start from the data that a release finds. In that data, only the numbering
 **The other replies agree with the saved bowls:**
 - The list of contests has each one once, and its leaders are just those in first place.
 - A scorecard has the asked-for potter's row of the standings.
-- The manager's preview has the standings, and closing only goes through if those that they saw are still right. It changes no bowl or entry.
+- The manager's preview has the standings. It also lists just the bowls whose size was ever corrected or cleared, each with its first size, its present one, and who entered each.
+- Closing only goes through if the standings and the list that the page sends back are still right. It changes no bowl or entry. That the dialog shows them is only tested.
 - There's a board for everyone who has entered, with all their bowls in order, each at its latest size.
 
 **Counting and measuring do what was asked** (src/bowls.stet):
 - During the hour of a contest that isn't closed, any member can count an entrant's next bowl, up to the tenth.
-- Until it's closed, any member but the potter can measure a bowl, unless its size has changed since they looked. It then has the size that they sent.
+- Until it's closed, any member but the potter can measure a bowl, unless its size has changed since they looked, or it would be their eleventh line in its log. It then has the size that they sent.
 - A cleared bowl has no size, and one that's taken back is gone. None of these four calls changes another bowl.
 - Measuring, clearing or taking back only reaches the bowl whose serial was sent, and not a later one with its number. That each bowl gets a new serial and keeps it is only tested.
 
 **Someone who hasn't been let in learns nothing from a call about contests** (src/newcomers.stet). Each is refused in just the same way, whatever is saved. Seeing or changing their own name depends on no other row. This covers the calls that are listed in that file, which are all of today's about contests apart from planning one, since Stet refuses that before our code runs. It says nothing about timing, or about the signal that tells an open page that something has changed.
 
 ## What's only tested
-src/model.tests plays generated steps against the real server and a plain model, in two contests at once. The other tests are mostly fixed scenes.
+src/model.tests plays generated steps against the real server and a plain model, in two contests at once. src/roster.tests makes generated changes to the accounts, and looks for a shared name or a competing referee after each. The other tests are mostly fixed scenes.
 - That each route reaches its function with the right user, that members get an answer to their queries, and that the other allowed changes go through.
 - That changes survive lost replies, races, restarts and a failing disk.
-- A scorecard's log, the counts of potters and of unmeasured bowls, the time left, which buttons are offered, and the order of contests and of names.
+- A scorecard's log, the counts of potters and of unmeasured bowls, the time left, which buttons are offered, and the order of contests, of names and of corrected bowls.
 - That a size which has changed can't be replaced or cleared from a screen that's behind.
-- That a contest can't be closed before it starts or by any other call, and who may let people in or give out roles.
+- That a contest can't be closed before it starts or by any other call, and who may let people in, give out roles or rename whom.
+- That creating an account doesn't tell anyone whether a name is taken.
+- That a manager's entry, a shared name or a longer log that an earlier release saved goes on working (src/earlier_data.tests).
 - That visitors see no contest, that newcomers are refused planning and any route that's added later, and that only managers and admins see email addresses. No table is private to an owner, since every member may see every bowl.
 - Everything on the page, including its figures and drawings. An outline has the bowl's true height and width, but its curve is the same for every bowl.
 
 ## Stet's parts
-The page uses the starter's look, data_table, dialog, menus, tabs, toasts, avatar and icons. The standings are a list of drawings in one fixed order, so they aren't a data_table. It leaves out zoomable, since a scorecard already shows a set large; tooltips, since most people will be on a phone and each figure is printed; and combobox and shortcuts, since measuring is one tap, two numbers and Enter.
+The page uses the starter's look, data_table, dialog, menus, tabs, toasts, avatar and icons. The standings are a list of drawings in one fixed order, so they aren't a data_table. Nor are the closing dialog's corrections, which are short sentences in one fixed order. It leaves out zoomable, since a scorecard already shows a set large; tooltips, since most people will be on a phone and each figure is printed; and combobox and shortcuts, since measuring is one tap, two numbers and Enter.
 
 ## Putting it online
 Stet's pages are experimental, and `stet doc KNOWN.pages` lists their known bugs.
