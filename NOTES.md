@@ -1,8 +1,7 @@
 # Notes
 
 ## Open questions
-- **May an admin send someone back to wait?** We assume not, since they could then rename themselves, with their bowls still in the results. So the role of waiting can't be given, which the page never offered. The alternative is to save who has ever been let in.
-- **May a manager whose entry was already saved be made an admin, or the reverse?** We assume not until that contest is closed, like any other potter. They can still be made a member. The alternative is to allow it, since they're a referee already.
+- **May a referee decide a challenge that they made themselves?** A potter with no bowls can challenge, withdraw, and then be made a manager. We assume that they may, since they're then a referee as the ticket defines one, and the scorecard names them twice. The alternative is to leave that challenge to another referee.
 
 ## Rules that always hold
 1. Nobody enters, changes or clears a measurement of their own bowl. That goes for managers too.
@@ -22,15 +21,22 @@
 15. Once someone has been invited or let in, only a manager or an admin changes their name.
 16. No change gives one member a name that another member has. Here a member is anyone who has been invited or let in, even if they're disabled.
 17. The manager who closes a contest has been shown every bowl whose size was corrected or cleared.
-18. No account, not even a manager's, adds a line to a bowl's log once it has ten there. Sizes and clearings both count.
+18. No account, not even a manager's, adds a line to a bowl's log once it has ten there. Sizes, clearings and rulings all count.
+19. Only a referee rules on a bowl or decides a challenge, so its potter never does. A contest's referees are the managers and admins who aren't entered in it.
+20. Only another ruling changes a ruled size, whatever becomes of the first referee's role.
+21. While a challenge is open, its bowl keeps its size.
+22. A challenge is never taken back, and its outcome never changes.
+23. No contest is closed with a challenge open.
+24. No potter has more than two challenges in a contest that are open, lost or dismissed.
 
 ## Other rules
 Who may do what:
 - A **visitor** can sign in or create an account. The "everyone" who sees the sets is every member of the studio, and not the public.
 - Someone **waiting** has an account, and waits for a manager to let them in. That keeps a potter from making a second account to measure their own bowls.
 - A **member** sees every contest, bowl and measurement. They enter contests, count bowls for any potter (whose hands may be full of clay), and measure other people's bowls, whether or not they compete.
-- A **manager** is a referee, who counts and measures bowls but can't enter. They also run contests, let people in, invite and disable members, and see email addresses. An entry of theirs that's already saved works like anyone's.
-- An **admin** also gives out roles. They can't make someone a manager or an admin while that person is entered in a contest that isn't closed, and the refusal names the contest.
+- A **manager** counts and measures bowls, but can't enter. They also run contests, let people in, invite and disable members, and see email addresses. An entry of theirs that's already saved works like anyone's, so in that contest they can challenge, and aren't a referee.
+- An **admin** also gives out roles. They can't make someone a manager or an admin while that person is entered in a contest that isn't closed, and the refusal names the contest. That goes for a manager or an admin whose entry was already saved too, who can still be made a member.
+- Nobody is sent back to wait, since they could then rename themselves. So the role of waiting can't be given.
 - Someone who is waiting can change their own name, and so can a manager or an admin. Under People, those two can rename anyone whom they may disable. The new name shows everywhere, even in closed contests.
 - Two names are the same if they differ only in case, spaces or characters that don't show. Inviting, letting in or renaming is refused, with the reason, if it would give a name to a second member. A name that's already shared stays until it's changed to a different one.
 - Someone who is waiting may have any legible name. It reserves nothing, and they aren't told whether it's taken. Withdrawing an invitation frees its name.
@@ -48,8 +54,23 @@ Contests and bowls:
 - A real bowl can be taken back just as a slip can, and no record of it is kept. A potter could just as well leave it uncounted.
 - If someone else has changed which bowl is last while a page is open, its next press on Take back is stopped, and says so.
 - A height or a width is a whole number of millimeters, from 1 to 999.
-- Any member but the potter can correct or clear a measurement. The latest one counts, so unlike a new bowl, a correction can worsen a score.
-- An account's eleventh line in a bowl's log is refused, and the refusal says to ask another member. Sending the size that a bowl already has still succeeds, and adds no line. A longer log that's already saved stays whole.
-- The closing dialog lists every bowl whose size was ever corrected or cleared, even if it's back as it was, by potter's name and then number. Each line has the first size and the present one, or "cleared", and who entered each. With no such bowl, there's no list. If the list or the standings change while the dialog is open, the next press on Close it is stopped.
+- Any member but the potter can correct or clear a measurement, unless the bowl has an open challenge or a ruling. The latest one counts, so unlike a new bowl, a correction can worsen a score.
+- An account's eleventh line in a bowl's log is refused, and the refusal says to ask another member, or for a ruling, another referee. Sending the size that a bowl already has in the ordinary way still succeeds, and adds no line, even if the bowl is challenged or ruled. A longer log that's already saved stays whole.
+- The closing dialog lists every bowl whose size was ever corrected or cleared, even if it's back as it was, by potter's name and then number. Each line has the first size and the present one, or "cleared", and who entered each. A ruling that changes a size is a correction, and one that agrees isn't. If a listed bowl has a ruling, its line gives the latest, as "ruled by Meg". With no such bowl, there's no list. If the list or the standings change while the dialog is open, the next press on Close it is stopped.
 - A tie isn't broken. Equal scores share a place, and the next place is skipped: 1, 1, 3.
 - Of several equally tight sets, the one with the lowest-numbered bowls is chosen. They're compared from the lowest up, so 1, 6, 7, 8 is chosen over 2, 3, 4, 5.
+- On a 390 × 800 phone during the hour, a contest with no brief shows its first row of bowls without scrolling, to a manager and to a potter.
+
+Challenges and rulings:
+- Until closing, a potter may challenge any bowl in their contest, their own too, that has a size, no ruling and no open challenge. A challenge gives no figures, and the bowl counts at its size meanwhile.
+- Each potter has two challenges in a contest, and sees how many are left until it's closed. One that's upheld is given back. Withdrawing ends none, and entering again gives none back.
+- Until closing, a referee may rule on any bowl that has a size, challenged or not, in a form that starts empty. Their ordinary measuring isn't a ruling.
+- A ruling is a marked line in the log, even when it agrees. Repeating a bowl's present ruling adds no line, whichever referee does it.
+- A ruling ends the bowl's open challenge, which is upheld if the height or the width moves by 2 mm or more, and is otherwise lost.
+- A referee may instead dismiss a challenge. That spends it, adds no line, and leaves the bowl as it was before, so it can be corrected or challenged again.
+- A challenge, ruling or dismissal from a screen that's behind on that bowl is stopped, and costs nothing. That's so even if the bowl has changed and changed back.
+- Boards mark challenged bowls and ruled ones, and offer only what's allowed. So a referee who has ten lines in a bowl's log isn't offered a ruling, and To check says why.
+- A scorecard lists the challenges to that potter's bowls, oldest first: who, when, the size challenged, the outcome and who decided it.
+- The standings mark a set Verified when all four of its bowls have rulings. A ruling gives a bowl no preference in choosing the set.
+- Until closing, referees have a list, To check, from which they rule or dismiss. It has the open challenges, oldest first, and then the other bowls in first-place sets that have no ruling, by potter's name and then number.
+- The closing dialog names the bowls that have an open challenge. It also warns how many bowls in first-place sets have no ruling, challenged or not. That doesn't prevent closing, but if the number changes while the dialog is open, the next press is stopped.
