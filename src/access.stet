@@ -3,7 +3,7 @@
 import calls
 import server/backend { Staff, User }
 import server/members { Members }
-import ../share/bowl { BowlId, Slot }
+import ../share/bowl { BowlId, Mark, Slot, Version }
 import ../share/contest { Stage, max_bowls }
 import ./account
 import ./roles { Role }
@@ -216,8 +216,26 @@ pub fn bowl_to_measure(db: State, user: User, id: BowlId, now: Moment) -> Bowl {
 const max_readings_each = 10
 
 // The limit is for each account, so that a rival can't use it up and leave a wrong size.
+fn has_no_lines_left(user_id: Str, saved: Bowl) -> Bool {
+  saved.readings.count(it => it.measurer_id == user_id) >= max_readings_each
+}
+
+pub fn version(saved: Bowl) -> Version {
+  Version {
+    mark: if saved.is_ruled() { :ruled } else { :unmarked },
+    line_count: saved.readings.size,
+  }
+}
+
+pub table correction_refusal(mark: Mark) -> Str? {
+  :unmarked => none
+  :ruled    => "A referee has ruled on this bowl, so only another ruling can change its size."
+}
+
+// This is for a size or a clearing that isn't a ruling.
 pub fn check_may_add_reading(user: User, saved: Bowl) {
-  if saved.readings.count(it => it.measurer_id == user.id) >= max_readings_each {
+  refuse_if(correction_refusal(version(saved).mark))
+  if has_no_lines_left(user.id, saved) {
     fail calls.forbidden(
       "You've entered or cleared this bowl's size as often as one person may. Ask another member."
     )
@@ -228,6 +246,40 @@ fn saved_bowl(db: State, id: BowlId) -> Bowl {
   if db.bowls.get(id.key()) is some(saved) and saved.serial == id.serial { return saved }
   fail calls.not_found("There's no such bowl. It may have been taken back.")
 }
+
+// ## Rulings
+
+const not_a_referee = "Only a referee can do that: a manager or an admin who isn't in this contest."
+
+pub fn referee_refusal(db: State, member: Member, contest_id: Str, stage: Stage) -> Str? {
+  if stage is :closed { return it_is_closed }
+  if not member.is_manager or db.entries.has((contest_id, member.id)) { return not_a_referee }
+  none
+}
+
+// A manager may have been demoted since their request began, so this asks the accounts too.
+pub fn bowl_to_referee(db: State, accounts: Members, user: User, id: BowlId, now: Moment) -> Bowl {
+  referee = member(user)
+  stage = contest(db, referee, id.contest_id).stage(now)
+  refuse_if(referee_refusal(db, referee, id.contest_id, stage))
+  if not roles.is_at_least(accounts, user.id, :manager) { fail calls.forbidden(not_a_referee) }
+  bowl_to_measure(db, user, id, now)
+}
+
+// Why a referee can't add a ruling to this bowl's log.
+pub fn ruling_refusal(referee_id: Str, saved: Bowl) -> Str? {
+  if saved.size() is none {
+    return "That bowl has no size, so there's nothing to rule on."
+  }
+
+  if has_no_lines_left(referee_id, saved) {
+    return "You have as many lines in this bowl's log as one person may. Ask another referee."
+  }
+
+  none
+}
+
+pub fn check_may_add_ruling(user: User, saved: Bowl) { refuse_if(ruling_refusal(user.id, saved)) }
 
 fn refuse_if(refusal: Str?) {
   if refusal is some(reason) { fail calls.forbidden(reason) }

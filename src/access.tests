@@ -110,6 +110,7 @@ fn set_up_users(name: Str) -> Customer {
     staff_only: [
       "/_calls/people/*",
       "/_calls/closing/*",
+      "/_calls/rulings/*",
       "/_calls/contests/* except /_calls/contests/list /_calls/contests/overview",
     ],
     refused: [

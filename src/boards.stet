@@ -1,13 +1,19 @@
 // Each potter's ware board, which is where their bowls go as they come off the wheel.
 import extra/text_order
 import server/backend { Now, User }
-import ../share/bowl { BowlId, Measurement, Slot }
+import ../share/bowl { BowlId, Measurement, Slot, Version }
 import ../share/contest { Stage }
 import ./access { Member }
 import ./account
 import ./state { State }
 
-pub data BoardBowl { id: BowlId, size: Measurement? }
+pub data BoardBowl {
+  id: BowlId,
+  size: Measurement?,
+  version: Version,
+  may_measure: Bool,
+  may_rule: Bool,
+}
 
 // `to_count` and `to_take_back` are none unless the member may do that.
 pub data Board {
@@ -49,9 +55,17 @@ fn board_of(db: State, member: Member, stage: Stage, contest_id: Str, potter_id:
     every i in 0..bowls.size { bowls[i].0 == i + 1 }
   }
 
-  shown = bowls.map(((number, saved)) => BoardBowl {
-    id: BowlId { contest_id, potter_id, number, serial: saved.serial },
-    size: saved.size(),
+  may_measure = access.measure_refusal(member, stage, potter_id) is none
+  is_referee = access.referee_refusal(db, member, contest_id, stage) is none
+  shown = bowls.map(((number, saved)) => {
+    version = access.version(saved)
+    BoardBowl {
+      id: BowlId { contest_id, potter_id, number, serial: saved.serial },
+      size: saved.size(),
+      version,
+      may_measure: may_measure and access.correction_refusal(version.mark) is none,
+      may_rule: is_referee and access.ruling_refusal(member.id, saved) is none,
+    }
   })
 
   next = Slot { contest_id, potter_id, number: bowls.size + 1 }
@@ -64,7 +78,7 @@ fn board_of(db: State, member: Member, stage: Stage, contest_id: Str, potter_id:
     name: account.name_of(db, potter_id),
     is_own: potter_id == member.id,
     bowls: shown,
-    may_measure: access.measure_refusal(member, stage, potter_id) is none,
+    may_measure,
     to_count: if access.count_refusal(stage, next.number) is none { next } else { none },
     to_take_back: if may_take_back { shown.last()?.id } else { none },
   }

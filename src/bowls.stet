@@ -63,7 +63,8 @@ export mutation measure(
   change: Edit<Measurement?>,
 ) -> Measurement? {
   claim if may_measure(old db, user, id) and change.over(size_of(old db, id)) returns some(typed) {
-    if lines_by(old db, user, id) < 10 or size_of(old db, id) == typed {
+    if (lines_by(old db, user, id) < 10 and not is_held(old db, id))
+        or size_of(old db, id) == typed {
       succeeds and result == typed
     } else {
       fails
@@ -138,4 +139,8 @@ spec fn size_of(db: State, id: BowlId) -> Measurement? {
 
 spec fn lines_by(db: State, user: User, id: BowlId) -> Int {
   (db.bowls.row(id.key())?.readings else []).count(it => it.measurer_id == user.id)
+}
+
+spec fn is_held(db: State, id: BowlId) -> Bool {
+  db.bowls.row(id.key()) is some(saved) and saved.readings.last()?.is_ruling == true
 }

@@ -1,25 +1,13 @@
-import calls { Edit, Seen }
+import calls { Seen }
 import test_tabs { BrowserTab, css }
-import server/scenarios { TestClient, becomes_true, wait }
-import ../share/bowl { BowlId, Measurement, Slot }
+import server/scenarios { becomes_true, wait }
+import ../share/bowl { Slot }
 import ./bowls
 import ./main { play }
-import ./people { have_renamed, invited }
-import ./studio { Studio, size, throwing }
+import ./people { have_renamed }
+import ./studio { Studio, correct, measured_by_cy, size, throwing }
 
 with scenarios, test_tabs
-
-// Cy has measured Ann's four bowls, which score 4, and Bo's, which score 6.
-fn measured_by_cy() -> (Studio, TestClient) {
-  (studio, (cy, _)) = (throwing(), invited("cy"))
-  studio.throw(studio.ann_id, [(70, 140), (71, 141), (72, 140), (70, 142)], measurer: cy)
-  studio.throw(studio.bo_id, [(80, 150), (83, 150), (80, 153), (81, 151)], measurer: cy)
-  (studio, cy)
-}
-
-fn correct(member: TestClient, id: BowlId, was: Measurement, now: Measurement) {
-  _ = member.send(Server.bowls.measure(id, Edit.of(some(was), some(now))))
-}
 
 fn open_dialog(studio: Studio) -> BrowserTab {
   office = studio.meg.open_tab(studio.address())

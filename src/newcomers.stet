@@ -3,7 +3,7 @@
 import calls { CallError, Edit, Seen }
 import error
 import server/backend { Now, Tx, User }
-import ../share/bowl { BowlId, Measurement, Slot }
+import ../share/bowl { BowlId, Measurement, Slot, Version }
 import ../share/contest { Details, Stage }
 import ./account { UserName }
 import ./boards
@@ -12,6 +12,7 @@ import ./closing { Outcome }
 import ./contests
 import ./entries
 import ./potters
+import ./rulings
 import ./standings
 import ./state { State }
 
@@ -33,6 +34,7 @@ pub type Call =
   | take_back(seen: Seen<BowlId>)
   | measure(id: BowlId, change: Edit<Measurement?>)
   | clear(id: BowlId, seen: Seen<Measurement>)
+  | rule(id: BowlId, seen: Seen<Version>, size: Measurement)
 
 fn send(user: User, now: Now, edit db: State, edit tx: Tx, call: Call) {
   match call {
@@ -52,6 +54,7 @@ fn send(user: User, now: Now, edit db: State, edit tx: Tx, call: Call) {
     :take_back(seen) => bowls.take_back(user, edit db, edit tx, seen)
     :measure(id, change) => _ = bowls.measure(user, edit db, edit tx, id, change)
     :clear(id, seen) => bowls.clear(user, edit db, edit tx, id, seen)
+    :rule(id, seen, size) => rulings.rule(user, edit db, edit tx, id, seen, size)
   }
 }
 

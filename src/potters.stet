@@ -15,6 +15,7 @@ pub data LogLine {
   width: Int?,
   measurer: Text,
   at: Moment,
+  is_ruling: Bool,
   is_latest: Bool,
 }
 
@@ -58,6 +59,7 @@ fn log_of(db: State, number: Int, saved: Bowl) -> List<LogLine> {
       width: reading.size?.width,
       measurer: account.name_of(db, reading.measurer_id),
       at: reading.at,
+      is_ruling: reading.is_ruling,
       is_latest: i == saved.readings.size - 1,
     })
   }

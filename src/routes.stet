@@ -11,6 +11,7 @@ import ./entries
 import ./people
 import ./potters
 import ./reset
+import ./rulings
 import ./standings
 import ./state { database }
 
@@ -35,6 +36,7 @@ pub fn add(edit router: backend.Router) {
   people.add_routes(edit router)
   potters.add_routes(edit router)
   reset.add_routes(edit router)
+  rulings.add_routes(edit router)
   standings.add_routes(edit router)
   backend.add_sign_out(edit router, database)
   router.background(() => contests.keep_time())

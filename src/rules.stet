@@ -70,6 +70,28 @@ pub fn nobody_adds_an_eleventh_reading(before: State, after: State, user_id: Str
   })
 }
 
+pub fn only_referees_rule(before: State, after: State, user_id: Str, accounts: Members) -> Bool {
+  after.bowls.all_changes(before.bowls, ((contest_id, _, _), was, bowl) => {
+    (earlier, readings) = (was?.readings else [], bowl?.readings else [])
+    readings == earlier
+      or readings.last()?.is_ruling != true
+      or is_referee(before, accounts, contest_id, user_id)
+  })
+}
+
+fn is_referee(db: State, accounts: Members, contest_id: Str, user_id: Str) -> Bool {
+  rank_of(accounts, user_id) >= Role.manager.rank() and not db.entries.has((contest_id, user_id))
+}
+
+// Not even a referee can clear a ruled size.
+pub fn only_a_ruling_follows_a_ruling(before: State, after: State) -> Bool {
+  after.bowls.all_changes(before.bowls, (_, was, bowl) => {
+    (earlier, readings) = (was?.readings else [], bowl?.readings else [])
+    if readings == earlier or earlier.last()?.is_ruling != true { return true }
+    readings.last() is some(added) and added.is_ruling and added.size is not none
+  })
+}
+
 pub fn bowls_keep_their_counter(before: State, after: State, user_id: Str) -> Bool {
   after.bowls.all_changes(before.bowls, (_, was, changed) => {
     bowl = changed else return true

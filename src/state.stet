@@ -44,7 +44,7 @@ pub data Entry { entered_at: Moment }
 pub type BowlKey = (Text, Text, Int)
 
 // One person's word on a bowl's size. A reading with no size clears the one before it.
-pub data Reading { size: Measurement?, measurer_id: Text, at: Moment }
+pub data Reading { size: Measurement?, measurer_id: Text, at: Moment, is_ruling: Bool = false }
 
 pub data Bowl {
   serial: Text = "",  // This is empty if the bowl was counted before they had serials.
@@ -53,6 +53,9 @@ pub data Bowl {
 }
 
 pub fn Bowl.size(self) -> Measurement? { (try @readings.last()).size }
+
+// Only a ruling can follow a ruling.
+pub fn Bowl.is_ruled(self) -> Bool { @readings.last()?.is_ruling == true }
 
 // Every member may see all of these rows, so none is private to an owner.
 pub type State {
@@ -181,6 +184,14 @@ pub State is saved_state.Stored {
     are_few = rules.nobody_adds_an_eleventh_reading(before, after, tx.user_id)
     kept_few = tx.keeps_rule("an account adds at most ten lines to a bowl's log", are_few)
     proved require kept_few
+
+    by_referee = rules.only_referees_rule(before, after, tx.user_id, tx.members)
+    kept_by_referee = tx.keeps_rule("only a referee rules", by_referee)
+    proved require kept_by_referee
+
+    do_stand = rules.only_a_ruling_follows_a_ruling(before, after)
+    kept_standing = tx.keeps_rule("only another ruling changes a ruled size", do_stand)
+    proved require kept_standing
 
     is_final = rules.closed_contests_are_untouched(before, after)
     kept_final = tx.keeps_rule("nothing in a closed contest changes", is_final)

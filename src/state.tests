@@ -303,6 +303,42 @@ test "an account adds at most ten lines to a bowl's log" {
     == if is_fair { none } else { some("an account adds at most ten lines to a bowl's log") }
 }
 
+// The bowl, with one more line in its log.
+fn with_line(take bowl: Bowl, measurer_id: Str, size: Measurement?, is_ruling: Bool) -> Bowl {
+  bowl.readings.push(Reading { size, measurer_id, at: noon, is_ruling })
+  bowl
+}
+
+const taller = Measurement { height: 75, width: 140 }
+
+test "only a referee rules" {
+  role: Role = each(:member, :manager, :admin)
+  (tx, id) = change_by_new(role, began_as: :manager)
+  ruled = with_line(measured_by(["bo"]), id, taller, is_ruling: true)
+
+  // This asks the rule itself, since no change can give a potter such a role.
+  var before = sample()
+  before.entries.insert(("measuring", id), entry)
+  var after = copy before
+  after.bowls.put(("measuring", "ann", 1), ruled)
+  expect not rules.only_referees_rule(before, after, id, tx.members)
+
+  expect broken_with(tx, sample(), db => db.bowls.put(("measuring", "ann", 1), ruled))
+    == if role is :member { some("only a referee rules") } else { none }
+}
+
+test "only another ruling changes a ruled size" {
+  (tx, id) = change_by_new(:manager, began_as: :manager)
+  key: BowlKey = ("throwing", "ann", 1)
+  ruled = with_line(measured_by(["bo"]), "meg", taller, is_ruling: true)
+  var before = sample()
+  before.bowls.put(key, ruled)
+  (size, is_ruling) = (each(none, some(Measurement { height: 70, width: 140 })), each(false, true))
+  is_fair = is_ruling and size is not none
+  expect broken_with(tx, before, db => db.bowls.put(key, with_line(ruled, id, size, is_ruling)))
+    == if is_fair { none } else { some("only another ruling changes a ruled size") }
+}
+
 test "nothing in a closed contest changes" {
   rule = "nothing in a closed contest changes"
   expect broken_by("meg", db => db.contests.put("closed", started(noon - 5m))) == rule

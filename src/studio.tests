@@ -3,13 +3,15 @@ import calls { Edit, Seen }
 import time
 import server/scenarios { TestClient }
 import ../share/contest { Details }
-import ../share/bowl { BowlId, Measurement, Millimeters, Slot }
-import ./boards
+import ../share/bowl { BowlId, Measurement, Millimeters, Slot, Version }
+import ./boards { BoardBowl }
 import ./bowls
 import ./closing
 import ./contests
 import ./entries
 import ./people { invited }
+import ./potters { Scorecard }
+import ./rulings
 
 pub fn spring() -> Details {
   Details { title: "Spring Throwdown", day: time.Date.parse("2027-03-01") else never }
@@ -52,6 +54,14 @@ pub fn thrown() -> Studio {
   studio
 }
 
+// Cy has measured Ann's four bowls, which score 4, and Bo's, which score 6.
+pub fn measured_by_cy() -> (Studio, TestClient) {
+  (studio, (cy, _)) = (throwing(), invited("cy"))
+  studio.throw(studio.ann_id, [(70, 140), (71, 141), (72, 140), (70, 142)], measurer: cy)
+  studio.throw(studio.bo_id, [(80, 150), (83, 150), (80, 153), (81, 151)], measurer: cy)
+  (studio, cy)
+}
+
 pub fn Studio.address(self) -> Text { "/contests/{@id}" }
 
 pub fn Studio.anns_slot(self, number: Int) -> Slot {
@@ -60,11 +70,21 @@ pub fn Studio.anns_slot(self, number: Int) -> Slot {
 
 pub fn Studio.anns(self, number: Int) -> BowlId { @bowl_in(@anns_slot(number)) }
 
+pub fn Studio.bos(self, number: Int) -> BowlId {
+  @bowl_in(Slot { contest_id: @id, potter_id: @bo_id, number })
+}
+
+pub fn Studio.bowl_in(self, slot: Slot) -> BowlId { @shown_in(slot).id }
+
+pub fn Studio.shown(self, id: BowlId) -> BoardBowl {
+  @shown_in(Slot { contest_id: @id, potter_id: id.potter_id, number: id.number })
+}
+
 // Asks the server which bowl is there now.
-pub fn Studio.bowl_in(self, slot: Slot) -> BowlId {
+fn Studio.shown_in(self, slot: Slot) -> BoardBowl {
   all_boards = @meg.send(Server.boards.list(@id))
   board = all_boards.first_where(it => it.potter_id == slot.potter_id) else panic("not entered")
-  board.bowls[slot.number - 1].id
+  board.bowls[slot.number - 1]
 }
 
 pub fn size(height: Millimeters, width: Millimeters) -> Measurement {
@@ -85,6 +105,26 @@ pub fn Studio.throw(
       Server.bowls.measure(@bowl_in(slot), Edit.of(none, some(size(height, width))))
     )
   }
+}
+
+pub fn correct(member: TestClient, id: BowlId, was: Measurement, now: Measurement) {
+  _ = member.send(Server.bowls.measure(id, Edit.of(some(was), some(now))))
+}
+
+// What a screen that's up to date sends.
+pub fn Studio.seen(self, id: BowlId) -> Seen<Version> { Seen.of(@shown(id).version) }
+
+pub fn Studio.rule(self, referee: TestClient, id: BowlId, ruled: Measurement) {
+  referee.send(Server.rulings.rule(id, @seen(id), ruled))
+}
+
+pub fn Studio.anns_card(self) -> Scorecard { @meg.send(Server.potters.scorecard(@id, @ann_id)) }
+
+pub fn Studio.anns_score(self) -> Int? { @anns_card().standing.placing?.set.score() }
+
+// For each line in the log of one of Ann's bowls, whether it's a ruling.
+pub fn Studio.anns_lines(self, number: Int) -> List<Bool> {
+  @anns_card().log.filter(it => it.number == number).map(it => it.is_ruling)
 }
 
 pub fn Studio.close(self) {
