@@ -80,10 +80,12 @@ fieldset[name=code] { display: contents }
 .board h3 { font-size: 1.1rem }
 .board h3 a { color: inherit }
 .slots { display: grid; grid-template-columns: repeat(10, minmax(0, 1fr)); row-gap: .75rem; margin: 0; padding: 0; list-style: none }
-.slots > li { margin: 0 }
+.slots > li { display: grid; grid-template: 1fr auto / minmax(0, 1fr); margin: 0 }
 .slot { display: grid; grid-template-columns: minmax(0, 1fr); gap: 0; align-content: start; width: 100%; height: 100%; padding: .25rem 0; border-radius: 6px; font-size: .8rem; line-height: 1.35; text-align: center; white-space: nowrap; font-variant-numeric: tabular-nums }
-button.slot:hover { background: var(--slip) }
+button.slot:hover, .slot-action:hover { background: var(--slip) }
 .spot { display: grid; align-items: end; justify-items: center; height: 4.25rem; margin-bottom: .3rem; border-bottom: 4px solid var(--shelf) }
+.mark { font-size: .7rem; font-weight: 600; letter-spacing: -.02em }
+.slot-action { min-height: 2rem; padding: 0; border-radius: 6px; color: var(--primary-text); font-size: .75rem; font-weight: 600; text-align: center; white-space: nowrap }
 .slot .call { color: var(--primary-text); font-weight: 600 }
 .plus { display: grid; place-items: center; width: 2.5rem; height: 2.5rem; margin-bottom: .5rem; border-radius: 50%; background: var(--primary); color: var(--primary-foreground) }
 

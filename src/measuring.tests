@@ -17,7 +17,7 @@ fn first_size(studio: Studio) -> Measurement? {
   studio.ann.send(Server.boards.list(studio.id))[0].bowls[0].size
 }
 
-fn type_size(tab: BrowserTab, height: Str, width: Str) {
+pub fn type_size(tab: BrowserTab, height: Str, width: Str) {
   tab.type("Height (mm)", height)
   tab.type("Width (mm)", width)
 }

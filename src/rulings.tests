@@ -1,11 +1,13 @@
 import calls { Edit, Seen }
 import tasks
-import server/scenarios { wait }
+import test_tabs { css }
+import server/scenarios { becomes_true, wait }
 import ../share/bowl { Millimeters }
 import ./account { signed_in }
 import ./bowls
 import ./entries
 import ./main { play }
+import ./measuring { type_size }
 import ./people
 import ./rulings
 import ./studio { correct, measured_by_cy, size, thrown }
@@ -114,5 +116,64 @@ test "a ruling from a screen that's behind is stopped, even if the size is back 
     correct(cy, studio.anns(1), size(71, 140), size(70, 140))
     expect studio.meg.send(late) fails e and e.code == "changed_elsewhere"
     expect studio.anns_lines(1) == [false, false, false]
+  })
+}
+
+test "a referee rules from a board, and everyone sees the bowl and its line marked" with test_tabs {
+  play(() => {
+    studio = thrown()
+    (office, bo) = (studio.meg.open_tab(studio.address()), studio.bo.open_tab(studio.address()))
+    expect not office.is_visible("Rule on bowl 6 for ann")
+    expect not bo.is_visible("Rule on bowl 3 for ann")
+    office.click("Rule on bowl 3 for ann")
+    type_size(office, "70", "142")
+    office.set_network(each(:ok, :lost_reply(1)))
+    office.click("Save ruling")
+    expect becomes_true(30s, () => not office.is_visible("Save ruling"))
+    expect becomes_true(5s, () => bo.texts(css(".slot:has(.mark) .size")) == ["70 × 142"])
+    expect bo.texts(css(".mark")) == ["Ruled"] and office.is_visible("Rule on bowl 3 for ann")
+    for tab in [bo, office] {
+      expect tab.is_visible("Correct bowl 1 for ann")
+      expect not tab.is_visible("Correct bowl 3 for ann")
+    }
+
+    bo.click("ann")
+    expect bo.texts(css("tbody tr > :nth-child(6)"))[2..]
+      == ["Replaced", "Ruling In the set", "In the set", "In the set"]
+  })
+}
+
+test "a ruling's form starts empty, whatever was typed or ruled before" with test_tabs {
+  play(() => {
+    studio = thrown()
+    office = studio.meg.open_tab(studio.address())
+    for ending in ["Cancel", "reload", "Save ruling", "Cancel"] {
+      office.click("Rule on bowl 1 for ann")
+      wait(2s)
+      expect office.value("Height (mm)") == "" and office.value("Width (mm)") == ""
+      type_size(office, "75", "145")
+      wait(2s)
+      if ending == "reload" { office.reload() } else { office.click(ending) }
+    }
+  })
+}
+
+test "a referee is stopped once if the bowl changes as they measure, and keeps their figures"
+    with test_tabs {
+  play(() => {
+    studio = thrown()
+    office = studio.meg.open_tab(studio.address())
+    office.click("Rule on bowl 1 for ann")
+    type_size(office, "75", "145")
+    studio.rule(signed_in("admin"), studio.anns(1), size(71, 140))
+
+    // The press comes either before the page has heard of that, or after.
+    wait(each(0s, 5s))
+    office.click("Save ruling")
+    expect office.has_text(css("dialog"), "changed since")
+    expect office.is_visible("This bowl already has a ruling.")
+    expect studio.shown(studio.anns(1)).size == size(71, 140)
+    office.click("Save ruling")
+    expect studio.shown(studio.anns(1)).size == size(75, 145)
   })
 }

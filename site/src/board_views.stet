@@ -10,6 +10,7 @@ import ../../src/bowls
 import ../../src/standings { Standing }
 import ./measure_dialog { MeasureDialog }
 import ./outlines { Outline, Scale, glaze_of }
+import ./ruling_dialog { RulingDialog }
 
 pub view Boards(boards: [Board], standings: [Standing]) {
   live scale = Scale.fitting(boards.flat_map(board => board.bowls.filter_map(bowl => bowl.size)))
@@ -49,6 +50,7 @@ view WareBoard(board: Board, set: MatchingSet?, scale: Scale) {
         <li class={if is_chosen { "chosen glaze-{glaze_of(board.name)}" }}>
           if board.bowls.get(number - 1) is some(bowl) {
             <BowlSlot board={board} bowl={bowl} scale={scale} on.open={@open_id = bowl.id}/>
+            <RuleButton potter={board.name} bowl={bowl} scale={scale}/>
           } else if board.to_count is some(slot) and slot.number == number {
             <CountButton slot={slot} name={board.name}/>
           } else {
@@ -86,7 +88,7 @@ view BoardHeading(board: Board, set: MatchingSet?) {
 }
 
 view BowlSlot(board: Board, bowl: BoardBowl, scale: Scale, on.open) {
-  if board.may_measure {
+  if bowl.may_measure {
     verb = if bowl.size is none { "Measure" } else { "Correct" }
     <button
       class="plain slot thrown"
@@ -110,6 +112,24 @@ view SlotFace(bowl: BoardBowl, scale: Scale, children: view()) {
     <span class="muted size">"{size.height} × {size.width}"</span>
   } else {
     children()
+  }
+  if bowl.version.mark is :ruled { <span class="mark success">"Ruled"</span> }
+}
+
+view RuleButton(potter: Str, bowl: BoardBowl, scale: Scale) {
+  var is_open = false
+
+  if bowl.may_rule {
+    <button
+      class="plain slot-action"
+      aria-label="Rule on bowl {bowl.id.number} for {potter}"
+      on.click={@is_open = true}
+    >
+      "Rule"
+    </button>
+  }
+  if @is_open {
+    <RulingDialog potter={potter} bowl={bowl} scale={scale} on.close={@is_open = false}/>
   }
 }
 

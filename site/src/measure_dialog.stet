@@ -61,7 +61,7 @@ fn next_unmeasured(board: Board, after: Int) -> BowlId? {
 }
 
 // The outline follows what's typed, so a missing digit or a swapped pair shows before it's saved.
-view Preview(size: Measurement?, scale: Scale) {
+pub view Preview(size: Measurement?, scale: Scale) {
   live room = Scale {
     height: max(scale.height, size?.height else 1),
     width: max(scale.width, size?.width else 1),

@@ -18,7 +18,10 @@ pub view MeasurementLog(log: List<LogLine>, set: MatchingSet?) {
     view cell(line, field) {
       match field {
         "bowl" => <b>"Bowl {line.number}"</b>
-        "status" => <Status line={line} set={set}/>
+        "status" => {
+          if line.is_ruling { <span class="badge primary">"Ruling"</span>" " }
+          <Status line={line} set={set}/>
+        }
         else => "{@table.cell_text(line, field)}"
       }
     }

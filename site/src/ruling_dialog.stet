@@ -1,0 +1,56 @@
+// Where a referee measures a bowl afresh. It neither shows the bowl's size nor keeps what was typed
+// before, so that the reading is their own.
+import calls
+import editing { Draft }
+import widgets/dialog
+import ../../share/bowl { Measurement }
+import ../../src/boards { BoardBowl }
+import ../../src/rulings
+import ./layout { Field }
+import ./measure_dialog { Preview }
+import ./outlines { Scale }
+
+pub view RulingDialog(potter: Str, bowl: BoardBowl, scale: Scale, on.close) {
+  var draft = Draft<Measurement>.blank()
+  live decision = calls.deciding_on(bowl.version)
+
+  <dialog.Dialog aria-label="Rule on a bowl" on.close={on.close()}>
+    <form
+      edits={edit @draft}
+      key={"{bowl.id.potter_id}/{bowl.id.number}"}
+      data-never-store=""
+      on.submit={
+        await Server.rulings.rule(bowl.id, @decision.seen, form)
+        await on.close()
+      }
+    >
+      <h2>"Ruling on {potter}, bowl {bowl.id.number}"</h2>
+      <p class="muted">
+        "Measure it afresh. Your size will count, and only another ruling can change it."
+      </p>
+      if bowl.version.mark is :ruled { <p class="alert">"This bowl already has a ruling."</p> }
+      <Preview size={@draft.value()} scale={scale}/>
+      <div class="fields">
+        <Field
+          label="Height (mm)"
+          inputmode="numeric"
+          autocomplete="off"
+          value={edit @draft.height}
+          required
+          autofocus
+        />
+        <Field
+          label="Width (mm)"
+          inputmode="numeric"
+          autocomplete="off"
+          value={edit @draft.width}
+          required
+        />
+      </div>
+      <footer>
+        <button type="button" on.click={on.close()}>"Cancel"</button>
+        <button class="primary">"Save ruling"</button>
+      </footer>
+    </form>
+  </dialog.Dialog>
+}
