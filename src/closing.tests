@@ -79,7 +79,7 @@ test "of a closing and a measurement that race, just one gets through" {
 test "closing has room for 150 potters who have the longest names, and every bowl corrected" {
   play(() => {
     (studio, name) = (throwing(), "🏺".repeat(100))
-    signed = SignedSize { size: size(70, 140), measurer: name }
+    signed = SignedSize { size: size(70, 140), measurer: name, is_ruling: false }
     line = Correction {
       potter_id: studio.ann_id,
       potter: name,

@@ -2,6 +2,7 @@ import calls { Seen }
 import test_tabs { BrowserTab, css }
 import server/scenarios { becomes_true, wait }
 import ../share/bowl { Slot }
+import ./account { signed_in }
 import ./bowls
 import ./main { play }
 import ./people { have_renamed }
@@ -73,5 +74,22 @@ test "the list goes by name, whatever its case, and then by number" {
 
     expect open_dialog(studio).texts(css("dialog li b"))
       == ["bo, bowl 2", "bo, bowl 10", "Zoe, bowl 2", "Zoe, bowl 10"]
+  })
+}
+
+test "a ruling that changes a size is listed, one that agrees isn't, and a line has the latest" {
+  play(() => {
+    (studio, _) = measured_by_cy()
+    studio.rule(studio.meg, studio.anns(1), size(70, 140))
+    studio.rule(studio.meg, studio.anns(2), size(71, 142))
+    correct(studio.bo, studio.anns(3), size(72, 140), size(79, 140))
+    studio.rule(studio.meg, studio.anns(3), size(79, 140))
+    studio.rule(studio.meg, studio.anns(4), size(75, 142))
+    studio.rule(signed_in("admin"), studio.anns(4), size(70, 142))
+    expect lines(open_dialog(studio)) == [
+      "ann, bowl 2: first 71 × 141 by cy, now 71 × 142 ruled by meg",
+      "ann, bowl 3: first 72 × 140 by cy, now 79 × 140 ruled by meg",
+      "ann, bowl 4: first 70 × 142 by cy, now 70 × 142 ruled by Admin",
+    ]
   })
 }

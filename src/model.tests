@@ -203,7 +203,12 @@ fn Game.corrected(self, round: Round) -> List<Correction> {
   var lines = List<Correction>()
   for potter in Person.all.sorted_by(it => it.name) {
     for i, pot in @models[Int(round)].shelf(potter) {
-      signed = pot.notes.map(note => SignedSize { size: note.size, measurer: note.measurer.name })
+      signed = pot.notes.map(note => SignedSize {
+        size: note.size,
+        measurer: note.measurer.name,
+        is_ruling: false,
+      })
+
       if signed.all(it => it.size == signed[0].size) { continue }
       lines.push(Correction {
         potter_id: @ids[Int(potter)],

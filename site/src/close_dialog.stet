@@ -71,5 +71,6 @@ view Corrections(lines: [Correction]) {
 
 fn describe(signed: SignedSize) -> Text {
   size = signed.size else return "cleared by {signed.measurer}"
-  "{size.height} × {size.width} by {signed.measurer}"
+  by_whom = if signed.is_ruling { "ruled by" } else { "by" }
+  "{size.height} × {size.width} {by_whom} {signed.measurer}"
 }
