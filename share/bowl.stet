@@ -11,11 +11,14 @@ pub data BowlId { contest_id: Text, potter_id: Text, number: Int, serial: Text }
 pub fn BowlId.key(self) -> (Text, Text, Int) { (@contest_id, @potter_id, @number) }
 
 // Only a ruling can change the size of a bowl that's marked.
-pub type Mark = unmarked | ruled
+pub type Mark = unmarked | challenged | ruled
 
-// How far a bowl's history had got when a screen showed it. The count only grows, so a bowl that
+// How far a bowl's history had got when a screen showed it. The counts only grow, so a bowl that
 // has changed and changed back has a new version.
-pub data Version { mark: Mark, line_count: Int }
+pub data Version { mark: Mark, line_count: Int, challenge_count: Int }
+
+// How a challenge ended.
+pub type Verdict = upheld | lost | dismissed
 
 pub type Millimeters = Int where 1 <= it <= 999, "Enter whole millimeters, from 1 to 999."
 

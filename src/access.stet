@@ -7,7 +7,7 @@ import ../share/bowl { BowlId, Mark, Slot, Version }
 import ../share/contest { Stage, max_bowls }
 import ./account
 import ./roles { Role }
-import ./state { Bowl, BowlKey, Contest, EntryKey, State }
+import ./state { Bowl, BowlKey, Challenge, ChallengeKey, Contest, EntryKey, State }
 
 // A user who has been let in to the studio. Only `member` makes one, so no export can skip that.
 pub check Member { pub readonly id: Text, pub readonly is_manager: Bool }
@@ -220,21 +220,24 @@ fn has_no_lines_left(user_id: Str, saved: Bowl) -> Bool {
   saved.readings.count(it => it.measurer_id == user_id) >= max_readings_each
 }
 
-pub fn version(saved: Bowl) -> Version {
+pub fn version(db: State, key: BowlKey, saved: Bowl) -> Version {
+  is_challenged = open_challenge(db, key) is not none
   Version {
-    mark: if saved.is_ruled() { :ruled } else { :unmarked },
+    mark: if is_challenged { :challenged } else if saved.is_ruled() { :ruled } else { :unmarked },
     line_count: saved.readings.size,
+    challenge_count: db.challenges.count_under(key),
   }
 }
 
 pub table correction_refusal(mark: Mark) -> Str? {
-  :unmarked => none
-  :ruled    => "A referee has ruled on this bowl, so only another ruling can change its size."
+  :unmarked   => none
+  :challenged => "This bowl has been challenged, so its size stays until a referee has decided."
+  :ruled      => "A referee has ruled on this bowl, so only another ruling can change its size."
 }
 
 // This is for a size or a clearing that isn't a ruling.
-pub fn check_may_add_reading(user: User, saved: Bowl) {
-  refuse_if(correction_refusal(version(saved).mark))
+pub fn check_may_add_reading(db: State, user: User, id: BowlId, saved: Bowl) {
+  refuse_if(correction_refusal(version(db, id.key(), saved).mark))
   if has_no_lines_left(user.id, saved) {
     fail calls.forbidden(
       "You've entered or cleared this bowl's size as often as one person may. Ask another member."
@@ -280,6 +283,12 @@ pub fn ruling_refusal(referee_id: Str, saved: Bowl) -> Str? {
 }
 
 pub fn check_may_add_ruling(user: User, saved: Bowl) { refuse_if(ruling_refusal(user.id, saved)) }
+
+// ## Challenges
+
+pub fn open_challenge(db: State, key: BowlKey) -> (ChallengeKey, Challenge)? {
+  db.challenges.find(it => it.open, key)
+}
 
 fn refuse_if(refusal: Str?) {
   if refusal is some(reason) { fail calls.forbidden(reason) }

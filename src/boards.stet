@@ -58,7 +58,7 @@ fn board_of(db: State, member: Member, stage: Stage, contest_id: Str, potter_id:
   may_measure = access.measure_refusal(member, stage, potter_id) is none
   is_referee = access.referee_refusal(db, member, contest_id, stage) is none
   shown = bowls.map(((number, saved)) => {
-    version = access.version(saved)
+    version = access.version(db, (contest_id, potter_id, number), saved)
     BoardBowl {
       id: BowlId { contest_id, potter_id, number, serial: saved.serial },
       size: saved.size(),

@@ -77,7 +77,7 @@ export mutation measure(
   var saved = access.bowl_to_measure(db, user, id, tx.now)
   size = change.over(saved.size()) else fail calls.invalid("Enter the bowl's height and width.")
   if saved.size() != size {
-    access.check_may_add_reading(user, saved)
+    access.check_may_add_reading(db, user, id, saved)
     saved.readings.push(Reading { size, measurer_id: user.id, at: tx.now })
     db.bowls.put(id.key(), saved)
   }
@@ -98,7 +98,7 @@ export mutation clear(
 
   var saved = access.bowl_to_measure(db, user, id, tx.now)
   seen.check_unchanged(saved.size() else return)
-  access.check_may_add_reading(user, saved)
+  access.check_may_add_reading(db, user, id, saved)
   saved.readings.push(Reading { size: none, measurer_id: user.id, at: tx.now })
   db.bowls.put(id.key(), saved)
 }
@@ -142,5 +142,9 @@ spec fn lines_by(db: State, user: User, id: BowlId) -> Int {
 }
 
 spec fn is_held(db: State, id: BowlId) -> Bool {
-  db.bowls.row(id.key()) is some(saved) and saved.readings.last()?.is_ruling == true
+  is_ruled = db.bowls.row(id.key()) is some(saved) and saved.readings.last()?.is_ruling == true
+  is_ruled or any challenge_id: Text {
+    db.challenges.row((id.contest_id, id.potter_id, id.number, challenge_id)) is some(challenge)
+      and challenge.decision is none
+  }
 }

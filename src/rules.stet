@@ -3,7 +3,7 @@
 import server/members { Members }
 import ./legibility { is_legible, key_of }
 import ./roles { Role }
-import ./state { Contest, State }
+import ./state { Challenge, Contest, State }
 
 // A name that's already saved is left alone.
 pub fn new_names_are_legible(before: State, after: State) -> Bool {
@@ -92,6 +92,74 @@ pub fn only_a_ruling_follows_a_ruling(before: State, after: State) -> Bool {
   })
 }
 
+// A new challenge is open, in the user's own name, and has the present time and the bowl's size.
+pub fn potters_challenge_unruled_sizes(
+  before: State,
+  after: State,
+  user_id: Str,
+  now: Moment,
+) -> Bool {
+  after.challenges.all_changes(
+    before.challenges,
+    ((contest_id, potter_id, number, _), was, made) => {
+      if was is not none { return true }
+      bowl = after.bowls.get((contest_id, potter_id, number)) else return false
+      reading = bowl.readings.last() else return false
+      size = reading.size else return false
+      after.entries.has((contest_id, user_id))
+        and not reading.is_ruling
+        and made == Challenge { challenger_id: user_id, at: now, size }
+    },
+  )
+}
+
+// The one line that a challenged bowl can get is a ruling that ends its challenge.
+pub fn challenged_bowls_keep_their_size(before: State, after: State) -> Bool {
+  after.bowls.all_changes(before.bowls, (key, was, bowl) => {
+    (earlier, readings) = (was?.readings else [], bowl?.readings else [])
+    if readings == earlier { return true }
+    (key_of_open, _) = before.challenges.find(it => it.open, key) else return true
+    readings.last()?.is_ruling == true and after.challenges.get(key_of_open)?.decision is not none
+  })
+}
+
+// All that can happen to a saved challenge is that it's decided, once, in a referee's own name.
+pub fn referees_decide_challenges_once(
+  before: State,
+  after: State,
+  user_id: Str,
+  accounts: Members,
+) -> Bool {
+  after.challenges.all_changes(before.challenges, (key, was, changed) => {
+    earlier = was else return true
+    challenge = changed else return false
+    Challenge { ..challenge, decision: none } == earlier
+      and challenge.decision?.referee_id == user_id
+      and is_referee(before, accounts, key.0, user_id)
+  })
+}
+
+// One that's upheld is given back.
+pub fn potters_use_two_challenges(before: State, after: State) -> Bool {
+  after.challenges.all_changes(before.challenges, (key, was, changed) => {
+    challenge = changed else return true
+    was_used = was is some(earlier)
+      and earlier.challenger_id == challenge.challenger_id
+      and earlier.decision?.verdict != :upheld
+    was_used or after.challenges.count_by(it => it.used, (key.0, challenge.challenger_id)) <= 2
+  })
+}
+
+pub fn closed_contests_have_no_open_challenge(before: State, after: State) -> Bool {
+  after.contests.all_changes(before.contests, (id, _, contest) => {
+    contest?.is_closed != true
+      or after.challenges.all().under(id).values().all(it => it.decision is not none)
+  })
+    and after.challenges.all_changes(before.challenges, (key, _, challenge) => {
+      challenge is none or challenge?.decision is not none or not is_closed(after, key.0)
+    })
+}
+
 pub fn bowls_keep_their_counter(before: State, after: State, user_id: Str) -> Bool {
   after.bowls.all_changes(before.bowls, (_, was, changed) => {
     bowl = changed else return true
@@ -138,6 +206,7 @@ pub fn closed_contests_are_untouched(before: State, after: State) -> Bool {
   after.contests.all_old_rows(before.contests, contest => not contest.is_closed)
     and after.entries.all_changes(before.entries, (key, _, _) => not is_closed(before, key.0))
     and after.bowls.all_changes(before.bowls, (key, _, _) => not is_closed(before, key.0))
+    and after.challenges.all_changes(before.challenges, (key, _, _) => not is_closed(before, key.0))
 }
 
 fn is_closed(db: State, contest_id: Str) -> Bool { db.contests.get(contest_id)?.is_closed == true }

@@ -14,7 +14,7 @@ export mutation rule(
   size: Measurement,
 ) {
   var saved = access.bowl_to_referee(db, tx.members, user, id, tx.now)
-  seen.check_unchanged(access.version(saved))
+  seen.check_unchanged(access.version(db, id.key(), saved))
   if saved.is_ruled() and saved.size() == size { return }
   access.check_may_add_ruling(user, saved)
   saved.readings.push(Reading { size, measurer_id: user.id, at: tx.now, is_ruling: true })

@@ -3,7 +3,7 @@
 import server/members
 import server/saved_state
 import server/store
-import ../share/bowl { Measurement }
+import ../share/bowl { Measurement, Verdict }
 import ../share/contest { Details, Stage, throwing_time }
 import ./roles { Role }
 import ./rules
@@ -57,6 +57,30 @@ pub fn Bowl.size(self) -> Measurement? { (try @readings.last()).size }
 // Only a ruling can follow a ruling.
 pub fn Bowl.is_ruled(self) -> Bool { @readings.last()?.is_ruling == true }
 
+// The bowl's key, and then an id, which sorts after those of earlier challenges.
+pub type ChallengeKey = (Text, Text, Int, Text)
+
+pub data Decision { verdict: Verdict, referee_id: Text }
+
+pub data Challenge {
+  challenger_id: Text,
+  at: Moment,
+  size: Measurement,           // what the bowl had when it was challenged
+  decision: Decision? = none,  // It's open until it has one.
+}
+
+pub data ChallengeIndexes {
+  open: store.Index<BowlKey>,
+  used: store.Index<EntryKey>,  // by challenger, for those that haven't been given back
+}
+
+pub ChallengeIndexes is store.Indexes<ChallengeKey, Challenge> {
+  fn add_keys(edit self, key: ChallengeKey, challenge: Challenge) {
+    if challenge.decision is none { @open.add_unique((key.0, key.1, key.2)) }
+    if challenge.decision?.verdict != :upheld { @used.add((key.0, challenge.challenger_id)) }
+  }
+}
+
 // Every member may see all of these rows, so none is private to an owner.
 pub type State {
   // By user id. Show these to others, and not email addresses.
@@ -65,6 +89,8 @@ pub type State {
   pub contests: store.Table<Text, Contest, store.InMemory, ContestIndexes> = store.Table(),
   pub entries: store.Table<EntryKey, Entry> = store.Table(),
   pub bowls: store.Table<BowlKey, Bowl> = store.Table(),
+  pub challenges: store.Table<ChallengeKey, Challenge, store.InMemory, ChallengeIndexes> =
+    store.Table(),
 }
 
 pub State is store.Tables
@@ -102,7 +128,7 @@ pub State is saved_state.Stored {
   // nothing is saved. Each `proved require` has the prover show that no mutation breaks its rule.
   fn rules(before: State, after: State, edit tx: saved_state.Tx) {
     // A new table won't compile until it's listed here. Give it a rule, or write `name: _`.
-    State { names, contests: _, entries, bowls } = after
+    State { names, contests: _, entries, bowls, challenges } = after
 
     only_own_name = names.all_changes(before.names, (member_id, _, _) => member_id == tx.user_id)
     kept_names = tx.keeps_rule(
@@ -141,6 +167,7 @@ pub State is saved_state.Stored {
     is_member = tx.role >= Role.member.rank()
     by_member = entries.all_changes(before.entries, (_, _, _) => is_member)
       and bowls.all_changes(before.bowls, (_, _, _) => is_member)
+      and challenges.all_changes(before.challenges, (_, _, _) => is_member)
     kept_by_member = tx.keeps_rule("only members take part", by_member)
     proved require kept_by_member
 
@@ -193,6 +220,18 @@ pub State is saved_state.Stored {
     kept_standing = tx.keeps_rule("only another ruling changes a ruled size", do_stand)
     proved require kept_standing
 
+    are_fair = rules.potters_challenge_unruled_sizes(before, after, tx.user_id, tx.now)
+    kept_fair = tx.keeps_rule("a potter challenges a size that has no ruling", are_fair)
+    proved require kept_fair
+
+    are_held = rules.challenged_bowls_keep_their_size(before, after)
+    kept_held = tx.keeps_rule("a bowl keeps its size while its challenge is open", are_held)
+    proved require kept_held
+
+    end_once = rules.referees_decide_challenges_once(before, after, tx.user_id, tx.members)
+    kept_decided = tx.keeps_rule("only a referee ends a challenge, and for good", end_once)
+    proved require kept_decided
+
     is_final = rules.closed_contests_are_untouched(before, after)
     kept_final = tx.keeps_rule("nothing in a closed contest changes", is_final)
     proved require kept_final
@@ -215,6 +254,14 @@ pub State is saved_state.Stored {
     has_entry = rules.bowls_have_entries(before, after)
     kept_entries = checks.keeps_rule("every bowl's potter has entered", has_entry)
     proved require kept_entries
+
+    at_most_two = rules.potters_use_two_challenges(before, after)
+    kept_at_most_two = checks.keeps_rule("a potter uses at most two challenges", at_most_two)
+    proved require kept_at_most_two
+
+    none_open = rules.closed_contests_have_no_open_challenge(before, after)
+    kept_none_open = checks.keeps_rule("no contest is closed with a challenge open", none_open)
+    proved require kept_none_open
 
     // The rules only look at the rows that changed. This proves that that's enough.
     proved require if before.is_numbered() and checks.have_passed() { after.is_numbered() }

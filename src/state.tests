@@ -155,6 +155,7 @@ test "only members take part" {
   expect broken_by("newcomer", db => db.entries.put(("planned", "newcomer"), entry)) == rule
   expect broken_by("newcomer", db => db.bowls.put(("throwing", "ann", 2), fresh("newcomer")))
     == rule
+  expect broken_by("newcomer", db => db.challenges.put(challenge_key, anns_challenge)) == rule
 }
 
 test "members enter and withdraw only themselves, in time" {
@@ -339,12 +340,103 @@ test "only another ruling changes a ruled size" {
     == if is_fair { none } else { some("only another ruling changes a ruled size") }
 }
 
+const first_size = Measurement { height: 70, width: 140 }
+const anns_challenge = Challenge { challenger_id: "ann", at: noon, size: first_size }
+const challenge_key: ChallengeKey = ("throwing", "ann", 1, "b")
+
+fn decided(verdict: Verdict, referee_id: Str) -> Challenge {
+  Challenge { ..anns_challenge, decision: Decision { verdict, referee_id } }
+}
+
+// The sample, with this challenge to Ann's bowl in the contest that's running.
+fn with_challenge(challenge: Challenge) -> State {
+  var db = sample()
+  db.challenges.insert(("throwing", "ann", 1, "a"), challenge)
+  db
+}
+
+test "a potter challenges a size that has no ruling" {
+  (rule, key) = ("a potter challenges a size that has no ruling", challenge_key)
+  expect broken_by("ann", db => db.challenges.put(key, anns_challenge)) is none
+  bos = Challenge { ..anns_challenge, challenger_id: "bo" }
+  expect broken_by(each("ann", "bo"), db => db.challenges.put(key, bos)) == rule
+  for unfair in [
+    Challenge { ..anns_challenge, size: taller },
+    Challenge { ..anns_challenge, at: noon - 1ms },
+    decided(:upheld, "meg"),
+  ] {
+    expect broken_by("ann", db => db.challenges.put(key, unfair)) == rule
+  }
+
+  for bowl in [fresh("meg"), with_line(measured_by(["bo"]), "meg", first_size, is_ruling: true)] {
+    var before = sample()
+    before.bowls.put(("throwing", "ann", 1), bowl)
+    expect broken_in(before, "ann", db => db.challenges.put(key, anns_challenge)) == rule
+  }
+}
+
+test "a bowl keeps its size while its challenge is open" {
+  (tx, id) = change_by_new(:manager, began_as: :manager)
+  (is_ruling, is_decided) = (each(false, true), each(false, true))
+  broken = broken_with(tx, with_challenge(anns_challenge), db => {
+    db.bowls.put(("throwing", "ann", 1), with_line(measured_by(["bo"]), id, taller, is_ruling))
+    if is_decided {
+      db.challenges.put(("throwing", "ann", 1, "a"), decided(:upheld, id))
+    }
+  })
+
+  is_fair = is_ruling and is_decided
+  expect broken
+    == if is_fair { none } else { some("a bowl keeps its size while its challenge is open") }
+}
+
+test "only a referee ends a challenge, and for good" {
+  role: Role = each(:member, :manager)
+  (tx, id) = change_by_new(role, began_as: :manager)
+  (was, dismissed) = (each(anns_challenge, decided(:lost, "meg")), decided(:dismissed, id))
+  changed: Challenge? = each(
+    some(copy dismissed),
+    some(decided(:dismissed, "someone")),
+    some(Challenge { ..dismissed, size: taller }),
+    none,
+  )
+
+  key: ChallengeKey = ("throwing", "ann", 1, "a")
+  broken = broken_with(tx, with_challenge(was), db => {
+    if changed is some(row) { db.challenges.put(key, row) } else { db.challenges.remove(key) }
+  })
+
+  is_fair = role is :manager and was.decision is none and changed == dismissed
+  expect broken
+    == if is_fair { none } else { some("only a referee ends a challenge, and for good") }
+}
+
+test "a potter uses at most two challenges" {
+  (first, second) = (each(Verdict.all), each(Verdict.all))
+  var before = with_challenge(decided(first, "meg"))
+  contest_id = each("throwing", "measuring")
+  before.challenges.insert((contest_id, "ann", 1, "aa"), decided(second, "meg"))
+  is_fair = first is :upheld or second is :upheld or contest_id != "throwing"
+  expect broken_in(before, "ann", db => db.challenges.put(challenge_key, anns_challenge))
+    == if is_fair { none } else { some("a potter uses at most two challenges") }
+}
+
+test "no contest is closed with a challenge open" {
+  challenge = each(anns_challenge, decided(:lost, "meg"))
+  closed = Contest { ..started(noon - 1h + 1ms), is_closed: true }
+  is_fair = challenge.decision is not none
+  expect broken_in(with_challenge(challenge), "meg", db => db.contests.put("throwing", closed))
+    == if is_fair { none } else { some("no contest is closed with a challenge open") }
+}
+
 test "nothing in a closed contest changes" {
   rule = "nothing in a closed contest changes"
   expect broken_by("meg", db => db.contests.put("closed", started(noon - 5m))) == rule
   expect broken_by("meg", db => db.contests.remove("closed")) == rule
   expect broken_by("meg", db => db.bowls.put(("closed", "ann", 2), fresh("meg"))) == rule
   expect broken_by("meg", db => db.bowls.put(("closed", "ann", 1), measured_by(["bo", "meg"])))
+    == rule
+  expect broken_by("ann", db => db.challenges.put(("closed", "ann", 1, "a"), anns_challenge))
     == rule
   expect broken_by("bo", db => db.entries.put(("closed", "bo"), entry)) is not none
 }
