@@ -3,7 +3,7 @@
 import calls
 import server/backend { Staff, User }
 import server/members { Members }
-import ../share/bowl { BowlId, Mark, Slot, Version }
+import ../share/bowl { BowlId, Mark, Measurement, Slot, Version }
 import ../share/contest { Stage, max_bowls }
 import ./account
 import ./roles { Role }
@@ -288,6 +288,51 @@ pub fn check_may_add_ruling(user: User, saved: Bowl) { refuse_if(ruling_refusal(
 
 pub fn open_challenge(db: State, key: BowlKey) -> (ChallengeKey, Challenge)? {
   db.challenges.find(it => it.open, key)
+}
+
+// A contest's challenges that are open, in order of bowl.
+pub fn open_challenges(db: State, _: Member, contest_id: Str) -> List<(ChallengeKey, Challenge)> {
+  db.challenges.all().under(contest_id).to_list().filter(((_, it)) => it.decision is none)
+}
+
+pub fn challenges_to(
+  db: State,
+  _: Member,
+  contest_id: Str,
+  potter_id: Str,
+) -> List<(ChallengeKey, Challenge)> {
+  db.challenges.all().under((contest_id, potter_id)).to_list()
+}
+
+const challenges_each = 2
+
+// This is none unless they're a potter in the contest.
+pub fn challenges_left(db: State, member: Member, contest_id: Str) -> Int? {
+  if not db.entries.has((contest_id, member.id)) { return none }
+  challenges_each - db.challenges.count_by(it => it.used, (contest_id, member.id))
+}
+
+pub fn challenge_refusal(stage: Stage, left: Int?, size: Measurement?, mark: Mark) -> Str? {
+  if stage is :closed { return it_is_closed }
+  count = left else return "Only a potter in this contest can challenge a size."
+  if size is none {
+    return "That bowl has no size, so there's nothing to challenge."
+  }
+
+  match mark {
+    :challenged => "That bowl has already been challenged."
+    :ruled => "A referee has ruled on that bowl, so it can't be challenged."
+    :unmarked if count <= 0 => "You have no challenges left in this contest."
+    :unmarked => none
+  }
+}
+
+pub fn bowl_to_challenge(db: State, user: User, id: BowlId, now: Moment) -> Bowl {
+  challenger = member(user)
+  stage = contest(db, challenger, id.contest_id).stage(now)
+  (saved, left) = (saved_bowl(db, id), challenges_left(db, challenger, id.contest_id))
+  refuse_if(challenge_refusal(stage, left, saved.size(), version(db, id.key(), saved).mark))
+  saved
 }
 
 fn refuse_if(refusal: Str?) {

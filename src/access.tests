@@ -23,6 +23,7 @@ test "each route keeps users apart" with scenarios {
     :shared("/_calls/contests/overview"),
     :shared("/_calls/boards/*"),
     :shared("/_calls/bowls/*"),
+    :shared("/_calls/challenges/*"),
     :shared("/_calls/entries/*"),
     :shared("/_calls/potters/*"),
     :shared("/_calls/standings/*"),
@@ -97,6 +98,7 @@ fn set_up_users(name: Str) -> Customer {
     (invited("clerk-{name}", :manager), invited("left-{name}", :manager))
   (_, deputy_id) = invited("deputy-{name}")
   for role in [Role.admin, Role.manager] { admin.send(Server.people.set_role(deputy_id, role)) }
+  _ = admin.send(Server.people.rename(deputy_id, Edit.of("deputy-{name}", "second-{name}")))
   id = admin.send(Server.contests.plan(spring()))
   admin.send(Server.contests.start(id))
   admin.send(Server.closing.close(id, Seen.of(admin.send(Server.closing.preview(id)))))

@@ -32,7 +32,14 @@ export mutation close(user: User, edit db: State, edit tx: Tx, id: Text, seen: S
   claim identical(db.bowls, old db.bowls) and identical(db.entries, old db.entries)
 
   saved = access.contest_to_manage(db, user, id, :close, tx.now)
-  seen.check_unchanged(outcome(db, access.member(user), id))
+  manager = access.member(user)
+  if not access.open_challenges(db, manager, id).is_empty() {
+    fail calls.invalid(
+      "A challenge is still open. A referee has to rule on it or dismiss it first."
+    )
+  }
+
+  seen.check_unchanged(outcome(db, manager, id))
   db.contests.put(id, Contest { ..saved, is_closed: true })
 }
 

@@ -64,7 +64,8 @@ pub data Overview {
   stage: Stage,
   time_left: time.Milliseconds,
   may_enter: Bool,
-  entry_notice: Text?,  // why this user can't enter, while others can
+  entry_notice: Text?,    // why this user can't enter, while others can
+  challenges_left: Int?,  // for a potter, until it's closed
   may_withdraw: Bool,
   may_reword: Bool,
   may_start: Bool,
@@ -87,6 +88,7 @@ export query overview(user: User, now: Now, db: State, id: Text) -> Overview {
     time_left: if stage is :planned | :throwing { ends_at - now } else { 0s },
     may_enter: could_enter and not member.is_manager,
     entry_notice: if could_enter and member.is_manager { access.referees_only } else { none },
+    challenges_left: if stage is :closed { none } else { access.challenges_left(db, member, id) },
     may_withdraw: may_change_entry
       and has_entered
       and access.bowls(db, member, id, member.id).is_empty(),

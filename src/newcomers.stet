@@ -8,6 +8,7 @@ import ../share/contest { Details, Stage }
 import ./account { UserName }
 import ./boards
 import ./bowls
+import ./challenges
 import ./closing { Outcome }
 import ./contests
 import ./entries
@@ -35,6 +36,8 @@ pub type Call =
   | measure(id: BowlId, change: Edit<Measurement?>)
   | clear(id: BowlId, seen: Seen<Measurement>)
   | rule(id: BowlId, seen: Seen<Version>, size: Measurement)
+  | challenge(id: BowlId, seen: Seen<Version>)
+  | dismiss(id: BowlId, seen: Seen<Version>)
 
 fn send(user: User, now: Now, edit db: State, edit tx: Tx, call: Call) {
   match call {
@@ -55,6 +58,8 @@ fn send(user: User, now: Now, edit db: State, edit tx: Tx, call: Call) {
     :measure(id, change) => _ = bowls.measure(user, edit db, edit tx, id, change)
     :clear(id, seen) => bowls.clear(user, edit db, edit tx, id, seen)
     :rule(id, seen, size) => rulings.rule(user, edit db, edit tx, id, seen, size)
+    :challenge(id, seen) => challenges.make(user, edit db, edit tx, id, seen)
+    :dismiss(id, seen) => rulings.dismiss(user, edit db, edit tx, id, seen)
   }
 }
 

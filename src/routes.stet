@@ -5,6 +5,7 @@ import ./account
 import ./account_mail
 import ./boards
 import ./bowls
+import ./challenges
 import ./closing
 import ./contests
 import ./entries
@@ -27,6 +28,7 @@ pub fn add(edit router: backend.Router) {
   account.add_routes(edit router)
   boards.add_routes(edit router)
   bowls.add_routes(edit router)
+  challenges.add_routes(edit router)
 
   // Closing sends back every correction, which can make it 16 times the size of the standings.
   router.with(http.Options { max_body: 32_000_000 }, group => closing.add_routes(edit group))

@@ -6,6 +6,7 @@ import ../share/contest { Details }
 import ../share/bowl { BowlId, Measurement, Millimeters, Slot, Version }
 import ./boards { BoardBowl }
 import ./bowls
+import ./challenges
 import ./closing
 import ./contests
 import ./entries
@@ -116,6 +117,18 @@ pub fn Studio.seen(self, id: BowlId) -> Seen<Version> { Seen.of(@shown(id).versi
 
 pub fn Studio.rule(self, referee: TestClient, id: BowlId, ruled: Measurement) {
   referee.send(Server.rulings.rule(id, @seen(id), ruled))
+}
+
+pub fn Studio.challenge(self, potter: TestClient, id: BowlId) {
+  potter.send(Server.challenges.make(id, @seen(id)))
+}
+
+pub fn Studio.dismiss(self, referee: TestClient, id: BowlId) {
+  referee.send(Server.rulings.dismiss(id, @seen(id)))
+}
+
+pub fn Studio.left(self, potter: TestClient) -> Int? {
+  potter.send(Server.contests.overview(@id)).challenges_left
 }
 
 pub fn Studio.anns_card(self) -> Scorecard { @meg.send(Server.potters.scorecard(@id, @ann_id)) }
