@@ -12,6 +12,7 @@ pub data BoardBowl {
   size: Measurement?,
   version: Version,
   may_measure: Bool,
+  may_challenge: Bool,
   may_rule: Bool,
 }
 
@@ -57,6 +58,7 @@ fn board_of(db: State, member: Member, stage: Stage, contest_id: Str, potter_id:
 
   may_measure = access.measure_refusal(member, stage, potter_id) is none
   is_referee = access.referee_refusal(db, member, contest_id, stage) is none
+  left = access.challenges_left(db, member, contest_id)
   shown = bowls.map(((number, saved)) => {
     version = access.version(db, (contest_id, potter_id, number), saved)
     BoardBowl {
@@ -64,6 +66,7 @@ fn board_of(db: State, member: Member, stage: Stage, contest_id: Str, potter_id:
       size: saved.size(),
       version,
       may_measure: may_measure and access.correction_refusal(version.mark) is none,
+      may_challenge: access.challenge_refusal(stage, left, saved.size(), version.mark) is none,
       may_rule: is_referee and access.ruling_refusal(member.id, saved) is none,
     }
   })

@@ -1,6 +1,7 @@
 import calls { Seen }
 import tasks
-import server/scenarios { wait }
+import test_tabs { css }
+import server/scenarios { becomes_true, wait }
 import ../share/bowl { Millimeters, Slot }
 import ./account { signed_in }
 import ./bowls
@@ -225,5 +226,66 @@ test "a ruling and its verdict are saved together and once, even if the server o
     _ = simulate(() => same_call.post_call(ruling))
     same_call.send(ruling)
     expect studio.anns_lines(1) == [false, true] and studio.left(studio.bo) == 2
+  })
+}
+
+test "potters challenge from the boards, which mark each bowl and offer only what's allowed"
+    with test_tabs {
+  play(() => {
+    (studio, cy) = measured_by_cy()
+    (ann, bo) = (studio.ann.open_tab(studio.address()), studio.bo.open_tab(studio.address()))
+    expect ann.is_visible("You have 2 challenges left.") and ann.count(css(".slot-action")) == 8
+    ann.click("Challenge bowl 3 for ann")
+    ann.click("Cancel")
+    ann.click("Challenge bowl 3 for ann")
+    expect ann.has_text(css("dialog"), "72 × 140")
+    ann.set_network(each(:ok, :lost_reply(1)))
+    ann.click("Challenge it")
+    expect becomes_true(30s, () => ann.is_visible("You have 1 challenge left."))
+    expect becomes_true(5s, () => bo.texts(css(".slot:has(.mark) .size")) == ["72 × 140"])
+    expect bo.texts(css(".mark")) == ["Challenged"] and bo.is_visible("You have 2 challenges left.")
+    expect not bo.is_visible("Correct bowl 3 for ann")
+      and not bo.is_visible("Challenge bowl 3 for ann")
+
+    ann.click("Challenge bowl 1 for bo")
+    ann.click("Challenge it")
+    expect ann.is_visible("You have 0 challenges left.") and ann.count(css(".slot-action")) == 0
+    studio.rule(studio.meg, studio.anns(3), size(72, 138))
+    expect becomes_true(5s, () => ann.texts(css(".mark")) == ["Ruled", "Challenged"])
+    expect ann.is_visible("You have 1 challenge left.") and ann.count(css(".slot-action")) == 6
+
+    onlooker = cy.open_tab(studio.address())
+    expect onlooker.count(css(".slot-action")) == 0 and not onlooker.screen().contains("You have")
+  })
+}
+
+test "a potter whose bowl is corrected as they decide is stopped, and shown its new size"
+    with test_tabs {
+  play(() => {
+    (studio, cy) = measured_by_cy()
+    tab = studio.ann.open_tab(studio.address())
+    tab.click("Challenge bowl 1 for bo")
+    correct(cy, studio.bos(1), size(80, 150), size(81, 150))
+
+    // The press comes either before the page has heard of that, or after.
+    wait(each(0s, 5s))
+    tab.click("Challenge it")
+    expect tab.has_text(css("dialog"), "changed since") and tab.has_text(css("dialog"), "81 × 150")
+    expect studio.left(studio.ann) == 2
+    tab.click("Challenge it")
+    expect tab.is_visible("You have 1 challenge left.")
+  })
+}
+
+test "someone who is correcting a bowl as it's challenged is told why they can't" with test_tabs {
+  play(() => {
+    (studio, cy) = measured_by_cy()
+    tab = cy.open_tab(studio.address())
+    tab.click("Correct bowl 1 for ann")
+    tab.type("Height (mm)", "79")
+    studio.challenge(studio.ann, studio.anns(1))
+    wait(5s)
+    tab.click(each("Save", "Clear size"))
+    expect tab.is_visible(it_is_challenged)
   })
 }

@@ -8,6 +8,7 @@ import ../../share/contest { max_bowls }
 import ../../src/boards { Board, BoardBowl }
 import ../../src/bowls
 import ../../src/standings { Standing }
+import ./challenge_dialog { ChallengeDialog }
 import ./measure_dialog { MeasureDialog }
 import ./outlines { Outline, Scale, glaze_of }
 import ./ruling_dialog { RulingDialog }
@@ -50,6 +51,7 @@ view WareBoard(board: Board, set: MatchingSet?, scale: Scale) {
         <li class={if is_chosen { "chosen glaze-{glaze_of(board.name)}" }}>
           if board.bowls.get(number - 1) is some(bowl) {
             <BowlSlot board={board} bowl={bowl} scale={scale} on.open={@open_id = bowl.id}/>
+            <ChallengeButton potter={board.name} bowl={bowl}/>
             <RuleButton potter={board.name} bowl={bowl} scale={scale}/>
           } else if board.to_count is some(slot) and slot.number == number {
             <CountButton slot={slot} name={board.name}/>
@@ -113,7 +115,26 @@ view SlotFace(bowl: BoardBowl, scale: Scale, children: view()) {
   } else {
     children()
   }
+  if bowl.version.mark is :challenged { <span class="mark warning">"Challenged"</span> }
   if bowl.version.mark is :ruled { <span class="mark success">"Ruled"</span> }
+}
+
+// An open dialog stays even if its button goes, so that a press is told why it's refused.
+view ChallengeButton(potter: Str, bowl: BoardBowl) {
+  var is_open = false
+
+  if bowl.may_challenge {
+    <button
+      class="plain slot-action"
+      aria-label="Challenge bowl {bowl.id.number} for {potter}"
+      on.click={@is_open = true}
+    >
+      "Challenge"
+    </button>
+  }
+  if @is_open {
+    <ChallengeDialog potter={potter} bowl={bowl} on.close={@is_open = false}/>
+  }
 }
 
 view RuleButton(potter: Str, bowl: BoardBowl, scale: Scale) {

@@ -28,6 +28,9 @@ pub view RulingDialog(potter: Str, bowl: BoardBowl, scale: Scale, on.close) {
       <p class="muted">
         "Measure it afresh. Your size will count, and only another ruling can change it."
       </p>
+      if bowl.version.mark is :challenged {
+        <p class="alert">"This will decide its open challenge."</p>
+      }
       if bowl.version.mark is :ruled { <p class="alert">"This bowl already has a ruling."</p> }
       <Preview size={@draft.value()} scale={scale}/>
       <div class="fields">

@@ -45,6 +45,9 @@ pub view StagePanel(contest: Overview, standings: [Standing]) {
     if contest.may_start { <StartButton id={contest.id}/> }
     if contest.may_close { <CloseButton contest={contest}/> }
     if contest.entry_notice is some(notice) { <p class="muted">{notice}</p> }
+    if contest.challenges_left is some(left) {
+      <p class="muted">"You have {left.with_noun("challenge", "challenges")} left."</p>
+    }
   </div>
 }
 
