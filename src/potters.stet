@@ -2,7 +2,8 @@
 import calls
 import fields
 import server/backend { User }
-import ./access
+import ../share/bowl { Verdict }
+import ./access { Member }
 import ./account
 import ./standings { Standing }
 import ./state { Bowl, State }
@@ -21,11 +22,26 @@ pub data LogLine {
 
 pub LogLine is fields.Fields
 
+// One that's open has no verdict or referee.
+pub data ChallengeLine {
+  id: Text,
+  number: Int,
+  challenger: Text,
+  at: Moment,
+  height: Int,
+  width: Int,
+  verdict: Verdict?,
+  referee: Text?,
+}
+
+pub ChallengeLine is fields.Fields
+
 pub data Scorecard {
   contest_title: Text,
   standing: Standing,
   ranked_count: Int,
   log: List<LogLine>,
+  challenges: List<ChallengeLine>,  // to this potter's bowls, oldest first
 }
 
 export query scorecard(user: User, db: State, contest_id: Text, potter_id: Text) -> Scorecard {
@@ -46,6 +62,7 @@ export query scorecard(user: User, db: State, contest_id: Text, potter_id: Text)
       else panic("everyone who has entered is listed"),
     ranked_count: everyone.count(it => it.placing is not none),
     log: bowls.flat_map(((number, saved)) => log_of(db, number, saved)),
+    challenges: challenges_to(db, member, contest_id, potter_id),
   }
 }
 
@@ -65,4 +82,25 @@ fn log_of(db: State, number: Int, saved: Bowl) -> List<LogLine> {
   }
 
   lines
+}
+
+fn challenges_to(
+  db: State,
+  member: Member,
+  contest_id: Str,
+  potter_id: Str,
+) -> List<ChallengeLine> {
+  saved = access.challenges_to(db, member, contest_id, potter_id)
+  lines = saved.map((((_, _, number, id), challenge)) => ChallengeLine {
+    id,
+    number,
+    challenger: account.name_of(db, challenge.challenger_id),
+    at: challenge.at,
+    height: challenge.size.height,
+    width: challenge.size.width,
+    verdict: challenge.decision?.verdict,
+    referee: challenge.decision.map(it => Text(account.name_of(db, it.referee_id))),
+  })
+
+  lines.sorted_by(line => line.id)
 }

@@ -1,10 +1,12 @@
 import calls { Edit, Seen }
 import test_tabs { BrowserTab, css }
-import server/scenarios
+import server/scenarios { becomes_true, wait }
+import ./account { signed_in }
 import ./bowls
+import ./challenges { use_up_megs_lines }
 import ./main { play }
 import ./people { invited }
-import ./studio { Studio, size, throwing, thrown }
+import ./studio { Studio, correct, measured_by_cy, size, throwing, thrown }
 import ./entries
 
 with scenarios, test_tabs
@@ -77,5 +79,41 @@ test "an unranked potter's scorecard says why, and someone who hasn't entered ha
     expect tab.is_visible("Unranked, with 1 measured bowl. It takes four to make a set.")
     tab.visit("{studio.address()}/potters/{studio.meg_id}")
     expect tab.is_visible("That potter isn't in this contest. They may have withdrawn.")
+  })
+}
+
+fn challenge_column(tab: BrowserTab, number: Int) -> List<Text> {
+  tab.texts(css(".challenges tbody tr > :nth-child({number})"))
+}
+
+test "a scorecard lists the challenges to its potter's bowls, oldest first, with how each ended" {
+  play(() => {
+    (studio, cy) = measured_by_cy()
+    tab = open_anns(studio)
+    expect not tab.is_visible("Challenges")
+    studio.challenge(studio.bo, studio.anns(4))
+    studio.rule(studio.meg, studio.anns(4), size(69, 141))
+    use_up_megs_lines(studio)
+    studio.dismiss(studio.meg, studio.anns(1))
+    correct(cy, studio.anns(1), size(80, 140), size(75, 140))
+    wait(10m)
+    studio.challenge(studio.ann, studio.anns(1))
+    wait(10m)
+    studio.rule(signed_in("admin"), studio.anns(1), size(70, 140))
+    studio.challenge(studio.ann, studio.bos(1))
+    studio.challenge(studio.bo, studio.anns(2))
+
+    expect becomes_true(
+      5s,
+      () => challenge_column(tab, 1) == ["Bowl 4", "Bowl 1", "Bowl 1", "Bowl 2"],
+    )
+    expect challenge_column(tab, 2) == ["bo", "ann", "ann", "bo"]
+    for i, time in ["9:00", "9:00", "9:10", "9:20"] {
+      expect challenge_column(tab, 3)[i].contains(time)
+    }
+
+    expect challenge_column(tab, 4) == ["70 × 142", "80 × 140", "75 × 140", "71 × 141"]
+    expect challenge_column(tab, 5) == ["Lost", "Dismissed", "Upheld", "Open"]
+    expect challenge_column(tab, 6) == ["meg", "meg", "Admin", ""]
   })
 }

@@ -2,6 +2,7 @@
 import icons { Icon }
 import ../../src/potters
 import ../../src/ranking { Placing }
+import ./challenge_log { ChallengeLog }
 import ./layout { Shell }
 import ./measurement_log { MeasurementLog }
 import ./outlines { Overlay, Scale, Shelf, glaze_of }
@@ -45,6 +46,11 @@ view PotterScreen(id: Text, potter_id: Text) at "/contests/{id}/potters/{potter_
     <p class="alert">
       "Unranked, with {@standing.measured.size.with_noun("measured bowl", "measured bowls")}. It takes four to make a set."
     </p>
+  }
+  if not @card.challenges.is_empty() {
+    <section class="challenges">
+      <h2>"Challenges"</h2><ChallengeLog lines={@card.challenges}/>
+    </section>
   }
   <section>
     <h2>"Every measurement"</h2>
