@@ -98,7 +98,6 @@ fn set_up_users(name: Str) -> Customer {
     (invited("clerk-{name}", :manager), invited("left-{name}", :manager))
   (_, deputy_id) = invited("deputy-{name}")
   for role in [Role.admin, Role.manager] { admin.send(Server.people.set_role(deputy_id, role)) }
-  _ = admin.send(Server.people.rename(deputy_id, Edit.of("deputy-{name}", "second-{name}")))
   id = admin.send(Server.contests.plan(spring()))
   admin.send(Server.contests.start(id))
   admin.send(Server.closing.close(id, Seen.of(admin.send(Server.closing.preview(id)))))
@@ -106,6 +105,7 @@ fn set_up_users(name: Str) -> Customer {
   _ = admin.send(Server.contests.reword(open_id, Edit.of(spring(), spring())))
   newcomer = joined("new-{name}")
   _ = newcomer.send(Server.account.rename(Edit.of("new-{name}", "newer-{name}")))
+  _ = admin.send(Server.people.rename(deputy_id, Edit.of("deputy-{name}", "second-{name}")))
   Customer {
     people: [user, copy newcomer],
     staff: [copy admin, copy clerk],  // They may see every user's data.
