@@ -157,6 +157,10 @@ pub fn all_bowls(db: State, _: Member, contest_id: Str) -> List<(BowlKey, Bowl)>
   db.bowls.all().under(contest_id).to_list()
 }
 
+pub fn is_ruled(db: State, _: Member, key: BowlKey) -> Bool {
+  db.bowls.read(key, saved => saved.is_ruled()) == true
+}
+
 pub fn bowl_count(db: State, _: Member, contest_id: Str) -> Int { db.bowls.count_under(contest_id) }
 
 // Any member may count a bowl, since its potter's hands are full of clay.

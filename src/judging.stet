@@ -22,3 +22,13 @@ pub spec fn are_the_measured(
     bowls.has(bowl) == is_measured(db, contest_id, potter_id, bowl)
   }
 }
+
+pub spec fn has_a_ruling(db: State, contest_id: Str, potter_id: Str, number: Int) -> Bool {
+  db.bowls.row((contest_id, potter_id, number)) is some(saved)
+    and saved.readings.last()?.is_ruling == true
+}
+
+pub spec fn is_verified(db: State, contest_id: Str, potter_id: Str, chosen: MatchingSet?) -> Bool {
+  set = chosen else return false
+  every bowl in set.bowls { has_a_ruling(db, contest_id, potter_id, bowl.number) }
+}

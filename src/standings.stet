@@ -5,7 +5,7 @@ import server/backend { User }
 import ../share/bowl { MeasuredBowl }
 import ./access { Member }
 import ./account
-import ./judging { are_the_measured }
+import ./judging { are_the_measured, is_verified }
 import ./ranking { Placing }
 import ./scoring { are_in_number_order, is_best_of }
 import ./state { State }
@@ -16,6 +16,7 @@ pub data Standing {
   is_own: Bool,
   measured: List<MeasuredBowl>,
   placing: Placing? = none,
+  is_verified: Bool = false,  // All four bowls of the set have rulings.
 }
 
 export query list(user: User, db: State, contest_id: Text) -> List<Standing> {
@@ -39,8 +40,16 @@ pub fn of_contest(db: State, member: Member, contest_id: Str) -> List<Standing> 
   })
 
   add_placings(edit standings)
-  prove are_right(db, contest_id, standings)
-  in_order(standings)
+  checked = standings.map(standing => Standing {
+    ..standing,
+    is_verified: standing.placing is some(placing) and placing.set.bowls.all(bowl => {
+      access.is_ruled(db, member, (contest_id, standing.potter_id, bowl.number))
+    }),
+  })
+
+  prove identical(checked.map(it => it.placing), standings.map(it => it.placing))
+  prove are_right(db, contest_id, checked)
+  in_order(checked)
 }
 
 fn measured_bowls(
@@ -96,6 +105,8 @@ pub spec fn is_right(db: State, contest_id: Str, standing: Standing) -> Bool {
   standing.name == (db.names.row(standing.potter_id) else "Someone")
     and are_the_measured(db, contest_id, standing.potter_id, standing.measured)
     and is_best_of(standing.measured, standing.placing?.set)
+    and standing.is_verified
+      == is_verified(db, contest_id, standing.potter_id, standing.placing?.set)
 }
 
 pub spec fn are_the_leaders(db: State, contest_id: Str, leaders: [Standing]) -> Bool {

@@ -5,7 +5,7 @@ import ./bowls
 import ./entries
 import ./main { play }
 import ./people { have_renamed, invited }
-import ./studio { Studio, size, throwing, thrown }
+import ./studio { Studio, measured_by_cy, size, throwing, thrown }
 
 with scenarios
 
@@ -137,5 +137,26 @@ test "every ware board is drawn to the scale of the contest's largest bowls" wit
     bos_first = css(".board:first-child li:first-child .outline")
     expect studio.bo.open_tab(studio.address()).attribute(bos_first, "viewBox")
       == "-73.5 -90 147 90"
+  })
+}
+
+test "a set is Verified while all four have rulings, which give a bowl no preference"
+    with test_tabs {
+  play(() => {
+    (studio, cy) = measured_by_cy()
+    (tab, verified) = (watch(studio), css(".standing:has(.badge.success) h3"))
+    for i, agreed in [size(70, 140), size(71, 141), size(72, 140), size(70, 142)] {
+      expect tab.texts(verified) == []
+      studio.rule(studio.meg, studio.anns(i + 1), agreed)
+      wait(5s)
+    }
+
+    expect tab.texts(verified) == ["ann"] and tab.is_visible("Verified")
+    studio.ann.send(Server.bowls.count(studio.anns_slot(5)))
+    _ = cy.send(Server.bowls.measure(studio.anns(5), Edit.of(none, some(size(70, 141)))))
+    expect becomes_true(5s, () => scores(tab) == ["3 mm", "6 mm"])
+    expect tab.texts(css(".standing:first-child .shelf b"))
+      == ["Bowl 1", "Bowl 2", "Bowl 3", "Bowl 5"]
+    expect not tab.is_visible("Verified")
   })
 }

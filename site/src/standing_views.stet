@@ -44,7 +44,8 @@ view RankedRow(contest_id: Str, standing: Standing, placing: Placing, scale: Sca
           {standing.name}
         </a>
       </h3>
-      if standing.is_own { <span class="badge">"You"</span> }
+      if standing.is_own { <span class="badge">"You"</span>" " }
+      if standing.is_verified { <span class="badge success">"Verified"</span> }
     </div>
     <Shelf set={placing.set} scale={scale}/>
     <figure class="overlay">
