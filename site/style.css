@@ -101,6 +101,9 @@ button.slot:hover, .slot-action:hover { background: var(--slip) }
   .slots:has(> :nth-child(6) > .vacant) > :nth-child(n + 6) { display: none }
 }
 
+.checks div { overflow-wrap: anywhere }
+.checks button { flex: none }
+
 .entrants { display: flex; flex-wrap: wrap; gap: .75rem }
 .entrants .card { padding: .6rem 1rem }
 .steps { --column-width: 14rem; --gap: 2rem; padding: 0; list-style: none }

@@ -157,6 +157,8 @@ pub fn all_bowls(db: State, _: Member, contest_id: Str) -> List<(BowlKey, Bowl)>
   db.bowls.all().under(contest_id).to_list()
 }
 
+pub fn bowl(db: State, _: Member, key: BowlKey) -> Bowl? { db.bowls.get(key) }
+
 pub fn is_ruled(db: State, _: Member, key: BowlKey) -> Bool {
   db.bowls.read(key, saved => saved.is_ruled()) == true
 }
@@ -264,11 +266,15 @@ pub fn referee_refusal(db: State, member: Member, contest_id: Str, stage: Stage)
   none
 }
 
+pub fn referee(db: State, user: User, contest_id: Str, now: Moment) -> Member {
+  asker = member(user)
+  refuse_if(referee_refusal(db, asker, contest_id, contest(db, asker, contest_id).stage(now)))
+  asker
+}
+
 // A manager may have been demoted since their request began, so this asks the accounts too.
 pub fn bowl_to_referee(db: State, accounts: Members, user: User, id: BowlId, now: Moment) -> Bowl {
-  referee = member(user)
-  stage = contest(db, referee, id.contest_id).stage(now)
-  refuse_if(referee_refusal(db, referee, id.contest_id, stage))
+  _ = referee(db, user, id.contest_id, now)
   if not roles.is_at_least(accounts, user.id, :manager) { fail calls.forbidden(not_a_referee) }
   bowl_to_measure(db, user, id, now)
 }

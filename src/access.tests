@@ -111,6 +111,7 @@ fn set_up_users(name: Str) -> Customer {
     staff: [copy admin, copy clerk],  // They may see every user's data.
     staff_only: [
       "/_calls/people/*",
+      "/_calls/checklist/*",
       "/_calls/closing/*",
       "/_calls/rulings/*",
       "/_calls/contests/* except /_calls/contests/list /_calls/contests/overview",

@@ -67,6 +67,7 @@ pub data Overview {
   entry_notice: Text?,    // why this user can't enter, while others can
   challenges_left: Int?,  // for a potter, until it's closed
   may_withdraw: Bool,
+  may_referee: Bool,
   may_reword: Bool,
   may_start: Bool,
   may_close: Bool,
@@ -92,6 +93,7 @@ export query overview(user: User, now: Now, db: State, id: Text) -> Overview {
     may_withdraw: may_change_entry
       and has_entered
       and access.bowls(db, member, id, member.id).is_empty(),
+    may_referee: access.referee_refusal(db, member, id, stage) is none,
     may_reword: access.manager_refusal(member, :reword, stage) is none,
     may_start: access.manager_refusal(member, :start, stage) is none,
     may_close: access.manager_refusal(member, :close, stage) is none,

@@ -9,6 +9,7 @@ import ./account { UserName }
 import ./boards
 import ./bowls
 import ./challenges
+import ./checklist
 import ./closing { Outcome }
 import ./contests
 import ./entries
@@ -24,6 +25,7 @@ pub type Call =
   | list_boards(id: Text)
   | list_standings(id: Text)
   | scorecard(id: Text, potter_id: Text)
+  | list_checks(id: Text)
   | preview(id: Text)
   | reword(id: Text, change: Edit<Details>)
   | start(id: Text)
@@ -46,6 +48,7 @@ fn send(user: User, now: Now, edit db: State, edit tx: Tx, call: Call) {
     :list_boards(id) => _ = boards.list(user, now, db, id)
     :list_standings(id) => _ = standings.list(user, db, id)
     :scorecard(id, potter_id) => _ = potters.scorecard(user, db, id, potter_id)
+    :list_checks(id) => _ = checklist.list(user, now, db, id)
     :preview(id) => _ = closing.preview(user, now, db, id)
     :reword(id, change) => _ = contests.reword(user, edit db, edit tx, id, change)
     :start(id) => contests.start(user, edit db, edit tx, id)

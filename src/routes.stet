@@ -6,6 +6,7 @@ import ./account_mail
 import ./boards
 import ./bowls
 import ./challenges
+import ./checklist
 import ./closing
 import ./contests
 import ./entries
@@ -29,6 +30,7 @@ pub fn add(edit router: backend.Router) {
   boards.add_routes(edit router)
   bowls.add_routes(edit router)
   challenges.add_routes(edit router)
+  checklist.add_routes(edit router)
 
   // Closing sends back every correction, which can make it 16 times the size of the standings.
   router.with(http.Options { max_body: 32_000_000 }, group => closing.add_routes(edit group))

@@ -10,6 +10,7 @@ import ../../src/boards
 import ../../src/contests { Overview }
 import ../../src/standings
 import ./board_views { Boards }
+import ./checklist_views { Checklist }
 import ./contest_forms { RewordDialog }
 import ./layout { Shell }
 import ./lineup { Entrants, HowItWorks }
@@ -19,13 +20,16 @@ import ./standing_views { Standings }
 table Tab   | label: Str {
   bowls     | "Bowls"
   standings | "Standings"
+  to_check  | "To check"
 }
 
 view ContestScreen(id: Text, edit show: Tab? = none) at "/contests/{id}" in Shell {
   live contest = await Server.contests.overview(id)
   live all_boards = await Server.boards.list(id)
   live all_standings = await Server.standings.list(id)
-  live shown = @show else if @contest.stage is :closed { Tab.standings } else { Tab.bowls }
+  live offered = Tab.all.filter(tab => tab is not :to_check or @contest.may_referee)
+  live shown = @offered.first_where(tab => tab == @show)
+    else if @contest.stage is :closed { Tab.standings } else { Tab.bowls }
 
   <title>{@contest.details.title}</title>
   <header>
@@ -46,7 +50,7 @@ view ContestScreen(id: Text, edit show: Tab? = none) at "/contests/{id}" in Shel
     <tabs.Tabs
       id="parts"
       aria-label="Parts of the contest"
-      items={Tab.all}
+      items={@offered}
       selected={@shown}
       on.select={@show = value}
     >
@@ -56,6 +60,7 @@ view ContestScreen(id: Text, edit show: Tab? = none) at "/contests/{id}" in Shel
       match @shown {
         :bowls => <Boards boards={@all_boards} standings={@all_standings}/>
         :standings => <Standings contest_id={id} standings={@all_standings}/>
+        :to_check => <Checklist contest_id={id} boards={@all_boards}/>
       }
     </tabs.Panel>
   }

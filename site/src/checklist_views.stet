@@ -1,0 +1,83 @@
+// A referee's list of bowls to check.
+import calls
+import locale
+import widgets/dialog
+import ../../share/bowl { BowlId }
+import ../../src/boards { Board }
+import ../../src/checklist { Check }
+import ../../src/rulings
+import ./outlines { Scale }
+import ./ruling_dialog { RulingDialog }
+
+// Someone else's change can take a row off the list, so the ruling's dialog has its bowl from the
+// boards, and keeps what's typed.
+pub view Checklist(contest_id: Text, boards: [Board]) {
+  live checks = Server.checklist.list(contest_id)
+  var ruling_id: BowlId? = none
+
+  if @checks is some(checks) {
+    if checks.is_empty() {
+      <p class="empty">"There's nothing to check."</p>
+    } else {
+      <p class="muted">
+        "Open challenges come first, and then the bowls in first-place sets that have no ruling."
+      </p>
+      <ul class="list checks">
+        for check in checks key "{check.id.potter_id}/{check.id.number}" {
+          <CheckRow check={check} on.rule={@ruling_id = check.id}/>
+        }
+      </ul>
+    }
+  }
+  if @ruling_id is some(id)
+      and boards.first_where(it => it.potter_id == id.potter_id) is some(board) {
+    <RulingDialog
+      potter={board.name}
+      bowl={board.bowls[id.number - 1]}
+      scale={Scale.fitting([])}
+      on.close={@ruling_id = none}
+    />
+  }
+}
+
+view CheckRow(check: Check, on.rule) {
+  live bowl = "bowl {check.id.number} for {check.potter}"
+
+  <li>
+    <div>
+      <b>"{check.potter}, bowl {check.id.number}"</b>
+      if check.challenge is some(challenge) {
+        <small class="warning">
+          "Challenged by {challenge.challenger}, {locale.date_time(challenge.at)}"
+        </small>
+      } else {
+        <small>"In a first-place set"</small>
+      }
+      if check.ruling_refusal is some(reason) { <small>{reason}</small> }
+    </div>
+    if check.challenge is not none { <DismissButton check={check}/> }
+    if check.ruling_refusal is none {
+      <button aria-label="Rule on {@bowl}" on.click={on.rule()}>"Rule"</button>
+    }
+  </li>
+}
+
+view DismissButton(check: Check) {
+  live decision = calls.deciding_on(check.version)
+
+  <button
+    class="ghost"
+    aria-label="Dismiss the challenge to bowl {check.id.number} for {check.potter}"
+    on.click={
+      if await dialog.confirm(
+        "Dismiss the challenge to {check.potter}, bowl {check.id.number}?",
+        "The challenge will be spent, and the bowl will stay as it was, with no ruling.",
+        accept: "Dismiss it",
+      ) {
+        await Server.rulings.dismiss(check.id, @decision.seen)
+      }
+    }
+  >
+    "Dismiss"
+  </button>
+}
