@@ -2,12 +2,22 @@
 import calls { Seen }
 import server/backend { Now, Tx, User }
 import ./access { Member }
+import ./account
+import ./checklist
 import ./corrections { Correction }
 import ./standings { Standing }
 import ./state { Contest, State }
 
+pub data ChallengedBowl { potter: Text, number: Int }
+
 // What a manager would be making final.
-pub data Outcome { standings: List<Standing>, unmeasured: Int, corrections: List<Correction> }
+pub data Outcome {
+  standings: List<Standing>,
+  unmeasured: Int,
+  corrections: List<Correction>,
+  challenged: List<ChallengedBowl>,  // It can't be closed while there are any.
+  unruled: Int,                      // how many bowls in first-place sets have no ruling
+}
 
 export query preview(user: User, now: Now, db: State, id: Text) -> Outcome {
   claim if succeeds {
@@ -50,5 +60,11 @@ fn outcome(db: State, member: Member, id: Str) -> Outcome {
     standings: listed,
     unmeasured: access.bowl_count(db, member, id) - measured,
     corrections: corrections.of_contest(db, member, id),
+    challenged: checklist.challenged(db, member, id)
+      .map(((_, potter_id, number)) => ChallengedBowl {
+        potter: account.name_of(db, potter_id),
+        number,
+      }),
+    unruled: checklist.unruled_leaders(db, member, id, listed).size,
   }
 }

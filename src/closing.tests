@@ -2,12 +2,13 @@ import calls { Edit }
 import tasks
 import test_tabs { css }
 import server/scenarios { becomes_true, kill, start, wait }
+import ./account { signed_in }
 import ./bowls
 import ./contests
 import ./corrections { SignedSize }
 import ./entries
 import ./main { play }
-import ./studio { planned, size, spring, throwing, thrown }
+import ./studio { correct, measured_by_cy, planned, size, spring, throwing, thrown }
 
 with scenarios
 
@@ -17,7 +18,10 @@ test "the manager closes the contest, and everyone's screen turns to the result"
     wait(1h)
     (office, tab) = (studio.meg.open_tab(studio.address()), studio.ann.open_tab(studio.address()))
     office.click("Close the contest")
-    expect office.texts(css(".alert")) == ["1 bowl hasn't been measured, and won't count."]
+    expect office.texts(css(".alert")) == [
+      "1 bowl hasn't been measured, and won't count.",
+      "4 bowls in first-place sets have no ruling.",
+    ]
     office.click("Close it")
     expect becomes_true(5s, () => tab.is_visible("bo wins, with a score of 7 mm"))
     expect tab.texts(css(".standing h3")) == ["bo", "ann"]
@@ -62,6 +66,67 @@ test "if the winner changes while the manager is deciding, they have to look aga
   })
 }
 
+test "the dialog names the open challenges, and then counts the leading bowls with no ruling"
+    with test_tabs {
+  play(() => {
+    (studio, cy) = measured_by_cy()
+    wait(1h)
+    correct(cy, studio.bos(2), size(83, 150), size(81, 150))
+    studio.challenge(studio.ann, studio.bos(4))
+    studio.challenge(studio.bo, studio.anns(2))
+    office = studio.meg.open_tab(studio.address())
+    office.click("Close the contest")
+    expect office.is_disabled("Close it")
+      and office.texts(css(".alert")) == [
+        "It can't be closed until a referee has decided each open challenge: bo, bowl 4; ann, bowl 2.",
+        "8 bowls in first-place sets have no ruling.",
+      ]
+
+    office.click("Not yet")
+    for bowl in [studio.bos(4), studio.anns(2)] { studio.dismiss(studio.meg, bowl) }
+    office.click("Close the contest")
+    expect office.texts(css(".alert")) == ["8 bowls in first-place sets have no ruling."]
+    listed = studio.meg.send(Server.standings.list(studio.id))
+    studio.rule(signed_in("admin"), studio.anns(1), size(70, 140))
+    expect studio.meg.send(Server.standings.list(studio.id)) == listed
+
+    // The press comes either before the page has heard of that, or after.
+    wait(each(0s, 5s))
+    office.click("Close it")
+    expect office.has_text(css("dialog"), "changed since")
+    expect office.texts(css(".alert")) == ["7 bowls in first-place sets have no ruling."]
+    office.click("Close it")
+    expect office.is_visible("Closed")
+  })
+}
+
+test "a Verified winner needs no warning, until a new bowl joins the set" with test_tabs {
+  play(() => {
+    (studio, cy) = measured_by_cy()
+    office = studio.meg.open_tab(studio.address())
+    office.click("Close the contest")
+    early = "The hour isn't over yet."
+    expect office.texts(css(".alert")) == [early, "4 bowls in first-place sets have no ruling."]
+    for i, agreed in [size(70, 140), size(71, 141), size(72, 140), size(70, 142)] {
+      studio.rule(studio.meg, studio.anns(i + 1), agreed)
+    }
+
+    expect becomes_true(5s, () => office.texts(css(".alert")) == [early])
+    expect not office.has_text(css("dialog"), "corrected")
+    office.click("Not yet")
+
+    studio.ann.send(Server.bowls.count(studio.anns_slot(5)))
+    _ = cy.send(Server.bowls.measure(studio.anns(5), Edit.of(none, some(size(70, 141)))))
+    office.click("Close the contest")
+    expect office.texts(css(".alert")) == [early, "1 bowl in a first-place set has no ruling."]
+
+    // A ruling that changes nothing in the dialog doesn't stop the press.
+    studio.rule(studio.meg, studio.bos(1), size(80, 150))
+    office.click("Close it")
+    expect office.is_visible("Closed")
+  })
+}
+
 test "of a closing and a measurement that race, just one gets through" {
   play(() => {
     studio = thrown()
@@ -88,7 +153,13 @@ test "closing has room for 150 potters who have the longest names, and every bow
       present: signed,
     }
 
-    seen = Outcome { standings: [], unmeasured: 0, corrections: List.filled(1500, line) }
+    seen = Outcome {
+      standings: [],
+      unmeasured: 0,
+      corrections: List.filled(1500, line),
+      challenged: [],
+      unruled: 0,
+    }
 
     // This contest has no such list, but that can't be found until all of it has been read.
     expect studio.meg.send(Server.closing.close(studio.id, Seen.of(seen))) fails e
@@ -103,6 +174,8 @@ test "only a manager closes a contest, and only once it has started" with test_t
       standings: [],
       unmeasured: 0,
       corrections: [],
+      challenged: [],
+      unruled: 0,
     }))
 
     expect studio.meg.send(closing_it) fails e

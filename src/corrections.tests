@@ -60,6 +60,17 @@ test "closing is stopped if the list changes, even though the standings are as t
   })
 }
 
+test "the list has a rival's correction that was challenged and put right" {
+  play(() => {
+    (studio, _) = measured_by_cy()
+    correct(studio.bo, studio.anns(3), size(72, 140), size(79, 140))
+    studio.challenge(studio.ann, studio.anns(3))
+    studio.rule(studio.meg, studio.anns(3), size(72, 140))
+    expect lines(open_dialog(studio))
+      == ["ann, bowl 3: first 72 × 140 by cy, now 72 × 140 ruled by meg"]
+  })
+}
+
 test "the list goes by name, whatever its case, and then by number" {
   play(() => {
     studio = throwing()

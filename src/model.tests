@@ -189,6 +189,8 @@ fn Game.status_of(self, step: Step) -> Int {
         standings: client.send(Server.standings.list(contest_id)),
         unmeasured: pots.count(pot => pot.size() is none),
         corrections: @corrected(step.round),
+        challenged: [],
+        unruled: 4 * Person.all.count(it => @models[Int(step.round)].place(it) == 1),
       }
 
       client.post_call(Server.closing.close(contest_id, Seen.of(outcome)))

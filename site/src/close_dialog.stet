@@ -1,7 +1,7 @@
 // Shows a manager what they're about to make final.
 import calls
 import widgets/dialog
-import ../../src/closing { Outcome }
+import ../../src/closing { ChallengedBowl, Outcome }
 import ../../src/contests { Overview }
 import ../../src/corrections { Correction, SignedSize }
 import ./standing_views { verdict }
@@ -37,20 +37,34 @@ view Question(contest: Overview, outcome: Outcome, on.close) {
       <div class="stack findings" tabindex="0">
         <h2>"Make the results final?"</h2>
         <p>"{verdict(outcome.standings)}. A closed contest can't be changed or reopened."</p>
+        if not outcome.challenged.is_empty() { <OpenChallenges bowls={outcome.challenged}/> }
         if contest.stage is :throwing { <p class="alert warning">"The hour isn't over yet."</p> }
         if outcome.unmeasured > 0 {
           <p class="alert warning">
             "{outcome.unmeasured.with_noun("bowl hasn't", "bowls haven't")} been measured, and won't count."
           </p>
         }
+        if outcome.unruled > 0 {
+          <p class="alert warning">
+            "{outcome.unruled.with_noun("bowl in a first-place set has", "bowls in first-place sets have")} no ruling."
+          </p>
+        }
         if not outcome.corrections.is_empty() { <Corrections lines={outcome.corrections}/> }
       </div>
       <footer>
         <button type="button" autofocus on.click={on.close()}>"Not yet"</button>
-        <button class="primary">"Close it"</button>
+        <button class="primary" disabled={not outcome.challenged.is_empty()}>"Close it"</button>
       </footer>
     </form>
   </dialog.AlertDialog>
+}
+
+view OpenChallenges(bowls: [ChallengedBowl]) {
+  live named = bowls.map(it => "{it.potter}, bowl {it.number}").join("; ")
+
+  <p class="alert danger">
+    "It can't be closed until a referee has decided each open challenge: {@named}."
+  </p>
 }
 
 view Corrections(lines: [Correction]) {
