@@ -43,7 +43,7 @@ fieldset[name=code] { display: contents }
 .brief { max-width: 42rem; white-space: pre-line; overflow-wrap: anywhere }
 .stage-panel { display: flex; flex-wrap: wrap; gap: 1rem 1.5rem; align-items: center; padding: 1.1rem 1.4rem; border-radius: var(--radius); background: var(--slip) }
 .stage-panel > hgroup { flex: 1 1 12rem }
-.stage-panel > p { flex-basis: 100%; margin: 0 }
+.stage-panel > p { flex-basis: 100%; max-width: none; margin: 0 }
 .stage-panel h2 { font-size: 1.2rem }
 .stage-panel > button:not(.primary, .ghost) { border: 1px solid var(--shelf); background: var(--card) }
 .trophy { width: 2.75rem; height: 2.75rem; color: light-dark(#a87708, #f0c454) }
@@ -85,7 +85,7 @@ fieldset[name=code] { display: contents }
 button.slot:hover, .slot-action:hover { background: var(--slip) }
 .spot { display: grid; align-items: end; justify-items: center; height: 4.25rem; margin-bottom: .3rem; border-bottom: 4px solid var(--shelf) }
 .mark { font-size: .7rem; font-weight: 600; letter-spacing: -.02em }
-.slot-action { min-height: 2rem; padding: 0; border-radius: 6px; color: var(--primary-text); font-size: .75rem; font-weight: 600; text-align: center; white-space: nowrap }
+.slot-action { min-height: 2rem; padding: 0; border-radius: 6px; color: var(--primary-text); font-size: .75rem; font-weight: 600; text-align: center; text-decoration: underline; white-space: nowrap }
 .slot .call { color: var(--primary-text); font-weight: 600 }
 .plus { display: grid; place-items: center; width: 2.5rem; height: 2.5rem; margin-bottom: .5rem; border-radius: 50%; background: var(--primary); color: var(--primary-foreground) }
 
@@ -101,7 +101,26 @@ button.slot:hover, .slot-action:hover { background: var(--slip) }
   .slots:has(> :nth-child(6) > .vacant) > :nth-child(n + 6) { display: none }
 }
 
+/* A phone has to show the first row of bowls without scrolling, so what's above it is packed. */
+@media (width < 40rem) {
+  .contest-header { flex-wrap: nowrap; align-items: start }
+  .contest-header > hgroup { flex: 1; min-width: 0 }
+  .contest-header h1 { font-size: 1.4rem }
+  .contest-header > button { flex: none }
+  .contest-header > button span { position: absolute; width: 1px; overflow: hidden; clip-path: inset(50%) }
+  .stage-panel { gap: .5rem .9rem; padding: .75rem .9rem }
+  .stage-panel > hgroup h2 { font-size: 1.05rem }
+  .stage-panel > p, .stage-panel > hgroup p { font-size: .85rem }
+  .stage-panel:has(.countdown) > hgroup { flex-basis: calc(100% - 6.5rem) }
+  .stage-panel > p { flex: 1 1 9rem }
+  .countdown { width: 5.5rem }
+  .countdown [role=timer] { font-size: 1.85rem }
+  .legend { order: 1 }
+  .board { gap: .25rem; padding: .75rem }
+}
+
 .checks div { overflow-wrap: anywhere }
+.checks b, .checks small { white-space: normal }
 .checks button { flex: none }
 
 .entrants { display: flex; flex-wrap: wrap; gap: .75rem }

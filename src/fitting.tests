@@ -25,6 +25,31 @@ test "a leader's long name doesn't push their bowls off a phone's screen" {
   })
 }
 
+test "during the hour, a phone shows the first row of bowls without scrolling" {
+  set_time_limit(3m)
+  play(() => {
+    studio = thrown()
+    studio.challenge(studio.bo, studio.anns(1))
+    have_renamed("ann", "Annabel Featherstonehaugh")
+    title = "The Riverside Community Studio's Annual Spring Matching Bowls Throwdown for 2027"
+    _ = studio.meg.send(Server.contests.reword(studio.id, Edit.of(spring(), Details {
+      ..spring(),
+      title,
+    })))
+
+    for viewer in [copy studio.meg, copy studio.ann] {
+      tab = viewer.open_tab(studio.address())
+      tab.resize(390, 800)
+
+      // The bar at the foot of the screen covers whatever is behind it.
+      foot = tab.bounding_box(css("nav")).y
+      for slot in tab.bounding_boxes(css(".board:first-child li"))[..5] {
+        expect 0.0 < slot.y and slot.y + slot.height <= foot < 800.0
+      }
+    }
+  })
+}
+
 fn spills(tab: BrowserTab) -> Bool {
   tab.overflows_horizontally(css("html, .card, dialog, .findings"))
 }
@@ -40,6 +65,9 @@ test "every screen has room for the longest names" {
     planned_id = studio.meg.send(Server.contests.plan(details))
     di.send(Server.entries.enter(studio.id))
     di.send(Server.entries.enter(planned_id))
+    studio.challenge(di, studio.bos(2))
+    studio.rule(studio.meg, studio.bos(2), size(83, 121))
+    studio.challenge(di, studio.bos(3))
     addresses: [Text] = [
       "/",
       "/account",
@@ -47,6 +75,7 @@ test "every screen has room for the longest names" {
       "/contests/{planned_id}",
       "{studio.address()}/potters/{studio.bo_id}",
       "{studio.address()}?show=standings",
+      "{studio.address()}?show=to_check",
       studio.address(),
     ]
 
@@ -62,12 +91,23 @@ test "every screen has room for the longest names" {
       }
     }
 
-    openers: [Text] = ["Correct bowl 1 for {long}0", "Close the contest"]
+    openers: [Text] = [
+      "Correct bowl 1 for {long}0",
+      "Rule on bowl 3 for {long}0",
+      "Close the contest",
+    ]
     for opener in openers {
       tab.click(opener)
       if spills(tab) { too_wide.push(opener) }
       tab.press("escape")
     }
+
+    potters_tab.click("Challenge bowl 1 for {long}0")
+    if spills(potters_tab) { too_wide.push("Challenge") }
+
+    tab.click("To check")
+    tab.click("Dismiss the challenge to bowl 3 for {long}0")
+    if spills(tab) { too_wide.push("Dismiss") }
 
     tab.visit("/people")
     tab.click("Change bo@example.com")

@@ -19,7 +19,7 @@ pub view Boards(boards: [Board], standings: [Standing]) {
   if boards.is_empty() {
     <p class="empty">"Nobody has entered."</p>
   } else {
-    <p class="muted">
+    <p class="muted legend">
       "Sizes are height × width, in millimeters, and each potter's tightest four are glazed."
       if boards.any(board => board.may_measure) { " You can measure anyone's bowls but your own." }
     </p>

@@ -32,7 +32,7 @@ view ContestScreen(id: Text, edit show: Tab? = none) at "/contests/{id}" in Shel
     else if @contest.stage is :closed { Tab.standings } else { Tab.bowls }
 
   <title>{@contest.details.title}</title>
-  <header>
+  <header class="contest-header">
     <hgroup>
       <h1>{@contest.details.title}</h1>
       <p class="row">
@@ -86,7 +86,7 @@ view ManageMenu(contest: Overview) {
   }
 
   <menus.Menu class="ghost">
-    view label() { <Icon name={icons.settings_2}/>"Manage" }
+    view label() { <Icon name={icons.settings_2}/><span>"Manage"</span> }
     <menus.MenuItem on.click={@is_editing = true}>"Edit details"</menus.MenuItem>
     if contest.may_delete {
       <menus.MenuItem on.click={delete()}>"Delete contest"</menus.MenuItem>
