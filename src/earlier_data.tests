@@ -5,8 +5,9 @@ import server/rules { no_caller }
 import server/saved_state { Tx }
 import server/scenarios { start }
 import server/store
-import ../share/bowl { Millimeters, Slot }
+import ../share/bowl { Measurement, Millimeters, Slot }
 import ./account { signed_in }
+import ./boards
 import ./bowls
 import ./contests
 import ./entries
@@ -14,12 +15,17 @@ import ./main { play }
 import ./people { id_of }
 import ./potters
 import ./roles { Role }
-import ./state { Bowl, BowlKey, Contest, ContestIndexes, Entry, EntryKey, Reading, UserName }
+import ./standings
+import ./state { BowlKey, Contest, ContestIndexes, Entry, EntryKey, UserName }
 import ./studio { Studio, size, spring }
 
 with scenarios
 
-// The State's tables, without its rules.
+// A bowl as it was saved before there were rulings.
+data Reading { size: Measurement?, measurer_id: Text, at: Moment }
+data Bowl { serial: Text = "", counted_by: Text, readings: List<Reading> = [] }
+
+// The State's tables before there were challenges, and without its rules.
 data Rows {
   names: store.Table<Text, UserName> = store.Table(),
   contests: store.Table<Text, Contest, store.InMemory, ContestIndexes> = store.Table(),
@@ -52,9 +58,9 @@ fn Rows.add_account(
   id
 }
 
-// Restarts the server on such data. Meg and Ann have entered a contest that's running, "cy" and
-// "cy2" both have the name cy, and Ann's one bowl has twelve lines by Bo, which end at 81 × 140.
-pub fn inherited() -> Studio {
+// Restarts the server on such data. Meg and Ann have entered a contest that's running, and "cy"
+// and "cy2" both have the name cy. `add_rows` is given the ids of Meg, Ann, Bo and Cy.
+fn inherited_with(add_rows: fn(edit Rows, [Text])) -> Studio {
   (id, at) = ("spring", Clock.now())
   (meg_id, ann_id, bo_id) = scenarios.main_host().run_function(() => {
     with saved_state.Store = earlier.open_in("earlier", state.store_options) {
@@ -63,20 +69,12 @@ pub fn inherited() -> Studio {
         meg = rows.add_account(edit tx, "meg", "meg", :manager, password)
         ann = rows.add_account(edit tx, "ann", "ann", :member, password)
         bo = rows.add_account(edit tx, "bo", "bo", :member, password)
-        for login in ["cy", "cy2"] {
-          _ = rows.add_account(edit tx, login, "cy", :member, password)
-        }
-
+        cy = rows.add_account(edit tx, "cy", "cy", :member, password)
+        _ = rows.add_account(edit tx, "cy2", "cy", :member, password)
         rows.contests.insert(id, Contest { details: spring(), started_at: at })
         rows.entries.insert((id, meg), Entry { entered_at: at })
         rows.entries.insert((id, ann), Entry { entered_at: at })
-        readings = List.filled_by(12, i => Reading {
-          size: size(Millimeters(70 + i), 140),
-          measurer_id: bo,
-          at,
-        })
-
-        rows.bowls.insert((id, ann, 1), Bowl { serial: tx.new_id(), counted_by: ann, readings })
+        add_rows(edit rows, [copy meg, copy ann, copy bo, cy])
         (meg, ann, bo)
       })
     }
@@ -92,6 +90,17 @@ pub fn inherited() -> Studio {
     bo: signed_in("bo"),
     bo_id,
   }
+}
+
+// Ann's one bowl has twelve lines by Bo, which end at 81 × 140.
+pub fn inherited() -> Studio {
+  at = Clock.now()
+  inherited_with((edit rows, ids) => {
+    (ann, bo) = (ids[1], ids[2])
+    readings =
+      List.filled_by(12, i => Reading { size: size(Millimeters(70 + i), 140), measurer_id: bo, at })
+    rows.bowls.insert(("spring", ann, 1), Bowl { serial: "first", counted_by: ann, readings })
+  })
 }
 
 test "a competing manager, a shared name and a long log are all kept, and the contest goes on" {
@@ -144,5 +153,46 @@ test "a name that's already shared stays until it's changed" {
     _ = meg.send(Server.people.rename(id, Edit.of("cy", "Cy")))
     _ = meg.send(Server.people.rename(id, Edit.of("Cy", "Cy B")))
     expect meg.send(Server.people.rename(id, Edit.of("Cy B", "Cy"))) fails e and e.kind is :invalid
+  })
+}
+
+test "a saved contest has no marks, and a manager who is in it challenges but can't referee" {
+  play(() => {
+    at = Clock.now()
+    studio = inherited_with((edit rows, ids) => {
+      rows.entries.insert(("spring", ids[2]), Entry { entered_at: at })
+      thrown: [List<Measurement>] = [
+        [size(60, 130)],
+        [size(70, 140), size(71, 141), size(72, 140), size(70, 142)],
+        [size(80, 150), size(83, 150), size(80, 153), size(81, 151)],
+      ]
+
+      for i, sizes in thrown {
+        for j, measured in sizes {
+          readings: List<Reading> = [Reading { size: measured, measurer_id: ids[3], at }]
+          rows.bowls.insert(("spring", ids[i], j + 1), Bowl { counted_by: ids[3], readings })
+        }
+      }
+    })
+
+    (meg, admin, first) = (studio.meg, signed_in("admin"), studio.anns(1))
+    listed = meg.send(Server.standings.list(studio.id))
+    expect listed.map(it => it.name) == ["ann", "bo", "meg"]
+    expect listed.map(it => it.placing?.set.score()) == [4, 6, none]
+    shown = meg.send(Server.boards.list(studio.id)).flat_map(board => board.bowls)
+    expect shown.size == 9 and shown.all(it => it.version.mark is :unmarked and not it.may_rule)
+    expect studio.left(meg) == 2 and studio.left(studio.ann) == 2 and studio.left(studio.bo) == 2
+
+    studio.challenge(meg, first)
+    expect not meg.send(Server.contests.overview(studio.id)).may_referee
+    expect studio.dismiss(meg, first) fails e and e.message.starts_with("Only a referee")
+    for bowl in shown {
+      expect studio.rule(meg, bowl.id, size(70, 140)) fails e
+        and e.message.starts_with("Only a referee")
+    }
+
+    studio.dismiss(admin, first)
+    for bowl in shown { studio.rule(admin, bowl.id, size(70, 140)) }
+    studio.close()
   })
 }
