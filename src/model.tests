@@ -1,18 +1,21 @@
 // Plays generated steps against the real server and against a plain model of NOTES.md, in two
 // contests at once. It covers what the proofs leave out: the routes, a restart, which requests are
-// refused, the buttons that are offered, and the scorecard's log.
+// refused, the buttons that are offered, the order of To check, and the scorecard's lists.
 import calls { Edit, Seen }
 import server/scenarios { TestClient, kill, start, wait }
-import ../share/bowl { BowlId, Measurement, Millimeters, Slot }
+import ../share/bowl { BowlId, Measurement, Millimeters, Slot, Verdict, Version }
 import ./boards
 import ./bowls
-import ./closing { Outcome }
+import ./challenges
+import ./checklist
+import ./closing { ChallengedBowl, Outcome }
 import ./contests
 import ./corrections { Correction, SignedSize }
 import ./entries
 import ./main { play }
 import ./people { invited }
 import ./potters
+import ./rulings
 import ./standings
 import ./studio { size, spring }
 
@@ -29,6 +32,10 @@ type Deed =
   | measure(Number, Wobble, Wobble)
   | clear(Number)
   | dither(Number)  // measures and clears it, several times over
+  | challenge(Number)
+  | rule(Number, Wobble, Wobble)
+  | dismiss(Number)
+  | dispute(Number, Wobble, Wobble, Bool)  // challenges it, and has Meg rule or else dismiss
   | close
   | dawdle
 
@@ -38,19 +45,61 @@ type Thrown = List<(Wobble, Wobble)> where 3 <= it.size <= 6
 
 // ## The model
 
-data Note { size: Measurement?, measurer: Person, at: Moment }
+data Note { size: Measurement?, measurer: Person, at: Moment, is_ruling: Bool }
 data Pot { counter: Person, notes: List<Note> = [] }
+
+data Appeal {
+  challenger: Person,
+  potter: Person,
+  number: Int,
+  size: Measurement?,
+  verdict: Verdict? = none,
+}
 
 fn Pot.size(self) -> Measurement? { @notes.last()?.size }
 
-fn Pot.accepts(self, measurer: Person, measured: Measurement?) -> Bool {
-  @size() == measured or @notes.count(note => note.measurer == measurer) < 10
+fn Pot.has_room(self, measurer: Person) -> Bool {
+  @notes.count(note => note.measurer == measurer) < 10
 }
 
+fn Pot.ruling(self) -> Measurement? { @notes.last_where(note => note.is_ruling)?.size }
+
 // Everyone who has entered has a shelf.
-data Model { shelves: Map<Person, List<Pot>> = Map(), minutes: Int = 0, is_closed: Bool = false }
+data Model {
+  shelves: Map<Person, List<Pot>> = Map(),
+  appeals: List<Appeal> = [],
+  minutes: Int = 0,
+  is_closed: Bool = false,
+}
 
 fn Model.shelf(self, potter: Person) -> List<Pot> { @shelves.get(potter) else [] }
+
+fn Model.open_appeal(self, potter: Person, number: Int) -> Int? {
+  @appeals.find_where(it => it.potter == potter and it.number == number and it.verdict is none)
+}
+
+fn Model.left(self, potter: Person) -> Int {
+  made = @appeals.filter(it => it.challenger == potter)
+  2 - made.size + made.count(it => it.verdict == :upheld)
+}
+
+fn Model.is_free(self, potter: Person, number: Int) -> Bool {
+  @shelf(potter)[number - 1].ruling() is none and @open_appeal(potter, number) is none
+}
+
+fn Model.accepts(self, actor: Person, potter: Person, number: Int, measured: Measurement?) -> Bool {
+  shelf = @shelf(potter)
+  pot = shelf.get(number - 1) else return false
+  actor != potter and (pot.size() == measured or (pot.has_room(actor) and @is_free(potter, number)))
+}
+
+fn Model.may_challenge(self, actor: Person, potter: Person, number: Int) -> Bool {
+  not @is_closed
+    and @shelves.has(actor)
+    and @left(actor) > 0
+    and @shelf(potter).get(number - 1)?.size() is not none
+    and @is_free(potter, number)
+}
 
 fn Model.allows(self, actor: Person, potter: Person, deed: Deed) -> Bool {
   (shelf, in_time) = (@shelf(potter), @minutes < 60)
@@ -62,13 +111,16 @@ fn Model.allows(self, actor: Person, potter: Person, deed: Deed) -> Bool {
       and shelf.last() is some(pot)
       and pot.notes.is_empty()
       and (actor == potter or actor == pot.counter)
-    :measure(number, taller, wider) => actor != potter
+    :measure(number, taller, wider) => @accepts(actor, potter, number, wobbly(taller, wider))
+    :clear(number) => @accepts(actor, potter, number, none)
+    :challenge(number) => @may_challenge(actor, potter, number)
+    :rule(number, taller, wider) => actor == :meg
       and shelf.get(number - 1) is some(pot)
-      and pot.accepts(actor, wobbly(taller, wider))
-    :clear(number) =>
-      actor != potter and shelf.get(number - 1) is some(pot) and pot.accepts(actor, none)
-    :close => actor == :meg
-    :dawdle | :dither(_) => true
+      and pot.size() is not none
+      and (pot.has_room(actor) or pot.ruling() == wobbly(taller, wider))
+    :dismiss(number) => actor == :meg and @open_appeal(potter, number) is not none
+    :close => actor == :meg and @appeals.all(it => it.verdict is not none)
+    :dawdle | :dither(_) | :dispute(_, _, _, _) => true
   }
 }
 
@@ -81,17 +133,39 @@ fn Model.apply(edit self, step: Step) {
     :take_back => _ = @shelves.get_or_insert(potter, []).pop()
     :measure(number, taller, wider) => @note(step, number, wobbly(taller, wider))
     :clear(number) => @note(step, number, none)
+    :challenge(number) => @appeals.push(Appeal {
+      challenger: actor,
+      potter,
+      number,
+      size: @shelf(potter)[number - 1].size(),
+    })
+    :rule(number, taller, wider) => @rule(step, number, wobbly(taller, wider))
+    :dismiss(number) => @decide(potter, number, :dismissed)
     :close => @is_closed = true
     :dawdle => @minutes += 25
-    :dither(_) => panic("that's taken a step at a time")
+    :dither(_) | :dispute(_, _, _, _) => panic("that's taken a step at a time")
   }
 }
 
 fn Model.note(edit self, step: Step, number: Int, measured: Measurement?) {
   edit pot = @shelves.get_or_insert(step.potter, [])[number - 1]
   if pot.size() != measured {
-    pot.notes.push(Note { size: measured, measurer: step.actor, at: Clock.now() })
+    pot.notes.push(Note { size: measured, measurer: step.actor, at: Clock.now(), is_ruling: false })
   }
+}
+
+fn Model.rule(edit self, step: Step, number: Int, ruled: Measurement) {
+  was = @shelf(step.potter)[number - 1].size() else never
+  is_close = -1 <= ruled.height - was.height <= 1 and -1 <= ruled.width - was.width <= 1
+  @decide(step.potter, number, if is_close { :lost } else { :upheld })
+  edit pot = @shelves.get_or_insert(step.potter, [])[number - 1]
+  if pot.ruling() != ruled {
+    pot.notes.push(Note { size: ruled, measurer: step.actor, at: Clock.now(), is_ruling: true })
+  }
+}
+
+fn Model.decide(edit self, potter: Person, number: Int, verdict: Verdict) {
+  if @open_appeal(potter, number) is some(i) { @appeals[i].verdict = verdict }
 }
 
 fn wobbly(taller: Wobble, wider: Wobble) -> Measurement {
@@ -119,6 +193,20 @@ fn Model.best(self, potter: Person) -> (Int, List<Int>)? {
 fn Model.scores(self) -> List<Int> { Person.all.filter_map(potter => @best(potter)?.0).sorted() }
 
 fn Model.place(self, potter: Person) -> Int? { (try @scores().find((try @best(potter)).0)) + 1 }
+
+// The numbers of the bowls in a potter's set that have no ruling.
+fn Model.unruled(self, potter: Person) -> List<Int>? {
+  (try @best(potter)).1.filter(number => @shelf(potter)[number - 1].ruling() is none)
+}
+
+fn Model.unruled_leaders(self) -> List<(Person, Int)> {
+  leaders = Person.all.filter(it => @place(it) == 1).sorted_by(it => it.name)
+  leaders.flat_map(potter => (@unruled(potter) else never).map(number => (potter, number)))
+}
+
+fn Model.challenged(self) -> List<(Person, Int)> {
+  @appeals.filter(it => it.verdict is none).map(it => (it.potter, it.number))
+}
 
 // ## The server
 
@@ -158,6 +246,18 @@ fn Game.take_step(edit self, step: Step) {
     return
   }
 
+  if step.deed is :dispute(number, taller, wider, is_ruled) {
+    @take_step(Step { ..step, deed: :challenge(number) })
+    @compare(step.round, :meg)
+    @take_step(Step {
+      ..step,
+      actor: :meg,
+      deed: if is_ruled { :rule(number, taller, wider) } else { :dismiss(number) },
+    })
+
+    return
+  }
+
   is_allowed = @models[Int(step.round)].allows(step.actor, step.potter, step.deed)
 
   // A broken rule would be a 500, which is neither of these.
@@ -183,22 +283,36 @@ fn Game.status_of(self, step: Step) -> Int {
       seen = Seen.of(shelf.get(number - 1)?.size() else size(1, 1))
       client.post_call(Server.bowls.clear(@bowl_in(Slot { ..last, number }), seen))
     }
-    :close => {
-      pots = @models[Int(step.round)].shelves.values().flat_map(it => it)
-      outcome = Outcome {
-        standings: client.send(Server.standings.list(contest_id)),
-        unmeasured: pots.count(pot => pot.size() is none),
-        corrections: @corrected(step.round),
-        challenged: [],
-        unruled: 4 * Person.all.count(it => @models[Int(step.round)].place(it) == 1),
-      }
-
-      client.post_call(Server.closing.close(contest_id, Seen.of(outcome)))
+    :challenge(number) => {
+      (id, version) = @shown_in(Slot { ..last, number })
+      client.post_call(Server.challenges.make(id, Seen.of(version)))
     }
-    :dawdle | :dither(_) => panic("that isn't one call")
+    :rule(number, taller, wider) => {
+      (id, version) = @shown_in(Slot { ..last, number })
+      client.post_call(Server.rulings.rule(id, Seen.of(version), wobbly(taller, wider)))
+    }
+    :dismiss(number) => {
+      (id, version) = @shown_in(Slot { ..last, number })
+      client.post_call(Server.rulings.dismiss(id, Seen.of(version)))
+    }
+    :close =>
+      client.post_call(Server.closing.close(contest_id, Seen.of(@outcome(step.round, step.actor))))
+    :dawdle | :dither(_) | :dispute(_, _, _, _) => panic("that isn't one call")
   }
 
   reply.status()
+}
+
+fn Game.outcome(self, round: Round, viewer: Person) -> Outcome {
+  model = @models[Int(round)]
+  Outcome {
+    standings: @clients[Int(viewer)].send(Server.standings.list(@contest_ids[Int(round)])),
+    unmeasured: model.shelves.values().flat_map(it => it).count(pot => pot.size() is none),
+    corrections: @corrected(round),
+    challenged: model.challenged()
+      .map(((potter, number)) => ChallengedBowl { potter: potter.name, number }),
+    unruled: model.unruled_leaders().size,
+  }
 }
 
 fn Game.corrected(self, round: Round) -> List<Correction> {
@@ -208,7 +322,7 @@ fn Game.corrected(self, round: Round) -> List<Correction> {
       signed = pot.notes.map(note => SignedSize {
         size: note.size,
         measurer: note.measurer.name,
-        is_ruling: false,
+        is_ruling: note.is_ruling,
       })
 
       if signed.all(it => it.size == signed[0].size) { continue }
@@ -225,12 +339,20 @@ fn Game.corrected(self, round: Round) -> List<Correction> {
   lines
 }
 
+fn Game.bowl_in(self, slot: Slot) -> BowlId { @shown_in(slot).0 }
+
 // A step can name a slot that's empty.
-fn Game.bowl_in(self, slot: Slot) -> BowlId {
+fn Game.shown_in(self, slot: Slot) -> (BowlId, Version) {
   Slot { contest_id, potter_id, number } = slot
   shown = @clients[0].send(Server.boards.list(contest_id)).flat_map(board => board.bowls)
-  shown.first_where(it => it.id.key() == slot.key())?.id
-    else BowlId { contest_id, potter_id, number, serial: "" }
+  if shown.first_where(it => it.id.key() == slot.key()) is some(bowl) {
+    return (bowl.id, bowl.version)
+  }
+
+  (
+    BowlId { contest_id, potter_id, number, serial: "" },
+    Version { mark: :unmarked, line_count: 0, challenge_count: 0 },
+  )
 }
 
 fn Game.compare(self, round: Round, viewer: Person) {
@@ -248,9 +370,18 @@ fn Game.compare(self, round: Round, viewer: Person) {
   overview = client.send(Server.contests.overview(id))
   expect overview.may_enter == (model.allows(viewer, viewer, :enter) and not entrants.has(viewer))
   expect overview.may_withdraw == (model.allows(viewer, viewer, :withdraw) and entrants.has(viewer))
-  expect overview.may_close == model.allows(viewer, viewer, :close)
-  if overview.may_close {
-    expect client.send(Server.closing.preview(id)).corrections == @corrected(round)
+  is_playing = entrants.has(viewer) and not model.is_closed
+  expect overview.challenges_left == if is_playing { some(model.left(viewer)) } else { none }
+
+  // The closing dialog opens even while a challenge is open, to name it.
+  is_referee = viewer == :meg and not model.is_closed
+  expect overview.may_close == is_referee and overview.may_referee == is_referee
+  if is_referee {
+    expect client.send(Server.closing.preview(id)) == @outcome(round, viewer)
+    first = model.challenged()
+    to_check = first + model.unruled_leaders().filter(it => not first.has(it))
+    expect client.send(Server.checklist.list(id)).map(it => "{it.potter} {it.id.number}")
+      == to_check.map(((potter, number)) => "{potter.name} {number}")
   }
 
   for i, potter in entrants {
@@ -259,15 +390,36 @@ fn Game.compare(self, round: Round, viewer: Person) {
     expect placing.map(it => (it.set.score(), it.set.bowls.map(bowl => bowl.number)))
       == model.best(potter)
 
+    expect listed[i].is_verified == (model.unruled(potter)?.size == 0)
+
     card = client.send(Server.potters.scorecard(id, potter_id))
     expect card.standing == listed[i] and card.ranked_count == model.scores().size
     compare_log(card.log, model.shelf(potter))
+    compare_challenges(card.challenges, model.appeals.filter(it => it.potter == potter))
 
     board = all_boards.first_where(it => it.potter_id == potter_id) else never
     expect board.bowls.map(it => it.size) == model.shelf(potter).map(pot => pot.size())
     expect board.may_measure == (viewer != potter and not model.is_closed)
     expect (board.to_count is not none) == model.allows(viewer, potter, :count)
     expect (board.to_take_back is not none) == model.allows(viewer, potter, :take_back)
+    for j, pot in model.shelf(potter) {
+      (bowl, number) = (board.bowls[j], j + 1)
+      expect (bowl.version.mark is :ruled) == (pot.ruling() is not none)
+      expect (bowl.version.mark is :challenged) == (model.open_appeal(potter, number) is not none)
+      expect bowl.may_measure == (board.may_measure and model.is_free(potter, number))
+      expect bowl.may_challenge == model.may_challenge(viewer, potter, number)
+      expect bowl.may_rule == (is_referee and pot.size() is not none and pot.has_room(viewer))
+    }
+  }
+}
+
+fn compare_challenges(lines: [potters.ChallengeLine], appeals: [Appeal]) {
+  expect lines.size == appeals.size
+  for i, appeal in appeals {
+    line = lines[i]
+    expect line.number == appeal.number and line.challenger == appeal.challenger.name
+    expect line.height == appeal.size?.height and line.width == appeal.size?.width
+    expect line.verdict == appeal.verdict and line.referee == appeal.verdict.map(_ => Text("meg"))
   }
 }
 
@@ -279,7 +431,7 @@ fn compare_log(log: [potters.LogLine], shelf: [Pot]) {
       line = log[position]
       expect line.number == i + 1 and line.is_latest == (j == pot.notes.size - 1)
       expect line.height == note.size?.height and line.width == note.size?.width
-      expect line.measurer == note.measurer.name
+      expect line.measurer == note.measurer.name and line.is_ruling == note.is_ruling
 
       // The model reads the clock once the reply has come.
       expect note.at - 1s < line.at <= note.at
