@@ -302,6 +302,11 @@ pub fn open_challenge(db: State, key: BowlKey) -> (ChallengeKey, Challenge)? {
 
 // A contest's challenges that are open, in order of bowl.
 pub fn open_challenges(db: State, _: Member, contest_id: Str) -> List<(ChallengeKey, Challenge)> {
+  claim every key: ChallengeKey {
+    result.any(it => it.0 == key)
+      == (key.0 == contest_id and db.challenges.row(key) is some(saved) and saved.decision is none)
+  }
+
   db.challenges.all().under(contest_id).to_list().filter(((_, it)) => it.decision is none)
 }
 

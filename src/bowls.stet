@@ -3,6 +3,7 @@ import calls { Edit, Seen }
 import server/backend { Tx, User }
 import ../share/bowl { BowlId, Measurement, Slot }
 import ./access
+import ./judging
 import ./state { Bowl, Reading, State }
 
 // The caller says which number the bowl gets, so if two people count the same bowl, it's only added
@@ -142,9 +143,5 @@ spec fn lines_by(db: State, user: User, id: BowlId) -> Int {
 }
 
 spec fn is_held(db: State, id: BowlId) -> Bool {
-  is_ruled = db.bowls.row(id.key()) is some(saved) and saved.readings.last()?.is_ruling == true
-  is_ruled or any challenge_id: Text {
-    db.challenges.row((id.contest_id, id.potter_id, id.number, challenge_id)) is some(challenge)
-      and challenge.decision is none
-  }
+  judging.has_a_ruling(db, id.contest_id, id.potter_id, id.number) or judging.is_challenged(db, id)
 }

@@ -3,8 +3,9 @@ import server/backend { Now, User }
 import ../share/bowl { BowlId, Version }
 import ./access { Member }
 import ./account
+import ./judging
 import ./standings { Standing }
-import ./state { BowlKey, State }
+import ./state { BowlKey, ChallengeKey, State }
 
 pub data OpenChallenge { challenger: Text, at: Moment }
 
@@ -17,6 +18,15 @@ pub data Check {
 }
 
 export query list(user: User, now: Now, db: State, contest_id: Text) -> List<Check> {
+  // A challenge that was left off couldn't be dismissed, and its contest might never be closed.
+  claim if succeeds {
+    every key: ChallengeKey {
+      if key.0 == contest_id and judging.is_open(db, key) {
+        result.any(it => it.id.key() == (key.0, key.1, key.2) and it.challenge is not none)
+      }
+    }
+  }
+
   referee = access.referee(db, user, contest_id, now)
   listed = standings.of_contest(db, referee, contest_id)
   others = unruled_leaders(db, referee, contest_id, listed)
@@ -26,8 +36,21 @@ export query list(user: User, now: Now, db: State, contest_id: Text) -> List<Che
 
 // The bowls that have an open challenge, with the oldest first.
 pub fn challenged(db: State, member: Member, contest_id: Str) -> List<BowlKey> {
+  claim every key: ChallengeKey {
+    if key.0 == contest_id and judging.is_open(db, key) { result.has((key.0, key.1, key.2)) }
+  }
+
   keys = access.open_challenges(db, member, contest_id).map(it => it.0)
-  keys.sorted_by(key => key.3).map(key => (key.0, key.1, key.2))
+  prove every key: ChallengeKey {
+    if key.0 == contest_id and judging.is_open(db, key) { keys.has(key) }
+  }
+
+  oldest_first = keys.sorted_by(key => key.3)
+  prove every key: ChallengeKey {
+    if key.0 == contest_id and judging.is_open(db, key) { oldest_first.has(key) }
+  }
+
+  oldest_first.map(key => (key.0, key.1, key.2))
 }
 
 // The bowls in first-place sets that have no ruling. The standings have those who tie in order of
@@ -38,17 +61,26 @@ pub fn unruled_leaders(
   contest_id: Str,
   listed: [Standing],
 ) -> List<BowlKey> {
-  var keys = List<BowlKey>()
-  for standing in listed {
-    placing = standing.placing else continue
-    if placing.place != 1 { continue }
-    for bowl in placing.set.bowls { keys.push((contest_id, standing.potter_id, bowl.number)) }
+  claim every key: BowlKey {
+    result.has(key)
+      == (is_leading(contest_id, listed, key) and not judging.has_a_ruling(db, key.0, key.1, key.2))
   }
+
+  keys: List<BowlKey> = listed.flat_map(standing => match standing.placing {
+    some(placing) if placing.place == 1 =>
+      placing.set.bowls.map(bowl => (Text(contest_id), copy standing.potter_id, bowl.number))
+    else => []
+  })
 
   keys.filter(key => not access.is_ruled(db, member, key))
 }
 
 fn check_of(db: State, referee: Member, key: BowlKey) -> Check {
+  claim result.id.key() == key
+  claim every id: Text {
+    if judging.is_open(db, (key.0, key.1, key.2, id)) { result.challenge is not none }
+  }
+
   (contest_id, potter_id, number) = key
   saved = access.bowl(db, referee, key) else panic("a bowl that has a size is never taken back")
   Check {
@@ -60,5 +92,16 @@ fn check_of(db: State, referee: Member, key: BowlKey) -> Check {
       at: it.at,
     }),
     ruling_refusal: access.ruling_refusal(referee.id, saved).map(it => Text(it)),
+  }
+}
+
+// ## What the claims mean
+
+spec fn is_leading(contest_id: Str, listed: [Standing], key: BowlKey) -> Bool {
+  key.0 == contest_id and any standing in listed {
+    standing.potter_id == key.1
+      and standing.placing is some(placing)
+      and placing.place == 1
+      and placing.set.has(key.2)
   }
 }

@@ -5,8 +5,9 @@ import ./access { Member }
 import ./account
 import ./checklist
 import ./corrections { Correction }
+import ./judging
 import ./standings { Standing }
-import ./state { Contest, State }
+import ./state { ChallengeKey, Contest, State }
 
 pub data ChallengedBowl { potter: Text, number: Int }
 
@@ -35,10 +36,19 @@ export query preview(user: User, now: Now, db: State, id: Text) -> Outcome {
 // again.
 export mutation close(user: User, edit db: State, edit tx: Tx, id: Text, seen: Seen<Outcome>) {
   claim if succeeds { db.contests.row(id)?.is_closed == true }
+  claim if succeeds {
+    every key: ChallengeKey { key.0 != id or not judging.is_open(db, key) }
+  }
 
   // What becomes final is what the manager was looking at.
   claim if succeeds { standings.are_right(old db, id, seen.value.standings) }
   claim if succeeds { corrections.are_right(old db, id, seen.value.corrections) }
+
+  // Unless they were warned, every bowl of every winning set has a ruling.
+  claim if succeeds and seen.value.unruled == 0 {
+    every it in seen.value.standings { it.placing?.place != 1 or it.is_verified }
+  }
+
   claim identical(db.bowls, old db.bowls) and identical(db.entries, old db.entries)
 
   saved = access.contest_to_manage(db, user, id, :close, tx.now)

@@ -1,8 +1,8 @@
 // What a contest's result has to be, worded from the saved rows alone. The claims about the
-// standings use these, so don't have them call the code that works the standings out.
-import ../share/bowl { MatchingSet, MeasuredBowl }
+// standings and about challenges use these, so don't have them call the code that they check.
+import ../share/bowl { BowlId, MatchingSet, MeasuredBowl, Version }
 import ./scoring { are_in_number_order }
-import ./state { State }
+import ./state { ChallengeKey, State }
 
 // The potter has a bowl with this number in this contest, and its last reading gives this size.
 pub spec fn is_measured(db: State, contest_id: Str, potter_id: Str, bowl: MeasuredBowl) -> Bool {
@@ -31,4 +31,29 @@ pub spec fn has_a_ruling(db: State, contest_id: Str, potter_id: Str, number: Int
 pub spec fn is_verified(db: State, contest_id: Str, potter_id: Str, chosen: MatchingSet?) -> Bool {
   set = chosen else return false
   every bowl in set.bowls { has_a_ruling(db, contest_id, potter_id, bowl.number) }
+}
+
+pub spec fn is_open(db: State, key: ChallengeKey) -> Bool {
+  db.challenges.row(key) is some(challenge) and challenge.decision is none
+}
+
+pub spec fn is_challenged(db: State, id: BowlId) -> Bool {
+  any challenge_id: Text {
+    is_open(db, (id.contest_id, id.potter_id, id.number, challenge_id))
+  }
+}
+
+// The screen showed the very bowl that's saved, with all of its log and all of its challenges.
+pub spec fn is_current(db: State, id: BowlId, seen: Version) -> Bool {
+  saved = db.bowls.row(id.key()) else return false
+  saved.serial == id.serial
+    and seen.line_count == saved.readings.size
+    and seen.challenge_count == db.challenges.count_in(:under(id.key()))
+    and match seen.mark {
+      :challenged => is_challenged(db, id)
+      :ruled =>
+        not is_challenged(db, id) and has_a_ruling(db, id.contest_id, id.potter_id, id.number)
+      :unmarked =>
+        not is_challenged(db, id) and not has_a_ruling(db, id.contest_id, id.potter_id, id.number)
+    }
 }

@@ -3,7 +3,8 @@ import calls { Seen }
 import server/backend { Tx, User }
 import ../share/bowl { BowlId, Measurement, Verdict, Version }
 import ./access
-import ./state { Challenge, Decision, Reading, State }
+import ./judging { is_challenged, is_current }
+import ./state { Challenge, ChallengeKey, Decision, Reading, State }
 
 export mutation rule(
   user: User,
@@ -13,6 +14,30 @@ export mutation rule(
   seen: Seen<Version>,
   size: Measurement,
 ) {
+  // The rules would all hold if every ruling were refused, so this says which are made.
+  claim if may_referee(old db, old tx, user, id, seen.value) and user.id != id.potter_id {
+    if (old db).bowls.row(id.key()) is some(was) and was.readings.last()?.size is not none {
+      succeeds or was.readings.count(it => it.measurer_id == user.id) >= 10
+    }
+  }
+
+  claim if succeeds {
+    is_current(old db, id, seen.value) and user.id != id.potter_id
+  }
+
+  claim if succeeds {
+    db.bowls.row(id.key())?.readings.last() is some(last) and last.is_ruling and last.size == size
+  }
+
+  claim db.bowls.differs_only_at(old db.bowls, id.key())
+  claim every key: ChallengeKey {
+    if (old db).challenges.row(key) is some(was) and db.challenges.row(key) != was {
+      (key.0, key.1, key.2) == id.key()
+        and db.challenges.row(key)?.decision?.verdict
+          == if differ_by_two(was.size, size) { Verdict.upheld } else { Verdict.lost }
+    }
+  }
+
   var saved = access.bowl_to_referee(db, tx.members, user, id, tx.now)
   seen.check_unchanged(access.version(db, id.key(), saved))
   if saved.is_ruled() and saved.size() == size { return }
@@ -34,10 +59,37 @@ fn verdict(challenged: Measurement, ruled: Measurement) -> Verdict {
 
 // This is for a challenge that can't be ruled on, as when the bowl has been broken.
 export mutation dismiss(user: User, edit db: State, edit tx: Tx, id: BowlId, seen: Seen<Version>) {
+  claim if may_referee(old db, old tx, user, id, seen.value) and user.id != id.potter_id {
+    succeeds == is_challenged(old db, id)
+  }
+
+  claim if succeeds { is_current(old db, id, seen.value) }
+  claim identical(db.bowls, old db.bowls)
+  claim every key: ChallengeKey {
+    if db.challenges.row(key) != (old db).challenges.row(key) {
+      (key.0, key.1, key.2) == id.key() and db.challenges.row(key)?.decision?.verdict == :dismissed
+    }
+  }
+
   saved = access.bowl_to_referee(db, tx.members, user, id, tx.now)
   seen.check_unchanged(access.version(db, id.key(), saved))
   (key, challenge) =
     access.open_challenge(db, id.key()) else fail calls.invalid("That bowl has no open challenge.")
   decision = Decision { verdict: :dismissed, referee_id: user.id }
   db.challenges.put(key, Challenge { ..challenge, decision })
+}
+
+// ## What the claims mean
+
+spec fn may_referee(db: State, tx: Tx, user: User, id: BowlId, seen: Version) -> Bool {
+  user.role >= 3
+    and tx.members.get(user.id) is some(account)
+    and account.role >= 3
+    and db.entries.row((id.contest_id, user.id)) is none
+    and db.contests.row(id.contest_id)?.is_closed == false
+    and is_current(db, id, seen)
+}
+
+spec fn differ_by_two(a: Measurement, b: Measurement) -> Bool {
+  not (-2 < a.height - b.height < 2 and -2 < a.width - b.width < 2)
 }
