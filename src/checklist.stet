@@ -41,16 +41,7 @@ pub fn challenged(db: State, member: Member, contest_id: Str) -> List<BowlKey> {
   }
 
   keys = access.open_challenges(db, member, contest_id).map(it => it.0)
-  prove every key: ChallengeKey {
-    if key.0 == contest_id and judging.is_open(db, key) { keys.has(key) }
-  }
-
-  oldest_first = keys.sorted_by(key => key.3)
-  prove every key: ChallengeKey {
-    if key.0 == contest_id and judging.is_open(db, key) { oldest_first.has(key) }
-  }
-
-  oldest_first.map(key => (key.0, key.1, key.2))
+  keys.sorted_by(key => key.3).map(key => (key.0, key.1, key.2))
 }
 
 // The bowls in first-place sets that have no ruling. The standings have those who tie in order of
