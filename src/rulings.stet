@@ -63,7 +63,10 @@ export mutation dismiss(user: User, edit db: State, edit tx: Tx, id: BowlId, see
     succeeds == is_challenged(old db, id)
   }
 
-  claim if succeeds { is_current(old db, id, seen.value) }
+  claim if succeeds {
+    is_current(old db, id, seen.value) and not is_challenged(db, id)
+  }
+
   claim identical(db.bowls, old db.bowls)
   claim every key: ChallengeKey {
     if db.challenges.row(key) != (old db).challenges.row(key) {
