@@ -1,6 +1,6 @@
 # Matching Bowls Throwdown
 
-A web app for a community studio's pottery contests. Members have an hour to throw up to ten bowls, and measure each other's. The app finds each potter's tightest four, by height range plus width range, ranks the potters, and draws every chosen set to scale. Each screen follows along as bowls are measured, until the manager closes the contest. Managers and admins are referees, and don't compete. NOTES.md has the rules.
+A web app for a community studio's pottery contests. Members have an hour to throw up to ten bowls, and measure each other's. The app finds each potter's tightest four, by height range plus width range, ranks the potters, and draws every chosen set to scale. Each screen follows along as bowls are measured, until the manager closes the contest. Managers and admins are referees, and don't compete. A potter who doubts a size can challenge it, and a referee's ruling settles it. NOTES.md has the rules.
 
 ## Limits
 - **The app knows only of counted bowls.** A potter can leave one uncounted, or take it back before it's measured, and throw another.
@@ -26,17 +26,21 @@ The proofs trust Stet's store and its accounts, and cover calls that return with
 **Every change that the server can make** keeps these rules (src/state.stet), which are also checked before it's saved:
 - No account enters, changes, clears or removes a measurement of its own bowls.
 - Each measurement is saved with the account that entered it and the server's time, and is never altered or erased. An account that has ten lines in a bowl's log adds no more.
+- Only a manager or an admin who isn't entered in the contest rules on a bowl or decides a challenge. Only another ruling changes a ruled size, and nothing clears it.
+- A challenge is made by a potter in that contest, of a size that has no ruling, and is saved with their account, the time and that size. It's never erased, and it's decided once, in the referee's own name.
+- While a challenge is open, the only line that its bowl can get is a ruling that ends it.
+- No potter has more than two challenges in a contest that are open, lost or dismissed, and no contest is closed with one open.
 - A potter's bowls in a contest are numbered from 1 with no gap, to ten at most. They're only added or taken back after the clock starts and before its hour ends, and only for someone who has entered.
 - A bowl is saved with the account that counted it, which never changes. Only that account or its potter can take it back.
 - A contest's clock starts once. The end of its hour is never saved early, and once it's saved it's final, whatever the machine's clock says later. Saving it as the hour ends is only tested.
-- Apart from that, only a manager or an admin changes a contest. A closed contest's details, entries and bowls never change.
+- Apart from that, only a manager or an admin changes a contest. A closed contest's details, entries, bowls and challenges never change.
 - Members enter and withdraw only themselves, and only until the hour ends. No manager or admin gets a new entry. A potter who has bowls can't withdraw. Deleting a contest removes its entries, and can't be done once it has a bowl.
-- Someone who hasn't been let in changes no contest, entry or bowl.
+- Someone who hasn't been let in changes no contest, entry, bowl or challenge.
 - Only a manager or an admin sets another person's name, or changes that of anyone who has been invited or let in.
 - No such person is invited with or renamed to a name that another of them has. Which names count as the same is only tested.
 - Every new name of a person or a contest has passed the check for hidden characters. Which characters that finds is only tested. For a new account's first name, this rule and the one above are checked on every call.
 
-These start from the data that a release finds. In that data, only the numbering, and that each bowl has its entry and each entry its contest, are checked as it starts. The hour goes by the machine's clock, so setting that during the hour makes it longer or shorter.
+These start from the data that a release finds. In that data, only the numbering, the limit of two challenges, that no closed contest has one open, and that each bowl has its entry and each entry its contest, are checked as it starts. The hour goes by the machine's clock, so setting that during the hour makes it longer or shorter.
 
 **Every role is given by one function** (src/people.stet), apart from that of an admin who is added by ADMIN_EMAIL:
 - It makes nobody a manager or an admin while they're entered in a contest that isn't closed. That's also checked on every change.
@@ -47,21 +51,30 @@ These start from the data that a release finds. In that data, only the numbering
 - Each is judged on their own measured bowls in that contest: each bowl once, at its latest size, and none that's cleared.
 - A potter is unranked if they have fewer than four, and is otherwise ranked.
 - The chosen set is four of those bowls, and no other four have a smaller height range plus width range. Of equally tight sets, it has the lowest numbers.
+- A set is Verified just if the latest line of each of its four bowls is a ruling.
 - Measuring more bowls never worsens a score, if none is corrected or cleared.
 - A potter's place is one more than the number who have a lower score, so places run 1, 1, 3. The list is in order of place, with the unranked last, and if anyone is ranked, it begins with someone in first place.
 
 **The other replies agree with the saved bowls:**
 - The list of contests has each one once, and its leaders are just those in first place.
 - A scorecard has the asked-for potter's row of the standings.
-- The manager's preview has the standings. It also lists just the bowls whose size was ever corrected or cleared, each with its first size, its present one, and who entered each.
-- Closing only goes through if the standings and the list that the page sends back are still right. It changes no bowl or entry. That the dialog shows them is only tested.
+- The manager's preview has the standings. It also lists just the bowls whose size was ever corrected or cleared, each with its first size, its present one, who entered each, and whether as a ruling. A ruling that agrees isn't a correction.
+- Closing only goes through if the standings and the list that the page sends back are still right. If the page sends back that no leading bowl lacks a ruling, every first-place set is Verified. It changes no bowl or entry. That the dialog shows all this is only tested.
+- To check has every bowl that has an open challenge.
 - There's a board for everyone who has entered, with all their bowls in order, each at its latest size.
 
 **Counting and measuring do what was asked** (src/bowls.stet):
 - During the hour of a contest that isn't closed, any member can count an entrant's next bowl, up to the tenth.
-- Until it's closed, any member but the potter can measure a bowl, unless its size has changed since they looked, or it would be their eleventh line in its log. It then has the size that they sent.
+- Until it's closed, any member but the potter can measure a bowl, unless its size has changed since they looked. A different size is refused if the bowl has a ruling or an open challenge, or it would be their eleventh line in its log. Otherwise it then has the size that they sent.
 - A cleared bowl has no size, and one that's taken back is gone. None of these four calls changes another bowl.
 - Measuring, clearing or taking back only reaches the bowl whose serial was sent, and not a later one with its number. That each bowl gets a new serial and keeps it is only tested.
+
+**Challenges, rulings and dismissals do what was asked** (src/challenges.stet and src/rulings.stet):
+- None goes through unless the screen had the bowl's present mark, and its present numbers of lines and of challenges.
+- From such a screen, until closing, a potter who has used fewer than two can challenge any bowl that has a size and no mark. It's then challenged, and no bowl changes.
+- Likewise, a referee can rule on anyone else's bowl that has a size, if they have under ten lines in its log. It then has a ruling of the size that they sent, and no other bowl changes.
+- The challenge that a ruling ends is that bowl's. It's upheld if the height or the width differs by 2 mm or more from what was challenged, and is otherwise lost.
+- A referee can dismiss any open challenge to someone else's bowl. That changes no bowl, and no other bowl's challenge.
 
 **Someone who hasn't been let in learns nothing from a call about contests** (src/newcomers.stet). Each is refused in just the same way, whatever is saved. Seeing or changing their own name depends on no other row. This covers the calls that are listed in that file, which are all of today's about contests apart from planning one, since Stet refuses that before our code runs. It says nothing about timing, or about the signal that tells an open page that something has changed.
 
@@ -69,16 +82,18 @@ These start from the data that a release finds. In that data, only the numbering
 src/model.tests plays generated steps against the real server and a plain model, in two contests at once. src/roster.tests makes generated changes to the accounts, and looks for a shared name or a competing referee after each. The other tests are mostly fixed scenes.
 - That each route reaches its function with the right user, that members get an answer to their queries, and that the other allowed changes go through.
 - That changes survive lost replies, races, restarts and a failing disk.
-- A scorecard's log, the counts of potters and of unmeasured bowls, the time left, which buttons are offered, and the order of contests, of names and of corrected bowls.
+- That a ruling which agrees adds a line, and one that's repeated adds none.
+- The rest of To check and its order, and the closing dialog's names of challenged bowls and its count of unruled ones.
+- A scorecard's log and its challenges, the boards' marks, the counts of potters, of unmeasured bowls and of challenges left, the time left, which buttons are offered, and the order of contests, of names and of corrected bowls.
 - That a size which has changed can't be replaced or cleared from a screen that's behind.
 - That a contest can't be closed before it starts or by any other call, and who may let people in, give out roles or rename whom.
 - That creating an account doesn't tell anyone whether a name is taken.
-- That a manager's entry, a shared name or a longer log that an earlier release saved goes on working (src/earlier_data.tests).
+- That a manager's entry, a shared name or a longer log that an earlier release saved goes on working, and that its contests open with no marks (src/earlier_data.tests).
 - That visitors see no contest, that newcomers are refused planning and any route that's added later, and that only managers and admins see email addresses. No table is private to an owner, since every member may see every bowl.
 - Everything on the page, including its figures and drawings. An outline has the bowl's true height and width, but its curve is the same for every bowl.
 
 ## Stet's parts
-The page uses the starter's look, data_table, dialog, menus, tabs, toasts, avatar and icons. The standings are a list of drawings in one fixed order, so they aren't a data_table. Nor are the closing dialog's corrections, which are short sentences in one fixed order. It leaves out zoomable, since a scorecard already shows a set large; tooltips, since most people will be on a phone and each figure is printed; and combobox and shortcuts, since measuring is one tap, two numbers and Enter.
+The page uses the starter's look, data_table, dialog, menus, tabs, toasts, avatar and icons. The standings are a list of drawings in one fixed order, so they aren't a data_table. Nor are To check and the closing dialog's corrections, which are short sentences in one fixed order. It leaves out zoomable, since a scorecard already shows a set large; tooltips, since most people will be on a phone and each figure is printed; and combobox and shortcuts, since measuring is one tap, two numbers and Enter.
 
 ## Putting it online
 Stet's pages are experimental, and `stet doc KNOWN.pages` lists their known bugs.
