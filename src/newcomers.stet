@@ -5,6 +5,7 @@ import error
 import server/backend { Now, Tx, User }
 import ../share/bowl { BowlId, Measurement, Slot, Version }
 import ../share/contest { Details, Stage }
+import ./access
 import ./account { UserName }
 import ./boards
 import ./bowls
@@ -42,6 +43,12 @@ pub type Call =
   | dismiss(id: BowlId, seen: Seen<Version>)
 
 fn send(user: User, now: Now, edit db: State, edit tx: Tx, call: Call) {
+  claim if user.role <= 0 {
+    fails CallError(refusal)
+      and access.member(user) fails CallError(usual)
+      and identical(refusal, usual)
+  }
+
   match call {
     :list_contests => _ = contests.list(user, now, db)
     :overview(id) => _ = contests.overview(user, now, db, id)
