@@ -1,7 +1,7 @@
 # Notes
 
 ## Open questions
-- **May a referee decide a challenge that they made themselves?** A potter with no bowls can challenge, withdraw, and then be made a manager. We assume that they may, since they're then a referee as the ticket defines one, and the scorecard names them twice. The alternative is to leave that challenge to another referee.
+There are none.
 
 ## Rules that always hold
 1. Nobody enters, changes or clears a measurement of their own bowl. That goes for managers too.
@@ -21,13 +21,15 @@
 15. Once someone has been invited or let in, only a manager or an admin changes their name.
 16. No change gives one member a name that another member has. Here a member is anyone who has been invited or let in, even if they're disabled.
 17. The manager who closes a contest has been shown every bowl whose size was corrected or cleared.
-18. No account, not even a manager's, adds a line to a bowl's log once it has ten there. Sizes, clearings and rulings all count.
+18. No account, not even a manager's, adds a line to a bowl's log once it has ten there. Sizes, clearings, swaps and rulings all count.
 19. Only a referee rules on a bowl or decides a challenge, so its potter never does. A contest's referees are the managers and admins who aren't entered in it.
 20. Only another ruling changes a ruled size, whatever becomes of the first referee's role.
 21. While a challenge is open, its bowl keeps its size.
 22. A challenge is never taken back, and its outcome never changes.
 23. No contest is closed with a challenge open.
 24. No potter has more than two challenges in a contest that are open, lost or dismissed.
+25. A swap changes both of its bowls or neither, and never a third.
+26. A swap never makes up or loses a size: afterwards the two bowls have just the sizes that they had between them.
 
 ## Other rules
 Who may do what:
@@ -61,6 +63,16 @@ Contests and bowls:
 - Of several equally tight sets, the one with the lowest-numbered bowls is chosen. They're compared from the lowest up, so 1, 6, 7, 8 is chosen over 2, 3, 4, 5.
 - On a 390 × 800 phone during the hour, a contest with no brief shows its first row of bowls without scrolling, to a manager and to a potter.
 
+Swaps:
+- Until closing, a member who is correcting a bowl can instead swap its size with that of another bowl in the contest, on any board. They see both sizes, and confirm. Each bowl keeps its potter and its number.
+- If one of the two has no size, it gets the other's, and the other is cleared.
+- A swap corrects both bowls, so the rules for a correction hold for each. It's refused if either is the member's own. Unless the sizes are equal, it's also refused if either has an open challenge, a ruling or ten of the member's lines, and the refusal names that bowl. A referee's swap isn't a ruling.
+- The bowls to pick from are those that the boards let the member measure or correct, with the same board's first.
+- Each bowl's log gains one line, with its new size or "cleared", the time and who swapped them. On the scorecard it names the other bowl, as "swapped with Bo's bowl 4". The closing dialog treats it as any other line, so a bowl whose first size came by a swap isn't listed for that.
+- Swapping two equal sizes succeeds, and adds no line.
+- A swap is refused, with the reason, if it names one bowl twice, bowls in different contests, or two bowls that both have no size.
+- It's stopped if either bowl is gone, even if a new one has its number, or no longer has the size that the member was shown.
+
 Challenges and rulings:
 - Until closing, a potter may challenge any bowl in their contest, their own too, that has a size, no ruling and no open challenge. A challenge gives no figures, and the bowl counts at its size meanwhile.
 - Each potter has two challenges in a contest, and sees how many are left until it's closed. One that's upheld is given back. Withdrawing ends none, and entering again gives none back.
@@ -68,6 +80,7 @@ Challenges and rulings:
 - A ruling is a marked line in the log, even when it agrees. Repeating a bowl's present ruling adds no line, whichever referee does it.
 - A ruling ends the bowl's open challenge, which is upheld if the height or the width moves by 2 mm or more, and is otherwise lost.
 - A referee may instead dismiss a challenge. That spends it, adds no line, and leaves the bowl as it was before, so it can be corrected or challenged again.
+- A referee may decide a challenge that they made earlier, as a potter. The scorecard then names them twice.
 - A challenge, ruling or dismissal from a screen that's behind on that bowl is stopped, and costs nothing. That's so even if the bowl has changed and changed back.
 - Boards mark challenged bowls and ruled ones, and offer only what's allowed. So a referee who has ten lines in a bowl's log isn't offered a ruling, and To check says why.
 - A scorecard lists the challenges to that potter's bowls, oldest first: who, when, the size challenged, the outcome and who decided it.
