@@ -157,6 +157,21 @@ test "withdrawing ends no challenge, and entering again gives none back" {
   })
 }
 
+test "a referee may decide a challenge that they made earlier" {
+  play(() => {
+    ((studio, _), (di, di_id)) = (measured_by_cy(), invited("di"))
+    di.send(Server.entries.enter(studio.id))
+    for number in 1..=2 { studio.challenge(di, studio.anns(number)) }
+    di.send(Server.entries.withdraw(studio.id))
+    signed_in("admin").send(Server.people.set_role(di_id, :manager))
+    studio.rule(di, studio.anns(1), size(72, 140))
+    studio.dismiss(di, studio.anns(2))
+    lines = studio.anns_card().challenges
+    expect lines.map(it => it.verdict) == [:upheld, :dismissed]
+    expect lines.all(it => it.challenger == "di" and it.referee == "di")
+  })
+}
+
 test "a decision that was meant for one challenge doesn't end the next" {
   play(() => {
     (studio, _) = measured_by_cy()
