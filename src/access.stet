@@ -242,12 +242,24 @@ pub table correction_refusal(mark: Mark) -> Str? {
 }
 
 // This is for a size or a clearing that isn't a ruling.
-pub fn check_may_add_reading(db: State, user: User, id: BowlId, saved: Bowl) {
-  refuse_if(correction_refusal(version(db, id.key(), saved).mark))
+fn reading_refusal(db: State, user: User, id: BowlId, saved: Bowl) -> Str? {
+  if correction_refusal(version(db, id.key(), saved).mark) is some(reason) { return reason }
   if has_no_lines_left(user.id, saved) {
-    fail calls.forbidden(
-      "You've entered or cleared this bowl's size as often as one person may. Ask another member."
-    )
+    return "You've entered or cleared this bowl's size as often as one person may. Ask another member."
+  }
+
+  none
+}
+
+pub fn check_may_add_reading(db: State, user: User, id: BowlId, saved: Bowl) {
+  refuse_if(reading_refusal(db, user, id, saved))
+}
+
+// A swap has two bowls, so its refusal says which one is meant.
+pub fn check_may_swap(db: State, user: User, id: BowlId, saved: Bowl) {
+  if reading_refusal(db, user, id, saved) is some(reason) {
+    name = account.name_of(db, id.potter_id)
+    fail calls.forbidden("{name}'s bowl {id.number} can't be swapped. {reason}")
   }
 }
 

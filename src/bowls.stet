@@ -4,7 +4,7 @@ import server/backend { Tx, User }
 import ../share/bowl { BowlId, Measurement, Slot }
 import ./access
 import ./judging
-import ./state { Bowl, Reading, State }
+import ./state { Bowl, OtherBowl, Reading, State }
 
 // The caller says which number the bowl gets, so if two people count the same bowl, it's only added
 // once.
@@ -102,6 +102,44 @@ export mutation clear(
   access.check_may_add_reading(db, user, id, saved)
   saved.readings.push(Reading { size: none, measurer_id: user.id, at: tx.now })
   db.bowls.put(id.key(), saved)
+}
+
+// The sizes that a member is shown before they confirm a swap.
+pub data Sizes { first: Measurement?, second: Measurement? }
+
+// This is for two bowls whose sizes were mixed up. It corrects both, so each has to allow that.
+export mutation swap(
+  user: User,
+  edit db: State,
+  edit tx: Tx,
+  first: BowlId,
+  second: BowlId,
+  seen: Seen<Sizes>,
+) {
+  one = access.bowl_to_measure(db, user, first, tx.now)
+  if first.contest_id != second.contest_id {
+    fail calls.invalid("Only bowls in the same contest can be swapped.")
+  }
+
+  if first.key() == second.key() { fail calls.invalid("A bowl can't be swapped with itself.") }
+  other = access.bowl_to_measure(db, user, second, tx.now)
+  sizes = Sizes { first: one.size(), second: other.size() }
+  seen.check_unchanged(sizes)
+  if sizes.first is none and sizes.second is none {
+    fail calls.invalid("Neither bowl has a size, so there's nothing to swap.")
+  }
+
+  if sizes.first == sizes.second { return }
+  access.check_may_swap(db, user, first, one)
+  access.check_may_swap(db, user, second, other)
+  db.bowls.put(first.key(), swapped(one, sizes.second, second, user, tx.now))
+  db.bowls.put(second.key(), swapped(other, sizes.first, first, user, tx.now))
+}
+
+fn swapped(take saved: Bowl, size: Measurement?, source: BowlId, user: User, at: Moment) -> Bowl {
+  swapped_with = OtherBowl { potter_id: source.potter_id, number: source.number }
+  saved.readings.push(Reading { size, measurer_id: user.id, at, swapped_with })
+  saved
 }
 
 // ## What the claims mean

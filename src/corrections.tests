@@ -10,13 +10,13 @@ import ./studio { Studio, correct, measured_by_cy, size, throwing }
 
 with scenarios, test_tabs
 
-fn open_dialog(studio: Studio) -> BrowserTab {
+pub fn open_dialog(studio: Studio) -> BrowserTab {
   office = studio.meg.open_tab(studio.address())
   office.click("Close the contest")
   office
 }
 
-fn lines(office: BrowserTab) -> List<Text> {
+pub fn lines(office: BrowserTab) -> List<Text> {
   details = office.texts(css("dialog li small"))
   bowls = office.texts(css("dialog li b"))
   List.filled_by(bowls.size, i => "{bowls[i]}: {details[i]}")

@@ -8,7 +8,7 @@ import ../share/contest { Details, Stage }
 import ./access
 import ./account { UserName }
 import ./boards
-import ./bowls
+import ./bowls { Sizes }
 import ./challenges
 import ./checklist
 import ./closing { Outcome }
@@ -38,6 +38,7 @@ pub type Call =
   | take_back(seen: Seen<BowlId>)
   | measure(id: BowlId, change: Edit<Measurement?>)
   | clear(id: BowlId, seen: Seen<Measurement>)
+  | swap(first: BowlId, second: BowlId, seen: Seen<Sizes>)
   | rule(id: BowlId, seen: Seen<Version>, size: Measurement)
   | challenge(id: BowlId, seen: Seen<Version>)
   | dismiss(id: BowlId, seen: Seen<Version>)
@@ -67,6 +68,7 @@ fn send(user: User, now: Now, edit db: State, edit tx: Tx, call: Call) {
     :take_back(seen) => bowls.take_back(user, edit db, edit tx, seen)
     :measure(id, change) => _ = bowls.measure(user, edit db, edit tx, id, change)
     :clear(id, seen) => bowls.clear(user, edit db, edit tx, id, seen)
+    :swap(first, second, seen) => bowls.swap(user, edit db, edit tx, first, second, seen)
     :rule(id, seen, size) => rulings.rule(user, edit db, edit tx, id, seen, size)
     :challenge(id, seen) => challenges.make(user, edit db, edit tx, id, seen)
     :dismiss(id, seen) => rulings.dismiss(user, edit db, edit tx, id, seen)

@@ -43,8 +43,18 @@ pub data Entry { entered_at: Moment }
 // The contest's id, the potter's, and the bowl's number.
 pub type BowlKey = (Text, Text, Int)
 
+// The other bowl in a swap, which is in the same contest. The swap gave it a line too, so it's
+// never taken back, and no later bowl gets its number.
+pub data OtherBowl { potter_id: Text, number: Int }
+
 // One person's word on a bowl's size. A reading with no size clears the one before it.
-pub data Reading { size: Measurement?, measurer_id: Text, at: Moment, is_ruling: Bool = false }
+pub data Reading {
+  size: Measurement?,
+  measurer_id: Text,
+  at: Moment,
+  is_ruling: Bool = false,
+  swapped_with: OtherBowl? = none,
+}
 
 pub data Bowl {
   serial: Text = "",  // This is empty if the bowl was counted before they had serials.

@@ -5,7 +5,7 @@ import server/scenarios { TestClient }
 import ../share/contest { Details }
 import ../share/bowl { BowlId, Measurement, Millimeters, Slot, Version }
 import ./boards { BoardBowl }
-import ./bowls
+import ./bowls { Sizes }
 import ./challenges
 import ./closing
 import ./contests
@@ -63,6 +63,14 @@ pub fn measured_by_cy() -> (Studio, TestClient) {
   (studio, cy)
 }
 
+// Cy has entered each bowl 4's size under the other, so Ann scores 22 and Bo 24.
+pub fn mixed_up_by_cy() -> (Studio, TestClient) {
+  (studio, (cy, _)) = (throwing(), invited("cy"))
+  studio.throw(studio.ann_id, [(70, 140), (71, 141), (72, 140), (81, 151)], measurer: cy)
+  studio.throw(studio.bo_id, [(80, 150), (83, 150), (80, 153), (70, 142)], measurer: cy)
+  (studio, cy)
+}
+
 pub fn Studio.address(self) -> Text { "/contests/{@id}" }
 
 pub fn Studio.anns_slot(self, number: Int) -> Slot {
@@ -114,6 +122,14 @@ pub fn correct(member: TestClient, id: BowlId, was: Measurement, now: Measuremen
 
 // What a screen that's up to date sends.
 pub fn Studio.seen(self, id: BowlId) -> Seen<Version> { Seen.of(@shown(id).version) }
+
+pub fn Studio.seen_sizes(self, first: BowlId, second: BowlId) -> Seen<Sizes> {
+  Seen.of(Sizes { first: @shown(first).size, second: @shown(second).size })
+}
+
+pub fn Studio.swap(self, member: TestClient, first: BowlId, second: BowlId) {
+  member.send(Server.bowls.swap(first, second, @seen_sizes(first, second)))
+}
 
 pub fn Studio.rule(self, referee: TestClient, id: BowlId, ruled: Measurement) {
   referee.send(Server.rulings.rule(id, @seen(id), ruled))
