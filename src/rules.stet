@@ -3,7 +3,7 @@
 import server/members { Members }
 import ./legibility { is_legible, key_of }
 import ./roles { Role }
-import ./state { Challenge, Contest, State }
+import ./state { Challenge, Contest, OtherBowl, State }
 
 // A name that's already saved is left alone.
 pub fn new_names_are_legible(before: State, after: State) -> Bool {
@@ -67,6 +67,25 @@ pub fn nobody_adds_an_eleventh_reading(before: State, after: State, user_id: Str
   after.bowls.all_changes(before.bowls, (_, was, bowl) => {
     (earlier, readings) = (was?.readings else [], bowl?.readings else [])
     readings.size <= earlier.size or readings.count(it => it.measurer_id == user_id) <= 10
+  })
+}
+
+// A new line that names another bowl has the size that that bowl had, which gets a line that names
+// this one. That line is held to the same, so the two sizes have traded places.
+pub fn swaps_trade_two_sizes(before: State, after: State) -> Bool {
+  after.bowls.all_changes(before.bowls, (key, was, bowl) => {
+    (earlier, readings) = (was?.readings else [], bowl?.readings else [])
+    if readings == earlier { return true }
+    added = readings.last() else return true
+    named = added.swapped_with else return true
+    other_key = (key.0, named.potter_id, named.number)
+    other_was = before.bowls.get(other_key) else return false
+    other = after.bowls.get(other_key) else return false
+    other_key != key
+      and added.size == other_was.readings.last()?.size
+      and other.readings.size > other_was.readings.size
+      and other.readings.last()?.swapped_with == OtherBowl { potter_id: key.1, number: key.2 }
+      and after.bowls.all_changes(before.bowls, (it, _, _) => it == key or it == other_key)
   })
 }
 

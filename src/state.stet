@@ -222,6 +222,10 @@ pub State is saved_state.Stored {
     kept_few = tx.keeps_rule("an account adds at most ten lines to a bowl's log", are_few)
     proved require kept_few
 
+    do_trade = rules.swaps_trade_two_sizes(before, after)
+    kept_trade = tx.keeps_rule("a swap trades two sizes, and changes no third bowl", do_trade)
+    proved require kept_trade
+
     by_referee = rules.only_referees_rule(before, after, tx.user_id, tx.members)
     kept_by_referee = tx.keeps_rule("only a referee rules", by_referee)
     proved require kept_by_referee

@@ -312,6 +312,45 @@ fn with_line(take bowl: Bowl, measurer_id: Str, size: Measurement?, is_ruling: B
 
 const taller = Measurement { height: 75, width: 140 }
 
+// Has Meg give one of Ann's bowls a line that says it was swapped with another of them.
+fn add_swap_line(edit db: State, number: Int, size: Measurement?, other: Int) {
+  swapped_with = OtherBowl { potter_id: "ann", number: other }
+  _ = db.bowls.update(("throwing", "ann", number), bowl => {
+    bowl.readings.push(Reading { size, measurer_id: "meg", at: noon, swapped_with })
+  })
+}
+
+test "a swap trades two sizes, and changes no third bowl" {
+  (rule, before) = ("a swap trades two sizes, and changes no third bowl", with_bowls(3))
+
+  // Only bowl 1 has a size.
+  (to_first, to_second) = (each(none, some(first_size)), each(none, some(first_size), some(taller)))
+  (named, changes_a_third) = (each(1, 3), each(false, true))
+  broken = broken_in(before, "meg", db => {
+    add_swap_line(edit db, 1, to_first, other: 2)
+    add_swap_line(edit db, 2, to_second, other: named)
+    if changes_a_third {
+      db.bowls.put(("throwing", "ann", 3), with_line(fresh("ann"), "meg", taller, is_ruling: false))
+    }
+  })
+
+  is_fair = to_first is none and to_second == first_size and named == 1 and not changes_a_third
+  expect broken == if is_fair { none } else { some(rule) }
+}
+
+test "a swap can't change just one bowl" {
+  rule = "a swap trades two sizes, and changes no third bowl"
+  var before = with_bowls(2)
+  for (size, other) in [(some(first_size), 1), (none, 2), (none, 3)] {
+    expect broken_in(before, "meg", db => add_swap_line(edit db, 1, size, other)) == rule
+  }
+
+  // The other bowl's line from an earlier swap doesn't count.
+  add_swap_line(edit before, 1, none, other: 2)
+  add_swap_line(edit before, 2, first_size, other: 1)
+  expect broken_in(before, "meg", db => add_swap_line(edit db, 1, first_size, other: 2)) == rule
+}
+
 test "only a referee rules" {
   role: Role = each(:member, :manager, :admin)
   (tx, id) = change_by_new(role, began_as: :manager)
