@@ -119,6 +119,8 @@ button.slot:hover, .slot-action:hover { background: var(--slip) }
   .board { gap: .25rem; padding: .75rem }
 }
 
+.swap-note { display: block; white-space: normal; overflow-wrap: anywhere }
+
 .checks div { overflow-wrap: anywhere }
 .checks b, .checks small { white-space: normal }
 .checks button { flex: none }

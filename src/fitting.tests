@@ -68,6 +68,7 @@ test "every screen has room for the longest names" {
     studio.challenge(di, studio.bos(2))
     studio.rule(studio.meg, studio.bos(2), size(83, 121))
     studio.challenge(di, studio.bos(3))
+    for _ in 0..2 { studio.swap(di, studio.bos(1), studio.bos(4)) }
     addresses: [Text] = [
       "/",
       "/account",

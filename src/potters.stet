@@ -17,6 +17,7 @@ pub data LogLine {
   measurer: Text,
   at: Moment,
   is_ruling: Bool,
+  swapped_with: Text?,  // such as "Bo's bowl 4"
   is_latest: Bool,
 }
 
@@ -77,6 +78,9 @@ fn log_of(db: State, number: Int, saved: Bowl) -> List<LogLine> {
       measurer: account.name_of(db, reading.measurer_id),
       at: reading.at,
       is_ruling: reading.is_ruling,
+      swapped_with: reading.swapped_with.map(
+        other => "{account.name_of(db, other.potter_id)}'s bowl {other.number}"
+      ),
       is_latest: i == saved.readings.size - 1,
     })
   }

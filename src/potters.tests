@@ -5,8 +5,8 @@ import ./account { signed_in }
 import ./bowls
 import ./challenges { use_up_megs_lines }
 import ./main { play }
-import ./people { invited }
-import ./studio { Studio, correct, measured_by_cy, size, throwing, thrown }
+import ./people { have_renamed, invited }
+import ./studio { Studio, correct, measured_by_cy, mixed_up_by_cy, size, throwing, thrown }
 import ./entries
 
 with scenarios, test_tabs
@@ -68,6 +68,33 @@ test "the log keeps who measured what, through a correction and a clearing" {
     expect column(tab, 3) == ["140", "120", "", "122", "147", "141", "139"]
     expect column(tab, 4) == ["meg", "meg", "bo", "bo", "meg", "meg", "meg"]
     expect column(tab, 6)[..5] == ["In the set", "Replaced", "Cleared", "Measured", "In the set"]
+  })
+}
+
+test "a swap's line says who made it and when, and names the other bowl" {
+  play(() => {
+    ((studio, cy), (di, _)) = (mixed_up_by_cy(), invited("di"))
+    wait(10m)
+    studio.swap(di, studio.anns(4), studio.bos(2))
+    studio.ann.send(Server.bowls.count(studio.anns_slot(5)))
+    studio.swap(cy, studio.anns(4), studio.anns(5))
+    tab = open_anns(studio)
+    expect column(tab, 1)[3..] == ["Bowl 4", "Bowl 4", "Bowl 4", "Bowl 5"]
+    expect column(tab, 2)[3..] == ["81", "83", "", "83"]
+    expect column(tab, 3)[3..] == ["151", "150", "", "150"]
+    expect column(tab, 4)[3..] == [
+      "cy",
+      "di swapped with bo's bowl 2",
+      "cy swapped with ann's bowl 5",
+      "cy swapped with ann's bowl 4",
+    ]
+
+    expect column(tab, 5)[3].contains("9:00") and column(tab, 5)[4].contains("9:10")
+    expect column(tab, 6)[3..] == ["Replaced", "Replaced", "Cleared", "In the set"]
+
+    have_renamed("ann", "Annie")
+    tab.visit("{studio.address()}/potters/{studio.bo_id}")
+    expect column(tab, 4) == ["cy", "cy", "di swapped with Annie's bowl 4", "cy", "cy"]
   })
 }
 

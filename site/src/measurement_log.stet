@@ -18,6 +18,12 @@ pub view MeasurementLog(log: List<LogLine>, set: MatchingSet?) {
     view cell(line, field) {
       match field {
         "bowl" => <b>"Bowl {line.number}"</b>
+        "measurer" => {
+          {line.measurer}
+          if line.swapped_with is some(other) {
+            " "<small class="muted swap-note">"swapped with {other}"</small>
+          }
+        }
         "status" => {
           if line.is_ruling { <span class="badge primary">"Ruling"</span>" " }
           <Status line={line} set={set}/>
