@@ -119,6 +119,12 @@ button.slot:hover, .slot-action:hover { background: var(--slip) }
   .board { gap: .25rem; padding: .75rem }
 }
 
+.swap { overflow-wrap: anywhere }
+.swap [role=listbox] { max-height: 50dvh; overflow-y: auto }
+.swap [role=option] { display: flex; justify-content: space-between; gap: 1rem; min-height: 2.5rem; white-space: normal; overflow-wrap: anywhere }
+.swap [role=option] .muted { flex: none }
+.swap-pair { display: grid; gap: 1rem; grid-template-columns: repeat(2, minmax(0, 1fr)) }
+.swap-pair figcaption { color: var(--foreground); font-size: .9rem }
 .swap-note { display: block; white-space: normal; overflow-wrap: anywhere }
 
 .checks div { overflow-wrap: anywhere }

@@ -103,6 +103,14 @@ test "every screen has room for the longest names" {
       tab.press("escape")
     }
 
+    tab.click("Correct bowl 1 for {long}0")
+    tab.click("Swap with another bowl")
+    if spills(tab) or tab.overflows_horizontally(css("[role=listbox]")) { too_wide.push("Pick") }
+    tab.press("enter")
+    expect tab.is_visible("Swap them")
+    if spills(tab) { too_wide.push("Swap") }
+    tab.press("escape")
+
     potters_tab.click("Challenge bowl 1 for {long}0")
     if spills(potters_tab) { too_wide.push("Challenge") }
 
@@ -150,5 +158,24 @@ test "a long list of corrections leaves the closing dialog's buttons on a phone'
 
     tab.click("Close it")
     expect tab.is_visible("Closed")
+  })
+}
+
+test "a long list of bowls to swap with leaves Cancel on a phone's screen" {
+  set_time_limit(3m)
+  play(() => {
+    studio = throwing()
+    for potter_id in [copy studio.ann_id, copy studio.bo_id] {
+      studio.throw(potter_id, List.filled(10, (70, 140)))
+    }
+
+    tab = studio.meg.open_tab(studio.address())
+    tab.resize(390, 800)
+    tab.click("Correct bowl 1 for ann")
+    tab.click("Swap with another bowl")
+    (frame, button) = (tab.bounding_box(css("dialog")), tab.bounding_box("Cancel"))
+    expect button.y + button.height <= frame.y + frame.height <= 800.0
+    tab.click(css("[role=option]", text: "bo, bowl 10 70 × 140"))
+    expect tab.is_visible("bo, bowl 10") and tab.is_visible("Swap them")
   })
 }

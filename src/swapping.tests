@@ -1,7 +1,7 @@
 import calls { Edit, Seen }
 import tasks
-import test_tabs { css }
-import server/scenarios { wait }
+import test_tabs { BrowserTab, css }
+import server/scenarios { becomes_true, wait }
 import ../share/bowl { BowlId, Slot }
 import ./bowls { Sizes }
 import ./contests
@@ -10,7 +10,7 @@ import ./entries
 import ./main { play }
 import ./people { invited }
 import ./potters { Scorecard }
-import ./studio { Studio, correct, mixed_up_by_cy, size, spring }
+import ./studio { Studio, correct, mixed_up_by_cy, size, spring, throwing }
 
 with scenarios
 
@@ -19,16 +19,16 @@ fn cards(studio: Studio) -> List<Scorecard> {
   [studio.anns_card(), studio.meg.send(Server.potters.scorecard(studio.id, studio.bo_id))]
 }
 
-pub fn scores(studio: Studio) -> List<Int?> {
+fn scores(studio: Studio) -> List<Int?> {
   cards(studio).map(card => card.standing.placing?.set.score())
 }
 
 // How many lines are in the logs of each potter's first four bowls.
-pub fn line_counts(studio: Studio) -> List<List<Int>> {
+fn line_counts(studio: Studio) -> List<List<Int>> {
   cards(studio).map(card => List.filled_by(4, i => card.log.count(it => it.number == i + 1)))
 }
 
-pub fn add_bos_fifth(studio: Studio) -> BowlId {
+fn add_bos_fifth(studio: Studio) -> BowlId {
   slot = Slot { contest_id: studio.id, potter_id: studio.bo_id, number: 5 }
   studio.bo.send(Server.bowls.count(slot))
   studio.bowl_in(slot)
@@ -217,5 +217,178 @@ test "both bowls are saved together and once, even if the server crashes or its 
     _ = simulate(() => same_call.post_call(swapping))
     same_call.send(swapping)
     expect scores(studio) == [4, 6] and line_counts(studio) == [[1, 1, 1, 2], [1, 1, 1, 2]]
+  })
+}
+
+// ## On the page
+
+fn open_picker(tab: BrowserTab, bowl: Str) {
+  tab.click("Correct {bowl}")
+  tab.click("Swap with another bowl")
+}
+
+fn pick(tab: BrowserTab, option: Str) { tab.click(css("[role=option]", text: option)) }
+
+fn options(tab: BrowserTab) -> List<Text> { tab.texts(css("[role=option]")) }
+
+fn question(tab: BrowserTab) -> Text { tab.texts(css("dialog figcaption > *")).join("; ") }
+
+test "a member swaps two bowls on a phone, and every screen follows" with test_tabs {
+  set_time_limit(3m)
+  play(() => {
+    ((studio, _), (di, _)) = (mixed_up_by_cy(), invited("di"))
+    office = studio.meg.open_tab(studio.address())
+    expect office.texts(css(".best")) == ["Tightest four: 22 mm", "Tightest four: 24 mm"]
+    tab = di.open_tab(studio.address())
+    tab.resize(390, 800)
+    open_picker(tab, "bowl 4 for ann")
+    pick(tab, "bo, bowl 4 70 × 142")
+    expect question(tab)
+      == "ann, bowl 4; has 81 × 151; will have 70 × 142; bo, bowl 4; has 70 × 142; will have 81 × 151"
+    button = tab.bounding_box("Swap them")
+    expect button.x + button.width <= 390.0 and button.y + button.height <= 800.0
+    tab.click("Swap them")
+    expect tab.count(css("dialog")) == 0
+    expect becomes_true(
+      5s,
+      () => office.texts(css(".best")) == ["Tightest four: 4 mm", "Tightest four: 6 mm"],
+    )
+
+    log = studio.anns_card().log[3..]
+    expect log.map(it => (it.number, it.height, it.width)) == [(4, 81, 151), (4, 70, 142)]
+    expect log.map(it => it.measurer) == ["cy", "di"]
+    expect log.map(it => it.swapped_with) == [none, "bo's bowl 4"]
+    office.click("Close the contest")
+    expect lines(office) == [
+      "ann, bowl 4: first 81 × 151 by cy, now 70 × 142 by di",
+      "bo, bowl 4: first 70 × 142 by cy, now 81 × 151 by di",
+    ]
+  })
+}
+
+test "the picker offers the bowls that a member may change, the same board's first" with test_tabs {
+  play(() => {
+    (studio, cy) = mixed_up_by_cy()
+    studio.challenge(studio.bo, studio.anns(1))
+    studio.rule(studio.meg, studio.anns(2), size(71, 141))
+    _ = add_bos_fifth(studio)
+    (tab, anns_tab) = (cy.open_tab(studio.address()), studio.ann.open_tab(studio.address()))
+    tab.click("Measure bowl 5 for bo")
+    expect not tab.is_visible("Swap with another bowl")
+    tab.click("Cancel")
+
+    bos: List<Text> = [
+      "bo, bowl 1 80 × 150",
+      "bo, bowl 3 80 × 153",
+      "bo, bowl 4 70 × 142",
+      "bo, bowl 5 no size",
+    ]
+    anns: List<Text> = ["ann, bowl 3 72 × 140", "ann, bowl 4 81 × 151"]
+    for viewer in [copy tab, copy anns_tab] { open_picker(viewer, "bowl 2 for bo") }
+    expect options(tab) == bos + anns and options(anns_tab) == bos
+    tab.type("Find a potter", "AN")
+    expect options(tab) == anns
+    tab.press("enter")
+    expect question(tab).contains("ann, bowl 3")
+
+    tab.click("Pick another")
+    pick(tab, "bo, bowl 5 no size")
+    expect question(tab)
+      == "bo, bowl 2; has 83 × 150; will be cleared; bo, bowl 5; has no size; will have 83 × 150"
+    tab.click("Cancel")
+    expect tab.count(css("dialog")) == 0 and studio.shown(studio.bos(2)).size == size(83, 150)
+  })
+}
+
+test "the picker says so if there's no bowl to pick" with test_tabs {
+  play(() => {
+    studio = throwing()
+    studio.throw(studio.ann_id, [(70, 140)])
+    tab = studio.bo.open_tab(studio.address())
+    open_picker(tab, "bowl 1 for ann")
+    expect options(tab) == [] and tab.is_visible("There's no other bowl whose size you can change.")
+  })
+}
+
+test "a swap whose reply is lost isn't swapped back, and leaves no old typing in the form"
+    with test_tabs {
+  play(() => {
+    (studio, cy) = mixed_up_by_cy()
+    tab = cy.open_tab(studio.address())
+    tab.click("Correct bowl 4 for ann")
+    tab.type("Height (mm)", "7")
+    tab.click("Swap with another bowl")
+    pick(tab, "bo, bowl 4 70 × 142")
+    tab.set_network(:lost_reply(1))
+    tab.click("Swap them")
+    expect becomes_true(30s, () => tab.count(css("dialog")) == 0)
+    expect scores(studio) == [4, 6] and line_counts(studio) == [[1, 1, 1, 2], [1, 1, 1, 2]]
+    tab.click("Correct bowl 4 for ann")
+    expect tab.value("Height (mm)") == "70" and tab.value("Width (mm)") == "142"
+  })
+}
+
+test "a member whose bowl is corrected as they confirm is stopped, and shown its new size"
+    with test_tabs {
+  play(() => {
+    ((studio, cy), (di, _)) = (mixed_up_by_cy(), invited("di"))
+    tab = di.open_tab(studio.address())
+    (opened, option) =
+      each(("bowl 4 for ann", "bo, bowl 4 70 × 142"), ("bowl 4 for bo", "ann, bowl 4 81 × 151"))
+    open_picker(tab, opened)
+    pick(tab, option)
+    correct(cy, studio.bos(4), size(70, 142), size(70, 143))
+
+    // The press comes either before the page has heard of that, or after.
+    wait(each(0s, 5s))
+    tab.click("Swap them")
+    expect tab.has_text(css("dialog"), "changed since")
+    expect question(tab).contains("bo, bowl 4; has 70 × 143")
+    expect studio.shown(studio.anns(4)).size == size(81, 151) and studio.anns_lines(4).size == 1
+    tab.click("Swap them")
+    expect scores(studio) == [5, 6]
+  })
+}
+
+test "a swap with a bowl that's taken back doesn't reach the next with that number" with test_tabs {
+  play(() => {
+    ((studio, _), (di, _)) = (mixed_up_by_cy(), invited("di"))
+    fifth = add_bos_fifth(studio)
+    tab = di.open_tab(studio.address())
+    open_picker(tab, "bowl 4 for ann")
+    pick(tab, "bo, bowl 5 no size")
+    studio.bo.send(Server.bowls.take_back(Seen.of(fifth)))
+    _ = add_bos_fifth(studio)
+    before = cards(studio)
+
+    wait(each(0s, 5s))
+    for _ in 0..2 {
+      tab.click("Swap them")
+      expect tab.is_visible("There's no such bowl. It may have been taken back.")
+    }
+
+    expect becomes_true(5s, () => tab.is_visible("bo, bowl 5 has been taken back."))
+    expect cards(studio) == before and studio.shown(studio.bos(5)).size is none
+  })
+}
+
+test "no swap is offered once the contest is closed, and one that's under way is told why"
+    with test_tabs {
+  play(() => {
+    (studio, cy) = mixed_up_by_cy()
+    wait(61m)
+    address = "{studio.address()}?show=bowls"
+    (correcting, swapping) = (cy.open_tab(address), cy.open_tab(address))
+    correcting.click("Correct bowl 1 for ann")
+    expect correcting.is_visible("Swap with another bowl")
+    open_picker(swapping, "bowl 4 for ann")
+    pick(swapping, "bo, bowl 4 70 × 142")
+    studio.close()
+    wait(5s)
+    expect not correcting.is_visible("Swap with another bowl")
+    correcting.click("Cancel")
+    expect correcting.count(css("button.slot")) == 0
+    swapping.click("Swap them")
+    expect swapping.is_visible("This contest has been closed, so its results are final.")
   })
 }

@@ -12,8 +12,10 @@ import ./challenge_dialog { ChallengeDialog }
 import ./measure_dialog { MeasureDialog }
 import ./outlines { Outline, Scale, glaze_of }
 import ./ruling_dialog { RulingDialog }
+import ./swap_dialog { SwapDialog }
 
 pub view Boards(boards: [Board], standings: [Standing]) {
+  var swap_id: BowlId? = none
   live scale = Scale.fitting(boards.flat_map(board => board.bowls.filter_map(bowl => bowl.size)))
 
   if boards.is_empty() {
@@ -27,12 +29,15 @@ pub view Boards(boards: [Board], standings: [Standing]) {
   <div class="stack">
     for board in boards {
       set = standings.first_where(it => it.potter_id == board.potter_id)?.placing?.set
-      <WareBoard board={board} set={set} scale={@scale}/>
+      <WareBoard board={board} set={set} scale={@scale} on.swap={@swap_id = value}/>
     }
   </div>
+  if @swap_id is some(id) {
+    <SwapDialog boards={boards} id={id} scale={@scale} on.close={@swap_id = none}/>
+  }
 }
 
-view WareBoard(board: Board, set: MatchingSet?, scale: Scale) {
+view WareBoard(board: Board, set: MatchingSet?, scale: Scale, on.swap: BowlId) {
   var open_id: BowlId? = none
   live open_bowl = board.bowls.first_where(bowl => bowl.id == @open_id)
 
@@ -68,6 +73,10 @@ view WareBoard(board: Board, set: MatchingSet?, scale: Scale) {
         bowl={bowl}
         scale={scale}
         on.next={@open_id = value}
+        on.swap={
+          on.swap(bowl.id)
+          @open_id = none
+        }
         on.close={@open_id = none}
       />
     }

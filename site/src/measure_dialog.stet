@@ -10,7 +10,14 @@ import ./outlines { Outline, Scale }
 
 // A measurer usually works along a board, so saving a new size sends `on.next` the id of the next
 // bowl that needs one.
-pub view MeasureDialog(board: Board, bowl: BoardBowl, scale: Scale, on.next: BowlId, on.close) {
+pub view MeasureDialog(
+  board: Board,
+  bowl: BoardBowl,
+  scale: Scale,
+  on.next: BowlId,
+  on.swap,
+  on.close,
+) {
   var draft = Draft.of(bowl.size)
   live next = if bowl.size is none { next_unmeasured(board, bowl.id.number) } else { none }
 
@@ -43,6 +50,9 @@ pub view MeasureDialog(board: Board, bowl: BoardBowl, scale: Scale, on.next: Bow
           required
         />
       </div>
+      if bowl.size is not none and bowl.may_measure {
+        <button type="button" on.click={on.swap()}>"Swap with another bowl"</button>
+      }
       <footer>
         if bowl.size is some(size) {
           <ClearButton id={bowl.id} size={size} on.done={on.close()}/>
