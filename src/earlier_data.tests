@@ -196,3 +196,18 @@ test "a saved contest has no marks, and a manager who is in it challenges but ca
     studio.close()
   })
 }
+
+test "a saved log names no other bowl, and its bowl can be swapped" {
+  play(() => {
+    studio = inherited()
+    studio.ann.send(Server.bowls.count(studio.anns_slot(2)))
+    (first, second) = (studio.anns(1), studio.anns(2))
+    expect studio.swap(studio.bo, first, second) fails e
+      and e.message.ends_with("Ask another member.")
+    studio.swap(studio.meg, first, second)
+    log = studio.anns_card().log
+    expect log[..12].all(it => it.swapped_with is none)
+    expect log[12..].map(it => it.swapped_with) == ["ann's bowl 2", "ann's bowl 1"]
+    expect studio.shown(first).size is none and studio.shown(second).size == size(81, 140)
+  })
+}

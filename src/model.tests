@@ -5,7 +5,7 @@ import calls { Edit, Seen }
 import server/scenarios { TestClient, kill, start, wait }
 import ../share/bowl { BowlId, Measurement, Millimeters, Slot, Verdict, Version }
 import ./boards
-import ./bowls
+import ./bowls { Sizes }
 import ./challenges
 import ./checklist
 import ./closing { ChallengedBowl, Outcome }
@@ -31,7 +31,8 @@ type Deed =
   | take_back
   | measure(Number, Wobble, Wobble)
   | clear(Number)
-  | dither(Number)  // measures and clears it, several times over
+  | dither(Number)                // measures and clears it, several times over
+  | swap(Number, Person, Number)  // with that person's bowl
   | challenge(Number)
   | rule(Number, Wobble, Wobble)
   | dismiss(Number)
@@ -45,7 +46,14 @@ type Thrown = List<(Wobble, Wobble)> where 3 <= it.size <= 6
 
 // ## The model
 
-data Note { size: Measurement?, measurer: Person, at: Moment, is_ruling: Bool }
+data Note {
+  size: Measurement?,
+  measurer: Person,
+  at: Moment,
+  is_ruling: Bool,
+  swapped_with: (Person, Int)? = none,
+}
+
 data Pot { counter: Person, notes: List<Note> = [] }
 
 data Appeal {
@@ -93,6 +101,19 @@ fn Model.accepts(self, actor: Person, potter: Person, number: Int, measured: Mea
   actor != potter and (pot.size() == measured or (pot.has_room(actor) and @is_free(potter, number)))
 }
 
+fn Model.size_of(self, potter: Person, number: Int) -> Measurement? {
+  @shelf(potter).get(number - 1)?.size()
+}
+
+// Each bowl has to accept the other's size.
+fn Model.may_swap(self, actor: Person, first: (Person, Int), second: (Person, Int)) -> Bool {
+  (one, other) = (@size_of(first.0, first.1), @size_of(second.0, second.1))
+  first != second
+    and (one is not none or other is not none)
+    and @accepts(actor, first.0, first.1, other)
+    and @accepts(actor, second.0, second.1, one)
+}
+
 fn Model.may_challenge(self, actor: Person, potter: Person, number: Int) -> Bool {
   not @is_closed
     and @shelves.has(actor)
@@ -113,6 +134,7 @@ fn Model.allows(self, actor: Person, potter: Person, deed: Deed) -> Bool {
       and (actor == potter or actor == pot.counter)
     :measure(number, taller, wider) => @accepts(actor, potter, number, wobbly(taller, wider))
     :clear(number) => @accepts(actor, potter, number, none)
+    :swap(number, other, theirs) => @may_swap(actor, (potter, number), (other, theirs))
     :challenge(number) => @may_challenge(actor, potter, number)
     :rule(number, taller, wider) => actor == :meg
       and shelf.get(number - 1) is some(pot)
@@ -133,6 +155,11 @@ fn Model.apply(edit self, step: Step) {
     :take_back => _ = @shelves.get_or_insert(potter, []).pop()
     :measure(number, taller, wider) => @note(step, number, wobbly(taller, wider))
     :clear(number) => @note(step, number, none)
+    :swap(number, other, theirs) => {
+      sizes = (@size_of(potter, number), @size_of(other, theirs))
+      @note(step, number, sizes.1, swapped_with: (other, theirs))
+      @note(Step { ..step, potter: other }, theirs, sizes.0, swapped_with: (potter, number))
+    }
     :challenge(number) => @appeals.push(Appeal {
       challenger: actor,
       potter,
@@ -147,10 +174,22 @@ fn Model.apply(edit self, step: Step) {
   }
 }
 
-fn Model.note(edit self, step: Step, number: Int, measured: Measurement?) {
+fn Model.note(
+  edit self,
+  step: Step,
+  number: Int,
+  measured: Measurement?,
+  swapped_with: (Person, Int)? = none,
+) {
   edit pot = @shelves.get_or_insert(step.potter, [])[number - 1]
   if pot.size() != measured {
-    pot.notes.push(Note { size: measured, measurer: step.actor, at: Clock.now(), is_ruling: false })
+    pot.notes.push(Note {
+      size: measured,
+      measurer: step.actor,
+      at: Clock.now(),
+      is_ruling: false,
+      swapped_with,
+    })
   }
 }
 
@@ -282,6 +321,16 @@ fn Game.status_of(self, step: Step) -> Int {
     :clear(number) => {
       seen = Seen.of(shelf.get(number - 1)?.size() else size(1, 1))
       client.post_call(Server.bowls.clear(@bowl_in(Slot { ..last, number }), seen))
+    }
+    :swap(number, other, theirs) => {
+      first = @bowl_in(Slot { ..last, number })
+      second = @bowl_in(Slot { contest_id, potter_id: @ids[Int(other)], number: theirs })
+      seen = Seen.of(Sizes {
+        first: shelf.get(number - 1)?.size(),
+        second: @models[Int(step.round)].size_of(other, theirs),
+      })
+
+      client.post_call(Server.bowls.swap(first, second, seen))
     }
     :challenge(number) => {
       (id, version) = @shown_in(Slot { ..last, number })
@@ -432,6 +481,7 @@ fn compare_log(log: [potters.LogLine], shelf: [Pot]) {
       expect line.number == i + 1 and line.is_latest == (j == pot.notes.size - 1)
       expect line.height == note.size?.height and line.width == note.size?.width
       expect line.measurer == note.measurer.name and line.is_ruling == note.is_ruling
+      expect line.swapped_with == note.swapped_with.map(it => "{it.0.name}'s bowl {it.1}")
 
       // The model reads the clock once the reply has come.
       expect note.at - 1s < line.at <= note.at
