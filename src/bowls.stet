@@ -4,7 +4,7 @@ import server/backend { Tx, User }
 import ../share/bowl { BowlId, Measurement, Slot }
 import ./access
 import ./judging
-import ./state { Bowl, OtherBowl, Reading, State }
+import ./state { Bowl, BowlKey, OtherBowl, Reading, State }
 
 // The caller says which number the bowl gets, so if two people count the same bowl, it's only added
 // once.
@@ -116,6 +116,31 @@ export mutation swap(
   second: BowlId,
   seen: Seen<Sizes>,
 ) {
+  spec had = Sizes { first: size_of(old db, first), second: size_of(old db, second) }
+  spec are_free = is_free(old db, user, first) and is_free(old db, user, second)
+  claim succeeds
+    == (may_swap(old db, user, first, second)
+      and seen.value == had
+      and (had.first is not none or had.second is not none)
+      and (had.first == had.second or are_free))
+
+  // No size is made up or lost.
+  claim if succeeds {
+    size_of(db, first) == had.second and size_of(db, second) == had.first
+  }
+
+  // It changes both bowls or neither, and never a third.
+  claim if fails or had.first == had.second {
+    identical(db.bowls, old db.bowls)
+  } else {
+    gains_a_line(old db, db, first, second, user, old tx.now)
+      and gains_a_line(old db, db, second, first, user, old tx.now)
+  }
+
+  claim every key: BowlKey {
+    key == first.key() or key == second.key() or db.bowls.row(key) == (old db).bowls.row(key)
+  }
+
   one = access.bowl_to_measure(db, user, first, tx.now)
   if first.contest_id != second.contest_id {
     fail calls.invalid("Only bowls in the same contest can be swapped.")
@@ -182,4 +207,37 @@ spec fn lines_by(db: State, user: User, id: BowlId) -> Int {
 
 spec fn is_held(db: State, id: BowlId) -> Bool {
   judging.has_a_ruling(db, id.contest_id, id.potter_id, id.number) or judging.is_challenged(db, id)
+}
+
+spec fn is_free(db: State, user: User, id: BowlId) -> Bool {
+  lines_by(db, user, id) < 10 and not is_held(db, id)
+}
+
+spec fn may_swap(db: State, user: User, first: BowlId, second: BowlId) -> Bool {
+  may_measure(db, user, first)
+    and may_measure(db, user, second)
+    and first.contest_id == second.contest_id
+    and (first.potter_id != second.potter_id or first.number != second.number)
+}
+
+// It's the same bowl, and its log has one more line, which names the other and isn't a ruling.
+spec fn gains_a_line(
+  before: State,
+  after: State,
+  id: BowlId,
+  other: BowlId,
+  user: User,
+  at: Moment,
+) -> Bool {
+  was = before.bowls.row(id.key()) else return false
+  bowl = after.bowls.row(id.key()) else return false
+  line = Reading {
+    size: size_of(before, other),
+    measurer_id: user.id,
+    at,
+    is_ruling: false,
+    swapped_with: OtherBowl { potter_id: other.potter_id, number: other.number },
+  }
+
+  bowl.serial == was.serial and bowl.readings == was.readings + [line]
 }
