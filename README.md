@@ -1,6 +1,6 @@
 # Matching Bowls Throwdown
 
-A web app for a community studio's pottery contests. Members have an hour to throw up to ten bowls, and measure each other's. The app finds each potter's tightest four, by height range plus width range, ranks the potters, and draws every chosen set to scale. Each screen follows along as bowls are measured, until the manager closes the contest. Managers and admins are referees, and don't compete. A potter who doubts a size can challenge it, and a referee's ruling settles it. NOTES.md has the rules.
+A web app for a community studio's pottery contests. Members have an hour to throw up to ten bowls, and measure each other's. The app finds each potter's tightest four, by height range plus width range, ranks the potters, and draws every chosen set to scale. Each screen follows along as bowls are measured, until the manager closes the contest. Two bowls whose sizes were mixed up can be swapped in one step. Managers and admins are referees, and don't compete. A potter who doubts a size can challenge it, and a referee's ruling settles it. NOTES.md has the rules.
 
 ## Limits
 - **The app knows only of counted bowls.** A potter can leave one uncounted, or take it back before it's measured, and throw another.
@@ -26,6 +26,7 @@ The proofs trust Stet's store and its accounts, and cover calls that return with
 **Every change that the server can make** keeps these rules (src/state.stet), which are also checked before it's saved:
 - No account enters, changes, clears or removes a measurement of its own bowls.
 - Each measurement is saved with the account that entered it and the server's time, and is never altered or erased. An account that has ten lines in a bowl's log adds no more.
+- A line that says it's a swap comes with one in the log of the bowl that it names. Each of the two then has the size that the other had, and no third bowl changes.
 - Only a manager or an admin who isn't entered in the contest rules on a bowl or decides a challenge. Only another ruling changes a ruled size, and nothing clears it.
 - A challenge is made by a potter in that contest, of a size that has no ruling, and is saved with their account, the time and that size. It's never erased, and it's decided once, in the referee's own name.
 - While a challenge is open, the only line that its bowl can get is a ruling that ends it.
@@ -69,6 +70,11 @@ These start from the data that a release finds. In that data, only the numbering
 - A cleared bowl has no size, and one that's taken back is gone. None of these four calls changes another bowl.
 - Measuring, clearing or taking back only reaches the bowl whose serial was sent, and not a later one with its number. That each bowl gets a new serial and keeps it is only tested.
 
+**A swap does what was asked** (src/bowls.stet):
+- Until closing, a member can swap two different bowls in one contest, if neither is theirs, at least one has a size, and both are still there with the sizes that the page sent back. Unless those are equal, neither may have a ruling, an open challenge or ten of that member's lines. Every other swap is refused.
+- Afterwards each bowl has the size that the other had, or none if that had none. Each log has one more line, with that size, the member, the time and the other bowl, and it isn't a ruling.
+- A swap that's refused, or of equal sizes, changes no bowl, and no swap changes a third.
+
 **Challenges, rulings and dismissals do what was asked** (src/challenges.stet and src/rulings.stet):
 - None goes through unless the screen had the bowl's present mark, and its present numbers of lines and of challenges.
 - From such a screen, until closing, a potter who has used fewer than two can challenge any bowl that has a size and no mark. It's then challenged, and no bowl changes.
@@ -83,6 +89,7 @@ src/model.tests plays generated steps against the real server and a plain model,
 - That each route reaches its function with the right user, that members get an answer to their queries, and that the other allowed changes go through.
 - That changes survive lost replies, races, restarts and a failing disk.
 - That a ruling which agrees adds a line, and one that's repeated adds none.
+- Which bowls are offered for a swap, that the dialog shows the sizes that it sends back, the reason that a refusal gives, and that a scorecard names the other bowl.
 - The rest of To check and its order, and the closing dialog's names of challenged bowls and its count of unruled ones.
 - A scorecard's log and its challenges, the boards' marks, the counts of potters, of unmeasured bowls and of challenges left, the time left, which buttons are offered, and the order of contests, of names and of corrected bowls.
 - That a size which has changed can't be replaced or cleared from a screen that's behind.
@@ -93,7 +100,7 @@ src/model.tests plays generated steps against the real server and a plain model,
 - Everything on the page, including its figures and drawings. An outline has the bowl's true height and width, but its curve is the same for every bowl.
 
 ## Stet's parts
-The page uses the starter's look, data_table, dialog, menus, tabs, toasts, avatar and icons. The standings are a list of drawings in one fixed order, so they aren't a data_table. Nor are To check and the closing dialog's corrections, which are short sentences in one fixed order. It leaves out zoomable, since a scorecard already shows a set large; tooltips, since most people will be on a phone and each figure is printed; and combobox and shortcuts, since measuring is one tap, two numbers and Enter.
+The page uses the starter's look, data_table, dialog, combobox, menus, tabs, toasts, avatar and icons. The standings are a list of drawings in one fixed order, so they aren't a data_table. Nor are To check and the closing dialog's corrections, which are short sentences in one fixed order. It leaves out zoomable, since a scorecard already shows a set large; tooltips, since most people will be on a phone and each figure is printed; and shortcuts, since measuring is one tap, two numbers and Enter.
 
 ## Putting it online
 Stet's pages are experimental, and `stet doc KNOWN.pages` lists their known bugs.
