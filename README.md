@@ -21,77 +21,82 @@ Open http://127.0.0.1:8081, sign in as that admin, and plan a contest. Other peo
 Start reading at src/state.stet and src/rules.stet, for the data and its rules. src/access.stet says who may do what, src/scoring.stet, src/ranking.stet and src/standings.stet decide the result, and the page starts in site/src/app.stet.
 
 ## What's proved
-The proofs trust Stet's store and its accounts, and cover calls that return without a panic. They end at the server's replies, so none covers the page.
+The proofs trust Stet's store and its accounts, and cover calls that return without a panic. They're about the server alone, so they don't show that the page sends the bowl or the size that a person meant. REVIEWS.md has a case where Take back sends the wrong bowl.
 
 **Every change that the server can make** keeps these rules (src/state.stet), which are also checked before it's saved:
-- No account enters, changes, clears or removes a measurement of its own bowls.
+- No account enters, changes, clears or removes a measurement of its own bowls. But a size that a potter typed for another's bowl can be swapped onto their own by someone else.
 - Each measurement is saved with the account that entered it and the server's time, and is never altered or erased. An account that has ten lines in a bowl's log adds no more.
-- A line that says it's a swap comes with one in the log of the bowl that it names. Each of the two then has the size that the other had, and no third bowl changes.
+- A swap that's in one bowl's log is in the other's too. Each then has the size that the other had, and no third bowl changes.
 - Only a manager or an admin who isn't entered in the contest rules on a bowl or decides a challenge. Only another ruling changes a ruled size, and nothing clears it.
 - A challenge is made by a potter in that contest, of a size that has no ruling, and is saved with their account, the time and that size. It's never erased, and it's decided once, in the referee's own name.
-- While a challenge is open, the only line that its bowl can get is a ruling that ends it.
+- While a challenge is open, its bowl's size can only be changed by a ruling, which ends the challenge.
 - No potter has more than two challenges in a contest that are open, lost or dismissed, and no contest is closed with one open.
 - A potter's bowls in a contest are numbered from 1 with no gap, to ten at most. They're only added or taken back after the clock starts and before its hour ends, and only for someone who has entered.
 - A bowl is saved with the account that counted it, which never changes. Only that account or its potter can take it back.
-- A contest's clock starts once. The end of its hour is never saved early, and once it's saved it's final, whatever the machine's clock says later. Saving it as the hour ends is only tested.
-- Apart from that, only a manager or an admin changes a contest. A closed contest's details, entries, bowls and challenges never change.
+- A contest's clock starts once. The server never records the end of the hour early, and once it has, the hour stays over, even if the machine's clock is set back. Recording it on time is only tested.
+- Only a manager or an admin makes any other change to a contest. A closed contest's details, entries, bowls and challenges never change.
 - Members enter and withdraw only themselves, and only until the hour ends. No manager or admin gets a new entry. A potter who has bowls can't withdraw. Deleting a contest removes its entries, and can't be done once it has a bowl.
 - Someone who hasn't been let in changes no contest, entry, bowl or challenge.
-- Only a manager or an admin sets another person's name, or changes that of anyone who has been invited or let in.
-- No such person is invited with or renamed to a name that another of them has. Which names count as the same is only tested.
-- Every new name of a person or a contest has passed the check for hidden characters. Which characters that finds is only tested. For a new account's first name, this rule and the one above are checked on every call.
+- Only a manager or an admin sets another person's name. Once someone has been invited or let in, only a manager or an admin changes theirs.
+- Nobody is invited with a name that a member has, and no member is renamed to one.
+- Every new name of a person or a contest has passed the check for hidden characters.
 
-These start from the data that a release finds. In that data, only the numbering, the limit of two challenges, that no closed contest has one open, and that each bowl has its entry and each entry its contest, are checked as it starts. The hour goes by the machine's clock, so setting that during the hour makes it longer or shorter.
+These have three gaps:
+- **Names.** Which names count as the same, and which characters as hidden, is only tested, and REVIEWS.md has some that get through. For the name that an account is created with, the last two rules are checked on every call.
+- **Older data.** What an earlier release saved may break a rule. As the server starts, it checks only the bowls' numbering, the limit of two challenges, that no closed contest has one open, and that every bowl has its entry and every entry its contest.
+- **The clock.** The hour goes by the machine's clock, so setting that during the hour makes it longer or shorter.
 
 **Every role is given by one function** (src/people.stet), apart from that of an admin who is added by ADMIN_EMAIL:
-- It makes nobody a manager or an admin while they're entered in a contest that isn't closed. That's also checked on every change.
-- It lets nobody in under a name that a member has, and sends nobody back to wait.
+- It refuses to make someone a manager or an admin while they're entered in a contest that isn't closed. That's also checked on every change.
+- It refuses to let someone in under a name that a member has, or to send anyone back to wait.
+
+It's only tested that it saves the role that was asked for.
 
 **Whatever is saved, the standings that are sent** are right (src/standings.stet and src/promises.stet):
 - Everyone who has entered is listed once, under their own name, and nobody else is.
 - Each is judged on their own measured bowls in that contest: each bowl once, at its latest size, and none that's cleared.
 - A potter is unranked if they have fewer than four, and is otherwise ranked.
 - The chosen set is four of those bowls, and no other four have a smaller height range plus width range. Of equally tight sets, it has the lowest numbers.
-- A set is Verified just if the latest line of each of its four bowls is a ruling.
+- A set is Verified if all four of its sizes are rulings, and not otherwise.
 - Measuring more bowls never worsens a score, if none is corrected or cleared.
 - A potter's place is one more than the number who have a lower score, so places run 1, 1, 3. The list is in order of place, with the unranked last, and if anyone is ranked, it begins with someone in first place.
 
 **The other replies agree with the saved bowls:**
 - The list of contests has each one once, and its leaders are just those in first place.
 - A scorecard has the asked-for potter's row of the standings.
-- The manager's preview has the standings. It also lists just the bowls whose size was ever corrected or cleared, each with its first size, its present one, who entered each, and whether as a ruling. A ruling that agrees isn't a correction.
-- Closing only goes through if the standings and the list that the page sends back are still right. If the page sends back that no leading bowl lacks a ruling, every first-place set is Verified. It changes no bowl or entry. That the dialog shows all this is only tested.
+- The closing dialog is sent the standings, and a list of just the bowls whose size was ever corrected or cleared. Each has its first size, its present one, who entered each, and whether as a ruling. A ruling that agrees isn't a correction, and nor is a swap that gives a bowl its first size.
+- Closing only goes through if the standings and the list that the dialog sends back are still right. If the dialog counted no leading bowl without a ruling, every first-place set is Verified. Closing changes no bowl or entry.
 - To check has every bowl that has an open challenge.
 - There's a board for everyone who has entered, with all their bowls in order, each at its latest size.
 
 **Counting and measuring do what was asked** (src/bowls.stet):
 - During the hour of a contest that isn't closed, any member can count an entrant's next bowl, up to the tenth.
-- Until it's closed, any member but the potter can measure a bowl, unless its size has changed since they looked. A different size is refused if the bowl has a ruling or an open challenge, or it would be their eleventh line in its log. Otherwise it then has the size that they sent.
+- Until it's closed, any member but the potter can measure a bowl from a screen that's up to date, and it then has the size that they sent. But a change of size is refused if the bowl has a ruling or an open challenge, or if they already have ten lines in its log. Stopping a screen that's behind is only tested.
 - A cleared bowl has no size, and one that's taken back is gone. None of these four calls changes another bowl.
-- Measuring, clearing or taking back only reaches the bowl whose serial was sent, and not a later one with its number. That each bowl gets a new serial and keeps it is only tested.
+- Measuring, clearing or taking back only reaches the bowl that the call names, and not a later one with the same number. Here and below, bowls are told apart by a hidden serial. That each gets a new one and keeps it is only tested.
 
 **A swap does what was asked** (src/bowls.stet):
-- Until closing, a member can swap two different bowls in one contest, if neither is theirs, at least one has a size, and both are still there with the sizes that the page sent back. Unless those are equal, neither may have a ruling, an open challenge or ten of that member's lines. Every other swap is refused.
-- Afterwards each bowl has the size that the other had, or none if that had none. Each log has one more line, with that size, the member, the time and the other bowl, and it isn't a ruling.
+- Until closing, a member can swap two different bowls in one contest, if neither is theirs and at least one has a size. Both must still be there, with the sizes that the page sent back. If those sizes differ, neither bowl may have a ruling, an open challenge or ten of that member's lines. Every other swap is refused.
+- Afterwards each bowl has the size that the other had, or none if that had none. If the sizes differed, each log gains one line, which isn't a ruling. It gives the new size, the member, the time and the other bowl.
 - A swap that's refused, or of equal sizes, changes no bowl, and no swap changes a third.
 
 **Challenges, rulings and dismissals do what was asked** (src/challenges.stet and src/rulings.stet):
-- None goes through unless the screen had the bowl's present mark, and its present numbers of lines and of challenges.
-- From such a screen, until closing, a potter who has used fewer than two can challenge any bowl that has a size and no mark. It's then challenged, and no bowl changes.
-- Likewise, a referee can rule on anyone else's bowl that has a size, if they have under ten lines in its log. It then has a ruling of the size that they sent, and no other bowl changes.
+- Each is refused if the call is behind on that bowl, by even one line, challenge or decision. The rest of this list is about calls that are up to date, in a contest that isn't closed.
+- A potter who has a challenge left can challenge any bowl that has a size, no ruling and no open challenge. It's then challenged, and no size changes.
+- A referee can rule on anyone else's bowl that has a size, if they have under ten lines in its log. It then has a ruling of the size that they sent, and no other bowl changes.
 - The challenge that a ruling ends is that bowl's. It's upheld if the height or the width differs by 2 mm or more from what was challenged, and is otherwise lost.
 - A referee can dismiss any open challenge to someone else's bowl. That changes no bowl, and no other bowl's challenge.
 
-**Someone who hasn't been let in learns nothing from a call about contests** (src/newcomers.stet). Each is refused in just the same way, whatever is saved. Seeing or changing their own name depends on no other row. This covers the calls that are listed in that file, which are all of today's about contests apart from planning one, since Stet refuses that before our code runs. It says nothing about timing, or about the signal that tells an open page that something has changed.
+**Someone who hasn't been let in learns nothing from a call about contests** (src/newcomers.stet). Each is refused in just the same way, whatever is saved. Seeing or changing their own name tells them nothing about anyone else's. This covers every call about contests that there is today, apart from planning one, which Stet refuses before our code runs. A new call has to be added to that file. The proof says nothing about timing, or about the signal that tells an open page that something has changed.
 
 ## What's only tested
 src/model.tests plays generated steps against the real server and a plain model, in two contests at once. src/roster.tests makes generated changes to the accounts, and looks for a shared name or a competing referee after each. The other tests are mostly fixed scenes.
 - That each route reaches its function with the right user, that members get an answer to their queries, and that the other allowed changes go through.
 - That changes survive lost replies, races, restarts and a failing disk.
-- That a ruling which agrees adds a line, and one that's repeated adds none.
+- That a ruling which agrees adds a line, that one that's repeated adds none, and that a referee's ordinary measuring isn't a ruling.
 - Which bowls are offered for a swap, that the dialog shows the sizes that it sends back, the reason that a refusal gives, and that a scorecard names the other bowl.
 - The rest of To check and its order, and the closing dialog's names of challenged bowls and its count of unruled ones.
-- A scorecard's log and its challenges, the boards' marks, the counts of potters, of unmeasured bowls and of challenges left, the time left, which buttons are offered, and the order of contests, of names and of corrected bowls.
+- A scorecard's log and its challenges, the boards' names and marks, the counts of potters, of unmeasured bowls and of challenges left, the time left, which buttons are offered, and the order of contests, of names and of corrected bowls.
 - That a size which has changed can't be replaced or cleared from a screen that's behind.
 - That a contest can't be closed before it starts or by any other call, and who may let people in, give out roles or rename whom.
 - That creating an account doesn't tell anyone whether a name is taken.
