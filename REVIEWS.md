@@ -35,3 +35,41 @@ I saw each of these. The written rules allow them, but they could hurt someone.
 - **Should a potter be able to challenge a clearing?** Bo cleared one of Ann's four bowls, and her challenge was refused, since it had no size. Someone else has to measure it again. The closing dialog does list clearings.
 - **Should Let in be stopped if the name has just changed?** A newcomer changed "zed" to "arm" just before Meg's press, and was let in as "arm". Spotting names that look alike is her job, and she hadn't seen that one.
 - **The limits that README.md already gives are real.** "аnn" with a Cyrillic а was let in beside "ann". A second account, once let in, changed Ann's score from 4 to 3. Setting the machine's clock two hours ahead ended the hour for good.
+
+## 2027-01-08, a second review, at c632c14
+Three more bugs: one panic on the page, and two of layout. All are minor, and none loses data or changes a result. No code has changed since the review above, so I didn't try its three again.
+
+### What I tried
+This was on the built server and in Chromium, apart from a few scenes.
+- **Upgrades:** contests that bd6f44e, aaedfe6 and b3e0c67 had saved opened as they were, and their bowls could be swapped. A tab that was left open still saved its size, and couldn't close on an old list. Going back to one of those releases was refused.
+- **Accounts:** eleven calls that were held half sent while their senders were demoted or disabled were all refused. Of two admins who removed each other at once, one was always left. Old links and sessions ended when they should, and a member whose session ended as they typed kept their figures. Pages that the server drew for a visitor or a newcomer gave no contest away.
+- **Five years of weekly contests:** 261 contests and 52,400 bowls, with many ties. Every set and place matched a separate count, and the list of contests took under 0.1 s.
+- **The page:** seven browser languages and time zones, typing along a board on a slow line, a change while correcting or clearing, Back during a question, and about 2,000 random steps by three people. Also names and titles with markup, NUL, line breaks and 100 emoji.
+- **Running it:** plain HTTP under a local name, a second server on the same data, data behind a link, a mail relay that was down, and sixteen 29 MB calls from a newcomer.
+- **Not tried:** other browsers, the Dockerfile and out/backup. `stet release` passed, but this toolchain lacks the extra tools that `--verify` and `stet deploy docker` need.
+
+### Bugs, worst first
+**1. Rule, in To check, panics just after a break in the connection.**
+- Input: during the hour, Meg has the Bowls tab open, and her connection drops for eight seconds. Meanwhile Cy adds Ann's bowl 5 and measures it as 70 × 142, which puts it in the first-place set. Once Meg's connection is back, she opens To check, which lists that bowl, and presses its Rule.
+- Right answer: the ruling's form opens, as it does for bowl 1 at the same moment, or she's told to wait. NOTES.md says that referees rule from that list.
+- What it did: the page panicked with "index out of range", opened no form, and said "Something went wrong." The form came up by itself later, and then worked. It happens while the page still says that it couldn't be brought up to date, which lasted three to eight seconds after the connection was back.
+- In a scene: from `mixed_up_by_cy`, give Meg's tab `set_network(:lost_request(test_server.every_time), only: "/_calls/")`, wait 3 s, add and measure the bowl, and wait 20 s. Then set `:ok`, and click "To check" and "Rule on bowl 5 for ann".
+
+**2. A long title and a long name push the first row of bowls under a phone's bottom bar.**
+- Input: a running contest with no brief is called "THE RIVERSIDE COMMUNITY STUDIO'S ANNUAL SPRING MATCHING BOWLS THROWDOWN FOR 2027". Ann is called "Ana María del Carmen Fernández de la Torre", and Meg has added her bowl 5. Meg opens the contest on a 390 × 800 phone.
+- Right answer: the whole row shows. NOTES.md says that such a contest "shows its first row of bowls without scrolling".
+- What it did: only the outlines showed. Their numbers, their sizes, Measure and Rule were hidden, since the row ended 76 px below the top of the bar. With the title in ordinary case and bowl 1 challenged, it was 41 px, which hid Rule.
+
+**3. On a narrow phone, a board's sizes are printed over each other.**
+- Input: Ann's bowls are 110 × 140, 111 × 141, 112 × 140, 108 × 151 and 111 × 141. She opens the contest on a screen that's 320 px wide.
+- Right answer: each size can be read, since that's how a potter checks them.
+- What it did: each one's last digit lay under the next one's first, and the Challenge links overlapped too. At 344 px the sizes touch, and at 360 px they're 3 px apart.
+
+### For the owner to decide
+I saw each of these. The written rules allow them, but they could hurt someone.
+- **Should a rival be able to take back real bowls, with no record?** Bo added Ann's six bowls for her, as the page suggests, and then took three back before they were measured. She was unranked, he led, and the closing dialog had no line about it. After the hour she couldn't add them again. NOTES.md allows this because a potter could leave a bowl uncounted, but here it isn't the potter's choice.
+- **Should a challenge's outcome follow a corrected ruling?** Bo challenged 81 × 151. Meg ruled the same, and then put her ruling right, to 70 × 142. His challenge stayed Lost and spent, though the size had moved by 11 mm.
+- **Should a manager be able to add bowls after an outage?** The server was down for the hour's last ten minutes, and a bowl that Ann tried to add then could never be counted.
+- **Should Keep mine keep both figures?** Di was correcting 81 × 151, and had typed 81 and 150, when Cy swapped that size for 70 × 142. Her press was stopped, with both fields marked and the height now 70. After Keep mine and Save, the log had 70 × 150 by Di, which is one bowl's height and the other's width.
+- **Should Clear size be stopped if the bowl was cleared and measured again?** Di opened a wrong size to clear it. Cy cleared it and entered the right one, and two seconds later her press cleared that, with no warning. The new figures were in her form. If he corrects it in one step, she's stopped. It's like the first review's bug 1, but here the log keeps the size.
+- **Should the countdown be hidden when it may be wrong?** Ann opened her scorecard with five minutes left, and pressed Back four minutes later with no connection. The clock ticked on from 05:00, and showed 04:55 when 55 seconds were left. The page did say that it couldn't be brought up to date.
