@@ -4,16 +4,11 @@ import test_tabs { css }
 import server/scenarios { becomes_true, kill, move_clock, start, wait }
 import ./account { joined }
 import ./main { play }
-import ./studio { Studio, planned, size, throwing }
-import ./boards
+import ./studio { planned, size, throwing }
 import ./entries
 import ./contests
 
 with scenarios
-
-fn anns_count(studio: Studio) -> Int {
-  studio.ann.send(Server.boards.list(studio.id))[0].bowls.size
-}
 
 test "a potter counts ten bowls, and no more" with test_tabs {
   play(() => {
@@ -68,7 +63,7 @@ test "a bowl that arrives after the hour is refused" with test_tabs {
     )
     expect studio.ann.send(Server.bowls.take_back(Seen.of(studio.anns(1)))) fails e
       and e.message == too_late
-    expect anns_count(studio) == 1
+    expect studio.anns_count() == 1
   })
 }
 
@@ -91,7 +86,7 @@ test "three people count the same bowl at once, and it's added once" {
       () => tasks.map_index(3, i => counters[i].post_call(Server.bowls.count(studio.anns_slot(1)))),
     )
     expect replies.count(reply => reply.contains("Bowl 1 has already been counted.")) == 2
-    expect anns_count(studio) == 1
+    expect studio.anns_count() == 1
   })
 }
 
@@ -105,10 +100,10 @@ test "of taking a bowl back and counting the next at once, just one gets through
       if i == 0 { studio.ann.post_call(taking_back) } else { studio.bo.post_call(counting) }
     }))
 
-    if anns_count(studio) == 0 {
+    if studio.anns_count() == 0 {
       expect replies[1].contains("The next bowl is number 1.")
     } else {
-      expect anns_count(studio) == 2 and replies[0].contains("last bowl can be taken back.")
+      expect studio.anns_count() == 2 and replies[0].contains("last bowl can be taken back.")
     }
   })
 }
@@ -123,7 +118,7 @@ test "a bowl is counted once whatever the network does, and outlasts a restart" 
     expect not tab.screen().contains("already been counted")
     kill()
     start([])
-    expect anns_count(studio) == 1
+    expect studio.anns_count() == 1
   })
 }
 
@@ -139,7 +134,7 @@ test "only the last bowl is taken back, by its potter or whoever counted it" wit
 
     studio.bo.open_tab(studio.address()).click("Take back bowl 3 for ann")
     studio.ann.open_tab(studio.address()).click("Take back bowl 2 for ann")
-    expect anns_count(studio) == 1
+    expect studio.anns_count() == 1
   })
 }
 
@@ -157,7 +152,7 @@ test "a take-back that's held up doesn't remove the next bowl to get that number
     bo.click("Add bowl 1 for ann")
     ann.set_network(:ok)
     wait(30s)
-    expect anns_count(studio) == 1
+    expect studio.anns_count() == 1
     expect ann.is_visible("There's no such bowl. It may have been taken back.")
   })
 }
@@ -188,13 +183,13 @@ test "two people who undo the same slip take back one bowl between them" with te
     bo.click(button)
     wait(1s)
     ann.click(button)
-    expect anns_count(studio) == 2 and ann.screen().contains("changed since")
+    expect studio.anns_count() == 2 and ann.screen().contains("changed since")
 
     // Once she has been told, she can go on.
     for left in [1, 0] {
       wait(1s)
       ann.click(button)
-      expect anns_count(studio) == left
+      expect studio.anns_count() == left
     }
   })
 }

@@ -147,6 +147,8 @@ pub fn Studio.left(self, potter: TestClient) -> Int? {
   potter.send(Server.contests.overview(@id)).challenges_left
 }
 
+pub fn Studio.anns_count(self) -> Int { @ann.send(Server.boards.list(@id))[0].bowls.size }
+
 pub fn Studio.anns_card(self) -> Scorecard { @meg.send(Server.potters.scorecard(@id, @ann_id)) }
 
 pub fn Studio.anns_score(self) -> Int? { @anns_card().standing.placing?.set.score() }

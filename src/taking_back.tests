@@ -1,0 +1,61 @@
+// Who may take a bowl back, and which bowl goes.
+import calls { Edit, Seen }
+import test_tabs { BrowserTab, css }
+import server/scenarios { TestClient, wait }
+import ./bowls
+import ./main { play }
+import ./studio { Studio, measured_by_cy, size }
+import ../share/bowl { Slot }
+
+with scenarios, test_tabs
+
+const not_theirs = "Only its potter or a referee can take a bowl back."
+
+fn add(studio: Studio, member: TestClient, number: Int) {
+  member.send(Server.bowls.count(studio.anns_slot(number)))
+}
+
+fn take_back(studio: Studio, member: TestClient, number: Int) {
+  member.send(Server.bowls.take_back(Seen.of(studio.anns(number))))
+}
+
+fn is_offered(studio: Studio, member: TestClient) -> Bool {
+  member.open_tab(studio.address()).screen().contains("Take back")
+}
+
+test "whoever added a bowl, only its potter or a referee takes it back" {
+  play(() => {
+    (studio, cy) = measured_by_cy()
+    for (adder, number) in [(copy studio.bo, 5), (cy, 6)] {
+      add(studio, adder, number)
+      expect not is_offered(studio, adder)
+      expect take_back(studio, adder, number) fails e and e.message == not_theirs
+    }
+
+    studio.meg.open_tab(studio.address()).click("Take back bowl 6 for ann")
+    studio.ann.open_tab(studio.address()).click("Take back bowl 5 for ann")
+    expect studio.anns_count() == 4
+  })
+}
+
+test "not even its potter or a referee takes back a bowl that was measured, or after the hour" {
+  play(() => {
+    (studio, cy) = measured_by_cy()
+    add(studio, cy, 5)
+    _ = cy.send(Server.bowls.measure(studio.anns(5), Edit.of(none, some(size(71, 141)))))
+    cy.send(Server.bowls.clear(studio.anns(5), Seen.of(size(71, 141))))
+    for member in [copy studio.ann, copy studio.meg] {
+      expect not is_offered(studio, member)
+      expect take_back(studio, member, 5) fails e
+        and e.message == "That bowl has been measured, so it has to stay."
+    }
+
+    studio.bo.send(Server.bowls.count(Slot { ..studio.anns_slot(5), potter_id: studio.bo_id }))
+    wait(1h)
+    for member in [copy studio.bo, copy studio.meg] {
+      expect not is_offered(studio, member)
+      expect member.send(Server.bowls.take_back(Seen.of(studio.bos(5)))) fails e
+        and e.message == "The hour is over, so bowls can't be added or taken back."
+    }
+  })
+}
