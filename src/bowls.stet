@@ -10,7 +10,7 @@ import ./state { Bowl, BowlKey, OtherBowl, Reading, State }
 // once.
 export mutation count(user: User, edit db: State, edit tx: Tx, slot: Slot) {
   // The rules would all hold if every bowl were refused, so this says which are counted.
-  claim if is_member(user) and is_in_the_hour(old db, slot, tx.now) and is_next(old db, slot) {
+  claim if is_member(user) and is_in_the_hour(old db, slot.contest_id, tx.now) and is_next(old db, slot) {
     succeeds
   }
 
@@ -39,10 +39,13 @@ export mutation count(user: User, edit db: State, edit tx: Tx, slot: Slot) {
 
 // This undoes a slip of the finger. Only the last bowl can go, so that none is ever renumbered.
 export mutation take_back(user: User, edit db: State, edit tx: Tx, seen: Seen<BowlId>) {
-  claim if succeeds {
-    is_there(old db, seen.value) and db.bowls.row(seen.value.key()) is none
-  }
+  claim succeeds
+    == (is_member(user)
+      and (user.id == seen.value.potter_id or is_referee(old db, old tx, user, seen.value))
+      and is_in_the_hour(old db, seen.value.contest_id, old tx.now)
+      and is_last_and_never_measured(old db, seen.value))
 
+  claim if succeeds { db.bowls.row(seen.value.key()) is none }
   claim db.bowls.differs_only_at(old db.bowls, seen.value.key())
 
   id = seen.value
@@ -171,8 +174,15 @@ fn swapped(take saved: Bowl, size: Measurement?, source: BowlId, user: User, at:
 
 spec fn is_member(user: User) -> Bool { user.role >= 1 }
 
-spec fn is_in_the_hour(db: State, slot: Slot, now: Moment) -> Bool {
-  contest = db.contests.row(slot.contest_id) else return false
+spec fn is_referee(db: State, tx: Tx, user: User, id: BowlId) -> Bool {
+  user.role >= 3
+    and tx.members.get(user.id) is some(account)
+    and account.role >= 3
+    and db.entries.row((id.contest_id, user.id)) is none
+}
+
+spec fn is_in_the_hour(db: State, contest_id: Str, now: Moment) -> Bool {
+  contest = db.contests.row(contest_id) else return false
   if contest.is_closed or contest.is_time_up { return false }
   contest.started_at is some(start) and now < start + 1h
 }
@@ -195,6 +205,14 @@ spec fn may_measure(db: State, user: User, id: BowlId) -> Bool {
 // The slot has the very bowl that the caller means, and not a later one.
 spec fn is_there(db: State, id: BowlId) -> Bool {
   db.bowls.row((id.contest_id, id.potter_id, id.number))?.serial == id.serial
+}
+
+spec fn is_last_and_never_measured(db: State, id: BowlId) -> Bool {
+  is_there(db, id)
+    and db.bowls.row(id.key())?.readings.size == 0
+    and every next: Int {
+      if next == id.number + 1 { db.bowls.row((id.contest_id, id.potter_id, next)) is none }
+    }
 }
 
 spec fn size_of(db: State, id: BowlId) -> Measurement? {

@@ -54,7 +54,7 @@ data Note {
   swapped_with: (Person, Int)? = none,
 }
 
-data Pot { counter: Person, notes: List<Note> = [] }
+data Pot { notes: List<Note> = [] }
 
 data Appeal {
   challenger: Person,
@@ -131,7 +131,7 @@ fn Model.allows(self, actor: Person, potter: Person, deed: Deed) -> Bool {
     :take_back => in_time
       and shelf.last() is some(pot)
       and pot.notes.is_empty()
-      and (actor == potter or actor == pot.counter)
+      and (actor == potter or actor == :meg)
     :measure(number, taller, wider) => @accepts(actor, potter, number, wobbly(taller, wider))
     :clear(number) => @accepts(actor, potter, number, none)
     :swap(number, other, theirs) => @may_swap(actor, (potter, number), (other, theirs))
@@ -151,7 +151,7 @@ fn Model.apply(edit self, step: Step) {
   match deed {
     :enter => _ = @shelves.get_or_insert(actor, [])
     :withdraw => _ = @shelves.swap_remove(actor)
-    :count => @shelves.get_or_insert(potter, []).push(Pot { counter: actor })
+    :count => @shelves.get_or_insert(potter, []).push(Pot {})
     :take_back => _ = @shelves.get_or_insert(potter, []).pop()
     :measure(number, taller, wider) => @note(step, number, wobbly(taller, wider))
     :clear(number) => @note(step, number, none)

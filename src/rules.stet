@@ -189,9 +189,18 @@ pub fn bowls_keep_their_counter(before: State, after: State, user_id: Str) -> Bo
   })
 }
 
-pub fn only_potter_or_counter_takes_back(before: State, after: State, user_id: Str) -> Bool {
-  after.bowls.all_changes(before.bowls, ((_, potter_id, _), was, bowl) => {
-    bowl is not none or potter_id == user_id or was?.counted_by == user_id
+// Putting another bowl in its place removes it too.
+pub fn only_potter_or_referee_removes(
+  before: State,
+  after: State,
+  user_id: Str,
+  accounts: Members,
+) -> Bool {
+  after.bowls.all_changes(before.bowls, ((contest_id, potter_id, _), was, bowl) => {
+    earlier = was else return true
+    bowl?.serial == earlier.serial
+      or potter_id == user_id
+      or is_referee(before, accounts, contest_id, user_id)
   })
 }
 

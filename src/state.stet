@@ -206,8 +206,8 @@ pub State is saved_state.Stored {
     kept_counter = tx.keeps_rule("a bowl keeps the name of whoever counted it", has_counter)
     proved require kept_counter
 
-    may_take_back = rules.only_potter_or_counter_takes_back(before, after, tx.user_id)
-    kept_taker = tx.keeps_rule("only its potter or its counter takes a bowl back", may_take_back)
+    may_remove = rules.only_potter_or_referee_removes(before, after, tx.user_id, tx.members)
+    kept_taker = tx.keeps_rule("only its potter or a referee removes a bowl", may_remove)
     proved require kept_taker
 
     not_own = rules.own_readings_are_untouched(before, after, tx.user_id)

@@ -261,13 +261,27 @@ test "a bowl keeps the name of whoever counted it" {
     == rule
 }
 
-test "only its potter or its counter takes a bowl back" {
+test "only its potter or a referee removes a bowl" {
+  rule = "only its potter or a referee removes a bowl"
+  role: Role = each(:member, :manager, :admin)
+  (tx, id) = change_by_new(role, began_as: :manager)
   key: BowlKey = ("throwing", "ann", 2)
   var before = sample()
-  before.bowls.insert(key, fresh("bo"))
-  expect broken_in(before, each("ann", "bo"), db => db.bowls.remove(key)) is none
-  expect broken_in(before, "meg", db => db.bowls.remove(key))
-    == "only its potter or its counter takes a bowl back"
+  before.bowls.insert(key, fresh(each(copy id, "bo")))
+  expect broken_in(before, "ann", db => db.bowls.remove(key)) is none
+  expect broken_in(before, "bo", db => db.bowls.remove(key)) == rule
+  another = Bowl { ..before.bowls.get(key) else never, serial: "another" }
+  expect broken_in(before, "bo", db => db.bowls.put(key, another)) == rule
+
+  // This asks the rule itself, since no change can give a potter such a role.
+  var entered = copy before
+  entered.entries.insert(("throwing", id), entry)
+  var after = copy entered
+  after.bowls.remove(key)
+  expect not rules.only_potter_or_referee_removes(entered, after, id, tx.members)
+
+  expect broken_with(tx, before, db => db.bowls.remove(key))
+    == if role is :member { some(rule) } else { none }
 }
 
 test "nobody measures their own bowl" {
@@ -286,7 +300,8 @@ test "every measurement is signed, timed and never erased" {
   expect broken_by("meg", db => db.bowls.put(key, measured_by(["bo", "meg"]))) is none
   expect broken_by("meg", db => db.bowls.put(key, measured_by(["bo", "bo"]))) == rule
   expect broken_by("meg", db => db.bowls.put(key, measured_by(["meg"]))) == rule
-  expect broken_by("meg", db => db.bowls.remove(key)) == rule
+  (by_referee, _) = change_by_new(:manager, began_as: :manager)
+  expect broken_with(by_referee, sample(), db => db.bowls.remove(key)) == rule
 
   var mistimed = measured_by(["bo", "meg"])
   mistimed.readings[each(0, 1)].at = each(noon - 1ms, noon + 1ms)
