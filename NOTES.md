@@ -30,6 +30,7 @@ There are none.
 24. No potter has more than two challenges in a contest that are open, lost or dismissed.
 25. A swap changes both of its bowls or neither, and never a third.
 26. A swap never makes up or loses a size: afterwards the two bowls have just the sizes that they had between them.
+27. Nobody but its potter or a referee ever removes a bowl.
 
 ## Other rules
 Who may do what:
@@ -52,8 +53,8 @@ Contests and bowls:
 - A potter who has been disabled stays in a contest. They can still win, and the sizes that they entered still count.
 - Running contests are listed first, then planned ones, then closed ones, each with the latest day first.
 - A contest that isn't closed can be deleted while it has no bowls.
-- A potter's bowls are numbered in the order that they're counted. Only the last can be taken back, if it has never been measured, and only by its potter or whoever counted it. The next bowl then gets its number, but a size or a take-back that was meant for the old one is refused.
-- A real bowl can be taken back just as a slip can, and no record of it is kept. A potter could just as well leave it uncounted.
+- A potter's bowls are numbered in the order that they're counted. Only the last can be taken back, if it has never been measured, and only by its potter or a referee, whoever counted it. Nobody else is offered Take back, and their try is refused with "Only its potter or a referee can take a bowl back." The next bowl then gets its number, but a size or a take-back that was meant for the old one is refused.
+- Its potter or a referee can take back a real bowl just as they can a slip, and no record of it is kept.
 - If someone else has changed which bowl is last while a page is open, its next press on Take back is stopped, and says so.
 - A height or a width is a whole number of millimeters, from 1 to 999.
 - Any member but the potter can correct or clear a measurement, unless the bowl has an open challenge or a ruling. The latest one counts, so unlike a new bowl, a correction can worsen a score.

@@ -32,7 +32,8 @@ The proofs trust Stet's store and its accounts, and cover calls that return with
 - While a challenge is open, its bowl's size can only be changed by a ruling, which ends the challenge.
 - No potter has more than two challenges in a contest that are open, lost or dismissed, and no contest is closed with one open.
 - A potter's bowls in a contest are numbered from 1 with no gap, to ten at most. They're only added or taken back after the clock starts and before its hour ends, and only for someone who has entered.
-- A bowl is saved with the account that counted it, which never changes. Only that account or its potter can take it back.
+- A bowl is saved with the account that counted it, which never changes.
+- Only a bowl's potter, or a manager or an admin who isn't entered in the contest, removes it or puts another in its place.
 - A contest's clock starts once. The server never records the end of the hour early, and once it has, the hour stays over, even if the machine's clock is set back. Recording it on time is only tested.
 - Only a manager or an admin makes any other change to a contest. A closed contest's details, entries, bowls and challenges never change.
 - Members enter and withdraw only themselves, and only until the hour ends. No manager or admin gets a new entry. A potter who has bowls can't withdraw. Deleting a contest removes its entries, and can't be done once it has a bowl.
@@ -72,6 +73,7 @@ It's only tested that it saves the role that was asked for.
 **Counting and measuring do what was asked** (src/bowls.stet):
 - During the hour of a contest that isn't closed, any member can count an entrant's next bowl, up to the tenth.
 - Until it's closed, any member but the potter can measure a bowl from a screen that's up to date, and it then has the size that they sent. But a change of size is refused if the bowl has a ruling or an open challenge, or if they already have ten lines in its log. Stopping a screen that's behind is only tested.
+- During that hour, a potter or a referee can take back that potter's last bowl, if it has never been measured. Every other take-back is refused.
 - A cleared bowl has no size, and one that's taken back is gone. None of these four calls changes another bowl.
 - Measuring, clearing or taking back only reaches the bowl that the call names, and not a later one with the same number. Here and below, bowls are told apart by a hidden serial. That each gets a new one and keeps it is only tested.
 

@@ -184,19 +184,29 @@ pub fn check_may_count(db: State, user: User, slot: Slot, now: Moment) {
   check_entered(db, counter, slot.contest_id, slot.potter_id)
 }
 
-pub fn take_back_refusal(member: Member, stage: Stage, potter_id: Str, saved: Bowl) -> Str? {
-  if member.id != potter_id and member.id != saved.counted_by {
-    return "Only its potter, or whoever counted it, can take a bowl back."
-  }
+const not_theirs_to_take = "Only its potter or a referee can take a bowl back."
 
+pub fn take_back_refusal(
+  db: State,
+  member: Member,
+  stage: Stage,
+  entry: EntryKey,
+  saved: Bowl,
+) -> Str? {
+  (contest_id, potter_id) = entry
+  if member.id != potter_id and not is_referee(db, member, contest_id) { return not_theirs_to_take }
   if not saved.readings.is_empty() { return "That bowl has been measured, so it has to stay." }
   outside_the_hour(stage)
 }
 
-pub fn check_may_take_back(db: State, user: User, id: BowlId, now: Moment) {
+// A manager may have been demoted since their request began, so this asks the accounts too.
+pub fn check_may_take_back(db: State, accounts: Members, user: User, id: BowlId, now: Moment) {
   taker = member(user)
   stage = contest(db, taker, id.contest_id).stage(now)
-  refuse_if(take_back_refusal(taker, stage, id.potter_id, saved_bowl(db, id)))
+  refuse_if(take_back_refusal(db, taker, stage, (id.contest_id, id.potter_id), saved_bowl(db, id)))
+  if user.id != id.potter_id and not roles.is_at_least(accounts, user.id, :manager) {
+    fail calls.forbidden(not_theirs_to_take)
+  }
 }
 
 // This covers entering a measurement, correcting one and clearing one.
@@ -272,9 +282,13 @@ fn saved_bowl(db: State, id: BowlId) -> Bowl {
 
 const not_a_referee = "Only a referee can do that: a manager or an admin who isn't in this contest."
 
+fn is_referee(db: State, member: Member, contest_id: Str) -> Bool {
+  member.is_manager and not db.entries.has((contest_id, member.id))
+}
+
 pub fn referee_refusal(db: State, member: Member, contest_id: Str, stage: Stage) -> Str? {
   if stage is :closed { return it_is_closed }
-  if not member.is_manager or db.entries.has((contest_id, member.id)) { return not_a_referee }
+  if not is_referee(db, member, contest_id) { return not_a_referee }
   none
 }
 

@@ -73,7 +73,7 @@ fn board_of(db: State, member: Member, stage: Stage, contest_id: Str, potter_id:
 
   next = Slot { contest_id, potter_id, number: bowls.size + 1 }
   may_take_back = bowls.last() is some((_, saved))
-    and access.take_back_refusal(member, stage, potter_id, saved) is none
+    and access.take_back_refusal(db, member, stage, (contest_id, potter_id), saved) is none
 
   Board {
     contest_id,

@@ -10,7 +10,9 @@ import ./state { Bowl, BowlKey, OtherBowl, Reading, State }
 // once.
 export mutation count(user: User, edit db: State, edit tx: Tx, slot: Slot) {
   // The rules would all hold if every bowl were refused, so this says which are counted.
-  claim if is_member(user) and is_in_the_hour(old db, slot.contest_id, tx.now) and is_next(old db, slot) {
+  claim if is_member(user)
+      and is_in_the_hour(old db, slot.contest_id, tx.now)
+      and is_next(old db, slot) {
     succeeds
   }
 
@@ -49,7 +51,7 @@ export mutation take_back(user: User, edit db: State, edit tx: Tx, seen: Seen<Bo
   claim db.bowls.differs_only_at(old db.bowls, seen.value.key())
 
   id = seen.value
-  access.check_may_take_back(db, user, id, tx.now)
+  access.check_may_take_back(db, tx.members, user, id, tx.now)
   if db.bowls.has((id.contest_id, id.potter_id, id.number + 1)) {
     fail calls.invalid("Only a potter's last bowl can be taken back.")
   }
@@ -208,11 +210,9 @@ spec fn is_there(db: State, id: BowlId) -> Bool {
 }
 
 spec fn is_last_and_never_measured(db: State, id: BowlId) -> Bool {
-  is_there(db, id)
-    and db.bowls.row(id.key())?.readings.size == 0
-    and every next: Int {
-      if next == id.number + 1 { db.bowls.row((id.contest_id, id.potter_id, next)) is none }
-    }
+  is_there(db, id) and db.bowls.row(id.key())?.readings.size == 0 and every next: Int {
+    if next == id.number + 1 { db.bowls.row((id.contest_id, id.potter_id, next)) is none }
+  }
 }
 
 spec fn size_of(db: State, id: BowlId) -> Measurement? {

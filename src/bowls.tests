@@ -122,17 +122,17 @@ test "a bowl is counted once whatever the network does, and outlasts a restart" 
   })
 }
 
-test "only the last bowl is taken back, by its potter or whoever counted it" with test_tabs {
+test "only the last bowl is taken back, by its potter or a referee" with test_tabs {
   play(() => {
     studio = throwing()
     for number in 1..=3 { studio.bo.send(Server.bowls.count(studio.anns_slot(number))) }
     expect studio.ann.send(Server.bowls.take_back(Seen.of(studio.anns(2)))) fails e
       and e.message == "Only a potter's last bowl can be taken back."
-    expect not studio.meg.open_tab(studio.address()).is_visible("Take back bowl 3 for ann")
-    expect studio.meg.send(Server.bowls.take_back(Seen.of(studio.anns(3)))) fails e
+    expect not studio.bo.open_tab(studio.address()).is_visible("Take back bowl 3 for ann")
+    expect studio.bo.send(Server.bowls.take_back(Seen.of(studio.anns(3)))) fails e
       and e.kind is :forbidden
 
-    studio.bo.open_tab(studio.address()).click("Take back bowl 3 for ann")
+    studio.meg.open_tab(studio.address()).click("Take back bowl 3 for ann")
     studio.ann.open_tab(studio.address()).click("Take back bowl 2 for ann")
     expect studio.anns_count() == 1
   })
@@ -141,15 +141,15 @@ test "only the last bowl is taken back, by its potter or whoever counted it" wit
 test "a take-back that's held up doesn't remove the next bowl to get that number" with test_tabs {
   play(() => {
     studio = throwing()
-    (ann, bo) = (studio.ann.open_tab(studio.address()), studio.bo.open_tab(studio.address()))
-    bo.click("Add bowl 1 for ann")
+    (ann, meg) = (studio.ann.open_tab(studio.address()), studio.meg.open_tab(studio.address()))
+    meg.click("Add bowl 1 for ann")
     ann.reload()
     ann.set_network(:offline)
     ann.click("Take back bowl 1 for ann")
     wait(1s)
-    bo.click("Take back bowl 1 for ann")
+    meg.click("Take back bowl 1 for ann")
     wait(10s)
-    bo.click("Add bowl 1 for ann")
+    meg.click("Add bowl 1 for ann")
     ann.set_network(:ok)
     wait(30s)
     expect studio.anns_count() == 1
@@ -162,11 +162,11 @@ test "the id of a bowl that was taken back never comes to mean another" {
     studio = throwing()
     studio.bo.send(Server.bowls.count(studio.anns_slot(1)))
     (bo, gone, saved) = (studio.bo, studio.anns(1), size(70, 140))
-    bo.send(Server.bowls.take_back(Seen.of(gone)))
+    studio.ann.send(Server.bowls.take_back(Seen.of(gone)))
     kill()
     start([])
     bo.send(Server.bowls.count(studio.anns_slot(1)))
-    expect bo.send(Server.bowls.take_back(Seen.of(gone))) fails e and e.kind is :not_found
+    expect studio.ann.send(Server.bowls.take_back(Seen.of(gone))) fails e and e.kind is :not_found
     measured = Edit.of(none, some(saved))
     expect bo.send(Server.bowls.measure(gone, measured)) fails e and e.kind is :not_found
     _ = bo.send(Server.bowls.measure(studio.anns(1), measured))
@@ -178,9 +178,9 @@ test "two people who undo the same slip take back one bowl between them" with te
   play(() => {
     studio = throwing()
     for number in 1..=3 { studio.bo.send(Server.bowls.count(studio.anns_slot(number))) }
-    (ann, bo) = (studio.ann.open_tab(studio.address()), studio.bo.open_tab(studio.address()))
+    (ann, meg) = (studio.ann.open_tab(studio.address()), studio.meg.open_tab(studio.address()))
     button = css(".board button.end")
-    bo.click(button)
+    meg.click(button)
     wait(1s)
     ann.click(button)
     expect studio.anns_count() == 2 and ann.screen().contains("changed since")

@@ -1,11 +1,15 @@
 // Who may take a bowl back, and which bowl goes.
 import calls { Edit, Seen }
-import test_tabs { BrowserTab, css }
+import tasks
+import test_tabs
 import server/scenarios { TestClient, wait }
-import ./bowls
-import ./main { play }
-import ./studio { Studio, measured_by_cy, size }
 import ../share/bowl { Slot }
+import ./account { signed_in }
+import ./bowls
+import ./earlier_data { inherited }
+import ./main { play }
+import ./people
+import ./studio { Studio, measured_by_cy, size, throwing }
 
 with scenarios, test_tabs
 
@@ -20,7 +24,10 @@ fn take_back(studio: Studio, member: TestClient, number: Int) {
 }
 
 fn is_offered(studio: Studio, member: TestClient) -> Bool {
-  member.open_tab(studio.address()).screen().contains("Take back")
+  tab = member.open_tab(studio.address())
+  screen = tab.screen()
+  tab.close()
+  screen.contains("Take back")
 }
 
 test "whoever added a bowl, only its potter or a referee takes it back" {
@@ -57,5 +64,36 @@ test "not even its potter or a referee takes back a bowl that was measured, or a
       expect member.send(Server.bowls.take_back(Seen.of(studio.bos(5)))) fails e
         and e.message == "The hour is over, so bowls can't be added or taken back."
     }
+  })
+}
+
+test "a manager who is entered takes back only her own bowls" {
+  play(() => {
+    studio = inherited()
+    add(studio, studio.meg, 2)
+    expect not is_offered(studio, studio.meg)
+    expect take_back(studio, studio.meg, 2) fails e and e.message == not_theirs
+    take_back(studio, signed_in("admin"), 2)
+
+    own = Slot { ..studio.anns_slot(1), potter_id: studio.meg_id }
+    studio.bo.send(Server.bowls.count(own))
+    studio.meg.send(Server.bowls.take_back(Seen.of(studio.bowl_in(own))))
+  })
+}
+
+test "a take-back is refused if its referee is demoted while it's on its way" {
+  play(() => {
+    (studio, admin) = (throwing(), signed_in("admin"))
+    add(studio, studio.meg, 1)
+    taking_back = Server.bowls.take_back(Seen.of(studio.anns(1)))
+    replies = tasks.map_index(2, i => {
+      if i == 0 {
+        studio.meg.with_slow_body(2s).post_call(taking_back)
+      } else {
+        admin.with_slow_body(1s).post_call(Server.people.set_role(studio.meg_id, :member))
+      }
+    })
+
+    expect replies.map(it => it.status()) == [403, 200] and studio.anns_count() == 1
   })
 }
