@@ -1,7 +1,7 @@
 // Who may take a bowl back, and which bowl goes.
 import calls { Edit, Seen }
 import tasks
-import test_tabs
+import test_tabs { BrowserTab, css }
 import server/scenarios { TestClient, wait }
 import ../share/bowl { Slot }
 import ./account { signed_in }
@@ -95,5 +95,63 @@ test "a take-back is refused if its referee is demoted while it's on its way" {
     })
 
     expect replies.map(it => it.status()) == [403, 200] and studio.anns_count() == 1
+  })
+}
+
+// ## Which bowl goes
+
+fn measure(studio: Studio, member: TestClient, number: Int) {
+  _ = member.send(Server.bowls.measure(studio.anns(number), Edit.of(none, some(size(71, 141)))))
+}
+
+const button = ".board button.end"
+
+// The page drops a click on a button that has only just moved, so this waits first.
+fn press(tab: BrowserTab) {
+  wait(1s)
+  tab.click(css(button))
+}
+
+fn is_told(tab: BrowserTab) -> Bool { tab.screen().contains("changed since") }
+
+test "a press that's meant for a slip doesn't remove the real bowl that got its number" {
+  play(() => {
+    (studio, _) = measured_by_cy()
+    add(studio, studio.meg, 5)
+    ann = studio.ann.open_tab(studio.address())
+    take_back(studio, studio.meg, 5)
+    wait(each(0s, 2s, 1m))
+    add(studio, studio.meg, 5)
+    press(ann)
+    expect studio.anns_count() == 5 and is_told(ann)
+    press(ann)
+    expect studio.anns_count() == 4
+  })
+}
+
+test "a press that's meant for a bowl that has just been measured doesn't remove the next" {
+  play(() => {
+    (studio, cy) = measured_by_cy()
+    add(studio, cy, 5)
+    ann = studio.ann.open_tab(studio.address())
+    measure(studio, cy, 5)
+    wait(2s)
+    add(studio, cy, 6)
+    press(ann)
+    expect studio.anns_count() == 6 and is_told(ann)
+    press(ann)
+    expect studio.anns_count() == 5 and studio.anns_score() == 3
+  })
+}
+
+test "a potter takes back the bowls that she has just added, with one press each" {
+  play(() => {
+    (studio, _) = measured_by_cy()
+    ann = studio.ann.open_tab(studio.address())
+    for number in [5, 6] { ann.click("Add bowl {number} for ann") }
+    for number in [6, 5] {
+      ann.click("Take back bowl {number} for ann")
+      expect studio.anns_count() == number - 1 and not is_told(ann)
+    }
   })
 }
