@@ -155,3 +155,74 @@ test "a potter takes back the bowls that she has just added, with one press each
     }
   })
 }
+
+// What Meg does to Ann's board.
+type Deed = add | take_back | replace | measure | measure_and_add
+
+// Where Ann is meanwhile.
+type Place = watching | at_the_standings | at_her_scorecard | in_another_app
+
+type Step = meg(Deed, Place) | ann_adds | ann_adds_for_bo | ann_presses
+
+// Does as much of it as the rules allow, and returns whether that changed which bowl is last.
+fn meddle(studio: Studio, deed: Deed) -> Bool {
+  count = studio.anns_count()
+  is_fresh = studio.shown(studio.anns(count)).size is none
+  is_removed = is_fresh and deed is :take_back | :replace
+  if is_removed { take_back(studio, studio.meg, count) }
+  if is_fresh and deed is :measure | :measure_and_add { measure(studio, studio.meg, count) }
+  if deed is :take_back | :measure or studio.anns_count() == 10 { return is_removed }
+  wait(2s)
+  add(studio, studio.meg, studio.anns_count() + 1)
+  true
+}
+
+fn go_and_come_back(tab: BrowserTab, place: Place, meanwhile: fn()) {
+  match place {
+    :watching => {}
+    :at_the_standings => tab.click("Standings")
+    :at_her_scorecard => tab.click(css(".board h3 a", text: "ann"))
+    :in_another_app => tab.hide()
+  }
+
+  meanwhile()
+  match place {
+    :watching => {}
+    :at_the_standings => tab.click("Bowls")
+    :at_her_scorecard => tab.back()
+    :in_another_app => tab.show()
+  }
+}
+
+test "a press is stopped just when someone else has changed which bowl is last" (
+  steps: [Step; 16],
+) {
+  set_time_limit(5m)
+  play(() => {
+    studio = throwing()
+    studio.throw(studio.ann_id, [(70, 140)])
+    for number in 2..=3 { add(studio, studio.meg, number) }
+    ann = studio.ann.open_tab(studio.address())
+    var has_news = false
+    for step in steps {
+      wait(6s)  // so that the last message has gone
+      count = studio.anns_count()
+      match step {
+        :meg(deed, place) => go_and_come_back(ann, place, () => {
+          if meddle(studio, deed) { has_news = true }
+        })
+        :ann_adds => if count < 10 { ann.click("Add bowl {count + 1} for ann") }
+        :ann_adds_for_bo => {
+          adding = css("[aria-label^=Add][aria-label$=bo]")
+          if ann.is_visible(adding) { ann.click(adding) }
+        }
+        :ann_presses => if ann.is_visible(css(button)) {
+          press(ann)
+          expect is_told(ann) == has_news
+          expect studio.anns_count() == if has_news { count } else { count - 1 }
+          has_news = false
+        }
+      }
+    }
+  })
+}
