@@ -4,6 +4,7 @@ A web app for a community studio's pottery contests. Members have an hour to thr
 
 ## Limits
 - **The app knows only of counted bowls.** A potter can leave one uncounted, or take it back before it's measured, and throw another.
+- **Take back only warns of changes since the page was loaded.** After a reload, it goes by the board that's then shown.
 - **It can't tell that two accounts are one person's.** Keeping each person to one is up to the managers.
 - **Spotting names that merely look alike is the manager's job.** The app only refuses those that differ in case, spaces or characters that don't show, so it accepts "Arnie" beside "Amie".
 
@@ -21,7 +22,7 @@ Open http://127.0.0.1:8081, sign in as that admin, and plan a contest. Other peo
 Start reading at src/state.stet and src/rules.stet, for the data and its rules. src/access.stet says who may do what, src/scoring.stet, src/ranking.stet and src/standings.stet decide the result, and the page starts in site/src/app.stet.
 
 ## What's proved
-The proofs trust Stet's store and its accounts, and cover calls that return without a panic. They're about the server alone, so they don't show that the page sends the bowl or the size that a person meant. REVIEWS.md has a case where Take back sends the wrong bowl.
+The proofs trust Stet's store and its accounts, and cover calls that return without a panic. They're about the server alone, so they don't show that the page sends the bowl or the size that a person meant.
 
 **Every change that the server can make** keeps these rules (src/state.stet), which are also checked before it's saved:
 - No account enters, changes, clears or removes a measurement of its own bowls. But a size that a potter typed for another's bowl can be swapped onto their own by someone else.
@@ -99,6 +100,7 @@ src/model.tests plays generated steps against the real server and a plain model,
 - Which bowls are offered for a swap, that the dialog shows the sizes that it sends back, the reason that a refusal gives, and that a scorecard names the other bowl.
 - The rest of To check and its order, and the closing dialog's names of challenged bowls and its count of unruled ones.
 - A scorecard's log and its challenges, the boards' names and marks, the counts of potters, of unmeasured bowls and of challenges left, the time left, which buttons are offered, and the order of contests, of names and of corrected bowls.
+- That Take back is stopped once someone else has changed which bowl is last. src/taking_back.tests makes generated changes behind an open page.
 - That a size which has changed can't be replaced or cleared from a screen that's behind.
 - That a contest can't be closed before it starts or by any other call, and who may let people in, give out roles or rename whom.
 - That creating an account doesn't tell anyone whether a name is taken.

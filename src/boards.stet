@@ -11,6 +11,7 @@ pub data BoardBowl {
   id: BowlId,
   size: Measurement?,
   version: Version,
+  is_counted_by_viewer: Bool,
   may_measure: Bool,
   may_challenge: Bool,
   may_rule: Bool,
@@ -65,6 +66,7 @@ fn board_of(db: State, member: Member, stage: Stage, contest_id: Str, potter_id:
       id: BowlId { contest_id, potter_id, number, serial: saved.serial },
       size: saved.size(),
       version,
+      is_counted_by_viewer: saved.counted_by == member.id,
       may_measure: may_measure and access.correction_refusal(version.mark) is none,
       may_challenge: access.challenge_refusal(stage, left, saved.size(), version.mark) is none,
       may_rule: is_referee and access.ruling_refusal(member.id, saved) is none,

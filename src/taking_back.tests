@@ -2,7 +2,7 @@
 import calls { Edit, Seen }
 import tasks
 import test_tabs { BrowserTab, css }
-import server/scenarios { TestClient, wait }
+import server/scenarios { TestClient, becomes_true, wait }
 import ../share/bowl { Slot }
 import ./account { signed_in }
 import ./bowls
@@ -156,6 +156,18 @@ test "a potter takes back the bowls that she has just added, with one press each
   })
 }
 
+test "the second half of a double click isn't taken for the next press" {
+  play(() => {
+    (studio, cy) = measured_by_cy()
+    ann = studio.ann.open_tab(studio.address())
+    add(studio, cy, 5)
+    wait(3s)
+    ann.double_click(css(button))
+    wait(1s)
+    expect studio.anns_count() == 5 and is_told(ann)
+  })
+}
+
 // What Meg does to Ann's board.
 type Deed = add | take_back | replace | measure | measure_and_add
 
@@ -175,6 +187,50 @@ fn meddle(studio: Studio, deed: Deed) -> Bool {
   wait(2s)
   add(studio, studio.meg, studio.anns_count() + 1)
   true
+}
+
+test "a press from a page that's behind says that the board has changed, and the next one works" {
+  play(() => {
+    (studio, _) = measured_by_cy()
+    for number in 5..=6 { add(studio, studio.meg, number) }
+    ann = studio.ann.open_tab(studio.address())
+    ann.set_network(:offline)
+    expect meddle(studio, each(:add, :take_back, :replace, :measure_and_add))
+    count = studio.anns_count()
+    ann.click("Take back bowl 6 for ann")
+    ann.set_network(:ok)
+    expect becomes_true(10s, () => is_told(ann)) and studio.anns_count() == count
+    press(ann)
+    expect studio.anns_count() == count - 1
+  })
+}
+
+test "a change that comes while her own bowl is being added isn't taken for hers" {
+  play(() => {
+    (studio, _) = measured_by_cy()
+    ann = studio.ann.open_tab(studio.address())
+    ann.set_network(:lost_reply(1))
+    ann.click("Add bowl 5 for ann")
+    take_back(studio, studio.meg, 5)
+    add(studio, studio.meg, 5)
+    wait(10s)
+    press(ann)
+    expect studio.anns_count() == 5 and is_told(ann)
+  })
+}
+
+test "her own take-back doesn't stop the next, whatever the network does" {
+  play(() => {
+    (studio, cy) = measured_by_cy()
+    for number in 5..=7 { add(studio, cy, number) }
+    ann = studio.ann.open_tab(studio.address())
+    ann.set_network(each(:lost_request(1), :lost_reply(1), :late_reply(5s), :repeat(5s)))
+    for left in [6, 5] {
+      press(ann)
+      wait(4s)
+      expect studio.anns_count() == left and not is_told(ann)
+    }
+  })
 }
 
 fn go_and_come_back(tab: BrowserTab, place: Place, meanwhile: fn()) {

@@ -1,6 +1,5 @@
 // The potters' ware boards, where bowls are counted and measured.
 import avatar { Avatar }
-import calls
 import icons { Icon }
 import widgets/toasts
 import ../../share/bowl { BowlId, MatchingSet, Slot }
@@ -13,6 +12,7 @@ import ./measure_dialog { MeasureDialog }
 import ./outlines { Outline, Scale, glaze_of }
 import ./ruling_dialog { RulingDialog }
 import ./swap_dialog { SwapDialog }
+import ./take_back_button { TakeBackButton }
 
 pub view Boards(boards: [Board], standings: [Standing]) {
   var swap_id: BowlId? = none
@@ -94,7 +94,7 @@ view BoardHeading(board: Board, set: MatchingSet?) {
     if set is some(chosen) {
       <span class="badge best">"Tightest four: {chosen.score()} mm"</span>
     }
-    if board.to_take_back is some(id) { <TakeBackButton id={id} name={board.name}/> }
+    <TakeBackButton board={board}/>
   </div>
 }
 
@@ -171,18 +171,5 @@ view CountButton(slot: Slot, name: Str) {
   >
     <span class="spot"><span class="plus"><Icon name={icons.plus}/></span></span>
     <span class="call">"Add bowl"</span>
-  </button>
-}
-
-// Someone else's change can make this mean another bowl, and the next press is then stopped.
-view TakeBackButton(id: BowlId, name: Str) {
-  live decision = calls.deciding_on(id)
-
-  <button
-    class="ghost small end"
-    aria-label="Take back bowl {id.number} for {name}"
-    on.click={await Server.bowls.take_back(@decision.seen)}
-  >
-    <Icon name={icons.undo_2}/>"Take back bowl {id.number}"
   </button>
 }
