@@ -14,20 +14,21 @@ test "a name can't be invisible, or turn the text after it backward" with test_t
   play(() => {
     ann = if each(true, false) { joined("ann") } else { invited("ann", :manager).0 }
     tab = ann.open_tab("/account")
-    tab.type("Your name in the standings", each("ann\u{202e}", "\u{200e}", "\u{3164}"))
+    tab.type("Your name in the standings", each("ann\u{202e}", "\u{200e}", "\u{3164}", "\u{fffc}"))
     tab.click("Change name")
     expect ann.send(Server.account.me()).name == "ann"
     expect tab.is_visible("That name has hidden characters. Clear it, and type it again.")
   })
 }
 
-test "joining, inviting, planning and editing explain such a name too" {
+test "joining, inviting, renaming, planning and editing explain such a name too" {
   play(() => {
-    (studio, name) = (planned(), "\u{202e}cy")
+    (studio, name) = (planned(), each("\u{202e}cy", "\u{fffc}"))
     details = Details { ..spring(), title: name }
     replies = [
       anonymous().post_call(Server.account.join(name, "cy@example.com", "a-password", none)),
       studio.meg.post_call(Server.people.invite(name, "cy@example.com", :member)),
+      studio.meg.post_call(Server.people.rename(studio.bo_id, Edit.of("bo", name))),
       studio.meg.post_call(Server.contests.plan(details)),
       studio.meg.post_call(Server.contests.reword(studio.id, Edit.of(spring(), details))),
     ]

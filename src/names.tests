@@ -134,6 +134,23 @@ test "a newcomer may choose any name, but is only let in with one that's free" w
   })
 }
 
+test "a character that doesn't show doesn't make a name a different one" {
+  play(() => {
+    (studio, newcomer) = (planned(), joined("cy"))
+    (meg, name) = (studio.meg, "ann{each("\u{fffc}", "\u{1d159}", "\u{13441}", "\u{16fe4}")}")
+    expect meg.send(Server.people.invite(name, "new@example.com", :member)) fails e
+      and e.message == taken("ann")
+    expect meg.send(Server.people.rename(studio.bo_id, Edit.of("bo", name))) fails e
+      and e.message == taken("ann")
+    expect newcomer.send(Server.account.rename(Edit.of("cy", name))) == name
+    expect meg.send(Server.people.let_in(id_of(meg, "cy"))) fails e and e.message == taken("ann")
+
+    for i, other in ["Zoë", "ann 🏺"] {
+      meg.send(Server.people.invite(other, "new{i}@example.com", :member))
+    }
+  })
+}
+
 test "an invitation needs a name that's free, and holds it until it's withdrawn" {
   play(() => {
     (meg, _) = (planned().meg, joined("di"))
