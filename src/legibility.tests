@@ -60,6 +60,34 @@ test "names are the same if they differ only in case, spaces or characters that 
   expect key_of("STRASSER") == key_of("Straßer")
 }
 
+// Unicode classes the last six as printable, though they're meant to be blank.
+table Blank             | char: Char {
+  space                 | ' '
+  no_break_space        | '\u{a0}'
+  soft_hyphen           | '\u{ad}'
+  zero_width_space      | '\u{200b}'
+  hangul_filler         | '\u{3164}'
+  variation_selector    | '\u{fe0f}'
+  braille_blank         | '\u{2800}'
+  object_replacement    | '\u{fffc}'
+  hieroglyph_full_blank | '\u{13441}'
+  hieroglyph_half_blank | '\u{13442}'
+  khitan_filler         | '\u{16fe4}'
+  null_notehead         | '\u{1d159}'
+}
+
+test "blanks make no difference to any name, wherever they're put" (parts: List<(Text, Blank)>) {
+  var plain = "", padded = "", blanks = ""
+  for (text, blank) in parts {
+    plain.add(text)
+    padded.add("{blank.char}{text}{blank.char}")
+    blanks.push_char(blank.char)
+  }
+
+  expect key_of(padded) == key_of(plain)
+  expect is_legible(padded) == is_legible(plain) and not is_legible(blanks)
+}
+
 test "names that only look alike are different" {
   expect key_of(each("Ann K", "Ann.", "Änn", "\u{410}nn")) != key_of("Ann")
 }

@@ -14,13 +14,14 @@ import ./studio { planned }
 type Login = ann | bo | cy | di
 
 // Spellings that have the same `owner` are the same name.
-table Spelling | text: Str    | owner: Str {
-  ann          | "ann"        | "ann"
-  spaced_ann   | "a NN"       | "ann"
-  bo           | "bo"         | "bo"
-  cy           | "cy"         | "cy"
-  padded_cy    | "C\u{200b}y" | "cy"
-  di           | "di"         | "di"
+table Spelling | text: Str     | owner: Str {
+  ann          | "ann"         | "ann"
+  spaced_ann   | "a NN"        | "ann"
+  padded_ann   | "ann\u{fffc}" | "ann"
+  bo           | "bo"          | "bo"
+  cy           | "cy"          | "cy"
+  padded_cy    | "C\u{200b}y"  | "cy"
+  di           | "di"          | "di"
 }
 
 type Deed =
