@@ -19,7 +19,7 @@ There are none.
 13. Someone who hasn't been let in to the studio sees and changes nothing of its contests.
 14. No change leaves someone newly both a manager or an admin and a potter in a contest that isn't closed.
 15. Once someone has been invited or let in, only a manager or an admin changes their name.
-16. No change gives one member a name that another member has. Here a member is anyone who has been invited or let in, even if they're disabled.
+16. No change gives one member a name that another member has, or one that differs from it only in characters that don't show. Here a member is anyone who has been invited or let in, even if they're disabled.
 17. The manager who closes a contest has been shown every bowl whose size was corrected or cleared.
 18. No account, not even a manager's, adds a line to a bowl's log once it has ten there. Sizes, clearings, swaps and rulings all count.
 19. Only a referee rules on a bowl or decides a challenge, so its potter never does. A contest's referees are the managers and admins who aren't entered in it.
@@ -45,7 +45,7 @@ Who may do what:
 - Two names are the same if they differ only in case, spaces or characters that don't show. Inviting, letting in or renaming is refused, with the reason, if it would give a name to a second member. A name that's already shared stays until it's changed to a different one.
 - Someone who is waiting may have any legible name. It reserves nothing, and they aren't told whether it's taken. Withdrawing an invitation frees its name.
 - An admin who is added by ADMIN_EMAIL is called Admin, or if that's taken, Admin 2, Admin 3 and so on.
-- A new name, for a person or a contest, is refused if none of it shows, or if it has a character that sets the direction of the text after it.
+- A new name, for a person or a contest, is refused if none of it shows, or if it has a character that sets the direction of the text after it. One that's already saved stays, and a contest can be edited without changing it.
 
 Contests and bowls:
 - A contest's day is only a notice. The hour begins when a manager starts the clock, and goes by the server's time. If the machine's clock is set during the hour, the hour gets that much longer or shorter, and if that ends it, it's over for good.

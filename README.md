@@ -7,6 +7,7 @@ A web app for a community studio's pottery contests. Members have an hour to thr
 - **Take back only warns of changes since the page was loaded.** After a reload, it goes by the board that's then shown.
 - **It can't tell that two accounts are one person's.** Keeping each person to one is up to the managers.
 - **Spotting names that merely look alike is the manager's job.** The app only refuses those that differ in case, spaces or characters that don't show, so it accepts "Arnie" beside "Amie".
+- **No list of characters that don't show can cover every font.** The app's has spaces, those that Unicode classes as unprintable or ignorable, and U+2800, U+FFFC, U+13441, U+13442, U+16FE4 and U+1D159. A font may draw some other character blank, and a name that differs only in that is accepted.
 
 ## Starting it
 It's written in Stet, and its tests and `stet run --watch` need Node 22.15 or later. The tests in src/fitting.tests need Chromium too, or else `--skip-without-chromium`.
@@ -44,7 +45,7 @@ The proofs trust Stet's store and its accounts, and cover calls that return with
 - Every new name of a person or a contest has passed the check for hidden characters.
 
 These have three gaps:
-- **Names.** Which names count as the same, and which characters as hidden, is only tested, and REVIEWS.md has some that get through. For the name that an account is created with, the last two rules are checked on every call.
+- **Names.** Which names count as the same, and which characters as hidden, is only tested. Case follows Unicode's default rules, so the Turkish "Yılmaz" and "YILMAZ" count as different. For the name that an account is created with, the last two rules are checked on every call.
 - **Older data.** What an earlier release saved may break a rule. As the server starts, it checks only the bowls' numbering, the limit of two challenges, that no closed contest has one open, and that every bowl has its entry and every entry its contest.
 - **The clock.** The hour goes by the machine's clock, so setting that during the hour makes it longer or shorter.
 

@@ -118,7 +118,7 @@ export mutation reword(
 ) -> Details {
   saved = access.contest_to_manage(db, user, id, :reword, tx.now)
   details = change.over(saved.details)
-  legibility.check_name(details.title)
+  if details.title != saved.details.title { legibility.check_name(details.title) }
   db.contests.put(id, Contest { ..saved, details })
   details
 }

@@ -6,6 +6,8 @@ import server/saved_state { Tx }
 import server/scenarios { start }
 import server/store
 import ../share/bowl { Measurement, Millimeters, Slot }
+import ../share/contest { Details }
+import ./account
 import ./account { signed_in }
 import ./boards
 import ./bowls
@@ -153,6 +155,24 @@ test "a name that's already shared stays until it's changed" {
     _ = meg.send(Server.people.rename(id, Edit.of("cy", "Cy")))
     _ = meg.send(Server.people.rename(id, Edit.of("Cy", "Cy B")))
     expect meg.send(Server.people.rename(id, Edit.of("Cy B", "Cy"))) fails e and e.kind is :invalid
+  })
+}
+
+test "saved names with characters that don't show stay, and the contest can still be edited" {
+  play(() => {
+    (padded, untitled) = ("ann\u{fffc}", Details { ..spring(), title: "\u{fffc}" })
+    studio = inherited_with((edit rows, ids) => {
+      rows.names.put(ids[2], padded)
+      rows.names.put(ids[3], "\u{fffc}")
+      _ = rows.contests.update("spring", contest => { contest.details = untitled })
+    })
+
+    studio.bo.send(Server.entries.enter(studio.id))
+    expect studio.bo.send(Server.standings.list(studio.id)).any(it => it.name == padded)
+    expect signed_in("cy").send(Server.account.me()).name == "\u{fffc}"
+    briefed = Details { ..untitled, brief: "Rice bowls" }
+    expect studio.meg.send(Server.contests.reword(studio.id, Edit.of(untitled, briefed))) == briefed
+    expect studio.meg.send(Server.people.rename(studio.bo_id, Edit.of(padded, "bo"))) == "bo"
   })
 }
 

@@ -32,11 +32,17 @@ pub fn key_of(name: Str) -> Text {
   unicode.name_key(shown)
 }
 
-const braille_blank = '\u{2800}'
+// These are drawn blank, though Unicode classes them as printable and not as ignorable.
+const blanks = [
+  ' ',
+  '\u{2800}',   // the Braille blank
+  '\u{fffc}',   // the object replacement character
+  '\u{13441}',  // the hieroglyphs' full blank
+  '\u{13442}',  // and their half blank
+  '\u{16fe4}',  // the Khitan filler
+  '\u{1d159}',  // the null notehead
+]
 
 fn leaves_a_mark(char: Char) -> Bool {
-  unicode.is_printable(char)
-    and not unicode.is_default_ignorable(char)
-    and char != ' '
-    and char != braille_blank
+  unicode.is_printable(char) and not unicode.is_default_ignorable(char) and not blanks.has(char)
 }
