@@ -1,4 +1,5 @@
 import calls { Edit }
+import test_server
 import test_tabs { BrowserTab, css }
 import server/scenarios { becomes_true, move_clock, wait }
 import ./account { signed_in }
@@ -101,6 +102,36 @@ test "a ruling that's being typed outlasts its row" {
     expect becomes_true(5s, () => rows(office) == ["bo 1", "bo 2", "bo 3", "bo 4"])
     office.click("Save ruling")
     expect studio.shown(studio.anns(1)).size == size(71, 140)
+  })
+}
+
+// Meg has the Bowls tab open, and opens To check the moment that her connection is back. So the
+// list is newer than her boards.
+fn open_list_after_a_break(studio: Studio, meanwhile: fn()) -> BrowserTab {
+  office = studio.meg.open_tab(studio.address())
+  office.set_network(:lost_request(test_server.every_time), only: "/_calls/")
+  wait(3s)
+  meanwhile()
+  wait(20s)
+  office.set_network(:ok)
+  office.click("To check")
+  office
+}
+
+test "a bowl that was added during a break in the connection can be ruled on at once" {
+  play(() => {
+    (studio, cy) = measured_by_cy()
+    office = open_list_after_a_break(studio, () => {
+      cy.send(Server.bowls.count(studio.anns_slot(5)))
+      _ = cy.send(Server.bowls.measure(studio.anns(5), Edit.of(none, some(size(71, 141)))))
+    })
+
+    expect rows(office) == ["ann 1", "ann 2", "ann 3", "ann 5"]
+    office.click("Rule on bowl 5 for ann")
+    expect office.is_visible("Ruling on ann, bowl 5")
+    type_size(office, "71", "141")
+    office.click("Save ruling")
+    expect studio.anns_score() == 3 and studio.anns_lines(5) == [false, true]
   })
 }
 
