@@ -1,14 +1,16 @@
-import calls { Edit }
+import calls { Edit, Seen }
 import test_server
 import test_tabs { BrowserTab, css }
 import server/scenarios { becomes_true, move_clock, wait }
 import ./account { signed_in }
+import ./boards
 import ./bowls
 import ./challenges { use_up_megs_lines }
 import ./checklist
+import ./entries
 import ./main { play }
 import ./measuring { type_size }
-import ./people { have_renamed }
+import ./people { have_renamed, invited }
 import ./studio { Studio, correct, measured_by_cy, size }
 
 with scenarios, test_tabs
@@ -132,6 +134,38 @@ test "a bowl that was added during a break in the connection can be ruled on at 
     type_size(office, "71", "141")
     office.click("Save ruling")
     expect studio.anns_score() == 3 and studio.anns_lines(5) == [false, true]
+  })
+}
+
+test "after a break, Rule opens the form for the bowl that was chosen, whatever has changed" {
+  play(() => {
+    (studio, cy) = measured_by_cy()
+    cy.send(Server.bowls.count(studio.anns_slot(5)))
+    (di, di_id) = invited("di")
+    (potter, number) = each(("ann", 1), ("ann", 5), ("ann", 6), ("di", 4))
+    office = open_list_after_a_break(studio, () => {
+      // One bowl is challenged, one replaced and one added, and a new potter ties for the lead.
+      studio.challenge(studio.bo, studio.anns(1))
+      studio.ann.send(Server.bowls.take_back(Seen.of(studio.anns(5))))
+      for added in 5..=6 {
+        cy.send(Server.bowls.count(studio.anns_slot(added)))
+        _ = cy.send(Server.bowls.measure(studio.anns(added), Edit.of(none, some(size(71, 141)))))
+      }
+
+      di.send(Server.entries.enter(studio.id))
+      studio.throw(di_id, [(70, 140), (70, 140), (70, 140), (71, 141)], measurer: cy)
+    })
+
+    office.click("Rule on bowl {number} for {potter}")
+    expect office.is_visible("Ruling on {potter}, bowl {number}")
+    type_size(office, "75", "145")
+    wait(each(0s, 30s))  // The boards may catch up as she types.
+    office.click("Save ruling")
+    ruled = studio.meg.send(Server.boards.list(studio.id)).flat_map(board => {
+      board.bowls.filter(it => it.version.mark is :ruled).map(it => "{board.name} {it.id.number}")
+    })
+
+    expect ruled == ["{potter} {number}"] and office.count(css("dialog")) == 0
   })
 }
 

@@ -1,5 +1,9 @@
 // The page. Each screen is a view with an address. To add one, write it in a file of its own and
 // import that file here.
+
+// One query's result can be newer than another's, so the page takes no index for granted.
+must only panic explicitly
+
 import calls { CallError }
 import site
 import ./layout { Layout, Porch }
