@@ -23,7 +23,7 @@ Open http://127.0.0.1:8081, sign in as that admin, and plan a contest. Other peo
 Start reading at src/state.stet and src/rules.stet, for the data and its rules. src/access.stet says who may do what, src/scoring.stet, src/ranking.stet and src/standings.stet decide the result, and the page starts in site/src/app.stet.
 
 ## What's proved
-The proofs trust Stet's store and its accounts, and cover calls that return without a panic. They're about the server alone, so they don't show that the page sends the bowl or the size that a person meant.
+The proofs trust Stet's store and its accounts, and cover calls that return without a panic. Apart from the last paragraph here, they're about the server alone, so they don't show that the page sends the bowl or the size that a person meant.
 
 **Every change that the server can make** keeps these rules (src/state.stet), which are also checked before it's saved:
 - No account enters, changes, clears or removes a measurement of its own bowls. But a size that a potter typed for another's bowl can be swapped onto their own by someone else.
@@ -93,12 +93,15 @@ It's only tested that it saves the role that was asked for.
 
 **Someone who hasn't been let in learns nothing from a call about contests** (src/newcomers.stet). Each is refused in just the same way, whatever is saved. Seeing or changing their own name tells them nothing about anyone else's. This covers every call about contests that there is today, apart from planning one, which Stet refuses before our code runs. A new call has to be added to that file. The proof says nothing about timing, or about the signal that tells an open page that something has changed.
 
+**No index in the page's own code is out of range,** whatever the server sends it (site/src/app.stet). That leaves the few places where the page calls `panic` itself, and Stet's own parts.
+
 ## What's only tested
 src/model.tests plays generated steps against the real server and a plain model, in two contests at once. src/roster.tests makes generated changes to the accounts, and looks for a shared name or a competing referee after each. The other tests are mostly fixed scenes.
 - That each route reaches its function with the right user, that members get an answer to their queries, and that the other allowed changes go through.
 - That changes survive lost replies, races, restarts and a failing disk.
 - That a ruling which agrees adds a line, that one that's repeated adds none, and that a referee's ordinary measuring isn't a ruling.
 - Which bowls are offered for a swap, that the dialog shows the sizes that it sends back, the reason that a refusal gives, and that a scorecard names the other bowl.
+- That Rule, in To check, opens the chosen bowl's form, even just after a break in the connection.
 - The rest of To check and its order, and the closing dialog's names of challenged bowls and its count of unruled ones.
 - A scorecard's log and its challenges, the boards' names and marks, the counts of potters, of unmeasured bowls and of challenges left, the time left, which buttons are offered, and the order of contests, of names and of corrected bowls.
 - That Take back is stopped once someone else has changed which bowl is last. src/taking_back.tests makes generated changes behind an open page.

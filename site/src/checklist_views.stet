@@ -2,18 +2,15 @@
 import calls
 import locale
 import widgets/dialog
-import ../../share/bowl { BowlId }
 import ../../src/boards { Board }
 import ../../src/checklist { Check }
 import ../../src/rulings
 import ./outlines { Scale }
 import ./ruling_dialog { RulingDialog }
 
-// Someone else's change can take a row off the list, so the ruling's dialog has its bowl from the
-// boards, and keeps what's typed.
 pub view Checklist(contest_id: Text, boards: [Board]) {
   live checks = Server.checklist.list(contest_id)
-  var ruling_id: BowlId? = none
+  var chosen: Check? = none
 
   if @checks is some(checks) {
     if checks.is_empty() {
@@ -24,18 +21,23 @@ pub view Checklist(contest_id: Text, boards: [Board]) {
       </p>
       <ul class="list checks">
         for check in checks key "{check.id.potter_id}/{check.id.number}" {
-          <CheckRow check={check} on.rule={@ruling_id = check.id}/>
+          <CheckRow check={check} on.rule={@chosen = check}/>
         }
       </ul>
     }
   }
-  if @ruling_id is some(id)
-      and boards.first_where(it => it.potter_id == id.potter_id) is some(board) {
+  if @chosen is some(chosen) {
+    // Someone else's change can take the row off the list, and the dialog then follows the boards,
+    // so as to keep what's typed. After a break in the connection, those may not have the bowl yet.
+    listed = @checks?.first_where(it => it.id == chosen.id)
+    board: read Board? = boards.first_where(it => it.potter_id == chosen.id.potter_id)
+    on_board = board?.bowls.first_where(it => it.id == chosen.id)
     <RulingDialog
-      potter={board.name}
-      bowl={board.bowls[id.number - 1]}
+      potter={board?.name else chosen.potter}
+      id={chosen.id}
+      version={listed?.version else on_board?.version else chosen.version}
       scale={Scale.fitting([])}
-      on.close={@ruling_id = none}
+      on.close={@chosen = none}
     />
   }
 }

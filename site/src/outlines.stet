@@ -76,7 +76,7 @@ view Profile(size: Measurement) {
 view Drawing(scale: Scale, children: view()) {
   <svg
     class="outline"
-    viewBox="{F64(scale.width) / -2.0} {-scale.height} {scale.width} {scale.height}"
+    viewBox="{F64(scale.width) / -2.0} -{scale.height} {scale.width} {scale.height}"
     preserveAspectRatio="xMidYMax meet"
     aria-hidden="true"
   >

@@ -3,35 +3,34 @@
 import calls
 import editing { Draft }
 import widgets/dialog
-import ../../share/bowl { Measurement }
-import ../../src/boards { BoardBowl }
+import ../../share/bowl { BowlId, Measurement, Version }
 import ../../src/rulings
 import ./layout { Field }
 import ./measure_dialog { Preview }
 import ./outlines { Scale }
 
-pub view RulingDialog(potter: Str, bowl: BoardBowl, scale: Scale, on.close) {
+pub view RulingDialog(potter: Str, id: BowlId, version: Version, scale: Scale, on.close) {
   var draft = Draft<Measurement>.blank()
-  live decision = calls.deciding_on(bowl.version)
+  live decision = calls.deciding_on(version)
 
   <dialog.Dialog aria-label="Rule on a bowl" on.close={on.close()}>
     <form
       edits={edit @draft}
-      key={"{bowl.id.potter_id}/{bowl.id.number}"}
+      key={"{id.potter_id}/{id.number}"}
       data-never-store=""
       on.submit={
-        await Server.rulings.rule(bowl.id, @decision.seen, form)
+        await Server.rulings.rule(id, @decision.seen, form)
         await on.close()
       }
     >
-      <h2>"Ruling on {potter}, bowl {bowl.id.number}"</h2>
+      <h2>"Ruling on {potter}, bowl {id.number}"</h2>
       <p class="muted">
         "Measure it afresh. Your size will count, and only another ruling can change it."
       </p>
-      if bowl.version.mark is :challenged {
+      if version.mark is :challenged {
         <p class="alert">"This will decide its open challenge."</p>
       }
-      if bowl.version.mark is :ruled { <p class="alert">"This bowl already has a ruling."</p> }
+      if version.mark is :ruled { <p class="alert">"This bowl already has a ruling."</p> }
       <Preview size={@draft.value()} scale={scale}/>
       <div class="fields">
         <Field

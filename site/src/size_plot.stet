@@ -53,7 +53,7 @@ pub view SizePlot(bowls: [MeasuredBowl], set: MatchingSet) {
     for bowl in @spares {
       // Bowls of the same size share one dot.
       twins = @spares.filter(other => other.size() == bowl.size())
-      if twins[0] != bowl { continue }
+      if twins.first() != bowl { continue }
       (x, y) = (@plot.x(bowl.width), @plot.y(bowl.height))
       <g class="spare">
         <circle cx={x} cy={y} r="3.5"/>
@@ -72,10 +72,12 @@ fn numbers_of(bowls: [MeasuredBowl]) -> Text { bowls.map(bowl => "{bowl.number}"
 // for a label each.
 view SetBox(plot: Plot, set: MatchingSet) {
   live narrowest = set.bowls.map(it => Int(it.width)).min() else never
+  live widest = set.bowls.map(it => Int(it.width)).max() else never
   live lowest = set.bowls.map(it => Int(it.height)).min() else never
+  live tallest = set.bowls.map(it => Int(it.height)).max() else never
 
-  (x1, x2) = (plot.x(@narrowest), plot.x(@narrowest + set.width_range()))
-  (y1, y2) = (plot.y(@lowest), plot.y(@lowest + set.height_range()))
+  (x1, x2) = (plot.x(@narrowest), plot.x(@widest))
+  (y1, y2) = (plot.y(@lowest), plot.y(@tallest))
 
   <path class="set-box" d="M{x1} {y1}H{x2}V{y2}H{x1}Z"/>
   <text class="chosen" x={(x1 + x2) / 2.0} y={y2 - 9.0} text-anchor="middle">
