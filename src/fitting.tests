@@ -10,7 +10,7 @@ import ./contests
 import ./entries
 import ./main { play }
 import ./people { have_renamed, invited }
-import ./studio { size, spring, throwing, thrown }
+import ./studio { Studio, size, spring, throwing, thrown }
 
 with scenarios, test_tabs
 
@@ -45,6 +45,33 @@ test "during the hour, a phone shows the first row of bowls without scrolling" {
       foot = tab.bounding_box(css("nav")).y
       for slot in tab.bounding_boxes(css(".board:first-child li"))[..5] {
         expect 0.0 < slot.y and slot.y + slot.height <= foot < 800.0
+      }
+    }
+  })
+}
+
+// Every size has three digits each way, and Ann's board has both marks.
+fn crowded() -> Studio {
+  studio = throwing()
+  studio.throw(studio.ann_id, [(110, 140), (111, 141), (112, 140), (108, 151), (111, 141)])
+  studio.throw(studio.bo_id, List.filled(10, (888, 888)))
+  studio.challenge(studio.bo, studio.anns(1))
+  studio.rule(studio.meg, studio.anns(2), size(111, 141))
+  studio
+}
+
+// What's written under the bowls on the boards.
+const labels = ".slot > :not(.spot), .slot-action"
+
+test "on a narrow phone, each size stays under its own bowl" {
+  set_time_limit(3m)
+  play(() => {
+    studio = crowded()
+    for viewer in [copy studio.ann, copy studio.meg] {
+      tab = viewer.open_tab(studio.address())
+      for width in [320, 344, 360] {
+        tab.resize(width, 800)
+        expect tab.count(css(".size")) == 15 and not tab.overflows_horizontally(css(labels))
       }
     }
   })
