@@ -77,6 +77,49 @@ test "on a narrow phone, each size stays under its own bowl" {
   })
 }
 
+// Whether any two that are side by side are less than 4 px apart, or any is too wide for its place.
+fn are_cramped(tab: BrowserTab, selector: Str) -> Bool {
+  boxes = tab.bounding_boxes(css(selector))
+  tab.overflows_horizontally(css(selector)) or boxes.any(left => boxes.any(right => {
+    is_beside =
+      left.x + 1.0 < right.x and (left.y - right.y).abs() < min(left.height, right.height) - 1.0
+    is_beside and right.x - (left.x + left.width) < 3.9
+  }))
+}
+
+test "from 320 px up, what's under each bowl stands clear of its neighbors'" {
+  set_time_limit(5m)
+  play(() => {
+    studio = crowded()
+    studio.challenge(studio.bo, studio.anns(3))
+    studio.challenge(studio.ann, studio.anns(4))
+    for number in 6..=8 {
+      studio.ann.send(Server.bowls.count(studio.anns_slot(number)))
+    }
+
+    screens: [(Text, Str)] = [
+      (studio.address(), labels),
+      ("{studio.address()}?show=standings", ".shelf figcaption > *"),
+      ("{studio.address()}/potters/{studio.bo_id}", ".shelf figcaption > *"),
+    ]
+
+    // A layout is tightest where it begins, and style.css changes it at multiples of 16 px.
+    var too_narrow = List<Text>()
+    for viewer in [copy studio.ann, copy studio.meg] {
+      tab = viewer.open_tab("/")
+      for i, (address, selector) in screens {
+        tab.visit(address)
+        for width in 320..=896 by 16 {
+          tab.resize(width, 800)
+          if are_cramped(tab, selector) or spills(tab) { too_narrow.push("screen {i} at {width}") }
+        }
+      }
+    }
+
+    expect too_narrow == []
+  })
+}
+
 fn spills(tab: BrowserTab) -> Bool {
   tab.overflows_horizontally(css("html, .card, dialog, .findings"))
 }
@@ -109,7 +152,7 @@ test "every screen has room for the longest names" {
 
     // Only a potter has rows that say "You", and only a manager can close the contest.
     (potters_tab, tab) = (di.open_tab("/"), studio.meg.open_tab("/"))
-    width = each(360, 1280)
+    width = each(320, 360, 1280)
     var too_wide = List<Text>()
     for viewer in [potters_tab, tab] {
       viewer.resize(width, 800)
