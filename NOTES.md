@@ -64,6 +64,7 @@ Contests and bowls:
 - A tie isn't broken. Equal scores share a place, and the next place is skipped: 1, 1, 3.
 - Of several equally tight sets, the one with the lowest-numbered bowls is chosen. They're compared from the lowest up, so 1, 6, 7, 8 is chosen over 2, 3, 4, 5.
 - On a 390 × 800 phone during the hour, a contest with no brief shows its first row of bowls without scrolling, to a manager and to a potter.
+- From 320 px wide up, each bowl's number, size, marks and links stand clear of its neighbors', with no sideways scrolling. Under 384 px, a board has four bowls to a row.
 
 Swaps:
 - Until closing, a member who is correcting a bowl can instead swap its size with that of another bowl in the contest, on any board. They see both sizes, and confirm. Each bowl keeps its potter and its number.

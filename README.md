@@ -110,7 +110,7 @@ src/model.tests plays generated steps against the real server and a plain model,
 - That creating an account doesn't tell anyone whether a name is taken.
 - That a manager's entry, a shared name or a longer log that an earlier release saved goes on working, and that its contests open with no marks (src/earlier_data.tests).
 - That visitors see no contest, that newcomers are refused planning and any route that's added later, and that only managers and admins see email addresses. No table is private to an owner, since every member may see every bowl.
-- Everything on the page, including its figures and drawings. An outline has the bowl's true height and width, but its curve is the same for every bowl.
+- Everything else on the page, including its figures and drawings. Its layout is tested in Chromium alone, from 320 px up. An outline has the bowl's true height and width, but its curve is the same for every bowl.
 
 ## Stet's parts
 The page uses the starter's look, data_table, dialog, combobox, menus, tabs, toasts, avatar and icons. The standings are a list of drawings in one fixed order, so they aren't a data_table. Nor are To check and the closing dialog's corrections, which are short sentences in one fixed order. It leaves out zoomable, since a scorecard already shows a set large; tooltips, since most people will be on a phone and each figure is printed; and shortcuts, since measuring is one tap, two numbers and Enter.

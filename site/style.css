@@ -86,6 +86,7 @@ button.slot:hover, .slot-action:hover { background: var(--slip) }
 .spot { display: grid; align-items: end; justify-items: center; height: 4.25rem; margin-bottom: .3rem; border-bottom: 4px solid var(--shelf) }
 .mark { font-size: .7rem; font-weight: 600; letter-spacing: -.02em }
 .slot-action { min-height: 2rem; padding: 0; border-radius: 6px; color: var(--primary-text); font-size: .75rem; font-weight: 600; text-align: center; text-decoration: underline; white-space: nowrap }
+.slot > :not(.spot), .slot-action, .shelf figcaption > * { margin-inline: 2px }
 .slot .call { color: var(--primary-text); font-weight: 600 }
 .plus { display: grid; place-items: center; width: 2.5rem; height: 2.5rem; margin-bottom: .5rem; border-radius: 50%; background: var(--primary); color: var(--primary-foreground) }
 
@@ -94,11 +95,19 @@ button.slot:hover, .slot-action:hover { background: var(--slip) }
 .preview .outline { width: 100%; height: 7rem }
 
 @media (width < 52rem) {
-  .slots { grid-template-columns: repeat(5, minmax(0, 1fr)) }
   .spot { height: 3.5rem }
+}
 
-  /* The second shelf only appears once it's needed. */
+/* A shelf has as many bowls as there's room to label, and the next only appears once it's needed. */
+@media (24rem <= width < 52rem) {
+  .slots { grid-template-columns: repeat(5, minmax(0, 1fr)) }
   .slots:has(> :nth-child(6) > .vacant) > :nth-child(n + 6) { display: none }
+}
+
+@media (width < 24rem) {
+  .slots { grid-template-columns: repeat(4, minmax(0, 1fr)) }
+  .slots:has(> :nth-child(5) > .vacant) > :nth-child(n + 5) { display: none }
+  .slots:has(> :nth-child(9) > .vacant) > :nth-child(n + 9) { display: none }
 }
 
 /* A phone has to show the first row of bowls without scrolling, so what's above it is packed. */
