@@ -168,6 +168,19 @@ test "the second half of a double click isn't taken for the next press" {
   })
 }
 
+test "leaving just after a press is stopped doesn't warn of an unsaved change" {
+  play(() => {
+    (studio, cy) = measured_by_cy()
+    ann = studio.ann.open_tab(studio.address())
+    add(studio, cy, 5)
+    wait(3s)
+    press(ann)
+    expect is_told(ann)
+    ann.reload()
+    expect ann.browser_messages() == [] and not ann.screen().contains("may not have been saved")
+  })
+}
+
 // What Meg does to Ann's board.
 type Deed = add | take_back | replace | measure | measure_and_add
 

@@ -44,6 +44,13 @@ pub view TakeBackButton(board: Board) {
     note(board)
   }
 
+  // Presses are dropped meanwhile, so that the rest of a double click isn't taken for an answer.
+  action pause() {
+    restart if running
+
+    await sleep(500ms)
+  }
+
   // Returns whether there was any.
   fn tell_of_news() -> Bool {
     watch = @watches.get(@key) else return false  // It has only just been drawn.
@@ -54,17 +61,17 @@ pub view TakeBackButton(board: Board) {
       kind: :warning,
     )
 
-    await sleep(500ms)  // so that the rest of a double click is dropped
+    pause()
     true
   }
 
   fn take_back(id: BowlId) {
-    if await tell_of_news() { return }
+    if pause.running or tell_of_news() { return }
     // allow(unchecked-edit): the board's watch has just checked for a change.
     await Server.bowls.take_back(Seen.of(id)) catch refusal {
       // A page that was behind catches up as it's refused.
       await next_draw()
-      if refusal.kind is :not_found | :invalid | :forbidden { _ = await tell_of_news() }
+      if refusal.kind is :not_found | :invalid | :forbidden { _ = tell_of_news() }
       fail refusal
     }
 
