@@ -1,7 +1,9 @@
 # Notes
 
 ## Open questions
-There are none.
+Two bugs in REVIEWS.md weren't in a ticket, and each still breaks a rule below.
+- **May a phone cut a long title or name short?** With both very long, the first row of bowls doesn't fit on a 390 × 800 screen. Take back can add a line there, and a referee has it on every board whose last bowl is unmeasured. For now, both are shown in full.
+- **Should I, ı, İ and i count as one letter in a name?** For now only I and i do, so "Yılmaz" and "YILMAZ" can both be members, though in Turkish they differ only in case.
 
 ## Rules that always hold
 1. Nobody enters, changes or clears a measurement of their own bowl. That goes for managers too.
@@ -56,7 +58,7 @@ Contests and bowls:
 - A contest that isn't closed can be deleted while it has no bowls.
 - A potter's bowls are numbered in the order that they're counted. Only the last can be taken back, if it has never been measured, and only by its potter or a referee, whoever counted it. Nobody else is offered Take back, and their try is refused with "Only its potter or a referee can take a bowl back." The next bowl then gets its number, but a size or a take-back that was meant for the old one is refused.
 - Its potter or a referee can take back a real bowl just as they can a slip, and no record of it is kept.
-- If someone else has changed which bowl is last while a page is open, its next press on that board's Take back is stopped, and says so. That's so even if the change brought the button, or came while the page was on another screen, or was shown and then undone. The press after that works, unless it comes within half a second, as in a double click. A person's own adding and taking back on that page stop nothing.
+- If someone else has changed which bowl is last while a page is open, its next press on that board's Take back is stopped, and says so. That's so even if the change brought the button, or came while the page was on another screen, or was shown and then undone. The press after that works, unless it comes within half a second, as in a double click. A bowl that the same account added, or that was taken back on that page, stops nothing.
 - A height or a width is a whole number of millimeters, from 1 to 999.
 - Any member but the potter can correct or clear a measurement, unless the bowl has an open challenge or a ruling. The latest one counts, so unlike a new bowl, a correction can worsen a score.
 - An account's eleventh line in a bowl's log is refused, and the refusal says to ask another member, or for a ruling, another referee. Sending the size that a bowl already has in the ordinary way still succeeds, and adds no line, even if the bowl is challenged or ruled. A longer log that's already saved stays whole.
