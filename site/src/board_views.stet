@@ -159,7 +159,13 @@ view RuleButton(potter: Str, bowl: BoardBowl, scale: Scale) {
     </button>
   }
   if @is_open {
-    <RulingDialog potter={potter} id={bowl.id} version={bowl.version} scale={scale} on.close={@is_open = false}/>
+    <RulingDialog
+      potter={potter}
+      id={bowl.id}
+      version={bowl.version}
+      scale={scale}
+      on.close={@is_open = false}
+    />
   }
 }
 

@@ -67,6 +67,7 @@ pub view TakeBackButton(board: Board) {
 
   fn take_back(id: BowlId) {
     if pause.running or tell_of_news() { return }
+
     // allow(unchecked-edit): the board's watch has just checked for a change.
     await Server.bowls.take_back(Seen.of(id)) catch refusal {
       // A page that was behind catches up as it's refused.
