@@ -8,6 +8,12 @@ A web app for a community studio's pottery contests. Members have an hour to thr
 - **It can't tell that two accounts are one person's.** Keeping each person to one is up to the managers.
 - **Spotting names that merely look alike is the manager's job.** The app only refuses those that differ in case, spaces or characters that don't show, so it accepts "Arnie" beside "Amie".
 - **No list of characters that don't show can cover every font.** The app's has spaces, those that Unicode classes as unprintable or ignorable, and U+2800, U+FFFC, U+13441, U+13442, U+16FE4 and U+1D159. A font may draw some other character blank, and a name that differs only in that is accepted.
+- **"Yılmaz" and "YILMAZ" are different names,** since case follows Unicode's default rules, and not Turkish ones.
+- **A very long title and name can push the first row of bowls under a phone's bar.** The row is then reached by scrolling.
+- **A size that a potter typed for a rival can be swapped onto their own unmeasured bowl** by another member. The closing dialog then lists only the rival's bowl.
+- **Keep mine can save one person's height with another's width,** when two people change a size at once.
+- **Clear size isn't stopped if the bowl was cleared and measured again meanwhile.** The log still has the size that it cleared.
+- **With no connection, the countdown can be behind after Back.** The server still ends the hour on time.
 
 ## Starting it
 It's written in Stet, and its tests and `stet run --watch` need Node 22.15 or later. The tests in src/fitting.tests need Chromium too, or else `--skip-without-chromium`.
