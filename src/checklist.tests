@@ -1,4 +1,5 @@
 import calls { Edit, Seen }
+import tasks
 import test_server
 import test_tabs { BrowserTab, css }
 import server/scenarios { becomes_true, move_clock, wait }
@@ -11,6 +12,7 @@ import ./entries
 import ./main { play }
 import ./measuring { type_size }
 import ./people { have_renamed, invited }
+import ./rulings
 import ./studio { Studio, correct, measured_by_cy, size }
 
 with scenarios, test_tabs
@@ -191,6 +193,30 @@ test "a dismissal that's being confirmed doesn't end a later challenge" {
     }
 
     expect studio.shown(bowl).version.mark is :challenged
+  })
+}
+
+test "a challenge stays open if its dismissal is canceled, or its referee is demoted meanwhile" {
+  play(() => {
+    ((studio, _), admin) = (measured_by_cy(), signed_in("admin"))
+    first = studio.anns(1)
+    studio.challenge(studio.bo, first)
+    office = open_list(studio)
+    office.click("Dismiss the challenge to bowl 1 for ann")
+    office.click("Cancel")
+    expect studio.shown(first).version.mark is :challenged
+
+    dismissing = Server.rulings.dismiss(first, studio.seen(first))
+    replies = tasks.map_index(2, i => {
+      if i == 0 {
+        studio.meg.with_slow_body(2s).post_call(dismissing)
+      } else {
+        admin.with_slow_body(1s).post_call(Server.people.set_role(studio.meg_id, :member))
+      }
+    })
+
+    expect replies.map(it => it.status()) == [403, 200] and replies[0].contains("right_ended")
+    expect studio.shown(first).version.mark is :challenged and studio.left(studio.bo) == 1
   })
 }
 

@@ -2,7 +2,7 @@ import test_tabs { css }
 import server/scenarios { anonymous, becomes_true, kill, wait }
 import ./account { joined }
 import ./main { play }
-import ./studio { planned, spring, thrown }
+import ./studio { measured_by_cy, planned, spring, thrown }
 
 with scenarios
 
@@ -53,6 +53,27 @@ test "a manager edits a contest, and then deletes it" with test_tabs {
     expect tab.is_visible("No contests yet")
     expect studio.ann.open_tab(studio.address())
       .is_visible("There's no such contest. It may have been deleted.")
+  })
+}
+
+test "an edit has room for a name of 80 letters and a brief of 500, and changes no score"
+    with test_tabs {
+  play(() => {
+    (studio, _) = measured_by_cy()
+    (title, brief) = ("n".repeat(80), "b".repeat(500))
+    tab = studio.meg.open_tab(studio.address())
+    tab.click("Manage")
+    tab.click("Edit details")
+    tab.type("Name", "{title}n")
+    tab.click("Save")
+    expect tab.is_visible("Enter a name of up to 80 characters.")
+    tab.type("Name", title)
+    tab.type("Brief", "{brief}b")
+    tab.click("Save")
+    expect tab.is_visible("Keep the brief to 500 characters.")
+    tab.type("Brief", brief)
+    tab.click("Save")
+    expect tab.texts(css("h1, .brief")) == [title, brief] and studio.anns_score() == 4
   })
 }
 

@@ -5,7 +5,7 @@ import ./account { joined }
 import ./contests
 import ./main { play }
 import ./people { invited }
-import ./studio { planned, throwing }
+import ./studio { measured_by_cy, planned, throwing }
 
 with scenarios
 
@@ -36,6 +36,20 @@ test "a latecomer can enter during the hour, but nobody enters or withdraws afte
     expect studio.bo.send(Server.entries.enter(studio.id)) fails e and e.message == too_late
     expect studio.ann.send(Server.entries.withdraw(studio.id)) fails e and e.message == too_late
     expect not studio.bo.open_tab(studio.address()).is_visible("Enter the contest")
+  })
+}
+
+test "a potter who takes back her only bowl can withdraw again" with test_tabs {
+  play(() => {
+    ((studio, _), (di, _)) = (measured_by_cy(), invited("di"))
+    tab = di.open_tab(studio.address())
+    tab.click("Enter the contest")
+    tab.click("Add bowl 1 for di")
+    expect not tab.is_visible("Withdraw")
+    tab.click("Take back bowl 1 for di")
+    tab.click("Withdraw")
+    tab.click("Standings")
+    expect tab.texts(css(".standing h3")) == ["ann", "bo"] and not tab.is_visible("Unranked")
   })
 }
 

@@ -71,6 +71,19 @@ test "the log keeps who measured what, through a correction and a clearing" {
   })
 }
 
+test "the log sorts by height or by width, as numbers, with a clearing last" {
+  play(() => {
+    studio = throwing()
+    studio.throw(studio.ann_id, [(100, 99), (9, 150), (70, 140)])
+    studio.bo.send(Server.bowls.clear(studio.anns(1), Seen.of(size(100, 99))))
+    tab = open_anns(studio)
+    tab.click("Height (mm)")
+    expect column(tab, 2) == ["9", "70", "100", ""]
+    tab.click("Width (mm)")
+    expect column(tab, 3) == ["99", "140", "150", ""]
+  })
+}
+
 test "a swap's line says who made it and when, and names the other bowl" {
   play(() => {
     ((studio, cy), (di, _)) = (mixed_up_by_cy(), invited("di"))

@@ -143,6 +143,30 @@ test "a referee rules from a board, and everyone sees the bowl and its line mark
   })
 }
 
+test "a ruling that isn't whole millimeters from 1 to 999 is explained" with test_tabs {
+  play(() => {
+    (studio, _) = measured_by_cy()
+    office = studio.meg.open_tab(studio.address())
+    office.click("Rule on bowl 1 for ann")
+    office.type("Height (mm)", "70")
+    in_range = "Enter whole millimeters, from 1 to 999."
+    for (width, reason) in [
+      ("0", in_range),
+      ("1000", in_range),
+      ("70.5", "Enter a whole number."),
+    ] {
+      office.type("Width (mm)", width)
+      office.click("Save ruling")
+      expect office.is_visible(reason) and office.value("Height (mm)") == "70"
+      expect studio.anns_lines(1) == [false]
+    }
+
+    type_size(office, "1", "999")
+    office.click("Save ruling")
+    expect studio.anns_score() == 930
+  })
+}
+
 test "a ruling's form starts empty, whatever was typed or ruled before" with test_tabs {
   play(() => {
     studio = thrown()

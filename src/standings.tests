@@ -68,6 +68,29 @@ test "a wild bowl leaves the score as it was, and equal scores share a place" wi
   })
 }
 
+test "two who tie are both checked and both win, and the next potter is third" with test_tabs {
+  play(() => {
+    ((studio, cy), (di, di_id)) = (measured_by_cy(), invited("di"))
+    di.send(Server.entries.enter(studio.id))
+    studio.throw(di_id, [(60, 120), (60, 120), (60, 120), (64, 120)], measurer: cy)
+    tab = watch(studio)
+    expect tab.texts(css(".standing h3")) == ["ann", "di", "bo"]
+    expect tab.texts(css(".place")) == ["1", "1", "3"]
+    tab.click("To check")
+    expect tab.texts(css(".checks b")) == [
+      "ann, bowl 1", "ann, bowl 2", "ann, bowl 3", "ann, bowl 4",
+      "di, bowl 1", "di, bowl 2", "di, bowl 3", "di, bowl 4",
+    ]
+
+    tab.click("Standings")
+    tab.click(css("a", text: "bo"))
+    expect tab.texts(css("dd"))[..2] == ["3 of 3", "6 mm"]
+    studio.close()
+    tab.visit("/")
+    expect tab.texts(css(".news")) == ["ann and di share the win, with a score of 4 mm"]
+  })
+}
+
 test "a bowl that's unmeasured or cleared doesn't count toward the four" with test_tabs {
   play(() => {
     studio = thrown()

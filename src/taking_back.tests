@@ -98,6 +98,23 @@ test "a take-back is refused if its referee is demoted while it's on its way" {
   })
 }
 
+test "a referee who is demoted meanwhile is told just that, even of a bowl that has to stay" {
+  play(() => {
+    ((studio, _), admin) = (measured_by_cy(), signed_in("admin"))
+    add(studio, studio.meg, 5)
+    taking_back = Server.bowls.take_back(Seen.of(studio.anns(each(4, 5))))
+    replies = tasks.map_index(2, i => {
+      if i == 0 {
+        studio.meg.with_slow_body(2s).post_call(taking_back)
+      } else {
+        admin.with_slow_body(1s).post_call(Server.people.set_role(studio.meg_id, :member))
+      }
+    })
+
+    expect replies.map(it => it.status()) == [403, 200] and replies[0].contains("right_ended")
+  })
+}
+
 // ## Which bowl goes
 
 fn measure(studio: Studio, member: TestClient, number: Int) {
@@ -153,6 +170,25 @@ test "a potter takes back the bowls that she has just added, with one press each
       ann.click("Take back bowl {number} for ann")
       expect studio.anns_count() == number - 1 and not is_told(ann)
     }
+  })
+}
+
+test "a change to one board stops a press on that board alone" {
+  play(() => {
+    (studio, cy) = measured_by_cy()
+    add(studio, cy, 5)
+    office = studio.meg.open_tab(studio.address())
+    cy.send(Server.bowls.count(Slot { ..studio.anns_slot(5), potter_id: studio.bo_id }))
+    wait(5s)
+    office.click("Take back bowl 5 for ann")
+    expect studio.anns_count() == 4 and not is_told(office)
+
+    office.click("Take back bowl 5 for bo")
+    expect office.screen().contains("bo's board has changed")
+    expect office.texts(css(".tally")) == ["4 thrown, 4 measured", "5 thrown, 4 measured"]
+    wait(2s)
+    office.click("Take back bowl 5 for bo")
+    expect office.texts(css(".tally")) == ["4 thrown, 4 measured", "4 thrown, 4 measured"]
   })
 }
 
