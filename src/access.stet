@@ -1,13 +1,14 @@
-// Who may see and do what. Queries and mutations get their rows from these functions, and don't
-// test the user themselves.
+// Who may see and do what. An export that takes a `User` asks here before it touches a contest. A
+// query then lists rows through rows.stet, and a mutation reads and edits the tables itself.
 import calls
 import server/backend { Staff, User }
 import server/members { Members }
-import ../share/bowl { BowlId, Mark, Measurement, Slot, Version }
+import ../share/bowl { BowlId, Mark, Measurement, Slot }
 import ../share/contest { Stage, max_bowls }
 import ./account
 import ./roles { Role }
-import ./state { Bowl, BowlKey, Challenge, ChallengeKey, Contest, EntryKey, State }
+import ./state { Bowl, Contest, EntryKey, State }
+import ./versions
 
 // A user who has been let in to the studio. Only `member` makes one, so no export can skip that.
 pub check Member { pub readonly id: Text, pub readonly is_manager: Bool }
@@ -44,9 +45,6 @@ pub fn check_may_rename(accounts: Members, staff: Staff, id: Str) {
 // ## Contests
 
 const it_is_closed = "This contest has been closed, so its results are final."
-
-// Every contest, with its id.
-pub fn contests(db: State, _: Member) -> List<(Text, Contest)> { db.contests.all().to_list() }
 
 pub fn contest(db: State, _: Member, id: Str) -> Contest {
   db.contests.get(id)
@@ -85,16 +83,6 @@ pub fn contest_to_manage(
 
 // ## Entries
 
-// The ids of a contest's potters.
-pub fn potters(db: State, _: Member, contest_id: Str) -> List<Text> {
-  claim result.all_distinct(id => id)
-  claim every id: Text {
-    result.has(id) == (db.entries.row((contest_id, id)) is not none)
-  }
-
-  db.entries.all().under(contest_id).keys().map(((_, potter_id)) => potter_id)
-}
-
 pub fn check_entered(db: State, _: Member, contest_id: Str, potter_id: Str) {
   if not db.entries.has((contest_id, potter_id)) {
     fail calls.not_found("That potter isn't in this contest. They may have withdrawn.")
@@ -130,40 +118,6 @@ pub fn check_may_referee(db: State, user_id: Str) {
 }
 
 // ## Bowls
-
-// A potter's bowls with their numbers, in order.
-pub fn bowls(db: State, _: Member, contest_id: Str, potter_id: Str) -> List<(Int, Bowl)> {
-  claim every (number, saved) in result { db.bowls.row((contest_id, potter_id, number)) == saved }
-  claim every number: Int {
-    if db.bowls.row((contest_id, potter_id, number)) is not none {
-      result.any(it => it.0 == number)
-    }
-  }
-
-  claim every i in 0..result.size {
-    every j in i + 1..result.size { result[i].0 < result[j].0 }
-  }
-
-  rows = db.bowls.all().under((contest_id, potter_id)).to_list()
-  rows.map(((key, saved)) => (key.2, saved))
-}
-
-pub fn all_bowls(db: State, _: Member, contest_id: Str) -> List<(BowlKey, Bowl)> {
-  claim every (key, saved) in result { key.0 == contest_id and db.bowls.row(key) == saved }
-  claim every key: BowlKey {
-    if key.0 == contest_id and db.bowls.row(key) is not none { result.any(it => it.0 == key) }
-  }
-
-  db.bowls.all().under(contest_id).to_list()
-}
-
-pub fn bowl(db: State, _: Member, key: BowlKey) -> Bowl? { db.bowls.get(key) }
-
-pub fn is_ruled(db: State, _: Member, key: BowlKey) -> Bool {
-  db.bowls.read(key, saved => saved.is_ruled()) == true
-}
-
-pub fn bowl_count(db: State, _: Member, contest_id: Str) -> Int { db.bowls.count_under(contest_id) }
 
 // Any member may count a bowl, since its potter's hands are full of clay.
 pub fn count_refusal(stage: Stage, number: Int) -> Str? {
@@ -236,15 +190,6 @@ fn has_no_lines_left(user_id: Str, saved: Bowl) -> Bool {
   saved.readings.count(it => it.measurer_id == user_id) >= max_readings_each
 }
 
-pub fn version(db: State, key: BowlKey, saved: Bowl) -> Version {
-  is_challenged = open_challenge(db, key) is not none
-  Version {
-    mark: if is_challenged { :challenged } else if saved.is_ruled() { :ruled } else { :unmarked },
-    line_count: saved.readings.size,
-    challenge_count: db.challenges.count_under(key),
-  }
-}
-
 pub table correction_refusal(mark: Mark) -> Str? {
   :unmarked   => none
   :challenged => "This bowl has been challenged, so its size stays until a referee has decided."
@@ -253,7 +198,10 @@ pub table correction_refusal(mark: Mark) -> Str? {
 
 // This is for a size or a clearing that isn't a ruling.
 fn reading_refusal(db: State, user: User, id: BowlId, saved: Bowl) -> Str? {
-  if correction_refusal(version(db, id.key(), saved).mark) is some(reason) { return reason }
+  if correction_refusal(versions.of_bowl(db, id.key(), saved).mark) is some(reason) {
+    return reason
+  }
+
   if has_no_lines_left(user.id, saved) {
     return "You've entered or cleared this bowl's size as often as one person may. Ask another member."
   }
@@ -322,29 +270,6 @@ pub fn check_may_add_ruling(user: User, saved: Bowl) { refuse_if(ruling_refusal(
 
 // ## Challenges
 
-pub fn open_challenge(db: State, key: BowlKey) -> (ChallengeKey, Challenge)? {
-  db.challenges.find(it => it.open, key)
-}
-
-// A contest's challenges that are open, in order of bowl.
-pub fn open_challenges(db: State, _: Member, contest_id: Str) -> List<(ChallengeKey, Challenge)> {
-  claim every key: ChallengeKey {
-    result.any(it => it.0 == key)
-      == (key.0 == contest_id and db.challenges.row(key) is some(saved) and saved.decision is none)
-  }
-
-  db.challenges.all().under(contest_id).to_list().filter(((_, it)) => it.decision is none)
-}
-
-pub fn challenges_to(
-  db: State,
-  _: Member,
-  contest_id: Str,
-  potter_id: Str,
-) -> List<(ChallengeKey, Challenge)> {
-  db.challenges.all().under((contest_id, potter_id)).to_list()
-}
-
 const challenges_each = 2
 
 // This is none unless they're a potter in the contest.
@@ -372,7 +297,9 @@ pub fn bowl_to_challenge(db: State, user: User, id: BowlId, now: Moment) -> Bowl
   challenger = member(user)
   stage = contest(db, challenger, id.contest_id).stage(now)
   (saved, left) = (saved_bowl(db, id), challenges_left(db, challenger, id.contest_id))
-  refuse_if(challenge_refusal(stage, left, saved.size(), version(db, id.key(), saved).mark))
+  refuse_if(
+    challenge_refusal(stage, left, saved.size(), versions.of_bowl(db, id.key(), saved).mark)
+  )
   saved
 }
 

@@ -5,7 +5,9 @@ import ../share/bowl { BowlId, Measurement, Slot, Version }
 import ../share/contest { Stage }
 import ./access { Member }
 import ./account
+import ./rows
 import ./state { State }
+import ./versions
 
 pub data BoardBowl {
   id: BowlId,
@@ -43,7 +45,7 @@ export query list(user: User, now: Now, db: State, contest_id: Text) -> List<Boa
 
   member = access.member(user)
   stage = access.contest(db, member, contest_id).stage(now)
-  potters = access.potters(db, member, contest_id)
+  potters = rows.potters(db, member, contest_id)
   var boards = potters.map(potter_id => board_of(db, member, stage, contest_id, potter_id))
   text_order.sort_by(edit boards, board => board.name)
   boards.sorted_by(board => not board.is_own)
@@ -52,7 +54,7 @@ export query list(user: User, now: Now, db: State, contest_id: Text) -> List<Boa
 fn board_of(db: State, member: Member, stage: Stage, contest_id: Str, potter_id: Str) -> Board {
   claim if db.is_numbered() { shows_the_saved_bowls(db, contest_id, result) }
 
-  bowls = access.bowls(db, member, contest_id, potter_id)
+  bowls = rows.bowls(db, member, contest_id, potter_id)
   prove if db.is_numbered() {
     every i in 0..bowls.size { bowls[i].0 == i + 1 }
   }
@@ -61,7 +63,7 @@ fn board_of(db: State, member: Member, stage: Stage, contest_id: Str, potter_id:
   is_referee = access.referee_refusal(db, member, contest_id, stage) is none
   left = access.challenges_left(db, member, contest_id)
   shown = bowls.map(((number, saved)) => {
-    version = access.version(db, (contest_id, potter_id, number), saved)
+    version = versions.of_bowl(db, (contest_id, potter_id, number), saved)
     BoardBowl {
       id: BowlId { contest_id, potter_id, number, serial: saved.serial },
       size: saved.size(),

@@ -5,6 +5,7 @@ import ../share/bowl { BowlId, Version }
 import ./access
 import ./judging { is_challenged, is_current }
 import ./state { Challenge, ChallengeKey, State }
+import ./versions
 
 export mutation make(user: User, edit db: State, edit tx: Tx, id: BowlId, seen: Seen<Version>) {
   // The rules would all hold if every challenge were refused, so this says which are made.
@@ -14,7 +15,7 @@ export mutation make(user: User, edit db: State, edit tx: Tx, id: BowlId, seen: 
   claim identical(db.bowls, old db.bowls)
 
   saved = access.bowl_to_challenge(db, user, id, tx.now)
-  seen.check_unchanged(access.version(db, id.key(), saved))
+  seen.check_unchanged(versions.of_bowl(db, id.key(), saved))
   size = saved.size() else panic("a bowl that may be challenged has a size")
   key = (id.contest_id, id.potter_id, id.number, tx.new_id())
   db.challenges.insert(key, Challenge { challenger_id: user.id, at: tx.now, size })

@@ -4,8 +4,10 @@ import ../share/bowl { BowlId, Version }
 import ./access { Member }
 import ./account
 import ./judging
+import ./rows
 import ./standings { Standing }
 import ./state { BowlKey, ChallengeKey, State }
+import ./versions
 
 pub data OpenChallenge { challenger: Text, at: Moment }
 
@@ -30,7 +32,7 @@ export query list(user: User, now: Now, db: State, contest_id: Text) -> List<Che
   referee = access.referee(db, user, contest_id, now)
   listed = standings.of_contest(db, referee, contest_id)
   others = unruled_leaders(db, referee, contest_id, listed)
-    .filter(key => access.open_challenge(db, key) is none)
+    .filter(key => versions.open_challenge(db, key) is none)
   (challenged(db, referee, contest_id) + others).map(key => check_of(db, referee, key))
 }
 
@@ -40,7 +42,7 @@ pub fn challenged(db: State, member: Member, contest_id: Str) -> List<BowlKey> {
     if key.0 == contest_id and judging.is_open(db, key) { result.has((key.0, key.1, key.2)) }
   }
 
-  keys = access.open_challenges(db, member, contest_id).map(it => it.0)
+  keys = rows.open_challenges(db, member, contest_id).map(it => it.0)
   keys.sorted_by(key => key.3).map(key => (key.0, key.1, key.2))
 }
 
@@ -63,7 +65,7 @@ pub fn unruled_leaders(
     else => []
   })
 
-  keys.filter(key => not access.is_ruled(db, member, key))
+  keys.filter(key => not rows.is_ruled(db, member, key))
 }
 
 fn check_of(db: State, referee: Member, key: BowlKey) -> Check {
@@ -73,12 +75,12 @@ fn check_of(db: State, referee: Member, key: BowlKey) -> Check {
   }
 
   (contest_id, potter_id, number) = key
-  saved = access.bowl(db, referee, key) else panic("a bowl that has a size is never taken back")
+  saved = rows.bowl(db, referee, key) else panic("a bowl that has a size is never taken back")
   Check {
     id: BowlId { contest_id, potter_id, number, serial: saved.serial },
     potter: account.name_of(db, potter_id),
-    version: access.version(db, key, saved),
-    challenge: access.open_challenge(db, key).map(((_, it)) => OpenChallenge {
+    version: versions.of_bowl(db, key, saved),
+    challenge: versions.open_challenge(db, key).map(((_, it)) => OpenChallenge {
       challenger: account.name_of(db, it.challenger_id),
       at: it.at,
     }),

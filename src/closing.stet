@@ -6,6 +6,7 @@ import ./account
 import ./checklist
 import ./corrections { Correction }
 import ./judging
+import ./rows
 import ./standings { Standing }
 import ./state { ChallengeKey, Contest, State }
 
@@ -53,7 +54,7 @@ export mutation close(user: User, edit db: State, edit tx: Tx, id: Text, seen: S
 
   saved = access.contest_to_manage(db, user, id, :close, tx.now)
   manager = access.member(user)
-  if not access.open_challenges(db, manager, id).is_empty() {
+  if not rows.open_challenges(db, manager, id).is_empty() {
     fail calls.invalid(
       "A challenge is still open. A referee has to rule on it or dismiss it first."
     )
@@ -68,7 +69,7 @@ fn outcome(db: State, member: Member, id: Str) -> Outcome {
   measured = listed.sum(standing => standing.measured.size)
   Outcome {
     standings: listed,
-    unmeasured: access.bowl_count(db, member, id) - measured,
+    unmeasured: rows.bowl_count(db, member, id) - measured,
     corrections: corrections.of_contest(db, member, id),
     challenged: checklist.challenged(db, member, id)
       .map(((_, potter_id, number)) => ChallengedBowl {

@@ -6,6 +6,7 @@ import server/jobs
 import ../share/contest { Details, Stage, throwing_time }
 import ./access { Member }
 import ./legibility
+import ./rows
 import ./standings { Standing }
 import ./state { Contest, State, database }
 
@@ -31,7 +32,7 @@ export query list(user: User, now: Now, db: State) -> List<Listing> {
 
   member = access.member(user)
   var listings =
-    access.contests(db, member).map(((id, saved)) => listing_of(db, member, id, saved, now))
+    rows.contests(db, member).map(((id, saved)) => listing_of(db, member, id, saved, now))
   listings.sort_by(listing => (prominence(listing.stage), listing.details.day))
   listings.reversed()
 }
@@ -78,7 +79,7 @@ export query overview(user: User, now: Now, db: State, id: Text) -> Overview {
   member = access.member(user)
   saved = access.contest(db, member, id)
   stage = saved.stage(now)
-  has_entered = access.potters(db, member, id).has(member.id)
+  has_entered = rows.potters(db, member, id).has(member.id)
   may_change_entry = access.entry_refusal(stage) is none
   could_enter = may_change_entry and not has_entered
   ends_at = (saved.started_at else now) + throwing_time
@@ -92,13 +93,13 @@ export query overview(user: User, now: Now, db: State, id: Text) -> Overview {
     challenges_left: if stage is :closed { none } else { access.challenges_left(db, member, id) },
     may_withdraw: may_change_entry
       and has_entered
-      and access.bowls(db, member, id, member.id).is_empty(),
+      and rows.bowls(db, member, id, member.id).is_empty(),
     may_referee: access.referee_refusal(db, member, id, stage) is none,
     may_reword: access.manager_refusal(member, :reword, stage) is none,
     may_start: access.manager_refusal(member, :start, stage) is none,
     may_close: access.manager_refusal(member, :close, stage) is none,
     may_delete: access.manager_refusal(member, :delete, stage) is none
-      and access.bowl_count(db, member, id) == 0,
+      and rows.bowl_count(db, member, id) == 0,
   }
 }
 

@@ -3,6 +3,7 @@ import extra/text_order
 import ../share/bowl { Measurement }
 import ./access { Member }
 import ./account
+import ./rows
 import ./state { BowlKey, Reading, State }
 
 // The size is none if it was cleared.
@@ -20,7 +21,7 @@ pub data Correction {
 pub fn of_contest(db: State, member: Member, contest_id: Str) -> List<Correction> {
   claim are_right(db, contest_id, result)
 
-  lines = access.all_bowls(db, member, contest_id).filter_map((((_, potter_id, number), saved)) => {
+  lines = rows.all_bowls(db, member, contest_id).filter_map((((_, potter_id, number), saved)) => {
     // A ruling that agrees adds a line, but corrects nothing.
     if saved.readings.all(it => it.size == saved.size()) { return none }
     some(Correction {

@@ -5,6 +5,7 @@ import server/backend { User }
 import ../share/bowl { Verdict }
 import ./access { Member }
 import ./account
+import ./rows
 import ./standings { Standing }
 import ./state { Bowl, State }
 
@@ -56,7 +57,7 @@ export query scorecard(user: User, db: State, contest_id: Text, potter_id: Text)
   contest = access.contest(db, member, contest_id)
   access.check_entered(db, member, contest_id, potter_id)
   everyone = standings.of_contest(db, member, contest_id)
-  bowls = access.bowls(db, member, contest_id, potter_id)
+  bowls = rows.bowls(db, member, contest_id, potter_id)
   Scorecard {
     contest_title: contest.details.title,
     standing: everyone.first_where(it => it.potter_id == potter_id)
@@ -94,7 +95,7 @@ fn challenges_to(
   contest_id: Str,
   potter_id: Str,
 ) -> List<ChallengeLine> {
-  saved = access.challenges_to(db, member, contest_id, potter_id)
+  saved = rows.challenges_to(db, member, contest_id, potter_id)
   lines = saved.map((((_, _, number, id), challenge)) => ChallengeLine {
     id,
     number,

@@ -5,6 +5,7 @@ import ../share/bowl { BowlId, Measurement, Verdict, Version }
 import ./access
 import ./judging { is_challenged, is_current }
 import ./state { Challenge, ChallengeKey, Decision, Reading, State }
+import ./versions
 
 export mutation rule(
   user: User,
@@ -39,12 +40,12 @@ export mutation rule(
   }
 
   var saved = access.bowl_to_referee(db, tx.members, user, id, tx.now)
-  seen.check_unchanged(access.version(db, id.key(), saved))
+  seen.check_unchanged(versions.of_bowl(db, id.key(), saved))
   if saved.is_ruled() and saved.size() == size { return }
   access.check_may_add_ruling(user, saved)
   saved.readings.push(Reading { size, measurer_id: user.id, at: tx.now, is_ruling: true })
   db.bowls.put(id.key(), saved)
-  if access.open_challenge(db, id.key()) is some((key, challenge)) {
+  if versions.open_challenge(db, id.key()) is some((key, challenge)) {
     decision = Decision { verdict: verdict(challenge.size, size), referee_id: user.id }
     db.challenges.put(key, Challenge { ..challenge, decision })
   }
@@ -75,9 +76,9 @@ export mutation dismiss(user: User, edit db: State, edit tx: Tx, id: BowlId, see
   }
 
   saved = access.bowl_to_referee(db, tx.members, user, id, tx.now)
-  seen.check_unchanged(access.version(db, id.key(), saved))
-  (key, challenge) =
-    access.open_challenge(db, id.key()) else fail calls.invalid("That bowl has no open challenge.")
+  seen.check_unchanged(versions.of_bowl(db, id.key(), saved))
+  (key, challenge) = versions.open_challenge(db, id.key())
+    else fail calls.invalid("That bowl has no open challenge.")
   decision = Decision { verdict: :dismissed, referee_id: user.id }
   db.challenges.put(key, Challenge { ..challenge, decision })
 }

@@ -7,6 +7,7 @@ import ./access { Member }
 import ./account
 import ./judging { are_the_measured, is_verified }
 import ./ranking { Placing }
+import ./rows
 import ./scoring { are_in_number_order, is_best_of }
 import ./state { State }
 
@@ -32,7 +33,7 @@ pub fn of_contest(db: State, member: Member, contest_id: Str) -> List<Standing> 
   claim are_right(db, contest_id, result) and are_listed_by_place(result)
   claim every it in result { it.is_own == (it.potter_id == member.id) }
 
-  var standings = access.potters(db, member, contest_id).map(potter_id => Standing {
+  var standings = rows.potters(db, member, contest_id).map(potter_id => Standing {
     potter_id,
     name: account.name_of(db, potter_id),
     is_own: potter_id == member.id,
@@ -43,7 +44,7 @@ pub fn of_contest(db: State, member: Member, contest_id: Str) -> List<Standing> 
   checked = standings.map(standing => Standing {
     ..standing,
     is_verified: standing.placing is some(placing) and placing.set.bowls.all(bowl => {
-      access.is_ruled(db, member, (contest_id, standing.potter_id, bowl.number))
+      rows.is_ruled(db, member, (contest_id, standing.potter_id, bowl.number))
     }),
   })
 
@@ -60,7 +61,7 @@ fn measured_bowls(
 ) -> List<MeasuredBowl> {
   claim are_the_measured(db, contest_id, potter_id, result)
 
-  access.bowls(db, member, contest_id, potter_id).filter_map(((number, saved)) => {
+  rows.bowls(db, member, contest_id, potter_id).filter_map(((number, saved)) => {
     saved.size().map(size => MeasuredBowl { number, height: size.height, width: size.width })
   })
 }
