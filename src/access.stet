@@ -10,7 +10,7 @@ import ./roles { Role }
 import ./state { Bowl, Contest, EntryKey, State }
 import ./versions
 
-// A user who has been let in to the studio. Only `member` makes one, so no export can skip that.
+// A user who has been let in to the studio. Only this file makes one, so no export can skip that.
 pub check Member { pub readonly id: Text, pub readonly is_manager: Bool }
 
 pub fn member(user: User) -> Member {
@@ -21,6 +21,22 @@ pub fn member(user: User) -> Member {
   }
 
   Member { id: user.id, is_manager: user.role >= Role.manager.rank() }
+}
+
+// The member, for a change that needs a referee. `user.role` is read as a request begins, so they
+// only count as a manager if the accounts still agree. The store turns a demoted caller away too,
+// but the proofs of `State.rules` can't see that.
+fn member_as_of(accounts: Members, user: User) -> Member {
+  began_as = member(user)
+  Member {
+    id: began_as.id,
+    is_manager: began_as.is_manager and roles.is_at_least(accounts, user.id, :manager),
+  }
+}
+
+// A contest's referees are the managers and admins who aren't entered in it.
+fn is_referee(db: State, member: Member, contest_id: Str) -> Bool {
+  member.is_manager and not db.entries.has((contest_id, member.id))
 }
 
 // ## Accounts
@@ -40,6 +56,17 @@ pub fn check_may_rename_self(accounts: Members, user: User) {
 pub fn check_may_rename(accounts: Members, staff: Staff, id: Str) {
   other = accounts.get(id) else fail calls.not_found("That account no longer exists.")
   if not may_change(staff, other) { fail calls.forbidden("You can't change that person's name.") }
+}
+
+// Nobody competes as a manager or an admin, so a potter waits until their contests are closed.
+pub fn check_may_be_promoted(db: State, user_id: Str) {
+  for (id, saved) in db.contests.all().to_list() {
+    if saved.is_closed or not db.entries.has((id, user_id)) { continue }
+    (name, title) = (account.name_of(db, user_id), saved.details.title)
+    fail calls.forbidden(
+      "{name} has entered {title}, so they can't be made a manager or an admin until it's closed."
+    )
+  }
 }
 
 // ## Contests
@@ -101,20 +128,10 @@ pub fn own_entry(db: State, user: User, contest_id: Str, now: Moment) -> EntryKe
   (contest_id, user.id)
 }
 
-pub const referees_only = "Managers and admins are referees, so they can't enter a contest."
+pub const managers_cannot_enter = "Managers and admins are referees, so they can't enter a contest."
 
 pub fn check_may_compete(accounts: Members, user: User) {
-  if roles.is_at_least(accounts, user.id, :manager) { fail calls.forbidden(referees_only) }
-}
-
-pub fn check_may_referee(db: State, user_id: Str) {
-  for (id, saved) in db.contests.all().to_list() {
-    if saved.is_closed or not db.entries.has((id, user_id)) { continue }
-    (name, title) = (account.name_of(db, user_id), saved.details.title)
-    fail calls.forbidden(
-      "{name} has entered {title}, so they can't be made a manager or an admin until it's closed."
-    )
-  }
+  if roles.is_at_least(accounts, user.id, :manager) { fail calls.forbidden(managers_cannot_enter) }
 }
 
 // ## Bowls
@@ -138,8 +155,6 @@ pub fn check_may_count(db: State, user: User, slot: Slot, now: Moment) {
   check_entered(db, counter, slot.contest_id, slot.potter_id)
 }
 
-const not_theirs_to_take = "Only its potter or a referee can take a bowl back."
-
 pub fn take_back_refusal(
   db: State,
   member: Member,
@@ -148,22 +163,21 @@ pub fn take_back_refusal(
   saved: Bowl,
 ) -> Str? {
   (contest_id, potter_id) = entry
-  if member.id != potter_id and not is_referee(db, member, contest_id) { return not_theirs_to_take }
+  if member.id != potter_id and not is_referee(db, member, contest_id) {
+    return "Only its potter or a referee can take a bowl back."
+  }
+
   if not saved.readings.is_empty() { return "That bowl has been measured, so it has to stay." }
   outside_the_hour(stage)
 }
 
-// A manager may have been demoted since their request began, so this asks the accounts too.
 pub fn check_may_take_back(db: State, accounts: Members, user: User, id: BowlId, now: Moment) {
-  taker = member(user)
+  taker = member_as_of(accounts, user)
   stage = contest(db, taker, id.contest_id).stage(now)
   refuse_if(take_back_refusal(db, taker, stage, (id.contest_id, id.potter_id), saved_bowl(db, id)))
-  if user.id != id.potter_id and not roles.is_at_least(accounts, user.id, :manager) {
-    fail calls.forbidden(not_theirs_to_take)
-  }
 }
 
-// This covers entering a measurement, correcting one and clearing one.
+// This covers every way to set a bowl's size: entering, correcting, clearing, swapping and ruling.
 pub fn measure_refusal(member: Member, stage: Stage, potter_id: Str) -> Str? {
   // The rules would all hold if nobody could measure anything, so this says who can too.
   claim (result is none) == (member.id != potter_id and stage is not :closed)
@@ -196,7 +210,7 @@ pub table correction_refusal(mark: Mark) -> Str? {
   :ruled      => "A referee has ruled on this bowl, so only another ruling can change its size."
 }
 
-// This is for a size or a clearing that isn't a ruling.
+// This is for any line but a ruling: a size, a clearing or one side of a swap.
 fn reading_refusal(db: State, user: User, id: BowlId, saved: Bowl) -> Str? {
   if correction_refusal(versions.of_bowl(db, id.key(), saved).mark) is some(reason) {
     return reason
@@ -230,26 +244,18 @@ fn saved_bowl(db: State, id: BowlId) -> Bowl {
 
 const not_a_referee = "Only a referee can do that: a manager or an admin who isn't in this contest."
 
-fn is_referee(db: State, member: Member, contest_id: Str) -> Bool {
-  member.is_manager and not db.entries.has((contest_id, member.id))
-}
-
 pub fn referee_refusal(db: State, member: Member, contest_id: Str, stage: Stage) -> Str? {
   if stage is :closed { return it_is_closed }
   if not is_referee(db, member, contest_id) { return not_a_referee }
   none
 }
 
-pub fn referee(db: State, user: User, contest_id: Str, now: Moment) -> Member {
-  asker = member(user)
-  refuse_if(referee_refusal(db, asker, contest_id, contest(db, asker, contest_id).stage(now)))
-  asker
+pub fn check_may_referee(db: State, member: Member, contest_id: Str, now: Moment) {
+  refuse_if(referee_refusal(db, member, contest_id, contest(db, member, contest_id).stage(now)))
 }
 
-// A manager may have been demoted since their request began, so this asks the accounts too.
 pub fn bowl_to_referee(db: State, accounts: Members, user: User, id: BowlId, now: Moment) -> Bowl {
-  _ = referee(db, user, id.contest_id, now)
-  if not roles.is_at_least(accounts, user.id, :manager) { fail calls.forbidden(not_a_referee) }
+  check_may_referee(db, member_as_of(accounts, user), id.contest_id, now)
   bowl_to_measure(db, user, id, now)
 }
 

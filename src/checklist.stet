@@ -29,7 +29,8 @@ export query list(user: User, now: Now, db: State, contest_id: Text) -> List<Che
     }
   }
 
-  referee = access.referee(db, user, contest_id, now)
+  referee = access.member(user)
+  access.check_may_referee(db, referee, contest_id, now)
   listed = standings.of_contest(db, referee, contest_id)
   others = unruled_leaders(db, referee, contest_id, listed)
     .filter(key => versions.open_challenge(db, key) is none)

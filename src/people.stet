@@ -121,7 +121,7 @@ pub fn give_role(staff: Staff, db: State, edit tx: Tx, id: Str, role: Role) {
     fail calls.invalid("Nobody can be made to wait. Disable them instead.")
   }
 
-  if role.rank() >= Role.manager.rank() { access.check_may_referee(db, id) }
+  if role.rank() >= Role.manager.rank() { access.check_may_be_promoted(db, id) }
   was_waiting = not roles.is_at_least(tx.members, id, :member)
   members.set_role(edit tx, id, role.rank(), members.as_staff(staff), database)
   if was_waiting and db.names.get(id) is some(name) { names.check_free(db, tx.members, id, name) }
