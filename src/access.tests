@@ -6,10 +6,9 @@ import ./account { joined, signed_in }
 import ./main { play }
 import ./people { invited }
 import ./roles { Role }
-import ./studio { size, spring, throwing }
+import ./studio { add, measure_call, size, spring, throwing }
 import ./contests
 import ./closing
-import ./bowls
 
 // This fails if a member can change another's account, or use what's only for managers. It finds
 // each export by itself. Contests are shared by the whole studio, so their routes are listed, and
@@ -55,13 +54,13 @@ test "someone who hasn't been let in can't tell what a bowl measures" with scena
   set_time_limit(5m)
   two_worlds.run(play, worlds => {
     (studio, newcomer) = (throwing(), joined("cy"))
-    studio.ann.send(Server.bowls.count(studio.anns_slot(1)))
+    add(studio.ann, studio.anns_slot(1))
     bowl = studio.anns(1)
     _ = worlds.secretly_either(
       owner: studio.bo,
       outsiders: [newcomer, anonymous()],
-      () => studio.bo.post_call(Server.bowls.measure(bowl, Edit.of(none, some(size(70, 140))))),
-      () => studio.bo.post_call(Server.bowls.measure(bowl, Edit.of(none, some(size(80, 150))))),
+      () => studio.bo.post_call(measure_call(bowl, size(70, 140))),
+      () => studio.bo.post_call(measure_call(bowl, size(80, 150))),
     )
   })
 }

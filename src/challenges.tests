@@ -4,7 +4,6 @@ import test_tabs { css }
 import server/scenarios { becomes_true, wait }
 import ../share/bowl { Millimeters, Slot }
 import ./account { signed_in }
-import ./bowls
 import ./challenges
 import ./closing
 import ./contests
@@ -12,7 +11,7 @@ import ./entries
 import ./main { play }
 import ./people { invited }
 import ./rulings
-import ./studio { Studio, correct, measured_by_cy, size, spring }
+import ./studio { Studio, add, clear, correct, measured_by_cy, size, spring }
 
 with scenarios
 
@@ -29,8 +28,7 @@ test "a challenge holds a rival's correction until a ruling puts it right for go
     studio.challenge(studio.ann, third)
     expect studio.left(studio.ann) == 1 and studio.anns_score() == 11
     expect correct(cy, third, wrong, right) fails e and e.message == it_is_challenged
-    expect studio.meg.send(Server.bowls.clear(third, Seen.of(wrong))) fails e
-      and e.message == it_is_challenged
+    expect clear(studio.meg, third, wrong) fails e and e.message == it_is_challenged
     expect studio.challenge(studio.bo, third) fails e
       and e.message == "That bowl has already been challenged."
     expect studio.close() fails e and e.message == one_is_open
@@ -42,8 +40,7 @@ test "a challenge holds a rival's correction until a ruling puts it right for go
     expect correct(studio.bo, third, right, wrong) fails e and e.kind is :forbidden
     expect studio.challenge(studio.bo, third) fails e
       and e.message == "A referee has ruled on that bowl, so it can't be challenged."
-    expect studio.meg.send(Server.bowls.clear(third, Seen.of(right))) fails e
-      and e.kind is :forbidden
+    expect clear(studio.meg, third, right) fails e and e.kind is :forbidden
     correct(studio.bo, third, right, right)
     expect studio.anns_lines(3) == [false, false, true]
   })
@@ -75,12 +72,7 @@ test "only a potter challenges, from a screen that's up to date, until the conte
     }
 
     expect studio.rule(cy, first, size(80, 150)) fails e and e.kind is :forbidden
-    studio.bo.send(Server.bowls.count(Slot {
-      contest_id: studio.id,
-      potter_id: studio.bo_id,
-      number: 5,
-    }))
-
+    add(studio.bo, studio.bos_slot(5))
     expect studio.challenge(ann, studio.bos(5)) fails e
       and e.message == "That bowl has no size, so there's nothing to challenge."
     expect studio.rule(studio.meg, studio.bos(5), size(80, 150)) fails e and e.kind is :forbidden

@@ -1,11 +1,9 @@
-import calls { Edit, Seen }
 import tasks
 import test_server
 import test_tabs { BrowserTab, css }
 import server/scenarios { becomes_true, move_clock, wait }
 import ./account { signed_in }
 import ./boards
-import ./bowls
 import ./challenges { use_up_megs_lines }
 import ./checklist
 import ./entries
@@ -13,7 +11,7 @@ import ./main { play }
 import ./measuring { type_size }
 import ./people { have_renamed, invited }
 import ./rulings
-import ./studio { Studio, correct, measured_by_cy, size }
+import ./studio { Studio, add, correct, measure, measured_by_cy, size, take_back }
 
 with scenarios, test_tabs
 
@@ -42,8 +40,8 @@ test "a referee rules on each leading bowl, and the list follows the set" {
     for number in 1..=4 { expect studio.anns_lines(number) == [false, true] }
     expect office.is_visible("There's nothing to check.") and office.count(css("dialog")) == 0
 
-    studio.ann.send(Server.bowls.count(studio.anns_slot(5)))
-    _ = cy.send(Server.bowls.measure(studio.anns(5), Edit.of(none, some(size(70, 141)))))
+    add(studio.ann, studio.anns_slot(5))
+    measure(cy, studio.anns(5), size(70, 141))
     expect becomes_true(5s, () => rows(office) == ["ann 5"])
   })
 }
@@ -126,8 +124,8 @@ test "a bowl that was added during a break in the connection can be ruled on at 
   play(() => {
     (studio, cy) = measured_by_cy()
     office = open_list_after_a_break(studio, () => {
-      cy.send(Server.bowls.count(studio.anns_slot(5)))
-      _ = cy.send(Server.bowls.measure(studio.anns(5), Edit.of(none, some(size(71, 141)))))
+      add(cy, studio.anns_slot(5))
+      measure(cy, studio.anns(5), size(71, 141))
     })
 
     expect rows(office) == ["ann 1", "ann 2", "ann 3", "ann 5"]
@@ -142,16 +140,16 @@ test "a bowl that was added during a break in the connection can be ruled on at 
 test "after a break, Rule opens the form for the bowl that was chosen, whatever has changed" {
   play(() => {
     (studio, cy) = measured_by_cy()
-    cy.send(Server.bowls.count(studio.anns_slot(5)))
+    add(cy, studio.anns_slot(5))
     (di, di_id) = invited("di")
     (potter, number) = each(("ann", 1), ("ann", 5), ("ann", 6), ("di", 4))
     office = open_list_after_a_break(studio, () => {
       // One bowl is challenged, one replaced and one added, and a new potter ties for the lead.
       studio.challenge(studio.bo, studio.anns(1))
-      studio.ann.send(Server.bowls.take_back(Seen.of(studio.anns(5))))
+      take_back(studio.ann, studio.anns(5))
       for added in 5..=6 {
-        cy.send(Server.bowls.count(studio.anns_slot(added)))
-        _ = cy.send(Server.bowls.measure(studio.anns(added), Edit.of(none, some(size(71, 141)))))
+        add(cy, studio.anns_slot(added))
+        measure(cy, studio.anns(added), size(71, 141))
       }
 
       di.send(Server.entries.enter(studio.id))

@@ -8,7 +8,9 @@ import ./contests
 import ./corrections { SignedSize }
 import ./entries
 import ./main { play }
-import ./studio { correct, measured_by_cy, planned, size, spring, throwing, thrown }
+import ./studio {
+  add, correct, measure, measure_call, measured_by_cy, planned, size, spring, throwing, thrown,
+}
 
 with scenarios
 
@@ -34,7 +36,7 @@ test "the manager closes the contest, and everyone's screen turns to the result"
 test "a tie shares the win" with test_tabs {
   play(() => {
     studio = thrown()
-    _ = studio.bo.send(Server.bowls.measure(studio.anns(6), Edit.of(none, some(size(72, 144)))))
+    measure(studio.bo, studio.anns(6), size(72, 144))
     studio.close()
     expect studio.bo.open_tab(studio.address())
       .is_visible("ann and bo share the win, with a score of 7 mm")
@@ -57,7 +59,7 @@ test "if the winner changes while the manager is deciding, they have to look aga
     studio = thrown()
     office = studio.meg.open_tab(studio.address())
     office.click("Close the contest")
-    _ = studio.bo.send(Server.bowls.measure(studio.anns(6), Edit.of(none, some(size(72, 141)))))
+    measure(studio.bo, studio.anns(6), size(72, 141))
     office.click("Close it")
     expect office.screen().contains("changed since")
     expect office.has_text(css("dialog"), "ann wins, with a score of 4 mm")
@@ -115,8 +117,8 @@ test "a Verified winner needs no warning, until a new bowl joins the set" with t
     expect not office.has_text(css("dialog"), "corrected")
     office.click("Not yet")
 
-    studio.ann.send(Server.bowls.count(studio.anns_slot(5)))
-    _ = cy.send(Server.bowls.measure(studio.anns(5), Edit.of(none, some(size(70, 141)))))
+    add(studio.ann, studio.anns_slot(5))
+    measure(cy, studio.anns(5), size(70, 141))
     office.click("Close the contest")
     expect office.texts(css(".alert")) == [early, "1 bowl in a first-place set has no ruling."]
 
@@ -132,7 +134,7 @@ test "of a closing and a measurement that race, just one gets through" {
     studio = thrown()
     seen = Seen.of(studio.meg.send(Server.closing.preview(studio.id)))
     closing_it = Server.closing.close(studio.id, seen)
-    measuring = Server.bowls.measure(studio.anns(6), Edit.of(none, some(size(72, 141))))
+    measuring = measure_call(studio.anns(6), size(72, 141))
     replies = simulate(only: [], () => tasks.map_index(2, i => {
       if i == 0 { studio.meg.post_call(closing_it) } else { studio.bo.post_call(measuring) }
     }))
@@ -197,7 +199,7 @@ test "a closed contest refuses every change, even after a restart" {
     replies = [
       meg.post_call(Server.bowls.count(studio.anns_slot(7))),
       studio.ann.post_call(Server.bowls.take_back(Seen.of(studio.anns(6)))),
-      meg.post_call(Server.bowls.measure(studio.anns(6), Edit.of(none, some(size(72, 141))))),
+      meg.post_call(measure_call(studio.anns(6), size(72, 141))),
       meg.post_call(Server.bowls.clear(studio.anns(1), Seen.of(size(72, 140)))),
       meg.post_call(Server.entries.enter(id)),
       studio.ann.post_call(Server.entries.withdraw(id)),

@@ -89,7 +89,11 @@ export query overview(user: User, now: Now, db: State, id: Text) -> Overview {
     stage,
     time_left: if stage is :planned | :throwing { ends_at - now } else { 0s },
     may_enter: could_enter and not member.is_manager,
-    entry_notice: if could_enter and member.is_manager { access.managers_cannot_enter } else { none },
+    entry_notice: if could_enter and member.is_manager {
+      access.managers_cannot_enter
+    } else {
+      none
+    },
     challenges_left: if stage is :closed { none } else { access.challenges_left(db, member, id) },
     may_withdraw: may_change_entry
       and has_entered

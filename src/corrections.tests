@@ -1,12 +1,9 @@
-import calls { Seen }
 import test_tabs { BrowserTab, css }
 import server/scenarios { becomes_true, wait }
-import ../share/bowl { Slot }
 import ./account { signed_in }
-import ./bowls
 import ./main { play }
 import ./people { have_renamed }
-import ./studio { Studio, correct, measured_by_cy, size, throwing }
+import ./studio { Studio, clear, correct, measured_by_cy, size, throwing }
 
 with scenarios, test_tabs
 
@@ -42,7 +39,7 @@ test "closing is stopped if the list changes, even though the standings are as t
     (studio, cy) = measured_by_cy()
     correct(studio.bo, studio.anns(3), size(72, 140), size(79, 140))
     office = open_dialog(studio)
-    fourth = studio.bowl_in(Slot { contest_id: studio.id, potter_id: studio.bo_id, number: 4 })
+    fourth = studio.bos(4)
     correct(cy, fourth, size(81, 151), size(82, 151))
     correct(cy, fourth, size(82, 151), size(81, 151))
 
@@ -53,7 +50,7 @@ test "closing is stopped if the list changes, even though the standings are as t
     expect office.has_text(css("dialog"), "changed since")
     expect lines(office) == [anns_third, bos_fourth]
 
-    cy.send(Server.bowls.clear(studio.anns(1), Seen.of(size(70, 140))))
+    clear(cy, studio.anns(1), size(70, 140))
     wait(5s)
     expect lines(office)
       == ["ann, bowl 1: first 70 × 140 by cy, now cleared by cy", anns_third, bos_fourth]
@@ -78,7 +75,7 @@ test "the list goes by name, whatever its case, and then by number" {
     for potter_id in [copy studio.ann_id, copy studio.bo_id] {
       studio.throw(potter_id, List.filled(10, (70, 140)))
       for number in [10, 2] {
-        id = studio.bowl_in(Slot { contest_id: studio.id, potter_id, number })
+        id = studio.bowl_in(studio.slot(potter_id, number))
         correct(studio.meg, id, size(70, 140), size(71, 140))
       }
     }

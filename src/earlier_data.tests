@@ -19,7 +19,7 @@ import ./potters
 import ./roles { Role }
 import ./standings
 import ./state { BowlKey, Contest, ContestIndexes, Entry, EntryKey, UserName }
-import ./studio { Studio, size, spring }
+import ./studio { Studio, add, measure, size, spring }
 
 with scenarios
 
@@ -109,10 +109,9 @@ test "a competing manager, a shared name and a long log are all kept, and the co
   play(() => {
     studio = inherited()
     for i, login in ["cy", "cy", "cy2", "cy2"] {
-      slot = Slot { contest_id: studio.id, potter_id: studio.meg_id, number: i + 1 }
-      studio.meg.send(Server.bowls.count(slot))
-      _ = signed_in(login)
-        .send(Server.bowls.measure(studio.bowl_in(slot), Edit.of(none, some(size(70, 140)))))
+      slot = studio.slot(studio.meg_id, i + 1)
+      add(studio.meg, slot)
+      measure(signed_in(login), studio.bowl_in(slot), size(70, 140))
     }
 
     (id, last) = (studio.anns(1), size(81, 140))
@@ -220,7 +219,7 @@ test "a saved contest has no marks, and a manager who is in it challenges but ca
 test "a saved log names no other bowl, and its bowl can be swapped" {
   play(() => {
     studio = inherited()
-    studio.ann.send(Server.bowls.count(studio.anns_slot(2)))
+    add(studio.ann, studio.anns_slot(2))
     (first, second) = (studio.anns(1), studio.anns(2))
     expect studio.swap(studio.bo, first, second) fails e
       and e.message.ends_with("Ask another member.")

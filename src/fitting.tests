@@ -1,16 +1,15 @@
 // These need a layout, so they run in Chromium.
-import calls { Edit, Seen }
+import calls { Edit }
 import test_tabs { BrowserTab, css }
 import server/scenarios { becomes_true }
 import ../share/contest { Details }
 import ./account { joined }
 import ./boards
-import ./bowls
 import ./contests
 import ./entries
 import ./main { play }
 import ./people { have_renamed, invited }
-import ./studio { Studio, size, spring, throwing, thrown }
+import ./studio { Studio, add, clear, size, spring, throwing, thrown }
 
 with scenarios, test_tabs
 
@@ -93,9 +92,7 @@ test "from 320 px up, what's under each bowl stands clear of its neighbors'" {
     studio = crowded()
     studio.challenge(studio.bo, studio.anns(3))
     studio.challenge(studio.ann, studio.anns(4))
-    for number in 6..=8 {
-      studio.ann.send(Server.bowls.count(studio.anns_slot(number)))
-    }
+    for number in 6..=8 { add(studio.ann, studio.anns_slot(number)) }
 
     screens: [(Text, Str)] = [
       (studio.address(), labels),
@@ -211,7 +208,7 @@ test "a long list of corrections leaves the closing dialog's buttons on a phone'
     tab.resize(width, height)
     tab.click("Close the contest")
     for bowl in studio.meg.send(Server.boards.list(studio.id)).flat_map(board => board.bowls) {
-      studio.meg.send(Server.bowls.clear(bowl.id, Seen.of(size(70, 140))))
+      clear(studio.meg, bowl.id, size(70, 140))
     }
 
     // This press is stopped, so the dialog has to find room for the reason too.

@@ -6,7 +6,7 @@ import ./bowls
 import ./contests
 import ./entries
 import ./main { play }
-import ./studio { Studio, throwing }
+import ./studio { Studio, add, throwing }
 
 type Minutes = Int where 1 <= it <= 90
 type Event = time_passes(Minutes) | set_forward(Minutes) | set_back(Minutes) | restart
@@ -62,7 +62,7 @@ test "the hour ends for good when the clock first reaches its end" (
   set_time_limit(2m)
   play(() => {
     studio = throwing()
-    studio.ann.send(Server.bowls.count(studio.anns_slot(1)))
+    add(studio.ann, studio.anns_slot(1))
     var minutes_left = 60
     for event in early {
       minutes_left -= undergo(event) + undergo(:time_passes(1))

@@ -1,4 +1,4 @@
-import calls { Edit, Seen }
+import calls { Edit }
 import test_tabs { BrowserTab, css }
 import server/scenarios { becomes_true, wait }
 import ../share/bowl { Measurement, Millimeters, Slot }
@@ -8,7 +8,7 @@ import ./bowls
 import ./earlier_data { inherited }
 import ./main { play }
 import ./people { invited }
-import ./studio { Studio, size, throwing }
+import ./studio { Studio, add, clear, correct, measure, measure_call, size, take_back, throwing }
 import ./potters
 
 with scenarios
@@ -25,9 +25,7 @@ pub fn type_size(tab: BrowserTab, height: Str, width: Str) {
 test "a member measures a bowl, and its potter sees it drawn to size" with test_tabs {
   play(() => {
     studio = throwing()
-    for number in 1..=2 {
-      studio.ann.send(Server.bowls.count(studio.anns_slot(number)))
-    }
+    for number in 1..=2 { add(studio.ann, studio.anns_slot(number)) }
 
     (ann, bo) = (studio.ann.open_tab(studio.address()), studio.bo.open_tab(studio.address()))
     bo.click("Measure bowl 2 for ann")
@@ -44,11 +42,9 @@ test "a member measures a bowl, and its potter sees it drawn to size" with test_
 test "a measurer works along a board, skipping a bowl that someone else has done" with test_tabs {
   play(() => {
     studio = throwing()
-    for number in 1..=3 {
-      studio.ann.send(Server.bowls.count(studio.anns_slot(number)))
-    }
+    for number in 1..=3 { add(studio.ann, studio.anns_slot(number)) }
 
-    _ = studio.meg.send(Server.bowls.measure(studio.anns(2), Edit.of(none, some(size(80, 150)))))
+    measure(studio.meg, studio.anns(2), size(80, 150))
     tab = studio.bo.open_tab(studio.address())
     tab.click("Measure bowl 1 for ann")
     type_size(tab, "70", "140")
@@ -66,10 +62,10 @@ test "a measurer is told if the bowl is taken back, or the contest closed, as th
     with test_tabs {
   play(() => {
     studio = throwing()
-    studio.ann.send(Server.bowls.count(studio.anns_slot(1)))
+    add(studio.ann, studio.anns_slot(1))
     tab = studio.bo.open_tab(studio.address())
     tab.click("Measure bowl 1 for ann")
-    studio.ann.send(Server.bowls.take_back(Seen.of(studio.anns(1))))
+    take_back(studio.ann, studio.anns(1))
     expect becomes_true(5s, () => tab.screen().contains("has been taken back"))
 
     tab.click("Add bowl 1 for ann")
@@ -85,7 +81,7 @@ test "a size typed for a bowl that's taken back isn't given to the next with tha
     with test_tabs {
   play(() => {
     studio = throwing()
-    studio.ann.send(Server.bowls.count(studio.anns_slot(1)))
+    add(studio.ann, studio.anns_slot(1))
     (ann, bo) = (studio.ann.open_tab(studio.address()), studio.bo.open_tab(studio.address()))
     bo.click("Measure bowl 1 for ann")
     type_size(bo, "70", "140")
@@ -105,7 +101,7 @@ test "a size typed for a bowl that's taken back isn't given to the next with tha
 test "a size that isn't whole millimeters is explained" with test_tabs {
   play(() => {
     studio = throwing()
-    studio.ann.send(Server.bowls.count(studio.anns_slot(1)))
+    add(studio.ann, studio.anns_slot(1))
     tab = studio.bo.open_tab(studio.address())
     tab.click("Measure bowl 1 for ann")
     type_size(tab, "72", each("0", "1450", "14.5"))
@@ -134,19 +130,17 @@ test "an account adds ten lines to a bowl's log, and then has to ask another mem
     with test_tabs {
   play(() => {
     studio = throwing()
-    for number in 1..=2 {
-      studio.ann.send(Server.bowls.count(studio.anns_slot(number)))
-    }
+    for number in 1..=2 { add(studio.ann, studio.anns_slot(number)) }
 
-    (measurer, id, last) = (signed_in(each("bo", "meg")), studio.anns(1), some(size(78, 140)))
+    (measurer, id, last) = (signed_in(each("bo", "meg")), studio.anns(1), size(78, 140))
     for height in 70..=77 {
       change = Edit.of(first_size(studio), some(size(Millimeters(height), 140)))
       _ = measurer.send(Server.bowls.measure(id, change))
     }
 
-    measurer.send(Server.bowls.clear(id, Seen.of(size(77, 140))))
-    _ = measurer.send(Server.bowls.measure(id, Edit.of(none, last)))
-    expect measurer.send(Server.bowls.measure(id, Edit.of(last, last))) == last
+    clear(measurer, id, size(77, 140))
+    measure(measurer, id, last)
+    expect measurer.send(Server.bowls.measure(id, Edit.of(some(last), some(last)))) == last
 
     tab = measurer.open_tab(studio.address())
     tab.click("Correct bowl 1 for ann")
@@ -157,8 +151,8 @@ test "an account adds ten lines to a bowl's log, and then has to ask another mem
       "You've entered or cleared this bowl's size as often as one person may. Ask another member."
     )
 
-    expect measurer.send(Server.bowls.measure(studio.anns(2), Edit.of(none, last))) == last
-    _ = invited("cy").0.send(Server.bowls.measure(id, Edit.of(last, some(size(79, 140)))))
+    expect measurer.send(measure_call(studio.anns(2), last)) == last
+    correct(invited("cy").0, id, last, size(79, 140))
     expect first_size(studio) == size(79, 140)
   })
 }
@@ -171,27 +165,25 @@ test "a potter can't enter, change, clear or get rid of their own measurement" w
     tab = ann.open_tab(studio.address())
     expect not tab.is_visible("Correct bowl 1 for ann")
       and not tab.is_visible("Take back bowl 1 for ann")
-    expect ann.send(Server.bowls.take_back(Seen.of(first))) fails e
+    expect take_back(ann, first) fails e
       and e.message == "That bowl has been measured, so it has to stay."
     tab.click("Add bowl 2 for ann")
     expect not tab.is_visible("Measure bowl 2 for ann")
 
     refusal = "You can't measure your own bowls. Ask another member."
-    (saved, better) = (size(70, 140), some(size(71, 141)))
-    expect ann.send(Server.bowls.measure(studio.anns(2), Edit.of(none, better))) fails e
-      and e.message == refusal
-    expect ann.send(Server.bowls.measure(first, Edit.of(some(saved), better))) fails e
-      and e.message == refusal
-    expect ann.send(Server.bowls.clear(first, Seen.of(saved))) fails e and e.message == refusal
+    (saved, better) = (size(70, 140), size(71, 141))
+    expect measure(ann, studio.anns(2), better) fails e and e.message == refusal
+    expect correct(ann, first, saved, better) fails e and e.message == refusal
+    expect clear(ann, first, saved) fails e and e.message == refusal
   })
 }
 
 test "a manager can't measure their own bowl either, and nor can a second account" {
   play(() => {
     studio = inherited()
-    megs = Slot { contest_id: studio.id, potter_id: studio.meg_id, number: 1 }
-    studio.meg.send(Server.bowls.count(megs))
-    measuring = Server.bowls.measure(studio.bowl_in(megs), Edit.of(none, some(size(70, 140))))
+    megs = studio.slot(studio.meg_id, 1)
+    add(studio.meg, megs)
+    measuring = measure_call(studio.bowl_in(megs), size(70, 140))
     expect studio.meg.send(measuring) fails e and e.kind is :forbidden
     expect joined("meg2").send(measuring) fails e and e.kind is :forbidden
   })
@@ -201,7 +193,7 @@ test "of two people who measure one bowl at once, the second is shown the first'
     with test_tabs {
   play(() => {
     studio = throwing()
-    studio.ann.send(Server.bowls.count(studio.anns_slot(1)))
+    add(studio.ann, studio.anns_slot(1))
     (bo, meg) = (studio.bo.open_tab(studio.address()), studio.meg.open_tab(studio.address()))
     bo.click("Measure bowl 1 for ann")
     meg.click("Measure bowl 1 for ann")
@@ -221,10 +213,8 @@ test "a size that has changed can't be replaced or cleared from a screen that's 
     studio = throwing()
     studio.throw(studio.ann_id, [(70, 140)])
     (bo, id) = (studio.bo, studio.anns(1))
-    expect bo.send(Server.bowls.measure(id, Edit.of(none, some(size(7, 14))))) fails e
-      and e.code == "changed_elsewhere"
-    expect bo.send(Server.bowls.clear(id, Seen.of(size(7, 14)))) fails e
-      and e.code == "changed_elsewhere"
+    expect measure(bo, id, size(7, 14)) fails e and e.code == "changed_elsewhere"
+    expect clear(bo, id, size(7, 14)) fails e and e.code == "changed_elsewhere"
     expect first_size(studio) == size(70, 140)
   })
 }
@@ -232,9 +222,9 @@ test "a size that has changed can't be replaced or cleared from a screen that's 
 test "a measurement is saved once, even if the server crashes or its disk fails" {
   play(() => {
     studio = throwing()
-    studio.ann.send(Server.bowls.count(studio.anns_slot(1)))
+    add(studio.ann, studio.anns_slot(1))
     same_call = studio.bo.with_header("idempotency-key", "first-bowl")
-    measuring = Server.bowls.measure(studio.anns(1), Edit.of(none, some(size(70, 140))))
+    measuring = measure_call(studio.anns(1), size(70, 140))
     _ = simulate(() => same_call.post_call(measuring))
     expect same_call.send(measuring) == size(70, 140)
     expect studio.ann.send(Server.potters.scorecard(studio.id, studio.ann_id)).log.size == 1

@@ -4,13 +4,12 @@ import tasks
 import test_tabs { BrowserTab, css }
 import server/scenarios { start }
 import ./account { joined, signed_in }
-import ./bowls
 import ./contests
 import ./main { play }
 import ./people { have_renamed, id_of, invited }
 import ./potters
 import ./roles { Role }
-import ./studio { planned, size, thrown }
+import ./studio { measure, planned, size, thrown }
 
 with scenarios
 
@@ -24,7 +23,7 @@ fn rename_by_form(office: BrowserTab, login: Str, name: Str) {
 test "a manager renames a member, and the new name shows everywhere" with test_tabs {
   play(() => {
     studio = thrown()
-    _ = studio.bo.send(Server.bowls.measure(studio.anns(6), Edit.of(none, some(size(60, 100)))))
+    measure(studio.bo, studio.anns(6), size(60, 100))
     studio.close()
     office = studio.meg.open_tab("/people")
     for name in ["BO", "Robert"] {

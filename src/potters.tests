@@ -1,12 +1,12 @@
-import calls { Edit, Seen }
 import test_tabs { BrowserTab, css }
 import server/scenarios { becomes_true, wait }
 import ./account { signed_in }
-import ./bowls
 import ./challenges { use_up_megs_lines }
 import ./main { play }
 import ./people { have_renamed, invited }
-import ./studio { Studio, correct, measured_by_cy, mixed_up_by_cy, size, throwing, thrown }
+import ./studio {
+  Studio, add, clear, correct, measure, measured_by_cy, mixed_up_by_cy, size, throwing, thrown,
+}
 import ./entries
 
 with scenarios, test_tabs
@@ -60,8 +60,8 @@ test "four identical bowls score 0, and can still be plotted" {
 test "the log keeps who measured what, through a correction and a clearing" {
   play(() => {
     studio = thrown()
-    studio.bo.send(Server.bowls.clear(studio.anns(2), Seen.of(size(90, 120))))
-    _ = studio.bo.send(Server.bowls.measure(studio.anns(2), Edit.of(none, some(size(91, 122)))))
+    clear(studio.bo, studio.anns(2), size(90, 120))
+    measure(studio.bo, studio.anns(2), size(91, 122))
     tab = open_anns(studio)
     expect column(tab, 1)[..5] == ["Bowl 1", "Bowl 2", "Bowl 2", "Bowl 2", "Bowl 3"]
     expect column(tab, 2) == ["72", "90", "", "91", "70", "73", "71"]
@@ -75,7 +75,7 @@ test "the log sorts by height or by width, as numbers, with a clearing last" {
   play(() => {
     studio = throwing()
     studio.throw(studio.ann_id, [(100, 99), (9, 150), (70, 140)])
-    studio.bo.send(Server.bowls.clear(studio.anns(1), Seen.of(size(100, 99))))
+    clear(studio.bo, studio.anns(1), size(100, 99))
     tab = open_anns(studio)
     tab.click("Height (mm)")
     expect column(tab, 2) == ["9", "70", "100", ""]
@@ -89,7 +89,7 @@ test "a swap's line says who made it and when, and names the other bowl" {
     ((studio, cy), (di, _)) = (mixed_up_by_cy(), invited("di"))
     wait(10m)
     studio.swap(di, studio.anns(4), studio.bos(2))
-    studio.ann.send(Server.bowls.count(studio.anns_slot(5)))
+    add(studio.ann, studio.anns_slot(5))
     studio.swap(cy, studio.anns(4), studio.anns(5))
     tab = open_anns(studio)
     expect column(tab, 1)[3..] == ["Bowl 4", "Bowl 4", "Bowl 4", "Bowl 5"]

@@ -1,16 +1,14 @@
 // Managers and admins are referees, so they don't compete.
-import calls { Edit }
 import tasks
 import test_tabs
 import server/scenarios
 import ./account { signed_in }
-import ./bowls
 import ./contests
 import ./entries
 import ./main { play }
 import ./people
 import ./standings
-import ./studio { planned, size, thrown }
+import ./studio { add, measure_call, planned, size, thrown }
 
 with scenarios
 
@@ -31,8 +29,8 @@ test "a manager or an admin is told why they can't enter, and still counts and m
     anns_tab = studio.ann.open_tab(studio.address())
     expect not anns_tab.is_visible(referees_only)
     anns_tab.click("Enter the contest")
-    referee.send(Server.bowls.count(studio.anns_slot(1)))
-    measuring = Server.bowls.measure(studio.anns(1), Edit.of(none, some(size(70, 140))))
+    add(referee, studio.anns_slot(1))
+    measuring = measure_call(studio.anns(1), size(70, 140))
     expect referee.send(measuring) == size(70, 140)
   })
 }

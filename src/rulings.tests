@@ -1,16 +1,14 @@
-import calls { Edit, Seen }
 import tasks
 import test_tabs { css }
 import server/scenarios { becomes_true, wait }
 import ../share/bowl { Millimeters }
 import ./account { signed_in }
-import ./bowls
 import ./entries
 import ./main { play }
 import ./measuring { type_size }
 import ./people
 import ./rulings
-import ./studio { correct, measured_by_cy, size, thrown }
+import ./studio { clear, correct, measured_by_cy, size, thrown }
 
 with scenarios
 
@@ -24,8 +22,7 @@ test "a ruled size counts, and only another ruling changes it" {
     expect studio.anns_score() == 11
     for member in [copy studio.bo, copy studio.meg] {
       expect correct(member, third, ruled, size(72, 140)) fails e and e.message == it_is_ruled
-      expect member.send(Server.bowls.clear(third, Seen.of(ruled))) fails e
-        and e.message == it_is_ruled
+      expect clear(member, third, ruled) fails e and e.message == it_is_ruled
       correct(member, third, ruled, ruled)
     }
 

@@ -1,11 +1,9 @@
-import calls { Edit, Seen }
 import test_tabs { BrowserTab, css }
 import server/scenarios { becomes_true, wait }
-import ./bowls
 import ./entries
 import ./main { play }
 import ./people { have_renamed, invited }
-import ./studio { Studio, measured_by_cy, size, throwing, thrown }
+import ./studio { Studio, add, clear, correct, measure, measured_by_cy, size, throwing, thrown }
 
 with scenarios
 
@@ -46,7 +44,7 @@ test "a bowl that's measured after the hour joins the set, and the lead changes"
     studio = thrown()
     wait(2h)
     tab = watch(studio)
-    _ = studio.bo.send(Server.bowls.measure(studio.anns(6), Edit.of(none, some(size(72, 141)))))
+    measure(studio.bo, studio.anns(6), size(72, 141))
     expect becomes_true(5s, () => scores(tab) == ["4 mm", "7 mm"])
     expect tab.texts(css(".standing h3")) == ["ann", "bo"]
   })
@@ -55,11 +53,11 @@ test "a bowl that's measured after the hour joins the set, and the lead changes"
 test "a wild bowl leaves the score as it was, and equal scores share a place" with test_tabs {
   play(() => {
     studio = thrown()
-    wild = some(size(999, 1))
-    _ = studio.bo.send(Server.bowls.measure(studio.anns(6), Edit.of(none, wild)))
+    wild = size(999, 1)
+    measure(studio.bo, studio.anns(6), wild)
     tab = watch(studio)
     expect scores(tab) == ["7 mm", "11 mm"]
-    _ = studio.bo.send(Server.bowls.measure(studio.anns(6), Edit.of(wild, some(size(72, 144)))))
+    correct(studio.bo, studio.anns(6), wild, size(72, 144))
     expect becomes_true(5s, () => scores(tab) == ["7 mm", "7 mm"])
     expect tab.texts(css(".place")) == ["1", "1"]
     tab.visit("/")
@@ -95,8 +93,8 @@ test "a bowl that's unmeasured or cleared doesn't count toward the four" with te
   play(() => {
     studio = thrown()
     invited("abe").0.send(Server.entries.enter(studio.id))
-    studio.bo.send(Server.bowls.clear(studio.anns(1), Seen.of(size(72, 140))))
-    studio.bo.send(Server.bowls.clear(studio.anns(2), Seen.of(size(90, 120))))
+    clear(studio.bo, studio.anns(1), size(72, 140))
+    clear(studio.bo, studio.anns(2), size(90, 120))
     tab = watch(studio)
     expect tab.texts(css(".standing h3")) == ["bo"]
     expect tab.texts(css(".unranked a")) == ["abe", "ann"]
@@ -125,7 +123,7 @@ test "those who tie, and the unranked, are in order of name, whatever its case o
 test "a disabled potter can still win, and the sizes that they entered still count" {
   play(() => {
     studio = thrown()
-    _ = studio.bo.send(Server.bowls.measure(studio.anns(6), Edit.of(none, some(size(72, 145)))))
+    measure(studio.bo, studio.anns(6), size(72, 145))
     studio.meg.send(Server.people.set_disabled(studio.bo_id, true))
     studio.close()
     listed = studio.ann.send(Server.standings.list(studio.id))
@@ -175,8 +173,8 @@ test "a set is Verified while all four have rulings, which give a bowl no prefer
     }
 
     expect tab.texts(verified) == ["ann"] and tab.is_visible("Verified")
-    studio.ann.send(Server.bowls.count(studio.anns_slot(5)))
-    _ = cy.send(Server.bowls.measure(studio.anns(5), Edit.of(none, some(size(70, 141)))))
+    add(studio.ann, studio.anns_slot(5))
+    measure(cy, studio.anns(5), size(70, 141))
     expect becomes_true(5s, () => scores(tab) == ["3 mm", "6 mm"])
     expect tab.texts(css(".standing:first-child .shelf b"))
       == ["Bowl 1", "Bowl 2", "Bowl 3", "Bowl 5"]

@@ -1,5 +1,5 @@
 // What the scenes share: a studio with a manager, two members and a contest.
-import calls { Edit, Seen }
+import calls { Edit, ExportCall, Seen }
 import time
 import server/scenarios { TestClient }
 import ../share/contest { Details }
@@ -50,7 +50,7 @@ pub fn throwing() -> Studio {
 pub fn thrown() -> Studio {
   studio = throwing()
   studio.throw(studio.ann_id, [(72, 140), (90, 120), (70, 147), (73, 141), (71, 139)])
-  studio.ann.send(Server.bowls.count(studio.anns_slot(6)))
+  add(studio.ann, studio.anns_slot(6))
   studio.throw(studio.bo_id, [(80, 120), (85, 121), (82, 122), (81, 120)])
   studio
 }
@@ -73,21 +73,21 @@ pub fn mixed_up_by_cy() -> (Studio, TestClient) {
 
 pub fn Studio.address(self) -> Text { "/contests/{@id}" }
 
-pub fn Studio.anns_slot(self, number: Int) -> Slot {
-  Slot { contest_id: @id, potter_id: @ann_id, number }
+pub fn Studio.slot(self, potter_id: Str, number: Int) -> Slot {
+  Slot { contest_id: @id, potter_id, number }
 }
+
+pub fn Studio.anns_slot(self, number: Int) -> Slot { @slot(@ann_id, number) }
+
+pub fn Studio.bos_slot(self, number: Int) -> Slot { @slot(@bo_id, number) }
 
 pub fn Studio.anns(self, number: Int) -> BowlId { @bowl_in(@anns_slot(number)) }
 
-pub fn Studio.bos(self, number: Int) -> BowlId {
-  @bowl_in(Slot { contest_id: @id, potter_id: @bo_id, number })
-}
+pub fn Studio.bos(self, number: Int) -> BowlId { @bowl_in(@bos_slot(number)) }
 
 pub fn Studio.bowl_in(self, slot: Slot) -> BowlId { @shown_in(slot).id }
 
-pub fn Studio.shown(self, id: BowlId) -> BoardBowl {
-  @shown_in(Slot { contest_id: @id, potter_id: id.potter_id, number: id.number })
-}
+pub fn Studio.shown(self, id: BowlId) -> BoardBowl { @shown_in(@slot(id.potter_id, id.number)) }
 
 // Asks the server which bowl is there now.
 fn Studio.shown_in(self, slot: Slot) -> BoardBowl {
@@ -108,12 +108,30 @@ pub fn Studio.throw(
   measurer: TestClient? = none,
 ) {
   for position, (height, width) in sizes {
-    slot = Slot { contest_id: @id, potter_id, number: position + 1 }
-    @meg.send(Server.bowls.count(slot))
-    _ = (measurer else @meg).send(
-      Server.bowls.measure(@bowl_in(slot), Edit.of(none, some(size(height, width))))
-    )
+    slot = @slot(potter_id, position + 1)
+    add(@meg, slot)
+    measure(measurer else @meg, @bowl_in(slot), size(height, width))
   }
+}
+
+pub fn add(member: TestClient, slot: Slot) { member.send(Server.bowls.count(slot)) }
+
+pub fn take_back(member: TestClient, id: BowlId) {
+  member.send(Server.bowls.take_back(Seen.of(id)))
+}
+
+// Gives a size to a bowl that has none.
+pub fn measure(member: TestClient, id: BowlId, measured: Measurement) {
+  _ = member.send(measure_call(id, measured))
+}
+
+// This is for a scene that sends the call itself, as in a race.
+pub fn measure_call(id: BowlId, measured: Measurement) -> ExportCall<Measurement?> {
+  Server.bowls.measure(id, Edit.of(none, some(measured)))
+}
+
+pub fn clear(member: TestClient, id: BowlId, was: Measurement) {
+  member.send(Server.bowls.clear(id, Seen.of(was)))
 }
 
 pub fn correct(member: TestClient, id: BowlId, was: Measurement, now: Measurement) {

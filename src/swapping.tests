@@ -10,7 +10,7 @@ import ./entries
 import ./main { play }
 import ./people { invited }
 import ./potters { Scorecard }
-import ./studio { Studio, correct, mixed_up_by_cy, size, spring, throwing }
+import ./studio { Studio, add, correct, mixed_up_by_cy, size, spring, take_back, throwing }
 
 with scenarios
 
@@ -26,12 +26,6 @@ fn scores(studio: Studio) -> List<Int?> {
 // How many lines are in the logs of each potter's first four bowls.
 fn line_counts(studio: Studio) -> List<List<Int>> {
   cards(studio).map(card => List.filled_by(4, i => card.log.count(it => it.number == i + 1)))
-}
-
-fn add_bos_fifth(studio: Studio) -> BowlId {
-  slot = Slot { contest_id: studio.id, potter_id: studio.bo_id, number: 5 }
-  studio.bo.send(Server.bowls.count(slot))
-  studio.bowl_in(slot)
 }
 
 // Each bowl is tried as the first, and then as the second.
@@ -65,7 +59,8 @@ test "a swap on one board changes no other log" {
 test "a bowl with no size gets the other's, which is cleared" with test_tabs {
   play(() => {
     (studio, cy) = mixed_up_by_cy()
-    (fourth, fifth) = (studio.anns(4), add_bos_fifth(studio))
+    add(studio.bo, studio.bos_slot(5))
+    (fourth, fifth) = (studio.anns(4), studio.bos(5))
     (first, second) = each(either_way(fourth, fifth))
     studio.swap(cy, first, second)
     expect studio.shown(fifth).size == size(81, 151) and studio.shown(fourth).size is none
@@ -76,7 +71,7 @@ test "a bowl with no size gets the other's, which is cleared" with test_tabs {
     expect office.has_text(css("dialog"), "1 bowl hasn't been measured")
 
     // Ann's log names this bowl, so its number mustn't pass to another.
-    expect studio.bo.send(Server.bowls.take_back(Seen.of(fifth))) fails e
+    expect take_back(studio.bo, fifth) fails e
       and e.message == "That bowl has been measured, so it has to stay."
   })
 }
@@ -89,8 +84,9 @@ test "equal sizes add no line, and a swap that makes no sense is told why" {
     studio.swap(cy, studio.anns(2), first)
     expect line_counts(studio) == [[1, 2, 1, 1], [1, 1, 1, 1]]
 
-    studio.ann.send(Server.bowls.count(studio.anns_slot(5)))
-    expect studio.swap(cy, studio.anns(5), add_bos_fifth(studio)) fails e
+    add(studio.ann, studio.anns_slot(5))
+    add(studio.bo, studio.bos_slot(5))
+    expect studio.swap(cy, studio.anns(5), studio.bos(5)) fails e
       and e.message == "Neither bowl has a size, so there's nothing to swap."
     expect studio.swap(cy, first, first) fails e
       and e.message == "A bowl can't be swapped with itself."
@@ -109,12 +105,13 @@ test "equal sizes add no line, and a swap that makes no sense is told why" {
 test "a swap is stopped if either bowl has another size, or is gone" {
   play(() => {
     (studio, cy) = mixed_up_by_cy()
-    (fourth, fifth) = (studio.anns(4), add_bos_fifth(studio))
+    add(studio.bo, studio.bos_slot(5))
+    (fourth, fifth) = (studio.anns(4), studio.bos(5))
     (to_changed, to_gone) = (either_way(fourth, studio.bos(4)), either_way(fourth, fifth))
     late = (to_changed + to_gone).map(((a, b)) => Server.bowls.swap(a, b, studio.seen_sizes(a, b)))
     correct(cy, studio.bos(4), size(70, 142), size(70, 143))
-    studio.bo.send(Server.bowls.take_back(Seen.of(fifth)))
-    _ = add_bos_fifth(studio)
+    take_back(studio.bo, fifth)
+    add(studio.bo, studio.bos_slot(5))
     before = cards(studio)
     for call in late[..2] {
       expect cy.send(call) fails e and e.code == "changed_elsewhere"
@@ -145,7 +142,8 @@ test "swaps go on after the hour, until the contest is closed" {
 test "a potter can't swap a bowl of their own, but can swap two of a rival's" {
   play(() => {
     (studio, _) = mixed_up_by_cy()
-    for other in [studio.bos(4), studio.anns(1), add_bos_fifth(studio)] {
+    add(studio.bo, studio.bos_slot(5))
+    for other in [studio.bos(4), studio.anns(1), studio.bos(5)] {
       for (first, second) in either_way(studio.anns(4), other) {
         expect studio.swap(studio.ann, first, second) fails e
           and e.message == "You can't measure your own bowls. Ask another member."
@@ -271,7 +269,7 @@ test "the picker offers the bowls that a member may change, the same board's fir
     (studio, cy) = mixed_up_by_cy()
     studio.challenge(studio.bo, studio.anns(1))
     studio.rule(studio.meg, studio.anns(2), size(71, 141))
-    _ = add_bos_fifth(studio)
+    add(studio.bo, studio.bos_slot(5))
     (tab, anns_tab) = (cy.open_tab(studio.address()), studio.ann.open_tab(studio.address()))
     tab.click("Measure bowl 5 for bo")
     expect not tab.is_visible("Swap with another bowl")
@@ -353,12 +351,13 @@ test "a member whose bowl is corrected as they confirm is stopped, and shown its
 test "a swap with a bowl that's taken back doesn't reach the next with that number" with test_tabs {
   play(() => {
     ((studio, _), (di, _)) = (mixed_up_by_cy(), invited("di"))
-    fifth = add_bos_fifth(studio)
+    add(studio.bo, studio.bos_slot(5))
+    fifth = studio.bos(5)
     tab = di.open_tab(studio.address())
     open_picker(tab, "bowl 4 for ann")
     pick(tab, "bo, bowl 5 no size")
-    studio.bo.send(Server.bowls.take_back(Seen.of(fifth)))
-    _ = add_bos_fifth(studio)
+    take_back(studio.bo, fifth)
+    add(studio.bo, studio.bos_slot(5))
     before = cards(studio)
 
     wait(each(0s, 5s))
