@@ -2,7 +2,6 @@ import calls { Seen }
 import tasks
 import test_tabs { css }
 import server/scenarios { becomes_true, wait }
-import ../share/bowl { Millimeters, Slot }
 import ./account { signed_in }
 import ./challenges
 import ./closing
@@ -98,20 +97,10 @@ test "only a potter challenges, from a screen that's up to date, until the conte
   })
 }
 
-// Meg has used her ten lines on Ann's first bowl, which is 80 × 140, and Ann has challenged it.
-pub fn use_up_megs_lines(studio: Studio) {
-  first = studio.anns(1)
-  for height in 70..80 {
-    correct(studio.meg, first, size(Millimeters(height), 140), size(Millimeters(height + 1), 140))
-  }
-
-  studio.challenge(studio.ann, first)
-}
-
 test "a dismissal spends a challenge, and leaves the bowl as it was" {
   play(() => {
     (studio, cy) = measured_by_cy()
-    use_up_megs_lines(studio)
+    studio.use_up_megs_lines()
     first = studio.anns(1)
     expect studio.rule(studio.meg, first, size(70, 140)) fails e
       and e.message.ends_with("Ask another referee.")

@@ -1,17 +1,14 @@
-import tasks
 import test_server
 import test_tabs { BrowserTab, css }
 import server/scenarios { becomes_true, move_clock, wait }
 import ./account { signed_in }
 import ./boards
-import ./challenges { use_up_megs_lines }
 import ./checklist
 import ./entries
 import ./main { play }
-import ./measuring { type_size }
 import ./people { have_renamed, invited }
 import ./rulings
-import ./studio { Studio, add, correct, measure, measured_by_cy, size, take_back }
+import ./studio { Studio, add, correct, measure, measured_by_cy, size, take_back, type_size }
 
 with scenarios, test_tabs
 
@@ -84,7 +81,7 @@ test "the oldest challenge is first, even if the machine's clock has been set ba
 test "a referee who has no lines left is told so, and can still dismiss" {
   play(() => {
     (studio, _) = measured_by_cy()
-    use_up_megs_lines(studio)
+    studio.use_up_megs_lines()
     office = open_list(studio)
     expect office.screen().contains("Ask another referee.")
     expect not office.is_visible("Rule on bowl 1 for ann")
@@ -196,7 +193,7 @@ test "a dismissal that's being confirmed doesn't end a later challenge" {
 
 test "a challenge stays open if its dismissal is canceled, or its referee is demoted meanwhile" {
   play(() => {
-    ((studio, _), admin) = (measured_by_cy(), signed_in("admin"))
+    (studio, _) = measured_by_cy()
     first = studio.anns(1)
     studio.challenge(studio.bo, first)
     office = open_list(studio)
@@ -205,15 +202,8 @@ test "a challenge stays open if its dismissal is canceled, or its referee is dem
     expect studio.shown(first).version.mark is :challenged
 
     dismissing = Server.rulings.dismiss(first, studio.seen(first))
-    replies = tasks.map_index(2, i => {
-      if i == 0 {
-        studio.meg.with_slow_body(2s).post_call(dismissing)
-      } else {
-        admin.with_slow_body(1s).post_call(Server.people.set_role(studio.meg_id, :member))
-      }
-    })
-
-    expect replies.map(it => it.status()) == [403, 200] and replies[0].contains("right_ended")
+    reply = studio.send_as_meg_is_demoted(dismissing)
+    expect reply.status() == 403 and reply.contains("right_ended")
     expect studio.shown(first).version.mark is :challenged and studio.left(studio.bo) == 1
   })
 }

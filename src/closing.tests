@@ -46,8 +46,7 @@ test "a tie shares the win" with test_tabs {
 test "closing early gets a warning, and may leave no winner" with test_tabs {
   play(() => {
     studio = throwing()
-    office = studio.meg.open_tab(studio.address())
-    office.click("Close the contest")
+    office = studio.open_closing()
     expect office.texts(css(".alert")) == ["The hour isn't over yet."]
     office.click("Close it")
     expect office.is_visible("Nobody has a set of four")
@@ -57,8 +56,7 @@ test "closing early gets a warning, and may leave no winner" with test_tabs {
 test "if the winner changes while the manager is deciding, they have to look again" with test_tabs {
   play(() => {
     studio = thrown()
-    office = studio.meg.open_tab(studio.address())
-    office.click("Close the contest")
+    office = studio.open_closing()
     measure(studio.bo, studio.anns(6), size(72, 141))
     office.click("Close it")
     expect office.screen().contains("changed since")
@@ -76,8 +74,7 @@ test "the dialog names the open challenges, and then counts the leading bowls wi
     correct(cy, studio.bos(2), size(83, 150), size(81, 150))
     studio.challenge(studio.ann, studio.bos(4))
     studio.challenge(studio.bo, studio.anns(2))
-    office = studio.meg.open_tab(studio.address())
-    office.click("Close the contest")
+    office = studio.open_closing()
     expect office.is_disabled("Close it")
       and office.texts(css(".alert")) == [
         "It can't be closed until a referee has decided each open challenge: bo, bowl 4; ann, bowl 2.",
@@ -105,8 +102,7 @@ test "the dialog names the open challenges, and then counts the leading bowls wi
 test "a Verified winner needs no warning, until a new bowl joins the set" with test_tabs {
   play(() => {
     (studio, cy) = measured_by_cy()
-    office = studio.meg.open_tab(studio.address())
-    office.click("Close the contest")
+    office = studio.open_closing()
     early = "The hour isn't over yet."
     expect office.texts(css(".alert")) == [early, "4 bowls in first-place sets have no ruling."]
     for i, agreed in [size(70, 140), size(71, 141), size(72, 140), size(70, 142)] {

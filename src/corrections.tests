@@ -3,34 +3,22 @@ import server/scenarios { becomes_true, wait }
 import ./account { signed_in }
 import ./main { play }
 import ./people { have_renamed }
-import ./studio { Studio, clear, correct, measured_by_cy, size, throwing }
+import ./studio { Studio, clear, correct, listed_corrections, measured_by_cy, size, throwing }
 
 with scenarios, test_tabs
-
-pub fn open_dialog(studio: Studio) -> BrowserTab {
-  office = studio.meg.open_tab(studio.address())
-  office.click("Close the contest")
-  office
-}
-
-pub fn lines(office: BrowserTab) -> List<Text> {
-  details = office.texts(css("dialog li small"))
-  bowls = office.texts(css("dialog li b"))
-  List.filled_by(bowls.size, i => "{bowls[i]}: {details[i]}")
-}
 
 const anns_third = "ann, bowl 3: first 72 × 140 by cy, now 79 × 140 by bo"
 
 test "the closing dialog shows a rival's correction" {
   play(() => {
     (studio, _) = measured_by_cy()
-    office = open_dialog(studio)
+    office = studio.open_closing()
     expect office.has_text(css("dialog"), "ann wins, with a score of 4 mm")
     expect office.count(css("dialog ul")) == 0 and not office.has_text(css("dialog"), "corrected")
 
     correct(studio.bo, studio.anns(3), size(72, 140), size(79, 140))
     expect becomes_true(5s, () => office.has_text(css("dialog"), "bo wins, with a score of 6 mm"))
-    expect lines(office) == [anns_third]
+    expect listed_corrections(office) == [anns_third]
   })
 }
 
@@ -38,7 +26,7 @@ test "closing is stopped if the list changes, even though the standings are as t
   play(() => {
     (studio, cy) = measured_by_cy()
     correct(studio.bo, studio.anns(3), size(72, 140), size(79, 140))
-    office = open_dialog(studio)
+    office = studio.open_closing()
     fourth = studio.bos(4)
     correct(cy, fourth, size(81, 151), size(82, 151))
     correct(cy, fourth, size(82, 151), size(81, 151))
@@ -48,11 +36,11 @@ test "closing is stopped if the list changes, even though the standings are as t
     office.click("Close it")
     bos_fourth = "bo, bowl 4: first 81 × 151 by cy, now 81 × 151 by cy"
     expect office.has_text(css("dialog"), "changed since")
-    expect lines(office) == [anns_third, bos_fourth]
+    expect listed_corrections(office) == [anns_third, bos_fourth]
 
     clear(cy, studio.anns(1), size(70, 140))
     wait(5s)
-    expect lines(office)
+    expect listed_corrections(office)
       == ["ann, bowl 1: first 70 × 140 by cy, now cleared by cy", anns_third, bos_fourth]
   })
 }
@@ -63,7 +51,7 @@ test "the list has a rival's correction that was challenged and put right" {
     correct(studio.bo, studio.anns(3), size(72, 140), size(79, 140))
     studio.challenge(studio.ann, studio.anns(3))
     studio.rule(studio.meg, studio.anns(3), size(72, 140))
-    expect lines(open_dialog(studio))
+    expect listed_corrections(studio.open_closing())
       == ["ann, bowl 3: first 72 × 140 by cy, now 72 × 140 ruled by meg"]
   })
 }
@@ -80,7 +68,7 @@ test "the list goes by name, whatever its case, and then by number" {
       }
     }
 
-    expect open_dialog(studio).texts(css("dialog li b"))
+    expect studio.open_closing().texts(css("dialog li b"))
       == ["bo, bowl 2", "bo, bowl 10", "Zoe, bowl 2", "Zoe, bowl 10"]
   })
 }
@@ -94,7 +82,7 @@ test "a ruling that changes a size is listed, one that agrees isn't, and a line 
     studio.rule(studio.meg, studio.anns(3), size(79, 140))
     studio.rule(studio.meg, studio.anns(4), size(75, 142))
     studio.rule(signed_in("admin"), studio.anns(4), size(70, 142))
-    expect lines(open_dialog(studio)) == [
+    expect listed_corrections(studio.open_closing()) == [
       "ann, bowl 2: first 71 × 141 by cy, now 71 × 142 ruled by meg",
       "ann, bowl 3: first 72 × 140 by cy, now 79 × 140 ruled by meg",
       "ann, bowl 4: first 70 × 142 by cy, now 70 × 142 ruled by Admin",

@@ -8,18 +8,15 @@ import ./bowls
 import ./earlier_data { inherited }
 import ./main { play }
 import ./people { invited }
-import ./studio { Studio, add, clear, correct, measure, measure_call, size, take_back, throwing }
+import ./studio {
+  Studio, add, clear, correct, measure, measure_call, size, take_back, throwing, type_size,
+}
 import ./potters
 
 with scenarios
 
 fn first_size(studio: Studio) -> Measurement? {
   studio.ann.send(Server.boards.list(studio.id))[0].bowls[0].size
-}
-
-pub fn type_size(tab: BrowserTab, height: Str, width: Str) {
-  tab.type("Height (mm)", height)
-  tab.type("Width (mm)", width)
 }
 
 test "a member measures a bowl, and its potter sees it drawn to size" with test_tabs {

@@ -9,7 +9,7 @@ import ./main { play }
 import ./people { have_renamed, id_of, invited }
 import ./potters
 import ./roles { Role }
-import ./studio { measure, planned, size, thrown }
+import ./studio { measure, planned, size, slow_race, thrown }
 
 with scenarios
 
@@ -71,13 +71,10 @@ test "of renaming oneself and being let in at once, the name only changes if tha
 
     // Both requests begin together, so Cy's begins while they're still waiting.
     (cys_delay, admins_delay) = each((1s, 2s), (2s, 1s))
-    replies = tasks.map_index(2, i => {
-      if i == 0 {
-        cy.with_slow_body(cys_delay).post_call(Server.account.rename(Edit.of("cy", "Cyril")))
-      } else {
-        admin.with_slow_body(admins_delay).post_call(letting_in)
-      }
-    })
+    replies = slow_race([
+      (cys_delay, cy.new_call(Server.account.rename(Edit.of("cy", "Cyril")))),
+      (admins_delay, admin.new_call(letting_in)),
+    ])
 
     expect replies.map(it => it.status()) == [if cys_delay < admins_delay { 200 } else { 403 }, 200]
   })

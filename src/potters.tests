@@ -1,7 +1,6 @@
 import test_tabs { BrowserTab, css }
 import server/scenarios { becomes_true, wait }
 import ./account { signed_in }
-import ./challenges { use_up_megs_lines }
 import ./main { play }
 import ./people { have_renamed, invited }
 import ./studio {
@@ -133,7 +132,7 @@ test "a scorecard lists the challenges to its potter's bowls, oldest first, with
     expect not tab.is_visible("Challenges")
     studio.challenge(studio.bo, studio.anns(4))
     studio.rule(studio.meg, studio.anns(4), size(69, 141))
-    use_up_megs_lines(studio)
+    studio.use_up_megs_lines()
     studio.dismiss(studio.meg, studio.anns(1))
     correct(cy, studio.anns(1), size(80, 140), size(75, 140))
     wait(10m)

@@ -1,5 +1,4 @@
 // Managers and admins are referees, so they don't compete.
-import tasks
 import test_tabs
 import server/scenarios
 import ./account { signed_in }
@@ -8,7 +7,7 @@ import ./entries
 import ./main { play }
 import ./people
 import ./standings
-import ./studio { add, measure_call, planned, size, thrown }
+import ./studio { add, measure_call, planned, size, slow_race, thrown }
 
 with scenarios
 
@@ -61,13 +60,10 @@ test "of entering and being promoted at once, the second is refused" {
 
     // Both requests begin together, so Ann's begins while she's still a member.
     (entering, promoting) = each((1s, 2s), (2s, 1s))
-    replies = tasks.map_index(2, i => {
-      if i == 0 {
-        studio.ann.with_slow_body(entering).post_call(Server.entries.enter(studio.id))
-      } else {
-        admin.with_slow_body(promoting).post_call(Server.people.set_role(studio.ann_id, :manager))
-      }
-    })
+    replies = slow_race([
+      (entering, studio.ann.new_call(Server.entries.enter(studio.id))),
+      (promoting, admin.new_call(Server.people.set_role(studio.ann_id, :manager))),
+    ])
 
     expect replies.map(it => it.status())
       == if entering < promoting { [200, 403] } else { [403, 200] }

@@ -1,14 +1,12 @@
-import tasks
 import test_tabs { css }
 import server/scenarios { becomes_true, wait }
 import ../share/bowl { Millimeters }
 import ./account { signed_in }
 import ./entries
 import ./main { play }
-import ./measuring { type_size }
 import ./people
 import ./rulings
-import ./studio { clear, correct, measured_by_cy, size, thrown }
+import ./studio { clear, correct, measured_by_cy, size, thrown, type_size }
 
 with scenarios
 
@@ -75,17 +73,10 @@ test "only a referee rules, on a bowl that has a size, until the contest is clos
 
 test "a ruling is refused if its referee is demoted while it's on its way" {
   play(() => {
-    (studio, admin) = (thrown(), signed_in("admin"))
+    studio = thrown()
     ruling = Server.rulings.rule(studio.anns(1), studio.seen(studio.anns(1)), size(70, 140))
-    replies = tasks.map_index(2, i => {
-      if i == 0 {
-        studio.meg.with_slow_body(2s).post_call(ruling)
-      } else {
-        admin.with_slow_body(1s).post_call(Server.people.set_role(studio.meg_id, :member))
-      }
-    })
-
-    expect replies.map(it => it.status()) == [403, 200] and studio.anns_lines(1) == [false]
+    reply = studio.send_as_meg_is_demoted(ruling)
+    expect reply.status() == 403 and studio.anns_lines(1) == [false]
   })
 }
 

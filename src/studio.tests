@@ -1,9 +1,14 @@
-// What the scenes share: a studio with a manager, two members and a contest.
+// What the scenes share: a studio with a manager, two members and a contest. The helpers that make
+// accounts are in account.tests and people.tests, and earlier_data.tests has an older release's
+// studio.
 import calls { Edit, ExportCall, Seen }
+import tasks
+import test_tabs { BrowserTab, css }
 import time
-import server/scenarios { TestClient }
+import server/scenarios { Call, Reply, TestClient }
 import ../share/contest { Details }
 import ../share/bowl { BowlId, Measurement, Millimeters, Slot, Version }
+import ./account { signed_in }
 import ./boards { BoardBowl }
 import ./bowls { Sizes }
 import ./challenges
@@ -13,6 +18,8 @@ import ./entries
 import ./people { invited }
 import ./potters { Scorecard }
 import ./rulings
+
+// ## A contest at each stage
 
 pub fn spring() -> Details {
   Details { title: "Spring Throwdown", day: time.Date.parse("2027-03-01") else never }
@@ -71,6 +78,8 @@ pub fn mixed_up_by_cy() -> (Studio, TestClient) {
   (studio, cy)
 }
 
+// ## Naming things
+
 pub fn Studio.address(self) -> Text { "/contests/{@id}" }
 
 pub fn Studio.slot(self, potter_id: Str, number: Int) -> Slot {
@@ -96,23 +105,18 @@ fn Studio.shown_in(self, slot: Slot) -> BoardBowl {
   board.bowls[slot.number - 1]
 }
 
+// What a screen that's up to date sends.
+pub fn Studio.seen(self, id: BowlId) -> Seen<Version> { Seen.of(@shown(id).version) }
+
+pub fn Studio.seen_sizes(self, first: BowlId, second: BowlId) -> Seen<Sizes> {
+  Seen.of(Sizes { first: @shown(first).size, second: @shown(second).size })
+}
+
 pub fn size(height: Millimeters, width: Millimeters) -> Measurement {
   Measurement { height, width }
 }
 
-// Has Meg count a potter's first bowls, and her or `measurer` give each its height and width.
-pub fn Studio.throw(
-  self,
-  potter_id: Str,
-  sizes: [(Millimeters, Millimeters)],
-  measurer: TestClient? = none,
-) {
-  for position, (height, width) in sizes {
-    slot = @slot(potter_id, position + 1)
-    add(@meg, slot)
-    measure(measurer else @meg, @bowl_in(slot), size(height, width))
-  }
-}
+// ## What people do
 
 pub fn add(member: TestClient, slot: Slot) { member.send(Server.bowls.count(slot)) }
 
@@ -138,11 +142,18 @@ pub fn correct(member: TestClient, id: BowlId, was: Measurement, now: Measuremen
   _ = member.send(Server.bowls.measure(id, Edit.of(some(was), some(now))))
 }
 
-// What a screen that's up to date sends.
-pub fn Studio.seen(self, id: BowlId) -> Seen<Version> { Seen.of(@shown(id).version) }
-
-pub fn Studio.seen_sizes(self, first: BowlId, second: BowlId) -> Seen<Sizes> {
-  Seen.of(Sizes { first: @shown(first).size, second: @shown(second).size })
+// Has Meg count a potter's first bowls, and her or `measurer` give each its height and width.
+pub fn Studio.throw(
+  self,
+  potter_id: Str,
+  sizes: [(Millimeters, Millimeters)],
+  measurer: TestClient? = none,
+) {
+  for position, (height, width) in sizes {
+    slot = @slot(potter_id, position + 1)
+    add(@meg, slot)
+    measure(measurer else @meg, @bowl_in(slot), size(height, width))
+  }
 }
 
 pub fn Studio.swap(self, member: TestClient, first: BowlId, second: BowlId) {
@@ -161,6 +172,22 @@ pub fn Studio.dismiss(self, referee: TestClient, id: BowlId) {
   referee.send(Server.rulings.dismiss(id, @seen(id)))
 }
 
+pub fn Studio.close(self) {
+  @meg.send(Server.closing.close(@id, Seen.of(@meg.send(Server.closing.preview(@id)))))
+}
+
+// Has Meg use her ten lines on Ann's first bowl, which ends at 80 × 140, and Ann challenge it.
+pub fn Studio.use_up_megs_lines(self) {
+  first = @anns(1)
+  for height in 70..80 {
+    correct(@meg, first, size(Millimeters(height), 140), size(Millimeters(height + 1), 140))
+  }
+
+  @challenge(@ann, first)
+}
+
+// ## What the server then says
+
 pub fn Studio.left(self, potter: TestClient) -> Int? {
   potter.send(Server.contests.overview(@id)).challenges_left
 }
@@ -176,6 +203,37 @@ pub fn Studio.anns_lines(self, number: Int) -> List<Bool> {
   @anns_card().log.filter(it => it.number == number).map(it => it.is_ruling)
 }
 
-pub fn Studio.close(self) {
-  @meg.send(Server.closing.close(@id, Seen.of(@meg.send(Server.closing.preview(@id)))))
+// ## Races
+
+// Begins all the requests together, and has each one's body take its own time to arrive.
+pub fn slow_race(requests: [(Duration, Call)]) -> List<Reply> {
+  tasks.map_index(requests.size, i => Call { ..requests[i].1, send_duration: requests[i].0 }.send())
+}
+
+// An admin makes Meg a member while her call is on its way.
+pub fn Studio.send_as_meg_is_demoted<T: Owned>(self, call: ExportCall<T>) -> Reply {
+  demoting = signed_in("admin").new_call(Server.people.set_role(@meg_id, :member))
+  replies = slow_race([(2s, @meg.new_call(call)), (1s, demoting)])
+  expect replies[1].status() == 200
+  replies[0]
+}
+
+// ## On the page
+
+pub fn type_size(tab: BrowserTab, height: Str, width: Str) {
+  tab.type("Height (mm)", height)
+  tab.type("Width (mm)", width)
+}
+
+// Meg's tab, with the closing dialog open.
+pub fn Studio.open_closing(self) -> BrowserTab {
+  office = @meg.open_tab(@address())
+  office.click("Close the contest")
+  office
+}
+
+pub fn listed_corrections(office: BrowserTab) -> List<Text> {
+  details = office.texts(css("dialog li small"))
+  bowls = office.texts(css("dialog li b"))
+  List.filled_by(bowls.size, i => "{bowls[i]}: {details[i]}")
 }

@@ -5,12 +5,13 @@ import server/scenarios { becomes_true, wait }
 import ../share/bowl { BowlId, Slot }
 import ./bowls { Sizes }
 import ./contests
-import ./corrections { lines, open_dialog }
 import ./entries
 import ./main { play }
 import ./people { invited }
 import ./potters { Scorecard }
-import ./studio { Studio, add, correct, mixed_up_by_cy, size, spring, take_back, throwing }
+import ./studio {
+  Studio, add, correct, listed_corrections, mixed_up_by_cy, size, spring, take_back, throwing,
+}
 
 with scenarios
 
@@ -38,7 +39,7 @@ test "a swap that's swapped back leaves both bowls in the closing dialog" with t
     expect scores(studio) == [4, 6]
     studio.swap(cy, studio.anns(4), studio.bos(4))
     expect scores(studio) == [22, 24] and line_counts(studio) == [[1, 1, 1, 3], [1, 1, 1, 3]]
-    expect lines(open_dialog(studio)) == [
+    expect listed_corrections(studio.open_closing()) == [
       "ann, bowl 4: first 81 × 151 by cy, now 81 × 151 by cy",
       "bo, bowl 4: first 70 × 142 by cy, now 70 × 142 by cy",
     ]
@@ -66,8 +67,8 @@ test "a bowl with no size gets the other's, which is cleared" with test_tabs {
     expect studio.shown(fifth).size == size(81, 151) and studio.shown(fourth).size is none
     expect scores(studio) == [none, 6]
     expect cards(studio)[1].standing.placing?.set.bowls.map(it => it.number) == [1, 2, 3, 5]
-    office = open_dialog(studio)
-    expect lines(office) == ["ann, bowl 4: first 81 × 151 by cy, now cleared by cy"]
+    office = studio.open_closing()
+    expect listed_corrections(office) == ["ann, bowl 4: first 81 × 151 by cy, now cleared by cy"]
     expect office.has_text(css("dialog"), "1 bowl hasn't been measured")
 
     // Ann's log names this bowl, so its number mustn't pass to another.
@@ -257,7 +258,7 @@ test "a member swaps two bowls on a phone, and every screen follows" with test_t
     expect log.map(it => it.measurer) == ["cy", "di"]
     expect log.map(it => it.swapped_with) == [none, "bo's bowl 4"]
     office.click("Close the contest")
-    expect lines(office) == [
+    expect listed_corrections(office) == [
       "ann, bowl 4: first 81 × 151 by cy, now 70 × 142 by di",
       "bo, bowl 4: first 70 × 142 by cy, now 81 × 151 by di",
     ]

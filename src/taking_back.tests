@@ -7,7 +7,6 @@ import ./account { signed_in }
 import ./bowls
 import ./earlier_data { inherited }
 import ./main { play }
-import ./people
 import ./studio { Studio, add, clear, measure, measured_by_cy, size, take_back, throwing }
 
 with scenarios, test_tabs
@@ -89,35 +88,21 @@ test "a manager who is entered takes back only her own bowls" {
 
 test "a take-back is refused if its referee is demoted while it's on its way" {
   play(() => {
-    (studio, admin) = (throwing(), signed_in("admin"))
+    studio = throwing()
     add(studio.meg, studio.anns_slot(1))
     taking_back = Server.bowls.take_back(Seen.of(studio.anns(1)))
-    replies = tasks.map_index(2, i => {
-      if i == 0 {
-        studio.meg.with_slow_body(2s).post_call(taking_back)
-      } else {
-        admin.with_slow_body(1s).post_call(Server.people.set_role(studio.meg_id, :member))
-      }
-    })
-
-    expect replies.map(it => it.status()) == [403, 200] and studio.anns_count() == 1
+    reply = studio.send_as_meg_is_demoted(taking_back)
+    expect reply.status() == 403 and studio.anns_count() == 1
   })
 }
 
 test "a referee who is demoted meanwhile is told just that, even of a bowl that has to stay" {
   play(() => {
-    ((studio, _), admin) = (measured_by_cy(), signed_in("admin"))
+    (studio, _) = measured_by_cy()
     add(studio.meg, studio.anns_slot(5))
     taking_back = Server.bowls.take_back(Seen.of(studio.anns(each(4, 5))))
-    replies = tasks.map_index(2, i => {
-      if i == 0 {
-        studio.meg.with_slow_body(2s).post_call(taking_back)
-      } else {
-        admin.with_slow_body(1s).post_call(Server.people.set_role(studio.meg_id, :member))
-      }
-    })
-
-    expect replies.map(it => it.status()) == [403, 200] and replies[0].contains("right_ended")
+    reply = studio.send_as_meg_is_demoted(taking_back)
+    expect reply.status() == 403 and reply.contains("right_ended")
   })
 }
 
