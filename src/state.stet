@@ -137,145 +137,204 @@ pub State is saved_state.Stored {
   // This runs after every change, whichever mutation, job or sign-up made it. If a rule is broken,
   // nothing is saved. Each `proved require` has the prover show that no mutation breaks its rule.
   fn rules(before: State, after: State, edit tx: saved_state.Tx) {
-    // A new table won't compile until it's listed here. Give it a rule, or write `name: _`.
-    State { names, contests: _, entries, bowls, challenges } = after
+    // A new table won't compile until it's listed here. Give it a rule too.
+    State { names: _, contests: _, entries: _, bowls: _, challenges: _ } = after
 
-    only_own_name = names.all_changes(before.names, (member_id, _, _) => member_id == tx.user_id)
-    kept_names = tx.keeps_rule(
+    // ## Names
+
+    only_a_manager_names_others = tx.keeps_rule(
       "only a manager can set someone else's name",
-      only_own_name or tx.role >= Role.manager.rank(),
+      rules.only_a_manager_names_others(before, after, tx.user_id, tx.role),
     )
-    proved require kept_names
+    proved require only_a_manager_names_others
 
-    are_fixed = rules.members_keep_their_names(before, after, tx.members)
-    kept_fixed = tx.keeps_rule(
+    only_a_manager_renames_a_member = tx.keeps_rule(
       "only a manager changes a member's name",
-      are_fixed or tx.role >= Role.manager.rank(),
+      rules.only_a_manager_renames_a_member(before, after, tx.role, tx.members),
     )
-    proved require kept_fixed
+    proved require only_a_manager_renames_a_member
 
-    are_unshared = rules.new_names_are_unshared(before, after, tx.members)
-    kept_unshared = tx.keeps_rule("no member is given another's name", are_unshared)
-    proved require kept_unshared
+    new_names_are_unshared = tx.keeps_rule(
+      "no member is given another's name",
+      rules.new_names_are_unshared(before, after, tx.members),
+    )
+    proved require new_names_are_unshared
 
-    are_legible = rules.new_names_are_legible(before, after)
-    kept_legible = tx.keeps_rule("every new name can be read", are_legible)
-    proved require kept_legible
+    new_names_are_legible =
+      tx.keeps_rule("every new name can be read", rules.new_names_are_legible(before, after))
+    proved require new_names_are_legible
 
-    by_manager = tx.role >= Role.manager.rank() or rules.only_time_is_called(before, after)
-    kept_by_manager = tx.keeps_rule("only a manager runs a contest", by_manager)
-    proved require kept_by_manager
+    // ## Running a contest
 
-    kept_clock =
+    only_a_manager_runs_a_contest = tx.keeps_rule(
+      "only a manager runs a contest",
+      rules.only_a_manager_runs_a_contest(before, after, tx.role),
+    )
+    proved require only_a_manager_runs_a_contest
+
+    clock_starts_once =
       tx.keeps_rule("the clock starts once", rules.clock_starts_once(before, after, tx.now))
-    proved require kept_clock
+    proved require clock_starts_once
 
-    ends_once = rules.hour_ends_on_time_and_for_good(before, after, tx.now)
-    kept_ending = tx.keeps_rule("the hour ends on time, and for good", ends_once)
-    proved require kept_ending
+    hour_ends_on_time_and_for_good = tx.keeps_rule(
+      "the hour ends on time, and for good",
+      rules.hour_ends_on_time_and_for_good(before, after, tx.now),
+    )
+    proved require hour_ends_on_time_and_for_good
 
-    is_member = tx.role >= Role.member.rank()
-    by_member = entries.all_changes(before.entries, (_, _, _) => is_member)
-      and bowls.all_changes(before.bowls, (_, _, _) => is_member)
-      and challenges.all_changes(before.challenges, (_, _, _) => is_member)
-    kept_by_member = tx.keeps_rule("only members take part", by_member)
-    proved require kept_by_member
+    // ## Taking part
 
-    own_entry = rules.entries_are_own_and_in_time(before, after, tx.user_id, tx.now)
-    kept_own_entry = tx.keeps_rule("members enter and withdraw only themselves, in time", own_entry)
-    proved require kept_own_entry
+    only_members_take_part =
+      tx.keeps_rule("only members take part", rules.only_members_take_part(before, after, tx.role))
+    proved require only_members_take_part
 
-    by_potter = rules.no_referee_enters(before, after, tx.members)
-    kept_by_potter = tx.keeps_rule("no manager or admin enters a contest", by_potter)
-    proved require kept_by_potter
+    entries_are_own_and_in_time = tx.keeps_rule(
+      "members enter and withdraw only themselves, in time",
+      rules.entries_are_own_and_in_time(before, after, tx.user_id, tx.now),
+    )
+    proved require entries_are_own_and_in_time
+
+    no_manager_or_admin_enters = tx.keeps_rule(
+      "no manager or admin enters a contest",
+      rules.no_manager_or_admin_enters(before, after, tx.members),
+    )
+    proved require no_manager_or_admin_enters
 
     // The prover doesn't know that a change begins with no roles given. So this one is proved of
     // `people.give_role`, which gives them all.
-    not_promoted = rules.no_potter_is_promoted(after, tx.members)
-    tx.guard_rule("no potter in an open contest is promoted", not_promoted)
+    tx.guard_rule(
+      "no potter in an open contest is promoted",
+      rules.no_potter_is_promoted(after, tx.members),
+    )
 
-    stays_in = rules.entries_with_bowls_are_kept(before, after)
-    kept_staying_in = tx.keeps_rule("a potter who has bowls stays in the contest", stays_in)
-    proved require kept_staying_in
+    entries_with_bowls_are_kept = tx.keeps_rule(
+      "a potter who has bowls stays in the contest",
+      rules.entries_with_bowls_are_kept(before, after),
+    )
+    proved require entries_with_bowls_are_kept
 
-    in_the_hour = rules.bowls_are_counted_in_the_hour(before, after, tx.now)
-    kept_the_hour = tx.keeps_rule("bowls are only counted during the hour", in_the_hour)
-    proved require kept_the_hour
+    // ## Counting bowls and taking them back
 
-    has_counter = rules.bowls_keep_their_counter(before, after, tx.user_id)
-    kept_counter = tx.keeps_rule("a bowl keeps the name of whoever counted it", has_counter)
-    proved require kept_counter
+    bowls_are_counted_in_the_hour = tx.keeps_rule(
+      "bowls are only counted during the hour",
+      rules.bowls_are_counted_in_the_hour(before, after, tx.now),
+    )
+    proved require bowls_are_counted_in_the_hour
 
-    may_remove = rules.only_potter_or_referee_removes(before, after, tx.user_id, tx.members)
-    kept_taker = tx.keeps_rule("only its potter or a referee removes a bowl", may_remove)
-    proved require kept_taker
+    bowls_keep_their_counter = tx.keeps_rule(
+      "a bowl keeps the name of whoever counted it",
+      rules.bowls_keep_their_counter(before, after, tx.user_id),
+    )
+    proved require bowls_keep_their_counter
 
-    not_own = rules.own_readings_are_untouched(before, after, tx.user_id)
-    kept_not_own = tx.keeps_rule("nobody measures their own bowl", not_own)
-    proved require kept_not_own
+    only_potter_or_referee_removes = tx.keeps_rule(
+      "only its potter or a referee removes a bowl",
+      rules.only_potter_or_referee_removes(before, after, tx.user_id, tx.members),
+    )
+    proved require only_potter_or_referee_removes
 
-    are_signed = rules.readings_are_signed_and_kept(before, after, tx.user_id, tx.now)
-    kept_signed = tx.keeps_rule("every measurement is signed, timed and never erased", are_signed)
-    proved require kept_signed
+    // ## A bowl's log
 
-    are_few = rules.nobody_adds_an_eleventh_reading(before, after, tx.user_id)
-    kept_few = tx.keeps_rule("an account adds at most ten lines to a bowl's log", are_few)
-    proved require kept_few
+    own_readings_are_untouched = tx.keeps_rule(
+      "nobody measures their own bowl",
+      rules.own_readings_are_untouched(before, after, tx.user_id),
+    )
+    proved require own_readings_are_untouched
 
-    do_trade = rules.swaps_trade_two_sizes(before, after)
-    kept_trade = tx.keeps_rule("a swap trades two sizes, and changes no third bowl", do_trade)
-    proved require kept_trade
+    readings_are_signed_and_kept = tx.keeps_rule(
+      "every measurement is signed, timed and never erased",
+      rules.readings_are_signed_and_kept(before, after, tx.user_id, tx.now),
+    )
+    proved require readings_are_signed_and_kept
 
-    by_referee = rules.only_referees_rule(before, after, tx.user_id, tx.members)
-    kept_by_referee = tx.keeps_rule("only a referee rules", by_referee)
-    proved require kept_by_referee
+    nobody_adds_an_eleventh_reading = tx.keeps_rule(
+      "an account adds at most ten lines to a bowl's log",
+      rules.nobody_adds_an_eleventh_reading(before, after, tx.user_id),
+    )
+    proved require nobody_adds_an_eleventh_reading
 
-    do_stand = rules.only_a_ruling_follows_a_ruling(before, after)
-    kept_standing = tx.keeps_rule("only another ruling changes a ruled size", do_stand)
-    proved require kept_standing
+    swaps_trade_two_sizes = tx.keeps_rule(
+      "a swap trades two sizes, and changes no third bowl",
+      rules.swaps_trade_two_sizes(before, after),
+    )
+    proved require swaps_trade_two_sizes
 
-    are_fair = rules.potters_challenge_unruled_sizes(before, after, tx.user_id, tx.now)
-    kept_fair = tx.keeps_rule("a potter challenges a size that has no ruling", are_fair)
-    proved require kept_fair
+    // ## Rulings
 
-    are_held = rules.challenged_bowls_keep_their_size(before, after)
-    kept_held = tx.keeps_rule("a bowl keeps its size while its challenge is open", are_held)
-    proved require kept_held
+    only_referees_rule = tx.keeps_rule(
+      "only a referee rules",
+      rules.only_referees_rule(before, after, tx.user_id, tx.members),
+    )
+    proved require only_referees_rule
 
-    end_once = rules.referees_decide_challenges_once(before, after, tx.user_id, tx.members)
-    kept_decided = tx.keeps_rule("only a referee ends a challenge, and for good", end_once)
-    proved require kept_decided
+    only_a_ruling_follows_a_ruling = tx.keeps_rule(
+      "only another ruling changes a ruled size",
+      rules.only_a_ruling_follows_a_ruling(before, after),
+    )
+    proved require only_a_ruling_follows_a_ruling
 
-    is_final = rules.closed_contests_are_untouched(before, after)
-    kept_final = tx.keeps_rule("nothing in a closed contest changes", is_final)
-    proved require kept_final
+    // ## Challenges
+
+    potters_challenge_unruled_sizes = tx.keeps_rule(
+      "a potter challenges a size that has no ruling",
+      rules.potters_challenge_unruled_sizes(before, after, tx.user_id, tx.now),
+    )
+    proved require potters_challenge_unruled_sizes
+
+    challenged_bowls_keep_their_size = tx.keeps_rule(
+      "a bowl keeps its size while its challenge is open",
+      rules.challenged_bowls_keep_their_size(before, after),
+    )
+    proved require challenged_bowls_keep_their_size
+
+    referees_decide_challenges_once = tx.keeps_rule(
+      "only a referee ends a challenge, and for good",
+      rules.referees_decide_challenges_once(before, after, tx.user_id, tx.members),
+    )
+    proved require referees_decide_challenges_once
+
+    // ## Closed contests
+
+    closed_contests_are_untouched = tx.keeps_rule(
+      "nothing in a closed contest changes",
+      rules.closed_contests_are_untouched(before, after),
+    )
+    proved require closed_contests_are_untouched
   }
 
   // These are true of all the rows, and a release tests them on those that it starts with.
   fn invariants(before: State, after: State, edit checks: saved_state.Checks) {
-    at_most_ten = rules.bowls_are_numbered_to_ten(before, after)
-    kept_at_most_ten = checks.keeps_rule("a potter has at most ten bowls", at_most_ten)
-    proved require kept_at_most_ten
+    bowls_are_numbered_to_ten = checks.keeps_rule(
+      "a potter has at most ten bowls",
+      rules.bowls_are_numbered_to_ten(before, after),
+    )
+    proved require bowls_are_numbered_to_ten
 
-    no_gap = rules.bowls_have_no_gap(before, after)
-    kept_no_gap = checks.keeps_rule("a potter's bowls are numbered with no gap", no_gap)
-    proved require kept_no_gap
+    bowls_have_no_gap = checks.keeps_rule(
+      "a potter's bowls are numbered with no gap",
+      rules.bowls_have_no_gap(before, after),
+    )
+    proved require bowls_have_no_gap
 
-    has_contest = rules.entries_have_contests(before, after)
-    kept_contests = checks.keeps_rule("every entry has its contest", has_contest)
-    proved require kept_contests
+    entries_have_contests =
+      checks.keeps_rule("every entry has its contest", rules.entries_have_contests(before, after))
+    proved require entries_have_contests
 
-    has_entry = rules.bowls_have_entries(before, after)
-    kept_entries = checks.keeps_rule("every bowl's potter has entered", has_entry)
-    proved require kept_entries
+    bowls_have_entries =
+      checks.keeps_rule("every bowl's potter has entered", rules.bowls_have_entries(before, after))
+    proved require bowls_have_entries
 
-    at_most_two = rules.potters_use_two_challenges(before, after)
-    kept_at_most_two = checks.keeps_rule("a potter uses at most two challenges", at_most_two)
-    proved require kept_at_most_two
+    potters_use_two_challenges = checks.keeps_rule(
+      "a potter uses at most two challenges",
+      rules.potters_use_two_challenges(before, after),
+    )
+    proved require potters_use_two_challenges
 
-    none_open = rules.closed_contests_have_no_open_challenge(before, after)
-    kept_none_open = checks.keeps_rule("no contest is closed with a challenge open", none_open)
-    proved require kept_none_open
+    closed_contests_have_no_open_challenge = checks.keeps_rule(
+      "no contest is closed with a challenge open",
+      rules.closed_contests_have_no_open_challenge(before, after),
+    )
+    proved require closed_contests_have_no_open_challenge
 
     // The rules only look at the rows that changed. This proves that that's enough.
     proved require if before.is_numbered() and checks.have_passed() { after.is_numbered() }
