@@ -56,8 +56,8 @@ view WareBoard(board: Board, set: MatchingSet?, scale: Scale, on.swap: BowlId) {
         <li class={if is_chosen { "chosen glaze-{glaze_of(board.name)}" }}>
           if board.bowls.get(number - 1) is some(bowl) {
             <BowlSlot board={board} bowl={bowl} scale={scale} on.open={@open_id = bowl.id}/>
-            <ChallengeButton potter={board.name} bowl={bowl}/>
-            <RuleButton potter={board.name} bowl={bowl} scale={scale}/>
+            <ActionButton kind={:challenge} potter={board.name} bowl={bowl} scale={scale}/>
+            <ActionButton kind={:rule} potter={board.name} bowl={bowl} scale={scale}/>
           } else if board.to_count is some(slot) and slot.number == number {
             <CountButton slot={slot} name={board.name}/>
           } else {
@@ -128,44 +128,43 @@ view SlotFace(bowl: BoardBowl, scale: Scale, children: view()) {
   if bowl.version.mark is :ruled { <span class="mark success">"Ruled"</span> }
 }
 
-// An open dialog stays even if its button goes, so that a press is told why it's refused.
-view ChallengeButton(potter: Str, bowl: BoardBowl) {
-  var is_open = false
+// What may be offered under a bowl.
+table Action | label: Str  | verb: Str {
+  challenge  | "Challenge" | "Challenge"
+  rule       | "Rule"      | "Rule on"
+}
 
-  if bowl.may_challenge {
-    <button
-      class="plain slot-action"
-      aria-label="Challenge bowl {bowl.id.number} for {potter}"
-      on.click={@is_open = true}
-    >
-      "Challenge"
-    </button>
-  }
-  if @is_open {
-    <ChallengeDialog potter={potter} bowl={bowl} on.close={@is_open = false}/>
+fn Action.is_offered_for(self, bowl: BoardBowl) -> Bool {
+  match self {
+    :challenge => bowl.may_challenge
+    :rule => bowl.may_rule
   }
 }
 
-view RuleButton(potter: Str, bowl: BoardBowl, scale: Scale) {
+// An open dialog stays even if its button goes, so that a press is told why it's refused.
+view ActionButton(kind: Action, potter: Str, bowl: BoardBowl, scale: Scale) {
   var is_open = false
 
-  if bowl.may_rule {
+  if kind.is_offered_for(bowl) {
     <button
       class="plain slot-action"
-      aria-label="Rule on bowl {bowl.id.number} for {potter}"
+      aria-label="{kind.verb} bowl {bowl.id.number} for {potter}"
       on.click={@is_open = true}
     >
-      "Rule"
+      {kind.label}
     </button>
   }
   if @is_open {
-    <RulingDialog
-      potter={potter}
-      id={bowl.id}
-      version={bowl.version}
-      scale={scale}
-      on.close={@is_open = false}
-    />
+    match kind {
+      :challenge => <ChallengeDialog potter={potter} bowl={bowl} on.close={@is_open = false}/>
+      :rule => <RulingDialog
+        potter={potter}
+        id={bowl.id}
+        version={bowl.version}
+        scale={scale}
+        on.close={@is_open = false}
+      />
+    }
   }
 }
 

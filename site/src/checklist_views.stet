@@ -27,18 +27,28 @@ pub view Checklist(contest_id: Text, boards: [Board]) {
     }
   }
   if @chosen is some(chosen) {
-    // Someone else's change can take the row off the list, and the dialog then follows the boards,
-    // so as to keep what's typed. After a break in the connection, those may not have the bowl yet.
-    listed = @checks?.first_where(it => it.id == chosen.id)
-    board: read Board? = boards.first_where(it => it.potter_id == chosen.id.potter_id)
-    on_board = board?.bowls.first_where(it => it.id == chosen.id)
+    latest = up_to_date(chosen, @checks else [], boards)
     <RulingDialog
-      potter={board?.name else chosen.potter}
-      id={chosen.id}
-      version={listed?.version else on_board?.version else chosen.version}
+      potter={latest.potter}
+      id={latest.id}
+      version={latest.version}
       scale={Scale.fitting([])}
       on.close={@chosen = none}
     />
+  }
+}
+
+// Brings the chosen row's name and version up to date. Someone else's change can take it off the
+// list, and it then follows the boards, so that its dialog keeps what's typed. After a break in the
+// connection, those may not have the bowl yet.
+fn up_to_date(chosen: Check, checks: [Check], boards: [Board]) -> Check {
+  listed = checks.first_where(it => it.id == chosen.id)
+  board: read Board? = boards.first_where(it => it.potter_id == chosen.id.potter_id)
+  on_board = board?.bowls.first_where(it => it.id == chosen.id)
+  Check {
+    ..chosen,
+    potter: board?.name else chosen.potter,
+    version: listed?.version else on_board?.version else chosen.version,
   }
 }
 

@@ -5,8 +5,8 @@ import widgets/dialog
 import ../../share/bowl { BowlId, Measurement }
 import ../../src/boards { Board, BoardBowl }
 import ../../src/bowls
-import ./layout { Field }
-import ./outlines { Outline, Scale }
+import ./outlines { Scale }
+import ./size_fields { SizeFields }
 
 // A measurer usually works along a board, so saving a new size sends `on.next` the id of the next
 // bowl that needs one.
@@ -32,24 +32,12 @@ pub view MeasureDialog(
       }
     >
       <h2>"{board.name}, bowl {bowl.id.number}"</h2>
-      <Preview size={@draft.value()} scale={scale}/>
-      <div class="fields">
-        <Field
-          label="Height (mm)"
-          inputmode="numeric"
-          autocomplete="off"
-          value={edit @draft.height}
-          required
-          autofocus
-        />
-        <Field
-          label="Width (mm)"
-          inputmode="numeric"
-          autocomplete="off"
-          value={edit @draft.width}
-          required
-        />
-      </div>
+      <SizeFields
+        height={edit @draft.height}
+        width={edit @draft.width}
+        typed={@draft.value()}
+        scale={scale}
+      />
       if bowl.size is not none and bowl.may_measure {
         <button type="button" on.click={on.swap()}>"Swap with another bowl"</button>
       }
@@ -68,16 +56,6 @@ pub view MeasureDialog(
 
 fn next_unmeasured(board: Board, after: Int) -> BowlId? {
   board.bowls.first_where(it => it.id.number > after and it.size is none)?.id
-}
-
-// The outline follows what's typed, so a missing digit or a swapped pair shows before it's saved.
-pub view Preview(size: Measurement?, scale: Scale) {
-  live room = Scale {
-    height: max(scale.height, size?.height else 1),
-    width: max(scale.width, size?.width else 1),
-  }
-
-  <div class="preview"><Outline size={size} scale={@room}/></div>
 }
 
 view ClearButton(id: BowlId, size: Measurement, on.done) {

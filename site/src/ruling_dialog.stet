@@ -5,9 +5,8 @@ import editing { Draft }
 import widgets/dialog
 import ../../share/bowl { BowlId, Measurement, Version }
 import ../../src/rulings
-import ./layout { Field }
-import ./measure_dialog { Preview }
 import ./outlines { Scale }
+import ./size_fields { SizeFields }
 
 pub view RulingDialog(potter: Str, id: BowlId, version: Version, scale: Scale, on.close) {
   var draft = Draft<Measurement>.blank()
@@ -31,24 +30,12 @@ pub view RulingDialog(potter: Str, id: BowlId, version: Version, scale: Scale, o
         <p class="alert">"This will decide its open challenge."</p>
       }
       if version.mark is :ruled { <p class="alert">"This bowl already has a ruling."</p> }
-      <Preview size={@draft.value()} scale={scale}/>
-      <div class="fields">
-        <Field
-          label="Height (mm)"
-          inputmode="numeric"
-          autocomplete="off"
-          value={edit @draft.height}
-          required
-          autofocus
-        />
-        <Field
-          label="Width (mm)"
-          inputmode="numeric"
-          autocomplete="off"
-          value={edit @draft.width}
-          required
-        />
-      </div>
+      <SizeFields
+        height={edit @draft.height}
+        width={edit @draft.width}
+        typed={@draft.value()}
+        scale={scale}
+      />
       <footer>
         <button type="button" on.click={on.close()}>"Cancel"</button>
         <button class="primary">"Save ruling"</button>
