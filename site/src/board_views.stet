@@ -13,6 +13,7 @@ import ./outlines { Outline, Scale, glaze_of }
 import ./ruling_dialog { RulingDialog }
 import ./swap_dialog { SwapDialog }
 import ./take_back_button { TakeBackButton }
+import ./wording { ScorecardLink, button_label, size_text }
 
 pub view Boards(boards: [Board], standings: [Standing]) {
   var swap_id: BowlId? = none
@@ -88,7 +89,9 @@ view BoardHeading(board: Board, set: MatchingSet?) {
 
   <div class="row">
     <Avatar name={board.name}/>
-    <h3><a href="/contests/{board.contest_id}/potters/{board.potter_id}">{board.name}</a></h3>
+    <h3>
+      <ScorecardLink contest_id={board.contest_id} potter_id={board.potter_id} name={board.name}/>
+    </h3>
     if board.is_own { <span class="badge">"You"</span> }
     <span class="muted tally">"{board.bowls.size} thrown, {@measured} measured"</span>
     if set is some(chosen) {
@@ -103,7 +106,7 @@ view BowlSlot(board: Board, bowl: BoardBowl, scale: Scale, on.open) {
     verb = if bowl.size is none { "Measure" } else { "Correct" }
     <button
       class="plain slot thrown"
-      aria-label="{verb} bowl {bowl.id.number} for {board.name}"
+      aria-label={button_label(verb, board.name, bowl.id.number)}
       on.click={on.open()}
     >
       <SlotFace bowl={bowl} scale={scale}><span class="call">"Measure"</span></SlotFace>
@@ -120,7 +123,7 @@ view SlotFace(bowl: BoardBowl, scale: Scale, children: view()) {
   <span class="spot"><Outline size={bowl.size} scale={scale}/></span>
   <b>"Bowl {bowl.id.number}"</b>
   if bowl.size is some(size) {
-    <span class="muted size">"{size.height} × {size.width}"</span>
+    <span class="muted size">{size_text(size)}</span>
   } else {
     children()
   }
@@ -148,7 +151,7 @@ view ActionButton(kind: Action, potter: Str, bowl: BoardBowl, scale: Scale) {
   if kind.is_offered_for(bowl) {
     <button
       class="plain slot-action"
-      aria-label="{kind.verb} bowl {bowl.id.number} for {potter}"
+      aria-label={button_label(kind.verb, potter, bowl.id.number)}
       on.click={@is_open = true}
     >
       {kind.label}
@@ -171,7 +174,7 @@ view ActionButton(kind: Action, potter: Str, bowl: BoardBowl, scale: Scale) {
 view CountButton(slot: Slot, name: Str) {
   <button
     class="plain slot"
-    aria-label="Add bowl {slot.number} for {name}"
+    aria-label={button_label("Add", name, slot.number)}
     on.click={await Server.bowls.count(slot)}
   >
     <span class="spot"><span class="plus"><Icon name={icons.plus}/></span></span>

@@ -3,6 +3,7 @@ import calls
 import widgets/dialog
 import ../../src/boards { BoardBowl }
 import ../../src/challenges
+import ./wording { bowl_name, size_text }
 
 pub view ChallengeDialog(potter: Str, bowl: BoardBowl, on.close) {
   live decision = calls.deciding_on(bowl.version)
@@ -14,11 +15,11 @@ pub view ChallengeDialog(potter: Str, bowl: BoardBowl, on.close) {
         await on.close()
       }
     >
-      <h2>"Challenge {potter}, bowl {bowl.id.number}?"</h2>
+      <h2>"Challenge {bowl_name(potter, bowl.id.number)}?"</h2>
       if bowl.size is some(size) {
         <p>
           "It counts as "
-          <b>"{size.height} × {size.width}"</b>
+          <b>{size_text(size)}</b>
           " until a referee measures it afresh."
         </p>
       }

@@ -7,6 +7,7 @@ import ../../src/checklist { Check }
 import ../../src/rulings
 import ./outlines { Scale }
 import ./ruling_dialog { RulingDialog }
+import ./wording { bowl_name, button_label }
 
 pub view Checklist(contest_id: Text, boards: [Board]) {
   live checks = Server.checklist.list(contest_id)
@@ -53,11 +54,9 @@ fn up_to_date(chosen: Check, checks: [Check], boards: [Board]) -> Check {
 }
 
 view CheckRow(check: Check, on.rule) {
-  live bowl = "bowl {check.id.number} for {check.potter}"
-
   <li>
     <div>
-      <b>"{check.potter}, bowl {check.id.number}"</b>
+      <b>{bowl_name(check.potter, check.id.number)}</b>
       if check.challenge is some(challenge) {
         <small class="warning">
           "Challenged by {challenge.challenger}, {locale.date_time(challenge.at)}"
@@ -69,7 +68,12 @@ view CheckRow(check: Check, on.rule) {
     </div>
     if check.challenge is not none { <DismissButton check={check}/> }
     if check.ruling_refusal is none {
-      <button aria-label="Rule on {@bowl}" on.click={on.rule()}>"Rule"</button>
+      <button
+        aria-label={button_label("Rule on", check.potter, check.id.number)}
+        on.click={on.rule()}
+      >
+        "Rule"
+      </button>
     }
   </li>
 }
@@ -79,10 +83,10 @@ view DismissButton(check: Check) {
 
   <button
     class="ghost"
-    aria-label="Dismiss the challenge to bowl {check.id.number} for {check.potter}"
+    aria-label={button_label("Dismiss the challenge to", check.potter, check.id.number)}
     on.click={
       if await dialog.confirm(
-        "Dismiss the challenge to {check.potter}, bowl {check.id.number}?",
+        "Dismiss the challenge to {bowl_name(check.potter, check.id.number)}?",
         "The challenge will be spent, and the bowl will stay as it was, with no ruling.",
         accept: "Dismiss it",
       ) {

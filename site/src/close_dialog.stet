@@ -5,6 +5,7 @@ import ../../src/closing { ChallengedBowl, Outcome }
 import ../../src/contests { Overview }
 import ../../src/corrections { Correction, SignedSize }
 import ./standing_views { verdict }
+import ./wording { bowl_name, size_text }
 
 pub view CloseButton(contest: Overview) {
   var is_asking = false
@@ -60,7 +61,7 @@ view Question(contest: Overview, outcome: Outcome, on.close) {
 }
 
 view OpenChallenges(bowls: [ChallengedBowl]) {
-  live named = bowls.map(it => "{it.potter}, bowl {it.number}").join("; ")
+  live named = bowls.map(it => bowl_name(it.potter, it.number)).join("; ")
 
   <p class="alert danger">
     "It can't be closed until a referee has decided each open challenge: {@named}."
@@ -75,7 +76,7 @@ view Corrections(lines: [Correction]) {
     for line in lines key "{line.potter_id}/{line.number}" {
       <li>
         <div>
-          <b>"{line.potter}, bowl {line.number}"</b>
+          <b>{bowl_name(line.potter, line.number)}</b>
           <small>"first {describe(line.first)}, now {describe(line.present)}"</small>
         </div>
       </li>
@@ -86,5 +87,5 @@ view Corrections(lines: [Correction]) {
 fn describe(signed: SignedSize) -> Text {
   size = signed.size else return "cleared by {signed.measurer}"
   by_whom = if signed.is_ruling { "ruled by" } else { "by" }
-  "{size.height} × {size.width} {by_whom} {signed.measurer}"
+  "{size_text(size)} {by_whom} {signed.measurer}"
 }

@@ -7,6 +7,7 @@ import ../../src/boards { Board, BoardBowl }
 import ../../src/bowls
 import ./outlines { Scale }
 import ./size_fields { SizeFields }
+import ./wording { bowl_name }
 
 // A measurer usually works along a board, so saving a new size sends `on.next` the id of the next
 // bowl that needs one.
@@ -31,7 +32,7 @@ pub view MeasureDialog(
         if following is some(id) { on.next(id) } else { on.close() }
       }
     >
-      <h2>"{board.name}, bowl {bowl.id.number}"</h2>
+      <h2>{bowl_name(board.name, bowl.id.number)}</h2>
       <SizeFields
         height={edit @draft.height}
         width={edit @draft.width}

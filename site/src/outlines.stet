@@ -1,5 +1,6 @@
 // Drawings of bowls from the side. One unit of a drawing is one millimeter.
 import ../../share/bowl { MatchingSet, Measurement }
+import ./wording { size_text }
 
 // Only a height and a width are known, so every bowl is this profile, stretched to its size. It's 1
 // wide and 1 high, and the middle of its foot is at the origin.
@@ -31,7 +32,7 @@ pub view Shelf(set: MatchingSet, scale: Scale) {
       <figure>
         <Outline size={chosen.size()} scale={scale}/>
         <figcaption>
-          <b>"Bowl {chosen.number}"</b><span class="size">"{chosen.height} × {chosen.width}"</span>
+          <b>"Bowl {chosen.number}"</b><span class="size">{size_text(chosen.size())}</span>
         </figcaption>
       </figure>
     }

@@ -7,6 +7,7 @@ import ../../share/bowl { BowlId, Measurement, Version }
 import ../../src/rulings
 import ./outlines { Scale }
 import ./size_fields { SizeFields }
+import ./wording { bowl_name }
 
 pub view RulingDialog(potter: Str, id: BowlId, version: Version, scale: Scale, on.close) {
   var draft = Draft<Measurement>.blank()
@@ -22,7 +23,7 @@ pub view RulingDialog(potter: Str, id: BowlId, version: Version, scale: Scale, o
         await on.close()
       }
     >
-      <h2>"Ruling on {potter}, bowl {id.number}"</h2>
+      <h2>"Ruling on {bowl_name(potter, id.number)}"</h2>
       <p class="muted">
         "Measure it afresh. Your size will count, and only another ruling can change it."
       </p>

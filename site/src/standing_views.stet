@@ -4,6 +4,7 @@ import ../../share/bowl { MatchingSet }
 import ../../src/ranking { Placing }
 import ../../src/standings { Standing }
 import ./outlines { Overlay, Scale, Shelf, glaze_of }
+import ./wording { ScorecardLink }
 
 // Says who wins on these standings.
 pub fn verdict(standings: [Standing]) -> Text {
@@ -40,9 +41,12 @@ view RankedRow(contest_id: Str, standing: Standing, placing: Placing, scale: Sca
     <span class="place place-{placing.place}">{placing.place}</span>
     <div class="who">
       <h3>
-        <a class="cover" href="/contests/{contest_id}/potters/{standing.potter_id}">
-          {standing.name}
-        </a>
+        <ScorecardLink
+          class="cover"
+          contest_id={contest_id}
+          potter_id={standing.potter_id}
+          name={standing.name}
+        />
       </h3>
       if standing.is_own { <span class="badge">"You"</span>" " }
       if standing.is_verified { <span class="badge success">"Verified"</span> }
@@ -70,7 +74,11 @@ view Unranked(contest_id: Str, standings: [Standing]) {
       for standing in standings {
         <li>
           <div>
-            <a href="/contests/{contest_id}/potters/{standing.potter_id}">{standing.name}</a>
+            <ScorecardLink
+              contest_id={contest_id}
+              potter_id={standing.potter_id}
+              name={standing.name}
+            />
           </div>
           <span class="muted">"{standing.measured.size} measured, 4 needed"</span>
         </li>

@@ -7,10 +7,11 @@ import ../../share/bowl { BowlId, Measurement }
 import ../../src/boards { Board }
 import ../../src/bowls { Sizes }
 import ./outlines { Outline, Scale }
+import ./wording { bowl_name, size_text }
 
 data NamedBowl { id: BowlId, potter: Text, size: Measurement? }
 
-fn NamedBowl.label(self) -> Text { "{@potter}, bowl {@id.number}" }
+fn NamedBowl.label(self) -> Text { bowl_name(@potter, @id.number) }
 
 // This is none if the bowl has been taken back, even if another has its number.
 fn find(boards: [Board], id: BowlId) -> NamedBowl? {
@@ -19,10 +20,7 @@ fn find(boards: [Board], id: BowlId) -> NamedBowl? {
   NamedBowl { id, potter: board.name, size: bowl.size }
 }
 
-fn describe(size: Measurement?) -> Text {
-  known = size else return "no size"
-  "{known.height} × {known.width}"
-}
+fn describe(size: Measurement?) -> Text { size.map(it => size_text(it)) else "no size" }
 
 pub view SwapDialog(boards: [Board], id: BowlId, scale: Scale, on.close) {
   var picked: NamedBowl? = none

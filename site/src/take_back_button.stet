@@ -7,6 +7,7 @@ import widgets/toasts
 import ../../share/bowl { BowlId }
 import ../../src/boards { Board }
 import ../../src/bowls
+import ./wording { button_label }
 
 // What the page has shown of a board, since it first drew it or last said that it had changed.
 data Watch {
@@ -82,7 +83,7 @@ pub view TakeBackButton(board: Board) {
   if board.to_take_back is some(id) {
     <button
       class="ghost small end"
-      aria-label="Take back bowl {id.number} for {board.name}"
+      aria-label={button_label("Take back", board.name, id.number)}
       on.click={await take_back(id)}
     >
       <Icon name={icons.undo_2}/>"Take back bowl {id.number}"
