@@ -467,7 +467,7 @@ fn compare_challenges(lines: [potters.ChallengeLine], appeals: [Appeal]) {
   for i, appeal in appeals {
     line = lines[i]
     expect line.number == appeal.number and line.challenger == appeal.challenger.name
-    expect line.height == appeal.size?.height and line.width == appeal.size?.width
+    expect line.size == appeal.size
     expect line.verdict == appeal.verdict and line.referee == appeal.verdict.map(_ => Text("meg"))
   }
 }
@@ -479,7 +479,7 @@ fn compare_log(log: [potters.LogLine], shelf: [Pot]) {
     for j, note in pot.notes {
       line = log[position]
       expect line.number == i + 1 and line.is_latest == (j == pot.notes.size - 1)
-      expect line.height == note.size?.height and line.width == note.size?.width
+      expect line.size == note.size
       expect line.measurer == note.measurer.name and line.is_ruling == note.is_ruling
       expect line.swapped_with == note.swapped_with.map(it => "{it.0.name}'s bowl {it.1}")
 

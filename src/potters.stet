@@ -2,19 +2,17 @@
 import calls
 import fields
 import server/backend { User }
-import ../share/bowl { Verdict }
+import ../share/bowl { Measurement, Verdict }
 import ./access { Member }
 import ./account
 import ./rows
 import ./standings { Standing }
 import ./state { Bowl, State }
 
-// A line for a size that was cleared has no height or width.
 pub data LogLine {
   id: Text,
   number: Int,
-  height: Int?,
-  width: Int?,
+  size: Measurement?,  // none for a clearing
   measurer: Text,
   at: Moment,
   is_ruling: Bool,
@@ -30,8 +28,7 @@ pub data ChallengeLine {
   number: Int,
   challenger: Text,
   at: Moment,
-  height: Int,
-  width: Int,
+  size: Measurement,
   verdict: Verdict?,
   referee: Text?,
 }
@@ -74,8 +71,7 @@ fn log_of(db: State, number: Int, saved: Bowl) -> List<LogLine> {
     lines.push(LogLine {
       id: "{number}-{i}",
       number,
-      height: reading.size?.height,
-      width: reading.size?.width,
+      size: reading.size,
       measurer: account.name_of(db, reading.measurer_id),
       at: reading.at,
       is_ruling: reading.is_ruling,
@@ -101,8 +97,7 @@ fn challenges_to(
     number,
     challenger: account.name_of(db, challenge.challenger_id),
     at: challenge.at,
-    height: challenge.size.height,
-    width: challenge.size.width,
+    size: challenge.size,
     verdict: challenge.decision?.verdict,
     referee: challenge.decision.map(it => Text(account.name_of(db, it.referee_id))),
   })

@@ -254,7 +254,7 @@ test "a member swaps two bowls on a phone, and every screen follows" with test_t
     )
 
     log = studio.anns_card().log[3..]
-    expect log.map(it => (it.number, it.height, it.width)) == [(4, 81, 151), (4, 70, 142)]
+    expect log.map(it => (it.number, it.size)) == [(4, size(81, 151)), (4, size(70, 142))]
     expect log.map(it => it.measurer) == ["cy", "di"]
     expect log.map(it => it.swapped_with) == [none, "bo's bowl 4"]
     office.click("Close the contest")

@@ -2,6 +2,7 @@
 import extra/data_table
 import ../../share/bowl { Verdict }
 import ../../src/potters { ChallengeLine }
+import ./wording { size_text }
 
 pub view ChallengeLog(lines: List<ChallengeLine>) {
   live columns = [
@@ -18,7 +19,7 @@ pub view ChallengeLog(lines: List<ChallengeLine>) {
     view cell(line, field) {
       match field {
         "bowl" => <b>"Bowl {line.number}"</b>
-        "size" => "{line.height} × {line.width}"
+        "size" => "{size_text(line.size)}"
         "outcome" => <Outcome verdict={line.verdict}/>
         else => "{@table.cell_text(line, field)}"
       }

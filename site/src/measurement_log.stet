@@ -6,8 +6,8 @@ import ../../src/potters { LogLine }
 pub view MeasurementLog(log: List<LogLine>, set: MatchingSet?) {
   live columns = [
     data_table.column("bowl", "Bowl", has_data: false),
-    data_table.column("height", "Height (mm)"),
-    data_table.column("width", "Width (mm)"),
+    data_table.column("size.height", "Height (mm)"),
+    data_table.column("size.width", "Width (mm)"),
     data_table.column("measurer", "Measured by"),
     data_table.column("at", "When"),
     data_table.column("status", "Status", cell_class: "card-top", has_data: false),
@@ -36,7 +36,7 @@ pub view MeasurementLog(log: List<LogLine>, set: MatchingSet?) {
 }
 
 view Status(line: LogLine, set: MatchingSet?) {
-  if line.height is none {
+  if line.size is none {
     <span class="badge warning">"Cleared"</span>
   } else if not line.is_latest {
     <span class="badge">"Replaced"</span>
