@@ -3,12 +3,8 @@
 // A place for a bowl. A potter's are numbered from 1 in each contest.
 pub data Slot { contest_id: Text, potter_id: Text, number: Int }
 
-pub fn Slot.key(self) -> (Text, Text, Int) { (@contest_id, @potter_id, @number) }
-
 // A slot is used again once its bowl has been taken back, but a serial never is.
 pub data BowlId { contest_id: Text, potter_id: Text, number: Int, serial: Text }
-
-pub fn BowlId.key(self) -> (Text, Text, Int) { (@contest_id, @potter_id, @number) }
 
 // Only a ruling can change the size of a bowl that's marked.
 pub type Mark = unmarked | challenged | ruled

@@ -7,7 +7,7 @@ import ../share/bowl { BowlId, Mark, Measurement, Slot }
 import ../share/contest { Stage, max_bowls }
 import ./account
 import ./roles { Role }
-import ./state { Bowl, Contest, EntryKey, State }
+import ./state { Bowl, Contest, EntryKey, State, bowl_key }
 import ./versions
 
 // A user who has been let in to the studio. Only this file makes one, so no export can skip that.
@@ -212,7 +212,7 @@ pub table correction_refusal(mark: Mark) -> Str? {
 
 // This is for any line but a ruling: a size, a clearing or one side of a swap.
 fn reading_refusal(db: State, user: User, id: BowlId, saved: Bowl) -> Str? {
-  if correction_refusal(versions.of_bowl(db, id.key(), saved).mark) is some(reason) {
+  if correction_refusal(versions.of_bowl(db, bowl_key(id), saved).mark) is some(reason) {
     return reason
   }
 
@@ -236,7 +236,7 @@ pub fn check_may_swap(db: State, user: User, id: BowlId, saved: Bowl) {
 }
 
 fn saved_bowl(db: State, id: BowlId) -> Bowl {
-  if db.bowls.get(id.key()) is some(saved) and saved.serial == id.serial { return saved }
+  if db.bowls.get(bowl_key(id)) is some(saved) and saved.serial == id.serial { return saved }
   fail calls.not_found("There's no such bowl. It may have been taken back.")
 }
 
@@ -304,7 +304,7 @@ pub fn bowl_to_challenge(db: State, user: User, id: BowlId, now: Moment) -> Bowl
   stage = contest(db, challenger, id.contest_id).stage(now)
   (saved, left) = (saved_bowl(db, id), challenges_left(db, challenger, id.contest_id))
   refuse_if(
-    challenge_refusal(stage, left, saved.size(), versions.of_bowl(db, id.key(), saved).mark)
+    challenge_refusal(stage, left, saved.size(), versions.of_bowl(db, bowl_key(id), saved).mark)
   )
   saved
 }

@@ -6,7 +6,7 @@ import ../share/contest { Stage }
 import ./access { Member }
 import ./account
 import ./rows
-import ./state { State }
+import ./state { State, bowl_key }
 import ./versions
 
 pub data BoardBowl {
@@ -95,7 +95,7 @@ fn board_of(db: State, member: Member, stage: Stage, contest_id: Str, potter_id:
 spec fn shows_the_saved_bowls(db: State, contest_id: Str, board: Board) -> Bool {
   db.bowls.row((contest_id, board.potter_id, board.bowls.size + 1)) is none
     and every i, bowl in board.bowls {
-      db.bowls.row(bowl.id.key()) is some(saved)
+      db.bowls.row(bowl_key(bowl.id)) is some(saved)
         and bowl.id
           == BowlId { contest_id, potter_id: board.potter_id, number: i + 1, serial: saved.serial }
         and bowl.size == saved.readings.last()?.size

@@ -4,7 +4,7 @@ import server/backend { Tx, User }
 import ../share/bowl { BowlId, Measurement, Slot }
 import ./access
 import ./judging
-import ./state { Bowl, BowlKey, OtherBowl, Reading, State }
+import ./state { Bowl, BowlKey, OtherBowl, Reading, State, bowl_key, slot_key }
 
 // The caller says which number the bowl gets, so if two people count the same bowl, it's only added
 // once.
@@ -17,15 +17,15 @@ export mutation count(user: User, edit db: State, edit tx: Tx, slot: Slot) {
   }
 
   claim if succeeds {
-    db.bowls.row(slot.key()) is some(added)
+    db.bowls.row(slot_key(slot)) is some(added)
       and added.counted_by == user.id
       and added.readings.is_empty()
   }
 
-  claim db.bowls.differs_only_at(old db.bowls, slot.key())
+  claim db.bowls.differs_only_at(old db.bowls, slot_key(slot))
 
   access.check_may_count(db, user, slot, tx.now)
-  if db.bowls.has(slot.key()) {
+  if db.bowls.has(slot_key(slot)) {
     fail calls.invalid("Bowl {slot.number} has already been counted.")
   }
 
@@ -36,7 +36,7 @@ export mutation count(user: User, edit db: State, edit tx: Tx, slot: Slot) {
     fail calls.invalid("The next bowl is number {counted + 1}.")
   }
 
-  db.bowls.insert(slot.key(), Bowl { serial: tx.new_id(), counted_by: user.id })
+  db.bowls.insert(slot_key(slot), Bowl { serial: tx.new_id(), counted_by: user.id })
 }
 
 // This undoes a slip of the finger. Only the last bowl can go, so that none is ever renumbered.
@@ -47,8 +47,8 @@ export mutation take_back(user: User, edit db: State, edit tx: Tx, seen: Seen<Bo
       and is_in_the_hour(old db, seen.value.contest_id, old tx.now)
       and is_last_and_never_measured(old db, seen.value))
 
-  claim if succeeds { db.bowls.row(seen.value.key()) is none }
-  claim db.bowls.differs_only_at(old db.bowls, seen.value.key())
+  claim if succeeds { db.bowls.row(bowl_key(seen.value)) is none }
+  claim db.bowls.differs_only_at(old db.bowls, bowl_key(seen.value))
 
   id = seen.value
   access.check_may_take_back(db, tx.members, user, id, tx.now)
@@ -56,7 +56,7 @@ export mutation take_back(user: User, edit db: State, edit tx: Tx, seen: Seen<Bo
     fail calls.invalid("Only a potter's last bowl can be taken back.")
   }
 
-  db.bowls.remove(id.key())
+  db.bowls.remove(bowl_key(id))
 }
 
 // Enters a size or corrects one. If someone else has measured the bowl meanwhile, the form shows
@@ -78,14 +78,14 @@ export mutation measure(
   }
 
   claim if succeeds { is_there(old db, id) and size_of(db, id) == result }
-  claim db.bowls.differs_only_at(old db.bowls, id.key())
+  claim db.bowls.differs_only_at(old db.bowls, bowl_key(id))
 
   var saved = access.bowl_to_measure(db, user, id, tx.now)
   size = change.over(saved.size()) else fail calls.invalid("Enter the bowl's height and width.")
   if saved.size() != size {
     access.check_may_add_reading(db, user, id, saved)
     saved.readings.push(Reading { size, measurer_id: user.id, at: tx.now })
-    db.bowls.put(id.key(), saved)
+    db.bowls.put(bowl_key(id), saved)
   }
 
   size
@@ -100,13 +100,13 @@ export mutation clear(
   seen: Seen<Measurement>,
 ) {
   claim if succeeds { is_there(old db, id) and size_of(db, id) is none }
-  claim db.bowls.differs_only_at(old db.bowls, id.key())
+  claim db.bowls.differs_only_at(old db.bowls, bowl_key(id))
 
   var saved = access.bowl_to_measure(db, user, id, tx.now)
   seen.check_unchanged(saved.size() else return)
   access.check_may_add_reading(db, user, id, saved)
   saved.readings.push(Reading { size: none, measurer_id: user.id, at: tx.now })
-  db.bowls.put(id.key(), saved)
+  db.bowls.put(bowl_key(id), saved)
 }
 
 // The sizes that a member is shown before they confirm a swap.
@@ -143,7 +143,9 @@ export mutation swap(
   }
 
   claim every key: BowlKey {
-    key == first.key() or key == second.key() or db.bowls.row(key) == (old db).bowls.row(key)
+    key == bowl_key(first)
+      or key == bowl_key(second)
+      or db.bowls.row(key) == (old db).bowls.row(key)
   }
 
   one = access.bowl_to_measure(db, user, first, tx.now)
@@ -151,7 +153,10 @@ export mutation swap(
     fail calls.invalid("Only bowls in the same contest can be swapped.")
   }
 
-  if first.key() == second.key() { fail calls.invalid("A bowl can't be swapped with itself.") }
+  if bowl_key(first) == bowl_key(second) {
+    fail calls.invalid("A bowl can't be swapped with itself.")
+  }
+
   other = access.bowl_to_measure(db, user, second, tx.now)
   sizes = Sizes { first: one.size(), second: other.size() }
   seen.check_unchanged(sizes)
@@ -162,8 +167,8 @@ export mutation swap(
   if sizes.first == sizes.second { return }
   access.check_may_swap(db, user, first, one)
   access.check_may_swap(db, user, second, other)
-  db.bowls.put(first.key(), swapped(one, sizes.second, second, user, tx.now))
-  db.bowls.put(second.key(), swapped(other, sizes.first, first, user, tx.now))
+  db.bowls.put(bowl_key(first), swapped(one, sizes.second, second, user, tx.now))
+  db.bowls.put(bowl_key(second), swapped(other, sizes.first, first, user, tx.now))
 }
 
 fn swapped(take saved: Bowl, size: Measurement?, source: BowlId, user: User, at: Moment) -> Bowl {
@@ -192,7 +197,7 @@ spec fn is_in_the_hour(db: State, contest_id: Str, now: Moment) -> Bool {
 spec fn is_next(db: State, slot: Slot) -> Bool {
   db.entries.row((slot.contest_id, slot.potter_id)) is not none
     and 1 <= slot.number <= 10
-    and db.bowls.row(slot.key()) is none
+    and db.bowls.row(slot_key(slot)) is none
     and (slot.number == 1
       or db.bowls.row((slot.contest_id, slot.potter_id, slot.number - 1)) is not none)
 }
@@ -210,17 +215,17 @@ spec fn is_there(db: State, id: BowlId) -> Bool {
 }
 
 spec fn is_last_and_never_measured(db: State, id: BowlId) -> Bool {
-  is_there(db, id) and db.bowls.row(id.key())?.readings.size == 0 and every next: Int {
+  is_there(db, id) and db.bowls.row(bowl_key(id))?.readings.size == 0 and every next: Int {
     if next == id.number + 1 { db.bowls.row((id.contest_id, id.potter_id, next)) is none }
   }
 }
 
 spec fn size_of(db: State, id: BowlId) -> Measurement? {
-  (try db.bowls.row(id.key())).readings.last()?.size
+  (try db.bowls.row(bowl_key(id))).readings.last()?.size
 }
 
 spec fn lines_by(db: State, user: User, id: BowlId) -> Int {
-  (db.bowls.row(id.key())?.readings else []).count(it => it.measurer_id == user.id)
+  (db.bowls.row(bowl_key(id))?.readings else []).count(it => it.measurer_id == user.id)
 }
 
 spec fn is_held(db: State, id: BowlId) -> Bool {
@@ -247,8 +252,8 @@ spec fn gains_a_line(
   user: User,
   at: Moment,
 ) -> Bool {
-  was = before.bowls.row(id.key()) else return false
-  bowl = after.bowls.row(id.key()) else return false
+  was = before.bowls.row(bowl_key(id)) else return false
+  bowl = after.bowls.row(bowl_key(id)) else return false
   line = Reading {
     size: size_of(before, other),
     measurer_id: user.id,

@@ -4,7 +4,7 @@ import server/backend { Tx, User }
 import ../share/bowl { BowlId, Version }
 import ./access
 import ./judging { is_challenged, is_current }
-import ./state { Challenge, ChallengeKey, State }
+import ./state { Challenge, ChallengeKey, State, bowl_key }
 import ./versions
 
 export mutation make(user: User, edit db: State, edit tx: Tx, id: BowlId, seen: Seen<Version>) {
@@ -15,7 +15,7 @@ export mutation make(user: User, edit db: State, edit tx: Tx, id: BowlId, seen: 
   claim identical(db.bowls, old db.bowls)
 
   saved = access.bowl_to_challenge(db, user, id, tx.now)
-  seen.check_unchanged(versions.of_bowl(db, id.key(), saved))
+  seen.check_unchanged(versions.of_bowl(db, bowl_key(id), saved))
   size = saved.size() else panic("a bowl that may be challenged has a size")
   key = (id.contest_id, id.potter_id, id.number, tx.new_id())
   db.challenges.insert(key, Challenge { challenger_id: user.id, at: tx.now, size })
@@ -29,7 +29,7 @@ spec fn may_challenge(db: State, user: User, id: BowlId, seen: Version) -> Bool 
     and db.contests.row(id.contest_id)?.is_closed == false
     and is_current(db, id, seen)
     and seen.mark is :unmarked
-    and db.bowls.row(id.key())?.readings.last()?.size is not none
+    and db.bowls.row(bowl_key(id))?.readings.last()?.size is not none
     and not has_used_two(db, id.contest_id, user.id)
 }
 

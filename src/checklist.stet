@@ -6,7 +6,7 @@ import ./account
 import ./judging
 import ./rows
 import ./standings { Standing }
-import ./state { BowlKey, ChallengeKey, State }
+import ./state { BowlKey, ChallengeKey, State, bowl_key, challenge_id, challenged_bowl }
 import ./versions
 
 pub data OpenChallenge { challenger: Text, at: Moment }
@@ -24,7 +24,7 @@ export query list(user: User, now: Now, db: State, contest_id: Text) -> List<Che
   claim if succeeds {
     every key: ChallengeKey {
       if key.0 == contest_id and judging.is_open(db, key) {
-        result.any(it => it.id.key() == (key.0, key.1, key.2) and it.challenge is not none)
+        result.any(it => bowl_key(it.id) == judging.bowl_of(key) and it.challenge is not none)
       }
     }
   }
@@ -40,11 +40,12 @@ export query list(user: User, now: Now, db: State, contest_id: Text) -> List<Che
 // The bowls that have an open challenge, with the oldest first.
 pub fn challenged(db: State, member: Member, contest_id: Str) -> List<BowlKey> {
   claim every key: ChallengeKey {
-    if key.0 == contest_id and judging.is_open(db, key) { result.has((key.0, key.1, key.2)) }
+    if key.0 == contest_id and judging.is_open(db, key) { result.has(judging.bowl_of(key)) }
   }
 
   keys = rows.open_challenges(db, member, contest_id).map(it => it.0)
-  keys.sorted_by(key => key.3).map(key => (key.0, key.1, key.2))
+  oldest_first = keys.sorted_by(key => challenge_id(key))
+  oldest_first.map(key => challenged_bowl(key))
 }
 
 // The bowls in first-place sets that have no ruling. The standings have those who tie in order of
@@ -70,10 +71,8 @@ pub fn unruled_leaders(
 }
 
 fn check_of(db: State, referee: Member, key: BowlKey) -> Check {
-  claim result.id.key() == key
-  claim every id: Text {
-    if judging.is_open(db, (key.0, key.1, key.2, id)) { result.challenge is not none }
-  }
+  claim bowl_key(result.id) == key
+  claim if judging.is_challenged(db, result.id) { result.challenge is not none }
 
   (contest_id, potter_id, number) = key
   saved = rows.bowl(db, referee, key) else panic("a bowl that has a size is never taken back")

@@ -2,7 +2,7 @@
 // standings and about challenges use these, so don't have them call the code that they check.
 import ../share/bowl { BowlId, MatchingSet, MeasuredBowl, Version }
 import ./scoring { are_in_number_order }
-import ./state { ChallengeKey, State }
+import ./state { BowlKey, ChallengeKey, State, bowl_key }
 
 // The potter has a bowl with this number in this contest, and its last reading gives this size.
 pub spec fn is_measured(db: State, contest_id: Str, potter_id: Str, bowl: MeasuredBowl) -> Bool {
@@ -33,6 +33,12 @@ pub spec fn is_verified(db: State, contest_id: Str, potter_id: Str, chosen: Matc
   every bowl in set.bowls { has_a_ruling(db, contest_id, potter_id, bowl.number) }
 }
 
+// The bowl that a challenge is about.
+pub spec fn bowl_of(key: ChallengeKey) -> BowlKey {
+  (contest_id, potter_id, number, _) = key
+  (contest_id, potter_id, number)
+}
+
 pub spec fn is_open(db: State, key: ChallengeKey) -> Bool {
   db.challenges.row(key) is some(challenge) and challenge.decision is none
 }
@@ -45,10 +51,10 @@ pub spec fn is_challenged(db: State, id: BowlId) -> Bool {
 
 // The screen showed the very bowl that's saved, with all of its log and all of its challenges.
 pub spec fn is_current(db: State, id: BowlId, seen: Version) -> Bool {
-  saved = db.bowls.row(id.key()) else return false
+  saved = db.bowls.row(bowl_key(id)) else return false
   saved.serial == id.serial
     and seen.line_count == saved.readings.size
-    and seen.challenge_count == db.challenges.count_in(:under(id.key()))
+    and seen.challenge_count == db.challenges.count_in(:under(bowl_key(id)))
     and match seen.mark {
       :challenged => is_challenged(db, id)
       :ruled =>

@@ -17,6 +17,7 @@ import ./people { invited }
 import ./potters
 import ./rulings
 import ./standings
+import ./state { bowl_key, slot_key }
 import ./studio { size, spring }
 
 type Person = meg | ann | bo | cy  // Meg is the manager.
@@ -394,7 +395,7 @@ fn Game.bowl_in(self, slot: Slot) -> BowlId { @shown_in(slot).0 }
 fn Game.shown_in(self, slot: Slot) -> (BowlId, Version) {
   Slot { contest_id, potter_id, number } = slot
   shown = @clients[0].send(Server.boards.list(contest_id)).flat_map(board => board.bowls)
-  if shown.first_where(it => it.id.key() == slot.key()) is some(bowl) {
+  if shown.first_where(it => bowl_key(it.id) == slot_key(slot)) is some(bowl) {
     return (bowl.id, bowl.version)
   }
 

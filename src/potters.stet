@@ -102,5 +102,6 @@ fn challenges_to(
     referee: challenge.decision.map(it => Text(account.name_of(db, it.referee_id))),
   })
 
+  // A later challenge has a higher id.
   lines.sorted_by(line => line.id)
 }

@@ -4,7 +4,7 @@ import server/backend { Tx, User }
 import ../share/bowl { BowlId, Measurement, Verdict, Version }
 import ./access
 import ./judging { is_challenged, is_current }
-import ./state { Challenge, ChallengeKey, Decision, Reading, State }
+import ./state { Challenge, ChallengeKey, Decision, Reading, State, bowl_key }
 import ./versions
 
 export mutation rule(
@@ -17,7 +17,7 @@ export mutation rule(
 ) {
   // The rules would all hold if every ruling were refused, so this says which are made.
   claim if may_referee(old db, old tx, user, id, seen.value) and user.id != id.potter_id {
-    if (old db).bowls.row(id.key()) is some(was) and was.readings.last()?.size is not none {
+    if (old db).bowls.row(bowl_key(id)) is some(was) and was.readings.last()?.size is not none {
       succeeds or was.readings.count(it => it.measurer_id == user.id) >= 10
     }
   }
@@ -27,25 +27,27 @@ export mutation rule(
   }
 
   claim if succeeds {
-    db.bowls.row(id.key())?.readings.last() is some(last) and last.is_ruling and last.size == size
+    db.bowls.row(bowl_key(id))?.readings.last() is some(last)
+      and last.is_ruling
+      and last.size == size
   }
 
-  claim db.bowls.differs_only_at(old db.bowls, id.key())
+  claim db.bowls.differs_only_at(old db.bowls, bowl_key(id))
   claim every key: ChallengeKey {
     if (old db).challenges.row(key) is some(was) and db.challenges.row(key) != was {
-      (key.0, key.1, key.2) == id.key()
+      judging.bowl_of(key) == bowl_key(id)
         and db.challenges.row(key)?.decision?.verdict
           == if differ_by_two(was.size, size) { Verdict.upheld } else { Verdict.lost }
     }
   }
 
   var saved = access.bowl_to_referee(db, tx.members, user, id, tx.now)
-  seen.check_unchanged(versions.of_bowl(db, id.key(), saved))
+  seen.check_unchanged(versions.of_bowl(db, bowl_key(id), saved))
   if saved.is_ruled() and saved.size() == size { return }
   access.check_may_add_ruling(user, saved)
   saved.readings.push(Reading { size, measurer_id: user.id, at: tx.now, is_ruling: true })
-  db.bowls.put(id.key(), saved)
-  if versions.open_challenge(db, id.key()) is some((key, challenge)) {
+  db.bowls.put(bowl_key(id), saved)
+  if versions.open_challenge(db, bowl_key(id)) is some((key, challenge)) {
     decision = Decision { verdict: verdict(challenge.size, size), referee_id: user.id }
     db.challenges.put(key, Challenge { ..challenge, decision })
   }
@@ -71,13 +73,14 @@ export mutation dismiss(user: User, edit db: State, edit tx: Tx, id: BowlId, see
   claim identical(db.bowls, old db.bowls)
   claim every key: ChallengeKey {
     if db.challenges.row(key) != (old db).challenges.row(key) {
-      (key.0, key.1, key.2) == id.key() and db.challenges.row(key)?.decision?.verdict == :dismissed
+      judging.bowl_of(key) == bowl_key(id)
+        and db.challenges.row(key)?.decision?.verdict == :dismissed
     }
   }
 
   saved = access.bowl_to_referee(db, tx.members, user, id, tx.now)
-  seen.check_unchanged(versions.of_bowl(db, id.key(), saved))
-  (key, challenge) = versions.open_challenge(db, id.key())
+  seen.check_unchanged(versions.of_bowl(db, bowl_key(id), saved))
+  (key, challenge) = versions.open_challenge(db, bowl_key(id))
     else fail calls.invalid("That bowl has no open challenge.")
   decision = Decision { verdict: :dismissed, referee_id: user.id }
   db.challenges.put(key, Challenge { ..challenge, decision })

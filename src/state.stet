@@ -3,7 +3,7 @@
 import server/members
 import server/saved_state
 import server/store
-import ../share/bowl { Measurement, Verdict }
+import ../share/bowl { BowlId, Measurement, Slot, Verdict }
 import ../share/contest { Details, Stage, throwing_time }
 import ./roles { Role }
 import ./rules
@@ -43,6 +43,10 @@ pub data Entry { entered_at: Moment }
 // The contest's id, the potter's, and the bowl's number.
 pub type BowlKey = (Text, Text, Int)
 
+pub fn slot_key(slot: Slot) -> BowlKey { (slot.contest_id, slot.potter_id, slot.number) }
+
+pub fn bowl_key(id: BowlId) -> BowlKey { (id.contest_id, id.potter_id, id.number) }
+
 // The other bowl in a swap, which is in the same contest. The swap gave it a line too, so it's
 // never taken back, and no later bowl gets its number.
 pub data OtherBowl { potter_id: Text, number: Int }
@@ -69,6 +73,12 @@ pub fn Bowl.is_ruled(self) -> Bool { @readings.last()?.is_ruling == true }
 
 // The bowl's key, and then an id, which sorts after those of earlier challenges.
 pub type ChallengeKey = (Text, Text, Int, Text)
+
+// `add_keys` spells this out instead, since its text is part of what saved/ records.
+pub fn challenged_bowl(key: ChallengeKey) -> BowlKey { (key.0, key.1, key.2) }
+
+// Sorting by this puts the oldest first, even if the machine's clock has been set back.
+pub fn challenge_id(key: ChallengeKey) -> Text { key.3 }
 
 pub data Decision { verdict: Verdict, referee_id: Text }
 
