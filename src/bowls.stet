@@ -3,7 +3,7 @@ import calls { Edit, Seen }
 import server/backend { Tx, User }
 import ../share/bowl { BowlId, Measurement, Slot }
 import ./access
-import ./judging
+import ./judging { is_member, is_referee, lines_by }
 import ./state { Bowl, BowlKey, OtherBowl, Reading, State, bowl_key, slot_key }
 
 // The caller says which number the bowl gets, so if two people count the same bowl, it's only added
@@ -43,7 +43,8 @@ export mutation count(user: User, edit db: State, edit tx: Tx, slot: Slot) {
 export mutation take_back(user: User, edit db: State, edit tx: Tx, seen: Seen<BowlId>) {
   claim succeeds
     == (is_member(user)
-      and (user.id == seen.value.potter_id or is_referee(old db, old tx, user, seen.value))
+      and (user.id == seen.value.potter_id
+        or is_referee(old db, old tx, user, seen.value.contest_id))
       and is_in_the_hour(old db, seen.value.contest_id, old tx.now)
       and is_last_and_never_measured(old db, seen.value))
 
@@ -179,15 +180,6 @@ fn swapped(take saved: Bowl, size: Measurement?, source: BowlId, user: User, at:
 
 // ## What the claims mean
 
-spec fn is_member(user: User) -> Bool { user.role >= 1 }
-
-spec fn is_referee(db: State, tx: Tx, user: User, id: BowlId) -> Bool {
-  user.role >= 3
-    and tx.members.get(user.id) is some(account)
-    and account.role >= 3
-    and db.entries.row((id.contest_id, user.id)) is none
-}
-
 spec fn is_in_the_hour(db: State, contest_id: Str, now: Moment) -> Bool {
   contest = db.contests.row(contest_id) else return false
   if contest.is_closed or contest.is_time_up { return false }
@@ -222,10 +214,6 @@ spec fn is_last_and_never_measured(db: State, id: BowlId) -> Bool {
 
 spec fn size_of(db: State, id: BowlId) -> Measurement? {
   (try db.bowls.row(bowl_key(id))).readings.last()?.size
-}
-
-spec fn lines_by(db: State, user: User, id: BowlId) -> Int {
-  (db.bowls.row(bowl_key(id))?.readings else []).count(it => it.measurer_id == user.id)
 }
 
 spec fn is_held(db: State, id: BowlId) -> Bool {

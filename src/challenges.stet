@@ -3,7 +3,7 @@ import calls { Seen }
 import server/backend { Tx, User }
 import ../share/bowl { BowlId, Version }
 import ./access
-import ./judging { is_challenged, is_current }
+import ./judging { is_challenged, is_current, is_member }
 import ./state { Challenge, ChallengeKey, State, bowl_key }
 import ./versions
 
@@ -24,7 +24,7 @@ export mutation make(user: User, edit db: State, edit tx: Tx, id: BowlId, seen: 
 // ## What the claims mean
 
 spec fn may_challenge(db: State, user: User, id: BowlId, seen: Version) -> Bool {
-  user.role >= 1
+  is_member(user)
     and db.entries.row((id.contest_id, user.id)) is not none
     and db.contests.row(id.contest_id)?.is_closed == false
     and is_current(db, id, seen)

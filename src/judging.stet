@@ -1,8 +1,33 @@
-// What a contest's result has to be, worded from the saved rows alone. The claims about the
-// standings and about challenges use these, so don't have them call the code that they check.
+// What the claims of several files mean, worded from the saved rows alone. Don't have these call
+// the code that they check.
+import server/backend { Tx, User }
 import ../share/bowl { BowlId, MatchingSet, MeasuredBowl, Version }
 import ./scoring { are_in_number_order }
 import ./state { BowlKey, ChallengeKey, State, bowl_key }
+
+// ## People
+
+// The ranks that accounts are saved with. They're written out here, and not taken from roles.stet,
+// so that a mistake there breaks a proof.
+const member_rank = 1
+const manager_rank = 3
+
+pub spec fn is_member(user: User) -> Bool { user.role >= member_rank }
+
+// They were a manager or an admin as their request began, still are, and aren't in the contest.
+pub spec fn is_referee(db: State, tx: Tx, user: User, contest_id: Str) -> Bool {
+  user.role >= manager_rank
+    and tx.members.get(user.id) is some(account)
+    and account.role >= manager_rank
+    and db.entries.row((contest_id, user.id)) is none
+}
+
+// ## Bowls
+
+// How many lines of the bowl's log are this user's.
+pub spec fn lines_by(db: State, user: User, id: BowlId) -> Int {
+  (db.bowls.row(bowl_key(id))?.readings else []).count(it => it.measurer_id == user.id)
+}
 
 // The potter has a bowl with this number in this contest, and its last reading gives this size.
 pub spec fn is_measured(db: State, contest_id: Str, potter_id: Str, bowl: MeasuredBowl) -> Bool {
@@ -32,6 +57,8 @@ pub spec fn is_verified(db: State, contest_id: Str, potter_id: Str, chosen: Matc
   set = chosen else return false
   every bowl in set.bowls { has_a_ruling(db, contest_id, potter_id, bowl.number) }
 }
+
+// ## Challenges
 
 // The bowl that a challenge is about.
 pub spec fn bowl_of(key: ChallengeKey) -> BowlKey {

@@ -3,7 +3,7 @@ import calls { Seen }
 import server/backend { Tx, User }
 import ../share/bowl { BowlId, Measurement, Verdict, Version }
 import ./access
-import ./judging { is_challenged, is_current }
+import ./judging { is_challenged, is_current, is_referee, lines_by }
 import ./state { Challenge, ChallengeKey, Decision, Reading, State, bowl_key }
 import ./versions
 
@@ -17,8 +17,8 @@ export mutation rule(
 ) {
   // The rules would all hold if every ruling were refused, so this says which are made.
   claim if may_referee(old db, old tx, user, id, seen.value) and user.id != id.potter_id {
-    if (old db).bowls.row(bowl_key(id)) is some(was) and was.readings.last()?.size is not none {
-      succeeds or was.readings.count(it => it.measurer_id == user.id) >= 10
+    if (old db).bowls.row(bowl_key(id))?.readings.last()?.size is not none {
+      succeeds or lines_by(old db, user, id) >= 10
     }
   }
 
@@ -89,10 +89,7 @@ export mutation dismiss(user: User, edit db: State, edit tx: Tx, id: BowlId, see
 // ## What the claims mean
 
 spec fn may_referee(db: State, tx: Tx, user: User, id: BowlId, seen: Version) -> Bool {
-  user.role >= 3
-    and tx.members.get(user.id) is some(account)
-    and account.role >= 3
-    and db.entries.row((id.contest_id, user.id)) is none
+  is_referee(db, tx, user, id.contest_id)
     and db.contests.row(id.contest_id)?.is_closed == false
     and is_current(db, id, seen)
 }

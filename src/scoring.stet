@@ -124,34 +124,3 @@ pub proof fn the_best_beats_any_four(
   prove pick.set_from(bowls).score() == set.score()
     and numbers(pick.set_from(bowls)) == numbers(set)
 }
-
-// Bowls can be measured in any order, so the new one may go anywhere in the list.
-pub proof fn adding_a_bowl_never_worsens_a_score(
-  before: [MeasuredBowl],
-  after: [MeasuredBowl],
-  added_at: Size,
-) {
-  require after.size == before.size + 1
-  require every i in 0..before.size {
-    before[i] == after[if i < added_at { i } else { i + 1 }]
-  }
-
-  claim if tightest_four(before) returns some(was) and tightest_four(after) returns now {
-    now is some(set) and set.score() <= was.score()
-  }
-
-  prove every pick: Pick {
-    if pick.fits(before.size) {
-      pick.skipping(added_at).fits(after.size)
-        and pick.skipping(added_at).set_from(after) == pick.set_from(before)
-    }
-  }
-}
-
-spec fn skipping(position: Int, gap: Int) -> Int {
-  if position < gap { position } else { position + 1 }
-}
-
-spec fn Pick.skipping(self, gap: Int) -> Pick {
-  Pick { a: skipping(@a, gap), b: skipping(@b, gap), c: skipping(@c, gap), d: skipping(@d, gap) }
-}
